@@ -1,0 +1,42 @@
+# Notes
+
+## Open questions
+
+The brief is silent on these. Each says what the app does until the owner decides otherwise.
+
+1. **Should lowering a price bring dropped orders back?** Not by itself. Otherwise a fishmonger could post a high price and walk it down to find everyone's limit, and someone who was told "dropped" could owe money after all. So weights are settled by the first price, a lower one only makes them cheaper, and each customer who would now get more is offered that.
+2. **Does the fishmonger see limits once the price is posted?** No, and not dropped orders either, since this week's limits would give away next week's. They see who gets how much. A shrunken weight can still hint at what someone meant to spend.
+3. **Is it always Friday?** Friday is suggested, but fish can be listed for any day in the next eight weeks, for holidays.
+4. **What if there isn't enough fish?** The fishmonger chooses which orders go unfilled. The app doesn't ration.
+
+## Rules that must always hold
+
+Who may see and do what:
+- A visitor sees the stall's details, the fish and their prices, and nothing else.
+- A customer places, changes and withdraws their own orders, and sees nobody else's.
+- A fishmonger lists fish, posts prices, cuts and hands over, and can invite or disable customers. They can't place an order, or change anyone's.
+- An owner is a fishmonger who also gives out roles. They see no more of the orders than any fishmonger.
+
+Secrets:
+- The fishmonger learns nothing of a fish's orders, not even whether there are any, until its price is posted.
+- Nobody but the customer is ever shown their limit.
+
+Prices:
+- A price is posted or lowered only on the fish's market day.
+- A posted price is never raised or taken back, and the same fish can't be listed again for that day.
+- A fish keeps the name and the day that it was ordered under.
+
+Orders:
+- No order is placed, changed or withdrawn once its fish has a price, is called off, or its day has passed.
+- At or under my limit, I get the whole weight, and pay the posted price and not my limit.
+- Over my limit, my order is canceled or shrunk, whichever I chose.
+- A shrunken order is the most whole ounces that my original weight at my limit pays for. If that's none, it drops.
+- I never get more than I ordered, and never pay more than my original weight at my limit.
+- Every order that stands is on the cutting list, and nothing else is.
+- Once I've been told what I'm getting, only I can change its weight.
+- I pay the price that's posted when I collect, and I'm not charged twice.
+
+## Other rules that a user would notice
+
+- Prices are in dollars a pound, from $0.01 to $999.99. Each piece's cost is rounded down to the cent.
+- A customer has one order for each fish, of 1 oz to 50 lb.
