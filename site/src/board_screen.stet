@@ -1,0 +1,59 @@
+// The first screen, which has the fish for each market day to come.
+import icons { Icon }
+import locale
+import ../../src/account
+import ../../src/board
+import ./fish_card { FishCard }
+import ./listing_dialogs { NewFishDialog }
+import ./parts { Empty, day_name }
+import ./shell { Shell }
+
+view BoardScreen() at "/" in Shell {
+  live upcoming = await Server.board.upcoming()
+  live is_fishmonger = await Server.account.is_staff()
+  var is_listing = false
+
+  <title>"The board"</title>
+  <header>
+    <hgroup>
+      <h1>"What’s coming in"</h1>
+      <p>
+        if @is_fishmonger {
+          "Each fish’s orders stay sealed until you post its price."
+        } else {
+          "Name the most you’d pay. The fishmonger sets the price without seeing any orders."
+        }
+      </p>
+    </hgroup>
+    if @is_fishmonger {
+      <button class="primary" on.click={@is_listing = true}>
+        <Icon name={icons.plus}/>"List a fish"
+      </button>
+    }
+  </header>
+  if @upcoming.days.is_empty() {
+    <Empty icon={icons.sailboat} title="Nothing is listed yet">
+      if @is_fishmonger {
+        "List the fish that you expect, and customers can start ordering."
+      } else {
+        "The boats are still out. Look again before Friday."
+      }
+    </Empty>
+  }
+  for market in @upcoming.days {
+    <section>
+      <header class="day-heading">
+        <h2>{day_name(market.day)}</h2>
+        <span class="badge" class.primary={market.day == @upcoming.today}>
+          {locale.relative_date(market.day, @upcoming.today)}
+        </span>
+      </header>
+      <div class="slab">
+        for fish in market.fish { <FishCard fish={fish}/> }
+      </div>
+    </section>
+  }
+  if @is_listing {
+    <NewFishDialog suggested_day={@upcoming.suggested_day} on.close={@is_listing = false}/>
+  }
+}

@@ -1,0 +1,40 @@
+// The fishmonger's forms for what's on the board.
+import time { Date }
+import widgets/dialog
+import ../../src/listing
+import ./layout { Field }
+
+pub view NewFishDialog(suggested_day: Date, on.close) {
+  <dialog.Dialog aria-label="A new fish" on.close={on.close()}>
+    <form
+      on.submit={
+        _ = await Server.listing.add(form)
+        await on.close()
+      }
+    >
+      <hgroup>
+        <h2>"What are you expecting?"</h2>
+        <p>"People order by the name and the day, so those can’t be changed later."</p>
+      </hgroup>
+      <Field
+        label="Fish and cut"
+        name="name"
+        placeholder="Cod fillets"
+        required
+        autofocus
+        autocomplete="off"
+      />
+      <Field
+        label="Note"
+        name="note"
+        placeholder="Where it’s from, or how to cook it"
+        autocomplete="off"
+      />
+      <Field label="Market day" name="day" type="date" value="{suggested_day}" required/>
+      <footer>
+        <button type="button" on.click={on.close()}>"Cancel"</button>
+        <button class="primary">"Add to the board"</button>
+      </footer>
+    </form>
+  </dialog.Dialog>
+}

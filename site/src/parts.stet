@@ -1,0 +1,16 @@
+// Small pieces that several screens use.
+import icons { Icon }
+import locale
+import time { Date }
+
+pub fn day_name(day: Date) -> Text {
+  "{locale.date(day, :weekday)}, {locale.date(day, :month_and_day)}"
+}
+
+pub view Empty(icon: icons.Drawing, title: Str, children: view()) {
+  <div class="empty">
+    <Icon name={icon}/>
+    <h2>{title}</h2>
+    <p>children()</p>
+  </div>
+}

@@ -1,0 +1,39 @@
+// How a fishmonger says which fish are expected.
+import calls
+import time { Date }
+import unicode
+import server/backend { Staff, Tx }
+import ./calendar
+import ./state { Fish, FishName, Note, State }
+
+const max_weeks_ahead = 8
+
+// Returns the new fish's id.
+export mutation add(
+  _: Staff,
+  edit db: State,
+  edit tx: Tx,
+  day: Date,
+  name: FishName,
+  note: Note,
+) -> Int {
+  days_ahead = time.days_between(calendar.today(tx.now), day)
+  if days_ahead < 0 {
+    fail calls.invalid("That day has already passed.", field: "day")
+  }
+
+  if days_ahead > max_weeks_ahead * 7 {
+    fail calls.invalid("Choose a day in the next {max_weeks_ahead} weeks.", field: "day")
+  }
+
+  trimmed = FishName.of(unicode.trim(name)) else fail calls.invalid("Name the fish.", field: "name")
+  if db.fish.find(it => it.kind, (unicode.name_key(trimmed), day)) is some((_, listed)) {
+    fail calls.invalid("{listed.name} is already listed for that day.", field: "name")
+  }
+
+  // Fish are never removed, so this is new. The gaps between ids from `tx.new_id` could count the
+  // orders that were placed meanwhile.
+  id = db.fish.size() + 1
+  db.fish.insert(id, Fish { day, name: trimmed, note })
+  id
+}
