@@ -3,4 +3,4 @@
 import server/backend { User }
 import ./roles { Role }
 
-pub fn is_fishmonger(user: User) -> Bool { user.role >= Role.staff.rank() }
+pub fn is_fishmonger(user: User) -> Bool { user.role >= Role.fishmonger.rank() }

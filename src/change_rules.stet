@@ -4,7 +4,7 @@ import server/saved_state { Tx }
 import ./roles { Role }
 import ./state { State }
 
-fn is_by_fishmonger(tx: Tx) -> Bool { tx.role >= Role.staff.rank() }
+fn is_by_fishmonger(tx: Tx) -> Bool { tx.role >= Role.fishmonger.rank() }
 
 pub fn check_names(before: State, after: State, edit tx: Tx) {
   only_own_name = after.names.all_changes(before.names, (id, _, _) => id == tx.user_id)

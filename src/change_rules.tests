@@ -16,7 +16,7 @@ fn sample_state() -> State {
 // Returns the rule that this edit of the sample breaks, if any. Flo is the fishmonger.
 fn broken_rule(user_id: Str, day: time.Date = friday, make_edit: fn(edit State)) -> Text? {
   before = sample_state()
-  role: Role = if user_id == "flo" { :staff } else { :member }
+  role: Role = if user_id == "flo" { :fishmonger } else { :customer }
   var after = copy before, tx = saved_state.fake_tx(user_id, day.start_of_day() + 15h, role.rank())
   make_edit(edit after)
   saved_state.run_rules(before, after, edit tx)

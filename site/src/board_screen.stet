@@ -10,7 +10,7 @@ import ./shell { Shell }
 
 view BoardScreen() at "/" in Shell {
   live upcoming = await Server.board.upcoming()
-  live is_fishmonger = await Server.account.is_staff()
+  live is_fishmonger = await Server.account.is_fishmonger()
   var is_listing = false
 
   <title>"The board"</title>

@@ -8,7 +8,7 @@ import ./layout { Layout }
 
 pub view Shell(children: view()) in Layout {
   live name = await Server.account.my_name()
-  live is_fishmonger = await Server.account.is_staff()
+  live is_fishmonger = await Server.account.is_fishmonger()
 
   task live { await Server.follow_changes() }
 
