@@ -57,12 +57,26 @@ pub State is saved_state.Stored {
   staff_role = Role.fishmonger.rank()  // The lowest rank for an export that takes `Staff`.
 
   // This runs after every change, whichever mutation, job or sign-up made it. If a rule is broken,
-  // nothing is saved.
+  // nothing is saved. Each `proved require` also proves that no mutation ever tries.
   fn rules(before: State, after: State, edit tx: saved_state.Tx) {
     // A new table won't compile until it's listed here, which is a reminder to give it rules.
     State { names: _, fish: _ } = after
 
-    change_rules.check_names(before, after, edit tx)
-    change_rules.check_fish(before, after, edit tx)
+    tx.guard_rule(
+      "only a fishmonger names someone else",
+      change_rules.names_are_own(before, after, tx),
+    )
+
+    kept_board = tx.keeps_rule(
+      "only a fishmonger changes the board",
+      change_rules.board_is_fishmongers(before, after, tx),
+    )
+    proved require kept_board
+
+    kept_fish = tx.keeps_rule(
+      "a fish keeps its name and its day",
+      change_rules.fish_stay_the_same(before, after),
+    )
+    proved require kept_fish
   }
 }

@@ -8,6 +8,7 @@ pub view NewFishDialog(suggested_day: Date, on.close) {
   <dialog.Dialog aria-label="A new fish" on.close={on.close()}>
     <form
       on.submit={
+        // allow(unchecked-edit): the day is only a suggestion
         _ = await Server.listing.add(form)
         await on.close()
       }
