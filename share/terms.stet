@@ -1,10 +1,14 @@
 // What a customer asks for, and what that gets them at a given price. The server settles orders
 // with this, and the page uses it to show what would happen.
+import json { Json }
 import ./amounts { Ounces, Price, Usd, cost }
 
 pub type IfHigher = cancel | shrink
 
 pub data Order { ounces: Ounces, limit: Price, if_higher: IfHigher }
+
+// All of an order is its customer's to see and to set.
+pub Order is Json
 
 // The most that this order can ever cost.
 pub fn Order.ceiling(self) -> Usd { cost(@ounces, @limit) }

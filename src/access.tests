@@ -2,15 +2,16 @@ import server/access_test { Customer }
 import server/scenarios { anonymous }
 import server/two_worlds
 import ./account { joined, signed_in }
+import ./board { fishmonger, list_fish, listings }
 import ./main { play }
+import ./orders { ordering, place }
 import ./people { invited }
 
 // This fails if a user can see or change what's another's, or use what's only for staff. It finds
-// each export by itself, so keep it when you replace the example. If the app is meant to share
-// something, list that here.
+// each export by itself, and the list says what the app is meant to share.
 test "each route keeps users apart" with scenarios {
   set_time_limit(5m)
-  access_test.run(play, set_up_users, [
+  access_test.run(play_with_fish, set_up_users, [
     :shared("/_calls/account/join"),
     :shared("/_calls/reset/*"),
     :shared("/_calls/board/*"),
@@ -18,8 +19,7 @@ test "each route keeps users apart" with scenarios {
 }
 
 // The test above lets a `:shared` route send anything. This one plays a scene twice, changing only
-// a secret, and fails if any route then sends an outsider something different. Copy it for each
-// thing that your app hides, such as a private title or a bid.
+// a secret, and fails if any route then sends an outsider something different.
 test "only staff can tell what a member's email address is" with scenarios {
   set_time_limit(5m)
   two_worlds.run(play, worlds => {
@@ -33,11 +33,33 @@ test "only staff can tell what a member's email address is" with scenarios {
   })
 }
 
+test "nobody else can tell that a fish with no price has been ordered" with scenarios {
+  set_time_limit(5m)
+  two_worlds.run(play, worlds => {
+    (flo, ann, bo) = (fishmonger(), joined("ann"), joined("bo"))
+    cod = list_fish(flo, "Cod")
+    _ = worlds.secretly(owner: ann, outsiders: [flo, bo, anonymous()], () => {
+      ann.post_call(ordering(cod, 16, 20.00))
+    })
+
+    _ = list_fish(flo, "Hake")
+    _ = flo.post_call(ordering(cod, 16, 20.00))
+    place(bo, cod, 16, 20.00)
+  })
+}
+
 // List what a lower role may use after `except`, so that a route that's added later is refused too.
 const only_for_admins = """
   /_calls/people/* except /_calls/people/list /_calls/people/invite /_calls/people/withdraw
   /_calls/people/set_disabled
   """
+
+fn play_with_fish(scene: fn()) {
+  play(() => {
+    _ = list_fish(fishmonger(), "Cod")
+    scene()
+  })
+}
 
 // This is called for each of two users, on one server. If the test can't make an export work, it
 // prints a line to add here, and a release waits for that.
@@ -46,6 +68,7 @@ fn set_up_users(name: Str) -> Customer {
   expect signed_out.post("/_calls/sign_out", "").status() == 204
   ((clerk, _), (leaver, leaver_id)) =
     (invited("clerk-{name}", :fishmonger), invited("left-{name}", :fishmonger))
+  place(user, listings()[0].id, 16, 20.00)
   Customer {
     people: [user],
     staff: [copy admin, copy clerk],  // They may see every user's data.

@@ -1,15 +1,20 @@
 // These tests break each rule on purpose. The mutations never do, so nothing else would notice if
 // one were weakened or removed.
 import time
+import server/private_rows { Private }
 import server/saved_state
-import ./board { friday, monday }
+import ../share/terms { Order }
+import ./board { friday, monday, next_friday }
 import ./state { Fish }
 
 const cod = 1
+const two_pounds = Order { ounces: 32, limit: 20.00, if_higher: :shrink }
 
+// Ann has ordered cod for Friday.
 fn sample_state() -> State {
   var sample = State {}
   sample.fish.insert(cod, Fish { day: friday, name: "Cod", note: "" })
+  sample.orders.insert((cod, "ann"), Private("ann", two_pounds))
   sample
 }
 
@@ -43,4 +48,22 @@ test "a fish keeps its name and its day" {
   expect broken_rule("flo", db => change_fish(edit db, cod, fish => { fish.name = "Eel" })) == rule
   expect broken_rule("flo", db => change_fish(edit db, cod, fish => { fish.day = monday })) == rule
   expect broken_rule("flo", db => db.fish.remove(cod)) == rule
+}
+
+fn force_order(edit db: State, fish_id: Int, customer_id: Str) {
+  db.orders.put((fish_id, customer_id), Private(customer_id, Order { ..two_pounds, ounces: 8 }))
+}
+
+test "only its customer changes an order" {
+  rule = "only its customer changes an order"
+  expect broken_rule("ann", db => force_order(edit db, cod, "ann")) is none
+  expect broken_rule("bo", db => force_order(edit db, cod, "ann")) == rule
+  expect broken_rule("flo", db => db.orders.remove((cod, "ann"))) == rule
+  expect broken_rule("ann", db => db.orders.put((cod, "ann"), Private("flo", two_pounds))) == rule
+}
+
+test "an order only changes while its fish is open" {
+  rule = "an order only changes while its fish is open"
+  expect broken_rule("ann", next_friday, db => force_order(edit db, cod, "ann")) == rule
+  expect broken_rule("ann", db => force_order(edit db, 9, "ann")) == rule
 }

@@ -1,12 +1,15 @@
 // What the server saves. Rows are held in memory, and each change is synced to a log on disk before
 // the reply is sent.
+import calls
 import time
 import unicode
 import server/members
+import server/private_rows { Private }
 import server/saved_state
 import server/store
-import ./roles { Role }
+import ../share/terms { Order }
 import ./change_rules
+import ./roles { Role }
 
 // A form shows the message that follows each `where`.
 pub type UserName = Text
@@ -30,13 +33,27 @@ pub FishIndexes is store.Indexes<Int, Fish> {
   }
 }
 
+// A fish's id, and a customer's.
+pub type OrderKey = (Int, Text)
+
+pub data OrderIndexes { customer: store.Index<Text> }
+
+pub OrderIndexes is store.Indexes<OrderKey, Private<Order>> {
+  fn add_keys(edit self, _key: OrderKey, sealed: Private<Order>) { @customer.add(sealed.owner) }
+}
+
 pub type State {
   // By user id. Show these to others, and not email addresses.
   pub names: store.Table<Text, UserName> = store.Table(),
   pub fish: store.Table<Int, Fish, store.InMemory, FishIndexes> = store.Table(),
+  pub orders: store.Table<OrderKey, Private<Order>, store.InMemory, OrderIndexes> = store.Table(),
 }
 
 pub State is store.Tables
+
+pub fn State.listed_fish(self, id: Int) -> Fish {
+  @fish.get(id) else fail calls.not_found("That fish isn’t on the board.")
+}
 
 pub const database = saved_state.Database<State>.new()
 
@@ -60,7 +77,7 @@ pub State is saved_state.Stored {
   // nothing is saved. Each `proved require` also proves that no mutation ever tries.
   fn rules(before: State, after: State, edit tx: saved_state.Tx) {
     // A new table won't compile until it's listed here, which is a reminder to give it rules.
-    State { names: _, fish: _ } = after
+    State { names: _, fish: _, orders: _ } = after
 
     tx.guard_rule(
       "only a fishmonger names someone else",
@@ -78,5 +95,17 @@ pub State is saved_state.Stored {
       change_rules.fish_stay_the_same(before, after),
     )
     proved require kept_fish
+
+    kept_own_orders = tx.keeps_rule(
+      "only its customer changes an order",
+      change_rules.orders_are_own(before, after, tx),
+    )
+    proved require kept_own_orders
+
+    kept_in_time = tx.keeps_rule(
+      "an order only changes while its fish is open",
+      change_rules.orders_are_in_time(before, after, tx),
+    )
+    proved require kept_in_time
   }
 }

@@ -1,0 +1,49 @@
+// A customer's own orders.
+import calls { Edit, Seen }
+import time { Date }
+import server/backend { Tx, User }
+import server/private_rows { Private }
+import ../share/amounts { max_pounds }
+import ../share/order_form { OrderForm }
+import ../share/terms { Order }
+import ./access
+import ./calendar
+import ./state { State }
+
+pub data OwnOrder { key fish_id: Int, fish_name: Text, day: Date, order: Order }
+
+export query mine(user: User, db: State) -> List<OwnOrder> {
+  access.ordered_fish_ids(db, user).filter_map(fish_id => {
+    (fish, order) = (try db.fish.get(fish_id), try access.own_order(db, user, fish_id))
+    OwnOrder { fish_id, fish_name: fish.name, day: fish.day, order }
+  })
+}
+
+// Places an order or changes one. The form begins from none if there isn't one yet.
+export mutation save(
+  user: User,
+  edit db: State,
+  edit tx: Tx,
+  fish_id: Int,
+  change: Edit<OrderForm?>,
+) -> OrderForm? {
+  access.check_may_order(user)
+  check_open(db, fish_id, tx.now)
+  typed = change.over(access.own_order(db, user, fish_id).map(saved => OrderForm(saved)))
+  order = typed?.order() else fail calls.invalid("Order from 1 oz to {max_pounds} lb.")
+  db.orders.put((fish_id, tx.user_id), Private(tx.user_id, order))
+  OrderForm(order)
+}
+
+// allow(mass-assignment): the order that was seen is only compared
+export mutation withdraw(user: User, edit db: State, edit tx: Tx, fish_id: Int, seen: Seen<Order>) {
+  order = access.own_order(db, user, fish_id) else return
+  check_open(db, fish_id, tx.now)
+  seen.check_unchanged(order)
+  db.orders.remove((fish_id, tx.user_id))
+}
+
+fn check_open(db: State, fish_id: Int, now: Moment) {
+  fish = db.listed_fish(fish_id)
+  if fish.day < calendar.today(now) { fail calls.invalid("That market day is over.") }
+}
