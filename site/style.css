@@ -20,6 +20,13 @@ h2 { font-size: 1.4rem }
 .fish > header { display: flex; flex-wrap: nowrap; align-items: start; justify-content: space-between; gap: 1rem; margin-block-end: auto }
 .fish h3 { font-size: 1.3rem; margin-block-end: .25rem }
 
+.own-order { display: grid; gap: .15rem; padding: .75rem 1rem; border-radius: var(--radius); background: var(--muted) }
+
+/* Ordering */
+.pair { display: grid; grid-template-columns: 1fr 1fr; gap: 1rem; align-items: start }
+.forecast { display: grid; gap: .5rem; padding: 1rem; border-radius: var(--radius); background: var(--muted) }
+.forecast input { width: 100% }
+
 /* Signing in */
 .sign-in { width: 100%; max-width: 24rem; margin-inline: auto }
 .signed-out { visibility: hidden }

@@ -1,5 +1,6 @@
 import calls { ExportCall }
-import server/scenarios { TestClient, anonymous, kill, start }
+import test_tabs { css }
+import server/scenarios { TestClient, anonymous, kill, start, wait }
 import ../share/amounts { Ounces, Price }
 import ../share/terms { IfHigher }
 import ./account { joined }
@@ -99,5 +100,77 @@ test "an order outlasts a restart" with scenarios {
     kill()
     start([])
     expect orders_of(ann) == [a_pound]
+  })
+}
+
+// ## Through the page
+
+test "a customer places, changes and withdraws an order" with scenarios, test_tabs {
+  play(() => {
+    (_, ann) = (list_fish(fishmonger(), "Cod"), joined("ann"))
+    tab = ann.open_tab("/")
+    tab.click("Order Cod")
+    tab.type("Pounds", "1")
+    tab.type("The most you’d pay", "20")
+    tab.click("Place order")
+    expect orders_of(ann) == [a_pound]
+    expect tab.texts(css(".own-order > *"))
+      == ["1 lb, up to $20.00/lb", "Canceled if the price is higher. At most $20.00."]
+
+    tab.click("Change Cod")
+    tab.type("Ounces", "8")
+    tab.click("Shrink it to the same spend")
+    tab.click("Save order")
+    expect tab.texts(css(".own-order > *"))
+      == ["1 lb 8 oz, up to $20.00/lb", "Shrinks if the price is higher. At most $30.00."]
+
+    tab.click("Withdraw Cod")
+    tab.click("Withdraw it")
+    expect tab.is_visible("Order Cod") and orders_of(ann).is_empty()
+  })
+}
+
+test "the form shows what would happen at other prices" with scenarios, test_tabs {
+  play(() => {
+    (_, tab) = (list_fish(fishmonger(), "Cod"), joined("ann").open_tab("/"))
+    tab.click("Order Cod")
+    tab.type("Pounds", "2")
+    tab.type("The most you’d pay", "20")
+    expect tab.is_visible("You’ll never pay more than $40.00. Try a price:")
+    expect tab.is_visible("If it’s $25.00/lb, your order drops and you pay nothing.")
+    tab.click("Shrink it to the same spend")
+    expect tab.is_visible("If it’s $25.00/lb, you get 1 lb 9 oz for $39.06.")
+    tab.type("Try a price", "75")
+    expect tab.is_visible("If it’s $15.00/lb, you get 2 lb for $30.00.")
+  })
+}
+
+test "a mistake in the form is explained" with scenarios, test_tabs {
+  play(() => {
+    (_, tab) = (list_fish(fishmonger(), "Cod"), joined("ann").open_tab("/"))
+    tab.click("Order Cod")
+    tab.type("Ounces", "16")
+    tab.type("The most you’d pay", "0")
+    tab.click("Place order")
+    expect tab.is_visible("Enter 0 to 15 ounces.")
+      and tab.is_visible("Enter a price from $0.01 to $999.99.")
+    tab.type("Ounces", "")
+    tab.type("The most you’d pay", "9.50")
+    tab.click("Place order")
+    expect tab.is_visible("Order from 1 oz to 50 lb.")
+  })
+}
+
+test "an order goes through on a bad connection" with scenarios, test_tabs {
+  play(() => {
+    (_, ann) = (list_fish(fishmonger(), "Cod"), joined("ann"))
+    tab = ann.open_tab("/")
+    tab.click("Order Cod")
+    tab.type("Pounds", "1")
+    tab.type("The most you’d pay", "20")
+    tab.set_network(each(:lost_request(1), :lost_reply(1)))
+    tab.click("Place order")
+    wait(45s)
+    expect orders_of(ann) == [a_pound] and tab.count(css("dialog")) == 0
   })
 }

@@ -3,14 +3,17 @@ import icons { Icon }
 import locale
 import ../../src/account
 import ../../src/board
+import ../../src/orders
 import ./fish_card { FishCard }
 import ./listing_dialogs { NewFishDialog }
+import ./order_panel { OrderPanel }
 import ./parts { Empty, day_name }
 import ./shell { Shell }
 
 view BoardScreen() at "/" in Shell {
   live upcoming = await Server.board.upcoming()
   live is_fishmonger = await Server.account.is_fishmonger()
+  live my_orders = await Server.orders.mine()
   var is_listing = false
 
   <title>"The board"</title>
@@ -49,7 +52,13 @@ view BoardScreen() at "/" in Shell {
         </span>
       </header>
       <div class="slab">
-        for fish in market.fish { <FishCard fish={fish}/> }
+        for fish in market.fish {
+          <FishCard fish={fish}>
+            if not @is_fishmonger {
+              <OrderPanel fish={fish} mine={@my_orders.first_where(own => own.fish_id == fish.id)}/>
+            }
+          </FishCard>
+        }
       </div>
     </section>
   }

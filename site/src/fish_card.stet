@@ -1,7 +1,7 @@
 // One fish on the board.
 import ../../src/board { Listing }
 
-pub view FishCard(fish: Listing) {
+pub view FishCard(fish: Listing, children: view()) {
   <article class="card fish" aria-label={fish.name}>
     <header>
       <div>
@@ -9,5 +9,6 @@ pub view FishCard(fish: Listing) {
         if not fish.note.is_blank() { <p class="muted">{fish.note}</p> }
       </div>
     </header>
+    children()
   </article>
 }

@@ -14,3 +14,16 @@ pub view Empty(icon: icons.Drawing, title: Str, children: view()) {
     <p>children()</p>
   </div>
 }
+
+pub view PriceField(label: Str, ...input) {
+  <div>
+    <label>
+      {label}
+      <span class="input">
+        <span>"$"</span>
+        <input aria-label={label} inputmode="decimal" autocomplete="off" required .../>
+        <span>"a pound"</span>
+      </span>
+    </label>
+  </div>
+}

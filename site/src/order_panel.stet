@@ -1,0 +1,52 @@
+// The part of a fish's card that's for a customer.
+import calls
+import widgets/dialog
+import ../../share/amounts { dollars, per_pound, weight }
+import ../../src/board { Listing }
+import ../../src/orders { OwnOrder }
+import ./order_dialog { OrderDialog }
+
+pub view OrderPanel(fish: Listing, mine: OwnOrder?) {
+  var is_ordering = false
+
+  if mine is some(own) {
+    <div class="own-order">
+      <b>"{weight(own.order.ounces)}, up to {per_pound(own.order.limit)}"</b>
+      <small>
+        match own.order.if_higher {
+          :cancel => "Canceled if the price is higher."
+          :shrink => "Shrinks if the price is higher."
+        }
+        " At most {dollars(own.order.ceiling())}."
+      </small>
+    </div>
+    <div class="row">
+      <button aria-label="Change {fish.name}" on.click={@is_ordering = true}>"Change"</button>
+      <WithdrawButton own={own}/>
+    </div>
+  } else {
+    <button class="primary" aria-label="Order {fish.name}" on.click={@is_ordering = true}>
+      "Order"
+    </button>
+  }
+  if @is_ordering {
+    <OrderDialog fish={fish} saved={mine?.order} on.close={@is_ordering = false}/>
+  }
+}
+
+view WithdrawButton(own: OwnOrder) {
+  live decision = calls.deciding_on(own.order)
+
+  <button
+    class="ghost"
+    aria-label="Withdraw {own.fish_name}"
+    on.click={
+      question = "Withdraw your order for {own.fish_name}?"
+      if await dialog.confirm(question, accept: "Withdraw it", decline: "Keep it") {
+        await Server.orders.withdraw(own.fish_id, @decision.seen)
+      }
+    }
+  >
+    "Withdraw"
+  </button>
+}
