@@ -3,9 +3,10 @@
 import calls
 import server/backend { User }
 import server/private_rows
+import ../share/amounts { Ounces }
 import ../share/terms { Order }
 import ./roles { Role }
-import ./state { State }
+import ./state { OrderKey, State }
 
 pub fn is_fishmonger(user: User) -> Bool { user.role >= Role.fishmonger.rank() }
 
@@ -25,4 +26,14 @@ pub fn own_order(db: State, user: User, fish_id: Int) -> Order? {
 
 pub fn ordered_fish_ids(db: State, user: User) -> List<Int> {
   db.orders.all_with_key(it => it.customer, user.id).keys().map(((fish_id, _)) => fish_id)
+}
+
+// This is all that the stall can learn of an order. It takes the price from the board, so nobody
+// can ask what another price would sell.
+pub fn weight_at_posted_price(db: State, key: OrderKey) -> Ounces? {
+  claim if result is not none { db.fish.row(key.0)?.status is some(:priced(_)) }
+
+  price = try db.fish.get(key.0)?.price()
+  sealed = try db.orders.get(key)
+  sealed.read(private_rows.read_as(sealed.owner))?.ounces_at(price)
 }

@@ -2,10 +2,11 @@ import server/access_test { Customer }
 import server/scenarios { anonymous }
 import server/two_worlds
 import ./account { joined, signed_in }
-import ./board { fishmonger, list_fish, listings }
+import ./board { fishmonger, friday, list_fish, listings }
 import ./main { play }
 import ./orders { ordering, place }
 import ./people { invited }
+import ./prices { post_price }
 
 // This fails if a user can see or change what's another's, or use what's only for staff. It finds
 // each export by itself, and the list says what the app is meant to share.
@@ -37,12 +38,12 @@ test "nobody else can tell that a fish with no price has been ordered" with scen
   set_time_limit(5m)
   two_worlds.run(play, worlds => {
     (flo, ann, bo) = (fishmonger(), joined("ann"), joined("bo"))
-    cod = list_fish(flo, "Cod")
+    cod = list_fish(flo, "Cod", friday)
     _ = worlds.secretly(owner: ann, outsiders: [flo, bo, anonymous()], () => {
       ann.post_call(ordering(cod, 16, 20.00))
     })
 
-    _ = list_fish(flo, "Hake")
+    post_price(flo, list_fish(flo, "Hake"), 12.00)
     _ = flo.post_call(ordering(cod, 16, 20.00))
     place(bo, cod, 16, 20.00)
   })
@@ -72,7 +73,7 @@ fn set_up_users(name: Str) -> Customer {
   Customer {
     people: [user],
     staff: [copy admin, copy clerk],  // They may see every user's data.
-    staff_only: ["/_calls/people/*", "/_calls/listing/*"],
+    staff_only: ["/_calls/people/*", "/_calls/listing/*", "/_calls/prices/*"],
     refused: [(signed_out, "/_calls/account/my_name"), (clerk, only_for_admins)],
     leavers: [(leaver, admin.new_call(Server.people.set_disabled(leaver_id, true)))],
   }

@@ -2,9 +2,9 @@
 import time { Date }
 import server/backend { Now }
 import ./calendar
-import ./state { Note, State }
+import ./state { Note, State, Status }
 
-pub data Listing { key id: Int, name: Text, note: Note }
+pub data Listing { key id: Int, name: Text, note: Note, status: Status }
 pub data MarketDay { key day: Date, fish: List<Listing> }
 
 // `suggested_day` is the one that a fishmonger is most likely to list fish for.
@@ -14,7 +14,8 @@ export query upcoming(db: State, now: Now) -> Board by anyone {
   today = calendar.today(now)
   var by_day = Map<Date, List<Listing>>()
   for (id, fish) in db.fish.all_by(it => it.day).from(today).to_list() {
-    by_day.get_or_insert(fish.day, []).push(Listing { id, name: fish.name, note: fish.note })
+    by_day.get_or_insert(fish.day, [])
+      .push(Listing { id, name: fish.name, note: fish.note, status: fish.status })
   }
 
   days = by_day.map((day, fish) => MarketDay { day, fish })

@@ -1,6 +1,8 @@
 // What each of the rules in `State.rules` means. Each function says whether a change, from `before`
 // to `after`, keeps its rule.
+import server/private_rows
 import server/saved_state { Tx }
+import ./access
 import ./calendar
 import ./roles { Role }
 import ./state { State }
@@ -24,6 +26,21 @@ pub fn fish_stay_the_same(before: State, after: State) -> Bool {
   })
 }
 
+pub fn prices_never_rise(before: State, after: State) -> Bool {
+  after.fish.all_changes(before.fish, (_, old_fish, new_fish) => {
+    some(:priced(was)) = old_fish?.status else return true
+    new_fish?.status is some(:priced(price)) and price <= was
+  })
+}
+
+pub fn prices_are_set_on_the_day(before: State, after: State, tx: Tx) -> Bool {
+  after.fish.all_new_values(
+    before.fish,
+    fish => (fish.price(), fish.day),
+    ((price, day)) => { price is none or day == calendar.today(tx.now) },
+  )
+}
+
 // ## Orders
 
 pub fn orders_are_own(before: State, after: State, tx: Tx) -> Bool {
@@ -34,6 +51,39 @@ pub fn orders_are_own(before: State, after: State, tx: Tx) -> Bool {
 
 pub fn orders_are_in_time(before: State, after: State, tx: Tx) -> Bool {
   after.orders.all_changes(before.orders, ((fish_id, _), _, _) => {
-    after.fish.get(fish_id) is some(fish) and calendar.today(tx.now) <= fish.day
+    after.fish.get(fish_id) is some(fish)
+      and fish.status is :expected
+      and calendar.today(tx.now) <= fish.day
+  })
+}
+
+// ## Cuts
+
+pub fn standing_orders_are_cut(before: State, after: State) -> Bool {
+  after.fish.all_changes(before.fish, (fish_id, old_fish, new_fish) => {
+    is_being_posted = old_fish?.price() is none and new_fish?.price() is not none
+    not is_being_posted or after.orders.keys_in(:under(fish_id)).all(key => {
+      after.cuts.has(key) or access.weight_at_posted_price(after, key) is none
+    })
+  })
+}
+
+// This also means that a cut is never removed, and that a fish with no price has none.
+pub fn cuts_follow_orders(before: State, after: State) -> Bool {
+  after.cuts.all_changes(before.cuts, (key, old_cut, new_cut) => {
+    cut = new_cut else return false
+    old_cut?.ounces == cut.ounces or access.weight_at_posted_price(after, key) == cut.ounces
+  })
+}
+
+// This shares no arithmetic with the code that settles orders, so it would catch a mistake there.
+pub fn cuts_are_within_orders(before: State, after: State) -> Bool {
+  after.cuts.all_changes(before.cuts, (key, old_cut, new_cut) => {
+    cut = new_cut else return true
+    if old_cut?.ounces == cut.ounces { return true }
+    price = after.fish.get(key.0)?.price() else return false
+    sealed = after.orders.get(key) else return false
+    order = sealed.read(private_rows.read_as(sealed.owner)) else return false
+    cut.ounces <= order.ounces and cut.ounces * price.units <= order.ounces * order.limit.units
   })
 }

@@ -5,16 +5,21 @@ import server/private_rows { Private }
 import server/saved_state
 import ../share/terms { Order }
 import ./board { friday, monday, next_friday }
-import ./state { Fish }
+import ./state { Cut, Fish, Status }
+import ../share/amounts { Price }
 
 const cod = 1
+const tuna = 2
 const two_pounds = Order { ounces: 32, limit: 20.00, if_higher: :shrink }
 
-// Ann has ordered cod for Friday.
+// Ann has ordered cod for Friday. Her tuna has been priced, and has shrunk.
 fn sample_state() -> State {
   var sample = State {}
   sample.fish.insert(cod, Fish { day: friday, name: "Cod", note: "" })
   sample.orders.insert((cod, "ann"), Private("ann", two_pounds))
+  sample.fish.insert(tuna, Fish { day: friday, name: "Tuna", note: "", status: :priced(25.00) })
+  sample.orders.insert((tuna, "ann"), Private("ann", two_pounds))
+  sample.cuts.insert((tuna, "ann"), Cut { ounces: 25 })
   sample
 }
 
@@ -50,6 +55,24 @@ test "a fish keeps its name and its day" {
   expect broken_rule("flo", db => db.fish.remove(cod)) == rule
 }
 
+fn set_status(edit db: State, id: Int, status: Status) {
+  change_fish(edit db, id, fish => { fish.status = status })
+}
+
+test "a posted price is never raised" {
+  expect broken_rule("flo", db => set_status(edit db, tuna, :priced(24.99))) is none
+  expect broken_rule("flo", db => set_status(edit db, tuna, each(:priced(25.01), :expected)))
+    == "a posted price is never raised"
+}
+
+test "a price is only set on market day" {
+  expect broken_rule(
+    "flo",
+    each(monday, next_friday),
+    db => set_status(edit db, cod, :priced(999.00)),
+  ) == "a price is only set on market day"
+}
+
 fn force_order(edit db: State, fish_id: Int, customer_id: Str) {
   db.orders.put((fish_id, customer_id), Private(customer_id, Order { ..two_pounds, ounces: 8 }))
 }
@@ -65,5 +88,35 @@ test "only its customer changes an order" {
 test "an order only changes while its fish is open" {
   rule = "an order only changes while its fish is open"
   expect broken_rule("ann", next_friday, db => force_order(edit db, cod, "ann")) == rule
-  expect broken_rule("ann", db => force_order(edit db, 9, "ann")) == rule
+  expect broken_rule("ann", db => force_order(edit db, each(tuna, 9), "ann")) == rule
+}
+
+fn post_cod(edit db: State, price: Price, anns_cut: Cut) {
+  set_status(edit db, cod, :priced(price))
+  db.cuts.put((cod, "ann"), anns_cut)
+}
+
+test "every order that stands is cut" {
+  expect broken_rule("flo", db => set_status(edit db, cod, :priced(999.00))) is none
+  expect broken_rule("flo", db => set_status(edit db, cod, :priced(25.00)))
+    == "every order that stands is cut"
+}
+
+test "a cut weighs what its order gets at the posted price" {
+  rule = "a cut weighs what its order gets at the posted price"
+  expect broken_rule("flo", db => post_cod(edit db, 25.00, Cut { ounces: 25 })) is none
+  expect broken_rule("flo", db => post_cod(edit db, 25.00, Cut { ounces: each(24, 26) })) == rule
+  expect broken_rule("flo", db => db.cuts.put((cod, "ann"), Cut { ounces: 32 })) == rule
+  expect broken_rule("flo", db => db.cuts.put((tuna, "bo"), Cut { ounces: 25 })) == rule
+  expect broken_rule("flo", db => db.cuts.remove((tuna, "ann"))) == rule
+}
+
+// The rule above refuses these first, so this asks the second rule directly.
+test "nobody gets or owes more than they agreed to" {
+  before = sample_state()
+  var too_dear = copy before, too_heavy = copy before
+  post_cod(edit too_dear, 25.00, Cut { ounces: 26 })
+  post_cod(edit too_heavy, 1.00, Cut { ounces: 33 })
+  expect not cuts_are_within_orders(before, too_dear)
+  expect not cuts_are_within_orders(before, too_heavy)
 }

@@ -18,7 +18,11 @@ import ./routes
 import ./state { database }
 
 // No other code can look inside an order.
-claim never uses private_rows.read_as except [access.own_order]
+claim never uses private_rows.read_as except [
+  access.own_order,
+  access.weight_at_posted_price,
+  state.State.rules,
+]
 
 fn main() {
   system.private_file_modes()  // so that this machine's other users can't read what it saves

@@ -1,21 +1,24 @@
 // A customer's own orders.
 import calls { Edit, Seen }
 import time { Date }
-import server/backend { Tx, User }
+import server/backend { Now, Tx, User }
 import server/private_rows { Private }
 import ../share/amounts { max_pounds }
 import ../share/order_form { OrderForm }
 import ../share/terms { Order }
 import ./access
 import ./calendar
+import ./outcomes { Outcome, outcome_of }
 import ./state { State }
 
-pub data OwnOrder { key fish_id: Int, fish_name: Text, day: Date, order: Order }
+pub data OwnOrder { key fish_id: Int, fish_name: Text, day: Date, order: Order, outcome: Outcome }
 
-export query mine(user: User, db: State) -> List<OwnOrder> {
+export query mine(user: User, db: State, now: Now) -> List<OwnOrder> {
+  today = calendar.today(now)
   access.ordered_fish_ids(db, user).filter_map(fish_id => {
     (fish, order) = (try db.fish.get(fish_id), try access.own_order(db, user, fish_id))
-    OwnOrder { fish_id, fish_name: fish.name, day: fish.day, order }
+    outcome = outcome_of(fish, db.cuts.get((fish_id, user.id)), today)
+    OwnOrder { fish_id, fish_name: fish.name, day: fish.day, order, outcome }
   })
 }
 
@@ -45,5 +48,9 @@ export mutation withdraw(user: User, edit db: State, edit tx: Tx, fish_id: Int, 
 
 fn check_open(db: State, fish_id: Int, now: Moment) {
   fish = db.listed_fish(fish_id)
+  if fish.status is :priced(_) {
+    fail calls.invalid("The price of {fish.name} has been posted, so its orders are closed.")
+  }
+
   if fish.day < calendar.today(now) { fail calls.invalid("That market day is over.") }
 }

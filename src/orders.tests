@@ -31,6 +31,16 @@ pub fn orders_of(customer: TestClient) -> List<Order> {
   customer.send(Server.orders.mine()).map(own => own.order)
 }
 
+// What has become of each of the customer's orders, in a few words.
+pub fn settled(customer: TestClient) -> List<Text> {
+  customer.send(Server.orders.mine()).map(own => match own.outcome {
+    :filled(portion) => "{portion.ounces} oz for {portion.cost}"
+    :waiting => "waiting"
+    :not_landed => "not landed"
+    :dropped => "dropped"
+  })
+}
+
 const a_pound = Order { ounces: 16, limit: 20.00, if_higher: :cancel }
 const two_pounds = Order { ..a_pound, ounces: 32 }
 

@@ -7,6 +7,7 @@ import server/members
 import server/private_rows { Private }
 import server/saved_state
 import server/store
+import ../share/amounts { Ounces, Price }
 import ../share/terms { Order }
 import ./change_rules
 import ./roles { Role }
@@ -20,8 +21,14 @@ pub type FishName = Text
 
 pub type Note = Text where it.char_count() <= 200, "Keep this to 200 characters."
 
+pub type Status = expected | priced(Price)
+
 // One kind of fish, on one market day.
-pub data Fish { day: time.Date, name: FishName, note: Note }
+pub data Fish { day: time.Date, name: FishName, note: Note, status: Status = :expected }
+
+pub fn Fish.price(self) -> Price? {
+  if @status is :priced(price) { price } else { none }
+}
 
 // `kind` is the name, without regard to case.
 pub data FishIndexes { day: store.Index<time.Date>, kind: store.Index<(Text, time.Date)> }
@@ -42,11 +49,16 @@ pub OrderIndexes is store.Indexes<OrderKey, Private<Order>> {
   fn add_keys(edit self, _key: OrderKey, sealed: Private<Order>) { @customer.add(sealed.owner) }
 }
 
+// What a standing order comes to once its price is posted. The fishmonger works from these, and
+// never sees the orders themselves.
+pub data Cut { ounces: Ounces }
+
 pub type State {
   // By user id. Show these to others, and not email addresses.
   pub names: store.Table<Text, UserName> = store.Table(),
   pub fish: store.Table<Int, Fish, store.InMemory, FishIndexes> = store.Table(),
   pub orders: store.Table<OrderKey, Private<Order>, store.InMemory, OrderIndexes> = store.Table(),
+  pub cuts: store.Table<OrderKey, Cut> = store.Table(),
 }
 
 pub State is store.Tables
@@ -77,7 +89,7 @@ pub State is saved_state.Stored {
   // nothing is saved. Each `proved require` also proves that no mutation ever tries.
   fn rules(before: State, after: State, edit tx: saved_state.Tx) {
     // A new table won't compile until it's listed here, which is a reminder to give it rules.
-    State { names: _, fish: _, orders: _ } = after
+    State { names: _, fish: _, orders: _, cuts: _ } = after
 
     tx.guard_rule(
       "only a fishmonger names someone else",
@@ -96,6 +108,16 @@ pub State is saved_state.Stored {
     )
     proved require kept_fish
 
+    kept_prices =
+      tx.keeps_rule("a posted price is never raised", change_rules.prices_never_rise(before, after))
+    proved require kept_prices
+
+    kept_market_day = tx.keeps_rule(
+      "a price is only set on market day",
+      change_rules.prices_are_set_on_the_day(before, after, tx),
+    )
+    proved require kept_market_day
+
     kept_own_orders = tx.keeps_rule(
       "only its customer changes an order",
       change_rules.orders_are_own(before, after, tx),
@@ -107,5 +129,23 @@ pub State is saved_state.Stored {
       change_rules.orders_are_in_time(before, after, tx),
     )
     proved require kept_in_time
+
+    kept_standing = tx.keeps_rule(
+      "every order that stands is cut",
+      change_rules.standing_orders_are_cut(before, after),
+    )
+    proved require kept_standing
+
+    kept_weights = tx.keeps_rule(
+      "a cut weighs what its order gets at the posted price",
+      change_rules.cuts_follow_orders(before, after),
+    )
+    proved require kept_weights
+
+    kept_ceilings = tx.keeps_rule(
+      "nobody gets or owes more than they agreed to",
+      change_rules.cuts_are_within_orders(before, after),
+    )
+    proved require kept_ceilings
   }
 }

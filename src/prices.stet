@@ -1,0 +1,50 @@
+// Posting a fish's price, which settles its orders.
+import calls
+import server/backend { Staff, Tx }
+import ../share/amounts { Price, per_pound }
+import ./access
+import ./calendar
+import ./state { Cut, Fish, OrderKey, State }
+
+// Nothing that refuses this depends on the orders, so a price can't be tried out.
+export mutation post(_: Staff, edit db: State, edit tx: Tx, fish_id: Int, price: Price) {
+  fish = todays_fish(db, fish_id, tx.now)
+  if fish.status is :priced(posted) {
+    fail calls.invalid("{fish.name} has already been posted at {per_pound(posted)}.")
+  }
+
+  db.fish.put(fish_id, Fish { ..fish, status: :priced(price) })
+  cut_standing_orders(edit db, fish_id)
+}
+
+fn cut_standing_orders(edit db: State, fish_id: Int) {
+  posted = copy db
+  keys = posted.orders.keys_in(:under(fish_id))
+  for done, key in keys {
+    // Each standing order so far has its cut, and no other cut has been touched.
+    invariant every other: OrderKey {
+      db.cuts.row(other)
+        == if keys[..done].has(other)
+            and access.weight_at_posted_price(posted, other) is some(ounces) {
+              some(Cut { ounces })
+            } else {
+              posted.cuts.row(other)
+            }
+    }
+
+    if access.weight_at_posted_price(posted, key) is some(ounces) {
+      db.cuts.put(key, Cut { ounces })
+    }
+  }
+}
+
+// Customers count on having until market day to order.
+fn todays_fish(db: State, fish_id: Int, now: Moment) -> Fish {
+  (fish, today) = (db.listed_fish(fish_id), calendar.today(now))
+  if today < fish.day {
+    fail calls.invalid("A price can’t be posted before market day.")
+  }
+
+  if today > fish.day { fail calls.invalid("That market day is over.") }
+  fish
+}
