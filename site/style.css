@@ -5,8 +5,12 @@
 :root {
   --font-size: 16px;
   --font-heading: "Iowan Old Style", Charter, Georgia, "Liberation Serif", serif;
+  --slate: #1d2b33;
+  --chalk: #f6f3e8;
+  --wood: #b58a55;
 }
 
+h2, h3 { font-family: var(--font-heading) }
 h1 { font-size: 2rem }
 h2 { font-size: 1.4rem }
 .brand { font-family: var(--font-heading); font-size: 1.2rem }
@@ -17,10 +21,18 @@ h2 { font-size: 1.4rem }
 /* The board */
 .slab { display: grid; gap: 1rem; grid-template-columns: repeat(auto-fill, minmax(min(20rem, 100%), 1fr)) }
 .fish { display: flex; flex-direction: column; gap: 1rem; overflow-wrap: anywhere }
+.fish > * { margin-block: 0 }
 .fish > header { display: flex; flex-wrap: nowrap; align-items: start; justify-content: space-between; gap: 1rem; margin-block-end: auto }
 .fish h3 { font-size: 1.3rem; margin-block-end: .25rem }
 
-.own-order { display: grid; gap: .15rem; padding: .75rem 1rem; border-radius: var(--radius); background: var(--muted) }
+.tag { flex: none; display: grid; min-width: 5.5rem; padding: .45rem .7rem; border: 1.5px dashed var(--input); border-radius: .4rem; color: var(--muted-foreground); text-align: center; line-height: 1.15; rotate: 2deg }
+.tag b { font: 700 1.2rem / 1.15 var(--font-heading) }
+.tag small { color: inherit; font-size: .75rem }
+.tag.posted { border: 3px solid var(--wood); background: var(--slate); color: var(--chalk) }
+.sealed { display: flex; align-items: center; gap: .5rem; color: var(--muted-foreground); font-size: .9rem }
+.own-order { display: grid; grid-template-columns: 1fr auto; align-items: center; gap: .15rem .5rem }
+.own-order small { grid-column: 1 / -1; color: var(--muted-foreground); font-size: .85rem }
+.fish .own-order { padding: .75rem; border-radius: var(--radius); background: var(--muted) }
 
 /* Ordering */
 .pair { display: grid; grid-template-columns: 1fr 1fr; gap: 1rem; align-items: start }

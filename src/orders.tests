@@ -124,15 +124,15 @@ test "a customer places, changes and withdraws an order" with scenarios, test_ta
     tab.type("The most you’d pay", "20")
     tab.click("Place order")
     expect orders_of(ann) == [a_pound]
-    expect tab.texts(css(".own-order > *"))
-      == ["1 lb, up to $20.00/lb", "Canceled if the price is higher. At most $20.00."]
+    expect tab.texts(css(".own-order b, .own-order small"))
+      == ["1 lb, up to $20.00/lb", "Canceled if it’s higher. At most $20.00."]
 
     tab.click("Change Cod")
     tab.type("Ounces", "8")
     tab.click("Shrink it to the same spend")
     tab.click("Save order")
-    expect tab.texts(css(".own-order > *"))
-      == ["1 lb 8 oz, up to $20.00/lb", "Shrinks if the price is higher. At most $30.00."]
+    expect tab.texts(css(".own-order b, .own-order small"))
+      == ["1 lb 8 oz, up to $20.00/lb", "Shrinks if it’s higher. At most $30.00."]
 
     tab.click("Withdraw Cod")
     tab.click("Withdraw it")

@@ -1,6 +1,7 @@
 import calls { Seen }
 import tasks
-import server/scenarios { TestClient }
+import test_tabs { css }
+import server/scenarios { TestClient, becomes_true, wait }
 import ./account { joined }
 import ./board { fishmonger, friday, list_fish, listings, wait_days }
 import ./main { play }
@@ -94,5 +95,50 @@ test "a price and its cuts are saved together, even if the server crashes" with 
     _ = simulate(() => same_call.post_call(Server.prices.post(cod, 18.00)))
     post_price(same_call, cod, 18.00)
     expect settled(ann) == ["16 oz for 18.00"]
+  })
+}
+
+// ## Through the page
+
+test "a customer's open page shows each order's fate as the prices are posted"
+    with scenarios, test_tabs {
+  play(() => {
+    (flo, ann) = (fishmonger(), joined("ann"))
+    place(ann, list_fish(flo, "Cod"), 24, 20.00)
+    place(ann, list_fish(flo, "Hake"), 32, 20.00, :shrink)
+    place(ann, list_fish(flo, "Tuna"), 8, 20.00)
+    (stall, home) = (flo.open_tab("/"), ann.open_tab("/"))
+    expect not home.is_visible("Post the price of Cod") and not stall.is_visible("Order Cod")
+    for (name, price) in [("Cod", "18.50"), ("Hake", "25.00"), ("Tuna", "31.00")] {
+      stall.click("Post the price of {name}")
+      stall.type("Today’s price", price)
+      stall.click("Post at ${price}/lb")
+    }
+
+    expect becomes_true(
+      5s,
+      () => home.texts(css(".fish .badge")) == ["Stands", "Shrunk", "Dropped"],
+    )
+    expect home.texts(css(".tag b")) == ["$18.50", "$25.00", "$31.00"]
+    expect home.texts(css(".own-order b"))
+      == ["1 lb 8 oz for $27.75", "1 lb 9 oz for $39.06", "Nothing to pay"]
+    expect home.is_visible("You asked for 2 lb at up to $20.00/lb.")
+    expect not home.is_visible("Change Cod") and not stall.is_visible("Post the price of Cod")
+  })
+}
+
+test "a customer who is still typing when the price is posted is told so"
+    with scenarios, test_tabs {
+  play(() => {
+    (flo, ann) = (fishmonger(), joined("ann"))
+    (cod, tab) = (list_fish(flo, "Cod"), ann.open_tab("/"))
+    tab.click("Order Cod")
+    tab.type("Pounds", "1")
+    tab.type("The most you’d pay", "20")
+    post_price(flo, cod, 18.00)
+    wait(3s)
+    tab.click("Place order")
+    expect tab.is_visible("The price of Cod has been posted, so its orders are closed.")
+    expect orders_of(ann).is_empty()
   })
 }

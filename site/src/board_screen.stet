@@ -8,6 +8,7 @@ import ./fish_card { FishCard }
 import ./listing_dialogs { NewFishDialog }
 import ./order_panel { OrderPanel }
 import ./parts { Empty, day_name }
+import ./price_panel { PricePanel }
 import ./shell { Shell }
 
 view BoardScreen() at "/" in Shell {
@@ -54,7 +55,9 @@ view BoardScreen() at "/" in Shell {
       <div class="slab">
         for fish in market.fish {
           <FishCard fish={fish}>
-            if not @is_fishmonger {
+            if @is_fishmonger {
+              <PricePanel fish={fish} is_market_day={market.day == @upcoming.today}/>
+            } else {
               <OrderPanel fish={fish} mine={@my_orders.first_where(own => own.fish_id == fish.id)}/>
             }
           </FishCard>

@@ -1,4 +1,5 @@
 // One fish on the board.
+import ../../share/amounts { dollars }
 import ../../src/board { Listing }
 
 pub view FishCard(fish: Listing, children: view()) {
@@ -8,7 +9,15 @@ pub view FishCard(fish: Listing, children: view()) {
         <h3>{fish.name}</h3>
         if not fish.note.is_blank() { <p class="muted">{fish.note}</p> }
       </div>
+      <PriceTag fish={fish}/>
     </header>
     children()
   </article>
+}
+
+view PriceTag(fish: Listing) {
+  match fish.status {
+    :expected => <p class="tag"><b>"Market"</b><small>"price"</small></p>
+    :priced(price) => <p class="tag posted"><b>{dollars(price)}</b><small>"a pound"</small></p>
+  }
 }

@@ -1,29 +1,24 @@
 // The part of a fish's card that's for a customer.
 import calls
 import widgets/dialog
-import ../../share/amounts { dollars, per_pound, weight }
 import ../../src/board { Listing }
 import ../../src/orders { OwnOrder }
 import ./order_dialog { OrderDialog }
+import ./order_summary { OrderSummary }
 
 pub view OrderPanel(fish: Listing, mine: OwnOrder?) {
   var is_ordering = false
 
   if mine is some(own) {
-    <div class="own-order">
-      <b>"{weight(own.order.ounces)}, up to {per_pound(own.order.limit)}"</b>
-      <small>
-        match own.order.if_higher {
-          :cancel => "Canceled if the price is higher."
-          :shrink => "Shrinks if the price is higher."
-        }
-        " At most {dollars(own.order.ceiling())}."
-      </small>
-    </div>
-    <div class="row">
-      <button aria-label="Change {fish.name}" on.click={@is_ordering = true}>"Change"</button>
-      <WithdrawButton own={own}/>
-    </div>
+    <OrderSummary own={own}/>
+    if own.outcome is :waiting {
+      <div class="row">
+        <button aria-label="Change {fish.name}" on.click={@is_ordering = true}>"Change"</button>
+        <WithdrawButton own={own}/>
+      </div>
+    }
+  } else if fish.status is not :expected {
+    <p class="muted">"Orders are closed."</p>
   } else {
     <button class="primary" aria-label="Order {fish.name}" on.click={@is_ordering = true}>
       "Order"

@@ -1,0 +1,43 @@
+// Tells a customer what has become of one order, and why.
+import ../../share/amounts { dollars, per_pound, weight }
+import ../../src/orders { OwnOrder }
+
+pub view OrderSummary(own: OwnOrder) {
+  (label, tone) = badge(own)
+
+  <div class="own-order">
+    <b>{headline(own)}</b>
+    <span class="badge {tone}">{label}</span>
+    <small>{explanation(own)}</small>
+  </div>
+}
+
+fn badge(own: OwnOrder) -> (Literal, Literal) {
+  match own.outcome {
+    :waiting => ("Sealed", "primary")
+    :not_landed => ("Not landed", "")
+    :dropped => ("Dropped", "danger")
+    :filled(portion) if portion.ounces < own.order.ounces => ("Shrunk", "warning")
+    :filled(_) => ("Stands", "success")
+  }
+}
+
+fn headline(own: OwnOrder) -> Text {
+  match own.outcome {
+    :waiting => "{weight(own.order.ounces)}, up to {per_pound(own.order.limit)}"
+    :not_landed | :dropped => "Nothing to pay"
+    :filled(portion) => "{weight(portion.ounces)} for {dollars(portion.cost)}"
+  }
+}
+
+fn explanation(own: OwnOrder) -> Text {
+  order = own.order
+  if own.outcome is not :waiting {
+    return "You asked for {weight(order.ounces)} at up to {per_pound(order.limit)}."
+  }
+
+  match order.if_higher {
+    :cancel => "Canceled if it’s higher. At most {dollars(order.ceiling())}."
+    :shrink => "Shrinks if it’s higher. At most {dollars(order.ceiling())}."
+  }
+}

@@ -1,0 +1,36 @@
+// The fishmonger's forms for a price.
+import editing { Draft }
+import widgets/dialog
+import ../../share/amounts { Price, per_pound }
+import ../../src/board { Listing }
+import ../../src/prices
+import ./parts { PriceField }
+
+pub view PostPriceDialog(fish: Listing, on.close) {
+  var draft = Draft<Price>.blank()
+
+  <dialog.Dialog aria-label="Post a price" on.close={on.close()}>
+    <form
+      edits={edit @draft}
+      key={fish.id}
+      on.submit={
+        await Server.prices.post(fish.id, form)
+        await on.close()
+      }
+    >
+      <hgroup>
+        <h2>{fish.name}</h2>
+        <p>
+          "Posting settles every order. You can’t raise the price afterward, and lowering it won’t bring dropped orders back unless their customers ask."
+        </p>
+      </hgroup>
+      <PriceField label="Today’s price" value={edit @draft} autofocus/>
+      <footer>
+        <button type="button" on.click={on.close()}>"Cancel"</button>
+        <button class="primary">
+          if @draft.value() is some(price) { "Post at {per_pound(price)}" } else { "Post" }
+        </button>
+      </footer>
+    </form>
+  </dialog.Dialog>
+}

@@ -1,0 +1,31 @@
+// The part of a fish's card that's for the fishmonger.
+import icons { Icon }
+import ../../src/board { Listing }
+import ./price_dialogs { PostPriceDialog }
+
+pub view PricePanel(fish: Listing, is_market_day: Bool) {
+  var is_posting = false
+
+  if fish.status is :expected {
+    <p class="sealed">
+      <Icon name={icons.lock}/>
+      if is_market_day {
+        "Orders are sealed."
+      } else {
+        "Orders are sealed. Post the price on the day."
+      }
+    </p>
+    if is_market_day {
+      <button
+        class="primary"
+        aria-label="Post the price of {fish.name}"
+        on.click={@is_posting = true}
+      >
+        "Post the price"
+      </button>
+    }
+  }
+  if @is_posting {
+    <PostPriceDialog fish={fish} on.close={@is_posting = false}/>
+  }
+}
