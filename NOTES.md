@@ -40,3 +40,6 @@ Orders:
 
 - Prices are in dollars a pound, from $0.01 to $999.99. Each piece's cost is rounded down to the cent.
 - A customer has one order for each fish, of 1 oz to 50 lb.
+- The cutting list has each fish's heaviest pieces first, and opens at the latest market day that has come.
+- A fishmonger can mark a piece as cut, or say that they ran out, and can undo either. A piece that ran out costs nothing.
+- Each customer has a four-digit ticket number, to tell apart two with the same name.

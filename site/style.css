@@ -39,6 +39,16 @@ h2 { font-size: 1.4rem }
 .forecast { display: grid; gap: .5rem; padding: 1rem; border-radius: var(--radius); background: var(--muted) }
 .forecast input { width: 100% }
 
+/* The fishmonger's lists */
+.customer small { margin-inline-start: .5rem; font-weight: 400 }
+.weight { font-size: 1.1rem }
+.weight.done { color: var(--muted-foreground); font-weight: 400; text-decoration: line-through }
+.row-buttons { display: flex; align-items: center; justify-content: end; gap: .5rem }
+
+@media print {
+  .screen-only, .row-buttons button { display: none }
+}
+
 /* Signing in */
 .sign-in { width: 100%; max-width: 24rem; margin-inline: auto }
 .signed-out { visibility: hidden }

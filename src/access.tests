@@ -49,6 +49,25 @@ test "nobody else can tell that a fish with no price has been ordered" with scen
   })
 }
 
+test "even after the price, nobody else can tell a limit, or that an order dropped" with scenarios {
+  set_time_limit(5m)
+  two_worlds.run(play, worlds => {
+    (flo, ann, bo) = (fishmonger(), joined("ann"), joined("bo"))
+    (cod, hake) = (list_fish(flo, "Cod"), list_fish(flo, "Hake"))
+    _ = worlds.secretly_either(
+      owner: ann,
+      outsiders: [flo, bo],
+      () => ann.post_call(ordering(cod, 16, 20.00)),
+      () => {
+        place(ann, hake, 16, 10.00)
+        ann.post_call(ordering(cod, 16, 90.00, :shrink))
+      },
+    )
+
+    for fish_id in [cod, hake] { post_price(flo, fish_id, 18.00) }
+  })
+}
+
 // List what a lower role may use after `except`, so that a route that's added later is refused too.
 const only_for_admins = """
   /_calls/people/* except /_calls/people/list /_calls/people/invite /_calls/people/withdraw
@@ -73,7 +92,7 @@ fn set_up_users(name: Str) -> Customer {
   Customer {
     people: [user],
     staff: [copy admin, copy clerk],  // They may see every user's data.
-    staff_only: ["/_calls/people/*", "/_calls/listing/*", "/_calls/prices/*"],
+    staff_only: ["/_calls/people/*", "/_calls/listing/*", "/_calls/prices/*", "/_calls/cutting/*"],
     refused: [(signed_out, "/_calls/account/my_name"), (clerk, only_for_admins)],
     leavers: [(leaver, admin.new_call(Server.people.set_disabled(leaver_id, true)))],
   }

@@ -5,7 +5,7 @@ import server/saved_state { Tx }
 import ./access
 import ./calendar
 import ./roles { Role }
-import ./state { State }
+import ./state { Cut, State }
 
 fn is_by_fishmonger(tx: Tx) -> Bool { tx.role >= Role.fishmonger.rank() }
 
@@ -86,4 +86,14 @@ pub fn cuts_are_within_orders(before: State, after: State) -> Bool {
     order = sealed.read(private_rows.read_as(sealed.owner)) else return false
     cut.ounces <= order.ounces and cut.ounces * price.units <= order.ounces * order.limit.units
   })
+}
+
+pub fn progress_is_fishmongers(before: State, after: State, tx: Tx) -> Bool {
+  is_by_fishmonger(tx) or after.cuts.all_changes(before.cuts, (_, old_cut, new_cut) => {
+    is_untouched(old_cut) and is_untouched(new_cut)
+  })
+}
+
+fn is_untouched(cut: Cut?) -> Bool {
+  if cut is some(piece) { not piece.is_wrapped and piece.pickup is :due } else { true }
 }

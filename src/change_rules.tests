@@ -120,3 +120,10 @@ test "nobody gets or owes more than they agreed to" {
   expect not cuts_are_within_orders(before, too_dear)
   expect not cuts_are_within_orders(before, too_heavy)
 }
+
+test "only a fishmonger cuts and hands over" {
+  cut = each(Cut { ounces: 25, is_wrapped: true }, Cut { ounces: 25, pickup: :ran_out })
+  expect broken_rule("flo", db => db.cuts.put((tuna, "ann"), cut)) is none
+  expect broken_rule("ann", db => db.cuts.put((tuna, "ann"), cut))
+    == "only a fishmonger cuts and hands over"
+}

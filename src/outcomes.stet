@@ -1,13 +1,26 @@
 // What has become of an order.
+import fields
 import time { Date }
 import ../share/amounts { Ounces, Price, Usd, cost }
 import ./state { Cut, Fish }
 
+pub type Stage = to_cut | wrapped | ran_out
+
+pub fn stage_of(cut: Cut) -> Stage {
+  match cut.pickup {
+    :due => if cut.is_wrapped { :wrapped } else { :to_cut }
+    :ran_out => :ran_out
+  }
+}
+
 // A piece of fish as both its customer and the fishmonger are shown it.
-pub data Portion { ounces: Ounces, price: Price, cost: Usd }
+pub data Portion { ounces: Ounces, price: Price, cost: Usd, stage: Stage }
+
+pub Portion is fields.Fields
 
 pub fn Portion.new(cut: Cut, price: Price) -> Portion {
-  Portion { ounces: cut.ounces, price, cost: cost(cut.ounces, price) }
+  charged: Usd = if cut.pickup is :ran_out { 0 } else { cost(cut.ounces, price) }
+  Portion { ounces: cut.ounces, price, cost: charged, stage: stage_of(cut) }
 }
 
 pub type Outcome = waiting | not_landed | dropped | filled(Portion)

@@ -4,6 +4,7 @@ import server/http
 import ./account
 import ./account_mail
 import ./board
+import ./cutting
 import ./listing
 import ./orders
 import ./people
@@ -22,6 +23,7 @@ pub fn config() -> http.Config {
 pub fn add(edit router: backend.Router) {
   account.add_routes(edit router)
   board.add_routes(edit router)
+  cutting.add_routes(edit router)
   listing.add_routes(edit router)
   orders.add_routes(edit router)
   people.add_routes(edit router)

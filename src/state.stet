@@ -49,9 +49,11 @@ pub OrderIndexes is store.Indexes<OrderKey, Private<Order>> {
   fn add_keys(edit self, _key: OrderKey, sealed: Private<Order>) { @customer.add(sealed.owner) }
 }
 
+pub type Pickup = due | ran_out
+
 // What a standing order comes to once its price is posted. The fishmonger works from these, and
 // never sees the orders themselves.
-pub data Cut { ounces: Ounces }
+pub data Cut { ounces: Ounces, is_wrapped: Bool = false, pickup: Pickup = :due }
 
 pub type State {
   // By user id. Show these to others, and not email addresses.
@@ -147,5 +149,11 @@ pub State is saved_state.Stored {
       change_rules.cuts_are_within_orders(before, after),
     )
     proved require kept_ceilings
+
+    kept_progress = tx.keeps_rule(
+      "only a fishmonger cuts and hands over",
+      change_rules.progress_is_fishmongers(before, after, tx),
+    )
+    proved require kept_progress
   }
 }

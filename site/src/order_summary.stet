@@ -17,6 +17,8 @@ fn badge(own: OwnOrder) -> (Literal, Literal) {
     :waiting => ("Sealed", "primary")
     :not_landed => ("Not landed", "")
     :dropped => ("Dropped", "danger")
+    :filled(portion) if portion.stage is :ran_out => ("Ran out", "danger")
+    :filled(portion) if portion.stage is :wrapped => ("Ready", "success")
     :filled(portion) if portion.ounces < own.order.ounces => ("Shrunk", "warning")
     :filled(_) => ("Stands", "success")
   }
@@ -26,6 +28,7 @@ fn headline(own: OwnOrder) -> Text {
   match own.outcome {
     :waiting => "{weight(own.order.ounces)}, up to {per_pound(own.order.limit)}"
     :not_landed | :dropped => "Nothing to pay"
+    :filled(portion) if portion.stage is :ran_out => "Nothing to pay"
     :filled(portion) => "{weight(portion.ounces)} for {dollars(portion.cost)}"
   }
 }

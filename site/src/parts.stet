@@ -27,3 +27,10 @@ pub view PriceField(label: Str, ...input) {
     </label>
   </div>
 }
+
+// One figure in a `<dl class="stats">`.
+pub view Stat(label: Str, value: Str) { <div><dt>{label}</dt><dd>{value}</dd></div> }
+
+pub view Customer(name: Str, ticket: Str) {
+  <span class="customer"><b>{name}</b> <small class="muted">{ticket}</small></span>
+}

@@ -18,6 +18,9 @@ pub view Shell(children: view()) in Layout {
       <a class="brand" href="/"><Icon name={icons.fish}/>"Fish at Market Price"</a>
       <nav>
         <NavLink path="" icon={icons.fish_symbol} label="Board"/>
+        if @is_fishmonger {
+          <NavLink path="cutting" icon={icons.slice} label="Cutting list"/>
+        }
       </nav>
       <div class="row"><AccountMenu name={@name} is_fishmonger={@is_fishmonger}/></div>
     </header>

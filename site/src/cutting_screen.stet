@@ -1,0 +1,69 @@
+// The fishmonger's cutting list, to work through on the screen or to print.
+import icons { Icon }
+import locale
+import time { Date }
+import ../../share/amounts { dollars, per_pound, weight }
+import ../../src/cutting { FishToCut, Line }
+import ./cutting_table { CuttingTable }
+import ./day_header { DayHeader }
+import ./parts { Empty, Stat }
+import ./shell { Shell }
+
+view CuttingScreen(day: Date? = none) at "/cutting" in Shell {
+  live list = await Server.cutting.list(day)
+  live lines = @list.fish.flat_map(fish => fish.lines)
+  live sealed = @list.fish.filter(fish => fish.price is none).map(fish => fish.name)
+
+  <DayHeader title="Cutting list" path="cutting" days={@list.days}>
+    <button on.click={Window.print()}><Icon name={icons.printer}/>"Print"</button>
+  </DayHeader>
+  if @lines.is_empty() {
+    <Empty icon={icons.slice} title="Nothing to cut">
+      "Orders that stand are listed here as you post each price."
+    </Empty>
+  } else {
+    <Progress lines={being_filled(@lines)}/>
+  }
+  if not @sealed.is_empty() {
+    <p class="sealed">
+      <Icon name={icons.lock}/>
+      "No price has been posted for {locale.list(@sealed, :disjunction)}, so any orders are sealed."
+    </p>
+  }
+  for fish in @list.fish { <FishSection fish={fish}/> }
+}
+
+fn being_filled(lines: [Line]) -> List<Line> {
+  lines.filter(line => line.portion.stage is not :ran_out)
+}
+
+fn total_weight(lines: [Line]) -> Text { weight(lines.sum(line => line.portion.ounces)) }
+
+view Progress(lines: [Line]) {
+  left = lines.filter(line => line.portion.stage is :to_cut)
+
+  <dl class="stats">
+    <Stat label="Left to cut" value={total_weight(left)}/>
+    <Stat label="Pieces done" value="{lines.size - left.size} of {lines.size}"/>
+    <Stat label="Worth" value={dollars(lines.sum(line => line.portion.cost))}/>
+  </dl>
+}
+
+view FishSection(fish: FishToCut) {
+  price = fish.price else return
+  filled = being_filled(fish.lines)
+
+  <section>
+    <header>
+      <h2>{fish.name}</h2>
+      <p class="fish-total muted">
+        if fish.lines.is_empty() {
+          "Nothing to cut, at {per_pound(price)}"
+        } else {
+          "{total_weight(filled)} in {filled.size.with_noun("piece", "pieces")}, at {per_pound(price)}"
+        }
+      </p>
+    </header>
+    if not fish.lines.is_empty() { <CuttingTable fish={fish}/> }
+  </section>
+}

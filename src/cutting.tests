@@ -1,0 +1,108 @@
+import test_tabs { BrowserTab, css }
+import server/scenarios { TestClient }
+import ./account { joined }
+import ./board { fishmonger, friday, list_fish, wait_days }
+import ./cutting
+import ./main { play }
+import ./orders { place, settled }
+import ./prices { post_price }
+
+pub data Market {
+  flo: TestClient,
+  ann: TestClient,
+  bo: TestClient,
+  cy: TestClient,
+  cod: Int,
+  tuna: Int,
+}
+
+// Cod is $25, so Ann's 8 oz stand, Bo's 2 lb shrink to 25 oz, and Cy's pound drops. Ann also gets
+// 20 oz of hake at $12. Her tuna has no price yet.
+pub fn busy_market() -> Market {
+  (flo, ann, bo, cy) = (fishmonger(), joined("ann"), joined("bo"), joined("cy"))
+  (cod, hake, tuna) = (list_fish(flo, "Cod"), list_fish(flo, "Hake"), list_fish(flo, "Tuna"))
+  place(ann, cod, 8, 30.00)
+  place(bo, cod, 32, 20.00, :shrink)
+  place(cy, cod, 16, 22.00)
+  place(ann, hake, 20, 14.00)
+  place(ann, tuna, 16, 40.00)
+  post_price(flo, cod, 25.00)
+  post_price(flo, hake, 12.00)
+  Market { flo, ann, bo, cy, cod, tuna }
+}
+
+pub fn cod_for(flo: TestClient, customer: Str) -> Seen<Piece> {
+  lines = copy flo.send(Server.cutting.list(none)).fish[0].lines
+  Line { fish_id, customer_id, portion, .. } =
+    lines.first_where(it => it.customer == customer) else never
+  Seen.of(Piece { fish_id, customer_id, ounces: portion.ounces, stage: portion.stage })
+}
+
+pub fn stats(tab: BrowserTab) -> List<Text> { tab.texts(css(".stats dd")) }
+
+test "the cutting list has the orders that stand, heaviest first" with scenarios, test_tabs {
+  play(() => {
+    tab = busy_market().flo.open_tab("/cutting")
+    expect tab.texts(css("section h2")) == ["Cod", "Hake"]
+    expect tab.texts(css(".fish-total"))
+      == ["2 lb 1 oz in 2 pieces, at $25.00/lb", "1 lb 4 oz in 1 piece, at $12.00/lb"]
+    expect tab.texts(css(".customer b")) == ["bo", "ann", "ann"]
+    expect tab.texts(css(".weight")) == ["1 lb 9 oz", "8 oz", "1 lb 4 oz"]
+    expect tab.texts(css(".cost")) == ["$39.06", "$12.50", "$15.00"]
+    expect stats(tab) == ["3 lb 5 oz", "0 of 3", "$66.56"]
+    expect tab.is_visible("No price has been posted for Tuna, so any orders are sealed.")
+  })
+}
+
+test "a piece that's cut, or that there's no fish for, leaves what's to cut"
+    with scenarios, test_tabs {
+  play(() => {
+    Market { flo, ann, bo, .. } = busy_market()
+    tab = flo.open_tab("/cutting")
+    tab.click("Cut Cod for ann")
+    expect stats(tab) == ["2 lb 13 oz", "1 of 3", "$66.56"]
+    expect ann.open_tab("/").texts(css(".fish .badge")) == ["Ready", "Stands", "Sealed"]
+
+    tab.click("Ran out of Cod for bo")
+    tab.click("Leave it unfilled")
+    expect stats(tab) == ["1 lb 4 oz", "1 of 2", "$27.50"]
+    expect tab.is_visible("8 oz in 1 piece, at $25.00/lb")
+    expect bo.open_tab("/").texts(css(".own-order b, .fish .badge"))
+      == ["Nothing to pay", "Ran out"]
+
+    tab.click("Undo Cod for bo")
+    tab.click("Undo Cod for ann")
+    expect stats(tab) == ["3 lb 5 oz", "0 of 3", "$66.56"] and settled(bo) == ["25 oz for 39.06"]
+  })
+}
+
+test "the list opens at the latest market day, and goes to the others" with scenarios, test_tabs {
+  play(() => {
+    flo = fishmonger()
+    tab = flo.open_tab("/cutting")
+    expect tab.is_visible("Nothing to cut")
+    tab.close()
+    _ = (list_fish(flo, "Cod"), list_fish(flo, "Hake"), list_fish(flo, "Eel", friday))
+    wait_days(1)
+    later = flo.open_tab("/cutting")
+    expect later.is_visible("Monday, Mar 1 · yesterday")
+    later.click("Mar 5")
+    expect later.is_visible("No price has been posted for Eel, so any orders are sealed.")
+    later.click("Mar 1")
+    expect later.address() == "/cutting?day=2027-03-01"
+  })
+}
+
+test "a customer can't read or mark the list, and nor can a screen that's behind" with scenarios {
+  play(() => {
+    Market { flo, ann, .. } = busy_market()
+    piece = cod_for(flo, "ann")
+    expect ann.send(Server.cutting.list(none)) fails e and e.kind is :forbidden
+    expect ann.send(Server.cutting.set_ran_out(piece, true)) fails e and e.kind is :forbidden
+    flo.send(Server.cutting.set_ran_out(piece, true))
+    expect flo.send(Server.cutting.set_wrapped(piece, true)) fails e
+      and e.code == "changed_elsewhere"
+    expect flo.send(Server.cutting.set_wrapped(cod_for(flo, "ann"), true)) fails e
+      and e.message.contains("no longer waiting")
+  })
+}
