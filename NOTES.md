@@ -43,3 +43,4 @@ Orders:
 - The cutting list has each fish's heaviest pieces first, and opens at the latest market day that has come.
 - A fishmonger can mark a piece as cut, or say that they ran out, and can undo either. A piece that ran out costs nothing.
 - Each customer has a four-digit ticket number, to tell apart two with the same name.
+- Money changes hands at the stall, and the app only records it. Handing over covers all that's waiting for a customer from that market day, and still works on a later day. The latest one can be undone.

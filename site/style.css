@@ -43,7 +43,11 @@ h2 { font-size: 1.4rem }
 .customer small { margin-inline-start: .5rem; font-weight: 400 }
 .weight { font-size: 1.1rem }
 .weight.done { color: var(--muted-foreground); font-weight: 400; text-decoration: line-through }
-.row-buttons { display: flex; align-items: center; justify-content: end; gap: .5rem }
+.bag { margin: 0; padding: .25rem 0; list-style: none }
+.bag small { margin-inline-start: .5rem; white-space: nowrap }
+.to-pay, .paid { display: block }
+.to-pay { font-size: 1.1rem }
+.row-buttons { display: flex; flex-wrap: wrap; align-items: center; justify-content: end; gap: .5rem }
 
 @media print {
   .screen-only, .row-buttons button { display: none }

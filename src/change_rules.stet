@@ -97,3 +97,11 @@ pub fn progress_is_fishmongers(before: State, after: State, tx: Tx) -> Bool {
 fn is_untouched(cut: Cut?) -> Bool {
   if cut is some(piece) { not piece.is_wrapped and piece.pickup is :due } else { true }
 }
+
+pub fn payments_are_as_posted(before: State, after: State) -> Bool {
+  after.cuts.all_changes(before.cuts, ((fish_id, _), old_cut, new_cut) => {
+    payment = new_cut?.payment() else return true
+    old_cut?.payment() == payment
+      or (old_cut?.pickup == :due and after.fish.get(fish_id)?.price() == payment.price)
+  })
+}

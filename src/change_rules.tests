@@ -5,7 +5,7 @@ import server/private_rows { Private }
 import server/saved_state
 import ../share/terms { Order }
 import ./board { friday, monday, next_friday }
-import ./state { Cut, Fish, Status }
+import ./state { Cut, Fish, Payment, Status }
 import ../share/amounts { Price }
 
 const cod = 1
@@ -126,4 +126,20 @@ test "only a fishmonger cuts and hands over" {
   expect broken_rule("flo", db => db.cuts.put((tuna, "ann"), cut)) is none
   expect broken_rule("ann", db => db.cuts.put((tuna, "ann"), cut))
     == "only a fishmonger cuts and hands over"
+}
+
+fn pay_for_tuna(edit db: State, price: Price, at: Moment = Moment.epoch()) {
+  db.cuts.put((tuna, "ann"), Cut { ounces: 25, pickup: :paid(Payment { price, at }) })
+}
+
+test "a piece is paid for once, at the posted price" {
+  expect broken_rule("flo", db => pay_for_tuna(edit db, 25.00)) is none
+  expect broken_rule("flo", db => pay_for_tuna(edit db, 25.01))
+    == "a piece is paid for once, at the posted price"
+
+  var paid = sample_state()
+  pay_for_tuna(edit paid, 25.00)
+  var paid_again = copy paid
+  pay_for_tuna(edit paid_again, 25.00, Moment.epoch() + 1h)
+  expect not payments_are_as_posted(paid, paid_again)
 }

@@ -60,6 +60,7 @@ export mutation set_wrapped(_: Staff, edit db: State, seen: Seen<Piece>, is_wrap
 // For when the orders come to more fish than there is.
 export mutation set_ran_out(_: Staff, edit db: State, seen: Seen<Piece>, ran_out: Bool) {
   var cut = unchanged_cut(db, seen)
+  if cut.pickup is :paid(_) { fail calls.invalid("That piece has already been collected.") }
   cut.pickup = if ran_out { :ran_out } else { :due }
   db.cuts.put((seen.value.fish_id, seen.value.customer_id), cut)
 }

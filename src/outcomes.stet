@@ -4,11 +4,12 @@ import time { Date }
 import ../share/amounts { Ounces, Price, Usd, cost }
 import ./state { Cut, Fish }
 
-pub type Stage = to_cut | wrapped | ran_out
+pub type Stage = to_cut | wrapped | collected | ran_out
 
 pub fn stage_of(cut: Cut) -> Stage {
   match cut.pickup {
     :due => if cut.is_wrapped { :wrapped } else { :to_cut }
+    :paid(_) => :collected
     :ran_out => :ran_out
   }
 }
@@ -18,9 +19,20 @@ pub data Portion { ounces: Ounces, price: Price, cost: Usd, stage: Stage }
 
 pub Portion is fields.Fields
 
-pub fn Portion.new(cut: Cut, price: Price) -> Portion {
+pub fn Portion.new(cut: Cut, posted: Price) -> Portion {
+  price = cut.payment()?.price else posted
   charged: Usd = if cut.pickup is :ran_out { 0 } else { cost(cut.ounces, price) }
   Portion { ounces: cut.ounces, price, cost: charged, stage: stage_of(cut) }
+}
+
+pub fn Portion.is_waiting(self) -> Bool { @stage is :to_cut | :wrapped }
+
+pub fn Portion.to_pay(self) -> Usd {
+  if @is_waiting() { @cost } else { 0 }
+}
+
+pub fn Portion.paid(self) -> Usd {
+  if @stage is :collected { @cost } else { 0 }
 }
 
 pub type Outcome = waiting | not_landed | dropped | filled(Portion)

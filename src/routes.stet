@@ -8,6 +8,7 @@ import ./cutting
 import ./listing
 import ./orders
 import ./people
+import ./pickups
 import ./prices
 import ./reset
 import ./state { database }
@@ -27,6 +28,7 @@ pub fn add(edit router: backend.Router) {
   listing.add_routes(edit router)
   orders.add_routes(edit router)
   people.add_routes(edit router)
+  pickups.add_routes(edit router)
   prices.add_routes(edit router)
   reset.add_routes(edit router)
   backend.add_sign_out(edit router, database)

@@ -49,11 +49,18 @@ pub OrderIndexes is store.Indexes<OrderKey, Private<Order>> {
   fn add_keys(edit self, _key: OrderKey, sealed: Private<Order>) { @customer.add(sealed.owner) }
 }
 
-pub type Pickup = due | ran_out
+// This keeps the price, since that may be lowered after the customer has gone.
+pub data Payment { price: Price, at: Moment }
+
+pub type Pickup = due | paid(Payment) | ran_out
 
 // What a standing order comes to once its price is posted. The fishmonger works from these, and
 // never sees the orders themselves.
 pub data Cut { ounces: Ounces, is_wrapped: Bool = false, pickup: Pickup = :due }
+
+pub fn Cut.payment(self) -> Payment? {
+  if @pickup is :paid(payment) { payment } else { none }
+}
 
 pub type State {
   // By user id. Show these to others, and not email addresses.
@@ -155,5 +162,11 @@ pub State is saved_state.Stored {
       change_rules.progress_is_fishmongers(before, after, tx),
     )
     proved require kept_progress
+
+    kept_payments = tx.keeps_rule(
+      "a piece is paid for once, at the posted price",
+      change_rules.payments_are_as_posted(before, after),
+    )
+    proved require kept_payments
   }
 }

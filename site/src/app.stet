@@ -7,6 +7,7 @@ import ./account_screen
 import ./board_screen
 import ./cutting_screen
 import ./people_screen
+import ./pickups_screen
 import ./reset_screens
 import ./sign_in { SignInForm }
 

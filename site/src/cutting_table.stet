@@ -73,6 +73,7 @@ view PieceButtons(line: Line, label: Str) {
           "Undo"
         </button>
       }
+      :collected => <span class="badge">"Collected"</span>
       :ran_out => {
         <span class="badge danger">"Ran out"</span>
         <button

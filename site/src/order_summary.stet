@@ -17,10 +17,13 @@ fn badge(own: OwnOrder) -> (Literal, Literal) {
     :waiting => ("Sealed", "primary")
     :not_landed => ("Not landed", "")
     :dropped => ("Dropped", "danger")
-    :filled(portion) if portion.stage is :ran_out => ("Ran out", "danger")
-    :filled(portion) if portion.stage is :wrapped => ("Ready", "success")
-    :filled(portion) if portion.ounces < own.order.ounces => ("Shrunk", "warning")
-    :filled(_) => ("Stands", "success")
+    :filled(portion) => match portion.stage {
+      :to_cut if portion.ounces < own.order.ounces => ("Shrunk", "warning")
+      :to_cut => ("Stands", "success")
+      :wrapped => ("Ready", "success")
+      :collected => ("Collected", "")
+      :ran_out => ("Ran out", "danger")
+    }
   }
 }
 

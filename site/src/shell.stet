@@ -20,6 +20,7 @@ pub view Shell(children: view()) in Layout {
         <NavLink path="" icon={icons.fish_symbol} label="Board"/>
         if @is_fishmonger {
           <NavLink path="cutting" icon={icons.slice} label="Cutting list"/>
+          <NavLink path="pickups" icon={icons.shopping_bag} label="Pickups"/>
         }
       </nav>
       <div class="row"><AccountMenu name={@name} is_fishmonger={@is_fishmonger}/></div>

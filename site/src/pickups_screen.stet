@@ -1,0 +1,110 @@
+// The counter, where the fishmonger finds a customer's fish and takes their money.
+import calls
+import icons { Icon }
+import time { Date }
+import extra/data_table
+import widgets/dialog
+import ../../share/amounts { dollars, weight }
+import ../../src/pickups { Bag, Item }
+import ./day_header { DayHeader }
+import ./parts { Customer, Empty, Stat }
+import ./shell { Shell }
+
+view PickupsScreen(day: Date? = none) at "/pickups" in Shell {
+  live counter = await Server.pickups.list(day)
+  live bags = @counter.bags
+
+  <DayHeader title="Pickups" path="pickups" days={@counter.days}/>
+  if @bags.is_empty() {
+    <Empty icon={icons.shopping_bag} title="Nothing to hand over">
+      "Customers are listed here once a posted price makes their order stand."
+    </Empty>
+  } else {
+    <dl class="stats">
+      <Stat
+        label="Still to come"
+        value={@bags.count(bag => bag.is_waiting).with_noun("customer", "customers")}
+      />
+      <Stat label="Still to pay" value={dollars(@bags.sum(bag => bag.to_pay))}/>
+      <Stat label="Taken" value={dollars(@bags.sum(bag => bag.paid))}/>
+    </dl>
+    <BagTable bags={@bags}/>
+  }
+}
+
+view BagTable(bags: List<Bag>) {
+  live columns = [
+    data_table.column("customer", "Customer", cell_class: "wrap", also_shows: ["ticket"]),
+    data_table.column("fish", "Fish", cell_class: "wrap", has_data: false),
+    data_table.column("to_pay", "To pay", searchable: false),
+    data_table.actions_column("Hand over", width: 170),
+  ]
+  live table = data_table.table(
+    bags,
+    bag => bag.customer_id,
+    @columns,
+    default_sort: "customer",
+    is_paged: false,
+  )
+
+  <div class="screen-only"><data_table.Search table={@table} label="Name or ticket"/></div>
+  <data_table.Table table={@table} label="Pickups">
+    view cell(bag, field) {
+      match field {
+        "customer" => <Customer name={bag.customer} ticket={bag.ticket}/>
+        "fish" => <ul class="bag">
+          for item in bag.items { <ItemLine item={item}/> }
+        </ul>
+        "to_pay" => {
+          if bag.is_waiting { <b class="to-pay">{dollars(bag.to_pay)}</b> }
+          if has_collected(bag) { <span class="paid success">"Paid {dollars(bag.paid)}"</span> }
+        }
+        else => <BagButtons bag={bag}/>
+      }
+    }
+  </data_table.Table>
+}
+
+fn has_collected(bag: Bag) -> Bool { bag.items.any(item => item.portion.stage is :collected) }
+
+view ItemLine(item: Item) {
+  <li>
+    <span class="what">"{weight(item.portion.ounces)} {item.name}"</span>
+    match item.portion.stage {
+      :to_cut => <small class="warning">"not cut yet"</small>
+      :wrapped => <small class="success">"ready"</small>
+      :collected => <small class="muted">"collected"</small>
+      :ran_out => <small class="danger">"ran out"</small>
+    }
+  </li>
+}
+
+view BagButtons(bag: Bag) {
+  live decision = calls.deciding_on(bag)
+
+  fn hand_over() {
+    total = dollars(bag.to_pay)
+    if await dialog.confirm("Take {total} from {bag.customer}", accept: "Paid {total}") {
+      await Server.pickups.hand_over(@decision.seen)
+    }
+  }
+
+  fn undo() {
+    if await dialog.confirm("Undo the last pickup by {bag.customer}?", accept: "Mark it unpaid") {
+      await Server.pickups.undo_hand_over(@decision.seen)
+    }
+  }
+
+  <div class="row-buttons">
+    if bag.is_waiting {
+      <button aria-label="Hand over to {bag.customer}" on.click={await hand_over()}>
+        <Icon name={icons.shopping_bag}/>"Hand over"
+      </button>
+    }
+    if has_collected(bag) {
+      <button class="ghost" aria-label="Undo the pickup by {bag.customer}" on.click={await undo()}>
+        "Undo"
+      </button>
+    }
+  </div>
+}

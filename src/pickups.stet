@@ -1,0 +1,85 @@
+// The counter: what each customer is collecting on a market day, and what they owe.
+import calls { Seen }
+import fields
+import time { Date }
+import server/backend { Now, Staff, Tx }
+import ../share/amounts { Usd }
+import ./calendar
+import ./cutting
+import ./market_days { DayChoice }
+import ./outcomes { Portion }
+import ./state { Payment, State }
+
+pub data Item { key fish_id: Int, name: Text, portion: Portion }
+
+// All of one customer's fish for one day.
+pub data Bag {
+  day: Date,
+  customer_id: Text,
+  customer: Text,
+  ticket: Text,
+  items: List<Item> = [],
+  to_pay: Usd = 0,
+  paid: Usd = 0,
+  is_waiting: Bool = false,
+}
+
+pub Bag is fields.Fields
+
+pub data Counter { days: DayChoice, bags: List<Bag> }
+
+export query list(_: Staff, db: State, now: Now, day: Date?) -> Counter {
+  days = market_days.choose(db, day, calendar.today(now))
+  Counter { days, bags: bags_by_customer(db, days.day).values() }
+}
+
+fn bags_by_customer(db: State, day: Date) -> Map<Text, Bag> {
+  var bags = Map<Text, Bag>()
+  for fish in cutting.fish_to_cut(db, day) {
+    for line in fish.lines {
+      cutting.Line { fish_id, customer_id, customer, ticket, portion } = line
+      edit bag = bags.get_or_insert(customer_id, Bag { day, customer_id, customer, ticket })
+      bag.items.push(Item { fish_id, name: fish.name, portion })
+      bag.to_pay += portion.to_pay()
+      bag.paid += portion.paid()
+      if portion.is_waiting() { bag.is_waiting = true }
+    }
+  }
+
+  bags
+}
+
+// Records that the customer has paid for everything that was waiting for them, and taken it.
+export mutation hand_over(_: Staff, edit db: State, edit tx: Tx, seen: Seen<Bag>) {
+  bag = unchanged_bag(db, seen)
+  if not bag.is_waiting {
+    fail calls.invalid("{bag.customer} has nothing left to collect.")
+  }
+
+  for item in bag.items {
+    price = db.listed_fish(item.fish_id).price() else panic("only a fish with a price is cut")
+    _ = db.cuts.update((item.fish_id, bag.customer_id), cut => {
+      if cut.pickup is :due { cut.pickup = :paid(Payment { price, at: tx.now }) }
+    })
+  }
+}
+
+// For a slip of the finger. If the customer has come twice, this only undoes the later visit.
+export mutation undo_hand_over(_: Staff, edit db: State, seen: Seen<Bag>) {
+  bag = unchanged_bag(db, seen)
+  keys = bag.items.map(item => (item.fish_id, bag.customer_id))
+  latest = keys.filter_map(key => db.cuts.get(key)?.payment()?.at).max()
+    else fail calls.invalid("{bag.customer} hasn’t collected anything yet.")
+  for key in keys {
+    _ = db.cuts.update(key, cut => {
+      if cut.payment()?.at == latest { cut.pickup = :due }
+    })
+  }
+}
+
+fn unchanged_bag(db: State, seen: Seen<Bag>) -> Bag {
+  bags = bags_by_customer(db, seen.value.day)
+  bag = bags.get(seen.value.customer_id) else fail calls.not_found("They have no fish that day.")
+  seen.check_unchanged(bag)
+  bag
+}
