@@ -44,3 +44,4 @@ Orders:
 - A fishmonger can mark a piece as cut, or say that they ran out, and can undo either. A piece that ran out costs nothing.
 - Each customer has a four-digit ticket number, to tell apart two with the same name.
 - Money changes hands at the stall, and the app only records it. Handing over covers all that's waiting for a customer from that market day, and still works on a later day. The latest one can be undone.
+- The offer of more fish after a price is lowered lasts until the piece is cut or the day ends.

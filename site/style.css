@@ -32,6 +32,7 @@ h2 { font-size: 1.4rem }
 .sealed { display: flex; align-items: center; gap: .5rem; color: var(--muted-foreground); font-size: .9rem }
 .own-order { display: grid; grid-template-columns: 1fr auto; align-items: center; gap: .15rem .5rem }
 .own-order small { grid-column: 1 / -1; color: var(--muted-foreground); font-size: .85rem }
+.offer { grid-column: 1 / -1; display: grid; gap: .5rem; margin-block-start: .5rem; font-size: .9rem }
 .fish .own-order { padding: .75rem; border-radius: var(--radius); background: var(--muted) }
 
 /* Ordering */

@@ -88,14 +88,17 @@ pub fn cuts_are_within_orders(before: State, after: State) -> Bool {
   })
 }
 
-pub fn progress_is_fishmongers(before: State, after: State, tx: Tx) -> Bool {
-  is_by_fishmonger(tx) or after.cuts.all_changes(before.cuts, (_, old_cut, new_cut) => {
-    is_untouched(old_cut) and is_untouched(new_cut)
+pub fn weights_stay_settled(before: State, after: State, tx: Tx) -> Bool {
+  after.cuts.all_changes(before.cuts, ((fish_id, customer_id), old_cut, new_cut) => {
+    was_settled = before.fish.get(fish_id)?.price() is not none
+    not was_settled or old_cut?.ounces == new_cut?.ounces or customer_id == tx.user_id
   })
 }
 
-fn is_untouched(cut: Cut?) -> Bool {
-  if cut is some(piece) { not piece.is_wrapped and piece.pickup is :due } else { true }
+pub fn progress_is_fishmongers(before: State, after: State, tx: Tx) -> Bool {
+  is_by_fishmonger(tx) or after.cuts.all_changes(before.cuts, (_, old_cut, new_cut) => {
+    (old_cut?.is_untouched() else true) and (new_cut?.is_untouched() else true)
+  })
 }
 
 pub fn payments_are_as_posted(before: State, after: State) -> Bool {

@@ -121,6 +121,15 @@ test "nobody gets or owes more than they agreed to" {
   expect not cuts_are_within_orders(before, too_heavy)
 }
 
+test "only its customer changes a settled weight" {
+  lowering_and_growing = broken_rule("flo", db => {
+    set_status(edit db, tuna, :priced(20.00))
+    db.cuts.put((tuna, "ann"), Cut { ounces: 32 })
+  })
+
+  expect lowering_and_growing == "only its customer changes a settled weight"
+}
+
 test "only a fishmonger cuts and hands over" {
   cut = each(Cut { ounces: 25, is_wrapped: true }, Cut { ounces: 25, pickup: :ran_out })
   expect broken_rule("flo", db => db.cuts.put((tuna, "ann"), cut)) is none

@@ -8,17 +8,26 @@ import ../share/order_form { OrderForm }
 import ../share/terms { Order }
 import ./access
 import ./calendar
+import ./offers { Offer, offer_for }
 import ./outcomes { Outcome, outcome_of }
 import ./state { State }
 
-pub data OwnOrder { key fish_id: Int, fish_name: Text, day: Date, order: Order, outcome: Outcome }
+pub data OwnOrder {
+  key fish_id: Int,
+  fish_name: Text,
+  day: Date,
+  order: Order,
+  outcome: Outcome,
+  offer: Offer?,
+}
 
 export query mine(user: User, db: State, now: Now) -> List<OwnOrder> {
   today = calendar.today(now)
   access.ordered_fish_ids(db, user).filter_map(fish_id => {
     (fish, order) = (try db.fish.get(fish_id), try access.own_order(db, user, fish_id))
     outcome = outcome_of(fish, db.cuts.get((fish_id, user.id)), today)
-    OwnOrder { fish_id, fish_name: fish.name, day: fish.day, order, outcome }
+    offer = offer_for(db, (fish_id, user.id), today)
+    OwnOrder { fish_id, fish_name: fish.name, day: fish.day, order, outcome, offer }
   })
 }
 

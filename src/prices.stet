@@ -17,6 +17,17 @@ export mutation post(_: Staff, edit db: State, edit tx: Tx, fish_id: Int, price:
   cut_standing_orders(edit db, fish_id)
 }
 
+// This makes each piece that hasn't been collected cheaper, and changes no weights.
+export mutation lower(_: Staff, edit db: State, edit tx: Tx, fish_id: Int, price: Price) {
+  fish = todays_fish(db, fish_id, tx.now)
+  posted = fish.price() else fail calls.invalid("{fish.name} has no price to lower.")
+  if price >= posted {
+    fail calls.invalid("{fish.name} is posted at {per_pound(posted)}, and can only go down.")
+  }
+
+  db.fish.put(fish_id, Fish { ..fish, status: :priced(price) })
+}
+
 fn cut_standing_orders(edit db: State, fish_id: Int) {
   posted = copy db
   keys = posted.orders.keys_in(:under(fish_id))

@@ -4,12 +4,18 @@ import test_tabs { css }
 import server/scenarios { TestClient, becomes_true, wait }
 import ./account { joined }
 import ./board { fishmonger, friday, list_fish, listings, wait_days }
+import ./cutting { Market, busy_market }
 import ./main { play }
 import ./orders { ordering, orders_of, place, settled }
+import ./pickups { bag_of, collect }
 import ./prices
 
 pub fn post_price(flo: TestClient, fish_id: Int, price: Price) {
   flo.send(Server.prices.post(fish_id, price))
+}
+
+pub fn lower_price(flo: TestClient, fish_id: Int, price: Price) {
+  flo.send(Server.prices.lower(fish_id, price))
 }
 
 test "a price makes each of its fish's orders stand, shrink or drop" with scenarios {
@@ -98,6 +104,22 @@ test "a price and its cuts are saved together, even if the server crashes" with 
   })
 }
 
+test "a lower price makes what's still to collect cheaper, and changes nothing else"
+    with scenarios {
+  play(() => {
+    Market { flo, ann, bo, cy, cod, tuna } = busy_market()
+    collect(flo, "ann")
+    at_old_price = Seen.of(bag_of(flo, "bo"))
+    expect lower_price(bo, cod, 1.00) fails e and e.kind is :forbidden
+    expect lower_price(flo, tuna, 1.00) fails e and e.message == "Tuna has no price to lower."
+    lower_price(flo, cod, 16.00)
+    expect settled(ann)[0] == "8 oz for 12.50"
+    expect settled(bo) == ["25 oz for 25.00"] and settled(cy) == ["dropped"]
+    expect flo.send(Server.pickups.hand_over(at_old_price)) fails e
+      and e.code == "changed_elsewhere"
+  })
+}
+
 // ## Through the page
 
 test "a customer's open page shows each order's fate as the prices are posted"
@@ -140,5 +162,18 @@ test "a customer who is still typing when the price is posted is told so"
     tab.click("Place order")
     expect tab.is_visible("The price of Cod has been posted, so its orders are closed.")
     expect orders_of(ann).is_empty()
+  })
+}
+
+test "a posted price can be lowered, but not raised" with scenarios, test_tabs {
+  play(() => {
+    tab = busy_market().flo.open_tab("/")
+    tab.click("Lower the price of Cod")
+    tab.type("New price", "25.01")
+    tab.click("Lower to $25.01/lb")
+    expect tab.is_visible("Cod is posted at $25.00/lb, and can only go down.")
+    tab.type("New price", "23")
+    tab.click("Lower to $23.00/lb")
+    expect tab.texts(css(".tag b")) == ["$23.00", "$12.00", "Market"]
   })
 }

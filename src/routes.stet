@@ -6,6 +6,7 @@ import ./account_mail
 import ./board
 import ./cutting
 import ./listing
+import ./offers
 import ./orders
 import ./people
 import ./pickups
@@ -26,6 +27,7 @@ pub fn add(edit router: backend.Router) {
   board.add_routes(edit router)
   cutting.add_routes(edit router)
   listing.add_routes(edit router)
+  offers.add_routes(edit router)
   orders.add_routes(edit router)
   people.add_routes(edit router)
   pickups.add_routes(edit router)

@@ -58,6 +58,8 @@ pub type Pickup = due | paid(Payment) | ran_out
 // never sees the orders themselves.
 pub data Cut { ounces: Ounces, is_wrapped: Bool = false, pickup: Pickup = :due }
 
+pub fn Cut.is_untouched(self) -> Bool { not @is_wrapped and @pickup is :due }
+
 pub fn Cut.payment(self) -> Payment? {
   if @pickup is :paid(payment) { payment } else { none }
 }
@@ -156,6 +158,12 @@ pub State is saved_state.Stored {
       change_rules.cuts_are_within_orders(before, after),
     )
     proved require kept_ceilings
+
+    kept_settled = tx.keeps_rule(
+      "only its customer changes a settled weight",
+      change_rules.weights_stay_settled(before, after, tx),
+    )
+    proved require kept_settled
 
     kept_progress = tx.keeps_rule(
       "only a fishmonger cuts and hands over",

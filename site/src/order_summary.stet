@@ -1,5 +1,7 @@
 // Tells a customer what has become of one order, and why.
+import calls
 import ../../share/amounts { dollars, per_pound, weight }
+import ../../src/offers { Offer }
 import ../../src/orders { OwnOrder }
 
 pub view OrderSummary(own: OwnOrder) {
@@ -9,6 +11,18 @@ pub view OrderSummary(own: OwnOrder) {
     <b>{headline(own)}</b>
     <span class="badge {tone}">{label}</span>
     <small>{explanation(own)}</small>
+    if own.offer is some(offer) { <LowerPriceOffer fish_id={own.fish_id} offer={offer}/> }
+  </div>
+}
+
+view LowerPriceOffer(fish_id: Int, offer: Offer) {
+  live decision = calls.deciding_on(offer)
+
+  <div class="offer">
+    <p>"The price has come down since."</p>
+    <button class="primary" on.click={await Server.offers.accept(fish_id, @decision.seen)}>
+      "Take {weight(offer.ounces)} for {dollars(offer.cost)}"
+    </button>
   </div>
 }
 

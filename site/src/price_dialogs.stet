@@ -34,3 +34,32 @@ pub view PostPriceDialog(fish: Listing, on.close) {
     </form>
   </dialog.Dialog>
 }
+
+pub view LowerPriceDialog(fish: Listing, on.close) {
+  var draft = Draft<Price>.blank()
+
+  <dialog.Dialog aria-label="Lower a price" on.close={on.close()}>
+    <form
+      edits={edit @draft}
+      key={fish.id}
+      on.submit={
+        await Server.prices.lower(fish.id, form)
+        await on.close()
+      }
+    >
+      <hgroup>
+        <h2>{fish.name}</h2>
+        <p>
+          "Everyone who hasn’t collected yet will pay the lower price. You can’t put it back up."
+        </p>
+      </hgroup>
+      <PriceField label="New price" value={edit @draft} autofocus/>
+      <footer>
+        <button type="button" on.click={on.close()}>"Cancel"</button>
+        <button class="primary">
+          if @draft.value() is some(price) { "Lower to {per_pound(price)}" } else { "Lower" }
+        </button>
+      </footer>
+    </form>
+  </dialog.Dialog>
+}
