@@ -1,12 +1,14 @@
+import calls { Seen }
 import server/access_test { Customer }
-import server/scenarios { anonymous }
+import server/scenarios { TestClient, anonymous }
 import server/two_worlds
 import ./account { joined, signed_in }
 import ./board { fishmonger, friday, list_fish, listings }
 import ./main { play }
+import ./offers { Offer }
 import ./orders { ordering, place }
 import ./people { invited }
-import ./prices { post_price }
+import ./prices { lower_price, post_price }
 
 // This fails if a user can see or change what's another's, or use what's only for staff. It finds
 // each export by itself, and the list says what the app is meant to share.
@@ -45,6 +47,9 @@ test "nobody else can tell that a fish with no price has been ordered" with scen
 
     post_price(flo, list_fish(flo, "Hake"), 12.00)
     _ = flo.post_call(ordering(cod, 16, 20.00))
+    _ = flo.post_call(Server.prices.post(cod, 18.00))
+    _ = flo.post_call(Server.prices.lower(cod, 18.00))
+    _ = flo.post_call(Server.offers.accept(cod, Seen.of(Offer { ounces: 16, cost: 18.00 })))
     place(bo, cod, 16, 20.00)
   })
 }
@@ -89,6 +94,7 @@ fn set_up_users(name: Str) -> Customer {
   ((clerk, _), (leaver, leaver_id)) =
     (invited("clerk-{name}", :fishmonger), invited("left-{name}", :fishmonger))
   place(user, listings()[0].id, 16, 20.00)
+  take_a_lower_price(admin, user)
   Customer {
     people: [user],
     staff: [copy admin, copy clerk],  // They may see every user's data.
@@ -99,4 +105,13 @@ fn set_up_users(name: Str) -> Customer {
     refused: [(signed_out, "/_calls/account/my_name"), (clerk, only_for_admins)],
     leavers: [(leaver, admin.new_call(Server.people.set_disabled(leaver_id, true)))],
   }
+}
+
+// The test can't reach an offer by itself.
+fn take_a_lower_price(flo: TestClient, customer: TestClient) {
+  fish_id = list_fish(flo, if listings().size == 1 { "Hake" } else { "Tuna" })
+  place(customer, fish_id, 16, 20.00)
+  post_price(flo, fish_id, 25.00)
+  lower_price(flo, fish_id, 20.00)
+  customer.send(Server.offers.accept(fish_id, Seen.of(Offer { ounces: 16, cost: 20.00 })))
 }
