@@ -40,6 +40,21 @@ h2 { font-size: 1.4rem }
 .forecast { display: grid; gap: .5rem; padding: 1rem; border-radius: var(--radius); background: var(--muted) }
 .forecast input { width: 100% }
 
+/* Receipts */
+.receipts { align-items: start; grid-template-columns: repeat(auto-fill, minmax(min(24rem, 100%), 1fr)) }
+.receipt { padding: 0; overflow: hidden; overflow-wrap: anywhere }
+.receipt > * { margin: 0 }
+.receipt > header { display: flex; flex-wrap: wrap; align-items: baseline; justify-content: space-between; padding: 1rem 1.25rem; background: var(--slate); color: var(--chalk) }
+.receipt > header > * { color: inherit }
+.receipt ul { padding: 0 1.25rem; list-style: none }
+.receipt li { margin: 0; padding-block: 1rem; border-block-end: 1px dashed var(--input) }
+.receipt li > button { margin: .25rem -.75rem -.5rem; color: var(--primary-text) }
+.receipt h3 { margin-block-end: .25rem; font-size: 1.15rem }
+.totals { display: grid; grid-template-columns: 1fr; gap: .25rem; padding: 1rem 1.25rem }
+.totals > div { display: flex; align-items: baseline; justify-content: space-between; gap: 1rem }
+.totals dd { margin: 0 }
+.totals > :last-child dd { font: 700 1.75rem var(--font-heading) }
+
 /* The fishmonger's lists */
 .customer small { margin-inline-start: .5rem; font-weight: 400 }
 .weight { font-size: 1.1rem }

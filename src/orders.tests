@@ -37,7 +37,7 @@ pub fn settled(customer: TestClient) -> List<Text> {
     :filled(portion) => "{portion.ounces} oz for {portion.cost}"
     :waiting => "waiting"
     :not_landed => "not landed"
-    :dropped => "dropped"
+    :dropped(_) => "dropped"
   })
 }
 

@@ -35,11 +35,15 @@ pub fn Portion.paid(self) -> Usd {
   if @stage is :collected { @cost } else { 0 }
 }
 
-pub type Outcome = waiting | not_landed | dropped | filled(Portion)
+pub type Outcome = waiting | not_landed | dropped(Price) | filled(Portion)
 
 pub fn outcome_of(fish: Fish, cut: Cut?, today: Date) -> Outcome {
   match fish.status {
     :expected => if today <= fish.day { :waiting } else { :not_landed }
-    :priced(price) => if cut is some(piece) { :filled(Portion(piece, price)) } else { :dropped }
+    :priced(price) => if cut is some(piece) {
+      :filled(Portion(piece, price))
+    } else {
+      :dropped(price)
+    }
   }
 }

@@ -11,6 +11,7 @@ import ./orders
 import ./people
 import ./pickups
 import ./prices
+import ./receipts
 import ./reset
 import ./state { database }
 
@@ -32,6 +33,7 @@ pub fn add(edit router: backend.Router) {
   people.add_routes(edit router)
   pickups.add_routes(edit router)
   prices.add_routes(edit router)
+  receipts.add_routes(edit router)
   reset.add_routes(edit router)
   backend.add_sign_out(edit router, database)
   router.background(() => account_mail.send_codes(database))

@@ -6,6 +6,7 @@ import ./layout { Layout }
 import ./account_screen
 import ./board_screen
 import ./cutting_screen
+import ./orders_screen
 import ./people_screen
 import ./pickups_screen
 import ./reset_screens

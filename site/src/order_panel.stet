@@ -29,7 +29,7 @@ pub view OrderPanel(fish: Listing, mine: OwnOrder?) {
   }
 }
 
-view WithdrawButton(own: OwnOrder) {
+pub view WithdrawButton(own: OwnOrder) {
   live decision = calls.deciding_on(own.order)
 
   <button

@@ -30,7 +30,7 @@ fn badge(own: OwnOrder) -> (Literal, Literal) {
   match own.outcome {
     :waiting => ("Sealed", "primary")
     :not_landed => ("Not landed", "")
-    :dropped => ("Dropped", "danger")
+    :dropped(_) => ("Dropped", "danger")
     :filled(portion) => match portion.stage {
       :to_cut if portion.ounces < own.order.ounces => ("Shrunk", "warning")
       :to_cut => ("Stands", "success")
@@ -44,7 +44,7 @@ fn badge(own: OwnOrder) -> (Literal, Literal) {
 fn headline(own: OwnOrder) -> Text {
   match own.outcome {
     :waiting => "{weight(own.order.ounces)}, up to {per_pound(own.order.limit)}"
-    :not_landed | :dropped => "Nothing to pay"
+    :not_landed | :dropped(_) => "Nothing to pay"
     :filled(portion) if portion.stage is :ran_out => "Nothing to pay"
     :filled(portion) => "{weight(portion.ounces)} for {dollars(portion.cost)}"
   }

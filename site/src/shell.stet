@@ -21,6 +21,8 @@ pub view Shell(children: view()) in Layout {
         if @is_fishmonger {
           <NavLink path="cutting" icon={icons.slice} label="Cutting list"/>
           <NavLink path="pickups" icon={icons.shopping_bag} label="Pickups"/>
+        } else {
+          <NavLink path="orders" icon={icons.receipt_text} label="Your orders"/>
         }
       </nav>
       <div class="row"><AccountMenu name={@name} is_fishmonger={@is_fishmonger}/></div>

@@ -1,0 +1,53 @@
+import test_tabs { BrowserTab, css }
+import server/scenarios
+import ./account { joined }
+import ./board { friday, list_fish, next_friday, wait_days }
+import ./cutting { Market, busy_market }
+import ./main { play }
+import ./orders { place }
+import ./pickups { bag_of, collect }
+
+with scenarios, test_tabs
+
+fn totals(tab: BrowserTab) -> List<Text> { tab.texts(css(".totals dt, .totals dd")) }
+
+test "a customer sees the same ticket and total as the counter does" {
+  play(() => {
+    Market { flo, ann, .. } = busy_market()
+    tab = ann.open_tab("/orders")
+    expect tab.is_visible("Ticket {bag_of(flo, "ann").ticket}")
+    expect tab.texts(css(".receipt h3")) == ["Cod at $25.00/lb", "Hake at $12.00/lb", "Tuna"]
+    expect tab.texts(css(".own-order b"))
+      == ["8 oz for $12.50", "1 lb 4 oz for $15.00", "1 lb, up to $40.00/lb"]
+    expect totals(tab) == ["To pay so far", "$27.50", "At most, once it’s all priced", "$67.50"]
+
+    tab.click("Withdraw Tuna")
+    tab.click("Withdraw it")
+    expect totals(tab) == ["To pay at the stall", "$27.50"]
+    collect(flo, "ann")
+    tab.reload()
+    expect totals(tab) == ["Paid", "$27.50"]
+  })
+}
+
+test "a dropped order says what the price was, and costs nothing" {
+  play(() => {
+    tab = busy_market().cy.open_tab("/orders")
+    expect tab.texts(css(".receipt h3, .own-order .badge")) == ["Cod at $25.00/lb", "Dropped"]
+    expect totals(tab) == ["To pay at the stall", "$0.00"]
+    expect joined("di").open_tab("/orders").is_visible("No orders coming up")
+  })
+}
+
+test "each market day has its own receipt, with the past ones last" {
+  play(() => {
+    Market { flo, ann, .. } = busy_market()
+    place(ann, list_fish(flo, "Eel", next_friday), 16, 9.00)
+    place(ann, list_fish(flo, "Eel", friday), 8, 9.00)
+    wait_days(1)
+    tab = ann.open_tab("/orders")
+    expect tab.texts(css("h2")) == ["Friday, Mar 5", "Friday, Mar 12", "Earlier", "Monday, Mar 1"]
+    expect tab.texts(css(".totals dd")) == ["$4.50", "$9.00", "$27.50"]
+    expect tab.is_visible("Not landed")
+  })
+}
