@@ -61,8 +61,10 @@ fn set_status(edit db: State, id: Int, status: Status) {
 
 test "a posted price is never raised" {
   expect broken_rule("flo", db => set_status(edit db, tuna, :priced(24.99))) is none
-  expect broken_rule("flo", db => set_status(edit db, tuna, each(:priced(25.01), :expected)))
-    == "a posted price is never raised"
+  expect broken_rule(
+    "flo",
+    db => set_status(edit db, tuna, each(:priced(25.01), :expected, :called_off)),
+  ) == "a posted price is never raised"
 }
 
 test "a price is only set on market day" {

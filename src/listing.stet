@@ -1,5 +1,6 @@
-// How a fishmonger says which fish are expected.
-import calls
+// How a fishmonger says which fish are expected. Nothing here looks at the orders, so no answer or
+// refusal can hint that there are any.
+import calls { Edit }
 import time { Date }
 import unicode
 import server/backend { Staff, Tx }
@@ -36,4 +37,21 @@ export mutation add(
   id = db.fish.size() + 1
   db.fish.insert(id, Fish { day, name: trimmed, note })
   id
+}
+
+export mutation change_note(_: Staff, edit db: State, fish_id: Int, note: Edit<Note>) -> Note {
+  var fish = db.listed_fish(fish_id)
+  fish.note = note.over(fish.note)
+  db.fish.put(fish_id, fish)
+  fish.note
+}
+
+// For a fish that didn't come in, or was listed by mistake. Its orders lapse, and stay sealed.
+export mutation call_off(_: Staff, edit db: State, fish_id: Int) {
+  fish = db.listed_fish(fish_id)
+  if fish.status is :priced(_) {
+    fail calls.invalid("{fish.name} has a price. If you run out, say so on the cutting list.")
+  }
+
+  db.fish.put(fish_id, Fish { ..fish, status: :called_off })
 }

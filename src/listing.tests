@@ -1,8 +1,10 @@
 import test_tabs { css }
-import server/scenarios { anonymous }
+import server/scenarios { anonymous, becomes_true }
 import ./account { joined }
 import ./board { fishmonger, friday, list_fish, listings, monday, next_friday }
 import ./main { play }
+import ./orders { place, settled }
+import ./prices { post_price }
 
 with scenarios
 
@@ -46,5 +48,51 @@ test "a market day is from today to eight weeks ahead" {
       and e.message == "That day has already passed."
     expect list_fish(flo, "Cod", monday.plus_days(57) else never) fails e
       and e.message == "Choose a day in the next 8 weeks."
+  })
+}
+
+test "a fishmonger changes a note" with test_tabs {
+  play(() => {
+    flo = fishmonger()
+    (cod, tab) = (list_fish(flo, "Cod"), flo.open_tab("/"))
+    tab.click("More for Cod")
+    tab.click("Change the note")
+    tab.type("Note", "Skin on")
+    tab.click("Save")
+    expect tab.is_visible("Skin on")
+    expect flo.send(Server.listing.change_note(cod, Edit.of("", "Stale"))) fails e
+      and e.code == "changed_elsewhere"
+  })
+}
+
+test "calling a fish off cancels its orders, and tells those who placed them" with test_tabs {
+  play(() => {
+    (flo, ann, bo) = (fishmonger(), joined("ann"), joined("bo"))
+    cod = list_fish(flo, "Cod")
+    place(ann, cod, 16, 20.00)
+    (stall, home) = (flo.open_tab("/"), ann.open_tab("/"))
+    stall.click("More for Cod")
+    stall.click("It isn’t coming in")
+    stall.click("Call it off")
+    expect listings().is_empty()
+    expect becomes_true(
+      5s,
+      () => home.is_visible("Cod was called off for Monday, Mar 1, so that order is canceled."),
+    )
+    expect place(bo, cod, 16, 20.00) fails e and e.message == "Cod isn’t coming in after all."
+    expect post_price(flo, cod, 18.00) fails e and e.message == "Cod has been called off."
+
+    // Listing it again starts afresh.
+    post_price(flo, list_fish(flo, "Cod"), 18.00)
+    expect settled(ann) == ["not landed"]
+  })
+}
+
+test "a fish with a price can't be called off, to be listed again for more" {
+  play(() => {
+    flo = fishmonger()
+    cod = list_fish(flo, "Cod")
+    post_price(flo, cod, 18.00)
+    expect flo.send(Server.listing.call_off(cod)) fails e and e.message.contains("Cod has a price.")
   })
 }

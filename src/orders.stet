@@ -61,5 +61,6 @@ fn check_open(db: State, fish_id: Int, now: Moment) {
     fail calls.invalid("The price of {fish.name} has been posted, so its orders are closed.")
   }
 
+  if fish.status is :called_off { fail calls.invalid("{fish.name} isn’t coming in after all.") }
   if fish.day < calendar.today(now) { fail calls.invalid("That market day is over.") }
 }

@@ -40,6 +40,7 @@ pub type Outcome = waiting | not_landed | dropped(Price) | filled(Portion)
 pub fn outcome_of(fish: Fish, cut: Cut?, today: Date) -> Outcome {
   match fish.status {
     :expected => if today <= fish.day { :waiting } else { :not_landed }
+    :called_off => :not_landed
     :priced(price) => if cut is some(piece) {
       :filled(Portion(piece, price))
     } else {

@@ -86,7 +86,7 @@ test "an order that races the price is either settled or refused" with scenarios
 
       expect is_saved[1] != is_saved[2]
       price: Price = if is_saved[1] { 18.00 } else { 19.00 }
-      expect listings()[0].status == :priced(price)
+      expect listings()[0].price == price
       expect settled(ann).join("") == if is_saved[0] { "16 oz for {price}" } else { "" }
     })
   })
@@ -168,7 +168,8 @@ test "a customer who is still typing when the price is posted is told so"
 test "a posted price can be lowered, but not raised" with scenarios, test_tabs {
   play(() => {
     tab = busy_market().flo.open_tab("/")
-    tab.click("Lower the price of Cod")
+    tab.click("More for Cod")
+    tab.click("Lower the price")
     tab.type("New price", "25.01")
     tab.click("Lower to $25.01/lb")
     expect tab.is_visible("Cod is posted at $25.00/lb, and can only go down.")

@@ -21,7 +21,7 @@ pub type FishName = Text
 
 pub type Note = Text where it.char_count() <= 200, "Keep this to 200 characters."
 
-pub type Status = expected | priced(Price)
+pub type Status = expected | priced(Price) | called_off
 
 // One kind of fish, on one market day.
 pub data Fish { day: time.Date, name: FishName, note: Note, status: Status = :expected }
@@ -30,11 +30,12 @@ pub fn Fish.price(self) -> Price? {
   if @status is :priced(price) { price } else { none }
 }
 
-// `kind` is the name, without regard to case.
+// `kind` is the name, without regard to case. A fish that's been called off is in neither index.
 pub data FishIndexes { day: store.Index<time.Date>, kind: store.Index<(Text, time.Date)> }
 
 pub FishIndexes is store.Indexes<Int, Fish> {
   fn add_keys(edit self, _id: Int, fish: Fish) {
+    if fish.status is :called_off { return }
     @day.add(fish.day)
     @kind.add_unique((unicode.name_key(fish.name), fish.day))
   }

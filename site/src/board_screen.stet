@@ -35,6 +35,11 @@ view BoardScreen() at "/" in Shell {
       </button>
     }
   </header>
+  for own in @my_orders if own.outcome is :not_landed and own.day >= @upcoming.today {
+    <p class="alert warning">
+      "{own.fish_name} was called off for {day_name(own.day)}, so that order is canceled."
+    </p>
+  }
   if @upcoming.days.is_empty() {
     <Empty icon={icons.sailboat} title="Nothing is listed yet">
       if @is_fishmonger {

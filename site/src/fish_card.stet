@@ -16,8 +16,8 @@ pub view FishCard(fish: Listing, children: view()) {
 }
 
 view PriceTag(fish: Listing) {
-  match fish.status {
-    :expected => <p class="tag"><b>"Market"</b><small>"price"</small></p>
-    :priced(price) => <p class="tag posted"><b>{dollars(price)}</b><small>"a pound"</small></p>
+  match fish.price {
+    none => <p class="tag"><b>"Market"</b><small>"price"</small></p>
+    some(price) => <p class="tag posted"><b>{dollars(price)}</b><small>"a pound"</small></p>
   }
 }

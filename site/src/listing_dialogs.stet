@@ -1,6 +1,8 @@
 // The fishmonger's forms for what's on the board.
+import editing { Draft }
 import time { Date }
 import widgets/dialog
+import ../../src/board { Listing }
 import ../../src/listing
 import ./layout { Field }
 
@@ -35,6 +37,28 @@ pub view NewFishDialog(suggested_day: Date, on.close) {
       <footer>
         <button type="button" on.click={on.close()}>"Cancel"</button>
         <button class="primary">"Add to the board"</button>
+      </footer>
+    </form>
+  </dialog.Dialog>
+}
+
+pub view NoteDialog(fish: Listing, on.close) {
+  var draft = Draft.of(fish.note)
+
+  <dialog.Dialog aria-label="Change a note" on.close={on.close()}>
+    <form
+      edits={edit @draft}
+      key={fish.id}
+      on.submit={
+        await Server.listing.change_note(fish.id, form)
+        await on.close()
+      }
+    >
+      <h2>{fish.name}</h2>
+      <Field label="Note" value={edit @draft} autofocus/>
+      <footer>
+        <button type="button" on.click={on.close()}>"Cancel"</button>
+        <button class="primary">"Save"</button>
       </footer>
     </form>
   </dialog.Dialog>

@@ -17,7 +17,7 @@ pub view OrderPanel(fish: Listing, mine: OwnOrder?) {
         <WithdrawButton own={own}/>
       </div>
     }
-  } else if fish.status is not :expected {
+  } else if fish.price is not none {
     <p class="muted">"Orders are closed."</p>
   } else {
     <button class="primary" aria-label="Order {fish.name}" on.click={@is_ordering = true}>
