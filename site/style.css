@@ -29,6 +29,8 @@ h2 { font-size: 1.4rem }
 .tag b { font: 700 1.2rem / 1.15 var(--font-heading) }
 .tag small { color: inherit; font-size: .75rem }
 .tag.posted { border: 3px solid var(--wood); background: var(--slate); color: var(--chalk) }
+.last-price { margin-block-start: .35rem; color: var(--primary-text); font-size: .85rem }
+.list-again { padding: 1.25rem; border: 1.5px dashed var(--input); border-radius: var(--radius) }
 .sealed { display: flex; align-items: center; gap: .5rem; color: var(--muted-foreground); font-size: .9rem }
 .own-order { display: grid; grid-template-columns: 1fr auto; align-items: center; gap: .15rem .5rem }
 .own-order small { grid-column: 1 / -1; color: var(--muted-foreground); font-size: .85rem }
@@ -37,6 +39,9 @@ h2 { font-size: 1.4rem }
 
 /* Ordering */
 .pair { display: grid; grid-template-columns: 1fr 1fr; gap: 1rem; align-items: start }
+.past-prices { display: flex; flex-wrap: wrap; gap: .25rem 1.5rem; margin: -.5rem 0 0; padding: 0; list-style: none; font-size: .9rem }
+.past-prices li { display: grid; margin: 0 }
+.past-prices small { color: var(--muted-foreground); font-size: .8rem }
 .forecast { display: grid; gap: .5rem; padding: 1rem; border-radius: var(--radius); background: var(--muted) }
 .forecast input { width: 100% }
 

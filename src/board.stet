@@ -1,24 +1,55 @@
 // The fish for today and the days to come. Anyone may read this, as they could a chalkboard.
 import time { Date }
+import unicode
 import server/backend { Now }
 import ../share/amounts { Price }
 import ./calendar
-import ./state { Note, State }
+import ./state { Fish, Note, State }
 
-pub data Listing { key id: Int, name: Text, note: Note, price: Price? }
+const max_past_prices = 4
+
+pub data PastPrice { key day: Date, price: Price }
+
+// `past_prices` are those of the same kind of fish, latest first. They help in choosing a limit.
+pub data Listing {
+  key id: Int,
+  name: Text,
+  note: Note,
+  price: Price?,
+  past_prices: List<PastPrice>,
+}
+
 pub data MarketDay { key day: Date, fish: List<Listing> }
-
-// `suggested_day` is the one that a fishmonger is most likely to list fish for.
-pub data Board { today: Date, suggested_day: Date, days: List<MarketDay> }
+pub data Board { today: Date, days: List<MarketDay> }
 
 export query upcoming(db: State, now: Now) -> Board by anyone {
   today = calendar.today(now)
   var by_day = Map<Date, List<Listing>>()
   for (id, fish) in db.fish.all_by(it => it.day).from(today).to_list() {
-    by_day.get_or_insert(fish.day, [])
-      .push(Listing { id, name: fish.name, note: fish.note, price: fish.price() })
+    listing = Listing {
+      id,
+      name: fish.name,
+      note: fish.note,
+      price: fish.price(),
+      past_prices: past_prices(db, fish),
+    }
+
+    by_day.get_or_insert(fish.day, []).push(listing)
   }
 
-  days = by_day.map((day, fish) => MarketDay { day, fish })
-  Board { today, suggested_day: calendar.friday_on_or_after(today), days }
+  Board { today, days: by_day.map((day, fish) => MarketDay { day, fish }) }
+}
+
+fn past_prices(db: State, fish: Fish) -> List<PastPrice> {
+  var found = List<PastPrice>()
+  for row in db.fish.all_by(it => it.kind).under(unicode.name_key(fish.name)).reversed() {
+    other = row.value()
+    if other.day < fish.day and other.price() is some(price) {
+      found.push(PastPrice { day: other.day, price })
+    }
+
+    if found.size == max_past_prices { break }
+  }
+
+  found
 }

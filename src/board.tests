@@ -3,6 +3,7 @@ import server/scenarios { TestClient, anonymous, wait }
 import ./account { joined, signed_in }
 import ./listing
 import ./main { play }
+import ./prices { post_price }
 import ./state { FishName }
 
 // Each scene starts on this Monday, just after 4 in the morning at the stall.
@@ -42,5 +43,28 @@ test "a day stays on the board until midnight at the stall" with scenarios {
     expect listings().size == 1
     wait(10m)
     expect listings().is_empty()
+  })
+}
+
+test "a fish shows its last four prices, and one far from the last is questioned"
+    with scenarios, test_tabs {
+  play(() => {
+    flo = fishmonger()
+    prices: [Price] = [11.00, 12.00, 13.00, 14.00, 15.00]
+    for i, day in monday.through(friday) {
+      post_price(flo, list_fish(flo, "cod", day), prices[i])
+      post_price(flo, list_fish(flo, "Cod cheeks", day), 30.00)
+      wait_days(1)
+    }
+
+    _ = list_fish(flo, "Cod", friday.plus_days(1) else never)
+    tab = flo.open_tab("/")
+    expect tab.is_visible("Was $15.00/lb on Mar 5")
+    tab.click("Post the price of Cod")
+    expect tab.texts(css(".past-prices b")) == ["$15.00", "$14.00", "$13.00", "$12.00"]
+    for (typed, is_odd) in [("160", true), ("1.60", true), ("16", false)] {
+      tab.type("Today’s price", typed)
+      expect tab.is_visible("That’s a long way from $15.00/lb. Is it right?") == is_odd
+    }
   })
 }

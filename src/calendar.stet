@@ -7,6 +7,8 @@ pub fn today(now: Moment) -> Date {
   zone.to_local(now).date
 }
 
-pub fn friday_on_or_after(day: Date) -> Date {
-  day.plus_days((5 - day.weekday()).floor_mod(7)) else panic("the calendar ends on a Friday")
+pub fn coming_friday(from: Date, skip_today: Bool) -> Date {
+  days_left = (5 - from.weekday()).floor_mod(7)
+  from.plus_days(if days_left == 0 and skip_today { 7 } else { days_left })
+    else panic("it's not yet the year 9999")
 }

@@ -3,11 +3,33 @@
 import calls { Edit }
 import time { Date }
 import unicode
-import server/backend { Staff, Tx }
+import server/backend { Now, Staff, Tx }
 import ./calendar
 import ./state { Fish, FishName, Note, State }
 
 const max_weeks_ahead = 8
+const recent_listings = 40
+
+pub data Regular { key name: FishName, note: Note }
+pub data Suggestions { day: Date, fish: List<Regular> }
+
+// The coming Friday, and the recent fish that aren't listed for it yet. Once a Friday's prices
+// start to go up, it's time for the next one.
+export query suggestions(_: Staff, db: State, now: Now) -> Suggestions {
+  today = calendar.today(now)
+  has_begun = db.fish.all_with_key(it => it.day, today).values().any(it => it.price() is not none)
+  day = calendar.coming_friday(today, skip_today: has_begun)
+
+  var kinds = Set<Text>(), regulars = List<Regular>()
+  for fish in db.fish.all_by(it => it.day).reversed().limit(recent_listings).values() {
+    kind = unicode.name_key(fish.name)
+    if kinds.add(kind) and db.fish.find(it => it.kind, (kind, day)) is none {
+      regulars.push(Regular { name: fish.name, note: fish.note })
+    }
+  }
+
+  Suggestions { day, fish: regulars.sorted_by(it => unicode.name_key(it.name)) }
+}
 
 // Returns the new fish's id.
 export mutation add(

@@ -1,7 +1,7 @@
 import test_tabs { css }
 import server/scenarios { anonymous, becomes_true }
 import ./account { joined }
-import ./board { fishmonger, friday, list_fish, listings, monday, next_friday }
+import ./board { fishmonger, friday, list_fish, listings, monday, next_friday, wait_days }
 import ./main { play }
 import ./orders { place, settled }
 import ./prices { post_price }
@@ -94,5 +94,22 @@ test "a fish with a price can't be called off, to be listed again for more" {
     cod = list_fish(flo, "Cod")
     post_price(flo, cod, 18.00)
     expect flo.send(Server.listing.call_off(cod)) fails e and e.message.contains("Cod has a price.")
+  })
+}
+
+test "once Friday's prices are going up, its fish can be listed for the next in one press"
+    with test_tabs {
+  play(() => {
+    flo = fishmonger()
+    (_, cod) = (list_fish(flo, "Hake", friday), list_fish(flo, "Cod", friday))
+    _ = list_fish(flo, "cod")
+    wait_days(4)
+    expect flo.send(Server.listing.suggestions()) == Suggestions { day: friday, fish: [] }
+    post_price(flo, cod, 18.00)
+    tab = flo.open_tab("/")
+    expect tab.texts(css(".list-again button")) == ["Cod", "Hake"]
+    tab.click("List Cod again")
+    expect tab.texts(css("h2")) == ["Friday, Mar 5", "Friday, Mar 12"]
+    expect tab.texts(css(".list-again button")) == ["Hake"]
   })
 }

@@ -1,11 +1,12 @@
 // The first screen, which has the fish for each market day to come.
-import icons { Icon }
+import icons
 import locale
 import ../../src/account
 import ../../src/board
 import ../../src/orders
 import ./fish_card { FishCard }
-import ./listing_dialogs { NewFishDialog }
+import ./list_again { ListAgain }
+import ./listing_dialogs { NewFishButton }
 import ./order_panel { OrderPanel }
 import ./parts { Empty, day_name }
 import ./price_panel { PricePanel }
@@ -15,7 +16,6 @@ view BoardScreen() at "/" in Shell {
   live upcoming = await Server.board.upcoming()
   live is_fishmonger = await Server.account.is_fishmonger()
   live my_orders = await Server.orders.mine()
-  var is_listing = false
 
   <title>"The board"</title>
   <header>
@@ -30,9 +30,7 @@ view BoardScreen() at "/" in Shell {
       </p>
     </hgroup>
     if @is_fishmonger {
-      <button class="primary" on.click={@is_listing = true}>
-        <Icon name={icons.plus}/>"List a fish"
-      </button>
+      <NewFishButton/>
     }
   </header>
   for own in @my_orders if own.outcome is :not_landed and own.day >= @upcoming.today {
@@ -70,7 +68,5 @@ view BoardScreen() at "/" in Shell {
       </div>
     </section>
   }
-  if @is_listing {
-    <NewFishDialog suggested_day={@upcoming.suggested_day} on.close={@is_listing = false}/>
-  }
+  if @is_fishmonger { <ListAgain/> }
 }

@@ -1,12 +1,23 @@
 // The fishmonger's forms for what's on the board.
 import editing { Draft }
+import icons { Icon }
 import time { Date }
 import widgets/dialog
 import ../../src/board { Listing }
 import ../../src/listing
 import ./layout { Field }
 
-pub view NewFishDialog(suggested_day: Date, on.close) {
+pub view NewFishButton() {
+  live suggested = Server.listing.suggestions()
+  var is_open = false
+
+  <button on.click={@is_open = true}><Icon name={icons.plus}/>"List a fish"</button>
+  if @is_open and @suggested is some(suggested) {
+    <NewFishDialog suggested_day={suggested.day} on.close={@is_open = false}/>
+  }
+}
+
+view NewFishDialog(suggested_day: Date, on.close) {
   <dialog.Dialog aria-label="A new fish" on.close={on.close()}>
     <form
       on.submit={

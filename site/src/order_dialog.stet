@@ -6,6 +6,7 @@ import ../../share/order_form { OrderForm }
 import ../../share/terms { Order }
 import ../../src/board { Listing }
 import ../../src/orders
+import ./fish_card { PastPrices }
 import ./parts { PriceField }
 
 pub view OrderDialog(fish: Listing, saved: Order?, on.close) {
@@ -52,6 +53,7 @@ pub view OrderDialog(fish: Listing, saved: Order?, on.close) {
         </label>
       </div>
       <PriceField label="The most you’d pay" value={edit @draft.limit}/>
+      <PastPrices fish={fish}/>
       <fieldset>
         <legend>"If the price is higher than that"</legend>
         <label>

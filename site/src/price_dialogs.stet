@@ -4,6 +4,7 @@ import widgets/dialog
 import ../../share/amounts { Price, per_pound }
 import ../../src/board { Listing }
 import ../../src/prices
+import ./fish_card { PastPrices }
 import ./parts { PriceField }
 
 pub view PostPriceDialog(fish: Listing, on.close) {
@@ -25,6 +26,8 @@ pub view PostPriceDialog(fish: Listing, on.close) {
         </p>
       </hgroup>
       <PriceField label="Today’s price" value={edit @draft} autofocus/>
+      <PastPrices fish={fish}/>
+      <TypoWarning typed={@draft.value()} usual={fish.past_prices.first()?.price}/>
       <footer>
         <button type="button" on.click={on.close()}>"Cancel"</button>
         <button class="primary">
@@ -54,6 +57,7 @@ pub view LowerPriceDialog(fish: Listing, on.close) {
         </p>
       </hgroup>
       <PriceField label="New price" value={edit @draft} autofocus/>
+      <TypoWarning typed={@draft.value()} usual={fish.price}/>
       <footer>
         <button type="button" on.click={on.close()}>"Cancel"</button>
         <button class="primary">
@@ -62,4 +66,11 @@ pub view LowerPriceDialog(fish: Listing, on.close) {
       </footer>
     </form>
   </dialog.Dialog>
+}
+
+// A slipped decimal point can't be put right afterward.
+view TypoWarning(typed: Price?, usual: Price?) {
+  if typed is some(price) and usual is some(last) and (price > last * 2 or price * 2 < last) {
+    <p class="alert warning">"That’s a long way from {per_pound(last)}. Is it right?"</p>
+  }
 }
