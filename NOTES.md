@@ -47,3 +47,4 @@ Orders:
 - The offer of more fish after a price is lowered lasts until the piece is cut or the day ends.
 - A fish with no price can be called off, for good. Its orders lapse unseen, as they do if its day ends with no price, and listing it again doesn't bring them back.
 - Fish are the same kind if their names differ only in capitals. Each shows its kind's last four prices.
+- A day begins and ends at midnight in the stall's time zone, which is New York's until a fishmonger changes it.

@@ -23,7 +23,7 @@ pub data MarketDay { key day: Date, fish: List<Listing> }
 pub data Board { today: Date, days: List<MarketDay> }
 
 export query upcoming(db: State, now: Now) -> Board by anyone {
-  today = calendar.today(now)
+  today = calendar.today(db.stall, now)
   var by_day = Map<Date, List<Listing>>()
   for (id, fish) in db.fish.all_by(it => it.day).from(today).to_list() {
     listing = Listing {

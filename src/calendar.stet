@@ -1,9 +1,10 @@
 // The stall's days.
 import time { Date }
 import tzdata
+import ./state { Stall }
 
-pub fn today(now: Moment) -> Date {
-  zone = tzdata.load("America/New_York") else panic("that's a zone")
+pub fn today(stall: Stall, now: Moment) -> Date {
+  zone = tzdata.load(stall.zone) else panic("a zone is checked before it's saved")
   zone.to_local(now).date
 }
 

@@ -16,7 +16,8 @@ pub fn names_are_own(before: State, after: State, tx: Tx) -> Bool {
 // ## Fish
 
 pub fn board_is_fishmongers(before: State, after: State, tx: Tx) -> Bool {
-  is_by_fishmonger(tx) or after.fish.all_changes(before.fish, (_, _, _) => false)
+  is_by_fishmonger(tx)
+    or (after.stall == before.stall and after.fish.all_changes(before.fish, (_, _, _) => false))
 }
 
 pub fn fish_stay_the_same(before: State, after: State) -> Bool {
@@ -37,7 +38,7 @@ pub fn prices_are_set_on_the_day(before: State, after: State, tx: Tx) -> Bool {
   after.fish.all_new_values(
     before.fish,
     fish => (fish.price(), fish.day),
-    ((price, day)) => { price is none or day == calendar.today(tx.now) },
+    ((price, day)) => { price is none or day == calendar.today(after.stall, tx.now) },
   )
 }
 
@@ -53,7 +54,7 @@ pub fn orders_are_in_time(before: State, after: State, tx: Tx) -> Bool {
   after.orders.all_changes(before.orders, ((fish_id, _), _, _) => {
     after.fish.get(fish_id) is some(fish)
       and fish.status is :expected
-      and calendar.today(tx.now) <= fish.day
+      and calendar.today(after.stall, tx.now) <= fish.day
   })
 }
 

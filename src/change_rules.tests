@@ -45,6 +45,8 @@ test "only a fishmonger changes the board" {
   hake = Fish { day: friday, name: "Hake", note: "" }
   expect broken_rule("flo", db => db.fish.put(9, hake)) is none
   expect broken_rule("ann", db => db.fish.put(9, hake)) == "only a fishmonger changes the board"
+  expect broken_rule("ann", db => { db.stall.zone = "UTC" })
+    == "only a fishmonger changes the board"
 }
 
 test "a fish keeps its name and its day" {

@@ -21,7 +21,7 @@ pub data FishToCut { key id: Int, name: Text, price: Price?, lines: List<Line> }
 pub data CuttingList { days: DayChoice, fish: List<FishToCut> }
 
 export query list(_: Staff, db: State, now: Now, day: Date?) -> CuttingList {
-  days = market_days.choose(db, day, calendar.today(now))
+  days = market_days.choose(db, day, calendar.today(db.stall, now))
   CuttingList { days, fish: fish_to_cut(db, days.day) }
 }
 

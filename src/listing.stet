@@ -16,7 +16,7 @@ pub data Suggestions { day: Date, fish: List<Regular> }
 // The coming Friday, and the recent fish that aren't listed for it yet. Once a Friday's prices
 // start to go up, it's time for the next one.
 export query suggestions(_: Staff, db: State, now: Now) -> Suggestions {
-  today = calendar.today(now)
+  today = calendar.today(db.stall, now)
   has_begun = db.fish.all_with_key(it => it.day, today).values().any(it => it.price() is not none)
   day = calendar.coming_friday(today, skip_today: has_begun)
 
@@ -40,7 +40,7 @@ export mutation add(
   name: FishName,
   note: Note,
 ) -> Int {
-  days_ahead = time.days_between(calendar.today(tx.now), day)
+  days_ahead = time.days_between(calendar.today(db.stall, tx.now), day)
   if days_ahead < 0 {
     fail calls.invalid("That day has already passed.", field: "day")
   }

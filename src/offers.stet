@@ -23,7 +23,7 @@ pub fn offer_for(db: State, key: OrderKey, today: Date) -> Offer? {
 }
 
 export mutation accept(_: User, edit db: State, edit tx: Tx, fish_id: Int, seen: Seen<Offer>) {
-  offer = offer_for(db, (fish_id, tx.user_id), calendar.today(tx.now))
+  offer = offer_for(db, (fish_id, tx.user_id), calendar.today(db.stall, tx.now))
     else fail calls.invalid("That’s no longer on offer. Your fish may already have been cut.")
   seen.check_unchanged(offer)
   db.cuts.put((fish_id, tx.user_id), Cut { ounces: offer.ounces })

@@ -22,7 +22,7 @@ pub data OwnOrder {
 }
 
 export query mine(user: User, db: State, now: Now) -> List<OwnOrder> {
-  today = calendar.today(now)
+  today = calendar.today(db.stall, now)
   access.ordered_fish_ids(db, user).filter_map(fish_id => {
     (fish, order) = (try db.fish.get(fish_id), try access.own_order(db, user, fish_id))
     outcome = outcome_of(fish, db.cuts.get((fish_id, user.id)), today)
@@ -62,5 +62,5 @@ fn check_open(db: State, fish_id: Int, now: Moment) {
   }
 
   if fish.status is :called_off { fail calls.invalid("{fish.name} isn’t coming in after all.") }
-  if fish.day < calendar.today(now) { fail calls.invalid("That market day is over.") }
+  if fish.day < calendar.today(db.stall, now) { fail calls.invalid("That market day is over.") }
 }

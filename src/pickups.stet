@@ -29,7 +29,7 @@ pub Bag is fields.Fields
 pub data Counter { days: DayChoice, bags: List<Bag> }
 
 export query list(_: Staff, db: State, now: Now, day: Date?) -> Counter {
-  days = market_days.choose(db, day, calendar.today(now))
+  days = market_days.choose(db, day, calendar.today(db.stall, now))
   Counter { days, bags: bags_by_customer(db, days.day).values() }
 }
 

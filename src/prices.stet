@@ -51,7 +51,7 @@ fn cut_standing_orders(edit db: State, fish_id: Int) {
 
 // Customers count on having until market day to order.
 fn todays_fish(db: State, fish_id: Int, now: Moment) -> Fish {
-  (fish, today) = (db.listed_fish(fish_id), calendar.today(now))
+  (fish, today) = (db.listed_fish(fish_id), calendar.today(db.stall, now))
   if fish.status is :called_off { fail calls.invalid("{fish.name} has been called off.") }
   if today < fish.day {
     fail calls.invalid("A price can’t be posted before market day.")

@@ -25,7 +25,7 @@ export query mine(user: User, db: State, now: Now) -> Receipts {
     by_day.get_or_insert(own.day, Receipt { day: own.day }).add(own)
   }
 
-  (all, today) = (by_day.values().sorted_by(receipt => receipt.day), calendar.today(now))
+  (all, today) = (by_day.values().sorted_by(receipt => receipt.day), calendar.today(db.stall, now))
   Receipts {
     ticket: tickets.number(user.id),
     upcoming: all.filter(receipt => receipt.day >= today),

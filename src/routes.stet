@@ -13,6 +13,7 @@ import ./pickups
 import ./prices
 import ./receipts
 import ./reset
+import ./stall
 import ./state { database }
 
 // To keep one user from filling the server, add `calls_per_tenant` (`stet doc OVERLOAD`).
@@ -35,6 +36,7 @@ pub fn add(edit router: backend.Router) {
   prices.add_routes(edit router)
   receipts.add_routes(edit router)
   reset.add_routes(edit router)
+  stall.add_routes(edit router)
   backend.add_sign_out(edit router, database)
   router.background(() => account_mail.send_codes(database))
   router.background(() => account_mail.send_links(database))

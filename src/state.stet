@@ -21,6 +21,12 @@ pub type FishName = Text
 
 pub type Note = Text where it.char_count() <= 200, "Keep this to 200 characters."
 
+pub data Stall {
+  name: UserName = "Fish at Market Price",
+  pickup: Note = "",
+  zone: Text = "America/New_York",
+}
+
 pub type Status = expected | priced(Price) | called_off
 
 // One kind of fish, on one market day.
@@ -66,6 +72,8 @@ pub fn Cut.payment(self) -> Payment? {
 }
 
 pub type State {
+  pub stall: Stall = Stall {},
+
   // By user id. Show these to others, and not email addresses.
   pub names: store.Table<Text, UserName> = store.Table(),
   pub fish: store.Table<Int, Fish, store.InMemory, FishIndexes> = store.Table(),
@@ -101,7 +109,7 @@ pub State is saved_state.Stored {
   // nothing is saved. Each `proved require` also proves that no mutation ever tries.
   fn rules(before: State, after: State, edit tx: saved_state.Tx) {
     // A new table won't compile until it's listed here, which is a reminder to give it rules.
-    State { names: _, fish: _, orders: _, cuts: _ } = after
+    State { stall: _, names: _, fish: _, orders: _, cuts: _ } = after
 
     tx.guard_rule(
       "only a fishmonger names someone else",

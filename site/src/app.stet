@@ -11,6 +11,7 @@ import ./people_screen
 import ./pickups_screen
 import ./reset_screens
 import ./sign_in { SignInForm }
+import ./stall_screen
 
 // The page's settings, which an ordinary app leaves as they are.
 const config = site.Config {}

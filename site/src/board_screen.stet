@@ -4,15 +4,17 @@ import locale
 import ../../src/account
 import ../../src/board
 import ../../src/orders
+import ../../src/stall
 import ./fish_card { FishCard }
 import ./list_again { ListAgain }
 import ./listing_dialogs { NewFishButton }
 import ./order_panel { OrderPanel }
-import ./parts { Empty, day_name }
+import ./parts { Empty, PickupPlace, day_name }
 import ./price_panel { PricePanel }
 import ./shell { Shell }
 
 view BoardScreen() at "/" in Shell {
+  live details = await Server.stall.details()
   live upcoming = await Server.board.upcoming()
   live is_fishmonger = await Server.account.is_fishmonger()
   live my_orders = await Server.orders.mine()
@@ -28,11 +30,20 @@ view BoardScreen() at "/" in Shell {
           "Name the most you’d pay. The fishmonger sets the price without seeing any orders."
         }
       </p>
+      <PickupPlace text={@details.pickup}/>
     </hgroup>
     if @is_fishmonger {
       <NewFishButton/>
     }
   </header>
+  if @is_fishmonger and @details.pickup.is_blank() {
+    <p class="alert primary">
+      <span>
+        <a href="/stall">"Set up your stall"</a>
+        " with its name, its time zone and where to collect."
+      </span>
+    </p>
+  }
   for own in @my_orders if own.outcome is :not_landed and own.day >= @upcoming.today {
     <p class="alert warning">
       "{own.fish_name} was called off for {day_name(own.day)}, so that order is canceled."

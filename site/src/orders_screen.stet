@@ -3,18 +3,21 @@ import icons
 import ../../share/amounts { Usd, dollars, per_pound }
 import ../../src/orders { OwnOrder }
 import ../../src/receipts { Receipt }
+import ../../src/stall
 import ./order_panel { WithdrawButton }
 import ./order_summary { OrderSummary }
-import ./parts { Empty, day_name }
+import ./parts { Empty, PickupPlace, day_name }
 import ./shell { Shell }
 
 view OrdersScreen() at "/orders" in Shell {
+  live details = await Server.stall.details()
   live mine = await Server.receipts.mine()
 
   <title>"Your orders"</title>
   <hgroup>
     <h1>"Your orders"</h1>
     <p>"Give your name or your ticket at the stall, and pay there."</p>
+    <PickupPlace text={@details.pickup}/>
   </hgroup>
   if @mine.upcoming.is_empty() {
     <Empty icon={icons.receipt_text} title="No orders coming up">

@@ -34,3 +34,9 @@ pub view Stat(label: Str, value: Str) { <div><dt>{label}</dt><dd>{value}</dd></d
 pub view Customer(name: Str, ticket: Str) {
   <span class="customer"><b>{name}</b> <small class="muted">{ticket}</small></span>
 }
+
+pub view PickupPlace(text: Str) {
+  if not text.is_blank() {
+    <p class="pickup-place"><Icon name={icons.map_pin}/>{text}</p>
+  }
+}

@@ -5,9 +5,11 @@ import router
 import widgets/dialog
 import widgets/menus
 import ../../src/account
+import ../../src/stall
 import ./layout { Layout }
 
 pub view Shell(children: view()) in Layout {
+  live details = await Server.stall.details()
   live name = await Server.account.my_name()
   live is_fishmonger = await Server.account.is_fishmonger()
 
@@ -15,7 +17,7 @@ pub view Shell(children: view()) in Layout {
 
   <div class="shell">
     <header>
-      <a class="brand" href="/"><Icon name={icons.fish}/>"Fish at Market Price"</a>
+      <a class="brand" href="/"><Icon name={icons.fish}/><span>{@details.name}</span></a>
       <nav>
         <NavLink path="" icon={icons.fish_symbol} label="Board"/>
         if @is_fishmonger {
@@ -47,6 +49,7 @@ view AccountMenu(name: Str, is_fishmonger: Bool) {
     }
     <menus.MenuLink href="/account">"Your account"</menus.MenuLink>
     if is_fishmonger {
+      <menus.MenuLink href="/stall">"Your stall"</menus.MenuLink>
       <menus.MenuLink href="/people">"People"</menus.MenuLink>
     }
     <menus.MenuItem on.click={Server.sign_out("/")}>"Sign out"</menus.MenuItem>
