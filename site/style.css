@@ -15,8 +15,21 @@ h1 { font-size: 2rem }
 h2 { font-size: 1.4rem }
 .brand { font-family: var(--font-heading); font-size: 1.2rem }
 .short-form { max-width: 32rem }
+.pickup-place { display: flex; align-items: center; gap: .35rem }
 .day-heading { justify-content: start }
 .day-heading > h2 { flex: none; margin: 0 }
+
+/* A striped awning, with a scalloped edge. */
+.awning {
+  --stripe: 2.5rem;
+  height: 4rem;
+  background: repeating-linear-gradient(90deg, #14588f 0 var(--stripe), #cfe3f2 0 calc(2 * var(--stripe)));
+  mask:
+    linear-gradient(#000 0 0) top / 100% calc(100% - .74rem) no-repeat,
+    radial-gradient(50% 100% at top, #000 97%, #0000) bottom left / var(--stripe) .75rem repeat-x;
+}
+
+.shell .awning { height: 1.5rem }
 
 /* The board */
 .slab { display: grid; gap: 1rem; grid-template-columns: repeat(auto-fill, minmax(min(20rem, 100%), 1fr)) }
@@ -75,6 +88,20 @@ h2 { font-size: 1.4rem }
 }
 
 /* Signing in */
+.welcome { display: grid; gap: 2rem 4rem; max-width: 64rem; margin-inline: auto; padding: 2.5rem 1.25rem; overflow-wrap: anywhere }
+.welcome hgroup > h1 { min-height: 1.2em; font-size: 2.75rem }
+.steps { display: grid; gap: .5rem; padding-inline-start: 1.25rem }
+.chalkboard { padding: 1.25rem 1.5rem; border: 8px solid var(--wood); border-radius: .5rem; background: var(--slate); color: var(--chalk); font: 1.15rem var(--font-heading) }
+.chalkboard h2 { color: inherit; text-align: center }
+.chalkboard ul { margin: .5rem 0 0; padding: 0 }
+.chalkboard li { display: flex; justify-content: space-between; gap: 1rem; margin: 0; padding-block: .4rem; border-block-start: 1px dotted #ffffff40 }
+.chalkboard li > :last-child { flex: none }
+
+@media (min-width: 52rem) {
+  .welcome { grid-template-columns: 1fr 23rem }
+  .welcome > .sign-in { grid-area: 1 / 2 / 3; align-self: center }
+}
+
 .sign-in { width: 100%; max-width: 24rem; margin-inline: auto }
 .signed-out { visibility: hidden }
 .sign-in-again { width: 26rem; border: 0; background: none; box-shadow: none }

@@ -1,4 +1,4 @@
-import test_tabs { css }
+import test_tabs { css, open_tab }
 import server/scenarios { TestClient, anonymous, wait }
 import ./account { joined, signed_in }
 import ./listing
@@ -66,5 +66,16 @@ test "a fish shows its last four prices, and one far from the last is questioned
       tab.type("Today’s price", typed)
       expect tab.is_visible("That’s a long way from $15.00/lb. Is it right?") == is_odd
     }
+  })
+}
+
+test "a visitor sees the next market's fish beside the sign-in form" with scenarios, test_tabs {
+  play(() => {
+    flo = fishmonger()
+    post_price(flo, list_fish(flo, "Cod"), 18.50)
+    _ = (list_fish(flo, "Hake"), list_fish(flo, "Tuna", friday))
+    tab = open_tab("/")
+    expect tab.texts(css(".chalkboard li > *")) == ["Cod", "$18.50/lb", "Hake", "market price"]
+    expect tab.is_visible("Sign in")
   })
 }

@@ -29,7 +29,10 @@ pub view Shell(children: view()) in Layout {
       </nav>
       <div class="row"><AccountMenu name={@name} is_fishmonger={@is_fishmonger}/></div>
     </header>
-    <main class="flow">children()</main>
+    <div>
+      <div class="awning screen-only"></div>
+      <main class="flow">children()</main>
+    </div>
   </div>
   <dialog.ConfirmDialog/>
 }
