@@ -34,7 +34,7 @@ h2 { font-size: 1.4rem }
 /* The board */
 .slab { display: grid; gap: 1rem; grid-template-columns: repeat(auto-fill, minmax(min(20rem, 100%), 1fr)) }
 .fish { display: flex; flex-direction: column; gap: 1rem; overflow-wrap: anywhere }
-.fish > * { margin-block: 0 }
+.fish > :not(dialog, header) { margin: 0 }
 .fish > header { display: flex; flex-wrap: nowrap; align-items: start; justify-content: space-between; gap: 1rem; margin-block-end: auto }
 .fish h3 { font-size: 1.3rem; margin-block-end: .25rem }
 
@@ -43,7 +43,7 @@ h2 { font-size: 1.4rem }
 .tag small { color: inherit; font-size: .75rem }
 .tag.posted { border: 3px solid var(--wood); background: var(--slate); color: var(--chalk) }
 .last-price { margin-block-start: .35rem; color: var(--primary-text); font-size: .85rem }
-.list-again { padding: 1.25rem; border: 1.5px dashed var(--input); border-radius: var(--radius) }
+.list-again { margin-block-start: 1.5rem; padding: 1.25rem; border: 1.5px dashed var(--input); border-radius: var(--radius) }
 .sealed { display: flex; align-items: center; gap: .5rem; color: var(--muted-foreground); font-size: .9rem }
 .own-order { display: grid; grid-template-columns: 1fr auto; align-items: center; gap: .15rem .5rem }
 .own-order small { grid-column: 1 / -1; color: var(--muted-foreground); font-size: .85rem }
@@ -74,14 +74,19 @@ h2 { font-size: 1.4rem }
 .totals > :last-child dd { font: 700 1.75rem var(--font-heading) }
 
 /* The fishmonger's lists */
-.customer small { margin-inline-start: .5rem; font-weight: 400 }
+.customer, .bag li { display: flex; flex-wrap: wrap; align-items: baseline; column-gap: .5rem }
 .weight { font-size: 1.1rem }
 .weight.done { color: var(--muted-foreground); font-weight: 400; text-decoration: line-through }
 .bag { margin: 0; padding: .25rem 0; list-style: none }
-.bag small { margin-inline-start: .5rem; white-space: nowrap }
 .to-pay, .paid { display: block }
 .to-pay { font-size: 1.1rem }
-.row-buttons { display: flex; flex-wrap: wrap; align-items: center; justify-content: end; gap: .5rem }
+.row-buttons { display: flex; flex-wrap: wrap; align-items: center; justify-content: end; gap: .5rem; min-height: 2.5rem }
+
+@media (max-width: 40rem) {
+  .stats { grid-template-columns: repeat(3, auto); gap: .75rem }
+  .stats dt { font-size: .85rem }
+  .stats dd { font-size: 1.25rem }
+}
 
 @media print {
   .screen-only, .row-buttons button { display: none }

@@ -59,7 +59,7 @@ test "a piece that's cut, or that there's no fish for, leaves what's to cut"
   play(() => {
     Market { flo, ann, bo, .. } = busy_market()
     tab = flo.open_tab("/cutting")
-    tab.click("Cut Cod for ann")
+    tab.click("Mark cut: Cod for ann")
     expect stats(tab) == ["2 lb 13 oz", "1 of 3", "$66.56"]
     expect ann.open_tab("/").texts(css(".fish .badge")) == ["Ready", "Stands", "Sealed"]
 

@@ -1,6 +1,5 @@
 // The pieces to cut from one fish.
 import calls
-import icons { Icon }
 import extra/data_table
 import widgets/dialog
 import ../../share/amounts { dollars, weight }
@@ -9,10 +8,10 @@ import ./parts { Customer }
 
 pub view CuttingTable(fish: FishToCut) {
   live columns = [
-    data_table.column("customer", "For", width: 280),
-    data_table.column("portion.ounces", "Weight", width: 130),
-    data_table.column("portion.cost", "Cost", width: 110),
-    data_table.actions_column("Progress", width: 220),
+    data_table.column("customer", "For", sortable: false, cell_class: "wrap"),
+    data_table.column("portion.ounces", "Weight", sortable: false, width: 140),
+    data_table.column("portion.cost", "Cost", sortable: false, width: 140),
+    data_table.actions_column("Progress", width: 240),
   ]
   live table = data_table.table(fish.lines, line => line.customer_id, @columns, is_paged: false)
 
@@ -50,6 +49,7 @@ view PieceButtons(line: Line, label: Str) {
     }
   }
 
+  // A badge takes the place of Mark cut, so that a double tap doesn't land on Undo.
   <div class="row-buttons">
     match line.portion.stage {
       :to_cut => {
@@ -57,14 +57,13 @@ view PieceButtons(line: Line, label: Str) {
           "Ran out"
         </button>
         <button
-          aria-label="Cut {label}"
+          aria-label="Mark cut: {label}"
           on.click={await Server.cutting.set_wrapped(@decision.seen, true)}
         >
-          <Icon name={icons.check}/>"Cut"
+          "Mark cut"
         </button>
       }
       :wrapped => {
-        <span class="badge success">"Ready"</span>
         <button
           class="ghost"
           aria-label="Undo {label}"
@@ -72,10 +71,10 @@ view PieceButtons(line: Line, label: Str) {
         >
           "Undo"
         </button>
+        <span class="badge success">"Ready"</span>
       }
       :collected => <span class="badge">"Collected"</span>
       :ran_out => {
-        <span class="badge danger">"Ran out"</span>
         <button
           class="ghost"
           aria-label="Undo {label}"
@@ -83,6 +82,7 @@ view PieceButtons(line: Line, label: Str) {
         >
           "Undo"
         </button>
+        <span class="badge danger">"Ran out"</span>
       }
     }
   </div>

@@ -22,7 +22,7 @@ view PeopleScreen() at "/people" in Shell {
   <title>"People"</title>
   <header>
     <h1>"People"</h1>
-    <data_table.Search table={@table}/>
+    <div><data_table.Search table={@table}/></div>
   </header>
   <data_table.Table table={@table} label="People">
     view cell(person, field) {
