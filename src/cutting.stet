@@ -3,11 +3,12 @@ import calls { Seen }
 import fields
 import time { Date }
 import unicode
-import server/backend { Now, Staff }
+import server/backend { Now, Staff, Tx }
 import ../share/amounts { Ounces, Price }
 import ./account
 import ./calendar
 import ./market_days { DayChoice }
+import ./order_mail
 import ./outcomes { Portion, Stage, stage_of }
 import ./state { Cut, State }
 import ./tickets
@@ -58,11 +59,18 @@ export mutation set_wrapped(_: Staff, edit db: State, seen: Seen<Piece>, is_wrap
 }
 
 // For when the orders come to more fish than there is.
-export mutation set_ran_out(_: Staff, edit db: State, seen: Seen<Piece>, ran_out: Bool) {
+export mutation set_ran_out(
+  _: Staff,
+  edit db: State,
+  edit tx: Tx,
+  seen: Seen<Piece>,
+  ran_out: Bool,
+) {
   var cut = unchanged_cut(db, seen)
   if cut.pickup is :paid(_) { fail calls.invalid("That piece has already been collected.") }
   cut.pickup = if ran_out { :ran_out } else { :due }
   db.cuts.put((seen.value.fish_id, seen.value.customer_id), cut)
+  order_mail.tell(edit tx, seen.value.customer_id, db.listed_fish(seen.value.fish_id).day)
 }
 
 fn unchanged_cut(db: State, seen: Seen<Piece>) -> Cut {

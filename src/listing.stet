@@ -1,10 +1,11 @@
-// How a fishmonger says which fish are expected. Nothing here looks at the orders, so no answer or
-// refusal can hint that there are any.
+// How a fishmonger says which fish are expected. No answer or refusal here depends on the orders,
+// so none can hint that there are any.
 import calls { Edit }
 import time { Date }
 import unicode
 import server/backend { Now, Staff, Tx }
 import ./calendar
+import ./order_mail
 import ./state { Fish, FishName, Note, State }
 
 const max_weeks_ahead = 8
@@ -69,11 +70,12 @@ export mutation change_note(_: Staff, edit db: State, fish_id: Int, note: Edit<N
 }
 
 // For a fish that didn't come in, or was listed by mistake. Its orders lapse, and stay sealed.
-export mutation call_off(_: Staff, edit db: State, fish_id: Int) {
+export mutation call_off(_: Staff, edit db: State, edit tx: Tx, fish_id: Int) {
   fish = db.listed_fish(fish_id)
   if fish.status is :priced(_) {
     fail calls.invalid("{fish.name} has a price. If you run out, say so on the cutting list.")
   }
 
   db.fish.put(fish_id, Fish { ..fish, status: :called_off })
+  order_mail.tell_all_who_ordered(db, edit tx, fish_id, fish.day)
 }

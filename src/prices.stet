@@ -4,6 +4,8 @@ import server/backend { Staff, Tx }
 import ../share/amounts { Price, per_pound }
 import ./access
 import ./calendar
+import ./offers
+import ./order_mail
 import ./state { Cut, Fish, OrderKey, State }
 
 // Nothing that refuses this depends on the orders, so a price can't be tried out.
@@ -15,6 +17,7 @@ export mutation post(_: Staff, edit db: State, edit tx: Tx, fish_id: Int, price:
 
   db.fish.put(fish_id, Fish { ..fish, status: :priced(price) })
   cut_standing_orders(edit db, fish_id)
+  order_mail.tell_all_who_ordered(db, edit tx, fish_id, fish.day)
 }
 
 // This makes each piece that hasn't been collected cheaper, and changes no weights.
@@ -26,6 +29,9 @@ export mutation lower(_: Staff, edit db: State, edit tx: Tx, fish_id: Int, price
   }
 
   db.fish.put(fish_id, Fish { ..fish, status: :priced(price) })
+  for key in db.orders.keys_in(:under(fish_id)) {
+    if offers.offer_for(db, key, fish.day) is not none { order_mail.tell(edit tx, key.1, fish.day) }
+  }
 }
 
 fn cut_standing_orders(edit db: State, fish_id: Int) {

@@ -7,6 +7,7 @@ import ./board
 import ./cutting
 import ./listing
 import ./offers
+import ./order_mail
 import ./orders
 import ./people
 import ./pickups
@@ -40,6 +41,7 @@ pub fn add(edit router: backend.Router) {
   backend.add_sign_out(edit router, database)
   router.background(() => account_mail.send_codes(database))
   router.background(() => account_mail.send_links(database))
+  router.background(() => order_mail.send_all())
 }
 
 // Says who sent each request.

@@ -1,0 +1,92 @@
+// The email that tells a customer what became of their orders, before they make the trip.
+import error
+import json { Json }
+import smtp
+import time { Date }
+import server/jobs
+import server/mail
+import server/saved_state { Tx }
+import ../share/amounts { Usd, dollars, per_pound, weight }
+import ./calendar
+import ./mail_settings { Mailer }
+import ./offers
+import ./outcomes { Outcome, outcome_of }
+import ./state { State, database }
+import ./tickets
+
+// Prices tend to be posted one after another, so waiting turns several emails into one.
+const quiet_time = 5m
+
+// This says nothing of the orders. They're read as the email is sent, so that it's up to date.
+data Notice { customer_id: Text, day: Date, send_at: Moment }
+
+Notice is Json { is_saved = true }
+
+data Notices {}
+
+Notices is jobs.Queue {
+  name = "order_mail"
+  Value = Notice
+}
+
+pub fn tell(edit tx: Tx, customer_id: Str, day: Date) {
+  owner: Text = "{customer_id} {day}"
+  Notices {}.remove_for(edit tx, owner)
+  Notices {}.add(edit tx, owner, Notice { customer_id, day, send_at: tx.now + quiet_time })
+}
+
+pub fn tell_all_who_ordered(db: State, edit tx: Tx, fish_id: Int, day: Date) {
+  for (_, customer_id) in db.orders.keys_in(:under(fish_id)) { tell(edit tx, customer_id, day) }
+}
+
+// Sends these emails until the server stops. `account_mail` logs what's wrong with the settings.
+pub fn send_all() {
+  (mailer, site_url) = (mail_settings.mailer(), mail_settings.site_url()) catch _ { return }
+  Notices {}.run_calls(database, :one_peer, job => send(mailer, site_url, job.value))
+}
+
+fn send(mailer: Mailer, site_url: Href, notice: Notice) {
+  now = Clock.now()
+  if now < notice.send_at { fail jobs.again_in(notice.send_at - now) }
+  member = database.members().get(notice.customer_id) else return
+  if member.disabled { return }
+  address =
+    smtp.Address.parse_international(member.name) else fail jobs.give_up(error.other("bad address"))
+  link: Href = "{site_url}/orders"
+  message = smtp.Mail {
+    sender: smtp.Mailbox { name: "", address: mailer.sender },
+    to: [smtp.Mailbox { name: "", address }],
+    subject: "Your fish for {time.month_names[notice.day.month - 1]} {notice.day.day}",
+    text: "{summary(database.state(), notice, now)}\nFor the latest, see {link}\n",
+  }
+
+  with mail.Transport = mailer.relay { jobs.require_sent(mail.try_send("", message)) }
+}
+
+fn summary(db: State, notice: Notice, now: Moment) -> Text {
+  today = calendar.today(db.stall, now)
+  var text = "", to_pay: Usd = 0
+  for key in db.orders.all_with_key(it => it.customer, notice.customer_id).keys() {
+    fish = db.fish.get(key.0) else panic("a fish is never removed")
+    if fish.day != notice.day { continue }
+    outcome = outcome_of(fish, db.cuts.get(key), today)
+    text += "{fish.name}: {describe(outcome)}.\n"
+    if outcome is :filled(portion) { to_pay += portion.to_pay() }
+    if offers.offer_for(db, key, today) is some(offer) {
+      text += "  The price has come down, so you can ask for {weight(offer.ounces)} at the link below.\n"
+    }
+  }
+
+  "{text}\nTo pay at {db.stall.name}: {dollars(to_pay)}\nYour ticket: {tickets.number(notice.customer_id)}\n"
+}
+
+fn describe(outcome: Outcome) -> Text {
+  match outcome {
+    :waiting => "no price yet, so it isn't in the total"
+    :not_landed => "it didn't come in"
+    :dropped(_) => "dropped, since it was posted over your limit"
+    :filled(portion) if portion.stage is :ran_out => "sorry, we ran out"
+    :filled(portion) =>
+      "{weight(portion.ounces)} at {per_pound(portion.price)}, {dollars(portion.cost)}"
+  }
+}

@@ -1,0 +1,45 @@
+import server/scenarios { Checkpoint, checkpoint, kill, last_as_reply, start, wait }
+import ./cutting { Market, busy_market, cod_for }
+import ./listing
+import ./main { play }
+import ./prices { lower_price }
+
+// The lines of the one email that they've been sent.
+fn only_mail(since: Checkpoint, name: Str) -> List<Text> {
+  sent = since.outgoing_calls("MAIL {name}@example.com")
+  expect sent.size == 1
+  last_as_reply(sent).body.lines().map(line => Text(line))
+}
+
+test "several prices make one email for each customer, even across a restart" with scenarios {
+  play(() => {
+    (_, since) = (busy_market(), checkpoint())
+    kill()
+    start([])
+    wait(6m)
+    expect only_mail(since, "ann")[..5] == [
+      "Cod: 8 oz at $25.00/lb, $12.50.",
+      "Hake: 1 lb 4 oz at $12.00/lb, $15.00.",
+      "Tuna: no price yet, so it isn't in the total.",
+      "",
+      "To pay at Fish at Market Price: $27.50",
+    ]
+    expect only_mail(since, "cy")[0] == "Cod: dropped, since it was posted over your limit."
+  })
+}
+
+test "a customer hears of a fish that's called off, runs out or comes down to their limit"
+    with scenarios {
+  play(() => {
+    Market { flo, cod, tuna, .. } = busy_market()
+    wait(6m)
+    since = checkpoint()
+    flo.send(Server.listing.call_off(tuna))
+    flo.send(Server.cutting.set_ran_out(cod_for(flo, "bo"), true))
+    lower_price(flo, cod, 22.00)
+    wait(6m)
+    expect only_mail(since, "ann")[2] == "Tuna: it didn't come in."
+    expect only_mail(since, "bo")[0] == "Cod: sorry, we ran out."
+    expect only_mail(since, "cy")[1].contains("you can ask for 1 lb")
+  })
+}
