@@ -8,7 +8,7 @@ import ./calendar
 import ./cutting
 import ./market_days { DayChoice }
 import ./outcomes { Portion }
-import ./state { Payment, State }
+import ./state { Cut, OrderKey, Payment, State }
 
 pub data Item { key fish_id: Int, name: Text, portion: Portion }
 
@@ -25,6 +25,8 @@ pub data Bag {
 }
 
 pub Bag is fields.Fields
+
+fn Bag.keys(self) -> List<OrderKey> { @items.map(item => (item.fish_id, @customer_id)) }
 
 pub data Counter { days: DayChoice, bags: List<Bag> }
 
@@ -56,24 +58,48 @@ export mutation hand_over(_: Staff, edit db: State, edit tx: Tx, seen: Seen<Bag>
     fail calls.invalid("{bag.customer} has nothing left to collect.")
   }
 
-  for item in bag.items {
-    price = db.listed_fish(item.fish_id).price() else panic("only a fish with a price is cut")
-    _ = db.cuts.update((item.fish_id, bag.customer_id), cut => {
-      if cut.pickup is :due { cut.pickup = :paid(Payment { price, at: tx.now }) }
-    })
+  mark_paid(edit db, bag.keys(), tx.now)
+}
+
+fn mark_paid(edit db: State, keys: [OrderKey], now: Moment) {
+  for key in keys {
+    // Each cut is as it was, or else it was due and is now paid for at the posted price.
+    invariant every other: OrderKey {
+      db.cuts.row(other) == (old db).cuts.row(other)
+        or ((old db).cuts.row(other) is some(was)
+          and was.pickup is :due
+          and db.fish.row(other.0)?.price() is some(posted)
+          and db.cuts.row(other)
+            == Cut { ..was, pickup: :paid(Payment { price: posted, at: now }) })
+    }
+
+    cut = db.cuts.get(key) else panic("a bag is made of cuts")
+    price = db.fish.get(key.0)?.price() else panic("only a fish with a price is cut")
+    if cut.pickup is :due {
+      db.cuts.put(key, Cut { ..cut, pickup: :paid(Payment { price, at: now }) })
+    }
   }
 }
 
 // For a slip of the finger. If the customer has come twice, this only undoes the later visit.
 export mutation undo_hand_over(_: Staff, edit db: State, seen: Seen<Bag>) {
   bag = unchanged_bag(db, seen)
-  keys = bag.items.map(item => (item.fish_id, bag.customer_id))
-  latest = keys.filter_map(key => db.cuts.get(key)?.payment()?.at).max()
+  latest = bag.keys().filter_map(key => db.cuts.get(key)?.payment()?.at).max()
     else fail calls.invalid("{bag.customer} hasn’t collected anything yet.")
+  mark_due(edit db, bag.keys().filter(key => db.cuts.get(key)?.payment()?.at == latest))
+}
+
+fn mark_due(edit db: State, keys: [OrderKey]) {
   for key in keys {
-    _ = db.cuts.update(key, cut => {
-      if cut.payment()?.at == latest { cut.pickup = :due }
-    })
+    // Each cut is as it was, except that it may now be due.
+    invariant every other: OrderKey {
+      db.cuts.row(other) == (old db).cuts.row(other)
+        or ((old db).cuts.row(other) is some(was)
+          and db.cuts.row(other) == Cut { ..was, pickup: :due })
+    }
+
+    cut = db.cuts.get(key) else panic("a bag is made of cuts")
+    db.cuts.put(key, Cut { ..cut, pickup: :due })
   }
 }
 

@@ -37,6 +37,7 @@ export mutation lower(_: Staff, edit db: State, edit tx: Tx, fish_id: Int, price
 fn cut_standing_orders(edit db: State, fish_id: Int) {
   posted = copy db
   keys = posted.orders.keys_in(:under(fish_id))
+  prove every key in keys { key.0 == fish_id }
   for done, key in keys {
     // Each standing order so far has its cut, and no other cut has been touched.
     invariant every other: OrderKey {
