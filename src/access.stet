@@ -31,7 +31,11 @@ pub fn ordered_fish_ids(db: State, user: User) -> List<Int> {
 // This is all that the stall can learn of an order. It takes the price from the board, so nobody
 // can ask what another price would sell.
 pub fn weight_at_posted_price(db: State, key: OrderKey) -> Ounces? {
-  claim if result is not none { db.fish.row(key.0)?.status is some(:priced(_)) }
+  claim if db.fish.row(key.0)?.status is some(:priced(posted)) and db.orders.row(key) is some(row) {
+    row.read(private_rows.read_as(row.owner)) is some(order) and result == order.ounces_at(posted)
+  } else {
+    result is none
+  }
 
   price = try db.fish.get(key.0)?.price()
   sealed = try db.orders.get(key)

@@ -20,6 +20,13 @@ pub data Portion { ounces: Ounces, price: Price, cost: Usd, stage: Stage }
 pub Portion is fields.Fields
 
 pub fn Portion.new(cut: Cut, posted: Price) -> Portion {
+  claim result.ounces == cut.ounces
+  claim match cut.pickup {
+    :due => result.cost == cost(cut.ounces, posted)
+    :paid(payment) => result.cost == cost(cut.ounces, payment.price)
+    :ran_out => result.cost == 0
+  }
+
   price = cut.payment()?.price else posted
   charged: Usd = if cut.pickup is :ran_out { 0 } else { cost(cut.ounces, price) }
   Portion { ounces: cut.ounces, price, cost: charged, stage: stage_of(cut) }
