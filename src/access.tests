@@ -1,5 +1,6 @@
-import calls { Seen }
+import calls { Edit, Seen }
 import server/access_test { Customer }
+import server/request_search
 import server/scenarios { TestClient, anonymous }
 import server/two_worlds
 import ./account { joined, signed_in }
@@ -9,6 +10,7 @@ import ./offers { Offer }
 import ./orders { ordering, place }
 import ./people { invited }
 import ./prices { lower_price, post_price }
+import ./listing
 
 // This fails if a user can see or change what's another's, or use what's only for staff. It finds
 // each export by itself, and the list says what the app is meant to share.
@@ -51,6 +53,7 @@ test "nobody else can tell that a fish with no price has been ordered" with scen
     _ = flo.post_call(Server.prices.post(cod, 18.00))
     _ = flo.post_call(Server.prices.lower(cod, 18.00))
     _ = flo.post_call(Server.offers.accept(cod, Seen.of(Offer { ounces: 16, cost: 18.00 })))
+    _ = flo.send(Server.listing.change_note(cod, Edit.of("", "Skin on")))
     place(bo, cod, 16, 20.00)
   })
 }
@@ -72,6 +75,11 @@ test "even after the price, nobody else can tell a limit, or that an order dropp
 
     for fish_id in [cod, hake] { post_price(flo, fish_id, 18.00) }
   })
+}
+
+test "no request breaks a rule or panics" (seed: request_search.Seed) with scenarios {
+  set_time_limit(10m)
+  request_search.run(play_with_fish, seed, set_up_users)
 }
 
 // List what a lower role may use after `except`, so that a route that's added later is refused too.
