@@ -7,6 +7,7 @@ import ./account { joined }
 import ./board { fishmonger, list_fish, wait_days }
 import ./main { play }
 import ./orders
+import ./people { invited }
 
 pub fn ordering(
   fish_id: Int,
@@ -182,5 +183,18 @@ test "an order goes through on a bad connection" with scenarios, test_tabs {
     tab.click("Place order")
     wait(45s)
     expect orders_of(ann) == [a_pound] and tab.count(css("dialog")) == 0
+  })
+}
+
+test "a customer who becomes a fishmonger can still withdraw their order"
+    with scenarios, test_tabs {
+  play(() => {
+    (owner, (ann, ann_id)) = (fishmonger(), invited("ann"))
+    place(ann, list_fish(owner, "Cod"), 16, 20.00)
+    owner.send(Server.people.set_role(ann_id, :fishmonger))
+    tab = ann.open_tab("/")
+    tab.click("Withdraw Cod")
+    tab.click("Withdraw it")
+    expect orders_of(ann).is_empty() and not tab.is_visible("Order Cod")
   })
 }

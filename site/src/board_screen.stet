@@ -69,10 +69,11 @@ view BoardScreen() at "/" in Shell {
       <div class="slab">
         for fish in market.fish {
           <FishCard fish={fish}>
+            // A fishmonger may still have an order from when they were a customer.
+            mine = @my_orders.first_where(own => own.fish_id == fish.id)
+            if not @is_fishmonger or mine is not none { <OrderPanel fish={fish} mine={mine}/> }
             if @is_fishmonger {
               <PricePanel fish={fish} is_market_day={market.day == @upcoming.today}/>
-            } else {
-              <OrderPanel fish={fish} mine={@my_orders.first_where(own => own.fish_id == fish.id)}/>
             }
           </FishCard>
         }
