@@ -5,12 +5,12 @@ import server/scenarios { TestClient, anonymous }
 import server/two_worlds
 import ./account { joined, signed_in }
 import ./board { fishmonger, friday, list_fish, listings }
+import ./listing
 import ./main { play }
 import ./offers { Offer }
 import ./orders { ordering, place }
 import ./people { invited }
 import ./prices { lower_price, post_price }
-import ./listing
 
 // This fails if a user can see or change what's another's, or use what's only for staff. It finds
 // each export by itself, and the list says what the app is meant to share.
@@ -106,7 +106,7 @@ fn set_up_users(name: Str) -> Customer {
   take_a_lower_price(admin, user)
   Customer {
     people: [user],
-    staff: [copy admin, copy clerk],  // They may see every user's data.
+    staff: [copy admin, copy clerk],  // The scenes above test what's hidden from them.
     staff_only: [
       "/_calls/people/*", "/_calls/listing/*", "/_calls/prices/*", "/_calls/cutting/*",
       "/_calls/pickups/*", "/_calls/stall/update", "/_calls/stall/zones",

@@ -92,3 +92,17 @@ test "a customer can't see the counter, or say that they've paid" with scenarios
     expect ann.send(Server.pickups.hand_over(seen)) fails e and e.kind is :forbidden
   })
 }
+
+test "a total that changes while the fishmonger is taking it isn't recorded"
+    with scenarios, test_tabs {
+  play(() => {
+    Market { flo, tuna, .. } = busy_market()
+    tab = flo.open_tab("/pickups")
+    tab.click("Hand over to ann")
+    post_price(flo, tuna, 30.00)
+    wait(3s)
+    tab.click("Paid $27.50")
+    expect tab.has_text(css("body"), "has changed since") and bag_of(flo, "ann").paid == 0
+    expect tab.texts(css(".to-pay")) == ["$57.50", "$39.06"]
+  })
+}
