@@ -33,7 +33,7 @@ Orders:
 - A shrunken order is the most whole ounces that my original weight at my limit pays for. If that's none, it drops.
 - I never get more than I ordered, and never pay more than my original weight at my limit.
 - Every order that stands is on the cutting list, and nothing else is.
-- Once I've been told what I'm getting, only I can change its weight.
+- Once I've been told what I'm getting, only I can change its weight. The fishmonger can only say that they ran out.
 - I pay the price that's posted when I collect, and I'm not charged twice.
 
 ## Other rules that a user would notice
@@ -49,3 +49,4 @@ Orders:
 - Fish are the same kind if their names differ only in capitals. Each shows its kind's last four prices.
 - A day begins and ends at midnight in the stall's time zone, which is New York's until a fishmonger changes it.
 - A customer is emailed when one of their fish is priced, called off or runs out, or when they're offered more. Changes within five minutes of each other go in one email.
+- Disabling a customer, or making them a fishmonger, leaves their orders in place.
