@@ -5,11 +5,13 @@ import server/scenarios { TestClient, anonymous }
 import server/two_worlds
 import ./account { joined, signed_in }
 import ./board { fishmonger, friday, list_fish, listings }
+import ./cutting
 import ./listing
 import ./main { play }
 import ./offers { Offer }
 import ./orders { ordering, place }
 import ./people { invited }
+import ./pickups
 import ./prices { lower_price, post_price }
 
 // This fails if a user can see or change what's another's, or use what's only for staff. It finds
@@ -43,8 +45,9 @@ test "nobody else can tell that a fish with no price has been ordered" with scen
   set_time_limit(5m)
   two_worlds.run(play, worlds => {
     (flo, ann, bo) = (fishmonger(), joined("ann"), joined("bo"))
-    cod = list_fish(flo, "Cod", friday)
+    (cod, todays_tuna) = (list_fish(flo, "Cod", friday), list_fish(flo, "Tuna"))
     _ = worlds.secretly(owner: ann, outsiders: [flo, bo, anonymous()], () => {
+      place(ann, todays_tuna, 16, 20.00)
       ann.post_call(ordering(cod, 16, 20.00))
     })
 
@@ -54,6 +57,7 @@ test "nobody else can tell that a fish with no price has been ordered" with scen
     _ = flo.post_call(Server.prices.lower(cod, 18.00))
     _ = flo.post_call(Server.offers.accept(cod, Seen.of(Offer { ounces: 16, cost: 18.00 })))
     _ = flo.send(Server.listing.change_note(cod, Edit.of("", "Skin on")))
+    _ = (flo.send(Server.cutting.list(friday)), flo.send(Server.pickups.list(friday)))
     place(bo, cod, 16, 20.00)
   })
 }
