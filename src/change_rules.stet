@@ -34,6 +34,13 @@ pub fn prices_never_rise(before: State, after: State) -> Bool {
   })
 }
 
+// Its orders are still saved, so reopening it or giving it a price would bring them back.
+pub fn called_off_is_final(before: State, after: State) -> Bool {
+  after.fish.all_changes(before.fish, (_, old_fish, new_fish) => {
+    old_fish?.status != :called_off or new_fish?.status == :called_off
+  })
+}
+
 pub fn prices_are_set_on_the_day(before: State, after: State, tx: Tx) -> Bool {
   after.fish.all_new_values(
     before.fish,

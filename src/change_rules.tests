@@ -25,7 +25,15 @@ fn sample_state() -> State {
 
 // Returns the rule that this edit of the sample breaks, if any. Flo is the fishmonger.
 fn broken_rule(user_id: Str, day: time.Date = friday, make_edit: fn(edit State)) -> Text? {
-  before = sample_state()
+  broken_rule_from(sample_state(), user_id, day, make_edit)
+}
+
+fn broken_rule_from(
+  before: State,
+  user_id: Str,
+  day: time.Date = friday,
+  make_edit: fn(edit State),
+) -> Text? {
   role: Role = if user_id == "flo" { :fishmonger } else { :customer }
   var after = copy before, tx = saved_state.fake_tx(user_id, day.start_of_day() + 15h, role.rank())
   make_edit(edit after)
@@ -67,6 +75,16 @@ test "a posted price is never raised" {
     "flo",
     db => set_status(edit db, tuna, each(:priced(25.01), :expected, :called_off)),
   ) == "a posted price is never raised"
+}
+
+test "a fish is called off for good" {
+  expect broken_rule("flo", db => set_status(edit db, cod, :called_off)) is none
+
+  var called_off = sample_state()
+  set_status(edit called_off, cod, :called_off)
+  status: Status = each(:expected, :priced(25.00))
+  expect broken_rule_from(called_off, "flo", db => set_status(edit db, cod, status))
+    == "a fish is called off for good"
 }
 
 test "a price is only set on market day" {

@@ -131,6 +131,12 @@ pub State is saved_state.Stored {
       tx.keeps_rule("a posted price is never raised", change_rules.prices_never_rise(before, after))
     proved require kept_prices
 
+    kept_called_off = tx.keeps_rule(
+      "a fish is called off for good",
+      change_rules.called_off_is_final(before, after),
+    )
+    proved require kept_called_off
+
     kept_market_day = tx.keeps_rule(
       "a price is only set on market day",
       change_rules.prices_are_set_on_the_day(before, after, tx),
