@@ -67,6 +67,18 @@ pub fn orders_are_in_time(before: State, after: State, tx: Tx) -> Bool {
 
 // ## Cuts
 
+pub fn cuts_stay_priced(before: State, after: State) -> Bool {
+  new_cuts_are_priced = after.cuts.all_changes(before.cuts, ((fish_id, _), old_cut, _) => {
+    old_cut is not none or after.fish.get(fish_id)?.price() is not none
+  })
+
+  prices_stay = after.fish.all_changes(before.fish, (_, old_fish, new_fish) => {
+    old_fish?.price() is none or new_fish?.price() is not none
+  })
+
+  new_cuts_are_priced and prices_stay
+}
+
 pub fn standing_orders_are_cut(before: State, after: State) -> Bool {
   after.fish.all_changes(before.fish, (fish_id, old_fish, new_fish) => {
     is_being_posted = old_fish?.price() is none and new_fish?.price() is not none
@@ -114,5 +126,13 @@ pub fn payments_are_as_posted(before: State, after: State) -> Bool {
     payment = new_cut?.payment() else return true
     old_cut?.payment() == payment
       or (old_cut?.pickup == :due and after.fish.get(fish_id)?.price() == payment.price)
+  })
+}
+
+// A piece that ran out costs nothing, so the money that was taken for it would leave the books.
+pub fn paid_pieces_stay_paid(before: State, after: State) -> Bool {
+  after.cuts.all_changes(before.cuts, (_, old_cut, new_cut) => {
+    was = old_cut else return true
+    was.pickup is not :paid(_) or new_cut == was or new_cut == Cut { ..was, pickup: :due }
   })
 }

@@ -143,6 +143,17 @@ test "nobody gets or owes more than they agreed to" {
   expect not cuts_are_within_orders(before, too_heavy)
 }
 
+// The rules refuse these changes first, so this asks the invariant directly. A start checks all the
+// saved rows, as if they had been added to an empty State.
+test "only a fish with a price has cuts" {
+  var stray_cut = sample_state(), lost_price = sample_state()
+  stray_cut.cuts.put((cod, "ann"), Cut { ounces: 32 })
+  set_status(edit lost_price, tuna, :expected)
+  before = each(State {}, sample_state())
+  expect cuts_stay_priced(before, sample_state())
+  expect not cuts_stay_priced(before, stray_cut) and not cuts_stay_priced(before, lost_price)
+}
+
 test "only its customer changes a settled weight" {
   lowering_and_growing = broken_rule("flo", db => {
     set_status(edit db, tuna, :priced(20.00))
@@ -170,7 +181,17 @@ test "a piece is paid for once, at the posted price" {
 
   var paid = sample_state()
   pay_for_tuna(edit paid, 25.00)
-  var paid_again = copy paid
-  pay_for_tuna(edit paid_again, 25.00, Moment.epoch() + 1h)
-  expect not payments_are_as_posted(paid, paid_again)
+  expect broken_rule_from(paid, "flo", db => pay_for_tuna(edit db, 25.00, Moment.epoch() + 1h))
+    == "a piece is paid for once, at the posted price"
+}
+
+test "a piece that's paid for only changes by undoing that" {
+  var paid = sample_state()
+  pay_for_tuna(edit paid, 25.00)
+  expect broken_rule_from(paid, "flo", db => db.cuts.put((tuna, "ann"), Cut { ounces: 25 })) is none
+
+  was = paid.cuts.get((tuna, "ann")) else never
+  changed = each(Cut { ..was, pickup: :ran_out }, Cut { ..was, is_wrapped: true })
+  expect broken_rule_from(paid, "flo", db => db.cuts.put((tuna, "ann"), changed))
+    == "a piece that's paid for only changes by undoing that"
 }

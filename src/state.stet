@@ -87,6 +87,12 @@ pub fn State.listed_fish(self, id: Int) -> Fish {
   @fish.get(id) else fail calls.not_found("That fish isn’t on the board.")
 }
 
+spec fn State.cuts_have_prices(self) -> Bool {
+  every key: OrderKey { @cuts.row(key) is none or @fish.row(key.0)?.price() is not none }
+}
+
+pub proof fn a_new_stall_has_no_stray_cuts() { claim State {}.cuts_have_prices() }
+
 pub const database = saved_state.Database<State>.new()
 
 // Users sign in with an email address that they've shown is theirs. Their session is in a cookie.
@@ -190,5 +196,19 @@ pub State is saved_state.Stored {
       change_rules.payments_are_as_posted(before, after),
     )
     proved require kept_payments
+
+    // Posting a price overwrites its fish's cuts, so this rests on there being none yet.
+    stays_paid = change_rules.paid_pieces_stay_paid(before, after)
+    tx.guard_rule("a piece that's paid for only changes by undoing that", stays_paid)
+    if not tx.skips_proof {
+      proved require if before.cuts_have_prices() { stays_paid }
+    }
+  }
+
+  // Unlike the rules, these are also checked of rows that another release saved.
+  fn invariants(before: State, after: State, edit checks: saved_state.Checks) {
+    kept_priced = checks.keeps_rule("only a fish with a price has cuts", change_rules.cuts_stay_priced(before, after))
+    proved require kept_priced
+    proved require if before.cuts_have_prices() and checks.have_passed() { after.cuts_have_prices() }
   }
 }
