@@ -57,6 +57,12 @@ pub fn orders_are_own(before: State, after: State, tx: Tx) -> Bool {
   })
 }
 
+// Someone who ordered before they became a fishmonger may still withdraw that.
+pub fn fishmongers_dont_order(before: State, after: State, tx: Tx) -> Bool {
+  not is_by_fishmonger(tx)
+    or after.orders.all_changes(before.orders, (_, _, new_order) => new_order is none)
+}
+
 pub fn orders_are_in_time(before: State, after: State, tx: Tx) -> Bool {
   after.orders.all_changes(before.orders, ((fish_id, _), _, _) => {
     after.fish.get(fish_id) is some(fish)

@@ -107,6 +107,16 @@ test "only its customer changes an order" {
   expect broken_rule("ann", db => db.orders.put((cod, "ann"), Private("flo", two_pounds))) == rule
 }
 
+test "a fishmonger doesn't order, but may withdraw an order from before they were one" {
+  rule = "a fishmonger doesn't order"
+  expect broken_rule("flo", db => force_order(edit db, cod, "flo")) == rule
+
+  var promoted = sample_state()
+  promoted.orders.insert((cod, "flo"), Private("flo", two_pounds))
+  expect broken_rule_from(promoted, "flo", db => force_order(edit db, cod, "flo")) == rule
+  expect broken_rule_from(promoted, "flo", db => db.orders.remove((cod, "flo"))) is none
+}
+
 test "an order only changes while its fish is open" {
   rule = "an order only changes while its fish is open"
   expect broken_rule("ann", next_friday, db => force_order(edit db, cod, "ann")) == rule

@@ -155,6 +155,12 @@ pub State is saved_state.Stored {
     )
     proved require kept_own_orders
 
+    kept_customers_only = tx.keeps_rule(
+      "a fishmonger doesn't order",
+      change_rules.fishmongers_dont_order(before, after, tx),
+    )
+    proved require kept_customers_only
+
     kept_in_time = tx.keeps_rule(
       "an order only changes while its fish is open",
       change_rules.orders_are_in_time(before, after, tx),
