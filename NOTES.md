@@ -8,6 +8,7 @@ The brief is silent on these. Each says what the app does until the owner decide
 2. **Does the fishmonger see limits once the price is posted?** No, and not dropped orders either, since this week's limits would give away next week's. They see who gets how much. A shrunken weight can still hint at what someone meant to spend.
 3. **Is it always Friday?** Friday is suggested, but fish can be listed for any day in the next eight weeks, for holidays.
 4. **What if there isn't enough fish?** The fishmonger chooses which orders go unfilled. The app doesn't ration.
+5. **May the time zone change while fish are listed?** Yes, unless that would at once end or reopen the day of a fish that has no price. It can still bring a market day forward, so that a stall that was left on New York's time can correct that on the morning. A fishmonger could use this to post a price, and close its orders, up to about a day early.
 
 ## Rules that must always hold
 
@@ -25,6 +26,8 @@ Prices:
 - A price is posted or lowered only on the fish's market day.
 - A posted price is never raised or taken back, and the same fish can't be listed again for that day.
 - A fish keeps the name and the day that it was ordered under.
+- A fish that's called off is never reopened or given a price.
+- Changing the time zone never ends or reopens the day of a fish that has no price.
 
 Orders:
 - No order is placed, changed or withdrawn once its fish has a price, is called off, or its day has passed.
@@ -34,7 +37,7 @@ Orders:
 - I never get more than I ordered, and never pay more than my original weight at my limit.
 - Every order that stands is on the cutting list, and nothing else is.
 - Once I've been told what I'm getting, only I can change its weight. The fishmonger can only say that they ran out.
-- I pay the price that's posted when I collect, and I'm not charged twice.
+- I pay the price that's posted when I collect, and I'm not charged twice. A piece that I've paid for can't be marked as run out, unless the payment is undone first.
 
 ## Other rules that a user would notice
 
@@ -49,4 +52,4 @@ Orders:
 - Fish are the same kind if their names differ only in capitals. Each shows its kind's last four prices.
 - A day begins and ends at midnight in the stall's time zone, which is New York's until a fishmonger changes it.
 - A customer is emailed when one of their fish is priced, called off or runs out, or when they're offered more. Changes within five minutes of each other go in one email.
-- Disabling a customer, or making them a fishmonger, leaves their orders in place.
+- Disabling a customer, or making them a fishmonger, leaves their orders in place. A new fishmonger can still withdraw those, or take up an offer on one.

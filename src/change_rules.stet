@@ -49,6 +49,17 @@ pub fn prices_are_set_on_the_day(before: State, after: State, tx: Tx) -> Bool {
   )
 }
 
+// The other rules take the day from the stall's zone. This reads every fish, but only when that
+// changes.
+pub fn zone_keeps_deadlines(before: State, after: State, tx: Tx) -> Bool {
+  if after.stall.zone == before.stall.zone { return true }
+  (old_today, new_today) =
+    (calendar.today(before.stall, tx.now), calendar.today(after.stall, tx.now))
+  before.fish.all().values().all(fish => {
+    fish.status is not :expected or (fish.day < old_today) == (fish.day < new_today)
+  })
+}
+
 // ## Orders
 
 pub fn orders_are_own(before: State, after: State, tx: Tx) -> Bool {

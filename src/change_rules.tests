@@ -95,6 +95,17 @@ test "a price is only set on market day" {
   ) == "a price is only set on market day"
 }
 
+// These changes are made at 15:00 UTC on Friday, when it's already Saturday in Auckland.
+test "a new time zone neither ends nor reopens a fish's orders" {
+  rule = "a new time zone neither ends nor reopens a fish's orders"
+  expect broken_rule("flo", db => { db.stall.zone = "Europe/Lisbon" }) is none
+  expect broken_rule("flo", db => { db.stall.zone = "Pacific/Auckland" }) == rule
+
+  var lapsed = sample_state()
+  lapsed.stall.zone = "Pacific/Auckland"
+  expect broken_rule_from(lapsed, "flo", db => { db.stall.zone = "Europe/Lisbon" }) == rule
+}
+
 fn force_order(edit db: State, fish_id: Int, customer_id: Str) {
   db.orders.put((fish_id, customer_id), Private(customer_id, Order { ..two_pounds, ounces: 8 }))
 }

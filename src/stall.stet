@@ -1,7 +1,9 @@
 // The stall's name, where to find it, and its time zone.
 import calls { Edit }
+import time { Date }
 import tzdata
-import server/backend { Staff }
+import server/backend { Staff, Tx }
+import ./calendar
 import ./state { Note, Stall, State, UserName }
 
 pub data Details { name: UserName, pickup: Note, zone: Text }
@@ -12,9 +14,25 @@ export query details(db: State) -> Details by anyone {
 
 export query zones(_: Staff, _db: State) -> List<Text> { tzdata.names() }
 
-export mutation update(_: Staff, edit db: State, change: Edit<Details>) -> Details {
+export mutation update(_: Staff, edit db: State, edit tx: Tx, change: Edit<Details>) -> Details {
   typed = change.over(details(db))
   if tzdata.load(typed.zone) is none { fail calls.invalid("There’s no such time zone.") }
-  db.stall = Stall { name: typed.name, pickup: typed.pickup, zone: typed.zone }
+  stall = Stall { name: typed.name, pickup: typed.pickup, zone: typed.zone }
+  check_deadlines_hold(db, calendar.today(db.stall, tx.now), calendar.today(stall, tx.now))
+  db.stall = stall
   typed
+}
+
+// It may be another day in the new zone. That mustn't make orders lapse, or bring back those that
+// have. This refuses whether or not the fish has any, so it doesn't give them away.
+fn check_deadlines_hold(db: State, today: Date, new_today: Date) {
+  in_between = db.fish.all().values().first_where(fish => {
+    fish.status is :expected and (today <= fish.day < new_today or new_today <= fish.day < today)
+  })
+
+  fish = in_between else return
+  effect = if new_today < today { "reopen" } else { "end" }
+  fail calls.invalid(
+    "That time zone would {effect} the market day for {fish.name}. Try again tomorrow."
+  )
 }

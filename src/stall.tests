@@ -1,9 +1,16 @@
 import test_tabs { css }
-import server/scenarios
+import server/scenarios { TestClient, wait }
 import ./account { joined }
-import ./board { fishmonger, list_fish }
+import ./board { fishmonger, friday, list_fish, wait_days }
 import ./main { play }
+import ./orders { place, settled }
+import ./prices { post_price }
 import ./stall
+
+fn move_to(flo: TestClient, zone: Str) {
+  saved = flo.send(Server.stall.details())
+  _ = flo.send(Server.stall.update(Edit.of(saved, Details { ..saved, zone })))
+}
 
 test "customers see the stall's name and where to collect, and its days follow its zone"
     with scenarios, test_tabs {
@@ -30,5 +37,42 @@ test "a customer can't change the stall, and nobody can make up a zone" with sce
     moving = Server.stall.update(Edit.of(saved, Details { ..saved, zone: "Atlantis" }))
     expect joined("ann").send(moving) fails e and e.kind is :forbidden
     expect flo.send(moving) fails e and e.message == "There’s no such time zone."
+  })
+}
+
+test "a new zone can't bring back an order that has lapsed" with scenarios {
+  play(() => {
+    (flo, ann) = (fishmonger(), joined("ann"))
+    place(ann, list_fish(flo, "Cod"), 16, 20.00)
+    wait(21h)  // It's now Tuesday at the stall, and still Monday in Hawaii.
+    expect move_to(flo, "Pacific/Honolulu") fails e
+      and e.message == "That time zone would reopen the market day for Cod. Try again tomorrow."
+    wait_days(1)
+    move_to(flo, "Pacific/Honolulu")
+    expect settled(ann) == ["not landed"]
+  })
+}
+
+test "a new zone can't end a day that has a fish to price" with scenarios {
+  play(() => {
+    flo = fishmonger()
+    cod = list_fish(flo, "Cod")
+    wait(8h)  // It's now noon at the stall, and already Tuesday in Auckland.
+    expect move_to(flo, "Pacific/Auckland") fails e
+      and e.message == "That time zone would end the market day for Cod. Try again tomorrow."
+    post_price(flo, cod, 18.00)
+    move_to(flo, "Pacific/Auckland")
+  })
+}
+
+test "a stall that finds on market morning that its zone is behind can correct it" with scenarios {
+  play(() => {
+    flo = fishmonger()
+    cod = list_fish(flo, "Cod", friday)
+    wait_days(3)
+    wait(8h)
+    expect post_price(flo, cod, 18.00) fails e and e.message.contains("before market day")
+    move_to(flo, "Pacific/Auckland")
+    post_price(flo, cod, 18.00)
   })
 }

@@ -149,6 +149,12 @@ pub State is saved_state.Stored {
     )
     proved require kept_market_day
 
+    kept_deadlines = tx.keeps_rule(
+      "a new time zone neither ends nor reopens a fish's orders",
+      change_rules.zone_keeps_deadlines(before, after, tx),
+    )
+    proved require kept_deadlines
+
     kept_own_orders = tx.keeps_rule(
       "only its customer changes an order",
       change_rules.orders_are_own(before, after, tx),
