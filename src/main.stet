@@ -15,6 +15,7 @@ import server/saved_state
 import ./access
 import ./people
 import ./routes
+import ./seal
 import ./state { database }
 
 // No other code can look inside an order.

@@ -88,7 +88,9 @@ pub fn State.listed_fish(self, id: Int) -> Fish {
 }
 
 spec fn State.cuts_have_prices(self) -> Bool {
-  every key: OrderKey { @cuts.row(key) is none or @fish.row(key.0)?.price() is not none }
+  every key: OrderKey {
+    @cuts.row(key) is none or @fish.row(key.0)?.price() is not none
+  }
 }
 
 pub proof fn a_new_stall_has_no_stray_cuts() { claim State {}.cuts_have_prices() }
@@ -219,8 +221,13 @@ pub State is saved_state.Stored {
 
   // Unlike the rules, these are also checked of rows that another release saved.
   fn invariants(before: State, after: State, edit checks: saved_state.Checks) {
-    kept_priced = checks.keeps_rule("only a fish with a price has cuts", change_rules.cuts_stay_priced(before, after))
+    kept_priced = checks.keeps_rule(
+      "only a fish with a price has cuts",
+      change_rules.cuts_stay_priced(before, after),
+    )
     proved require kept_priced
-    proved require if before.cuts_have_prices() and checks.have_passed() { after.cuts_have_prices() }
+    proved require if before.cuts_have_prices() and checks.have_passed() {
+      after.cuts_have_prices()
+    }
   }
 }
