@@ -8,7 +8,7 @@ import ./calendar
 import ./cutting
 import ./market_days { DayChoice }
 import ./outcomes { Portion }
-import ./state { Cut, OrderKey, Payment, State }
+import ./state { Cut, Cuts, FishTable, OrderKey, Payment, State }
 
 pub data Item { key fish_id: Int, name: Text, portion: Portion }
 
@@ -58,25 +58,24 @@ export mutation hand_over(_: Staff, edit db: State, edit tx: Tx, seen: Seen<Bag>
     fail calls.invalid("{bag.customer} has nothing left to collect.")
   }
 
-  mark_paid(edit db, bag.keys(), tx.now)
+  mark_paid(edit db.cuts, db.fish, bag.keys(), tx.now)
 }
 
-fn mark_paid(edit db: State, keys: [OrderKey], now: Moment) {
+fn mark_paid(edit cuts: Cuts, fish: FishTable, keys: [OrderKey], now: Moment) {
   for key in keys {
     // Each cut is as it was, or else it was due and is now paid for at the posted price.
     invariant every other: OrderKey {
-      db.cuts.row(other) == (old db).cuts.row(other)
-        or ((old db).cuts.row(other) is some(was)
+      cuts.row(other) == (old cuts).row(other)
+        or ((old cuts).row(other) is some(was)
           and was.pickup is :due
-          and db.fish.row(other.0)?.price() is some(posted)
-          and db.cuts.row(other)
-            == Cut { ..was, pickup: :paid(Payment { price: posted, at: now }) })
+          and fish.row(other.0)?.price() is some(posted)
+          and cuts.row(other) == Cut { ..was, pickup: :paid(Payment { price: posted, at: now }) })
     }
 
-    cut = db.cuts.get(key) else panic("a bag is made of cuts")
-    price = db.fish.get(key.0)?.price() else panic("only a fish with a price is cut")
+    cut = cuts.get(key) else panic("a bag is made of cuts")
+    price = fish.get(key.0)?.price() else panic("only a fish with a price is cut")
     if cut.pickup is :due {
-      db.cuts.put(key, Cut { ..cut, pickup: :paid(Payment { price, at: now }) })
+      cuts.put(key, Cut { ..cut, pickup: :paid(Payment { price, at: now }) })
     }
   }
 }
@@ -84,22 +83,26 @@ fn mark_paid(edit db: State, keys: [OrderKey], now: Moment) {
 // For a slip of the finger. If the customer has come twice, this only undoes the later visit.
 export mutation undo_hand_over(_: Staff, edit db: State, seen: Seen<Bag>) {
   bag = unchanged_bag(db, seen)
-  latest = bag.keys().filter_map(key => db.cuts.get(key)?.payment()?.at).max()
+  keys = latest_visit(db.cuts, bag)
     else fail calls.invalid("{bag.customer} hasn’t collected anything yet.")
-  mark_due(edit db, bag.keys().filter(key => db.cuts.get(key)?.payment()?.at == latest))
+  mark_due(edit db.cuts, keys)
 }
 
-fn mark_due(edit db: State, keys: [OrderKey]) {
+fn latest_visit(cuts: Cuts, bag: Bag) -> List<OrderKey>? {
+  latest = try bag.keys().filter_map(key => cuts.get(key)?.payment()?.at).max()
+  bag.keys().filter(key => cuts.get(key)?.payment()?.at == latest)
+}
+
+fn mark_due(edit cuts: Cuts, keys: [OrderKey]) {
   for key in keys {
     // Each cut is as it was, except that it may now be due.
     invariant every other: OrderKey {
-      db.cuts.row(other) == (old db).cuts.row(other)
-        or ((old db).cuts.row(other) is some(was)
-          and db.cuts.row(other) == Cut { ..was, pickup: :due })
+      cuts.row(other) == (old cuts).row(other)
+        or ((old cuts).row(other) is some(was) and cuts.row(other) == Cut { ..was, pickup: :due })
     }
 
-    cut = db.cuts.get(key) else panic("a bag is made of cuts")
-    db.cuts.put(key, Cut { ..cut, pickup: :due })
+    cut = cuts.get(key) else panic("a bag is made of cuts")
+    cuts.put(key, Cut { ..cut, pickup: :due })
   }
 }
 

@@ -1,27 +1,34 @@
 // Proves that orders stay sealed. Nothing calls this code. Each proof makes the same call in two
 // worlds that differ only in their orders, and compares all that the caller could see. So add a
 // line here for each new export that reads the State.
+import calls { Edit, Seen }
 import time { Date }
-import server/backend { Now, Staff, User }
+import server/backend { Now, Staff, Tx, User }
 import server/private_rows { Private }
 import server/store
+import ../share/amounts { Ounces, Price }
+import ../share/order_form { OrderForm }
 import ../share/terms { Order }
 import ./account
 import ./board
 import ./cutting
 import ./listing
+import ./offers
+import ./orders
 import ./pickups
+import ./prices
+import ./receipts
 import ./stall
-import ./state { OrderIndexes, OrderKey, State }
+import ./state { FishName, Note, OrderIndexes, OrderKey, State }
 
 pub type Orders = store.Table<OrderKey, Private<Order>, store.InMemory, OrderIndexes>
 
 // Any saved data at all, and any other orders that it might have had instead.
 pub data Worlds { real: State, other_orders: Orders }
 
-fn with_orders(db: State, orders: Orders) -> State {
+fn with_orders(db: State, other_orders: Orders) -> State {
   var other = copy db
-  other.orders = copy orders
+  other.orders = copy other_orders
   other
 }
 
@@ -61,3 +68,225 @@ pub fn the_stalls_lists_ignore_orders(
 }
 
 fn all_of(facts: [ProofOnly<Bool>]) -> ProofOnly<Bool> { proof_only(every fact in facts { fact }) }
+
+// ## A fishmonger's changes
+
+// The mutation gets the same reply in both worlds, and they still differ only in their orders, so
+// these proofs apply to the next call too. What's left in `tx` is the mail for customers.
+fn Worlds.change_alike<T: Owned, E>(
+  self,
+  tx: Tx,
+  mutation: fn(edit State, edit Tx) -> T fails E,
+) -> ProofOnly<Bool> {
+  var one_db = copy @real, one_tx = copy tx, other_db = @other(), other_tx = copy tx
+
+  // allow(lost-edit): nothing here is saved
+  one = reply(() => mutation(edit one_db, edit one_tx))
+
+  // allow(lost-edit): nothing here is saved
+  other = reply(() => mutation(edit other_db, edit other_tx))
+  unsealed = with_orders(other_db, one_db.orders)
+  proof_only(identical(one, other) and identical(one_db, unsealed))
+}
+
+pub fn listing_a_fish_ignores_orders(
+  worlds: Worlds,
+  staff: Staff,
+  start: Tx,
+  day: Date,
+  name: FishName,
+  note: Note,
+) -> ProofOnly<Bool> fails nothing {
+  claim result
+
+  worlds.change_alike(start, (db, tx) => listing.add(staff, edit db, edit tx, day, name, note))
+}
+
+pub fn changing_a_note_ignores_orders(
+  worlds: Worlds,
+  staff: Staff,
+  start: Tx,
+  fish_id: Int,
+  note: Edit<Note>,
+) -> ProofOnly<Bool> fails nothing {
+  claim result
+
+  worlds.change_alike(start, (db, _) => listing.change_note(staff, edit db, fish_id, note))
+}
+
+pub fn calling_off_ignores_orders(
+  worlds: Worlds,
+  staff: Staff,
+  start: Tx,
+  fish_id: Int,
+) -> ProofOnly<Bool> fails nothing {
+  claim result
+
+  worlds.change_alike(start, (db, tx) => listing.call_off(staff, edit db, edit tx, fish_id))
+}
+
+pub fn changing_the_stall_ignores_orders(
+  worlds: Worlds,
+  staff: Staff,
+  start: Tx,
+  details: Edit<stall.Details>,
+) -> ProofOnly<Bool> fails nothing {
+  claim result
+
+  worlds.change_alike(start, (db, tx) => stall.update(staff, edit db, edit tx, details))
+}
+
+pub fn lowering_a_price_ignores_orders(
+  worlds: Worlds,
+  staff: Staff,
+  start: Tx,
+  fish_id: Int,
+  price: Price,
+) -> ProofOnly<Bool> fails nothing {
+  claim result
+
+  is_alike =
+    worlds.change_alike(start, (db, tx) => prices.lower(staff, edit db, edit tx, fish_id, price))
+  prove is_alike by { cases worlds.real.fish.row(fish_id)?.price() is none }
+  is_alike
+}
+
+pub fn cutting_ignores_orders(
+  worlds: Worlds,
+  staff: Staff,
+  start: Tx,
+  piece: Seen<cutting.Piece>,
+  is_set: Bool,
+) -> ProofOnly<Bool> fails nothing {
+  claim result
+
+  all_of([
+    worlds.change_alike(start, (db, _) => cutting.set_wrapped(staff, edit db, piece, is_set)),
+    worlds.change_alike(
+      start,
+      (db, tx) => cutting.set_ran_out(staff, edit db, edit tx, piece, is_set),
+    ),
+  ])
+}
+
+pub fn handing_over_ignores_orders(
+  worlds: Worlds,
+  staff: Staff,
+  start: Tx,
+  bag: Seen<pickups.Bag>,
+) -> ProofOnly<Bool> fails nothing {
+  claim result
+
+  all_of([
+    worlds.change_alike(start, (db, tx) => pickups.hand_over(staff, edit db, edit tx, bag)),
+    worlds.change_alike(start, (db, _) => pickups.undo_hand_over(staff, edit db, bag)),
+  ])
+}
+
+// ## Posting a price
+
+// This is none both for an order that drops and for no order.
+spec fn weight_at(table: Orders, key: OrderKey, price: Price) -> Ounces? {
+  sealed = try table.row(key)
+  sealed.read(private_rows.read_as(sealed.owner))?.ounces_at(price)
+}
+
+// Afterward, the worlds can only differ in a cut of this fish, for an order that gets different
+// weights at this price.
+pub fn a_price_only_tells_what_to_cut(
+  worlds: Worlds,
+  staff: Staff,
+  start: Tx,
+  fish_id: Int,
+  price: Price,
+) -> ProofOnly<Bool> fails nothing {
+  claim result
+
+  var one_db = copy worlds.real
+  var one_tx = copy start
+  var other_db = worlds.other()
+  var other_tx = copy start
+
+  // allow(lost-edit): nothing here is saved
+  one = reply(() => prices.post(staff, edit one_db, edit one_tx, fish_id, price))
+
+  // allow(lost-edit): nothing here is saved
+  other = reply(() => prices.post(staff, edit other_db, edit other_tx, fish_id, price))
+  var rest = with_orders(other_db, one_db.orders)
+
+  // allow(lost-edit): nothing here is saved
+  rest.cuts = copy one_db.cuts
+  proof_only(
+    identical(one, other) and identical(one_db, rest) and every key: OrderKey {
+      one_db.cuts.row(key) == other_db.cuts.row(key)
+        or (one is :sent(_)
+          and key.0 == fish_id
+          and weight_at(worlds.real.orders, key, price)
+            != weight_at(worlds.other_orders, key, price))
+    }
+  )
+}
+
+// ## Customers
+
+fn only_changes_orders<T: Owned, E>(
+  db: State,
+  tx: Tx,
+  mutation: fn(edit State, edit Tx) -> T fails E,
+) -> ProofOnly<Bool> {
+  var after = copy db, used_tx = copy tx
+
+  // allow(lost-edit): nothing here is saved
+  _ = reply(() => mutation(edit after, edit used_tx))
+  rest = with_orders(after, db.orders)
+  proof_only(identical(rest, db))
+}
+
+pub fn ordering_leaves_no_other_trace(
+  before: State,
+  user: User,
+  start: Tx,
+  fish_id: Int,
+  change: Edit<OrderForm?>,
+  seen: Seen<Order>,
+) -> ProofOnly<Bool> fails nothing {
+  claim result
+
+  all_of([
+    only_changes_orders(
+      before,
+      start,
+      (db, tx) => orders.save(user, edit db, edit tx, fish_id, change),
+    ),
+    only_changes_orders(
+      before,
+      start,
+      (db, tx) => orders.withdraw(user, edit db, edit tx, fish_id, seen),
+    ),
+  ])
+}
+
+spec fn Worlds.agree_on(self, customer_id: Str) -> Bool {
+  every key: OrderKey {
+    if key.1 == customer_id { identical(@real.orders.row(key), @other_orders.row(key)) }
+  }
+}
+
+pub fn ordering_ignores_others(
+  worlds: Worlds,
+  user: User,
+  start: Tx,
+  fish_id: Int,
+  change: Edit<OrderForm?>,
+  seen: Seen<Order>,
+  offer: Seen<offers.Offer>,
+) -> ProofOnly<Bool> fails nothing {
+  claim result
+
+  are_alike = all_of([
+    worlds.change_alike(start, (db, tx) => orders.save(user, edit db, edit tx, fish_id, change)),
+    worlds.change_alike(start, (db, tx) => orders.withdraw(user, edit db, edit tx, fish_id, seen)),
+    worlds.change_alike(start, (db, tx) => offers.accept(user, edit db, edit tx, fish_id, offer)),
+  ])
+  proof_only(if start.user_id == user.id and worlds.agree_on(user.id) { are_alike })
+}

@@ -83,6 +83,11 @@ pub type State {
 
 pub State is store.Tables
 
+// A function that takes only these plainly can't depend on the orders, which helps seal.stet's
+// proofs.
+pub type FishTable = store.Table<Int, Fish, store.InMemory, FishIndexes>
+pub type Cuts = store.Table<OrderKey, Cut>
+
 pub fn State.listed_fish(self, id: Int) -> Fish {
   @fish.get(id) else fail calls.not_found("That fish isn’t on the board.")
 }
