@@ -24,8 +24,15 @@ pub fn own_order(db: State, user: User, fish_id: Int) -> Order? {
   copy try sealed.read(private_rows.read_as(user.id))
 }
 
-pub fn ordered_fish_ids(db: State, user: User) -> List<Int> {
-  db.orders.all_with_key(it => it.customer, user.id).keys().map(((fish_id, _)) => fish_id)
+// Which fish someone has ordered is a secret too, so only use this for what they are sent.
+pub fn order_keys(db: State, customer_id: Str) -> List<OrderKey> {
+  claim every key: OrderKey {
+    result.has(key) == (db.orders.row(key)?.owner == customer_id)
+  }
+
+  claim result.strictly_sorted((a, b) => a < b)
+
+  db.orders.all_with_key(it => it.customer, customer_id).keys()
 }
 
 // This is all that the stall can learn of an order. It takes the price from the board, so nobody

@@ -7,6 +7,7 @@ import server/jobs
 import server/mail
 import server/saved_state { Tx }
 import ../share/amounts { Usd, dollars, per_pound, weight }
+import ./access
 import ./calendar
 import ./mail_settings { Mailer }
 import ./offers
@@ -66,7 +67,7 @@ fn send(mailer: Mailer, site_url: Href, notice: Notice) {
 fn summary(db: State, notice: Notice, now: Moment) -> Text {
   today = calendar.today(db.stall, now)
   var text = "", to_pay: Usd = 0
-  for key in db.orders.all_with_key(it => it.customer, notice.customer_id).keys() {
+  for key in access.order_keys(db, notice.customer_id) {
     fish = db.fish.get(key.0) else panic("a fish is never removed")
     if fish.day != notice.day { continue }
     outcome = outcome_of(fish, db.cuts.get(key), today)

@@ -23,12 +23,15 @@ pub data OwnOrder {
 
 export query mine(user: User, db: State, now: Now) -> List<OwnOrder> {
   today = calendar.today(db.stall, now)
-  access.ordered_fish_ids(db, user).filter_map(fish_id => {
-    (fish, order) = (try db.fish.get(fish_id), try access.own_order(db, user, fish_id))
-    outcome = outcome_of(fish, db.cuts.get((fish_id, user.id)), today)
-    offer = offer_for(db, (fish_id, user.id), today)
-    OwnOrder { fish_id, fish_name: fish.name, day: fish.day, order, outcome, offer }
-  })
+  found = access.order_keys(db, user.id).map(key => look_up(db, user, key.0, today))
+  found.filter_map(own => own)
+}
+
+pub fn look_up(db: State, user: User, fish_id: Int, today: Date) -> OwnOrder? {
+  (fish, order) = (try db.fish.get(fish_id), try access.own_order(db, user, fish_id))
+  outcome = outcome_of(fish, db.cuts.get((fish_id, user.id)), today)
+  offer = offer_for(db, (fish_id, user.id), today)
+  OwnOrder { fish_id, fish_name: fish.name, day: fish.day, order, outcome, offer }
 }
 
 // Places an order or changes one. The form begins from none if there isn't one yet.

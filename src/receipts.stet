@@ -20,17 +20,21 @@ pub data Receipt {
 pub data Receipts { ticket: Text, upcoming: List<Receipt>, past: List<Receipt> }
 
 export query mine(user: User, db: State, now: Now) -> Receipts {
-  var by_day = Map<Date, Receipt>()
-  for own in orders.mine(user, db, now) {
-    by_day.get_or_insert(own.day, Receipt { day: own.day }).add(own)
-  }
-
-  (all, today) = (by_day.values().sorted_by(receipt => receipt.day), calendar.today(db.stall, now))
+  (all, today) = (one_for_each_day(orders.mine(user, db, now)), calendar.today(db.stall, now))
   Receipts {
     ticket: tickets.number(user.id),
     upcoming: all.filter(receipt => receipt.day >= today),
     past: all.filter(receipt => receipt.day < today).reversed(),
   }
+}
+
+fn one_for_each_day(own_orders: [OwnOrder]) -> List<Receipt> {
+  var by_day = Map<Date, Receipt>()
+  for own in own_orders {
+    by_day.get_or_insert(own.day, Receipt { day: own.day }).add(own)
+  }
+
+  by_day.values().sorted_by(receipt => receipt.day)
 }
 
 fn Receipt.add(edit self, own: OwnOrder) {

@@ -9,8 +9,10 @@ import server/store
 import ../share/amounts { Ounces, Price }
 import ../share/order_form { OrderForm }
 import ../share/terms { Order }
+import ./access
 import ./account
 import ./board
+import ./calendar
 import ./cutting
 import ./listing
 import ./offers
@@ -266,9 +268,13 @@ pub fn ordering_leaves_no_other_trace(
   ])
 }
 
+// The customer's own orders are the same in both worlds.
 spec fn Worlds.agree_on(self, customer_id: Str) -> Bool {
   every key: OrderKey {
-    if key.1 == customer_id { identical(@real.orders.row(key), @other_orders.row(key)) }
+    (one, other) = (@real.orders.row(key), @other_orders.row(key))
+    if key.1 == customer_id or one?.owner == customer_id or other?.owner == customer_id {
+      identical(one, other)
+    }
   }
 }
 
@@ -289,4 +295,23 @@ pub fn ordering_ignores_others(
     worlds.change_alike(start, (db, tx) => offers.accept(user, edit db, edit tx, fish_id, offer)),
   ])
   proof_only(if start.user_id == user.id and worlds.agree_on(user.id) { are_alike })
+}
+
+pub fn a_customers_lists_ignore_others(worlds: Worlds, user: User, now: Now) -> ProofOnly<Bool>
+    fails nothing {
+  proved require worlds.agree_on(user.id)
+  claim result
+
+  // The index finds the same keys in both worlds, and each key finds the same order.
+  (other, today) = (worlds.other(), calendar.today(worlds.real.stall, now))
+  (keys, other_keys) = (access.order_keys(worlds.real, user.id), access.order_keys(other, user.id))
+  proof same_members_sorted(keys, other_keys, (a, b) => a < b)
+  proof map_same(
+    keys,
+    key => orders.look_up(worlds.real, user, key.0, today),
+    key => orders.look_up(other, user, key.0, today),
+  )
+  orders_are_alike = worlds.read_alike(db => orders.mine(user, db, now))
+  prove orders_are_alike
+  all_of([orders_are_alike, worlds.read_alike(db => receipts.mine(user, db, now))])
 }
