@@ -5,13 +5,13 @@ import server/scenarios { TestClient, anonymous }
 import server/two_worlds
 import ./account { joined, signed_in }
 import ./board { fishmonger, friday, list_fish, listings }
-import ./cutting
+import ./cutting { piece_for }
 import ./listing
 import ./main { play }
 import ./offers { Offer }
 import ./orders { ordering, place }
-import ./people { invited }
-import ./pickups
+import ./people { id_of, invited }
+import ./pickups { bag_of, collect }
 import ./prices { lower_price, post_price }
 
 // This fails if a user can see or change what's another's, or use what's only for staff. It finds
@@ -38,12 +38,16 @@ test "only staff can tell what a member's email address is" with scenarios {
       () => admin.post_call(Server.people.invite("Ann", "ann@example.com", :customer)),
       () => admin.post_call(Server.people.invite("Ann", "amy@example.com", :customer)),
     )
+
+    send_the_hard_writes(admin, bo)
   })
 }
 
 test "nobody else can tell that a fish with no price has been ordered" with scenarios {
   set_time_limit(5m)
-  two_worlds.run(play, worlds => {
+
+  // Posting the tuna's price is meant to tell, so the scene sends the posts that are refused.
+  two_worlds.run(play, except: ["POST /_calls/prices/post"], worlds => {
     (flo, ann, bo) = (fishmonger(), joined("ann"), joined("bo"))
     (cod, todays_tuna) = (list_fish(flo, "Cod", friday), list_fish(flo, "Tuna"))
     _ = worlds.secretly(owner: ann, outsiders: [flo, bo, anonymous()], () => {
@@ -54,11 +58,16 @@ test "nobody else can tell that a fish with no price has been ordered" with scen
     post_price(flo, list_fish(flo, "Hake"), 12.00)
     _ = flo.post_call(ordering(cod, 16, 20.00))
     _ = flo.post_call(Server.prices.post(cod, 18.00))
+    for outsider in [bo, anonymous()] {
+      _ = outsider.post_call(Server.prices.post(todays_tuna, 18.00))
+    }
+
     _ = flo.post_call(Server.prices.lower(cod, 18.00))
     _ = flo.post_call(Server.offers.accept(cod, Seen.of(Offer { ounces: 16, cost: 18.00 })))
     _ = flo.send(Server.listing.change_note(cod, Edit.of("", "Skin on")))
     _ = (flo.send(Server.cutting.list(friday)), flo.send(Server.pickups.list(friday)))
     place(bo, cod, 16, 20.00)
+    send_the_hard_writes(flo, bo)
   })
 }
 
@@ -78,6 +87,7 @@ test "even after the price, nobody else can tell a limit, or that an order dropp
     )
 
     for fish_id in [cod, hake] { post_price(flo, fish_id, 18.00) }
+    send_the_hard_writes(flo, bo)
   })
 }
 
@@ -94,7 +104,9 @@ const only_for_admins = """
 
 fn play_with_fish(scene: fn()) {
   play(() => {
-    _ = list_fish(fishmonger(), "Cod")
+    flo = fishmonger()
+    _ = list_fish(flo, "Cod")
+    sell_an_eel(flo, joined("cy"))  // so that there's a pickup to undo
     scene()
   })
 }
@@ -122,9 +134,32 @@ fn set_up_users(name: Str) -> Customer {
 
 // The test can't reach an offer by itself.
 fn take_a_lower_price(flo: TestClient, customer: TestClient) {
-  fish_id = list_fish(flo, if listings().size == 1 { "Hake" } else { "Tuna" })
+  fish_id = list_fish(flo, if listings().size == 2 { "Hake" } else { "Tuna" })
   place(customer, fish_id, 16, 20.00)
   post_price(flo, fish_id, 25.00)
   lower_price(flo, fish_id, 20.00)
   customer.send(Server.offers.accept(fish_id, Seen.of(Offer { ounces: 16, cost: 20.00 })))
+}
+
+// These writes need several things to agree, so two_worlds can't make them up. It copies them from
+// here, and then varies them.
+pub fn send_the_hard_writes(flo: TestClient, bo: TestClient) {
+  sell_an_eel(flo, bo)
+  flo.send(Server.pickups.undo_hand_over(Seen.of(bag_of(flo, "bo"))))
+  _ = invited("di")
+  flo.send(Server.people.invite("Ed", "ed@example.com", :customer))
+  flo.send(Server.people.withdraw(id_of(flo, "ed")))
+}
+
+fn sell_an_eel(flo: TestClient, customer: TestClient) {
+  name = customer.send(Server.account.my_name())
+  eel = list_fish(flo, "Eel {listings().size}", flo.send(Server.board.upcoming()).today)
+  _ = flo.send(Server.listing.change_note(eel, Edit.of("", "Smoked")))
+  place(customer, eel, 16, 20.00)
+  post_price(flo, eel, 25.00)
+  lower_price(flo, eel, 20.00)
+  customer.send(Server.offers.accept(eel, Seen.of(Offer { ounces: 16, cost: 20.00 })))
+  flo.send(Server.cutting.set_ran_out(piece_for(flo, eel, name), false))
+  flo.send(Server.cutting.set_wrapped(piece_for(flo, eel, name), true))
+  collect(flo, name)
 }

@@ -32,9 +32,13 @@ pub fn busy_market() -> Market {
 }
 
 pub fn cod_for(flo: TestClient, customer: Str) -> Seen<Piece> {
-  lines = copy flo.send(Server.cutting.list(none)).fish[0].lines
-  Line { fish_id, customer_id, portion, .. } =
-    lines.first_where(it => it.customer == customer) else never
+  piece_for(flo, flo.send(Server.cutting.list(none)).fish[0].id, customer)
+}
+
+pub fn piece_for(flo: TestClient, fish_id: Int, customer: Str) -> Seen<Piece> {
+  lines = flo.send(Server.cutting.list(none)).fish.flat_map(fish => fish.lines)
+  Line { customer_id, portion, .. } =
+    lines.first_where(it => it.fish_id == fish_id and it.customer == customer) else never
   Seen.of(Piece { fish_id, customer_id, ounces: portion.ounces, stage: portion.stage })
 }
 

@@ -42,10 +42,10 @@ pub fn settled(customer: TestClient) -> List<Text> {
   })
 }
 
-const a_pound = Order { ounces: 16, limit: 20.00, if_higher: :cancel }
-const two_pounds = Order { ..a_pound, ounces: 32 }
+pub const a_pound = Order { ounces: 16, limit: 20.00, if_higher: :cancel }
+pub const two_pounds = Order { ..a_pound, ounces: 32 }
 
-fn changing(fish_id: Int, was: Order, now: Order) -> ExportCall<OrderForm?> {
+pub fn changing(fish_id: Int, was: Order, now: Order) -> ExportCall<OrderForm?> {
   Server.orders.save(fish_id, Edit.of(some(OrderForm(was)), some(OrderForm(now))))
 }
 

@@ -1,0 +1,102 @@
+// The proofs only cover the exports that they name. These scenes run the whole server in two
+// worlds, and then have the outsiders try every route that it has.
+import calls { Seen }
+import server/scenarios { anonymous }
+import server/two_worlds
+import ./account { joined }
+import ./board { fishmonger, friday, list_fish, monday, wait_days }
+import ./main { play }
+import ./orders { a_pound, changing, ordering, place, two_pounds }
+import ./prices { lower_price, post_price }
+
+with scenarios
+
+test "calling a fish off doesn't tell whether it had orders" {
+  set_time_limit(5m)
+  two_worlds.run(play, worlds => {
+    (flo, ann, bo) = (fishmonger(), joined("ann"), joined("bo"))
+    cod = list_fish(flo, "Cod")
+    _ = worlds.secretly(
+      owner: ann,
+      outsiders: [flo, bo, anonymous()],
+      () => ann.post_call(ordering(cod, 16, 20.00)),
+    )
+
+    flo.send(Server.listing.call_off(cod))
+    _ = flo.post_call(Server.prices.post(cod, 18.00))
+    post_price(flo, list_fish(flo, "Cod"), 18.00)
+    access.send_the_hard_writes(flo, bo)
+  })
+}
+
+test "nobody else can tell that an order was changed or withdrawn" {
+  set_time_limit(5m)
+  two_worlds.run(play, worlds => {
+    (flo, ann, bo) = (fishmonger(), joined("ann"), joined("bo"))
+    (cod, hake, tuna) =
+      (list_fish(flo, "Cod", friday), list_fish(flo, "Hake", friday), list_fish(flo, "Tuna"))
+    for fish_id in [cod, hake] { place(ann, fish_id, 16, 20.00) }
+    _ = worlds.secretly(owner: ann, outsiders: [flo, bo, anonymous()], () => {
+      place(ann, tuna, 16, 20.00)
+      for fish_id in [hake, tuna] { ann.send(Server.orders.withdraw(fish_id, Seen.of(a_pound))) }
+      ann.post_call(changing(cod, a_pound, two_pounds))
+    })
+
+    post_price(flo, tuna, 18.00)
+    bo.send(Server.orders.withdraw(hake, Seen.of(a_pound)))
+    _ = bo.post_call(changing(cod, two_pounds, a_pound))
+    access.send_the_hard_writes(flo, bo)
+  })
+}
+
+test "orders stay sealed when their day ends with no price" {
+  set_time_limit(5m)
+  two_worlds.run(play, worlds => {
+    (flo, ann, bo) = (fishmonger(), joined("ann"), joined("bo"))
+    cod = list_fish(flo, "Cod")
+    _ = worlds.secretly(
+      owner: ann,
+      outsiders: [flo, bo, anonymous()],
+      () => ann.post_call(ordering(cod, 16, 20.00)),
+    )
+
+    wait_days(1)
+    _ = flo.post_call(Server.prices.post(cod, 18.00))
+    _ = (flo.send(Server.cutting.list(monday)), flo.send(Server.pickups.list(monday)))
+    _ = bo.post_call(Server.orders.withdraw(cod, Seen.of(a_pound)))
+    access.send_the_hard_writes(flo, bo)
+  })
+}
+
+test "walking a price down doesn't find the limit of an order that dropped or shrank" {
+  set_time_limit(5m)
+  two_worlds.run(play, worlds => {
+    (flo, ann, bo) = (fishmonger(), joined("ann"), joined("bo"))
+    (cod, hake) = (list_fish(flo, "Cod"), list_fish(flo, "Hake"))
+
+    // At $40 she gets a pound of hake in both worlds, and only in the first is she offered more.
+    _ = worlds.secretly_either(
+      owner: ann,
+      outsiders: [flo, bo, anonymous()],
+      () => {
+        place(ann, cod, 16, 20.00)
+        ann.post_call(ordering(hake, 32, 20.00, :shrink))
+      },
+      () => ann.post_call(ordering(hake, 16, 40.00)),
+    )
+
+    steps: [Price] = [20.01, 20.00, 0.01]
+    for fish_id in [cod, hake] {
+      post_price(flo, fish_id, 40.00)
+      for price in steps {
+        lower_price(flo, fish_id, price)
+        _ = (flo.send(Server.cutting.list(monday)), flo.send(Server.pickups.list(monday)))
+        taking = Server.offers.accept(fish_id, Seen.of(offers.Offer { ounces: 16, cost: price }))
+        _ = (flo.post_call(taking), bo.post_call(taking))
+      }
+    }
+
+    pickups.collect(flo, "ann")
+    access.send_the_hard_writes(flo, bo)
+  })
+}
