@@ -1,7 +1,8 @@
 // The proofs only cover the exports that they name. These scenes run the whole server in two
 // worlds, and then have the outsiders try every route that it has.
 import calls { Seen }
-import server/scenarios { anonymous }
+import test_tabs
+import server/scenarios { anonymous, served_routes, wait }
 import server/two_worlds
 import ./account { joined }
 import ./board { fishmonger, friday, list_fish, monday, wait_days }
@@ -98,5 +99,48 @@ test "walking a price down doesn't find the limit of an order that dropped or sh
 
     pickups.collect(flo, "ann")
     access.send_the_hard_writes(flo, bo)
+  })
+}
+
+// The page follows every change, so even a note that nothing has changed would count the orders.
+test "a fishmonger's open page is sent no more while orders are coming in" with test_tabs {
+  play(() => {
+    (flo, ann) = (fishmonger(), joined("ann"))
+    (cod, tab) = (list_fish(flo, "Cod"), flo.open_tab("/"))
+    wait(5s)
+    while_quiet = sent_during(tab, () => {})
+    while_ordering = sent_during(tab, () => {
+      place(ann, cod, 16, 20.00)
+      wait(1s)
+      ann.send(Server.orders.withdraw(cod, Seen.of(a_pound)))
+    })
+
+    expect while_ordering == while_quiet
+    expect sent_during(tab, () => { _ = list_fish(flo, "Hake") }).contains("Hake")
+  })
+}
+
+// All that the tab receives in four seconds, which begin with this step.
+fn sent_during(tab: test_tabs.BrowserTab, step: fn()) -> Text {
+  (earlier, end) = (tab.received_text().size, Clock.now() + 4s)
+  step()
+  wait(end - Clock.now())
+  Text(tab.received_text()[earlier..])
+}
+
+// If this fails for a new export, prove in seal.stet that it keeps the seal, and then list it here.
+test "the proofs have every export, apart from those for accounts" {
+  play(() => {
+    exports = served_routes().filter_map(((_, path)) => Text(try path.strip_prefix("/_calls/")))
+    for_accounts = ["account", "people", "reset", "session", "sign_out"]
+    expect exports.filter(name => name != "live" and not for_accounts.has(name.cut('/').0)).sorted()
+      == [
+        "board/upcoming", "cutting/list", "cutting/set_ran_out", "cutting/set_wrapped",
+        "listing/add",
+        "listing/call_off", "listing/change_note", "listing/suggestions", "offers/accept",
+        "orders/mine", "orders/save", "orders/withdraw", "pickups/hand_over", "pickups/list",
+        "pickups/undo_hand_over", "prices/lower", "prices/post", "receipts/mine", "stall/details",
+        "stall/update", "stall/zones",
+      ]
   })
 }
