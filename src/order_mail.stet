@@ -6,12 +6,12 @@ import time { Date }
 import server/jobs
 import server/mail
 import server/saved_state { Tx }
-import ../share/amounts { Usd, dollars, per_pound, weight }
+import ../share/amounts { dollars, per_pound, weight }
 import ./access
 import ./calendar
 import ./mail_settings { Mailer }
 import ./offers
-import ./outcomes { Outcome, outcome_of }
+import ./outcomes { Bill, Outcome, Portion, outcome_of }
 import ./state { State, database }
 import ./tickets
 
@@ -66,18 +66,19 @@ fn send(mailer: Mailer, site_url: Href, notice: Notice) {
 
 fn summary(db: State, notice: Notice, now: Moment) -> Text {
   today = calendar.today(db.stall, now)
-  var text = "", to_pay: Usd = 0
+  var text = "", portions = List<Portion>()
   for key in access.order_keys(db, notice.customer_id) {
     fish = db.fish.get(key.0) else panic("a fish is never removed")
     if fish.day != notice.day { continue }
     outcome = outcome_of(fish, db.cuts.get(key), today)
     text += "{fish.name}: {describe(outcome)}.\n"
-    if outcome is :filled(portion) { to_pay += portion.to_pay() }
+    if outcome is :filled(portion) { portions.push(portion) }
     if offers.offer_for(db, key, today) is some(offer) {
       text += "  The price has come down, so you can ask for {weight(offer.ounces)} at the link below.\n"
     }
   }
 
+  to_pay = Bill(portions).to_pay
   "{text}\nTo pay at {db.stall.name}: {dollars(to_pay)}\nYour ticket: {tickets.number(notice.customer_id)}\n"
 }
 

@@ -22,9 +22,9 @@ pub Portion is fields.Fields
 pub fn Portion.new(cut: Cut, posted: Price) -> Portion {
   claim result.ounces == cut.ounces
   claim match cut.pickup {
-    :due => result.cost == cost(cut.ounces, posted)
-    :paid(payment) => result.cost == cost(cut.ounces, payment.price)
-    :ran_out => result.cost == 0
+    :due => result.cost == cost(cut.ounces, posted) and result.stage is :to_cut | :wrapped
+    :paid(payment) => result.cost == cost(cut.ounces, payment.price) and result.stage is :collected
+    :ran_out => result.cost == 0 and result.stage is :ran_out
   }
 
   price = cut.payment()?.price else posted
@@ -34,15 +34,34 @@ pub fn Portion.new(cut: Cut, posted: Price) -> Portion {
 
 pub fn Portion.is_waiting(self) -> Bool { @stage is :to_cut | :wrapped }
 
-pub fn Portion.to_pay(self) -> Usd {
-  if @is_waiting() { @cost } else { 0 }
+// What one customer's pieces come to. The receipt, the counter and the email all add up with this.
+pub data Bill { to_pay: Usd, paid: Usd }
+
+pub fn Bill.new(portions: [Portion]) -> Bill {
+  claim result.to_pay.units == cents_at(:to_cut, portions) + cents_at(:wrapped, portions)
+  claim result.paid.units == cents_at(:collected, portions)
+
+  // Nobody is asked for money once all their fish is collected or has run out.
+  claim if portions.all(portion => portion.stage is :collected | :ran_out) { result.to_pay == 0 }
+
+  var bill = Bill { to_pay: 0, paid: 0 }
+  for portion in portions {
+    if portion.is_waiting() { bill.to_pay += portion.cost }
+    if portion.stage is :collected { bill.paid += portion.cost }
+  }
+
+  bill
 }
 
-pub fn Portion.paid(self) -> Usd {
-  if @stage is :collected { @cost } else { 0 }
+spec fn cents_at(stage: Stage, portions: [Portion]) -> Int {
+  portions.filter(portion => portion.stage == stage).sum(portion => portion.cost.units)
 }
 
 pub type Outcome = waiting | not_landed | dropped(Price) | filled(Portion)
+
+pub fn Outcome.portion(self) -> Portion? {
+  if self is :filled(portion) { portion } else { none }
+}
 
 pub fn outcome_of(fish: Fish, cut: Cut?, today: Date) -> Outcome {
   match fish.status {

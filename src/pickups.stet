@@ -7,7 +7,7 @@ import ../share/amounts { Usd }
 import ./calendar
 import ./cutting
 import ./market_days { DayChoice }
-import ./outcomes { Portion }
+import ./outcomes { Bill, Portion }
 import ./state { Cut, Cuts, FishTable, OrderKey, Payment, State }
 
 pub data Item { key fish_id: Int, name: Text, portion: Portion }
@@ -42,10 +42,14 @@ fn bags_by_customer(db: State, day: Date) -> Map<Text, Bag> {
       cutting.Line { fish_id, customer_id, customer, ticket, portion } = line
       edit bag = bags.get_or_insert(customer_id, Bag { day, customer_id, customer, ticket })
       bag.items.push(Item { fish_id, name: fish.name, portion })
-      bag.to_pay += portion.to_pay()
-      bag.paid += portion.paid()
       if portion.is_waiting() { bag.is_waiting = true }
     }
+  }
+
+  for _, edit bag in bags {
+    bill = Bill(bag.items.map(item => item.portion))
+    bag.to_pay = bill.to_pay
+    bag.paid = bill.paid
   }
 
   bags

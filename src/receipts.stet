@@ -4,6 +4,7 @@ import server/backend { Now, User }
 import ../share/amounts { Usd }
 import ./calendar
 import ./orders { OwnOrder }
+import ./outcomes { Bill }
 import ./state { State }
 import ./tickets
 
@@ -29,22 +30,14 @@ export query mine(user: User, db: State, now: Now) -> Receipts {
 }
 
 fn one_for_each_day(own_orders: [OwnOrder]) -> List<Receipt> {
-  var by_day = Map<Date, Receipt>()
-  for own in own_orders {
-    by_day.get_or_insert(own.day, Receipt { day: own.day }).add(own)
-  }
+  var by_day = Map<Date, List<OwnOrder>>()
+  for own in own_orders { by_day.get_or_insert(own.day, []).push(own) }
 
-  by_day.values().sorted_by(receipt => receipt.day)
+  by_day.map((day, that_days) => Receipt(day, that_days)).sorted_by(receipt => receipt.day)
 }
 
-fn Receipt.add(edit self, own: OwnOrder) {
-  @orders.push(own)
-  match own.outcome {
-    :waiting => @undecided += own.order.ceiling()
-    :filled(portion) => {
-      @to_pay += portion.to_pay()
-      @paid += portion.paid()
-    }
-    :not_landed | :dropped(_) => {}
-  }
+fn Receipt.new(day: Date, own_orders: [OwnOrder]) -> Receipt {
+  Bill { to_pay, paid } = Bill(own_orders.filter_map(own => own.outcome.portion()))
+  undecided = own_orders.filter(own => own.outcome is :waiting).sum(own => own.order.ceiling())
+  Receipt { day, orders: own_orders, to_pay, paid, undecided }
 }
