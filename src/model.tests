@@ -1,0 +1,364 @@
+// Plays generated markets on the server and on a plain model of NOTES.md, which shares none of its
+// code. After each step they have to agree on whether it was allowed, and on what everyone is told.
+import calls { Edit, Seen }
+import server/scenarios { Checkpoint, TestClient, checkpoint, kill, last_as_reply, start, wait }
+import ../share/amounts { Ounces, Price }
+import ../share/order_form { OrderForm }
+import ../share/terms { Order }
+import ./account { joined, signed_in }
+import ./board { fishmonger, friday, list_fish, monday, wait_days }
+import ./cutting { Piece }
+import ./main { play }
+import ./offers { Offer }
+import ./outcomes { Stage }
+import ./pickups { Bag }
+import ./people
+import ./orders
+import ./prices
+import ./listing
+import ./receipts
+
+type Who = ann | bo
+
+const market_days = [monday, friday]
+
+// `day` is a position in `market_days`.
+table Kind | day: Int {
+  cod      | 0
+  hake     | 0
+  tuna     | 1
+}
+
+// These give odd cents, a tie with each limit, and an order that shrinks to nothing.
+table Level | price: Price {
+  high      | 31.07
+  middle    | 19.99
+  low       | 12.35
+}
+
+table Terms | order: Order {
+  thrifty   | Order { ounces: 37, limit: 12.35, if_higher: :shrink }
+  firm      | Order { ounces: 21, limit: 19.99, if_higher: :cancel }
+  lavish    | Order { ounces: 7, limit: 31.07, if_higher: :cancel }
+  tiny      | Order { ounces: 1, limit: 19.99, if_higher: :shrink }
+}
+
+type Step =
+  | order(Who, Kind, Terms)
+  | withdraw(Who, Kind)
+  | post(Kind, Level)
+  | lower(Kind, Level)
+  | call_off(Kind)
+  | take_offer(Who, Kind)
+  | set_wrapped(Who, Kind, Bool)
+  | set_ran_out(Who, Kind, Bool)
+  | hand_over(Who, Kind)
+  | undo_hand_over(Who, Kind)
+  | next_market
+  | restart
+
+// ## The model
+
+data ModelFish { cents: Int? = none, is_called_off: Bool = false }
+
+// One customer's dealings in one fish. `paid` has the number of the visit, and the cents.
+data Row {
+  who: Who,
+  kind: Kind,
+  order: Order? = none,
+  ounces: Int = 0,
+  is_wrapped: Bool = false,
+  ran_out: Bool = false,
+  paid: (Int, Int)? = none,
+}
+
+fn Row.is_due(self) -> Bool { @ounces > 0 and not @ran_out and @paid is none }
+
+fn Row.stage(self) -> Stage {
+  if @paid is not none { return :collected }
+  if @ran_out { :ran_out } else if @is_wrapped { :wrapped } else { :to_cut }
+}
+
+fn Row.ounces_at(self, cents: Int) -> Int {
+  order = @order else return 0
+  if cents > order.limit.units and order.if_higher is :cancel { return 0 }
+  var left: Int = order.ounces
+  while left * cents > order.ounces * order.limit.units { left -= 1 }
+  left
+}
+
+data Model {
+  today: Int = 0,
+  visits: Int = 0,
+  fish: List<ModelFish> = Kind.all.map(_ => ModelFish {}),
+  rows: List<Row> = Kind.all.flat_map(kind => Who.all.map(who => Row { who, kind })),
+}
+
+fn position(who: Who, kind: Kind) -> Int { Int(kind) * Who.all.size + Int(who) }
+
+fn Model.is_open(self, kind: Kind) -> Bool {
+  @fish[Int(kind)] == ModelFish {} and @today <= kind.day
+}
+
+fn Model.offer(self, row: Row) -> Int? {
+  ounces = row.ounces_at(try @fish[Int(row.kind)].cents)
+  if ounces > row.ounces and row.stage() is :to_cut and @today == row.kind.day {
+    ounces
+  } else {
+    none
+  }
+}
+
+fn Model.cost(self, kind: Kind, ounces: Int) -> Int {
+  ounces * (@fish[Int(kind)].cents else 0) / 16
+}
+
+fn Model.rows_of(self, who: Who, day: Int) -> List<Row> {
+  @rows.filter(row => row.who == who and row.kind.day == day)
+}
+
+fn Model.to_pay(self, who: Who, day: Int) -> Int {
+  @rows_of(who, day).filter(row => row.is_due()).sum(row => @cost(row.kind, row.ounces))
+}
+
+// Returns false if the step isn't allowed.
+fn Model.apply(edit self, step: Step) -> Bool {
+  match step {
+    :order(who, kind, terms) => {
+      if not @is_open(kind) { return false }
+      @rows[position(who, kind)].order = terms.order
+    }
+    :withdraw(who, kind) => {
+      if @rows[position(who, kind)].order is not none and not @is_open(kind) { return false }
+      @rows[position(who, kind)].order = none
+    }
+    :post(kind, level) => {
+      if not @is_open(kind) or @today != kind.day { return false }
+      @fish[Int(kind)].cents = level.price.units
+      for edit row in @rows {
+        if row.kind == kind { row.ounces = row.ounces_at(level.price.units) }
+      }
+    }
+    :lower(kind, level) => {
+      if @today != kind.day or level.price.units >= (@fish[Int(kind)].cents else 0) { return false }
+      @fish[Int(kind)].cents = level.price.units
+    }
+    :call_off(kind) => {
+      if @fish[Int(kind)].cents is not none { return false }
+      @fish[Int(kind)].is_called_off = true
+    }
+    :take_offer(who, kind) => {
+      ounces = @offer(@rows[position(who, kind)]) else return false
+      @rows[position(who, kind)].ounces = ounces
+    }
+    :set_wrapped(who, kind, is_wrapped) => {
+      edit row = @rows[position(who, kind)]
+      if not row.is_due() { return false }
+      row.is_wrapped = is_wrapped
+    }
+    :set_ran_out(who, kind, ran_out) => {
+      edit row = @rows[position(who, kind)]
+      if row.ounces == 0 or row.paid is not none { return false }
+      row.ran_out = ran_out
+    }
+    :hand_over(who, kind) => {
+      due = @rows_of(who, kind.day).filter(row => row.is_due())
+      if due.is_empty() { return false }
+      @visits += 1
+      for row in due {
+        @rows[position(who, row.kind)].paid = (@visits, @cost(row.kind, row.ounces))
+      }
+    }
+    :undo_hand_over(who, kind) => {
+      bag = @rows_of(who, kind.day)
+      latest = bag.filter_map(row => row.paid?.0).max() else return false
+      for row in bag {
+        if row.paid?.0 == latest { @rows[position(who, row.kind)].paid = none }
+      }
+    }
+    :next_market => @today += 1
+    :restart => {}
+  }
+
+  true
+}
+
+// The day that this customer is emailed about, after a step that was allowed.
+fn Model.mail_for(self, who: Who, step: Step) -> Int? {
+  match step {
+    :post(kind, _) | :call_off(kind) if @rows[position(who, kind)].order is not none => kind.day
+    :lower(kind, _) if @offer(@rows[position(who, kind)]) is not none => kind.day
+    :set_ran_out(whose, kind, _) if whose == who => kind.day
+    else => none
+  }
+}
+
+// ## The server
+
+data Scene {
+  flo: TestClient,
+  customers: List<TestClient>,
+  customer_ids: List<Text>,
+  fish_ids: List<Int>,
+}
+
+fn Scene.new() -> Scene {
+  (flo, customers) = (fishmonger(), Who.all.map(who => joined(who.name)))
+  customer_ids = Who.all.map(who => people.id_of(flo, who.name))
+  fish_ids = Kind.all.map(kind => list_fish(flo, kind.name, market_days[kind.day]))
+  Scene { flo, customers, customer_ids, fish_ids }
+}
+
+fn Scene.bag(self, who: Who, day: Int) -> Bag {
+  bags = @flo.send(Server.pickups.list(market_days[day])).bags
+  empty = Bag {
+    day: market_days[day],
+    customer_id: @customer_ids[Int(who)],
+    customer: who.name,
+    ticket: "",
+  }
+
+  copy (bags.first_where(bag => bag.customer == who.name) else empty)
+}
+
+fn Scene.piece(self, row: Row) -> Seen<Piece> {
+  (fish_id, customer_id) = (@fish_ids[Int(row.kind)], @customer_ids[Int(row.who)])
+  Seen.of(Piece { fish_id, customer_id, ounces: Ounces.of(row.ounces) else 1, stage: row.stage() })
+}
+
+// Sends the step even if a screen wouldn't offer it, with what the model says a screen would show.
+fn Scene.apply(edit self, model: Model, step: Step) -> Bool {
+  reply = match step {
+    :order(who, kind, terms) => {
+      was = model.rows[position(who, kind)].order.map(order => OrderForm(order))
+      change = Edit.of(was, some(OrderForm(terms.order)))
+      @customers[Int(who)].post_call(Server.orders.save(@fish_ids[Int(kind)], change))
+    }
+    :withdraw(who, kind) => {
+      seen = Seen.of(model.rows[position(who, kind)].order else Terms.firm.order)
+      @customers[Int(who)].post_call(Server.orders.withdraw(@fish_ids[Int(kind)], seen))
+    }
+    :post(kind, level) => @flo.post_call(Server.prices.post(@fish_ids[Int(kind)], level.price))
+    :lower(kind, level) => @flo.post_call(Server.prices.lower(@fish_ids[Int(kind)], level.price))
+    :call_off(kind) => @flo.post_call(Server.listing.call_off(@fish_ids[Int(kind)]))
+    :take_offer(who, kind) => {
+      most = model.rows[position(who, kind)].ounces_at(model.fish[Int(kind)].cents else 0)
+      offer = Offer {
+        ounces: Ounces.of(most) else 1,
+        cost: amounts.Usd.units(model.cost(kind, most)),
+      }
+
+      @customers[Int(who)].post_call(Server.offers.accept(@fish_ids[Int(kind)], Seen.of(offer)))
+    }
+    :set_wrapped(who, kind, is_wrapped) => @flo.post_call(
+      Server.cutting.set_wrapped(@piece(model.rows[position(who, kind)]), is_wrapped)
+    )
+    :set_ran_out(who, kind, ran_out) =>
+      @flo.post_call(Server.cutting.set_ran_out(@piece(model.rows[position(who, kind)]), ran_out))
+    :hand_over(who, kind) => @flo.post_call(Server.pickups.hand_over(Seen.of(@bag(who, kind.day))))
+    :undo_hand_over(who, kind) =>
+      @flo.post_call(Server.pickups.undo_hand_over(Seen.of(@bag(who, kind.day))))
+    :next_market => {
+      wait_days(4)
+
+      // A session only lasts 30 days.
+      @flo = fishmonger()
+      @customers = Who.all.map(who => signed_in(who.name))
+      return true
+    }
+    :restart => {
+      kill()
+      start([])
+      return true
+    }
+  }
+
+  expect reply.status() < 500
+  reply.status() == 200
+}
+
+// ## Comparing them
+
+fn Scene.check_lists(self, model: Model, who: Who, day: Int) {
+  rows = model.rows_of(who, day)
+  totals = (model.to_pay(who, day), rows.sum(row => row.paid?.1 else 0))
+  pieces = rows.filter(row => row.ounces > 0).map(row => (row.ounces, row.stage()))
+
+  bag = @bag(who, day)
+  portions = bag.items.map(item => item.portion)
+  expect (bag.to_pay.units, bag.paid.units) == totals
+  expect portions.map(portion => (Int(portion.ounces), portion.stage)) == pieces
+
+  lines = @flo.send(Server.cutting.list(market_days[day])).fish.flat_map(fish => fish.lines)
+  expect lines.filter(line => line.customer == who.name).map(line => line.portion) == portions
+
+  mine = @customers[Int(who)].send(Server.receipts.mine())
+  (all, empty) = (mine.upcoming + mine.past, receipts.Receipt { day: market_days[day] })
+  receipt = all.first_where(it => it.day == empty.day) else empty
+  ordered = rows.filter(row => row.order is not none)
+  expect (receipt.to_pay.units, receipt.paid.units) == totals
+  expect receipt.orders.filter_map(own => own.outcome.portion()) == portions
+  expect receipt.orders.map(own => own.order) == ordered.filter_map(row => row.order)
+  expect receipt.orders.map(own => own.offer.map(it => Int(it.ounces)))
+    == ordered.map(row => model.offer(row))
+
+  open = ordered.filter(row => model.is_open(row.kind)).filter_map(row => row.order)
+  expect receipt.undecided.units == open.sum(order => order.ounces * order.limit.units / 16)
+}
+
+fn check_mail(since: Checkpoint, model: Model, who: Who, expected_day: Int?) {
+  sent = since.outgoing_calls("MAIL {who.name}@example.com")
+  expect sent.size == if expected_day is none { 0 } else { 1 }
+  cents = model.to_pay(who, expected_day else return)
+  total = "To pay at Fish at Market Price: ${cents / 100}.{(cents % 100).zero_pad(2)}"
+  expect last_as_reply(sent).body.lines().has(total)
+}
+
+fn compare(steps: [Step]) {
+  play(() => {
+    var scene = Scene(), model = Model {}
+    for step in steps {
+      since = checkpoint()
+      was_allowed = scene.apply(model, step)
+      expect (step, was_allowed) == (step, model.apply(step))
+      wait(6m)
+      for who in Who.all {
+        check_mail(since, model, who, if was_allowed { model.mail_for(who, step) } else { none })
+        for day in 0..market_days.size { scene.check_lists(model, who, day) }
+      }
+
+      expect since.outgoing_calls("MAIL admin@example.com").is_empty()
+    }
+  })
+}
+
+type Steps = List<Step> where 12 <= it.size <= 24
+
+test "any market agrees with the model" (steps: Steps) with scenarios {
+  set_time_limit(5m)
+  compare(steps)
+}
+
+// Steps alone seldom get as far as a bag with two pieces in it.
+test "any afternoon at a busy stall agrees with the model" (
+  terms: [Terms; 6],
+  cod: Level,
+  hake: Level,
+  steps: Steps,
+) with scenarios {
+  set_time_limit(5m)
+  morning =
+    Model {}.rows.map(row => Step.order(row.who, row.kind, terms[position(row.who, row.kind)]))
+  compare(morning + [Step.post(:cod, cod), Step.post(:hake, hake)] + steps)
+}
+
+test "a week with a step of every kind agrees with the model" with scenarios {
+  compare([
+    :order(:ann, :cod, :thrifty), :order(:ann, :hake, :lavish), :order(:ann, :tuna, :firm),
+    :order(:bo, :cod, :firm), :order(:bo, :hake, :tiny), :withdraw(:bo, :hake),
+    :post(:cod, :high), :hand_over(:ann, :cod), :post(:hake, :high), :lower(:cod, :middle),
+    :take_offer(:bo, :cod), :set_wrapped(:bo, :cod, true), :set_ran_out(:bo, :cod, true),
+    :hand_over(:ann, :cod), :undo_hand_over(:ann, :cod), :restart, :next_market,
+    :post(:tuna, :low), :call_off(:tuna), :hand_over(:ann, :tuna), :hand_over(:ann, :cod),
+  ])
+}
