@@ -26,6 +26,12 @@ pub fn OrderForm.new(order: Order) -> OrderForm {
 
 // Returns none if the weight comes to nothing, or to too much.
 pub fn OrderForm.order(self) -> Order? {
+  spec typed = (@pounds else 0) * 16 + (@ounces else 0)
+  claim (result is none) == (typed == 0 or typed > 50 * 16)
+  claim if result is some(order) {
+    order.ounces == typed and order.limit == @limit and order.if_higher == @if_higher
+  }
+
   ounces = try Ounces.of((@pounds else 0) * ounces_per_pound + (@ounces else 0))
   Order { ounces, limit: @limit, if_higher: @if_higher }
 }

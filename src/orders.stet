@@ -42,6 +42,17 @@ export mutation save(
   fish_id: Int,
   change: Edit<OrderForm?>,
 ) -> OrderForm? {
+  // A customer's order for an open fish is saved as they typed it, unless their form is out of
+  // date.
+  claim if not access.is_fishmonger(user)
+      and is_open(old db, fish_id, tx.now)
+      and change.over(
+        access.own_order(old db, user, fish_id).map(saved => OrderForm(saved))
+      ) returns form
+      and form?.order() is some(wanted) {
+    succeeds and db.orders.row((fish_id, tx.user_id)) == Private(tx.user_id, wanted)
+  }
+
   access.check_may_order(user)
   check_open(db, fish_id, tx.now)
   typed = change.over(access.own_order(db, user, fish_id).map(saved => OrderForm(saved)))
@@ -52,10 +63,21 @@ export mutation save(
 
 // allow(mass-assignment): the order that was seen is only compared
 export mutation withdraw(user: User, edit db: State, edit tx: Tx, fish_id: Int, seen: Seen<Order>) {
+  claim if is_open(old db, fish_id, tx.now)
+      and access.own_order(old db, user, fish_id) == seen.value {
+    succeeds and db.orders.row((fish_id, tx.user_id)) is none
+  }
+
   order = access.own_order(db, user, fish_id) else return
   check_open(db, fish_id, tx.now)
   seen.check_unchanged(order)
   db.orders.remove((fish_id, tx.user_id))
+}
+
+spec fn is_open(db: State, fish_id: Int, now: Moment) -> Bool {
+  db.fish.row(fish_id) is some(fish)
+    and fish.status is :expected
+    and calendar.today(db.stall, now) <= fish.day
 }
 
 fn check_open(db: State, fish_id: Int, now: Moment) {

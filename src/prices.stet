@@ -10,6 +10,12 @@ import ./state { Cut, Fish, OrderKey, State }
 
 // Nothing that refuses this depends on the orders, so a price can't be tried out.
 export mutation post(_: Staff, edit db: State, edit tx: Tx, fish_id: Int, price: Price) {
+  claim succeeds
+    == ((old db).fish.row(fish_id) is some(listed)
+      and listed.status is :expected
+      and listed.day == calendar.today((old db).stall, tx.now))
+  claim if succeeds { db.fish.row(fish_id)?.status == :priced(price) }
+
   fish = todays_fish(db, fish_id, tx.now)
   if fish.status is :priced(posted) {
     fail calls.invalid("{fish.name} has already been posted at {per_pound(posted)}.")
@@ -22,6 +28,13 @@ export mutation post(_: Staff, edit db: State, edit tx: Tx, fish_id: Int, price:
 
 // This makes each piece that hasn't been collected cheaper, and changes no weights.
 export mutation lower(_: Staff, edit db: State, edit tx: Tx, fish_id: Int, price: Price) {
+  claim succeeds
+    == ((old db).fish.row(fish_id) is some(listed)
+      and listed.status is :priced(was)
+      and price < was
+      and listed.day == calendar.today((old db).stall, tx.now))
+  claim if succeeds { db.fish.row(fish_id)?.status == :priced(price) }
+
   fish = todays_fish(db, fish_id, tx.now)
   posted = fish.price() else fail calls.invalid("{fish.name} has no price to lower.")
   if price >= posted {
