@@ -61,3 +61,19 @@ test "an admin can disable another, even the first, but not themselves" with sce
     expect ann.send(Server.people.set_disabled(ann_id, true)) fails e and e.kind is :forbidden
   })
 }
+
+// Otherwise a fishmonger might get at someone's orders by starting their account afresh.
+test "an invitation can be withdrawn, but an account can't be, or be invited again" with scenarios {
+  play(() => {
+    (flo, (ann, ann_id), since) = (signed_in("admin"), invited("ann"), checkpoint())
+    expect flo.post_call(Server.people.withdraw(ann_id)).status() == 409
+    expect flo.post_call(Server.people.invite("Flo", "ann@example.com", :customer)).status() == 409
+    expect ann.send(Server.account.my_name()) == "ann"
+
+    flo.send(Server.people.invite("bo", "bo@example.com", :customer))
+    accepting = Server.reset.set_password(mailed_code("bo", since), "a-password")
+    flo.send(Server.people.withdraw(id_of(flo, "bo")))
+    expect anonymous().post_call(accepting).status() == 400
+    expect flo.send(Server.people.list()).map(person => person.name).sorted() == ["Owner", "ann"]
+  })
+}
