@@ -48,6 +48,15 @@ export mutation lower(_: Staff, edit db: State, edit tx: Tx, fish_id: Int, price
 }
 
 fn cut_standing_orders(edit db: State, fish_id: Int) {
+  claim every key: OrderKey {
+    db.cuts.row(key)
+      == if key.0 == fish_id and access.weight_at_posted_price(old db, key) is some(ounces) {
+        some(Cut { ounces })
+      } else {
+        (old db).cuts.row(key)
+      }
+  }
+
   posted = copy db
   keys = posted.orders.keys_in(:under(fish_id))
   prove every key in keys { key.0 == fish_id }

@@ -147,10 +147,7 @@ pub fn lowering_a_price_ignores_orders(
 ) -> ProofOnly<Bool> fails nothing {
   claim result
 
-  is_alike =
-    worlds.change_alike(start, (db, tx) => prices.lower(staff, edit db, edit tx, fish_id, price))
-  prove is_alike by { cases worlds.real.fish.row(fish_id)?.price() is none }
-  is_alike
+  worlds.change_alike(start, (db, tx) => prices.lower(staff, edit db, edit tx, fish_id, price))
 }
 
 pub fn cutting_ignores_orders(
@@ -218,6 +215,10 @@ pub fn a_price_only_tells_what_to_cut(
 
   // allow(lost-edit): nothing here is saved
   rest.cuts = copy one_db.cuts
+
+  // The reply and the other tables are the same, which leaves only the cuts.
+  prove identical(one, other)
+  prove identical(one_db, rest)
   proof_only(
     identical(one, other) and identical(one_db, rest) and every key: OrderKey {
       one_db.cuts.row(key) == other_db.cuts.row(key)
