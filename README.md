@@ -10,25 +10,48 @@ Open http://127.0.0.1:8081, and sign in with those to be the stall's owner. Anyo
 
 ## What's proved
 
-Of the arithmetic, for every weight and price (share/):
+Of the seal (src/seal.stet). Each proof makes one call in two worlds that differ only in their orders, and compares the replies, the refusals and what's saved:
+- The board and the fishmonger's lists are the same whatever has been ordered. So is the result of listing a fish, changing its note, calling it off, lowering its price, cutting, handing over and changing the stall.
+- Whether a price is accepted doesn't depend on the orders, and posting it reveals only who gets what weight of that fish. An order that drops looks like no order.
+- Placing, changing or withdrawing an order changes nothing but the orders.
+- A customer's orders, receipts and refusals don't depend on anyone else's orders.
+
+The compiler also checks that, of the code that runs, only two functions in src/access.stet and the rules can look inside an order.
+
+Of the arithmetic, for every weight and price (share/ and src/outcomes.stet):
 - An order at or under its limit gets its whole weight. Over it, the order is canceled, or shrunk to the most whole ounces that its original weight at its limit pays for.
 - A piece costs its weight times the price, rounded down to the cent. That's never more than the original weight at the limit, even after the price is lowered.
+- What's left to pay is the sum of the pieces that are waiting, and what's paid is the sum of those collected. The receipt, the counter and the email all use that one sum. That each gives it the right pieces is only tested.
 
-Of every change that the server can make (`State.rules`, which also checks each one as it's saved):
+Of every change that the server can make (src/state.stet, which also checks each one as it's saved):
 - A posted price is never raised or taken back, and a fish never changes its name or its day.
+- A fish that's called off is never reopened or given a price.
 - Only a fishmonger changes the board, or marks a piece as cut, collected or run out.
-- Only its customer changes an order, and not once its fish has a price or is called off.
-- A price is only set on market day, and no order changes after that day. Working out which day it is at the stall is only tested.
+- Only its customer changes an order, and not once its fish has a price or is called off. A fishmonger can't place or change one, though they can withdraw one from before they had that role.
+- A price is only set on market day, and no order changes after that day. Changing the time zone never ends or reopens the day of a fish that's waiting for a price.
 - Posting a price saves a piece to cut, of the right weight, for every order that stands. No piece is saved for a fish that has no price, and after that only the customer can change a weight.
-- A payment is only recorded for a piece that's due, and at the price that's posted then.
+- A payment is only recorded for a piece that's due, and at the price that's posted then. A piece that's paid for can't run out or change at all, unless the payment is undone first.
 
-The compiler also checks that only two functions in src/access.stet, and the rules, can look inside an order. The proofs take Stet's store on trust.
+A server that refused everything would keep those, so it's also proved that:
+- A customer's valid order for an open fish is saved as they sent it, and can be withdrawn, unless their screen is out of date.
+- On market day, a first price for a fish that isn't called off is saved as it was sent, and so is a lower one.
+
+## Where the proofs stop
+
+- **Market day is whichever day it is in the stall's time zone, and a fishmonger can change that at any time.** By moving it east they can post a price, and so close a fish's orders, up to about a day early. By moving it west before midnight they can make the day last longer. Working out the date in a zone is only tested.
+- **The seal's proofs cover the exports that they name,** which is all but those for accounts, and a test fails if another is added. They say nothing of timing, panics, the emails or the connection that keeps a page up to date. A customer who takes up an offer shows that they had an order. Whoever runs the server can read its data, its log and its mail, so the seal only holds against a fishmonger who can't.
+- **The rules are about changes,** and not about rows that another release saved. Of those, a start only checks that a fish with no price has no pieces.
+- They take Stet's store on trust, and that sign-in finds the right person and role.
+
+## What's only checked as it runs
+
+A change is refused if it would list a fish twice for one day, or if a customer would name someone else.
 
 ## What's only tested
 
-- **That orders stay secret.** Tests play the same scene with and without an order, or with different limits, and compare the replies that the fishmonger and other customers get. They don't compare timing. Whoever runs the server can read its data, its log and its mail, so the seal only holds against a fishmonger who can't.
-- Who may read each list, and that a fish isn't listed twice for a day.
-- The screens, their totals, the emails, and when more fish is offered after a price is lowered.
+- The seal through the whole server, accounts included. Scenes are played with and without a secret, as orders are changed, withdrawn, called off, left to lapse or passed by a falling price. Outsiders then try every route. Another checks that an open page is sent nothing when someone orders.
+- That the receipt, the counter, the cutting list and the email agree, who is emailed, and when more fish is offered. Generated markets are compared with a plain model after every step (src/model.tests), which also says which steps have to be accepted.
+- Who may read each list, the accounts, and the screens, with the day's totals that they add up.
 - Screens that are out of date, people acting at once, lost replies, crashes and restarts.
 
 To check it all, run `stet prove --thorough` and `stet test --thorough --scripts`.
