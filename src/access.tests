@@ -106,7 +106,7 @@ fn play_with_fish(scene: fn()) {
   play(() => {
     flo = fishmonger()
     _ = list_fish(flo, "Cod")
-    sell_an_eel(flo, joined("cy"))  // so that there's a pickup to undo
+    sell_an_eel(flo, joined("cy"))  // so that the search has a pickup to copy and to undo
     scene()
   })
 }
@@ -145,7 +145,6 @@ fn take_a_lower_price(flo: TestClient, customer: TestClient) {
 // here, and then varies them.
 pub fn send_the_hard_writes(flo: TestClient, bo: TestClient) {
   sell_an_eel(flo, bo)
-  flo.send(Server.pickups.undo_hand_over(Seen.of(bag_of(flo, "bo"))))
   _ = invited("di")
   flo.send(Server.people.invite("Ed", "ed@example.com", :customer))
   flo.send(Server.people.withdraw(id_of(flo, "ed")))
@@ -162,4 +161,5 @@ fn sell_an_eel(flo: TestClient, customer: TestClient) {
   flo.send(Server.cutting.set_ran_out(piece_for(flo, eel, name), false))
   flo.send(Server.cutting.set_wrapped(piece_for(flo, eel, name), true))
   collect(flo, name)
+  flo.send(Server.pickups.undo_hand_over(Seen.of(bag_of(flo, name))))
 }
