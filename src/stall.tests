@@ -4,7 +4,7 @@ import ./account { joined }
 import ./board { fishmonger, friday, list_fish, wait_days }
 import ./main { play }
 import ./orders { place, settled }
-import ./prices { post_price }
+import ./prices { lower_price, post_price }
 import ./stall
 
 fn move_to(flo: TestClient, zone: Str) {
@@ -74,5 +74,40 @@ test "a stall that finds on market morning that its zone is behind can correct i
     expect post_price(flo, cod, 18.00) fails e and e.message.contains("before market day")
     move_to(flo, "Pacific/Auckland")
     post_price(flo, cod, 18.00)
+  })
+}
+
+test "after its first market, a stall can't bring Friday forward to close the orders early"
+    with scenarios {
+  play(() => {
+    flo = fishmonger()
+    post_price(flo, list_fish(flo, "Hake"), 12.00)
+    cod = list_fish(flo, "Cod", friday)
+
+    // It's still the same day on Kiritimati, so nothing happens at once.
+    wait_days(each(1, 3))
+    expect move_to(flo, "Pacific/Kiritimati") fails e
+      and e.message
+        == "The time zone can only change between markets. Try again once Cod’s day is over."
+    expect post_price(flo, cod, 18.00) fails e and e.message.contains("before market day")
+    wait_days(5)
+    move_to(flo, "Pacific/Kiritimati")
+  })
+}
+
+test "a new zone can't end an offer early, or bring one back" with scenarios {
+  play(() => {
+    (flo, ann) = (fishmonger(), joined("ann"))
+    cod = list_fish(flo, "Cod")
+    place(ann, cod, 16, 20.00)
+    post_price(flo, cod, 25.00)
+    lower_price(flo, cod, 20.00)
+
+    // At noon it's already Tuesday in Auckland, and after midnight it's still Monday in Hawaii.
+    (delay, zone) = each((8h, "Pacific/Auckland"), (21h, "Pacific/Honolulu"))
+    wait(delay)
+    before = ann.send(Server.orders.mine())
+    expect move_to(flo, zone) fails e and e.message.contains("between markets")
+    expect ann.send(Server.orders.mine()) == before
   })
 }
