@@ -60,6 +60,19 @@ pub fn zone_keeps_deadlines(before: State, after: State, tx: Tx) -> Bool {
   })
 }
 
+// Any new zone moves the midnights that begin and end a day, even if it's the same date in both
+// just now. A stall that has never posted a price may still be setting up, and is let off.
+pub fn market_days_stay_put(before: State, after: State, tx: Tx) -> Bool {
+  if after.stall.zone == before.stall.zone { return true }
+  (old_today, new_today) =
+    (calendar.today(before.stall, tx.now), calendar.today(after.stall, tx.now))
+  listed = before.fish.all().values()
+  listed.all(fish => fish.price() is none)
+    or listed.all(
+      fish => fish.status is :called_off or (fish.day < old_today and fish.day < new_today)
+    )
+}
+
 // ## Orders
 
 pub fn orders_are_own(before: State, after: State, tx: Tx) -> Bool {

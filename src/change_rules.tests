@@ -98,12 +98,27 @@ test "a price is only set on market day" {
 // These changes are made at 15:00 UTC on Friday, when it's already Saturday in Auckland.
 test "a new time zone neither ends nor reopens a fish's orders" {
   rule = "a new time zone neither ends nor reopens a fish's orders"
-  expect broken_rule("flo", db => { db.stall.zone = "Europe/Lisbon" }) is none
+  var new_stall = State {}
+  new_stall.fish.insert(cod, Fish { day: friday, name: "Cod", note: "" })
+  expect broken_rule_from(new_stall, "flo", db => { db.stall.zone = "Europe/Lisbon" }) is none
   expect broken_rule("flo", db => { db.stall.zone = "Pacific/Auckland" }) == rule
 
   var lapsed = sample_state()
   lapsed.stall.zone = "Pacific/Auckland"
   expect broken_rule_from(lapsed, "flo", db => { db.stall.zone = "Europe/Lisbon" }) == rule
+}
+
+test "after the first price, the time zone only changes between markets" {
+  rule = "after the first price, the time zone only changes between markets"
+  expect broken_rule("flo", next_friday, db => { db.stall.zone = "Europe/Lisbon" }) is none
+  expect broken_rule("flo", each(monday, friday), db => { db.stall.zone = "Europe/Lisbon" }) == rule
+
+  // The tuna's day has to be over in both zones, though it has a price.
+  var all_priced = sample_state()
+  set_status(edit all_priced, cod, :called_off)
+  (from, to) = each(("Pacific/Auckland", "Europe/Lisbon"), ("Europe/Lisbon", "Pacific/Auckland"))
+  all_priced.stall.zone = from
+  expect broken_rule_from(all_priced, "flo", db => { db.stall.zone = to }) == rule
 }
 
 fn force_order(edit db: State, fish_id: Int, customer_id: Str) {

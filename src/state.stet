@@ -162,6 +162,12 @@ pub State is saved_state.Stored {
     )
     proved require kept_deadlines
 
+    kept_midnights = tx.keeps_rule(
+      "after the first price, the time zone only changes between markets",
+      change_rules.market_days_stay_put(before, after, tx),
+    )
+    proved require kept_midnights
+
     kept_own_orders = tx.keeps_rule(
       "only its customer changes an order",
       change_rules.orders_are_own(before, after, tx),
