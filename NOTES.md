@@ -8,7 +8,7 @@ The brief is silent on these. Each says what the app does until the owner decide
 2. **Does the fishmonger see limits once the price is posted?** No, and not dropped orders either, since this week's limits would give away next week's. They see who gets how much. A shrunken weight can still hint at what someone meant to spend.
 3. **Is it always Friday?** Friday is suggested, but fish can be listed for any day in the next eight weeks, for holidays.
 4. **What if there isn't enough fish?** The fishmonger chooses which orders go unfilled. The app doesn't ration.
-5. **May the time zone change while fish are listed?** Yes, unless that would at once end or reopen the day of a fish that's waiting for a price. It can still bring a market day forward, so that a stall that was left on New York's time can correct that on the morning. A fishmonger could use this to post a price, and close its orders, up to about a day early.
+5. **May the time zone change while fish are listed?** Only until the stall posts its first price, so that one that was left on New York's time can correct that on its first morning. After that it only changes between markets. So a fishmonger can still start the very first market up to about a day early, or choose a false zone before listing anything, and customers aren't shown the zone. The alternative is for whoever runs the server to set it.
 
 ## Rules that must always hold
 
@@ -27,7 +27,7 @@ Prices:
 - A posted price is never raised or taken back, and the same fish can't be listed again for that day.
 - A fish keeps the name and the day that it was ordered under.
 - A fish that's called off is never reopened or given a price.
-- Changing the time zone never ends or reopens the day of a fish that's waiting for a price.
+- Once the stall has posted its first price, the time zone only changes when every listed fish's day is over in both zones. Even before then, changing it never ends or reopens the day of a fish that's waiting for a price.
 
 Orders:
 - No order is placed, changed or withdrawn once its fish has a price, is called off, or its day has passed.

@@ -28,7 +28,7 @@ Of every change that the server can make (src/state.stet, which also checks each
 - A fish that's called off is never reopened or given a price.
 - Only a fishmonger changes the board, or marks a piece as cut, collected or run out.
 - Only its customer changes an order, and not once its fish has a price or is called off. A fishmonger can't place or change one, though they can withdraw one from before they had that role.
-- A price is only set on market day, and no order changes after that day. Changing the time zone never ends or reopens the day of a fish that's waiting for a price.
+- A price is only set on market day, and no order changes after that day. Changing the time zone never ends or reopens the day of a fish that's waiting for a price. Once any price has been posted, the zone doesn't change until every listed fish's day is over.
 - Posting a price saves a piece to cut, of the right weight, for every order that stands. No piece is saved for a fish that has no price, and after that only the customer can change a weight.
 - A payment is only recorded for a piece that's due, and at the price that's posted then. A piece that's paid for can't run out or change at all, unless the payment is undone first.
 
@@ -38,7 +38,7 @@ A server that refused everything would keep those, so it's also proved that:
 
 ## Where the proofs stop
 
-- **Market day is whichever day it is in the stall's time zone, and a fishmonger can change that at any time.** By moving it east they can post a price, and so close a fish's orders, up to about a day early. By moving it west before midnight they can make the day last longer. Working out the date in a zone is only tested.
+- **Market day is whichever day it is in the stall's time zone, and a fishmonger chooses that.** Nothing checks that it's where the stall is. Until the stall's first price, they can also move it with fish on the board, and so start that market up to about a day early, or make it last longer. Working out the date in a zone is only tested.
 - **The seal's proofs cover the exports that they name,** which is all but those for accounts, and a test fails if another is added. They say nothing of timing, panics, the emails or the connection that keeps a page up to date. A customer who takes up an offer shows that they had an order. Whoever runs the server can read its data, its log and its mail, so the seal only holds against a fishmonger who can't.
 - **The rules are about changes,** and not about rows that another release saved. Of those, a start only checks that a fish with no price has no pieces.
 - They take Stet's store on trust, and that sign-in finds the right person and role.

@@ -18,13 +18,33 @@ export mutation update(_: Staff, edit db: State, edit tx: Tx, change: Edit<Detai
   typed = change.over(details(db))
   if tzdata.load(typed.zone) is none { fail calls.invalid("There’s no such time zone.") }
   stall = Stall { name: typed.name, pickup: typed.pickup, zone: typed.zone }
-  check_deadlines_hold(db, calendar.today(db.stall, tx.now), calendar.today(stall, tx.now))
+  if stall.zone != db.stall.zone {
+    (today, new_today) = (calendar.today(db.stall, tx.now), calendar.today(stall, tx.now))
+    check_between_markets(db, today, new_today)
+    check_deadlines_hold(db, today, new_today)
+  }
+
   db.stall = stall
   typed
 }
 
-// It may be another day in the new zone. That mustn't make orders lapse, or bring back those that
-// have. This refuses whether or not the fish has any, so it doesn't give them away.
+// A new zone moves the start and the end of each day that customers are counting on. Until its
+// first price a stall may still be setting up, and may only find on the day that its zone is wrong.
+fn check_between_markets(db: State, today: Date, new_today: Date) {
+  listed = db.fish.all().values()
+  if listed.all(fish => fish.price() is none) { return }
+  to_come = listed.last_where(fish => {
+    fish.status is not :called_off and (today <= fish.day or new_today <= fish.day)
+  })
+
+  fish = to_come else return
+  fail calls.invalid(
+    "The time zone can only change between markets. Try again once {fish.name}’s day is over."
+  )
+}
+
+// Even while setting up, a new zone mustn't make orders lapse, or bring back those that have. This
+// refuses whether or not the fish has any, so it doesn't give them away.
 fn check_deadlines_hold(db: State, today: Date, new_today: Date) {
   in_between = db.fish.all().values().first_where(fish => {
     fish.status is :expected and (today <= fish.day < new_today or new_today <= fish.day < today)

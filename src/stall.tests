@@ -61,11 +61,13 @@ test "a new zone can't end a day that has a fish to price" with scenarios {
     expect move_to(flo, "Pacific/Auckland") fails e
       and e.message == "That time zone would end the market day for Cod. Try again tomorrow."
     post_price(flo, cod, 18.00)
+    wait_days(1)
     move_to(flo, "Pacific/Auckland")
   })
 }
 
-test "a stall that finds on market morning that its zone is behind can correct it" with scenarios {
+test "a stall that finds on its first morning that its zone is behind can correct it"
+    with scenarios {
   play(() => {
     flo = fishmonger()
     cod = list_fish(flo, "Cod", friday)
@@ -109,5 +111,15 @@ test "a new zone can't end an offer early, or bring one back" with scenarios {
     before = ann.send(Server.orders.mine())
     expect move_to(flo, zone) fails e and e.message.contains("between markets")
     expect ann.send(Server.orders.mine()) == before
+  })
+}
+
+test "the stall's other details can change during a market" with scenarios {
+  play(() => {
+    flo = fishmonger()
+    post_price(flo, list_fish(flo, "Cod"), 18.00)
+    saved = flo.send(Server.stall.details())
+    _ = flo.send(Server.stall.update(Edit.of(saved, Details { ..saved, pickup: "Pier 4" })))
+    expect flo.send(Server.stall.details()).pickup == "Pier 4"
   })
 }

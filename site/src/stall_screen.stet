@@ -32,7 +32,9 @@ view StallScreen() at "/stall" in Shell {
       <select aria-label="Time zone" value={edit @draft.zone}>
         for zone in @zones { <option value={zone}>{zone}</option> }
       </select>
-      <small>"Each market day begins and ends at midnight here."</small>
+      <small>
+        "Each market day begins and ends at midnight here. After your first price, this can only change while the board is empty."
+      </small>
     </label>
     <button class="primary">"Save"</button>
   </form>
