@@ -40,6 +40,15 @@ test "a fish is listed once for a day, however it's capitalized" {
   })
 }
 
+test "a fish with a price can't be listed again with an extra space, to sell for more" {
+  play(() => {
+    flo = fishmonger()
+    post_price(flo, list_fish(flo, "Cod fillets"), 18.00)
+    expect list_fish(flo, "Cod  fillets") fails e
+      and e.message == "Cod fillets is already listed for that day."
+  })
+}
+
 test "a market day is from today to eight weeks ahead" {
   play(() => {
     flo = fishmonger()
