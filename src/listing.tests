@@ -49,6 +49,64 @@ test "a fish with a price can't be listed again with an extra space, to sell for
   })
 }
 
+// Ways to type a name that a customer would read as the same. Each number picks a place in it.
+type Disguise = capitals | loose_accents | padded(Gap) | wider_gaps(Gap) | hidden(u8, Invisible)
+
+table Gap     | text: Str {
+  space       | " "
+  doubled     | "  "
+  tab         | "\t"
+  new_line    | "\r\n"
+  no_break    | "\u{a0}"
+  thin        | "\u{2009}"
+  ideographic | "\u{3000}"
+}
+
+table Invisible | text: Str {
+  soft_hyphen   | "\u{ad}"
+  zero_width    | "\u{200b}"
+  joiner        | "\u{200d}"
+  direction     | "\u{200e}"
+  filler        | "\u{3164}"
+  selector      | "\u{fe0f}"
+  byte_order    | "\u{feff}"
+  tag           | "\u{e0041}"
+  control       | "\u{1}"
+}
+
+fn disguised(name: Str, disguise: Disguise) -> Text {
+  match disguise {
+    :capitals => unicode.upper(name)
+    :loose_accents => unicode.nfd(name)
+    :padded(gap) => "{gap.text}{name}{gap.text}"
+    :wider_gaps(gap) => name.replace(" ", gap.text)
+    :hidden(place, invisible) => {
+      start = name.first_bytes(Int(place) % (name.size + 1))
+      "{start}{invisible.text}{name[start.size..]}"
+    }
+  }
+}
+
+type Disguises = List<Disguise> where it.size <= 3
+
+test "names that read the same are one kind of fish, and others aren't" (disguises: Disguises) {
+  set_time_limit(2m)
+  var typed: Text = "Salt cod purée"
+  for disguise in disguises { typed = disguised(typed, disguise) }
+  name = FishName.of(typed) else never
+
+  play(() => {
+    flo = fishmonger()
+    post_price(flo, list_fish(flo, "Salt cod purée"), 18.00)
+    expect list_fish(flo, name) fails e and e.message.contains("already listed")
+
+    _ = list_fish(flo, name, friday)
+    expect listings()[1].past_prices.map(past => past.price) == [18.00]
+    expect flo.send(Server.listing.suggestions()).fish.is_empty()
+    _ = list_fish(flo, FishName.of("{name} 2") else never)
+  })
+}
+
 test "a market day is from today to eight weeks ahead" {
   play(() => {
     flo = fishmonger()
