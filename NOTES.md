@@ -49,7 +49,7 @@ Orders:
 - Money changes hands at the stall, and the app only records it. Handing over covers all that's waiting for a customer from that market day, and still works on a later day. The latest one can be undone.
 - The offer of more fish after a price is lowered lasts until the piece is cut or the day ends.
 - A fish with no price can be called off, for good. Its orders lapse unseen, as they do if its day ends with no price, and listing it again doesn't bring them back.
-- Fish are the same kind if their names differ only in capitals. Each shows its kind's last four prices.
+- Fish are the same kind if their names differ only in capitals, spacing or invisible characters. Each shows its kind's last four prices.
 - A day begins and ends at midnight in the stall's time zone, which is New York's until a fishmonger changes it.
 - A customer is emailed when one of their fish is priced, called off or runs out, or when they're offered more. Changes within five minutes of each other go in one email.
 - Disabling a customer, or making them a fishmonger, leaves their orders in place. A new fishmonger can still withdraw those, or take up an offer on one.

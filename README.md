@@ -25,6 +25,7 @@ Of the arithmetic, for every weight and price (share/ and src/outcomes.stet):
 
 Of every change that the server can make (src/state.stet, which also checks each one as it's saved):
 - A posted price is never raised or taken back, and a fish never changes its name or its day.
+- A kind of fish is never listed twice for one day, unless the first was called off. Telling which names are one kind is only tested, and a fishmonger can still sell the same fish under another name.
 - A fish that's called off is never reopened or given a price.
 - Only a fishmonger changes the board, or marks a piece as cut, collected or run out.
 - Only its customer changes an order, and not once its fish has a price or is called off. A fishmonger can't place or change one, though they can withdraw one from before they had that role.
@@ -45,7 +46,7 @@ A server that refused everything would keep those, so it's also proved that:
 
 ## What's only checked as it runs
 
-A change is refused if it would list a fish twice for one day, or if a customer would name someone else.
+A change is refused if a customer would name someone else.
 
 ## What's only tested
 

@@ -1,10 +1,9 @@
 // The fish for today and the days to come. Anyone may read this, as they could a chalkboard.
 import time { Date }
-import unicode
 import server/backend { Now }
 import ../share/amounts { Price }
 import ./calendar
-import ./state { Fish, Note, State }
+import ./state { Fish, Note, State, kind_of }
 
 const max_past_prices = 4
 
@@ -40,11 +39,12 @@ export query upcoming(db: State, now: Now) -> Board by anyone {
   Board { today, days: by_day.map((day, fish) => MarketDay { day, fish }) }
 }
 
+// Each is from an earlier day than the one before it.
 fn past_prices(db: State, fish: Fish) -> List<PastPrice> {
   var found = List<PastPrice>()
-  for row in db.fish.all_by(it => it.kind).under(unicode.name_key(fish.name)).reversed() {
+  for row in db.fish.all_by(it => it.kind).under(kind_of(fish.name)).reversed() {
     other = row.value()
-    if other.day < fish.day and other.price() is some(price) {
+    if other.day < (found.last()?.day else fish.day) and other.price() is some(price) {
       found.push(PastPrice { day: other.day, price })
     }
 

@@ -5,7 +5,7 @@ import server/saved_state { Tx }
 import ./access
 import ./calendar
 import ./roles { Role }
-import ./state { Cut, State }
+import ./state { Cut, State, kind_of }
 
 fn is_by_fishmonger(tx: Tx) -> Bool { tx.role >= Role.fishmonger.rank() }
 
@@ -24,6 +24,14 @@ pub fn fish_stay_the_same(before: State, after: State) -> Bool {
   after.fish.all_changes(before.fish, (_, old_fish, new_fish) => {
     was = old_fish else return true
     new_fish is some(fish) and fish.name == was.name and fish.day == was.day
+  })
+}
+
+// A second listing could be given a higher price.
+pub fn kinds_are_listed_once(before: State, after: State) -> Bool {
+  after.fish.all_changes(before.fish, (_, old_fish, new_fish) => {
+    fish = new_fish else return true
+    old_fish is not none or after.fish.count_by(it => it.kind, (kind_of(fish.name), fish.day)) <= 1
   })
 }
 

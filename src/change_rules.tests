@@ -65,6 +65,18 @@ test "a fish keeps its name and its day" {
   expect broken_rule("flo", db => db.fish.remove(cod)) == rule
 }
 
+test "a kind of fish is listed once for a day" {
+  again = Fish { day: friday, name: each("COD", "Tu\u{200b}na"), note: "" }
+  expect broken_rule("flo", db => db.fish.put(9, Fish { ..again, day: next_friday })) is none
+  expect broken_rule("flo", db => db.fish.put(9, again))
+    == "a kind of fish is listed once for a day"
+
+  // Two that are already saved can still be changed.
+  var older = sample_state()
+  older.fish.put(9, again)
+  expect broken_rule_from(older, "flo", db => set_status(edit db, 9, :priced(18.00))) is none
+}
+
 fn set_status(edit db: State, id: Int, status: Status) {
   change_fish(edit db, id, fish => { fish.status = status })
 }

@@ -6,7 +6,7 @@ import unicode
 import server/backend { Now, Staff, Tx }
 import ./calendar
 import ./order_mail
-import ./state { Fish, FishName, Note, State }
+import ./state { Fish, FishName, Note, State, kind_of }
 
 const max_weeks_ahead = 8
 const recent_listings = 40
@@ -23,13 +23,13 @@ export query suggestions(_: Staff, db: State, now: Now) -> Suggestions {
 
   var kinds = Set<Text>(), regulars = List<Regular>()
   for fish in db.fish.all_by(it => it.day).reversed().limit(recent_listings).values() {
-    kind = unicode.name_key(fish.name)
-    if kinds.add(kind) and db.fish.find(it => it.kind, (kind, day)) is none {
+    kind = kind_of(fish.name)
+    if kinds.add(kind) and db.fish_of_kind(kind, day) is none {
       regulars.push(Regular { name: fish.name, note: fish.note })
     }
   }
 
-  Suggestions { day, fish: regulars.sorted_by(it => unicode.name_key(it.name)) }
+  Suggestions { day, fish: regulars.sorted_by(it => kind_of(it.name)) }
 }
 
 // Returns the new fish's id.
@@ -51,7 +51,7 @@ export mutation add(
   }
 
   trimmed = FishName.of(unicode.trim(name)) else fail calls.invalid("Name the fish.", field: "name")
-  if db.fish.find(it => it.kind, (unicode.name_key(trimmed), day)) is some((_, listed)) {
+  if db.fish_of_kind(kind_of(trimmed), day) is some(listed) {
     fail calls.invalid("{listed.name} is already listed for that day.", field: "name")
   }
 

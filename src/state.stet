@@ -36,14 +36,28 @@ pub fn Fish.price(self) -> Price? {
   if @status is :priced(price) { price } else { none }
 }
 
-// `kind` is the name, without regard to case. A fish that's been called off is in neither index.
+// Names that a customer would read as the same are one kind of fish. A browser shows any gap as one
+// space, and some characters not at all.
+pub fn kind_of(name: Str) -> Text {
+  var visible = ""
+  for c in name.chars {
+    if c.is_space() or (unicode.is_printable(c) and not unicode.is_default_ignorable(c)) {
+      visible.push_char(c)
+    }
+  }
+
+  unicode.name_key(unicode.words(visible).join(" "))
+}
+
+// A fish that's been called off is in neither index. A rule keeps each kind to one fish a day,
+// since a unique index would stop the server from starting on older rows that have two.
 pub data FishIndexes { day: store.Index<time.Date>, kind: store.Index<(Text, time.Date)> }
 
 pub FishIndexes is store.Indexes<Int, Fish> {
   fn add_keys(edit self, _id: Int, fish: Fish) {
     if fish.status is :called_off { return }
     @day.add(fish.day)
-    @kind.add_unique((unicode.name_key(fish.name), fish.day))
+    @kind.add((kind_of(fish.name), fish.day))
   }
 }
 
@@ -90,6 +104,10 @@ pub type Cuts = store.Table<OrderKey, Cut>
 
 pub fn State.listed_fish(self, id: Int) -> Fish {
   @fish.get(id) else fail calls.not_found("That fish isn’t on the board.")
+}
+
+pub fn State.fish_of_kind(self, kind: Str, day: time.Date) -> Fish? {
+  @fish.all_with_key(it => it.kind, (kind, day)).values().first()
 }
 
 spec fn State.cuts_have_prices(self) -> Bool {
@@ -139,6 +157,12 @@ pub State is saved_state.Stored {
       change_rules.fish_stay_the_same(before, after),
     )
     proved require kept_fish
+
+    kept_once = tx.keeps_rule(
+      "a kind of fish is listed once for a day",
+      change_rules.kinds_are_listed_once(before, after),
+    )
+    proved require kept_once
 
     kept_prices =
       tx.keeps_rule("a posted price is never raised", change_rules.prices_never_rise(before, after))
