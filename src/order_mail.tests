@@ -2,7 +2,8 @@ import server/scenarios { Checkpoint, checkpoint, kill, last_as_reply, start, wa
 import ./cutting { Market, busy_market, cod_for }
 import ./listing
 import ./main { play }
-import ./prices { lower_price }
+import ./pickups { collect }
+import ./prices { lower_price, post_price }
 
 // The lines of the one email that they've been sent.
 fn only_mail(since: Checkpoint, name: Str) -> List<Text> {
@@ -41,5 +42,23 @@ test "a customer hears of a fish that's called off, runs out or comes down to th
     expect only_mail(since, "ann")[2] == "Tuna: it didn't come in."
     expect only_mail(since, "bo")[0] == "Cod: sorry, we ran out."
     expect only_mail(since, "cy")[1].contains("you can ask for 1 lb")
+  })
+}
+
+test "an email after a pickup says which fish is already paid for" with scenarios {
+  play(() => {
+    Market { flo, tuna, .. } = busy_market()
+    wait(6m)
+    collect(flo, "ann")
+    since = checkpoint()
+    post_price(flo, tuna, 30.00)
+    wait(6m)
+    expect only_mail(since, "ann")[..5] == [
+      "Cod: 8 oz at $25.00/lb, $12.50, already paid.",
+      "Hake: 1 lb 4 oz at $12.00/lb, $15.00, already paid.",
+      "Tuna: 1 lb at $30.00/lb, $30.00.",
+      "",
+      "To pay at Fish at Market Price: $30.00",
+    ]
   })
 }
