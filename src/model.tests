@@ -309,9 +309,24 @@ fn Scene.check_lists(self, model: Model, who: Who, day: Int) {
 fn check_mail(since: Checkpoint, model: Model, who: Who, expected_day: Int?) {
   sent = since.outgoing_calls("MAIL {who.name}@example.com")
   expect sent.size == if expected_day is none { 0 } else { 1 }
-  cents = model.to_pay(who, expected_day else return)
+  day = expected_day else return
+  (cents, lines) = (model.to_pay(who, day), last_as_reply(sent).body.lines().map(it => Text(it)))
   total = "To pay at Fish at Market Price: ${cents / 100}.{(cents % 100).zero_pad(2)}"
-  expect last_as_reply(sent).body.lines().has(total)
+  expect lines.has(total)
+
+  // Each order has a line, and a customer who adds those up gets the same total.
+  rows = model.rows_of(who, day)
+  fish_lines = lines.filter(line => Kind.from_name(line.cut(':').0) is not none)
+  expect fish_lines.size == rows.count(row => row.order is not none)
+  expect cents_before(".", fish_lines) == cents
+  expect cents_before(", already paid.", fish_lines) == rows.sum(row => row.paid?.1 else 0)
+}
+
+// Adds up the amounts that are followed by just this ending.
+fn cents_before(ending: Str, lines: [Text]) -> Int {
+  lines
+    .filter_map(line => amounts.Usd.read(try (try line.cut_last('$').1).strip_suffix(ending)))
+    .sum(amount => amount.units)
 }
 
 fn compare(steps: [Step]) {
