@@ -87,8 +87,13 @@ fn describe(outcome: Outcome) -> Text {
     :waiting => "no price yet, so it isn't in the total"
     :not_landed => "it didn't come in"
     :dropped(_) => "dropped, since it was posted over your limit"
-    :filled(portion) if portion.stage is :ran_out => "sorry, we ran out"
-    :filled(portion) =>
-      "{weight(portion.ounces)} at {per_pound(portion.price)}, {dollars(portion.cost)}"
+    :filled(portion) => {
+      piece = "{weight(portion.ounces)} at {per_pound(portion.price)}, {dollars(portion.cost)}"
+      match portion.stage {
+        :to_cut | :wrapped => piece
+        :collected => "{piece}, already paid"
+        :ran_out => "sorry, we ran out"
+      }
+    }
   }
 }
