@@ -62,3 +62,15 @@ test "an email after a pickup says which fish is already paid for" with scenario
     ]
   })
 }
+
+test "calling a fish off a second time emails nobody" with scenarios {
+  play(() => {
+    Market { flo, tuna, .. } = busy_market()
+    flo.send(Server.listing.call_off(tuna))
+    wait(6m)
+    since = checkpoint()
+    flo.send(Server.listing.call_off(tuna))
+    wait(6m)
+    expect since.outgoing_calls("MAIL ann@example.com").is_empty()
+  })
+}
