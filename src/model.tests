@@ -183,7 +183,7 @@ fn Model.apply(edit self, step: Step) -> Bool {
   true
 }
 
-// The day that this customer is emailed about, after a step that was allowed.
+// The day that this customer is emailed about, after a step that changed something.
 fn Model.mail_for(self, who: Who, step: Step) -> Int? {
   match step {
     :post(kind, _) | :call_off(kind) if @rows[position(who, kind)].order is not none => kind.day
@@ -333,12 +333,17 @@ fn compare(steps: [Step]) {
   play(() => {
     var scene = Scene(), model = Model {}
     for step in steps {
-      since = checkpoint()
+      (since, before) = (checkpoint(), copy model)
       was_allowed = scene.apply(model, step)
       expect (step, was_allowed) == (step, model.apply(step))
       wait(6m)
       for who in Who.all {
-        check_mail(since, model, who, if was_allowed { model.mail_for(who, step) } else { none })
+        check_mail(
+          since,
+          model,
+          who,
+          if model != before { model.mail_for(who, step) } else { none },
+        )
         for day in 0..market_days.size { scene.check_lists(model, who, day) }
       }
 
@@ -367,13 +372,17 @@ test "any afternoon at a busy stall agrees with the model" (
   compare(morning + [Step.post(:cod, cod), Step.post(:hake, hake)] + steps)
 }
 
-test "a week with a step of every kind agrees with the model" with scenarios {
-  compare([
-    :order(:ann, :cod, :thrifty), :order(:ann, :hake, :lavish), :order(:ann, :tuna, :firm),
-    :order(:bo, :cod, :firm), :order(:bo, :hake, :tiny), :withdraw(:bo, :hake),
-    :post(:cod, :high), :hand_over(:ann, :cod), :post(:hake, :high), :lower(:cod, :middle),
-    :take_offer(:bo, :cod), :set_wrapped(:bo, :cod, true), :set_ran_out(:bo, :cod, true),
-    :hand_over(:ann, :cod), :undo_hand_over(:ann, :cod), :restart, :next_market,
-    :post(:tuna, :low), :call_off(:tuna), :hand_over(:ann, :tuna), :hand_over(:ann, :cod),
-  ])
+const full_week: List<Step> = [
+  :order(:ann, :cod, :thrifty), :order(:ann, :hake, :lavish), :order(:ann, :tuna, :firm),
+  :order(:bo, :cod, :firm), :order(:bo, :hake, :tiny), :withdraw(:bo, :hake),
+  :post(:cod, :high), :hand_over(:ann, :cod), :post(:hake, :high), :lower(:cod, :middle),
+  :take_offer(:bo, :cod), :set_wrapped(:bo, :cod, true), :set_ran_out(:bo, :cod, true),
+  :hand_over(:ann, :cod), :undo_hand_over(:ann, :cod), :restart, :next_market,
+  :post(:tuna, :low), :call_off(:tuna), :hand_over(:ann, :tuna), :hand_over(:ann, :cod),
+]
+
+test "a week with a step of every kind agrees with the model" with scenarios { compare(full_week) }
+
+test "a week in which each step is sent twice agrees with the model" with scenarios {
+  compare(full_week.flat_map(step => List.filled(if step is :next_market { 1 } else { 2 }, step)))
 }
