@@ -158,7 +158,10 @@ fn sell_an_eel(flo: TestClient, customer: TestClient) {
   post_price(flo, eel, 25.00)
   lower_price(flo, eel, 20.00)
   customer.send(Server.offers.accept(eel, Seen.of(Offer { ounces: 16, cost: 20.00 })))
-  flo.send(Server.cutting.set_ran_out(piece_for(flo, eel, name), false))
+  for ran_out in [true, false] {
+    flo.send(Server.cutting.set_ran_out(piece_for(flo, eel, name), ran_out))
+  }
+
   flo.send(Server.cutting.set_wrapped(piece_for(flo, eel, name), true))
   collect(flo, name)
   flo.send(Server.pickups.undo_hand_over(Seen.of(bag_of(flo, name))))

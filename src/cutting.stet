@@ -68,6 +68,7 @@ export mutation set_ran_out(
 ) {
   var cut = unchanged_cut(db, seen)
   if cut.pickup is :paid(_) { fail calls.invalid("That piece has already been collected.") }
+  if ran_out == (cut.pickup is :ran_out) { return }
   cut.pickup = if ran_out { :ran_out } else { :due }
   db.cuts.put((seen.value.fish_id, seen.value.customer_id), cut)
   order_mail.tell(edit tx, seen.value.customer_id, db.listed_fish(seen.value.fish_id).day)
