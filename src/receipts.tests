@@ -6,6 +6,7 @@ import ./cutting { Market, busy_market }
 import ./main { play }
 import ./orders { place }
 import ./pickups { bag_of, collect }
+import ./prices { lower_price }
 
 with scenarios, test_tabs
 
@@ -36,6 +37,20 @@ test "a dropped order says what the price was, and costs nothing" {
     expect tab.texts(css(".receipt h3, .own-order .badge")) == ["Cod at $25.00/lb", "Dropped"]
     expect totals(tab) == ["To pay at the stall", "$0.00"]
     expect joined("di").open_tab("/orders").is_visible("No orders coming up")
+  })
+}
+
+test "an order that dropped before the price came down still says why" {
+  play(() => {
+    Market { flo, cy, cod, .. } = busy_market()
+    lower_price(flo, cod, 20.00)
+    wait_days(1)
+    expect cy.open_tab("/orders").texts(css(".receipt h3, .own-order .badge, .own-order small"))
+      == [
+        "Cod at $20.00/lb",
+        "Dropped",
+        "You asked for 1 lb at up to $22.00/lb. The price was higher when it was first posted.",
+      ]
   })
 }
 
