@@ -1,12 +1,14 @@
 import test_tabs { BrowserTab, css }
 import server/scenarios
+import ../share/amounts { Price }
+import ../share/terms { Order }
 import ./account { joined }
-import ./board { friday, list_fish, next_friday, wait_days }
+import ./board { fishmonger, friday, list_fish, next_friday, wait_days }
 import ./cutting { Market, busy_market }
 import ./main { play }
 import ./orders { place }
 import ./pickups { bag_of, collect }
-import ./prices { lower_price }
+import ./prices { lower_price, post_price }
 
 with scenarios, test_tabs
 
@@ -51,6 +53,26 @@ test "an order that dropped before the price came down still says why" {
         "Dropped",
         "You asked for 1 lb at up to $22.00/lb. The price was higher when it was first posted.",
       ]
+  })
+}
+
+// Orders that stand, shrink or drop, at prices on either side of their limit and at it.
+test "whoever got less than the price that's shown would give them is told why" {
+  set_time_limit(2m)
+  prices: [Price] = [40.00, 20.01, 20.00, 10.00]
+  (first, shown) = each((0, 0), (0, 1), (0, 2), (1, 3), (2, 3))
+  order = Order { ounces: each(1, 32), limit: 20.00, if_higher: each(:cancel, :shrink) }
+  play(() => {
+    (flo, ann) = (fishmonger(), joined("ann"))
+    cod = list_fish(flo, "Cod")
+    place(ann, cod, order.ounces, order.limit, order.if_higher)
+    post_price(flo, cod, prices[first])
+    if shown != first { lower_price(flo, cod, prices[shown]) }
+    wait_days(each(0, 1))
+
+    got = ann.send(Server.orders.mine())[0].outcome.portion()?.ounces
+    is_told = ann.open_tab("/orders").has_text(css(".receipt"), "price was higher")
+    expect is_told == (got != order.ounces_at(prices[shown]))
   })
 }
 
