@@ -53,11 +53,21 @@ fn headline(own: OwnOrder) -> Text {
 fn explanation(own: OwnOrder) -> Text {
   order = own.order
   if own.outcome is not :waiting {
-    return "You asked for {weight(order.ounces)} at up to {per_pound(order.limit)}."
+    why = if was_settled_higher(own) { " The price was higher when it was first posted." } else { "" }
+    return "You asked for {weight(order.ounces)} at up to {per_pound(order.limit)}.{why}"
   }
 
   match order.if_higher {
     :cancel => "Canceled if it’s higher. At most {dollars(order.ceiling())}."
     :shrink => "Shrinks if it’s higher. At most {dollars(order.ceiling())}."
+  }
+}
+
+// The first price settles the weight, so a lower one that's shown may not account for it.
+fn was_settled_higher(own: OwnOrder) -> Bool {
+  match own.outcome {
+    :waiting | :not_landed => false
+    :dropped(price) => own.order.ounces_at(price) is not none
+    :filled(portion) => own.order.ounces_at(portion.price) != portion.ounces
   }
 }
