@@ -186,13 +186,14 @@ test "an order goes through on a bad connection" with scenarios, test_tabs {
   })
 }
 
-test "a customer who becomes a fishmonger can still withdraw their order"
+test "a customer who becomes a fishmonger can withdraw their order, but not change it"
     with scenarios, test_tabs {
   play(() => {
     (owner, (ann, ann_id)) = (fishmonger(), invited("ann"))
     place(ann, list_fish(owner, "Cod"), 16, 20.00)
     owner.send(Server.people.set_role(ann_id, :fishmonger))
     tab = ann.open_tab("/")
+    expect not tab.is_visible("Change Cod")
     tab.click("Withdraw Cod")
     tab.click("Withdraw it")
     expect orders_of(ann).is_empty() and not tab.is_visible("Order Cod")
