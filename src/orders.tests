@@ -4,10 +4,11 @@ import server/scenarios { TestClient, anonymous, kill, start, wait }
 import ../share/amounts { Ounces, Price }
 import ../share/terms { IfHigher }
 import ./account { joined }
-import ./board { fishmonger, list_fish, wait_days }
+import ./board { fishmonger, friday, list_fish, monday, wait_days }
 import ./main { play }
 import ./orders
 import ./people { invited }
+import ./prices
 
 pub fn ordering(
   fish_id: Int,
@@ -197,5 +198,31 @@ test "a customer who becomes a fishmonger can withdraw their order, but not chan
     tab.click("Withdraw Cod")
     tab.click("Withdraw it")
     expect orders_of(ann).is_empty() and not tab.is_visible("Order Cod")
+  })
+}
+
+test "a fish's card offers just what the server would accept" with scenarios, test_tabs {
+  set_time_limit(2m)
+  play(() => {
+    (owner, (ann, ann_id)) = (fishmonger(), invited("ann"))
+    (day, has_ordered) = (each(monday, friday), each(false, true))
+    cod = list_fish(owner, "Cod", day)
+    if has_ordered { place(ann, cod, 16, 20.00) }
+    if each(false, true) { owner.send(Server.people.set_role(ann_id, :fishmonger)) }
+    if day == monday and each(false, true) { owner.send(Server.prices.post(cod, 18.00)) }
+
+    tab = ann.open_tab("/")
+    offered = [
+      tab.is_visible(if has_ordered { "Change Cod" } else { "Order Cod" }),
+      tab.is_visible("Withdraw Cod"),
+      tab.is_visible("Post the price of Cod"),
+    ]
+
+    saving = if has_ordered { changing(cod, a_pound, a_pound) } else { ordering(cod, 16, 20.00) }
+    expect offered == [
+      ann.post_call(saving).status() == 200,
+      has_ordered and ann.post_call(Server.orders.withdraw(cod, Seen.of(a_pound))).status() == 200,
+      ann.post_call(Server.prices.post(cod, 18.00)).status() == 200,
+    ]
   })
 }
