@@ -71,7 +71,9 @@ view BoardScreen() at "/" in Shell {
           <FishCard fish={fish}>
             // A fishmonger may still have an order from when they were a customer.
             mine = @my_orders.first_where(own => own.fish_id == fish.id)
-            if not @is_fishmonger or mine is not none { <OrderPanel fish={fish} mine={mine}/> }
+            if not @is_fishmonger or mine is not none {
+              <OrderPanel fish={fish} mine={mine} may_order={not @is_fishmonger}/>
+            }
             if @is_fishmonger {
               <PricePanel fish={fish} is_market_day={market.day == @upcoming.today}/>
             }

@@ -6,14 +6,16 @@ import ../../src/orders { OwnOrder }
 import ./order_dialog { OrderDialog }
 import ./order_summary { OrderSummary }
 
-pub view OrderPanel(fish: Listing, mine: OwnOrder?) {
+pub view OrderPanel(fish: Listing, mine: OwnOrder?, may_order: Bool) {
   var is_ordering = false
 
   if mine is some(own) {
     <OrderSummary own={own}/>
     if own.outcome is :waiting {
       <div class="row">
-        <button aria-label="Change {fish.name}" on.click={@is_ordering = true}>"Change"</button>
+        if may_order {
+          <button aria-label="Change {fish.name}" on.click={@is_ordering = true}>"Change"</button>
+        }
         <WithdrawButton own={own}/>
       </div>
     }
