@@ -20,7 +20,7 @@ The compiler also checks that, of the code that runs, only two functions in src/
 
 Of the arithmetic, for every weight and price (share/ and src/outcomes.stet):
 - An order at or under its limit gets its whole weight. Over it, the order is canceled, or shrunk to the most whole ounces that its original weight at its limit pays for.
-- A piece costs its weight times the price, rounded down to the cent. That's never more than the original weight at the limit, even after the price is lowered.
+- A piece costs its weight times the price, rounded down to the cent. That's never more than the original weight at the limit, even after the price is lowered. A piece that's paid for keeps the price that was paid.
 - What's left to pay is the sum of the pieces that are waiting, and what's paid is the sum of those collected. The receipt, the counter and the email all use that one sum. That each gives it the right pieces is only tested.
 
 Of every change that the server can make (src/state.stet, which also checks each one as it's saved):

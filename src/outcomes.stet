@@ -27,6 +27,9 @@ pub fn Portion.new(cut: Cut, posted: Price) -> Portion {
     :ran_out => result.cost == 0 and result.stage is :ran_out
   }
 
+  // The price that's shown is the one that the piece is charged at.
+  claim result.price == if cut.pickup is :paid(payment) { payment.price } else { posted }
+
   price = cut.payment()?.price else posted
   charged: Usd = if cut.pickup is :ran_out { 0 } else { cost(cut.ounces, price) }
   Portion { ounces: cut.ounces, price, cost: charged, stage: stage_of(cut) }

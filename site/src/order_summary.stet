@@ -53,7 +53,12 @@ fn headline(own: OwnOrder) -> Text {
 fn explanation(own: OwnOrder) -> Text {
   order = own.order
   if own.outcome is not :waiting {
-    why = if was_settled_higher(own) { " The price was higher when it was first posted." } else { "" }
+    why = if was_settled_higher(own) {
+      " The price was higher when it was first posted."
+    } else {
+      ""
+    }
+
     return "You asked for {weight(order.ounces)} at up to {per_pound(order.limit)}.{why}"
   }
 
