@@ -132,15 +132,19 @@ fn sent_during(tab: test_tabs.BrowserTab, step: fn()) -> Text {
 test "the proofs have every export, apart from those for accounts" {
   play(() => {
     exports = served_routes().filter_map(((_, path)) => Text(try path.strip_prefix("/_calls/")))
-    for_accounts = ["account", "people", "reset", "session", "sign_out"]
-    expect exports.filter(name => name != "live" and not for_accounts.has(name.cut('/').0)).sorted()
-      == [
-        "board/upcoming", "cutting/list", "cutting/set_ran_out", "cutting/set_wrapped",
-        "listing/add",
-        "listing/call_off", "listing/change_note", "listing/suggestions", "offers/accept",
-        "orders/mine", "orders/save", "orders/withdraw", "pickups/hand_over", "pickups/list",
-        "pickups/undo_hand_over", "prices/lower", "prices/post", "receipts/mine", "stall/details",
-        "stall/update", "stall/zones",
-      ]
+    unproved: [Str] = [
+      "account/change_password", "account/is_fishmonger", "account/is_owner", "account/join",
+      "account/sign_in", "live", "people/invite", "people/list", "people/set_disabled",
+      "people/set_role", "people/withdraw", "reset/send_link", "reset/set_password", "session",
+      "sign_out",
+    ]
+
+    expect exports.filter(name => not unproved.has(name)).sorted() == [
+      "account/my_name", "board/upcoming", "cutting/list", "cutting/set_ran_out",
+      "cutting/set_wrapped", "listing/add", "listing/call_off", "listing/change_note",
+      "listing/suggestions", "offers/accept", "orders/mine", "orders/save", "orders/withdraw",
+      "pickups/hand_over", "pickups/list", "pickups/undo_hand_over", "prices/lower", "prices/post",
+      "receipts/mine", "stall/details", "stall/update", "stall/zones",
+    ]
   })
 }
