@@ -9,6 +9,11 @@ The brief is silent on these. Each says what the app does until the owner decide
 3. **Is it always Friday?** Friday is suggested, but fish can be listed for any day in the next eight weeks, for holidays.
 4. **What if there isn't enough fish?** The fishmonger chooses which orders go unfilled. The app doesn't ration.
 5. **May the time zone change while fish are listed?** Only until the stall posts its first price, so that one that was left on New York's time can correct that on its first morning. After that it only changes between markets. So a fishmonger can still start the very first market up to about a day early, or choose a false zone before listing anything, and customers aren't shown the zone. The alternative is for whoever runs the server to set it.
+6. **Should the seal hold against a fishmonger with a stopwatch, or one who can watch a customer's network?** It doesn't. Lowering a price takes longer for each dropped order whose limit it has reached, so walking it down after the market can show where limits cluster, though not whose they are. Calling a fish off takes longer the more orders it had. And a customer's page is compressed, so its size shows whether a fish's note matches their limit. Closing these would mean finding whom to email in a later job, and sending pages uncompressed.
+7. **May a fishmonger run out of a fish, and then list it under another name at a higher price?** Yes, since the app can't tell "Fresh cod" from a new fish. Nobody's order carries over, but the fishmonger has seen the demand. The alternative is to list nothing more for a day once its first price is up, which also shuts out a late catch.
+8. **How long can "ran out" or a payment be undone?** Forever. So someone who was told "nothing to pay" or "paid" can be shown as owing weeks later, and undoing a payment sends no email. The alternative is to allow it only on the same day.
+9. **Should disabling a customer cancel their orders?** It doesn't. Their fish goes on the cutting list, though they can no longer withdraw it and aren't emailed.
+10. **Must tickets be unique?** They aren't, though a customer is told that their ticket is enough. Among 100 customers there's about a 40% chance that two share one, and the counter then finds both. Unique ones would have to be saved, and a few would change.
 
 ## Rules that must always hold
 
@@ -52,4 +57,4 @@ Orders:
 - Fish are the same kind if their names differ only in capitals, spacing or invisible characters. Each shows its kind's last four prices.
 - A day begins and ends at midnight in the stall's time zone, which is New York's until a fishmonger changes it.
 - A customer is emailed when one of their fish is priced, called off or runs out, or when they're offered more. Changes within five minutes of each other go in one email.
-- Disabling a customer, or making them a fishmonger, leaves their orders in place. A new fishmonger can still withdraw those, or take up an offer on one.
+- Making a customer a fishmonger leaves their orders in place. They can still withdraw those, or take up an offer on one.

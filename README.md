@@ -29,7 +29,7 @@ Of every change that the server can make (src/state.stet, which also checks each
 - A fish that's called off is never reopened or given a price.
 - Only a fishmonger changes the board, or marks a piece as cut, collected or run out.
 - Only its customer changes an order, and not once its fish has a price or is called off. A fishmonger can't place or change one, though they can withdraw one from before they had that role.
-- A price is only set on market day, and no order changes after that day. Changing the time zone never ends or reopens the day of a fish that's waiting for a price. Once any price has been posted, the zone doesn't change until every listed fish's day is over.
+- A price is only set on market day, and no order changes after that day. Changing the time zone never ends or reopens the day of a fish that's waiting for a price. Once any price has been posted, the zone doesn't change until every listed fish's day is over, or it's called off.
 - Posting a price saves a piece to cut, of the right weight, for every order that stands. No piece is saved for a fish that has no price, and after that only the customer can change a weight.
 - A payment is only recorded for a piece that's due, and at the price that's posted then. A piece that's paid for can't run out or change at all, unless the payment is undone first.
 
@@ -40,7 +40,7 @@ A server that refused everything would keep those, so it's also proved that:
 ## Where the proofs stop
 
 - **Market day is whichever day it is in the stall's time zone, and a fishmonger chooses that.** Nothing checks that it's where the stall is. Until the stall's first price, they can also move it with fish on the board, and so start that market up to about a day early, or make it last longer. Working out the date in a zone is only tested.
-- **The seal's proofs cover the exports that they name,** which is all but those for accounts, and a test fails if another is added. They say nothing of timing, panics, the emails or the connection that keeps a page up to date. A customer who takes up an offer shows that they had an order. Whoever runs the server can read its data, its log and its mail, so the seal only holds against a fishmonger who can't.
+- **The seal's proofs cover the exports that they name,** which is all but those for accounts, and a test fails if another is added. They say nothing of timing, the size of a page, panics, the emails or the connection that keeps a page up to date. The first two do give something away (NOTES.md, question 6). A customer who takes up an offer shows that they had an order. Whoever runs the server can read its data, its log and its mail, so the seal only holds against a fishmonger who can't.
 - **The rules are about changes,** and not about rows that another release saved. Of those, a start only checks that a fish with no price has no pieces.
 - They take Stet's store on trust, and that sign-in finds the right person and role.
 
@@ -52,6 +52,7 @@ A change is refused if a customer would name someone else.
 
 - The seal through the whole server, accounts included. Scenes are played with and without a secret, as orders are changed, withdrawn, called off, left to lapse or passed by a falling price. Outsiders then try every route. Another checks that an open page is sent nothing when someone orders.
 - That the receipt, the counter, the cutting list and the email agree, who is emailed, and when more fish is offered. Generated markets are compared with a plain model after every step (src/model.tests), which also says which steps have to be accepted.
+- Which names are the same kind of fish. Capitals, spacing and invisible characters are ignored, but a look-alike letter from another alphabet isn't.
 - Who may read each list, the accounts, and the screens, with the day's totals that they add up.
 - Screens that are out of date, people acting at once, lost replies, crashes and restarts.
 
