@@ -2,18 +2,11 @@
 
 ## Open questions
 
-The brief is silent on these. Each says what the app does until the owner decides otherwise.
+The ticket decides these. Each says what the app does until that's carried out.
 
-1. **Should lowering a price bring dropped orders back?** Not by itself. Otherwise a fishmonger could post a high price and walk it down to find everyone's limit, and someone who was told "dropped" could owe money after all. So weights are settled by the first price, a lower one only makes them cheaper, and each customer who would now get more is offered that.
-2. **Does the fishmonger see limits once the price is posted?** No, and not dropped orders either, since this week's limits would give away next week's. They see who gets how much. A shrunken weight can still hint at what someone meant to spend.
-3. **Is it always Friday?** Friday is suggested, but fish can be listed for any day in the next eight weeks, for holidays.
-4. **What if there isn't enough fish?** The fishmonger chooses which orders go unfilled. The app doesn't ration.
-5. **May the time zone change while fish are listed?** Only until the stall posts its first price, so that one that was left on New York's time can correct that on its first morning. After that it only changes between markets. So a fishmonger can still start the very first market up to about a day early, or choose a false zone before listing anything, and customers aren't shown the zone. The alternative is for whoever runs the server to set it.
-6. **Should the seal hold against a fishmonger with a stopwatch, or one who can watch a customer's network?** It doesn't. Lowering a price takes longer for each dropped order whose limit it has reached, so walking it down after the market can show where limits cluster, though not whose they are. Calling a fish off takes longer the more orders it had. And a customer's page is compressed, so its size shows whether a fish's note matches their limit. Closing these would mean finding whom to email in a later job, and sending pages uncompressed.
-7. **May a fishmonger run out of a fish, and then list it under another name at a higher price?** Yes, since the app can't tell "Fresh cod" from a new fish. Nobody's order carries over, but the fishmonger has seen the demand. The alternative is to list nothing more for a day once its first price is up, which also shuts out a late catch.
-8. **How long can "ran out" or a payment be undone?** Forever. So someone who was told "nothing to pay" or "paid" can be shown as owing weeks later, and undoing a payment sends no email. The alternative is to allow it only on the same day.
-9. **Should disabling a customer cancel their orders?** It doesn't. Their fish goes on the cutting list, though they can no longer withdraw it and aren't emailed.
-10. **Must tickets be unique?** They aren't, though a customer is told that their ticket is enough. Among 100 customers there's about a 40% chance that two share one, and the counter then finds both. Unique ones would have to be saved, and a few would change.
+1. **How long can "ran out" or a payment be undone?** Forever. So someone who was told "nothing to pay" or "paid" can be shown as owing weeks later, and undoing a payment sends no email. The alternative is to allow it only on the same day.
+2. **Should disabling a customer cancel their orders?** It doesn't. Their fish goes on the cutting list, though they can no longer withdraw it and aren't emailed.
+3. **Must tickets be unique?** They aren't, though a customer is told that their ticket is enough. Among 100 customers there's about a 40% chance that two share one, and the counter then finds both. Unique ones would have to be saved, and a few would change.
 
 ## Rules that must always hold
 
@@ -25,7 +18,7 @@ Who may see and do what:
 
 Secrets:
 - The fishmonger learns nothing of a fish's orders, not even whether there are any, until its price is posted.
-- Nobody but the customer is ever shown their limit.
+- Nobody but the customer is ever shown their limit, or that their order dropped, even after the price is posted. A shrunken weight can still hint at what they meant to spend.
 
 Prices:
 - A price is posted or lowered only on the fish's market day.
@@ -46,13 +39,15 @@ Orders:
 
 ## Other rules that a user would notice
 
+- Friday is suggested, but fish can be listed for any day in the next eight weeks.
 - Prices are in dollars a pound, from $0.01 to $999.99. Each piece's cost is rounded down to the cent.
 - A customer has one order for each fish, of 1 oz to 50 lb.
 - The cutting list has each fish's heaviest pieces first, and opens at the latest market day that has come.
 - A fishmonger can mark a piece as cut, or say that they ran out, and can undo either. A piece that ran out costs nothing.
 - Each customer has a four-digit ticket number, to tell apart two with the same name.
 - Money changes hands at the stall, and the app only records it. Handing over covers all that's waiting for a customer from that market day, and still works on a later day. The latest one can be undone.
-- The offer of more fish after a price is lowered lasts until the piece is cut or the day ends.
+- Weights are settled by the first price. A lower one only makes them cheaper, and each customer who would now get more is offered that, until the piece is cut or the day ends.
+- If there isn't enough fish, the fishmonger chooses which orders go unfilled. The app doesn't ration.
 - A fish with no price can be called off, for good. Its orders lapse unseen, as they do if its day ends with no price, and listing it again doesn't bring them back.
 - Fish are the same kind if their names differ only in capitals, spacing or invisible characters. Each shows its kind's last four prices.
 - A day begins and ends at midnight in the stall's time zone, which is New York's until a fishmonger changes it.

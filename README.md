@@ -25,7 +25,7 @@ Of the arithmetic, for every weight and price (share/ and src/outcomes.stet):
 
 Of every change that the server can make (src/state.stet, which also checks each one as it's saved):
 - A posted price is never raised or taken back, and a fish never changes its name or its day.
-- A kind of fish is never listed twice for one day, unless the first was called off. Telling which names are one kind is only tested, and a fishmonger can still sell the same fish under another name.
+- A kind of fish is never listed twice for one day, unless the first was called off. Telling which names are one kind is only tested.
 - A fish that's called off is never reopened or given a price.
 - Only a fishmonger changes the board, or marks a piece as cut, collected or run out.
 - Only its customer changes an order, and not once its fish has a price or is called off. A fishmonger can't place or change one, though they can withdraw one from before they had that role.
@@ -39,8 +39,10 @@ A server that refused everything would keep those, so it's also proved that:
 
 ## Where the proofs stop
 
-- **Market day is whichever day it is in the stall's time zone, and a fishmonger chooses that.** Nothing checks that it's where the stall is. Until the stall's first price, they can also move it with fish on the board, and so start that market up to about a day early, or make it last longer. Working out the date in a zone is only tested.
-- **The seal's proofs cover the exports that they name,** which is all but those for accounts, and a test fails if another is added. They say nothing of timing, the size of a page, panics, the emails or the connection that keeps a page up to date. The first two do give something away (NOTES.md, question 6). A customer who takes up an offer shows that they had an order. Whoever runs the server can read its data, its log and its mail, so the seal only holds against a fishmonger who can't.
+- **Market day is whichever day it is in the stall's time zone, and a fishmonger chooses that.** Nothing checks that it's where the stall is, and customers aren't shown it. Until the stall's first price, they can also move it with fish on the board, and so start that market up to about a day early, or make it last longer. Working out the date in a zone is only tested.
+- **The seal's proofs cover the exports that they name,** which is all but those for accounts, and a test fails if another is added. They say nothing of timing, the size of a page, panics, the emails or the connection that keeps a page up to date. A customer who takes up an offer shows that they had an order. Whoever runs the server can read its data, its log and its mail, so the seal only holds against a fishmonger who can't.
+- **Timing and the size of a page are outside the seal, and do give something away.** Lowering a price takes longer for each dropped order whose limit it has reached, which can show where limits cluster, though not whose they are. Calling a fish off takes longer the more orders it had. And a customer's page is compressed, so someone who watches their network can tell whether a fish's note matches their limit.
+- **A fishmonger can run out of a fish, and list it under another name at a higher price,** since the app can't tell "Fresh cod" from a new fish. Nobody's order carries over, but the fishmonger has seen the demand.
 - **The rules are about changes,** and not about rows that another release saved. Of those, a start only checks that a fish with no price has no pieces.
 - They take Stet's store on trust, and that sign-in finds the right person and role.
 
