@@ -1,5 +1,5 @@
 import test_tabs { css, open_tab }
-import server/scenarios { TestClient, anonymous, wait }
+import server/scenarios { TestClient, anonymous, checkpoint, move_clock, wait }
 import ./account { joined, signed_in }
 import ./listing
 import ./main { play }
@@ -9,9 +9,17 @@ import ./state { FishName }
 // Each scene starts on this Monday, just after 4 in the morning at the stall.
 pub const monday = Date { year: 2027, month: 3, day: 1 }
 pub const friday = Date { year: 2027, month: 3, day: 5 }
+pub const saturday = Date { year: 2027, month: 3, day: 6 }
+pub const sunday = Date { year: 2027, month: 3, day: 7 }
+pub const next_monday = Date { year: 2027, month: 3, day: 8 }
 pub const next_friday = Date { year: 2027, month: 3, day: 12 }
 
 pub fn wait_days(count: Int) { wait(24h * count) }
+
+// Sets the server's clock to this time at the stall, which is five hours behind UTC until March 14.
+pub fn set_clock(day: Date, time_of_day: Duration) {
+  move_clock(Duration.from_ms((day.start_of_day() + time_of_day + 5h).ms() - checkpoint().at))
+}
 
 pub fn fishmonger() -> TestClient { signed_in("admin") }
 

@@ -1,7 +1,7 @@
 import test_tabs { BrowserTab, css }
 import server/scenarios { TestClient }
 import ./account { joined }
-import ./board { fishmonger, friday, list_fish, wait_days }
+import ./board { fishmonger, friday, list_fish, monday, set_clock, wait_days }
 import ./cutting
 import ./main { play }
 import ./orders { place, settled }
@@ -18,9 +18,9 @@ pub data Market {
 
 // Cod is $25, so Ann's 8 oz stand, Bo's 2 lb shrink to 25 oz, and Cy's pound drops. Ann also gets
 // 20 oz of hake at $12. Her tuna has no price yet.
-pub fn busy_market() -> Market {
+pub fn busy_market(day: Date = monday) -> Market {
   (flo, ann, bo, cy) = (fishmonger(), joined("ann"), joined("bo"), joined("cy"))
-  (cod, hake, tuna) = (list_fish(flo, "Cod"), list_fish(flo, "Hake"), list_fish(flo, "Tuna"))
+  (cod, hake, tuna) = (list_fish(flo, "Cod", day), list_fish(flo, "Hake", day), list_fish(flo, "Tuna", day))
   place(ann, cod, 8, 30.00)
   place(bo, cod, 32, 20.00, :shrink)
   place(cy, cod, 16, 22.00)
@@ -29,6 +29,12 @@ pub fn busy_market() -> Market {
   post_price(flo, cod, 25.00)
   post_price(flo, hake, 12.00)
   Market { flo, ann, bo, cy, cod, tuna }
+}
+
+// The same market, at 10:00 on Friday.
+pub fn friday_market() -> Market {
+  set_clock(friday, 10h)
+  busy_market(friday)
 }
 
 pub fn cod_for(flo: TestClient, customer: Str) -> Seen<Piece> {

@@ -1,0 +1,108 @@
+// How long a payment, or "ran out", can be undone.
+import calls { Seen }
+import test_tabs { css }
+import server/scenarios { TestClient, wait }
+import ./board { friday, next_monday, saturday, set_clock, sunday }
+import ./cutting { Market, cod_for, friday_market, stats }
+import ./main { play }
+import ./orders { settled }
+import ./pickups { bag_of, collect }
+
+with scenarios, test_tabs
+
+const too_late_for_payment = "A payment can only be undone on the day that it was recorded."
+const too_late_for_ran_out = "“Ran out” can only be undone on that fish’s market day."
+
+fn undo_payment(flo: TestClient, customer: Str) {
+  flo.send(Server.pickups.undo_hand_over(Seen.of(bag_of(flo, customer))))
+}
+
+test "a payment can be undone until midnight on the day that it was recorded" {
+  play(() => {
+    flo = friday_market().flo
+    day = each(friday, saturday)
+    set_clock(day, 10h + 30m)
+    collect(flo, "ann")
+    set_clock(day, 23h + 50m)
+    tab = flo.open_tab("/pickups")
+    tab.click("Undo the pickup by ann")
+    tab.click("Mark it unpaid")
+    expect tab.texts(css(".to-pay")) == ["$27.50", "$39.06"]
+  })
+}
+
+test "the next day a payment has no Undo, and a screen that's behind is told why" {
+  play(() => {
+    flo = friday_market().flo
+    (day, next_day) = each((friday, saturday), (saturday, sunday))
+    set_clock(day, 10h + 30m)
+    collect(flo, "ann")
+    tab = flo.open_tab("/pickups")
+    tab.set_network(:offline)
+    set_clock(next_day, 1m)
+    tab.click("Undo the pickup by ann")
+    tab.set_network(:ok)
+    tab.click("Mark it unpaid")
+    expect tab.has_text(css("body"), too_late_for_payment)
+
+    tab.reload()
+    expect stats(tab) == ["1 customer", "$39.06", "$27.50"]
+    expect not tab.is_visible("Undo the pickup by ann")
+  })
+}
+
+test "running out can be undone until midnight on market day" {
+  play(() => {
+    flo = friday_market().flo
+    flo.send(Server.cutting.set_ran_out(cod_for(flo, "bo"), true))
+    set_clock(friday, 23h + 50m)
+    flo.open_tab("/cutting").click("Undo Cod for bo")
+    expect bag_of(flo, "bo").to_pay == 39.06
+  })
+}
+
+test "after market day running out has no Undo, and a screen that's behind is told why" {
+  play(() => {
+    flo = friday_market().flo
+    flo.send(Server.cutting.set_ran_out(cod_for(flo, "bo"), true))
+    undoing = Server.cutting.set_ran_out(cod_for(flo, "bo"), false)
+    tab = flo.open_tab("/cutting")
+    set_clock(saturday, 1m)
+    expect flo.send(undoing) fails e and e.message == too_late_for_ran_out
+    wait(3s)
+    expect not tab.is_visible("Undo Cod for bo") and bag_of(flo, "bo").to_pay == 0
+  })
+}
+
+test "a fishmonger who runs out after market day is told first that it's final" {
+  play(() => {
+    flo = friday_market().flo
+    day = each(friday, next_monday)
+    set_clock(day, 11h)
+    tab = flo.open_tab("/cutting")
+    tab.click("Ran out of Cod for bo")
+    expect tab.has_text(css("dialog"), "final") == (day != friday)
+    tab.click("Leave it unfilled")
+    expect bag_of(flo, "bo").to_pay == 0
+    expect tab.is_visible("Undo Cod for bo") == (day == friday)
+  })
+}
+
+test "running out isn't made final by a question that didn't say so" {
+  play(() => {
+    flo = friday_market().flo
+    set_clock(friday, 23h + 59m)
+    tab = flo.open_tab("/cutting")
+    tab.click("Ran out of Cod for bo")
+    set_clock(saturday, 1m)
+    wait(3s)
+    tab.click("Leave it unfilled")
+    expect bag_of(flo, "bo").to_pay == 39.06
+
+    wait(1s)
+    tab.click("Ran out of Cod for bo")
+    expect tab.has_text(css("dialog"), "final")
+    tab.click("Leave it unfilled")
+    expect bag_of(flo, "bo").to_pay == 0
+  })
+}
