@@ -174,3 +174,18 @@ pub fn paid_pieces_stay_paid(before: State, after: State) -> Bool {
     was.pickup is not :paid(_) or new_cut == was or new_cut == Cut { ..was, pickup: :due }
   })
 }
+
+// With the next rule, this means that a bill that's been settled can't come back on a later day.
+pub fn old_payments_are_final(before: State, after: State, tx: Tx) -> Bool {
+  after.cuts.all_changes(before.cuts, (_, old_cut, _) => {
+    payment = old_cut?.payment() else return true
+    calendar.today(before.stall, payment.at) == calendar.today(before.stall, tx.now)
+  })
+}
+
+pub fn running_out_becomes_final(before: State, after: State, tx: Tx) -> Bool {
+  after.cuts.all_changes(before.cuts, ((fish_id, _), old_cut, _) => {
+    old_cut?.pickup != :ran_out
+      or before.fish.get(fish_id)?.day == calendar.today(before.stall, tx.now)
+  })
+}

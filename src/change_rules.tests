@@ -4,7 +4,7 @@ import time
 import server/private_rows { Private }
 import server/saved_state
 import ../share/terms { Order }
-import ./board { friday, monday, next_friday }
+import ./board { friday, monday, next_friday, saturday }
 import ./state { Cut, Fish, Payment, Status }
 import ../share/amounts { Price }
 
@@ -218,7 +218,9 @@ test "only a fishmonger cuts and hands over" {
     == "only a fishmonger cuts and hands over"
 }
 
-fn pay_for_tuna(edit db: State, price: Price, at: Moment = Moment.epoch()) {
+const friday_morning = friday.start_of_day() + 13h
+
+fn pay_for_tuna(edit db: State, price: Price, at: Moment = friday_morning) {
   db.cuts.put((tuna, "ann"), Cut { ounces: 25, pickup: :paid(Payment { price, at }) })
 }
 
@@ -229,7 +231,7 @@ test "a piece is paid for once, at the posted price" {
 
   var paid = sample_state()
   pay_for_tuna(edit paid, 25.00)
-  expect broken_rule_from(paid, "flo", db => pay_for_tuna(edit db, 25.00, Moment.epoch() + 1h))
+  expect broken_rule_from(paid, "flo", db => pay_for_tuna(edit db, 25.00, friday_morning + 1h))
     == "a piece is paid for once, at the posted price"
 }
 
@@ -242,4 +244,27 @@ test "a piece that's paid for only changes by undoing that" {
   changed = each(Cut { ..was, pickup: :ran_out }, Cut { ..was, is_wrapped: true })
   expect broken_rule_from(paid, "flo", db => db.cuts.put((tuna, "ann"), changed))
     == "a piece that's paid for only changes by undoing that"
+}
+
+test "a payment is only undone on the day that it was recorded" {
+  (paid_on, undone_on) = (each(friday, saturday), each(friday, saturday, next_friday))
+  var paid = sample_state()
+
+  // That's 23:00 at the stall, and already the next day in UTC.
+  pay_for_tuna(edit paid, 25.00, paid_on.start_of_day() + 28h)
+  broken =
+    broken_rule_from(paid, "flo", undone_on, db => db.cuts.put((tuna, "ann"), Cut { ounces: 25 }))
+  rule = "a payment is only undone on the day that it was recorded"
+  expect if undone_on == paid_on { broken is none } else { broken == rule }
+}
+
+test "a piece that ran out only changes on its market day" {
+  (due, gone) = (Cut { ounces: 25 }, Cut { ounces: 25, pickup: :ran_out })
+  expect broken_rule("flo", saturday, db => db.cuts.put((tuna, "ann"), gone)) is none
+
+  var ran_out = sample_state()
+  ran_out.cuts.put((tuna, "ann"), gone)
+  expect broken_rule_from(ran_out, "flo", db => db.cuts.put((tuna, "ann"), due)) is none
+  expect broken_rule_from(ran_out, "flo", saturday, db => db.cuts.put((tuna, "ann"), due))
+    == "a piece that ran out only changes on its market day"
 }

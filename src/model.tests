@@ -87,9 +87,11 @@ fn Row.ounces_at(self, cents: Int) -> Int {
   left
 }
 
+// `earlier_visits` is how many of the visits were before today.
 data Model {
   today: Int = 0,
   visits: Int = 0,
+  earlier_visits: Int = 0,
   fish: List<ModelFish> = Kind.all.map(_ => ModelFish {}),
   rows: List<Row> = Kind.all.flat_map(kind => Who.all.map(who => Row { who, kind })),
 }
@@ -119,6 +121,10 @@ fn Model.rows_of(self, who: Who, day: Int) -> List<Row> {
 
 fn Model.to_pay(self, who: Who, day: Int) -> Int {
   @rows_of(who, day).filter(row => row.is_due()).sum(row => @cost(row.kind, row.ounces))
+}
+
+fn Model.visit_to_undo(self, who: Who, day: Int) -> Int? {
+  @rows_of(who, day).filter_map(row => row.paid?.0).filter(visit => visit > @earlier_visits).max()
 }
 
 // Returns false if the step isn't allowed.
@@ -159,6 +165,7 @@ fn Model.apply(edit self, step: Step) -> Bool {
     :set_ran_out(who, kind, ran_out) => {
       edit row = @rows[position(who, kind)]
       if row.ounces == 0 or row.paid is not none { return false }
+      if row.ran_out and not ran_out and @today != kind.day { return false }
       row.ran_out = ran_out
     }
     :hand_over(who, kind) => {
@@ -170,13 +177,15 @@ fn Model.apply(edit self, step: Step) -> Bool {
       }
     }
     :undo_hand_over(who, kind) => {
-      bag = @rows_of(who, kind.day)
-      latest = bag.filter_map(row => row.paid?.0).max() else return false
-      for row in bag {
+      latest = @visit_to_undo(who, kind.day) else return false
+      for row in @rows_of(who, kind.day) {
         if row.paid?.0 == latest { @rows[position(who, row.kind)].paid = none }
       }
     }
-    :next_market => @today += 1
+    :next_market => {
+      @today += 1
+      @earlier_visits = @visits
+    }
     :restart => {}
   }
 
@@ -379,6 +388,7 @@ const full_week: List<Step> = [
   :take_offer(:bo, :cod), :set_wrapped(:bo, :cod, true), :set_ran_out(:bo, :cod, true),
   :hand_over(:ann, :cod), :undo_hand_over(:ann, :cod), :restart, :next_market,
   :post(:tuna, :low), :call_off(:tuna), :hand_over(:ann, :tuna), :hand_over(:ann, :cod),
+  :undo_hand_over(:ann, :cod), :undo_hand_over(:ann, :cod), :set_ran_out(:bo, :cod, false),
 ]
 
 test "a week with a step of every kind agrees with the model" with scenarios { compare(full_week) }

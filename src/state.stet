@@ -246,11 +246,20 @@ pub State is saved_state.Stored {
     )
     proved require kept_payments
 
-    // Posting a price overwrites its fish's cuts, so this rests on there being none yet.
+    kept_ran_out = tx.keeps_rule(
+      "a piece that ran out only changes on its market day",
+      change_rules.running_out_becomes_final(before, after, tx),
+    )
+    proved require kept_ran_out
+
+    // Posting a price overwrites its fish's cuts, so these rest on there being none yet.
     stays_paid = change_rules.paid_pieces_stay_paid(before, after)
     tx.guard_rule("a piece that's paid for only changes by undoing that", stays_paid)
+    stays_final = change_rules.old_payments_are_final(before, after, tx)
+    tx.guard_rule("a payment is only undone on the day that it was recorded", stays_final)
     if not tx.skips_proof {
       proved require if before.cuts_have_prices() { stays_paid }
+      proved require if before.cuts_have_prices() { stays_final }
     }
   }
 
