@@ -4,9 +4,8 @@
 
 The ticket decides these. Each says what the app does until that's carried out.
 
-1. **How long can "ran out" or a payment be undone?** Forever. So someone who was told "nothing to pay" or "paid" can be shown as owing weeks later, and undoing a payment sends no email. The alternative is to allow it only on the same day.
-2. **Should disabling a customer cancel their orders?** It doesn't. Their fish goes on the cutting list, though they can no longer withdraw it and aren't emailed.
-3. **Must tickets be unique?** They aren't, though a customer is told that their ticket is enough. Among 100 customers there's about a 40% chance that two share one, and the counter then finds both. Unique ones would have to be saved, and a few would change.
+1. **Should disabling a customer cancel their orders?** It doesn't. Their fish goes on the cutting list, though they can no longer withdraw it and aren't emailed.
+2. **Must tickets be unique?** They aren't, though a customer is told that their ticket is enough. Among 100 customers there's about a 40% chance that two share one, and the counter then finds both. Unique ones would have to be saved, and a few would change.
 
 ## Rules that must always hold
 
@@ -36,6 +35,7 @@ Orders:
 - Every order that stands is on the cutting list, and nothing else is.
 - Once I've been told what I'm getting, only I can change its weight. The fishmonger can only say that they ran out.
 - I pay the price that's posted when I collect, and I'm not charged twice. A piece that I've paid for can't be marked as run out, unless the payment is undone first.
+- Once the day on which I paid is over, I never owe for that fish again. Nor do I for a piece that ran out, once its market day is over.
 
 ## Other rules that a user would notice
 
@@ -43,9 +43,11 @@ Orders:
 - Prices are in dollars a pound, from $0.01 to $999.99. Each piece's cost is rounded down to the cent.
 - A customer has one order for each fish, of 1 oz to 50 lb.
 - The cutting list has each fish's heaviest pieces first, and opens at the latest market day that has come.
-- A fishmonger can mark a piece as cut, or say that they ran out, and can undo either. A piece that ran out costs nothing.
+- A fishmonger can mark a piece as cut, and undo that.
+- A piece that ran out costs nothing. That can only be undone on its market day. It can still be said on a later day, after a question that says that it's final. If the day ends while the usual question is up, they have to press again.
 - Each customer has a four-digit ticket number, to tell apart two with the same name.
-- Money changes hands at the stall, and the app only records it. Handing over covers all that's waiting for a customer from that market day, and still works on a later day. The latest one can be undone.
+- Money changes hands at the stall, and the app only records it. Handing over covers all that's waiting for a customer from that market day, and still works on a later day. The latest one can be undone, on the day that it was recorded.
+- An Undo that's too late isn't offered. One from a screen that's behind is refused with the reason.
 - Weights are settled by the first price. A lower one only makes them cheaper, and each customer who would now get more is offered that, until the piece is cut or the day ends.
 - If there isn't enough fish, the fishmonger chooses which orders go unfilled. The app doesn't ration.
 - A fish with no price can be called off, for good. Its orders lapse unseen, as they do if its day ends with no price, and listing it again doesn't bring them back.

@@ -179,7 +179,7 @@ pub fn paid_pieces_stay_paid(before: State, after: State) -> Bool {
 pub fn old_payments_are_final(before: State, after: State, tx: Tx) -> Bool {
   after.cuts.all_changes(before.cuts, (_, old_cut, _) => {
     payment = old_cut?.payment() else return true
-    calendar.today(before.stall, payment.at) == calendar.today(before.stall, tx.now)
+    calendar.is_same_day(before.stall, payment.at, tx.now)
   })
 }
 

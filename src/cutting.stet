@@ -58,20 +58,35 @@ export mutation set_wrapped(_: Staff, edit db: State, seen: Seen<Piece>, is_wrap
   db.cuts.put((seen.value.fish_id, seen.value.customer_id), Cut { ..cut, is_wrapped })
 }
 
-// For when the orders come to more fish than there is.
+// For when the orders come to more fish than there is. After market day that's final, and
+// `expects_undo` says that the fishmonger hasn't been told so.
 export mutation set_ran_out(
   _: Staff,
   edit db: State,
   edit tx: Tx,
   seen: Seen<Piece>,
   ran_out: Bool,
+  expects_undo: Bool = false,
 ) {
   var cut = unchanged_cut(db, seen)
   if cut.pickup is :paid(_) { fail calls.invalid("That piece has already been collected.") }
   if ran_out == (cut.pickup is :ran_out) { return }
+  day = db.listed_fish(seen.value.fish_id).day
+  if day != calendar.today(db.stall, tx.now) {
+    if not ran_out {
+      fail calls.invalid("“Ran out” can only be undone on that fish’s market day.")
+    }
+
+    if expects_undo {
+      fail calls.invalid(
+        "Market day has ended, so that would be final. Press again if you’re sure."
+      )
+    }
+  }
+
   cut.pickup = if ran_out { :ran_out } else { :due }
   db.cuts.put((seen.value.fish_id, seen.value.customer_id), cut)
-  order_mail.tell(edit tx, seen.value.customer_id, db.listed_fish(seen.value.fish_id).day)
+  order_mail.tell(edit tx, seen.value.customer_id, day)
 }
 
 fn unchanged_cut(db: State, seen: Seen<Piece>) -> Cut {

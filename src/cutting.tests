@@ -20,7 +20,8 @@ pub data Market {
 // 20 oz of hake at $12. Her tuna has no price yet.
 pub fn busy_market(day: Date = monday) -> Market {
   (flo, ann, bo, cy) = (fishmonger(), joined("ann"), joined("bo"), joined("cy"))
-  (cod, hake, tuna) = (list_fish(flo, "Cod", day), list_fish(flo, "Hake", day), list_fish(flo, "Tuna", day))
+  (cod, hake, tuna) =
+    (list_fish(flo, "Cod", day), list_fish(flo, "Hake", day), list_fish(flo, "Tuna", day))
   place(ann, cod, 8, 30.00)
   place(bo, cod, 32, 20.00, :shrink)
   place(cy, cod, 16, 22.00)

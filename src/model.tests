@@ -298,6 +298,9 @@ fn Scene.check_lists(self, model: Model, who: Who, day: Int) {
   expect (bag.to_pay.units, bag.paid.units) == totals
   expect portions.map(portion => (Int(portion.ounces), portion.stage)) == pieces
 
+  undoable = @flo.send(Server.pickups.list(market_days[day])).undoable
+  expect undoable.has(bag.customer_id) == (model.visit_to_undo(who, day) is not none)
+
   lines = @flo.send(Server.cutting.list(market_days[day])).fish.flat_map(fish => fish.lines)
   expect lines.filter(line => line.customer == who.name).map(line => line.portion) == portions
 

@@ -28,11 +28,17 @@ pub Bag is fields.Fields
 
 fn Bag.keys(self) -> List<OrderKey> { @items.map(item => (item.fish_id, @customer_id)) }
 
-pub data Counter { days: DayChoice, bags: List<Bag> }
+// `undoable` has the ids of the customers whose latest payment can be undone. That changes at
+// midnight, and a Bag that changes can't be handed over until it's been seen again.
+pub data Counter { days: DayChoice, bags: List<Bag>, undoable: Set<Text> }
 
 export query list(_: Staff, db: State, now: Now, day: Date?) -> Counter {
   days = market_days.choose(db, day, calendar.today(db.stall, now))
-  Counter { days, bags: bags_by_customer(db, days.day).values() }
+  bags = bags_by_customer(db, days.day).values()
+  paid_today = bags.filter(
+    bag => latest_visit(db.cuts, bag) is some(at) and calendar.is_same_day(db.stall, at, now)
+  )
+  Counter { days, bags, undoable: Set.of(paid_today.map(bag => bag.customer_id)) }
 }
 
 fn bags_by_customer(db: State, day: Date) -> Map<Text, Bag> {
@@ -85,28 +91,33 @@ fn mark_paid(edit cuts: Cuts, fish: FishTable, keys: [OrderKey], now: Moment) {
 }
 
 // For a slip of the finger. If the customer has come twice, this only undoes the later visit.
-export mutation undo_hand_over(_: Staff, edit db: State, seen: Seen<Bag>) {
+export mutation undo_hand_over(_: Staff, edit db: State, edit tx: Tx, seen: Seen<Bag>) {
   bag = unchanged_bag(db, seen)
-  keys = latest_visit(db.cuts, bag)
+  paid_at = latest_visit(db.cuts, bag)
     else fail calls.invalid("{bag.customer} hasn’t collected anything yet.")
-  mark_due(edit db.cuts, keys)
+  if not calendar.is_same_day(db.stall, paid_at, tx.now) {
+    fail calls.invalid("A payment can only be undone on the day that it was recorded.")
+  }
+
+  mark_due(edit db.cuts, bag.keys(), paid_at)
 }
 
-fn latest_visit(cuts: Cuts, bag: Bag) -> List<OrderKey>? {
-  latest = try bag.keys().filter_map(key => cuts.get(key)?.payment()?.at).max()
-  bag.keys().filter(key => cuts.get(key)?.payment()?.at == latest)
+fn latest_visit(cuts: Cuts, bag: Bag) -> Moment? {
+  bag.keys().filter_map(key => cuts.get(key)?.payment()?.at).max()
 }
 
-fn mark_due(edit cuts: Cuts, keys: [OrderKey]) {
+fn mark_due(edit cuts: Cuts, keys: [OrderKey], paid_at: Moment) {
   for key in keys {
-    // Each cut is as it was, except that it may now be due.
+    // Each cut is as it was, or else it was paid for on that visit and is now due.
     invariant every other: OrderKey {
       cuts.row(other) == (old cuts).row(other)
-        or ((old cuts).row(other) is some(was) and cuts.row(other) == Cut { ..was, pickup: :due })
+        or ((old cuts).row(other) is some(was)
+          and was.payment()?.at == paid_at
+          and cuts.row(other) == Cut { ..was, pickup: :due })
     }
 
     cut = cuts.get(key) else panic("a bag is made of cuts")
-    cuts.put(key, Cut { ..cut, pickup: :due })
+    if cut.payment()?.at == paid_at { cuts.put(key, Cut { ..cut, pickup: :due }) }
   }
 }
 

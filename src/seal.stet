@@ -156,6 +156,7 @@ pub fn cutting_ignores_orders(
   start: Tx,
   piece: Seen<cutting.Piece>,
   is_set: Bool,
+  expects_undo: Bool,
 ) -> ProofOnly<Bool> fails nothing {
   claim result
 
@@ -163,7 +164,7 @@ pub fn cutting_ignores_orders(
     worlds.change_alike(start, (db, _) => cutting.set_wrapped(staff, edit db, piece, is_set)),
     worlds.change_alike(
       start,
-      (db, tx) => cutting.set_ran_out(staff, edit db, edit tx, piece, is_set),
+      (db, tx) => cutting.set_ran_out(staff, edit db, edit tx, piece, is_set, expects_undo),
     ),
   ])
 }
@@ -178,7 +179,7 @@ pub fn handing_over_ignores_orders(
 
   all_of([
     worlds.change_alike(start, (db, tx) => pickups.hand_over(staff, edit db, edit tx, bag)),
-    worlds.change_alike(start, (db, _) => pickups.undo_hand_over(staff, edit db, bag)),
+    worlds.change_alike(start, (db, tx) => pickups.undo_hand_over(staff, edit db, edit tx, bag)),
   ])
 }
 

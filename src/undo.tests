@@ -1,21 +1,15 @@
 // How long a payment, or "ran out", can be undone.
-import calls { Seen }
 import test_tabs { css }
-import server/scenarios { TestClient, wait }
+import server/scenarios { becomes_true, wait }
 import ./board { friday, next_monday, saturday, set_clock, sunday }
-import ./cutting { Market, cod_for, friday_market, stats }
+import ./cutting { cod_for, friday_market, stats }
 import ./main { play }
-import ./orders { settled }
 import ./pickups { bag_of, collect }
 
 with scenarios, test_tabs
 
 const too_late_for_payment = "A payment can only be undone on the day that it was recorded."
 const too_late_for_ran_out = "“Ran out” can only be undone on that fish’s market day."
-
-fn undo_payment(flo: TestClient, customer: Str) {
-  flo.send(Server.pickups.undo_hand_over(Seen.of(bag_of(flo, customer))))
-}
 
 test "a payment can be undone until midnight on the day that it was recorded" {
   play(() => {
@@ -41,9 +35,9 @@ test "the next day a payment has no Undo, and a screen that's behind is told why
     tab.set_network(:offline)
     set_clock(next_day, 1m)
     tab.click("Undo the pickup by ann")
-    tab.set_network(:ok)
     tab.click("Mark it unpaid")
-    expect tab.has_text(css("body"), too_late_for_payment)
+    tab.set_network(:ok)
+    expect becomes_true(10s, () => tab.has_text(css("body"), too_late_for_payment))
 
     tab.reload()
     expect stats(tab) == ["1 customer", "$39.06", "$27.50"]
@@ -65,11 +59,14 @@ test "after market day running out has no Undo, and a screen that's behind is to
   play(() => {
     flo = friday_market().flo
     flo.send(Server.cutting.set_ran_out(cod_for(flo, "bo"), true))
-    undoing = Server.cutting.set_ran_out(cod_for(flo, "bo"), false)
     tab = flo.open_tab("/cutting")
+    tab.set_network(:offline)
     set_clock(saturday, 1m)
-    expect flo.send(undoing) fails e and e.message == too_late_for_ran_out
-    wait(3s)
+    tab.click("Undo Cod for bo")
+    tab.set_network(:ok)
+    expect becomes_true(10s, () => tab.has_text(css("body"), too_late_for_ran_out))
+
+    tab.reload()
     expect not tab.is_visible("Undo Cod for bo") and bag_of(flo, "bo").to_pay == 0
   })
 }

@@ -30,7 +30,9 @@ view CuttingScreen(day: Date? = none) at "/cutting" in Shell {
       "No price has been posted for {locale.list(@sealed, :disjunction)}, so any orders are sealed."
     </p>
   }
-  for fish in @list.fish { <FishSection fish={fish}/> }
+  for fish in @list.fish {
+    <FishSection fish={fish} is_market_day={@list.days.day == @list.days.today}/>
+  }
 }
 
 fn being_filled(lines: [Line]) -> List<Line> {
@@ -49,7 +51,7 @@ view Progress(lines: [Line]) {
   </dl>
 }
 
-view FishSection(fish: FishToCut) {
+view FishSection(fish: FishToCut, is_market_day: Bool) {
   price = fish.price else return
   filled = being_filled(fish.lines)
 
@@ -64,6 +66,8 @@ view FishSection(fish: FishToCut) {
         }
       </p>
     </header>
-    if not fish.lines.is_empty() { <CuttingTable fish={fish}/> }
+    if not fish.lines.is_empty() {
+      <CuttingTable fish={fish} is_market_day={is_market_day}/>
+    }
   </section>
 }

@@ -6,7 +6,7 @@ import ../../share/amounts { dollars, weight }
 import ../../src/cutting { FishToCut, Line, Piece }
 import ./parts { Customer }
 
-pub view CuttingTable(fish: FishToCut) {
+pub view CuttingTable(fish: FishToCut, is_market_day: Bool) {
   live columns = [
     data_table.column("customer", "For", sortable: false, cell_class: "wrap"),
     data_table.column("portion.ounces", "Weight", sortable: false, width: 140),
@@ -23,13 +23,17 @@ pub view CuttingTable(fish: FishToCut) {
           {weight(line.portion.ounces)}
         </b>
         "portion.cost" => <span class="cost">{dollars(line.portion.cost)}</span>
-        else => <PieceButtons line={line} label="{fish.name} for {line.customer}"/>
+        else => <PieceButtons
+          line={line}
+          label="{fish.name} for {line.customer}"
+          is_market_day={is_market_day}
+        />
       }
     }
   </data_table.Table>
 }
 
-view PieceButtons(line: Line, label: Str) {
+view PieceButtons(line: Line, label: Str, is_market_day: Bool) {
   live decision = calls.deciding_on(Piece {
     fish_id: line.fish_id,
     customer_id: line.customer_id,
@@ -38,14 +42,17 @@ view PieceButtons(line: Line, label: Str) {
   })
 
   fn run_out() {
-    detail = "They’ll see that you ran out, and won’t be charged for it."
+    // Midnight may pass while the question is up.
+    expects_undo = is_market_day
+    var detail: Text = "They’ll see that you ran out, and won’t be charged for it."
+    if not expects_undo { detail += " This is final, since market day is over." }
     if await dialog.confirm(
       "No {label}?",
       detail: detail,
       accept: "Leave it unfilled",
       is_destructive: true,
     ) {
-      await Server.cutting.set_ran_out(@decision.seen, true)
+      await Server.cutting.set_ran_out(@decision.seen, true, expects_undo)
     }
   }
 
@@ -75,13 +82,15 @@ view PieceButtons(line: Line, label: Str) {
       }
       :collected => <span class="badge">"Collected"</span>
       :ran_out => {
-        <button
-          class="ghost"
-          aria-label="Undo {label}"
-          on.click={await Server.cutting.set_ran_out(@decision.seen, false)}
-        >
-          "Undo"
-        </button>
+        if is_market_day {
+          <button
+            class="ghost"
+            aria-label="Undo {label}"
+            on.click={await Server.cutting.set_ran_out(@decision.seen, false)}
+          >
+            "Undo"
+          </button>
+        }
         <span class="badge danger">"Ran out"</span>
       }
     }

@@ -28,11 +28,11 @@ view PickupsScreen(day: Date? = none) at "/pickups" in Shell {
       <Stat label="Still to pay" value={dollars(@bags.sum(bag => bag.to_pay))}/>
       <Stat label="Taken" value={dollars(@bags.sum(bag => bag.paid))}/>
     </dl>
-    <BagTable bags={@bags}/>
+    <BagTable bags={@bags} undoable={@counter.undoable}/>
   }
 }
 
-view BagTable(bags: List<Bag>) {
+view BagTable(bags: List<Bag>, undoable: Set<Text>) {
   live columns = [
     data_table.column("customer", "Customer", cell_class: "wrap", also_shows: ["ticket"]),
     data_table.column("fish", "Fish", cell_class: "wrap", has_data: false),
@@ -59,7 +59,7 @@ view BagTable(bags: List<Bag>) {
           if bag.is_waiting { <b class="to-pay">{dollars(bag.to_pay)}</b> }
           if has_collected(bag) { <span class="paid success">"Paid {dollars(bag.paid)}"</span> }
         }
-        else => <BagButtons bag={bag}/>
+        else => <BagButtons bag={bag} can_undo={undoable.has(bag.customer_id)}/>
       }
     }
   </data_table.Table>
@@ -79,7 +79,7 @@ view ItemLine(item: Item) {
   </li>
 }
 
-view BagButtons(bag: Bag) {
+view BagButtons(bag: Bag, can_undo: Bool) {
   live decision = calls.deciding_on(bag)
 
   fn hand_over() {
@@ -101,7 +101,7 @@ view BagButtons(bag: Bag) {
         <Icon name={icons.shopping_bag}/>"Hand over"
       </button>
     }
-    if has_collected(bag) {
+    if can_undo {
       <button class="ghost" aria-label="Undo the pickup by {bag.customer}" on.click={await undo()}>
         "Undo"
       </button>
