@@ -1,8 +1,10 @@
+import calls { Seen }
 import server/scenarios { Checkpoint, checkpoint, kill, last_as_reply, start, wait }
-import ./cutting { Market, busy_market, cod_for }
+import ./board { friday, set_clock }
+import ./cutting { Market, busy_market, cod_for, friday_market }
 import ./listing
 import ./main { play }
-import ./pickups { collect }
+import ./pickups { bag_of, collect }
 import ./prices { lower_price, post_price }
 
 // The lines of the one email that they've been sent.
@@ -72,5 +74,22 @@ test "calling a fish off a second time emails nobody" with scenarios {
     flo.send(Server.listing.call_off(tuna))
     wait(6m)
     expect since.outgoing_calls("MAIL ann@example.com").is_empty()
+  })
+}
+
+test "five minutes after a payment is undone, its customer is told what they owe" with scenarios {
+  play(() => {
+    flo = friday_market().flo
+    collect(flo, "ann")
+    wait(6m)
+    set_clock(friday, 23h + 50m)
+    since = checkpoint()
+    flo.send(Server.pickups.undo_hand_over(Seen.of(bag_of(flo, "ann"))))
+    wait(4m + 55s)
+    expect since.outgoing_calls("MAIL").is_empty()
+    wait(10s)
+    expect only_mail(since, "ann").has("To pay at Fish at Market Price: $27.50")
+    wait(10m)
+    expect since.outgoing_calls("MAIL").size == 1
   })
 }
