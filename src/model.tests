@@ -197,7 +197,7 @@ fn Model.mail_for(self, who: Who, step: Step) -> Int? {
   match step {
     :post(kind, _) | :call_off(kind) if @rows[position(who, kind)].order is not none => kind.day
     :lower(kind, _) if @offer(@rows[position(who, kind)]) is not none => kind.day
-    :set_ran_out(whose, kind, _) if whose == who => kind.day
+    :set_ran_out(whose, kind, _) | :undo_hand_over(whose, kind) if whose == who => kind.day
     else => none
   }
 }
@@ -356,7 +356,14 @@ fn compare(steps: [Step]) {
           who,
           if model != before { model.mail_for(who, step) } else { none },
         )
-        for day in 0..market_days.size { scene.check_lists(model, who, day) }
+        for day in 0..market_days.size {
+          scene.check_lists(model, who, day)
+
+          // Whatever the step was, nobody comes to owe more unawares.
+          if model.to_pay(who, day) > before.to_pay(who, day) and step is not :take_offer(_, _) {
+            expect not since.outgoing_calls("MAIL {who.name}@example.com").is_empty()
+          }
+        }
       }
 
       expect since.outgoing_calls("MAIL admin@example.com").is_empty()
