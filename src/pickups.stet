@@ -7,6 +7,7 @@ import ../share/amounts { Usd }
 import ./calendar
 import ./cutting
 import ./market_days { DayChoice }
+import ./order_mail
 import ./outcomes { Bill, Portion }
 import ./state { Cut, Cuts, FishTable, OrderKey, Payment, State }
 
@@ -100,6 +101,7 @@ export mutation undo_hand_over(_: Staff, edit db: State, edit tx: Tx, seen: Seen
   }
 
   mark_due(edit db.cuts, bag.keys(), paid_at)
+  order_mail.tell(edit tx, bag.customer_id, bag.day)
 }
 
 fn latest_visit(cuts: Cuts, bag: Bag) -> Moment? {
