@@ -7,7 +7,7 @@ import ./orders { place, settled }
 import ./prices { lower_price, post_price }
 import ./stall
 
-fn move_to(flo: TestClient, zone: Str) {
+pub fn move_to(flo: TestClient, zone: Str) {
   saved = flo.send(Server.stall.details())
   _ = flo.send(Server.stall.update(Edit.of(saved, Details { ..saved, zone })))
 }

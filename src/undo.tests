@@ -1,10 +1,12 @@
 // How long a payment, or "ran out", can be undone.
+import calls { Seen }
 import test_tabs { css }
-import server/scenarios { becomes_true, wait }
+import server/scenarios { TestClient, becomes_true, wait }
 import ./board { friday, next_monday, saturday, set_clock, sunday }
 import ./cutting { cod_for, friday_market, stats }
 import ./main { play }
 import ./pickups { bag_of, collect }
+import ./stall { move_to }
 
 with scenarios, test_tabs
 
@@ -42,6 +44,21 @@ test "the next day a payment has no Undo, and a screen that's behind is told why
     tab.reload()
     expect stats(tab) == ["1 customer", "$39.06", "$27.50"]
     expect not tab.is_visible("Undo the pickup by ann")
+  })
+}
+
+fn undo_payment(flo: TestClient, customer: Str) {
+  flo.send(Server.pickups.undo_hand_over(Seen.of(bag_of(flo, customer))))
+}
+
+test "a new time zone doesn't bring back the day of a payment" {
+  play(() => {
+    flo = friday_market().flo
+    set_clock(saturday, 10h)
+    collect(flo, "ann")
+    set_clock(sunday, 30m)
+    move_to(flo, "America/Los_Angeles")  // It's still Saturday there.
+    expect undo_payment(flo, "ann") fails e and e.message == too_late_for_payment
   })
 }
 
