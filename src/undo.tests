@@ -62,6 +62,44 @@ test "a new time zone doesn't bring back the day of a payment" {
   })
 }
 
+// `ahead` is how far each is ahead of New York in early March.
+table Zone   | id: Str              | ahead: Duration {
+  honolulu   | "Pacific/Honolulu"   | -5h
+  new_york   | "America/New_York"   | 0h
+  lisbon     | "Europe/Lisbon"      | 5h
+  kiritimati | "Pacific/Kiritimati" | 19h
+}
+
+type Hour = Int where 0 <= it <= 23
+type Gap = Int where 0 <= it <= 8
+
+test "however the zone moves, a payment is final from the midnight that followed it" (
+  first: Zone,
+  hour: Hour,
+  moves: [(Gap, Zone); 4],
+) {
+  set_time_limit(2m)
+  play(() => {
+    flo = friday_market().flo
+    set_clock(sunday, 0h)
+    move_to(flo, first.id)
+
+    // This is the time in the first zone, counted from the start of the payment's day.
+    var time = 1h * hour + 30m
+    set_clock(next_monday, time - first.ahead)
+    collect(flo, "ann")
+    for (gap, zone) in moves {
+      time += 1h * gap + 1m
+      set_clock(next_monday, time - first.ahead)
+      move_to(flo, zone.id)
+      expect flo.send(Server.pickups.list(friday)).undoable.is_empty() == (time >= 24h)
+    }
+
+    _ = flo.post_call(Server.pickups.undo_hand_over(Seen.of(bag_of(flo, "ann"))))
+    expect bag_of(flo, "ann").to_pay == if time >= 24h { 0 } else { 27.50 }
+  })
+}
+
 test "running out can be undone until midnight on market day" {
   play(() => {
     flo = friday_market().flo
