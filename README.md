@@ -32,7 +32,7 @@ Of every change that the server can make (src/state.stet, which also checks each
 - A price is only set on market day, and no order changes after that day. Changing the time zone never ends or reopens the day of a fish that's waiting for a price. Once any price has been posted, the zone doesn't change until every listed fish's day is over, or it's called off.
 - Posting a price saves a piece to cut, of the right weight, for every order that stands. No piece is saved for a fish that has no price, and after that only the customer can change a weight.
 - A payment is only recorded for a piece that's due, and at the price that's posted then. A piece that's paid for can't run out or change at all, unless the payment is undone first.
-- A payment is only undone on the day that it was recorded, and a piece that ran out only changes on its market day.
+- A payment is only undone on the day that it was recorded, in the zone that the stall had then. A piece that ran out only changes on its market day.
 
 A server that refused everything would keep those, so it's also proved that:
 - A customer's valid order for an open fish is saved as they sent it, and can be withdrawn, unless their screen is out of date.

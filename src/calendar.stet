@@ -1,15 +1,19 @@
 // The stall's days.
 import time { Date }
 import tzdata
+import zone { Zone }
 import ./state { Stall }
 
-pub fn today(stall: Stall, now: Moment) -> Date {
-  zone = tzdata.load(stall.zone) else panic("a zone is checked before it's saved")
-  zone.to_local(now).date
+pub fn today(stall: Stall, now: Moment) -> Date { load(stall.zone).to_local(now).date }
+
+// This goes by the zone that the stall had then, so a new one can't end that day or bring it back.
+pub fn is_same_day(stall: Stall, earlier: Moment, now: Moment) -> Bool {
+  local = load(stall.zone_at(earlier))
+  local.to_local(earlier).date == local.to_local(now).date
 }
 
-pub fn is_same_day(stall: Stall, earlier: Moment, now: Moment) -> Bool {
-  today(stall, earlier) == today(stall, now)
+fn load(name: Str) -> Zone {
+  tzdata.load(name) else panic("a zone is checked before it's saved")
 }
 
 pub fn coming_friday(from: Date, skip_today: Bool) -> Date {

@@ -81,6 +81,14 @@ pub fn market_days_stay_put(before: State, after: State, tx: Tx) -> Bool {
     )
 }
 
+// Fish can be paid for between markets, when the zone may change.
+pub fn payment_days_stay_put(before: State, after: State, tx: Tx) -> Bool {
+  after.stall == before.stall or before.cuts.all().values().all(cut => {
+    payment = cut.payment() else return true
+    tx.now < payment.at or after.stall.zone_at(payment.at) == before.stall.zone_at(payment.at)
+  })
+}
+
 // ## Orders
 
 pub fn orders_are_own(before: State, after: State, tx: Tx) -> Bool {

@@ -5,7 +5,7 @@ import server/private_rows { Private }
 import server/saved_state
 import ../share/terms { Order }
 import ./board { friday, monday, next_friday, saturday }
-import ./state { Cut, Fish, Payment, Status }
+import ./state { Cut, Fish, FormerZone, Payment, Status }
 import ../share/amounts { Price }
 
 const cod = 1
@@ -256,6 +256,19 @@ test "a payment is only undone on the day that it was recorded" {
     broken_rule_from(paid, "flo", undone_on, db => db.cuts.put((tuna, "ann"), Cut { ounces: 25 }))
   rule = "a payment is only undone on the day that it was recorded"
   expect if undone_on == paid_on { broken is none } else { broken == rule }
+}
+
+test "a new time zone doesn't move the day of a payment" {
+  var paid = sample_state()
+  pay_for_tuna(edit paid, 25.00)
+  paid.stall.former_zones = [FormerZone { name: "Europe/Lisbon", until: friday_morning + 48h }]
+  expect broken_rule_from(paid, "flo", next_friday, db => { db.stall.zone = "UTC" }) is none
+  expect broken_rule_from(paid, "flo", next_friday, db => db.stall.former_zones.clear())
+    == "a new time zone doesn't move the day of a payment"
+
+  paid.stall.former_zones.clear()
+  expect broken_rule_from(paid, "flo", next_friday, db => { db.stall.zone = "UTC" })
+    == "a new time zone doesn't move the day of a payment"
 }
 
 test "a piece that ran out only changes on its market day" {

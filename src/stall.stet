@@ -4,7 +4,7 @@ import time { Date }
 import tzdata
 import server/backend { Staff, Tx }
 import ./calendar
-import ./state { Note, Stall, State, UserName }
+import ./state { FormerZone, Note, Stall, State, UserName }
 
 pub data Details { name: UserName, pickup: Note, zone: Text }
 
@@ -17,11 +17,12 @@ export query zones(_: Staff, _db: State) -> List<Text> { tzdata.names() }
 export mutation update(_: Staff, edit db: State, edit tx: Tx, change: Edit<Details>) -> Details {
   typed = change.over(details(db))
   if tzdata.load(typed.zone) is none { fail calls.invalid("There’s no such time zone.") }
-  stall = Stall { name: typed.name, pickup: typed.pickup, zone: typed.zone }
+  var stall = Stall { ..db.stall, name: typed.name, pickup: typed.pickup, zone: typed.zone }
   if stall.zone != db.stall.zone {
     (today, new_today) = (calendar.today(db.stall, tx.now), calendar.today(stall, tx.now))
     check_between_markets(db, today, new_today)
     check_deadlines_hold(db, today, new_today)
+    stall.former_zones.push(FormerZone { name: db.stall.zone, until: tx.now })
   }
 
   db.stall = stall

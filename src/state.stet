@@ -21,10 +21,17 @@ pub type FishName = Text
 
 pub type Note = Text where it.char_count() <= 200, "Keep this to 200 characters."
 
+pub data FormerZone { name: Text, until: Moment }
+
 pub data Stall {
   name: UserName = "Fish at Market Price",
   pickup: Note = "",
   zone: Text = "America/New_York",
+  former_zones: List<FormerZone> = [],  // oldest first
+}
+
+pub fn Stall.zone_at(self, moment: Moment) -> Text {
+  @former_zones.first_where(former => moment <= former.until)?.name else @zone
 }
 
 pub type Status = expected | priced(Price) | called_off
@@ -191,6 +198,12 @@ pub State is saved_state.Stored {
       change_rules.market_days_stay_put(before, after, tx),
     )
     proved require kept_midnights
+
+    kept_payment_days = tx.keeps_rule(
+      "a new time zone doesn't move the day of a payment",
+      change_rules.payment_days_stay_put(before, after, tx),
+    )
+    proved require kept_payment_days
 
     kept_own_orders = tx.keeps_rule(
       "only its customer changes an order",
