@@ -13,6 +13,27 @@ pub fn names_are_own(before: State, after: State, tx: Tx) -> Bool {
   is_by_fishmonger(tx) or after.names.all_changes(before.names, (id, _, _) => id == tx.user_id)
 }
 
+// ## Tickets
+
+// An account has a name from when it joins or is invited.
+pub fn accounts_get_tickets(before: State, after: State) -> Bool {
+  have_one =
+    after.names.all_changes(before.names, (id, _, name) => name is none or after.tickets.has(id))
+  have_one
+    and after.tickets.all_new_values(
+      before.tickets,
+      ticket => ticket,
+      ticket => before.tickets.count_by(it => it.number, ticket) == 0,
+    )
+}
+
+// A ticket only goes with its account, when an invitation is withdrawn.
+pub fn tickets_stay_the_same(before: State, after: State) -> Bool {
+  after.tickets.all_changes(before.tickets, (id, old_ticket, new_ticket) => {
+    old_ticket is none or (new_ticket is none and not after.names.has(id))
+  })
+}
+
 // ## Fish
 
 pub fn board_is_fishmongers(before: State, after: State, tx: Tx) -> Bool {

@@ -5,7 +5,7 @@ import server/private_rows { Private }
 import server/saved_state
 import ../share/terms { Order }
 import ./board { friday, monday, next_friday, saturday }
-import ./state { Cut, Fish, FormerZone, Payment, Status }
+import ./state { Cut, Fish, FormerZone, Payment, Status, Ticket }
 import ../share/amounts { Price }
 
 const cod = 1
@@ -15,6 +15,8 @@ const two_pounds = Order { ounces: 32, limit: 20.00, if_higher: :shrink }
 // Ann has ordered cod for Friday. Her tuna has been priced, and has shrunk.
 fn sample_state() -> State {
   var sample = State {}
+  sample.names.insert("ann", "ann")
+  sample.tickets.insert("ann", 1234)
   sample.fish.insert(cod, Fish { day: friday, name: "Cod", note: "" })
   sample.orders.insert((cod, "ann"), Private("ann", two_pounds))
   sample.fish.insert(tuna, Fish { day: friday, name: "Tuna", note: "", status: :priced(25.00) })
@@ -47,6 +49,23 @@ test "only a fishmonger names someone else" {
   expect broken_rule(each("ann", "flo"), db => db.names.put("ann", "Ann")) is none
   expect broken_rule("bo", db => db.names.put("ann", "Ann"))
     == "only a fishmonger names someone else"
+}
+
+fn add_bo(edit db: State, ticket: Ticket) {
+  db.names.put("bo", "Bo")
+  db.tickets.put("bo", ticket)
+}
+
+test "every account is given a ticket of its own" {
+  rule = "every account is given a ticket of its own"
+  expect broken_rule("bo", db => add_bo(edit db, 1235)) is none
+  expect broken_rule("bo", db => add_bo(edit db, 1234)) == rule
+  expect broken_rule("bo", db => db.names.put("bo", "Bo")) == rule
+}
+
+test "a ticket never changes" {
+  expect broken_rule("flo", db => db.tickets.put("ann", 1235)) == "a ticket never changes"
+  expect broken_rule("flo", db => db.tickets.remove("ann")) == "a ticket never changes"
 }
 
 test "only a fishmonger changes the board" {

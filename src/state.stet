@@ -92,11 +92,20 @@ pub fn Cut.payment(self) -> Payment? {
   if @pickup is :paid(payment) { payment } else { none }
 }
 
+pub type Ticket = Int where it >= 1_000
+
+pub data TicketIndexes { number: store.Index<Int> }
+
+pub TicketIndexes is store.Indexes<Text, Ticket> {
+  fn add_keys(edit self, _user_id: Text, ticket: Ticket) { @number.add_unique(ticket) }
+}
+
 pub type State {
   pub stall: Stall = Stall {},
 
   // By user id. Show these to others, and not email addresses.
   pub names: store.Table<Text, UserName> = store.Table(),
+  pub tickets: store.Table<Text, Ticket, store.InMemory, TicketIndexes> = store.Table(),
   pub fish: store.Table<Int, Fish, store.InMemory, FishIndexes> = store.Table(),
   pub orders: store.Table<OrderKey, Private<Order>, store.InMemory, OrderIndexes> = store.Table(),
   pub cuts: store.Table<OrderKey, Cut> = store.Table(),
@@ -146,12 +155,24 @@ pub State is saved_state.Stored {
   // nothing is saved. Each `proved require` also proves that no mutation ever tries.
   fn rules(before: State, after: State, edit tx: saved_state.Tx) {
     // A new table won't compile until it's listed here, which is a reminder to give it rules.
-    State { stall: _, names: _, fish: _, orders: _, cuts: _ } = after
+    State { stall: _, names: _, tickets: _, fish: _, orders: _, cuts: _ } = after
 
     tx.guard_rule(
       "only a fishmonger names someone else",
       change_rules.names_are_own(before, after, tx),
     )
+
+    kept_given = tx.keeps_rule(
+      "every account is given a ticket of its own",
+      change_rules.accounts_get_tickets(before, after),
+    )
+    proved require kept_given
+
+    kept_tickets = tx.keeps_rule(
+      "a ticket never changes",
+      change_rules.tickets_stay_the_same(before, after),
+    )
+    proved require kept_tickets
 
     kept_board = tx.keeps_rule(
       "only a fishmonger changes the board",
