@@ -5,7 +5,6 @@
 The ticket decides these. Each says what the app does until that's carried out.
 
 1. **Should disabling a customer cancel their orders?** It doesn't. Their fish goes on the cutting list, though they can no longer withdraw it and aren't emailed.
-2. **Must tickets be unique?** They aren't, though a customer is told that their ticket is enough. Among 100 customers there's about a 40% chance that two share one, and the counter then finds both. Unique ones would have to be saved, and a few would change.
 
 ## Rules that must always hold
 
@@ -18,6 +17,9 @@ Who may see and do what:
 Secrets:
 - The fishmonger learns nothing of a fish's orders, not even whether there are any, until its price is posted.
 - Nobody but the customer is ever shown their limit, or that their order dropped, even after the price is posted. A shrunken weight can still hint at what they meant to spend.
+
+Tickets:
+- My ticket is mine alone, whether I joined or was invited. It never changes, and says nothing of what anyone has ordered.
 
 Prices:
 - A price is posted or lowered only on the fish's market day.
@@ -45,7 +47,8 @@ Orders:
 - The cutting list has each fish's heaviest pieces first, and opens at the latest market day that has come.
 - A fishmonger can mark a piece as cut, and undo that.
 - A piece that ran out costs nothing. That can only be undone on its market day. It can still be said on a later day, after a question that says that it's final. If the day ends while the usual question is up, they have to press again.
-- Each customer has a four-digit ticket number, to tell apart two with the same name.
+- Each account has a ticket number, to tell apart two customers with the same name. It has four digits, from 1000, and more only when those have run out. Withdrawing an invitation frees its number.
+- Accounts from before tickets were saved keep the numbers that they were shown. If several shared one, one of them keeps it, and a customer comes before staff or someone who's only invited. The others get new ones at the first start, and aren't emailed about it.
 - Money changes hands at the stall, and the app only records it. Handing over covers all that's waiting for a customer from that market day, and still works on a later day. The latest one can be undone, on the day that it was recorded.
 - An Undo that's too late isn't offered. One from a screen that's behind is refused with the reason.
 - Weights are settled by the first price. A lower one only makes them cheaper, and each customer who would now get more is offered that, until the piece is cut or the day ends.

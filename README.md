@@ -24,6 +24,7 @@ Of the arithmetic, for every weight and price (share/ and src/outcomes.stet):
 - What's left to pay is the sum of the pieces that are waiting, and what's paid is the sum of those collected. The receipt, the counter and the email all use that one sum. That each gives it the right pieces is only tested.
 
 Of every change that the server can make (src/state.stet, which also checks each one as it's saved):
+- An account that's given a name is given a ticket, which nobody had before. A ticket never changes, and only goes when its account's name does. A new account's has four digits if any such number is free (src/tickets.stet).
 - A posted price is never raised or taken back, and a fish never changes its name or its day.
 - A kind of fish is never listed twice for one day, unless the first was called off. Telling which names are one kind is only tested.
 - A fish that's called off is never reopened or given a price.
@@ -49,12 +50,13 @@ A server that refused everything would keep those, so it's also proved that:
 
 ## What's only checked as it runs
 
-A change is refused if a customer would name someone else.
+A change is refused if a customer would name someone else, or if two accounts would have one ticket.
 
 ## What's only tested
 
 - The seal through the whole server, accounts included. Scenes are played with and without a secret, as orders are changed, withdrawn, called off, left to lapse or passed by a falling price. Outsiders then try every route. Another checks that an open page is sent nothing when someone orders.
 - That the receipt, the counter, the cutting list and the email agree, who is emailed, and when more fish is offered. Generated markets are compared with a plain model after every step (src/model.tests), which also says which steps have to be accepted.
+- That accounts in older data keep their ticket numbers, and that each screen and email shows the right one.
 - Which names are the same kind of fish. Capitals, spacing and invisible characters are ignored, but a look-alike letter from another alphabet isn't.
 - Who may read each list, the accounts, and the screens, with the day's totals that they add up.
 - Screens that are out of date, people acting at once, lost replies, crashes and restarts.

@@ -6,6 +6,7 @@ import ./access
 import ./account_mail
 import ./roles { Role }
 import ./state { database, State }
+import ./tickets
 
 pub type UserName = state.UserName
 
@@ -33,6 +34,7 @@ export mutation join(
   account_mail.check_can_send()
   backend.sign_up_with_code(edit session, email, password, code, database, (draft, user) => {
     draft.state.names.insert(user.id, name)
+    tickets.give(edit draft.state.tickets, user.id)
   })
 }
 

@@ -39,7 +39,7 @@ pub fn fish_to_cut(db: State, day: Date) -> List<FishToCut> {
 fn lines_of(db: State, fish_id: Int, price: Price) -> List<Line> {
   var lines = List<Line>()
   for ((_, customer_id), cut) in db.cuts.all().under(fish_id).to_list() {
-    (customer, ticket) = (account.name_of(db, customer_id), tickets.number(customer_id))
+    (customer, ticket) = (account.name_of(db, customer_id), tickets.number(db, customer_id))
     lines.push(Line { fish_id, customer_id, customer, ticket, portion: Portion(cut, price) })
   }
 

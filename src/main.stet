@@ -17,6 +17,7 @@ import ./people
 import ./routes
 import ./seal
 import ./state { database }
+import ./tickets
 
 // No other code can look inside an order.
 claim never uses private_rows.read_as except [
@@ -34,6 +35,7 @@ fn main() {
   with saved_state.Store = database.open(state.store_options) {
     // After a deploy, a returning visitor then downloads only what has changed in the scripts.
     earlier_pages.remember(edit page, database.upload_folder().path)
+    tickets.give_to_older_accounts()
     people.add_first_admin()
 
     // Up to four cores serve requests. They share what's provided above, and each has its own

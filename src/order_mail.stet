@@ -79,7 +79,7 @@ fn summary(db: State, notice: Notice, now: Moment) -> Text {
   }
 
   to_pay = Bill(portions).to_pay
-  "{text}\nTo pay at {db.stall.name}: {dollars(to_pay)}\nYour ticket: {tickets.number(notice.customer_id)}\n"
+  "{text}\nTo pay at {db.stall.name}: {dollars(to_pay)}\nYour ticket: {tickets.number(db, notice.customer_id)}\n"
 }
 
 fn describe(outcome: Outcome) -> Text {

@@ -14,6 +14,7 @@ import ./account_mail
 import ./roles
 import ./roles { Role }
 import ./state { database, State }
+import ./tickets
 
 // If the role went to whoever joined first, a stranger could take over a new server. If no admin
 // can sign in, a new ADMIN_EMAIL adds another, who can then disable the old ones.
@@ -23,7 +24,10 @@ pub fn add_first_admin() {
     "ADMIN_PASSWORD",
     database,
     Role.owner.rank(),
-    (draft, admin) => { draft.state.names.insert(admin.id, "Owner") },
+    (draft, admin) => {
+      draft.state.names.insert(admin.id, "Owner")
+      tickets.give(edit draft.state.tickets, admin.id)
+    },
   )
 }
 
@@ -68,13 +72,15 @@ Invitation is backend.Change {
     member = password_reset.invite(edit tx, @email, members.as_staff(staff), database)
     members.set_role(edit tx, member.id, @role.rank(), members.as_staff(staff), database)
     db.names.put(member.id, @name)
+    tickets.give(edit db.tickets, member.id)
   }
 }
 
-// Removes someone who hasn't accepted, which ends their link and frees their address.
+// Removes someone who hasn't accepted, which ends their link and frees their address and ticket.
 export mutation withdraw(staff: Staff, edit db: State, edit tx: Tx, id: Text) {
   members.withdraw_invitation(edit tx, id, members.as_staff(staff), database)
   db.names.remove(id)
+  db.tickets.remove(id)
 }
 
 export mutation set_role(staff: Staff, edit _db: State, edit tx: Tx, id: Text, role: Role) {

@@ -23,7 +23,7 @@ pub data Receipts { ticket: Text, upcoming: List<Receipt>, past: List<Receipt> }
 export query mine(user: User, db: State, now: Now) -> Receipts {
   (all, today) = (one_for_each_day(orders.mine(user, db, now)), calendar.today(db.stall, now))
   Receipts {
-    ticket: tickets.number(user.id),
+    ticket: tickets.number(db, user.id),
     upcoming: all.filter(receipt => receipt.day >= today),
     past: all.filter(receipt => receipt.day < today).reversed(),
   }

@@ -117,6 +117,7 @@ pub State is store.Tables
 // proofs.
 pub type FishTable = store.Table<Int, Fish, store.InMemory, FishIndexes>
 pub type Cuts = store.Table<OrderKey, Cut>
+pub type Tickets = store.Table<Text, Ticket, store.InMemory, TicketIndexes>
 
 pub fn State.listed_fish(self, id: Int) -> Fish {
   @fish.get(id) else fail calls.not_found("That fish isn’t on the board.")
@@ -168,10 +169,8 @@ pub State is saved_state.Stored {
     )
     proved require kept_given
 
-    kept_tickets = tx.keeps_rule(
-      "a ticket never changes",
-      change_rules.tickets_stay_the_same(before, after),
-    )
+    kept_tickets =
+      tx.keeps_rule("a ticket never changes", change_rules.tickets_stay_the_same(before, after))
     proved require kept_tickets
 
     kept_board = tx.keeps_rule(

@@ -1,8 +1,15 @@
-import server/scenarios { TestClient, checkpoint, kill, last_as_reply, start, wait }
-import ./account { joined }
+import tasks
+import server/members
+import server/saved_state
+import server/scenarios {
+  TestClient, checkpoint, kill, last_as_reply, run_command, start, stored_rows, wait,
+}
+import server/store
+import ./account { joined, mailed_code, signed_in }
 import ./board { fishmonger, list_fish }
 import ./main { play }
 import ./orders { place }
+import ./people { id_of, invited }
 import ./prices { post_price }
 import ./receipts
 import ./cutting
@@ -45,5 +52,117 @@ test "400 customers have 400 tickets, each the same everywhere and after a resta
       mail = last_as_reply(since.outgoing_calls("MAIL {name}@example.com"))
       expect mail.contains("Your ticket: {ticket}")
     }
+  })
+}
+
+test "an invitation has a ticket, which stays if it's sent again and goes if it's withdrawn"
+    with scenarios {
+  play(() => {
+    (flo, since) = (fishmonger(), checkpoint())
+    inviting = Server.people.invite("ann", "ann@example.com", :customer)
+    flo.send(inviting)
+    _ = mailed_code("ann", since)
+    before = stored_rows("tickets")
+    (ann, _) = invited("ann")
+    expect has_four_digits(ticket_of(ann)) and stored_rows("tickets") == before
+
+    flo.send(Server.people.invite("bo", "bo@example.com", :customer))
+    expect stored_rows("tickets").size == 3
+    flo.send(Server.people.withdraw(id_of(flo, "bo")))
+    expect stored_rows("tickets") == before
+  })
+}
+
+test "people who join at once get a ticket each" with scenarios {
+  play(() => {
+    simulate(only: [], () => {
+      given = tasks.map_index(3, i => ticket_of(joined("c{i}")))
+      expect Set.of(given).size == 3
+    })
+  })
+}
+
+test "tickets only get a fifth digit while all those with four are taken" {
+  set_time_limit(2m)
+  var db = State {}
+  give_all(edit db.tickets, List.filled_by(8_998, i => "older {i}"))
+  for id in ["ann", "bo", "cy", "di"] { give(edit db.tickets, id) }
+  expect db.tickets.all().values().sorted() == List.filled_by(9_002, i => 1_000 + i)
+  expect number(db, "cy") == "#10000" and number(db, "di") == "#10001"
+
+  freed = number(db, "ann")
+  db.tickets.remove("ann")
+  give(edit db.tickets, "ed")
+  expect number(db, "ed") == freed
+}
+
+// ## Older data
+
+// A release that saved no tickets. All that it does is add 400 accounts, half of them staff's.
+type OlderState { names: store.Table<Text, Text> = store.Table() }
+
+OlderState is store.Tables
+
+OlderState is saved_state.Stored {
+  keeps_members = true
+
+  fn rules(_before: OlderState, _after: OlderState, edit _tx: saved_state.Tx) {}
+}
+
+fn older_release() {
+  older = saved_state.Database<OlderState>.new()
+  with saved_state.Store = older.open(state.store_options) {
+    password = members.hash_password("a-password", older)
+    older.change(rules.no_caller(), (db, tx) => {
+      for i in 0..400 {
+        member = members.add_account(edit tx, "c{i}@example.com", password, older)
+        members.set_role(
+          edit tx,
+          member.id,
+          if i < 200 { 1 } else { 0 },
+          members.allowed_by_app(),
+          older,
+        )
+        db.names.insert(member.id, "c{i}")
+      }
+    })
+  }
+}
+
+fn older_number(user_id: Str) -> Text {
+  "#{1_000 + (sha256.sha256(user_id).be32(0) else never) % 9_000}"
+}
+
+fn either_release() -> u8 {
+  if Env.get("OLDER") is none { return main.main() }
+  older_release() catch e { panic("{e}") }
+  0
+}
+
+test "in older data, one of those who shared a number keeps it, and so does everyone else"
+    with scenarios {
+  set_time_limit(5m)
+  scenarios.run(either_release, autostart: false, settings: main.settings(), () => {
+    expect run_command("OLDER=1").exit_code == 0
+    start([])
+    people = fishmonger().send(Server.people.list()).filter(person => person.role is not :owner)
+    clients = people.map(person => signed_in(person.name))
+    given = clients.map(ticket_of)
+    expect Set.of(given).size == 400 and given.all(has_four_digits)
+
+    var shown_to = Map<Text, List<Int>>()
+    for i, person in people { shown_to.get_or_insert(older_number(person.id), []).push(i) }
+    for shown, sharers in shown_to {
+      keeper = sharers.first_where(i => given[i] == shown) else panic("nobody kept {shown}")
+      if sharers.any(i => people[i].role is :customer) { expect people[keeper].role is :customer }
+    }
+
+    // Some number was shared by two customers, and some by a customer and a fishmonger.
+    sharing = shown_to.values().map(sharers => sharers.map(i => people[i].role))
+    expect sharing.has([:customer, :customer]) and sharing.has([:fishmonger, :customer])
+
+    kill()
+    start([])
+    expect clients.map(ticket_of) == given
   })
 }
