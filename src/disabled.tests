@@ -1,0 +1,51 @@
+// What the fishmonger is shown of a customer whose account is disabled.
+import test_tabs { BrowserTab, css }
+import server/scenarios { TestClient, wait }
+import ./account { joined }
+import ./board { fishmonger, friday, list_fish, set_clock }
+import ./cutting { stats }
+import ./main { play }
+import ./orders { place }
+import ./people { id_of }
+import ./prices { post_price }
+
+with scenarios, test_tabs
+
+fn set_disabled(flo: TestClient, name: Str, is_disabled: Bool) {
+  flo.send(Server.people.set_disabled(id_of(flo, name), is_disabled))
+}
+
+// The customer in each row that has the words.
+fn marked(tab: BrowserTab) -> List<Text> {
+  rows = tab.texts(css("tbody tr")).filter(row => row.contains("Account disabled"))
+  rows.map(row => if row.starts_with("ann") { "ann" } else { "bo" })
+}
+
+test "a disabled customer's order stays sealed, and is then marked on both lists" {
+  play(() => {
+    set_clock(friday, 10h)
+    (flo, ann, bo) = (fishmonger(), joined("ann"), joined("bo"))
+    (cod, hake) = (list_fish(flo, "Cod", friday), list_fish(flo, "Hake", friday))
+    place(ann, cod, 8, 30.00)
+    place(ann, hake, 20, 14.00)
+    post_price(flo, hake, 12.00)
+    (list, counter) = (flo.open_tab("/cutting"), flo.open_tab("/pickups"))
+    with_no_order = (list.screen(), counter.screen())
+
+    place(bo, cod, 32, 20.00, :shrink)
+    set_disabled(flo, "bo", true)
+    wait(3s)
+    expect (list.screen(), counter.screen()) == with_no_order
+
+    post_price(flo, cod, 25.00)
+    wait(3s)
+    expect marked(list) == ["bo"] and marked(counter) == ["bo"]
+    expect list.texts(css(".weight")) == ["1 lb 9 oz", "8 oz", "1 lb 4 oz"]
+    expect list.texts(css(".cost")) == ["$39.06", "$12.50", "$15.00"]
+    expect stats(counter) == ["2 customers", "$66.56", "$0.00"]
+
+    set_disabled(flo, "bo", false)
+    wait(3s)
+    expect marked(list).is_empty() and marked(counter).is_empty()
+  })
+}
