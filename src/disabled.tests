@@ -3,10 +3,12 @@ import test_tabs { BrowserTab, css }
 import server/scenarios { TestClient, wait }
 import ./account { joined }
 import ./board { fishmonger, friday, list_fish, set_clock }
-import ./cutting { stats }
+import ./cutting { cod_for, friday_market, stats }
 import ./main { play }
 import ./orders { place }
+import ./outcomes { Stage }
 import ./people { id_of }
+import ./pickups { bag_of, collect }
 import ./prices { post_price }
 
 with scenarios, test_tabs
@@ -47,5 +49,44 @@ test "a disabled customer's order stays sealed, and is then marked on both lists
     set_disabled(flo, "bo", false)
     wait(3s)
     expect marked(list).is_empty() and marked(counter).is_empty()
+  })
+}
+
+test "disabling someone marks each of their rows, on screen and in print, and changes nothing else" {
+  set_time_limit(3m)
+  (path, stage) = (each("/cutting", "/pickups"), each(Stage.all))
+  play(() => {
+    flo = friday_market().flo
+    match stage {
+      :to_cut => {}
+      :wrapped => flo.send(Server.cutting.set_wrapped(cod_for(flo, "ann"), true))
+      :collected => collect(flo, "ann")
+      :ran_out => flo.send(Server.cutting.set_ran_out(cod_for(flo, "ann"), true))
+    }
+
+    tab = flo.open_tab(path)
+    before = words_of(tab)
+    set_disabled(flo, "ann", true)
+    wait(3s)
+    expect words_of(tab).replace("Account disabled ", "") == before
+
+    for is_printing in [false, true] {
+      tab.set_printing(is_printing)
+      expect marked(tab) == List.filled(if path == "/cutting" { 2 } else { 1 }, "ann")
+    }
+  })
+}
+
+fn words_of(tab: BrowserTab) -> Text { tab.screen().replace("|", " ").words().list().join(" ") }
+
+test "a bag can be handed over as it was seen, though its customer has been disabled since" {
+  play(() => {
+    flo = friday_market().flo
+    tab = flo.open_tab("/pickups")
+    tab.click("Hand over to bo")
+    set_disabled(flo, "bo", true)
+    wait(3s)
+    tab.click("Paid $39.06")
+    expect bag_of(flo, "bo").paid == 39.06
   })
 }
