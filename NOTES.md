@@ -2,9 +2,7 @@
 
 ## Open questions
 
-The ticket decides these. Each says what the app does until that's carried out.
-
-1. **Should disabling a customer cancel their orders?** It doesn't. Their fish goes on the cutting list, though they can no longer withdraw it and aren't emailed.
+There are none.
 
 ## Rules that must always hold
 
@@ -58,3 +56,4 @@ Orders:
 - A day begins and ends at midnight in the stall's time zone, which is New York's until a fishmonger changes it. A payment's day ends by the zone that the stall had when it was recorded.
 - A customer is emailed when one of their fish is priced, called off or runs out, when they're offered more, or when their payment is undone. Changes within five minutes of each other go in one email.
 - Making a customer a fishmonger leaves their orders in place. They can still withdraw those, or take up an offer on one.
+- Disabling a customer leaves their orders in place too, and they aren't emailed. While they're disabled, each of their rows on the cutting list and at the counter says "Account disabled", on screen and in print. The weights, the totals and the buttons are the same as anyone's.

@@ -58,7 +58,7 @@ A change is refused if a customer would name someone else, or if two accounts wo
 - That the receipt, the counter, the cutting list and the email agree, who is emailed, and when more fish is offered. Generated markets are compared with a plain model after every step (src/model.tests), which also says which steps have to be accepted.
 - That accounts in older data keep their ticket numbers, and that each screen and email shows the right one.
 - Which names are the same kind of fish. Capitals, spacing and invisible characters are ignored, but a look-alike letter from another alphabet isn't.
-- Who may read each list, the accounts, and the screens, with the day's totals that they add up.
+- Who may read each list, the accounts, and the screens, with the day's totals that they add up, which Undo buttons they offer, and whose rows say "Account disabled".
 - Screens that are out of date, people acting at once, lost replies, crashes and restarts.
 
 To check it all, run `stet prove --thorough` and `stet test --thorough --scripts`.

@@ -99,7 +99,7 @@ test "no request breaks a rule or panics" (seed: request_search.Seed) with scena
 // List what a lower role may use after `except`, so that a route that's added later is refused too.
 const only_for_admins = """
   /_calls/people/* except /_calls/people/list /_calls/people/invite /_calls/people/withdraw
-  /_calls/people/set_disabled
+  /_calls/people/set_disabled /_calls/people/disabled_ids
   """
 
 fn play_with_fish(scene: fn()) {

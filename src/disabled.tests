@@ -65,10 +65,10 @@ test "disabling someone marks each of their rows, on screen and in print, and ch
     }
 
     tab = flo.open_tab(path)
-    before = words_of(tab)
+    before = tab.screen()
     set_disabled(flo, "ann", true)
     wait(3s)
-    expect words_of(tab).replace("Account disabled ", "") == before
+    expect tab.screen().replace("Account disabled", "") == before
 
     for is_printing in [false, true] {
       tab.set_printing(is_printing)
@@ -76,8 +76,6 @@ test "disabling someone marks each of their rows, on screen and in print, and ch
     }
   })
 }
-
-fn words_of(tab: BrowserTab) -> Text { tab.screen().replace("|", " ").words().list().join(" ") }
 
 test "a bag can be handed over as it was seen, though its customer has been disabled since" {
   play(() => {

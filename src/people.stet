@@ -8,6 +8,7 @@ import fields
 import server/backend { After, Staff, Tx }
 import server/members
 import server/password_reset
+import server/saved_state
 import ./account
 import ./account { UserName }
 import ./account_mail
@@ -54,6 +55,14 @@ export query list(staff: Staff) -> List<Person> {
     may_change: member.role < staff.role
       or (member.role == staff.role and staff.role >= Role.owner.rank() and member.id != staff.id),
   })
+}
+
+// The cutting list and the counter mark these people's rows. This reads only the accounts, so it
+// can't tell who has ordered.
+export query disabled_ids(_: Staff) -> Set<Text> {
+  claim never uses saved_state.Store except [saved_state.Store.members]
+
+  Set.of(database.members().list().items.filter(member => member.disabled).map(member => member.id))
 }
 
 // Adds a member, and mails them a link. Until they've used it, inviting them again sends a new one.

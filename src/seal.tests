@@ -134,9 +134,9 @@ test "the proofs have every export, apart from those for accounts" {
     exports = served_routes().filter_map(((_, path)) => Text(try path.strip_prefix("/_calls/")))
     unproved: [Str] = [
       "account/change_password", "account/is_fishmonger", "account/is_owner", "account/join",
-      "account/sign_in", "live", "people/invite", "people/list", "people/set_disabled",
-      "people/set_role", "people/withdraw", "reset/send_link", "reset/set_password", "session",
-      "sign_out",
+      "account/sign_in", "live", "people/disabled_ids", "people/invite", "people/list",
+      "people/set_disabled", "people/set_role", "people/withdraw", "reset/send_link",
+      "reset/set_password", "session", "sign_out",
     ]
 
     expect exports.filter(name => not unproved.has(name)).sorted() == [

@@ -4,6 +4,7 @@ import locale
 import time { Date }
 import ../../share/amounts { dollars, per_pound, weight }
 import ../../src/cutting { FishToCut, Line }
+import ../../src/people
 import ./cutting_table { CuttingTable }
 import ./day_header { DayHeader }
 import ./parts { Empty, Stat }
@@ -11,6 +12,7 @@ import ./shell { Shell }
 
 view CuttingScreen(day: Date? = none) at "/cutting" in Shell {
   live list = await Server.cutting.list(day)
+  live disabled = await Server.people.disabled_ids()
   live lines = @list.fish.flat_map(fish => fish.lines)
   live sealed = @list.fish.filter(fish => fish.price is none).map(fish => fish.name)
 
@@ -31,7 +33,11 @@ view CuttingScreen(day: Date? = none) at "/cutting" in Shell {
     </p>
   }
   for fish in @list.fish {
-    <FishSection fish={fish} is_market_day={@list.days.day == @list.days.today}/>
+    <FishSection
+      fish={fish}
+      disabled={@disabled}
+      is_market_day={@list.days.day == @list.days.today}
+    />
   }
 }
 
@@ -51,7 +57,7 @@ view Progress(lines: [Line]) {
   </dl>
 }
 
-view FishSection(fish: FishToCut, is_market_day: Bool) {
+view FishSection(fish: FishToCut, disabled: Set<Text>, is_market_day: Bool) {
   price = fish.price else return
   filled = being_filled(fish.lines)
 
@@ -67,7 +73,7 @@ view FishSection(fish: FishToCut, is_market_day: Bool) {
       </p>
     </header>
     if not fish.lines.is_empty() {
-      <CuttingTable fish={fish} is_market_day={is_market_day}/>
+      <CuttingTable fish={fish} disabled={disabled} is_market_day={is_market_day}/>
     }
   </section>
 }

@@ -6,7 +6,7 @@ import ../../share/amounts { dollars, weight }
 import ../../src/cutting { FishToCut, Line, Piece }
 import ./parts { Customer }
 
-pub view CuttingTable(fish: FishToCut, is_market_day: Bool) {
+pub view CuttingTable(fish: FishToCut, disabled: Set<Text>, is_market_day: Bool) {
   live columns = [
     data_table.column("customer", "For", sortable: false, cell_class: "wrap"),
     data_table.column("portion.ounces", "Weight", sortable: false, width: 140),
@@ -18,7 +18,11 @@ pub view CuttingTable(fish: FishToCut, is_market_day: Bool) {
   <data_table.Table table={@table} label={fish.name}>
     view cell(line, field) {
       match field {
-        "customer" => <Customer name={line.customer} ticket={line.ticket}/>
+        "customer" => <Customer
+          name={line.customer}
+          ticket={line.ticket}
+          is_disabled={disabled.has(line.customer_id)}
+        />
         "portion.ounces" => <b class="weight" class.done={line.portion.stage is not :to_cut}>
           {weight(line.portion.ounces)}
         </b>

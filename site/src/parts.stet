@@ -31,8 +31,12 @@ pub view PriceField(label: Str, ...input) {
 // One figure in a `<dl class="stats">`.
 pub view Stat(label: Str, value: Str) { <div><dt>{label}</dt><dd>{value}</dd></div> }
 
-pub view Customer(name: Str, ticket: Str) {
-  <span class="customer"><b>{name}</b> <small class="muted">{ticket}</small></span>
+pub view Customer(name: Str, ticket: Str, is_disabled: Bool) {
+  <span class="customer">
+    <b>{name}</b>
+    <small class="muted">{ticket}</small>
+    if is_disabled { <span class="badge danger">"Account disabled"</span> }
+  </span>
 }
 
 pub view PickupPlace(text: Str) {

@@ -5,6 +5,7 @@ import time { Date }
 import extra/data_table
 import widgets/dialog
 import ../../share/amounts { dollars, weight }
+import ../../src/people
 import ../../src/pickups { Bag, Item }
 import ./day_header { DayHeader }
 import ./parts { Customer, Empty, Stat }
@@ -12,6 +13,7 @@ import ./shell { Shell }
 
 view PickupsScreen(day: Date? = none) at "/pickups" in Shell {
   live counter = await Server.pickups.list(day)
+  live disabled = await Server.people.disabled_ids()
   live bags = @counter.bags
 
   <DayHeader title="Pickups" path="pickups" days={@counter.days}/>
@@ -28,11 +30,11 @@ view PickupsScreen(day: Date? = none) at "/pickups" in Shell {
       <Stat label="Still to pay" value={dollars(@bags.sum(bag => bag.to_pay))}/>
       <Stat label="Taken" value={dollars(@bags.sum(bag => bag.paid))}/>
     </dl>
-    <BagTable bags={@bags} undoable={@counter.undoable}/>
+    <BagTable bags={@bags} undoable={@counter.undoable} disabled={@disabled}/>
   }
 }
 
-view BagTable(bags: List<Bag>, undoable: Set<Text>) {
+view BagTable(bags: List<Bag>, undoable: Set<Text>, disabled: Set<Text>) {
   live columns = [
     data_table.column("customer", "Customer", cell_class: "wrap", also_shows: ["ticket"]),
     data_table.column("fish", "Fish", cell_class: "wrap", has_data: false),
@@ -51,7 +53,11 @@ view BagTable(bags: List<Bag>, undoable: Set<Text>) {
   <data_table.Table table={@table} label="Pickups">
     view cell(bag, field) {
       match field {
-        "customer" => <Customer name={bag.customer} ticket={bag.ticket}/>
+        "customer" => <Customer
+          name={bag.customer}
+          ticket={bag.ticket}
+          is_disabled={disabled.has(bag.customer_id)}
+        />
         "fish" => <ul class="bag">
           for item in bag.items { <ItemLine item={item}/> }
         </ul>
