@@ -1,9 +1,11 @@
 import calls { Seen }
-import server/scenarios { Checkpoint, checkpoint, kill, last_as_reply, start, wait }
-import ./board { friday, set_clock }
+import server/scenarios { Checkpoint, checkpoint, kill, last_as_reply, set_peer, start, wait }
+import ./account { joined }
+import ./board { fishmonger, friday, list_fish, set_clock }
 import ./cutting { Market, busy_market, cod_for, friday_market }
 import ./listing
 import ./main { play }
+import ./orders { place }
 import ./pickups { bag_of, collect }
 import ./prices { lower_price, post_price }
 
@@ -91,5 +93,39 @@ test "five minutes after a payment is undone, its customer is told what they owe
     expect only_mail(since, "ann").has("To pay at Fish at Market Price: $27.50")
     wait(10m)
     expect since.outgoing_calls("MAIL").size == 1
+  })
+}
+
+// Returns the moment just before the price is posted.
+fn post_for_one_order() -> Checkpoint {
+  (flo, ann) = (fishmonger(), joined("ann"))
+  cod = list_fish(flo, "Cod")
+  place(ann, cod, 16, 20.00)
+  since = checkpoint()
+  post_price(flo, cod, 18.00)
+  since
+}
+
+test "the usual wait for an email logs no warning" with scenarios {
+  play(() => {
+    since = post_for_one_order()
+    wait(4m + 55s)
+    expect since.outgoing_calls("MAIL").is_empty()
+    wait(10s)
+    expect only_mail(since, "ann")[0] == "Cod: 1 lb at $18.00/lb, $18.00."
+    wait(10m)
+    expect not since.was_logged("order_mail")
+  })
+}
+
+test "an email that can't be sent logs a warning, and goes once the relay is back" with scenarios {
+  play(() => {
+    since = post_for_one_order()
+    set_peer("smtp", :down)
+    wait(30m)
+    expect since.log_lines().any(line => line.contains("order_mail") and line.contains("is down"))
+    set_peer("smtp", :ok)
+    wait(15m)
+    expect only_mail(since, "ann")[0] == "Cod: 1 lb at $18.00/lb, $18.00."
   })
 }
