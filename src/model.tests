@@ -367,6 +367,9 @@ fn compare(steps: [Step]) {
       }
 
       expect since.outgoing_calls("MAIL admin@example.com").is_empty()
+
+      // Nothing is down in these markets, so no queue has anything to report.
+      expect since.log_lines().filter(line => line.contains("jobs:")) == []
     }
   })
 }
