@@ -54,6 +54,6 @@ Orders:
 - A fish with no price can be called off, for good. Its orders lapse unseen, as they do if its day ends with no price, and listing it again doesn't bring them back.
 - Fish are the same kind if their names differ only in capitals, spacing or invisible characters. Each shows its kind's last four prices.
 - A day begins and ends at midnight in the stall's time zone, which is New York's until a fishmonger changes it. A payment's day ends by the zone that the stall had when it was recorded.
-- A customer is emailed when one of their fish is priced, called off or runs out, when they're offered more, or when their payment is undone. Changes within five minutes of each other go in one email.
+- A customer is emailed when one of their fish is priced, called off or runs out, when they're offered more, or when their payment is undone. Changes within five minutes of each other go in one email. That wait logs no warning, and mail that can't be sent does.
 - Making a customer a fishmonger leaves their orders in place. They can still withdraw those, or take up an offer on one.
 - Disabling a customer leaves their orders in place too, and they aren't emailed. While they're disabled, each of their rows on the cutting list and at the counter says "Account disabled", on screen and in print. The weights, the totals and the buttons are the same as anyone's.

@@ -10,7 +10,7 @@ Open http://127.0.0.1:8081, and sign in with those to be the stall's owner. Anyo
 
 ## What's proved
 
-Of the seal (src/seal.stet). Each proof makes one call in two worlds that differ only in their orders, and compares the replies, the refusals and what's saved:
+Of the seal (src/seal.stet). Each proof makes one call in two worlds that differ only in their orders and the emails that are being held, and compares the replies, the refusals and what's saved:
 - The board and the fishmonger's lists are the same whatever has been ordered. So is the result of listing a fish, changing its note, calling it off, lowering its price, cutting, handing over and changing the stall.
 - Whether a price is accepted doesn't depend on the orders, and posting it reveals only who gets what weight of that fish. An order that drops looks like no order.
 - Placing, changing or withdrawing an order changes nothing but the orders.
@@ -57,6 +57,7 @@ A change is refused if a customer would name someone else, or if two accounts wo
 - The seal through the whole server, accounts included. Scenes are played with and without a secret, as orders are changed, withdrawn, called off, left to lapse or passed by a falling price. Outsiders then try every route. Another checks that an open page is sent nothing when someone orders.
 - That the receipt, the counter, the cutting list and the email agree, who is emailed, and when more fish is offered. Generated markets are compared with a plain model after every step (src/model.tests), which also says which steps have to be accepted.
 - That accounts in older data keep their ticket numbers, and that each screen and email shows the right one.
+- That the wait before an email logs no warning, and that a relay that's down does.
 - Which names are the same kind of fish. Capitals, spacing and invisible characters are ignored, but a look-alike letter from another alphabet isn't.
 - Who may read each list, the accounts, and the screens, with the day's totals that they add up, which Undo buttons they offer, and whose rows say "Account disabled".
 - Screens that are out of date, people acting at once, lost replies, crashes and restarts.

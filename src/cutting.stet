@@ -86,7 +86,7 @@ export mutation set_ran_out(
 
   cut.pickup = if ran_out { :ran_out } else { :due }
   db.cuts.put((seen.value.fish_id, seen.value.customer_id), cut)
-  order_mail.tell(edit tx, seen.value.customer_id, day)
+  order_mail.tell(edit db.held_mail, edit tx, seen.value.customer_id, day)
 }
 
 fn unchanged_cut(db: State, seen: Seen<Piece>) -> Cut {

@@ -79,5 +79,5 @@ export mutation call_off(_: Staff, edit db: State, edit tx: Tx, fish_id: Int) {
   // A repeat would email everyone again, and could be timed over and over to count their orders.
   if fish.status is :called_off { return }
   db.fish.put(fish_id, Fish { ..fish, status: :called_off })
-  order_mail.tell_all_who_ordered(db, edit tx, fish_id, fish.day)
+  order_mail.tell_all_who_ordered(edit db, edit tx, fish_id, fish.day)
 }

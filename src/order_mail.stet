@@ -12,16 +12,19 @@ import ./calendar
 import ./mail_settings { Mailer }
 import ./offers
 import ./outcomes { Bill, Outcome, Portion, outcome_of }
-import ./state { State, database }
+import ./state { HeldMail, MailKey, State, database }
 import ./tickets
 
 // Prices tend to be posted one after another, so waiting turns several emails into one.
 const quiet_time = 5m
 
 // This says nothing of the orders. They're read as the email is sent, so that it's up to date.
-data Notice { customer_id: Text, day: Date, send_at: Moment }
+data Notice { customer_id: Text, day: Date }
 
-Notice is Json { is_saved = true }
+Notice is Json {
+  is_saved = true
+  removed = ["send_at"]
+}
 
 data Notices {}
 
@@ -30,14 +33,30 @@ Notices is jobs.Queue {
   Value = Notice
 }
 
-pub fn tell(edit tx: Tx, customer_id: Str, day: Date) {
-  owner: Text = "{customer_id} {day}"
-  Notices {}.remove_for(edit tx, owner)
-  Notices {}.add(edit tx, owner, Notice { customer_id, day, send_at: tx.now + quiet_time })
+// The email is held outside the queue, which takes a job that waits for minutes to be stuck. It
+// replaces any earlier one that hasn't gone yet.
+pub fn tell(edit held: HeldMail, edit tx: Tx, customer_id: Str, day: Date) {
+  Notices {}.remove_for(edit tx, owner(customer_id, day))
+  held.put((customer_id, day), tx.now + quiet_time)
 }
 
-pub fn tell_all_who_ordered(db: State, edit tx: Tx, fish_id: Int, day: Date) {
-  for (_, customer_id) in db.orders.keys_in(:under(fish_id)) { tell(edit tx, customer_id, day) }
+fn owner(customer_id: Str, day: Date) -> Text { "{customer_id} {day}" }
+
+pub fn tell_all_who_ordered(edit db: State, edit tx: Tx, fish_id: Int, day: Date) {
+  for (_, customer_id) in db.orders.keys_in(:under(fish_id)) {
+    tell(edit db.held_mail, edit tx, customer_id, day)
+  }
+}
+
+// Queues each email when its time comes, until the server stops.
+pub fn queue_when_due() {
+  jobs.when_due(database, db => db.held_mail.times(it => it.send_at), queue)
+}
+
+fn queue(edit db: State, edit tx: Tx, key: MailKey) {
+  (customer_id, day) = key
+  db.held_mail.remove(key)
+  Notices {}.add(edit tx, owner(customer_id, day), Notice { customer_id, day })
 }
 
 // Sends these emails until the server stops. `account_mail` logs what's wrong with the settings.
@@ -47,8 +66,6 @@ pub fn send_all() {
 }
 
 fn send(mailer: Mailer, site_url: Href, notice: Notice) {
-  now = Clock.now()
-  if now < notice.send_at { fail jobs.again_in(notice.send_at - now) }
   member = database.members().get(notice.customer_id) else return
   if member.disabled { return }
   address =
@@ -58,7 +75,7 @@ fn send(mailer: Mailer, site_url: Href, notice: Notice) {
     sender: smtp.Mailbox { name: "", address: mailer.sender },
     to: [smtp.Mailbox { name: "", address }],
     subject: "Your fish for {time.month_names[notice.day.month - 1]} {notice.day.day}",
-    text: "{summary(database.state(), notice, now)}\nFor the latest, see {link}\n",
+    text: "{summary(database.state(), notice, Clock.now())}\nFor the latest, see {link}\n",
   }
 
   with mail.Transport = mailer.relay { jobs.require_sent(mail.try_send("", message)) }

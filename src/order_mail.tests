@@ -129,3 +129,16 @@ test "an email that can't be sent logs a warning, and goes once the relay is bac
     expect only_mail(since, "ann")[0] == "Cod: 1 lb at $18.00/lb, $18.00."
   })
 }
+
+test "each change begins the five minutes again" with scenarios {
+  play(() => {
+    Market { flo, tuna, .. } = busy_market()
+    since = checkpoint()
+    wait(4m)
+    post_price(flo, tuna, 30.00)
+    wait(4m + 55s)
+    expect since.outgoing_calls("MAIL ann@example.com").is_empty()
+    wait(10s)
+    expect only_mail(since, "ann")[4] == "To pay at Fish at Market Price: $57.50"
+  })
+}

@@ -101,7 +101,7 @@ export mutation undo_hand_over(_: Staff, edit db: State, edit tx: Tx, seen: Seen
   }
 
   mark_due(edit db.cuts, bag.keys(), paid_at)
-  order_mail.tell(edit tx, bag.customer_id, bag.day)
+  order_mail.tell(edit db.held_mail, edit tx, bag.customer_id, bag.day)
 }
 
 fn latest_visit(cuts: Cuts, bag: Bag) -> Moment? {

@@ -23,7 +23,7 @@ export mutation post(_: Staff, edit db: State, edit tx: Tx, fish_id: Int, price:
 
   db.fish.put(fish_id, Fish { ..fish, status: :priced(price) })
   cut_standing_orders(edit db, fish_id)
-  order_mail.tell_all_who_ordered(db, edit tx, fish_id, fish.day)
+  order_mail.tell_all_who_ordered(edit db, edit tx, fish_id, fish.day)
 }
 
 // This makes each piece that hasn't been collected cheaper, and changes no weights.
@@ -43,7 +43,9 @@ export mutation lower(_: Staff, edit db: State, edit tx: Tx, fish_id: Int, price
 
   db.fish.put(fish_id, Fish { ..fish, status: :priced(price) })
   for key in db.orders.keys_in(:under(fish_id)) {
-    if offers.offer_for(db, key, fish.day) is not none { order_mail.tell(edit tx, key.1, fish.day) }
+    if offers.offer_for(db, key, fish.day) is not none {
+      order_mail.tell(edit db.held_mail, edit tx, key.1, fish.day)
+    }
   }
 }
 

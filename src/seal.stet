@@ -21,20 +21,22 @@ import ./pickups
 import ./prices
 import ./receipts
 import ./stall
-import ./state { FishName, Note, OrderIndexes, OrderKey, State }
+import ./state { FishName, HeldMail, Note, OrderIndexes, OrderKey, State }
 
 pub type Orders = store.Table<OrderKey, Private<Order>, store.InMemory, OrderIndexes>
 
-// Any saved data at all, and any other orders that it might have had instead.
-pub data Worlds { real: State, other_orders: Orders }
+// Any saved data at all, and any other orders that it might have had instead. The emails that are
+// being held follow from the orders, so those may differ too.
+pub data Worlds { real: State, other_orders: Orders, other_mail: HeldMail }
 
-fn with_orders(db: State, other_orders: Orders) -> State {
+fn with_orders(db: State, other_orders: Orders, other_mail: HeldMail) -> State {
   var other = copy db
   other.orders = copy other_orders
+  other.held_mail = copy other_mail
   other
 }
 
-fn Worlds.other(self) -> State { with_orders(@real, @other_orders) }
+fn Worlds.other(self) -> State { with_orders(@real, @other_orders, @other_mail) }
 
 type Reply<T, E> = sent(T) | refused(E)
 
@@ -73,8 +75,8 @@ fn all_of(facts: [ProofOnly<Bool>]) -> ProofOnly<Bool> { proof_only(every fact i
 
 // ## A fishmonger's changes
 
-// The mutation gets the same reply in both worlds, and they still differ only in their orders, so
-// these proofs apply to the next call too. What's left in `tx` is the mail for customers.
+// The mutation gets the same reply in both worlds, and they still differ only in their orders and
+// the mail for customers, so these proofs apply to the next call too.
 fn Worlds.change_alike<T: Owned, E>(
   self,
   tx: Tx,
@@ -87,7 +89,7 @@ fn Worlds.change_alike<T: Owned, E>(
 
   // allow(lost-edit): nothing here is saved
   other = reply(() => mutation(edit other_db, edit other_tx))
-  unsealed = with_orders(other_db, one_db.orders)
+  unsealed = with_orders(other_db, one_db.orders, one_db.held_mail)
   proof_only(identical(one, other) and identical(one_db, unsealed))
 }
 
@@ -212,7 +214,7 @@ pub fn a_price_only_tells_what_to_cut(
 
   // allow(lost-edit): nothing here is saved
   other = reply(() => prices.post(staff, edit other_db, edit other_tx, fish_id, price))
-  var rest = with_orders(other_db, one_db.orders)
+  var rest = with_orders(other_db, one_db.orders, one_db.held_mail)
 
   // allow(lost-edit): nothing here is saved
   rest.cuts = copy one_db.cuts
@@ -242,7 +244,7 @@ fn only_changes_orders<T: Owned, E>(
 
   // allow(lost-edit): nothing here is saved
   _ = reply(() => mutation(edit after, edit used_tx))
-  rest = with_orders(after, db.orders)
+  rest = with_orders(after, db.orders, after.held_mail)
   proof_only(identical(rest, db))
 }
 

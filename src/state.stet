@@ -100,6 +100,15 @@ pub TicketIndexes is store.Indexes<Text, Ticket> {
   fn add_keys(edit self, _user_id: Text, ticket: Ticket) { @number.add_unique(ticket) }
 }
 
+// A customer's id, and the market day that they're to be emailed about.
+pub type MailKey = (Text, time.Date)
+
+pub data MailIndexes { send_at: store.Due }
+
+pub MailIndexes is store.Indexes<MailKey, Moment> {
+  fn add_keys(edit self, _key: MailKey, send_at: Moment) { @send_at.add(send_at) }
+}
+
 pub type State {
   pub stall: Stall = Stall {},
 
@@ -109,6 +118,9 @@ pub type State {
   pub fish: store.Table<Int, Fish, store.InMemory, FishIndexes> = store.Table(),
   pub orders: store.Table<OrderKey, Private<Order>, store.InMemory, OrderIndexes> = store.Table(),
   pub cuts: store.Table<OrderKey, Cut> = store.Table(),
+
+  // When to send each email. This shows who has ordered, so it's as secret as the orders.
+  pub held_mail: store.Table<MailKey, Moment, store.InMemory, MailIndexes> = store.Table(),
 }
 
 pub State is store.Tables
@@ -118,6 +130,7 @@ pub State is store.Tables
 pub type FishTable = store.Table<Int, Fish, store.InMemory, FishIndexes>
 pub type Cuts = store.Table<OrderKey, Cut>
 pub type Tickets = store.Table<Text, Ticket, store.InMemory, TicketIndexes>
+pub type HeldMail = store.Table<MailKey, Moment, store.InMemory, MailIndexes>
 
 pub fn State.listed_fish(self, id: Int) -> Fish {
   @fish.get(id) else fail calls.not_found("That fish isn’t on the board.")
@@ -156,7 +169,7 @@ pub State is saved_state.Stored {
   // nothing is saved. Each `proved require` also proves that no mutation ever tries.
   fn rules(before: State, after: State, edit tx: saved_state.Tx) {
     // A new table won't compile until it's listed here, which is a reminder to give it rules.
-    State { stall: _, names: _, tickets: _, fish: _, orders: _, cuts: _ } = after
+    State { stall: _, names: _, tickets: _, fish: _, orders: _, cuts: _, held_mail: _ } = after
 
     tx.guard_rule(
       "only a fishmonger names someone else",
@@ -298,12 +311,10 @@ pub State is saved_state.Stored {
 
   // Unlike the rules, these are also checked of rows that another release saved.
   fn invariants(before: State, after: State, edit checks: saved_state.Checks) {
-    kept_priced = checks.keeps_rule(
-      "only a fish with a price has cuts",
-      change_rules.cuts_stay_priced(before, after),
-    )
+    stay_priced = change_rules.cuts_stay_priced(before, after)
+    kept_priced = checks.keeps_rule("only a fish with a price has cuts", stay_priced)
     proved require kept_priced
-    proved require if before.cuts_have_prices() and checks.have_passed() {
+    proved require if before.cuts_have_prices() and stay_priced and checks.have_passed() {
       after.cuts_have_prices()
     }
   }
