@@ -24,7 +24,7 @@ Of the arithmetic, for every weight and price (share/ and src/outcomes.stet):
 - What's left to pay is the sum of the pieces that are waiting, and what's paid is the sum of those collected. The receipt, the counter and the email all use that one sum. That each gives it the right pieces is only tested.
 
 Of every change that the server can make (src/state.stet, which also checks each one as it's saved):
-- An account that's given a name is given a ticket, which nobody had before. A ticket never changes, and only goes when its account's name does. A new account's has four digits if any such number is free (src/tickets.stet).
+- An account that's given a name is given a ticket, and not one that's already someone's. A ticket never changes, and only goes when its account's name does. The function that picks a new account's number gives one of four digits if any is free. That joining and inviting use it is only tested.
 - A posted price is never raised or taken back, and a fish never changes its name or its day.
 - A kind of fish is never listed twice for one day, unless the first was called off. Telling which names are one kind is only tested.
 - A fish that's called off is never reopened or given a price.
@@ -33,7 +33,7 @@ Of every change that the server can make (src/state.stet, which also checks each
 - A price is only set on market day, and no order changes after that day. Changing the time zone never ends or reopens the day of a fish that's waiting for a price. Once any price has been posted, the zone doesn't change until every listed fish's day is over, or it's called off.
 - Posting a price saves a piece to cut, of the right weight, for every order that stands. No piece is saved for a fish that has no price, and after that only the customer can change a weight.
 - A payment is only recorded for a piece that's due, and at the price that's posted then. A piece that's paid for can't run out or change at all, unless the payment is undone first.
-- A payment is only undone on the day that it was recorded, in the zone that the stall had then. A piece that ran out only changes on its market day.
+- A payment is only undone on the day that it was recorded, and no new time zone moves that day. Working out which day that was is only tested. A piece that ran out only changes on its market day.
 
 A server that refused everything would keep those, so it's also proved that:
 - A customer's valid order for an open fish is saved as they sent it, and can be withdrawn, unless their screen is out of date.
