@@ -63,7 +63,6 @@ fn give_all(edit tickets: Tickets, user_ids: [Text]) {
   claim only_adds_free(old tickets, tickets)
 
   for id in user_ids {
-    invariant only_adds_free(old tickets, tickets)
     invariant every ticket: Int { holders(tickets, ticket) >= holders(old tickets, ticket) }
 
     shown = first_choice(id)
@@ -72,7 +71,6 @@ fn give_all(edit tickets: Tickets, user_ids: [Text]) {
 
   var spare: Ticket = lowest
   for id in user_ids {
-    invariant only_adds_free(old tickets, tickets)
     invariant every ticket: Int { holders(tickets, ticket) >= holders(old tickets, ticket) }
 
     if tickets.has(id) { continue }
