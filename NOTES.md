@@ -8,13 +8,14 @@ There are none.
 
 Who may see and do what:
 - A visitor sees the stall's details, the fish and their prices, and nothing else.
-- A customer places, changes and withdraws their own orders, and sees nobody else's.
-- A fishmonger lists fish, posts prices, cuts and hands over, and can invite or disable customers. They can't place an order, or change anyone's.
+- A customer places, changes and withdraws their own orders, and sees nobody else's. An offer may tell them how much of a fish is left, and nothing else of others' orders.
+- A fishmonger lists fish, posts prices, sets the catch, cuts and hands over, and can invite or disable customers. They can't place an order, or change anyone's.
 - An owner is a fishmonger who also gives out roles. They see no more of the orders than any fishmonger.
 
 Secrets:
 - The fishmonger learns nothing of a fish's orders, not even whether there are any, until its price is posted.
 - Nobody but the customer is ever shown their limit, or that their order dropped, even after the price is posted. A shrunken weight can still hint at what they meant to spend.
+- Nobody is shown their place in the queue, and the fishmonger isn't shown whose orders are short.
 
 Tickets:
 - My ticket is mine alone, whether I joined or was invited. It never changes, and says nothing of what anyone has ordered.
@@ -26,13 +27,19 @@ Prices:
 - A fish that's called off is never reopened or given a price.
 - Once the stall has posted its first price, the time zone only changes when every listed fish's day is over in both zones. Even before then, changing it never ends or reopens the day of a fish that's waiting for a price.
 
+The catch:
+- A fish's pieces never weigh more than its catch, even when people act at once. That includes those that are collected or ran out, and what's *left* is the catch less all of them.
+- The catch is given with the price, and after that only changes on market day. That changes no piece.
+- Posting serves the orders that stand in the order that they were placed, each at its whole or shrunken weight. It never leaves mine short if it fits in what earlier orders left. One that doesn't fit is *short*, gets no piece and costs nothing.
+- My order keeps its place unless I raise its weight, or withdraw it and order again. Either sends it to the back.
+
 Orders:
 - No order is placed, changed or withdrawn once its fish has a price, is called off, or its day has passed.
-- At or under my limit, I get the whole weight, and pay the posted price and not my limit.
+- At or under my limit, I get the whole weight unless my order is short, and pay the posted price and not my limit.
 - Over my limit, my order is canceled or shrunk, whichever I chose.
-- A shrunken order is the most whole ounces that my original weight at my limit pays for. If that's none, it drops.
+- A shrunken order is the most whole ounces that my original weight at my limit pays for. If that's none, it drops. If it's short, it gets less.
 - I never get more than I ordered, and never pay more than my original weight at my limit.
-- Every order that stands is on the cutting list, and nothing else is.
+- Every order that stands is on the cutting list, unless it's short and has no piece. Nothing else is.
 - Once I've been told what I'm getting, only I can change its weight. The fishmonger can only say that they ran out.
 - I pay the price that's posted when I collect, and I'm not charged twice. A piece that I've paid for can't be marked as run out, unless the payment is undone first.
 - Once the day on which I paid is over, I never owe for that fish again. Nor do I for a piece that ran out, once its market day is over.
@@ -49,11 +56,16 @@ Orders:
 - Accounts from before tickets were saved keep the numbers that they were shown. If several shared one, one of them keeps it, and a customer comes before staff or someone who's only invited. The others get new ones at the first start, and aren't emailed about it.
 - Money changes hands at the stall, and the app only records it. Handing over covers all that's waiting for a customer from that market day, and still works on a later day. The latest one can be undone, on the day that it was recorded.
 - An Undo that's too late isn't offered. One from a screen that's behind is refused with the reason.
-- Weights are settled by the first price. A lower one only makes them cheaper, and each customer who would now get more is offered that, until the piece is cut or the day ends.
-- If there isn't enough fish, the fishmonger chooses which orders go unfilled. The app doesn't ration.
+- Weights are settled by the first price. A lower one only makes them cheaper.
+- A catch is from 1 oz to 9,999 lb. Blank means enough for everyone, as it does in older data. Only fishmongers are shown it, and they change it on the cutting list, to blank or to any weight that covers its pieces.
+- Orders from before there was a queue come first, lowest ticket first. Any others are in the order that the server saved them, so they never tie. The order form says what loses a place.
+- A short order with no piece says "Sold out before your turn", and so does its email. While an order is short, its receipt never blames the price. A piece that's small for want of fish says "Part filled", and not "Shrunk".
+- Anyone who would get more at the current price than they have is offered it, whether they were short, shrunk or dropped, until their piece is cut or the day ends. If the extra doesn't fit, they're offered what they have plus all that's left, if at least 4 oz is left. Taking that doesn't rule out a later offer.
+- An offer holds no fish, and says so if there's a catch. The first to accept gets it, and one that has changed or gone is refused with the reason. It only says that the price has come down if it has.
+- For each fish with a catch, the cutting list gives the catch, what's left, and how many orders are short and by how much in all, on screen and in print. An order is short by what it stood to get at the first price, less its piece, if that's more than nothing. So a dropped order never counts, and a lower price changes none of these.
 - A fish with no price can be called off, for good. Its orders lapse unseen, as they do if its day ends with no price, and listing it again doesn't bring them back.
 - Fish are the same kind if their names differ only in capitals, spacing or invisible characters. Each shows its kind's last four prices.
 - A day begins and ends at midnight in the stall's time zone, which is New York's until a fishmonger changes it. A payment's day ends by the zone that the stall had when it was recorded.
-- A customer is emailed when one of their fish is priced, called off or runs out, when they're offered more, or when their payment is undone. Changes within five minutes of each other go in one email. That wait logs no warning, and mail that can't be sent does.
+- A customer is emailed when one of their fish is priced, called off or runs out, when a lower price leaves them with an offer, when a new catch creates or enlarges their offer, or when their payment is undone. Changes within five minutes of each other go in one email. That wait logs no warning, and mail that can't be sent does.
 - Making a customer a fishmonger leaves their orders in place. They can still withdraw those, or take up an offer on one.
-- Disabling a customer leaves their orders in place too, and they aren't emailed. While they're disabled, each of their rows on the cutting list and at the counter says "Account disabled", on screen and in print. The weights, the totals and the buttons are the same as anyone's.
+- Disabling a customer leaves their orders in place too, and their place in the queue, and they aren't emailed. While they're disabled, each of their rows on the cutting list and at the counter says "Account disabled", on screen and in print. The weights, the totals and the buttons are the same as anyone's.
