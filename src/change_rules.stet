@@ -5,7 +5,7 @@ import server/saved_state { Tx }
 import ./access
 import ./calendar
 import ./roles { Role }
-import ./state { Cut, State, kind_of }
+import ./state { Cut, OrderKey, State, kind_of }
 
 fn is_by_fishmonger(tx: Tx) -> Bool { tx.role >= Role.fishmonger.rank() }
 
@@ -130,6 +130,25 @@ pub fn orders_are_in_time(before: State, after: State, tx: Tx) -> Bool {
       and fish.status is :expected
       and calendar.today(after.stall, tx.now) <= fish.day
   })
+}
+
+// A withdrawn order's place goes with it.
+pub fn places_follow_orders(before: State, after: State) -> Bool {
+  after.orders.all_changes(before.orders, (key, _, _) => has_its_place(before, after, key))
+    and after.places.all_changes(before.places, (key, _, _) => has_its_place(before, after, key))
+}
+
+fn has_its_place(before: State, after: State, key: OrderKey) -> Bool {
+  place = after.places.get(key)
+  ounces = ounces_ordered(after, key) else return place is none
+  if ounces <= (ounces_ordered(before, key) else 0) { return place == before.places.get(key) }
+  last = before.places.all_by(it => it.in_line).under(key.0).reversed().limit(1).values().first()
+  (place else 0) > (last else 0)
+}
+
+fn ounces_ordered(db: State, key: OrderKey) -> Int? {
+  sealed = try db.orders.get(key)
+  try sealed.read(private_rows.read_as(sealed.owner))?.ounces
 }
 
 // ## Cuts

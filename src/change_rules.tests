@@ -5,8 +5,8 @@ import server/private_rows { Private }
 import server/saved_state
 import ../share/terms { Order }
 import ./board { friday, monday, next_friday, saturday }
-import ./state { Cut, Fish, FormerZone, Payment, Status, Ticket }
-import ../share/amounts { Price }
+import ./state { Cut, Fish, FormerZone, Payment, Place, Status, Ticket }
+import ../share/amounts { Ounces, Price }
 
 const cod = 1
 const tuna = 2
@@ -178,6 +178,31 @@ test "an order only changes while its fish is open" {
   rule = "an order only changes while its fish is open"
   expect broken_rule("ann", next_friday, db => force_order(edit db, cod, "ann")) == rule
   expect broken_rule("ann", db => force_order(edit db, each(tuna, 9), "ann")) == rule
+}
+
+test "an order goes to the back just when it's new or heavier" {
+  rule = "an order goes to the back just when it's new or heavier"
+  var queued = sample_state()
+  queued.places.put((cod, "ann"), 2)
+  force_order(edit queued, cod, "bo")
+  queued.places.put((cod, "bo"), 5)
+
+  // Ann has 32 oz, and Cy has no order.
+  (name, ounces): (Str, Ounces) = each(("ann", 31), ("ann", 32), ("ann", 33), ("cy", 1))
+  place: Place? = each(none, 1, 2, 5, 6)
+  broken = broken_rule_from(queued, name, db => {
+    db.orders.put((cod, name), Private(name, Order { ..two_pounds, ounces }))
+    if place is some(number) {
+      db.places.put((cod, name), number)
+    } else {
+      db.places.remove((cod, name))
+    }
+  })
+
+  right_place = if name == "ann" and ounces <= 32 { 2 } else { 6 }
+  expect if place == right_place { broken is none } else { broken == rule }
+  expect broken_rule_from(queued, "flo", db => db.places.put((cod, "bo"), 1)) == rule
+  expect broken_rule_from(queued, "ann", db => db.orders.remove((cod, "ann"))) == rule
 }
 
 fn post_cod(edit db: State, price: Price, anns_cut: Cut) {

@@ -10,6 +10,7 @@ import ./access
 import ./calendar
 import ./offers { Offer, offer_for }
 import ./outcomes { Outcome, outcome_of }
+import ./queue
 import ./state { State }
 
 pub data OwnOrder {
@@ -55,9 +56,14 @@ export mutation save(
 
   access.check_may_order(user)
   check_open(db, fish_id, tx.now)
-  typed = change.over(access.own_order(db, user, fish_id).map(saved => OrderForm(saved)))
+  was = access.own_order(db, user, fish_id)
+  typed = change.over(was.map(saved => OrderForm(saved)))
   order = typed?.order() else fail calls.invalid("Order from 1 oz to {max_pounds} lb.")
   db.orders.put((fish_id, tx.user_id), Private(tx.user_id, order))
+  if order.ounces > (was?.ounces else 0) {
+    queue.send_to_back(edit db.places, (fish_id, tx.user_id))
+  }
+
   OrderForm(order)
 }
 
@@ -72,6 +78,7 @@ export mutation withdraw(user: User, edit db: State, edit tx: Tx, fish_id: Int, 
   check_open(db, fish_id, tx.now)
   seen.check_unchanged(order)
   db.orders.remove((fish_id, tx.user_id))
+  db.places.remove((fish_id, tx.user_id))
 }
 
 spec fn is_open(db: State, fish_id: Int, now: Moment) -> Bool {

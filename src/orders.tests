@@ -157,6 +157,19 @@ test "the form shows what would happen at other prices" with scenarios, test_tab
   })
 }
 
+test "the form says what loses a place in the queue" with scenarios, test_tabs {
+  play(() => {
+    (cod, ann, has_ordered) = (list_fish(fishmonger(), "Cod"), joined("ann"), each(false, true))
+    if has_ordered { place(ann, cod, 16, 20.00) }
+    tab = ann.open_tab("/")
+    tab.click(if has_ordered { "Change Cod" } else { "Order Cod" })
+    expect tab.has_text(
+      css("dialog"),
+      "Raising your weight sends you to the back of the queue, and so does withdrawing and ordering again.",
+    )
+  })
+}
+
 test "a mistake in the form is explained" with scenarios, test_tabs {
   play(() => {
     (_, tab) = (list_fish(fishmonger(), "Cod"), joined("ann").open_tab("/"))

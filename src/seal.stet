@@ -21,22 +21,23 @@ import ./pickups
 import ./prices
 import ./receipts
 import ./stall
-import ./state { FishName, HeldMail, Note, OrderIndexes, OrderKey, State }
+import ./state { FishName, HeldMail, Note, OrderIndexes, OrderKey, Places, State }
 
 pub type Orders = store.Table<OrderKey, Private<Order>, store.InMemory, OrderIndexes>
 
-// Any saved data at all, and any other orders that it might have had instead. The emails that are
-// being held follow from the orders, so those may differ too.
-pub data Worlds { real: State, other_orders: Orders, other_mail: HeldMail }
+// Any saved data at all, and any other orders that it might have had instead. The places in the
+// queue and the emails that are being held follow from the orders, so those may differ too.
+pub data Worlds { real: State, other_orders: Orders, other_places: Places, other_mail: HeldMail }
 
-fn with_orders(db: State, other_orders: Orders, other_mail: HeldMail) -> State {
+fn with_orders(db: State, other_orders: Orders, other_places: Places, other_mail: HeldMail) -> State {
   var other = copy db
   other.orders = copy other_orders
+  other.places = copy other_places
   other.held_mail = copy other_mail
   other
 }
 
-fn Worlds.other(self) -> State { with_orders(@real, @other_orders, @other_mail) }
+fn Worlds.other(self) -> State { with_orders(@real, @other_orders, @other_places, @other_mail) }
 
 type Reply<T, E> = sent(T) | refused(E)
 
@@ -89,7 +90,7 @@ fn Worlds.change_alike<T: Owned, E>(
 
   // allow(lost-edit): nothing here is saved
   other = reply(() => mutation(edit other_db, edit other_tx))
-  unsealed = with_orders(other_db, one_db.orders, one_db.held_mail)
+  unsealed = with_orders(other_db, one_db.orders, one_db.places, one_db.held_mail)
   proof_only(identical(one, other) and identical(one_db, unsealed))
 }
 
@@ -214,7 +215,7 @@ pub fn a_price_only_tells_what_to_cut(
 
   // allow(lost-edit): nothing here is saved
   other = reply(() => prices.post(staff, edit other_db, edit other_tx, fish_id, price))
-  var rest = with_orders(other_db, one_db.orders, one_db.held_mail)
+  var rest = with_orders(other_db, one_db.orders, one_db.places, one_db.held_mail)
 
   // allow(lost-edit): nothing here is saved
   rest.cuts = copy one_db.cuts
@@ -244,7 +245,7 @@ fn only_changes_orders<T: Owned, E>(
 
   // allow(lost-edit): nothing here is saved
   _ = reply(() => mutation(edit after, edit used_tx))
-  rest = with_orders(after, db.orders, after.held_mail)
+  rest = with_orders(after, db.orders, db.places, after.held_mail)
   proof_only(identical(rest, db))
 }
 

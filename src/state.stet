@@ -77,6 +77,15 @@ pub OrderIndexes is store.Indexes<OrderKey, Private<Order>> {
   fn add_keys(edit self, _key: OrderKey, sealed: Private<Order>) { @customer.add(sealed.owner) }
 }
 
+// How far back an order is in its fish's queue.
+pub type Place = Int where it >= 1
+
+pub data PlaceIndexes { in_line: store.Index<(Int, Int)> }
+
+pub PlaceIndexes is store.Indexes<OrderKey, Place> {
+  fn add_keys(edit self, key: OrderKey, place: Place) { @in_line.add((key.0, place)) }
+}
+
 // This keeps the price, since that may be lowered after the customer has gone.
 pub data Payment { price: Price, at: Moment }
 
@@ -119,6 +128,10 @@ pub type State {
   pub orders: store.Table<OrderKey, Private<Order>, store.InMemory, OrderIndexes> = store.Table(),
   pub cuts: store.Table<OrderKey, Cut> = store.Table(),
 
+  // These are as secret as the orders, and a customer isn't even shown their own. An order from
+  // before there was a queue has none.
+  pub places: store.Table<OrderKey, Place, store.InMemory, PlaceIndexes> = store.Table(),
+
   // When to send each email. This shows who has ordered, so it's as secret as the orders.
   pub held_mail: store.Table<MailKey, Moment, store.InMemory, MailIndexes> = store.Table(),
 }
@@ -129,6 +142,7 @@ pub State is store.Tables
 // proofs.
 pub type FishTable = store.Table<Int, Fish, store.InMemory, FishIndexes>
 pub type Cuts = store.Table<OrderKey, Cut>
+pub type Places = store.Table<OrderKey, Place, store.InMemory, PlaceIndexes>
 pub type Tickets = store.Table<Text, Ticket, store.InMemory, TicketIndexes>
 pub type HeldMail = store.Table<MailKey, Moment, store.InMemory, MailIndexes>
 
@@ -169,7 +183,7 @@ pub State is saved_state.Stored {
   // nothing is saved. Each `proved require` also proves that no mutation ever tries.
   fn rules(before: State, after: State, edit tx: saved_state.Tx) {
     // A new table won't compile until it's listed here, which is a reminder to give it rules.
-    State { stall: _, names: _, tickets: _, fish: _, orders: _, cuts: _, held_mail: _ } = after
+    State { stall: _, names: _, tickets: _, fish: _, orders: _, cuts: _, places: _, held_mail: _ } = after
 
     tx.guard_rule(
       "only a fishmonger names someone else",
@@ -255,6 +269,12 @@ pub State is saved_state.Stored {
       change_rules.orders_are_in_time(before, after, tx),
     )
     proved require kept_in_time
+
+    kept_places = tx.keeps_rule(
+      "an order goes to the back just when it's new or heavier",
+      change_rules.places_follow_orders(before, after),
+    )
+    proved require kept_places
 
     kept_standing = tx.keeps_rule(
       "every order that stands is cut",

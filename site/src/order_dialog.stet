@@ -52,6 +52,9 @@ pub view OrderDialog(fish: Listing, saved: Order?, on.close) {
           </span>
         </label>
       </div>
+      <small class="muted">
+        "If there isn’t enough, it’s first come, first served. Raising your weight sends you to the back of the queue, and so does withdrawing and ordering again."
+      </small>
       <PriceField label="The most you’d pay" value={edit @draft.limit}/>
       <PastPrices fish={fish}/>
       <fieldset>
