@@ -2,6 +2,7 @@
 
 pub const ounces_per_pound = 16
 pub const max_pounds = 50
+pub const max_catch_pounds = 9_999
 
 pub type Usd = Decimal(2)
 
@@ -10,6 +11,9 @@ pub type Price = Usd where 0.01 <= it <= 999.99, "Enter a price from $0.01 to $9
 
 // The weight of one order, or of one piece of fish.
 pub type Ounces = Int where 1 <= it <= max_pounds * ounces_per_pound
+
+// How many ounces of a fish the fishmonger has for orders.
+pub type Catch = Int where 1 <= it <= max_catch_pounds * ounces_per_pound
 
 // This rounds down to the cent, since rounding up could take an order past its customer's limit.
 pub fn cost(ounces: Ounces, price: Price) -> Usd {

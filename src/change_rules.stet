@@ -4,6 +4,7 @@ import server/private_rows
 import server/saved_state { Tx }
 import ./access
 import ./calendar
+import ./catches
 import ./roles { Role }
 import ./state { Cut, OrderKey, State, kind_of }
 
@@ -76,6 +77,14 @@ pub fn prices_are_set_on_the_day(before: State, after: State, tx: Tx) -> Bool {
     fish => (fish.price(), fish.day),
     ((price, day)) => { price is none or day == calendar.today(after.stall, tx.now) },
   )
+}
+
+pub fn catches_are_set_on_the_day(before: State, after: State, tx: Tx) -> Bool {
+  after.fish.all_changes(before.fish, (_, old_fish, new_fish) => {
+    fish = new_fish else return true
+    fish.catch_ounces == old_fish?.catch_ounces
+      or (fish.price() is not none and fish.day == calendar.today(after.stall, tx.now))
+  })
 }
 
 // The other rules take the day from the stall's zone. This reads every fish, but only when that
@@ -165,20 +174,60 @@ pub fn cuts_stay_priced(before: State, after: State) -> Bool {
   new_cuts_are_priced and prices_stay
 }
 
+fn is_being_posted(before: State, after: State, fish_id: Int) -> Bool {
+  before.fish.get(fish_id)?.price() is none and after.fish.get(fish_id)?.price() is not none
+}
+
 pub fn standing_orders_are_cut(before: State, after: State) -> Bool {
-  after.fish.all_changes(before.fish, (fish_id, old_fish, new_fish) => {
-    is_being_posted = old_fish?.price() is none and new_fish?.price() is not none
-    not is_being_posted or after.orders.keys_in(:under(fish_id)).all(key => {
-      after.cuts.has(key) or access.weight_at_posted_price(after, key) is none
+  after.fish.all_changes(before.fish, (fish_id, _, _) => {
+    if not is_being_posted(before, after, fish_id) { return true }
+    left = catches.left(after, fish_id)
+    after.orders.keys_in(:under(fish_id)).all(key => {
+      ounces = access.weight_at_posted_price(after, key) else return true
+      after.cuts.has(key) or (after.shorts.has(key) and left is some(spare) and ounces > spare)
     })
   })
 }
+
+// So a dropped order is never short, and a lower price changes none.
+pub fn shorts_follow_orders(before: State, after: State) -> Bool {
+  after.shorts.all_changes(before.shorts, (key, _, ounces) => {
+    is_being_posted(before, after, key.0)
+      and ounces is not none
+      and ounces == access.weight_at_posted_price(after, key)
+  })
+}
+
+// This adds up a fish's pieces whenever its catch or one of their weights changes. Those that come
+// with a new catch are only added up once.
+pub fn pieces_fit_the_catch(before: State, after: State) -> Bool {
+  new_catches_fit = after.fish.all_changes(before.fish, (fish_id, _, _) => {
+    not has_new_catch(before, after, fish_id) or fits(after, fish_id)
+  })
+
+  new_catches_fit and after.cuts.all_changes(before.cuts, ((fish_id, _), old_cut, new_cut) => {
+    old_cut?.ounces == new_cut?.ounces
+      or has_new_catch(before, after, fish_id)
+      or fits(after, fish_id)
+  })
+}
+
+fn has_new_catch(before: State, after: State, fish_id: Int) -> Bool {
+  before.fish.get(fish_id)?.catch_ounces != after.fish.get(fish_id)?.catch_ounces
+}
+
+fn fits(db: State, fish_id: Int) -> Bool { (catches.left(db, fish_id) else 0) >= 0 }
 
 // This also means that a cut is never removed, and that a fish with no price has none.
 pub fn cuts_follow_orders(before: State, after: State) -> Bool {
   after.cuts.all_changes(before.cuts, (key, old_cut, new_cut) => {
     cut = new_cut else return false
-    old_cut?.ounces == cut.ounces or access.weight_at_posted_price(after, key) == cut.ounces
+    if old_cut?.ounces == cut.ounces { return true }
+    whole = access.weight_at_posted_price(after, key) else return false
+    cut.ounces == whole
+      or (not is_being_posted(before, after, key.0)
+        and (old_cut?.ounces else 0) + 4 <= cut.ounces < whole
+        and catches.left(after, key.0) == 0)
   })
 }
 

@@ -6,7 +6,7 @@ import server/saved_state
 import ../share/terms { Order }
 import ./board { friday, monday, next_friday, saturday }
 import ./state { Cut, Fish, FormerZone, Payment, Place, Status, Ticket }
-import ../share/amounts { Ounces, Price }
+import ../share/amounts { Catch, Ounces, Price }
 
 const cod = 1
 const tuna = 2
@@ -213,11 +213,83 @@ fn post_cod(edit db: State, price: Price, anns_cut: Cut) {
 test "every order that stands is cut" {
   expect broken_rule("flo", db => set_status(edit db, cod, :priced(999.00))) is none
   expect broken_rule("flo", db => set_status(edit db, cod, :priced(25.00)))
-    == "every order that stands is cut"
+    == "every order that stands is cut, unless it doesn't fit"
+}
+
+fn set_catch(edit db: State, id: Int, catch_ounces: Catch?) {
+  change_fish(edit db, id, fish => { fish.catch_ounces = catch_ounces })
+}
+
+// At $25, Ann stands to get 25 oz.
+fn leave_ann_short(edit db: State, catch_ounces: Catch?, stood_to_get: Ounces? = 25) {
+  set_status(edit db, cod, :priced(25.00))
+  set_catch(edit db, cod, catch_ounces)
+  if stood_to_get is some(ounces) { db.shorts.put((cod, "ann"), ounces) }
+}
+
+test "an order is only left short if it doesn't fit, and is then recorded" {
+  rule = "every order that stands is cut, unless it doesn't fit"
+  expect broken_rule("flo", db => leave_ann_short(edit db, 24)) is none
+  expect broken_rule("flo", db => leave_ann_short(edit db, each(25, none))) == rule
+  expect broken_rule("flo", db => leave_ann_short(edit db, 24, none)) == rule
+}
+
+test "who is short is settled with the first price" {
+  rule = "who is short is settled with the first price"
+  expect broken_rule("flo", db => leave_ann_short(edit db, 24, 32)) == rule
+  expect broken_rule("flo", db => db.shorts.put((each(cod, tuna), "ann"), 25)) == rule
+
+  var posted = sample_state()
+  leave_ann_short(edit posted, 24)
+  expect broken_rule_from(posted, "flo", db => db.shorts.remove((cod, "ann"))) == rule
+}
+
+test "a catch is only set on market day, once there's a price" {
+  rule = "a catch is only set on market day, once there's a price"
+  expect broken_rule("flo", db => set_catch(edit db, tuna, 25)) is none
+  expect broken_rule("flo", saturday, db => set_catch(edit db, tuna, 25)) == rule
+  expect broken_rule("flo", db => set_catch(edit db, cod, 25)) == rule
+}
+
+// The tuna is down to $20, so Ann would get 32 oz, and she has 25.
+fn with_cheaper_tuna(catch_ounces: Catch) -> State {
+  var cheaper = sample_state()
+  set_status(edit cheaper, tuna, :priced(20.00))
+  set_catch(edit cheaper, tuna, catch_ounces)
+  cheaper
+}
+
+fn take_tuna(catch_ounces: Catch, ounces: Ounces) -> Text? {
+  broken_rule_from(with_cheaper_tuna(catch_ounces), "ann", db => db.cuts.put((tuna, "ann"), Cut {
+    ounces,
+  }))
+}
+
+test "a fish's pieces never weigh more than its catch" {
+  rule = "a fish's pieces never weigh more than its catch"
+  expect take_tuna(32, 32) is none and take_tuna(31, 32) == rule
+  expect broken_rule("flo", db => set_catch(edit db, tuna, 24)) == rule
+
+  var ran_out = sample_state()
+  ran_out.cuts.put((tuna, "ann"), Cut { ounces: 25, pickup: :ran_out })
+  expect broken_rule_from(ran_out, "flo", db => set_catch(edit db, tuna, 24)) == rule
+}
+
+test "a piece only grows part of the way by taking all that's left, if that's 4 oz or more" {
+  rule = "a cut weighs what its order gets at the posted price, or takes all that's left"
+  expect take_tuna(29, 29) is none
+  expect take_tuna(30, 29) == rule and take_tuna(28, 28) == rule and take_tuna(33, 33) == rule
+
+  in_part = broken_rule("flo", db => {
+    post_cod(edit db, 25.00, Cut { ounces: 20 })
+    set_catch(edit db, cod, 20)
+  })
+
+  expect in_part == rule
 }
 
 test "a cut weighs what its order gets at the posted price" {
-  rule = "a cut weighs what its order gets at the posted price"
+  rule = "a cut weighs what its order gets at the posted price, or takes all that's left"
   expect broken_rule("flo", db => post_cod(edit db, 25.00, Cut { ounces: 25 })) is none
   expect broken_rule("flo", db => post_cod(edit db, 25.00, Cut { ounces: each(24, 26) })) == rule
   expect broken_rule("flo", db => db.cuts.put((cod, "ann"), Cut { ounces: 32 })) == rule

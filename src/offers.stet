@@ -1,30 +1,63 @@
-// When a price is lowered, an order that had dropped or shrunk may be worth more fish. Its customer
-// is offered that, and isn't just given it. They may have made other plans, and a fishmonger could
-// otherwise find everyone's limit by walking the price down.
+// When a price is lowered, an order that had dropped or shrunk may be worth more fish, and one that
+// was short may get some of what's left. Its customer is offered that, and isn't just given it.
+// They may have made other plans, and a fishmonger could otherwise find everyone's limit by walking
+// the price down.
 import calls { Seen }
 import time { Date }
 import server/backend { Tx, User }
-import ../share/amounts { Ounces, Usd, cost }
+import ../share/amounts { Ounces, Usd, cost, dollars, weight }
 import ./access
 import ./calendar
+import ./catches
 import ./state { Cut, OrderKey, State }
+
+// Any less isn't worth offering, unless it completes an order.
+const smallest_part = 4
 
 pub data Offer { ounces: Ounces, cost: Usd }
 
-pub fn offer_for(db: State, key: OrderKey, today: Date) -> Offer? {
-  fish = try db.fish.get(key.0)
-  ounces = try access.weight_at_posted_price(db, key)
-  if fish.day != today { return none }
-  if db.cuts.get(key) is some(cut) and (cut.ounces >= ounces or not cut.is_untouched()) {
-    return none
-  }
+// The weight that a customer has, and the greater one that they would get at the current price.
+pub data Wish { has: Int, wants: Ounces } where 0 <= has < wants
 
-  Offer { ounces, cost: cost(ounces, try fish.price()) }
+pub fn wish_of(db: State, key: OrderKey, today: Date) -> Wish? {
+  if db.fish.get(key.0)?.day != today { return none }
+  (wants, cut) = (try access.weight_at_posted_price(db, key), db.cuts.get(key))
+  has: Int = cut?.ounces else 0
+  if has >= wants or cut?.is_untouched() == false { return none }
+  Wish { has, wants }
+}
+
+// `left` is none if there's enough for everyone.
+pub fn Wish.offered(self, left: Int?) -> Ounces? {
+  spare = left else return @wants
+  if @wants - @has <= spare { return @wants }
+  if spare >= smallest_part { @has + spare } else { none }
+}
+
+pub fn offer_for(db: State, key: OrderKey, today: Date) -> Offer? {
+  wish = try wish_of(db, key, today)
+  ounces = try wish.offered(catches.left(db, key.0))
+  Offer { ounces, cost: cost(ounces, try db.fish.get(key.0)?.price()) }
 }
 
 export mutation accept(_: User, edit db: State, edit tx: Tx, fish_id: Int, seen: Seen<Offer>) {
-  offer = offer_for(db, (fish_id, tx.user_id), calendar.today(db.stall, tx.now))
-    else fail calls.invalid("That’s no longer on offer. Your fish may already have been cut.")
-  seen.check_unchanged(offer)
-  db.cuts.put((fish_id, tx.user_id), Cut { ounces: offer.ounces })
+  key = (fish_id, tx.user_id)
+  today = calendar.today(db.stall, tx.now)
+  offer = offer_for(db, key, today)
+    else fail calls.invalid("That’s no longer on offer. {why_none(db, key, today)}")
+  seen.check_unchanged(
+    offer,
+    message: "The price or what’s left has changed, so the offer is now {weight(offer.ounces)} for {dollars(offer.cost)}.",
+  )
+  db.cuts.put(key, Cut { ounces: offer.ounces })
+}
+
+fn why_none(db: State, key: OrderKey, today: Date) -> Literal {
+  if wish_of(db, key, today) is not none { return "There isn’t enough left." }
+  if db.fish.get(key.0) is some(fish) and fish.day < today { return "Market day is over." }
+  match db.cuts.get(key) {
+    some(cut) if cut.pickup is :ran_out => "Your fish has run out."
+    some(cut) if not cut.is_untouched() => "Your fish has already been cut."
+    else => "You have all that you’d get at this price."
+  }
 }

@@ -10,7 +10,7 @@ import ./prices { lower_price }
 
 with scenarios
 
-fn cod_offer(customer: TestClient) -> Offer? { customer.send(Server.orders.mine())[0].offer }
+pub fn cod_offer(customer: TestClient) -> Offer? { customer.send(Server.orders.mine())[0].offer }
 
 test "a lower price is offered to those who would now get more, and they choose" with test_tabs {
   play(() => {

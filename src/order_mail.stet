@@ -9,10 +9,11 @@ import server/saved_state { Tx }
 import ../share/amounts { dollars, per_pound, weight }
 import ./access
 import ./calendar
+import ./catches
 import ./mail_settings { Mailer }
-import ./offers
+import ./offers { Offer }
 import ./outcomes { Bill, Outcome, Portion, outcome_of }
-import ./state { HeldMail, MailKey, State, database }
+import ./state { Fish, HeldMail, MailKey, State, database }
 import ./tickets
 
 // Prices tend to be posted one after another, so waiting turns several emails into one.
@@ -87,11 +88,11 @@ fn summary(db: State, notice: Notice, now: Moment) -> Text {
   for key in access.order_keys(db, notice.customer_id) {
     fish = db.fish.get(key.0) else panic("a fish is never removed")
     if fish.day != notice.day { continue }
-    outcome = outcome_of(fish, db.cuts.get(key), today)
+    outcome = outcome_of(fish, db.cuts.get(key), catches.short_by(db, key) > 0, today)
     text += "{fish.name}: {describe(outcome)}.\n"
     if outcome is :filled(portion) { portions.push(portion) }
     if offers.offer_for(db, key, today) is some(offer) {
-      text += "  The price has come down, so you can ask for {weight(offer.ounces)} at the link below.\n"
+      text += "  {describe_offer(fish, offer)}\n"
     }
   }
 
@@ -104,6 +105,7 @@ fn describe(outcome: Outcome) -> Text {
     :waiting => "no price yet, so it isn't in the total"
     :not_landed => "it didn't come in"
     :dropped(_) => "dropped, since it was posted over your limit"
+    :sold_out => "sold out before your turn"
     :filled(portion) => {
       piece = "{weight(portion.ounces)} at {per_pound(portion.price)}, {dollars(portion.cost)}"
       match portion.stage {
@@ -113,4 +115,15 @@ fn describe(outcome: Outcome) -> Text {
       }
     }
   }
+}
+
+fn describe_offer(fish: Fish, offer: Offer) -> Text {
+  why = if fish.is_at_first_price() { "There's some left" } else { "The price has come down" }
+  warning = if fish.catch_ounces is none {
+    ""
+  } else {
+    " It isn't held for you, and the first to accept gets it."
+  }
+
+  "{why}, so you can ask for {weight(offer.ounces)} for {dollars(offer.cost)} at the link below.{warning}"
 }

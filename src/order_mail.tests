@@ -10,7 +10,7 @@ import ./pickups { bag_of, collect }
 import ./prices { lower_price, post_price }
 
 // The lines of the one email that they've been sent.
-fn only_mail(since: Checkpoint, name: Str) -> List<Text> {
+pub fn only_mail(since: Checkpoint, name: Str) -> List<Text> {
   sent = since.outgoing_calls("MAIL {name}@example.com")
   expect sent.size == 1
   last_as_reply(sent).body.lines().map(line => Text(line))

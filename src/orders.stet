@@ -8,6 +8,7 @@ import ../share/order_form { OrderForm }
 import ../share/terms { Order }
 import ./access
 import ./calendar
+import ./catches
 import ./offers { Offer, offer_for }
 import ./outcomes { Outcome, outcome_of }
 import ./queue
@@ -20,6 +21,11 @@ pub data OwnOrder {
   order: Order,
   outcome: Outcome,
   offer: Offer?,
+  is_short: Bool,
+
+  // These are for the wording of an offer.
+  has_catch: Bool,
+  is_at_first_price: Bool,
 }
 
 export query mine(user: User, db: State, now: Now) -> List<OwnOrder> {
@@ -30,9 +36,19 @@ export query mine(user: User, db: State, now: Now) -> List<OwnOrder> {
 
 pub fn look_up(db: State, user: User, fish_id: Int, today: Date) -> OwnOrder? {
   (fish, order) = (try db.fish.get(fish_id), try access.own_order(db, user, fish_id))
-  outcome = outcome_of(fish, db.cuts.get((fish_id, user.id)), today)
-  offer = offer_for(db, (fish_id, user.id), today)
-  OwnOrder { fish_id, fish_name: fish.name, day: fish.day, order, outcome, offer }
+  key = (fish_id, user.id)
+  is_short = catches.short_by(db, key) > 0
+  OwnOrder {
+    fish_id,
+    fish_name: fish.name,
+    day: fish.day,
+    order,
+    outcome: outcome_of(fish, db.cuts.get(key), is_short, today),
+    offer: offer_for(db, key, today),
+    is_short,
+    has_catch: fish.catch_ounces is not none,
+    is_at_first_price: fish.is_at_first_price(),
+  }
 }
 
 // Places an order or changes one. The form begins from none if there isn't one yet.

@@ -40,6 +40,7 @@ pub fn settled(customer: TestClient) -> List<Text> {
     :waiting => "waiting"
     :not_landed => "not landed"
     :dropped(_) => "dropped"
+    :sold_out => "sold out"
   })
 }
 

@@ -60,18 +60,20 @@ spec fn cents_at(stage: Stage, portions: [Portion]) -> Int {
   portions.filter(portion => portion.stage == stage).sum(portion => portion.cost.units)
 }
 
-pub type Outcome = waiting | not_landed | dropped(Price) | filled(Portion)
+pub type Outcome = waiting | not_landed | dropped(Price) | sold_out | filled(Portion)
 
 pub fn Outcome.portion(self) -> Portion? {
   if self is :filled(portion) { portion } else { none }
 }
 
-pub fn outcome_of(fish: Fish, cut: Cut?, today: Date) -> Outcome {
+pub fn outcome_of(fish: Fish, cut: Cut?, is_short: Bool, today: Date) -> Outcome {
   match fish.status {
     :expected => if today <= fish.day { :waiting } else { :not_landed }
     :called_off => :not_landed
     :priced(price) => if cut is some(piece) {
       :filled(Portion(piece, price))
+    } else if is_short {
+      :sold_out
     } else {
       :dropped(price)
     }

@@ -2,18 +2,28 @@
 import calls
 import server/backend { Staff, Tx }
 import ../share/amounts { Price, per_pound }
-import ./access
+import ../share/catch_form { CatchForm }
 import ./calendar
+import ./catches
 import ./offers
 import ./order_mail
-import ./state { Cut, Fish, OrderKey, State }
+import ./queue
+import ./state { Fish, State }
 
 // Nothing that refuses this depends on the orders, so a price can't be tried out.
-export mutation post(_: Staff, edit db: State, edit tx: Tx, fish_id: Int, price: Price) {
+export mutation post(
+  _: Staff,
+  edit db: State,
+  edit tx: Tx,
+  fish_id: Int,
+  price: Price,
+  typed: CatchForm = CatchForm {},
+) {
   claim succeeds
     == ((old db).fish.row(fish_id) is some(listed)
       and listed.status is :expected
-      and listed.day == calendar.today((old db).stall, tx.now))
+      and listed.day == calendar.today((old db).stall, tx.now)
+      and catches.read_form(typed) returns _)
   claim if succeeds { db.fish.row(fish_id)?.status == :priced(price) }
 
   fish = todays_fish(db, fish_id, tx.now)
@@ -21,8 +31,10 @@ export mutation post(_: Staff, edit db: State, edit tx: Tx, fish_id: Int, price:
     fail calls.invalid("{fish.name} has already been posted at {per_pound(posted)}.")
   }
 
-  db.fish.put(fish_id, Fish { ..fish, status: :priced(price) })
-  cut_standing_orders(edit db, fish_id)
+  catch_ounces = catches.read_form(typed)
+  db.fish.put(fish_id, Fish { ..fish, status: :priced(price), catch_ounces, first_price: price })
+  turns = queue.turns(db, fish_id)
+  queue.serve(edit db.cuts, edit db.shorts, turns, catch_ounces)
   order_mail.tell_all_who_ordered(edit db, edit tx, fish_id, fish.day)
 }
 
@@ -42,40 +54,10 @@ export mutation lower(_: Staff, edit db: State, edit tx: Tx, fish_id: Int, price
   }
 
   db.fish.put(fish_id, Fish { ..fish, status: :priced(price) })
+  left = catches.left(db, fish_id)
   for key in db.orders.keys_in(:under(fish_id)) {
-    if offers.offer_for(db, key, fish.day) is not none {
+    if offers.wish_of(db, key, fish.day)?.offered(left) is not none {
       order_mail.tell(edit db.held_mail, edit tx, key.1, fish.day)
-    }
-  }
-}
-
-fn cut_standing_orders(edit db: State, fish_id: Int) {
-  claim every key: OrderKey {
-    db.cuts.row(key)
-      == if key.0 == fish_id and access.weight_at_posted_price(old db, key) is some(ounces) {
-        some(Cut { ounces })
-      } else {
-        (old db).cuts.row(key)
-      }
-  }
-
-  posted = copy db
-  keys = posted.orders.keys_in(:under(fish_id))
-  prove every key in keys { key.0 == fish_id }
-  for done, key in keys {
-    // Each standing order so far has its cut, and no other cut has been touched.
-    invariant every other: OrderKey {
-      db.cuts.row(other)
-        == if keys[..done].has(other)
-            and access.weight_at_posted_price(posted, other) is some(ounces) {
-              some(Cut { ounces })
-            } else {
-              posted.cuts.row(other)
-            }
-    }
-
-    if access.weight_at_posted_price(posted, key) is some(ounces) {
-      db.cuts.put(key, Cut { ounces })
     }
   }
 }

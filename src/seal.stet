@@ -29,7 +29,12 @@ pub type Orders = store.Table<OrderKey, Private<Order>, store.InMemory, OrderInd
 // queue and the emails that are being held follow from the orders, so those may differ too.
 pub data Worlds { real: State, other_orders: Orders, other_places: Places, other_mail: HeldMail }
 
-fn with_orders(db: State, other_orders: Orders, other_places: Places, other_mail: HeldMail) -> State {
+fn with_orders(
+  db: State,
+  other_orders: Orders,
+  other_places: Places,
+  other_mail: HeldMail,
+) -> State {
   var other = copy db
   other.orders = copy other_orders
   other.places = copy other_places
@@ -37,7 +42,9 @@ fn with_orders(db: State, other_orders: Orders, other_places: Places, other_mail
   other
 }
 
-fn Worlds.other(self) -> State { with_orders(@real, @other_orders, @other_places, @other_mail) }
+fn Worlds.other(self) -> State {
+  with_orders(@real, @other_orders, @other_places, @other_mail)
+}
 
 type Reply<T, E> = sent(T) | refused(E)
 

@@ -7,7 +7,7 @@ import server/members
 import server/private_rows { Private }
 import server/saved_state
 import server/store
-import ../share/amounts { Ounces, Price }
+import ../share/amounts { Catch, Ounces, Price }
 import ../share/terms { Order }
 import ./change_rules
 import ./roles { Role }
@@ -37,11 +37,21 @@ pub fn Stall.zone_at(self, moment: Moment) -> Text {
 pub type Status = expected | priced(Price) | called_off
 
 // One kind of fish, on one market day.
-pub data Fish { day: time.Date, name: FishName, note: Note, status: Status = :expected }
+pub data Fish {
+  day: time.Date,
+  name: FishName,
+  note: Note,
+  status: Status = :expected,
+  catch_ounces: Catch? = none,  // none if there's enough for everyone
+  first_price: Price? = none,
+}
 
 pub fn Fish.price(self) -> Price? {
   if @status is :priced(price) { price } else { none }
 }
+
+// An older release saved no first price, but its fish only have offers if they've been lowered.
+pub fn Fish.is_at_first_price(self) -> Bool { @first_price == @price() }
 
 // Names that a customer would read as the same are one kind of fish. A browser shows any gap as one
 // space, and some characters not at all.
@@ -132,6 +142,10 @@ pub type State {
   // before there was a queue has none.
   pub places: store.Table<OrderKey, Place, store.InMemory, PlaceIndexes> = store.Table(),
 
+  // What each order that didn't fit stood to get at the first price. The fishmonger is only shown
+  // totals of these.
+  pub shorts: store.Table<OrderKey, Ounces> = store.Table(),
+
   // When to send each email. This shows who has ordered, so it's as secret as the orders.
   pub held_mail: store.Table<MailKey, Moment, store.InMemory, MailIndexes> = store.Table(),
 }
@@ -143,6 +157,7 @@ pub State is store.Tables
 pub type FishTable = store.Table<Int, Fish, store.InMemory, FishIndexes>
 pub type Cuts = store.Table<OrderKey, Cut>
 pub type Places = store.Table<OrderKey, Place, store.InMemory, PlaceIndexes>
+pub type Shorts = store.Table<OrderKey, Ounces>
 pub type Tickets = store.Table<Text, Ticket, store.InMemory, TicketIndexes>
 pub type HeldMail = store.Table<MailKey, Moment, store.InMemory, MailIndexes>
 
@@ -183,7 +198,17 @@ pub State is saved_state.Stored {
   // nothing is saved. Each `proved require` also proves that no mutation ever tries.
   fn rules(before: State, after: State, edit tx: saved_state.Tx) {
     // A new table won't compile until it's listed here, which is a reminder to give it rules.
-    State { stall: _, names: _, tickets: _, fish: _, orders: _, cuts: _, places: _, held_mail: _ } = after
+    State {
+      stall: _,
+      names: _,
+      tickets: _,
+      fish: _,
+      orders: _,
+      cuts: _,
+      places: _,
+      shorts: _,
+      held_mail: _,
+    } = after
 
     tx.guard_rule(
       "only a fishmonger names someone else",
@@ -234,6 +259,12 @@ pub State is saved_state.Stored {
     )
     proved require kept_market_day
 
+    kept_catch_day = tx.keeps_rule(
+      "a catch is only set on market day, once there's a price",
+      change_rules.catches_are_set_on_the_day(before, after, tx),
+    )
+    proved require kept_catch_day
+
     kept_deadlines = tx.keeps_rule(
       "a new time zone neither ends nor reopens a fish's orders",
       change_rules.zone_keeps_deadlines(before, after, tx),
@@ -277,13 +308,25 @@ pub State is saved_state.Stored {
     proved require kept_places
 
     kept_standing = tx.keeps_rule(
-      "every order that stands is cut",
+      "every order that stands is cut, unless it doesn't fit",
       change_rules.standing_orders_are_cut(before, after),
     )
     proved require kept_standing
 
+    kept_shorts = tx.keeps_rule(
+      "who is short is settled with the first price",
+      change_rules.shorts_follow_orders(before, after),
+    )
+    proved require kept_shorts
+
+    kept_catches = tx.keeps_rule(
+      "a fish's pieces never weigh more than its catch",
+      change_rules.pieces_fit_the_catch(before, after),
+    )
+    proved require kept_catches
+
     kept_weights = tx.keeps_rule(
-      "a cut weighs what its order gets at the posted price",
+      "a cut weighs what its order gets at the posted price, or takes all that's left",
       change_rules.cuts_follow_orders(before, after),
     )
     proved require kept_weights

@@ -11,16 +11,19 @@ pub view OrderSummary(own: OwnOrder) {
     <b>{headline(own)}</b>
     <span class="badge {tone}">{label}</span>
     <small>{explanation(own)}</small>
-    if own.offer is some(offer) { <LowerPriceOffer fish_id={own.fish_id} offer={offer}/> }
+    if own.offer is some(offer) { <OfferOfMore own={own} offer={offer}/> }
   </div>
 }
 
-view LowerPriceOffer(fish_id: Int, offer: Offer) {
+view OfferOfMore(own: OwnOrder, offer: Offer) {
   live decision = calls.deciding_on(offer)
 
   <div class="offer">
-    <p>"The price has come down since."</p>
-    <button class="primary" on.click={await Server.offers.accept(fish_id, @decision.seen)}>
+    <p>
+      if own.is_at_first_price { "There’s some left." } else { "The price has come down since." }
+      if own.has_catch { " It isn’t held for you, and the first to accept gets it." }
+    </p>
+    <button class="primary" on.click={await Server.offers.accept(own.fish_id, @decision.seen)}>
       "Take {weight(offer.ounces)} for {dollars(offer.cost)}"
     </button>
   </div>
@@ -31,7 +34,9 @@ fn badge(own: OwnOrder) -> (Literal, Literal) {
     :waiting => ("Sealed", "primary")
     :not_landed => ("Not landed", "")
     :dropped(_) => ("Dropped", "danger")
+    :sold_out => ("Sold out before your turn", "danger")
     :filled(portion) => match portion.stage {
+      :to_cut if is_part_filled(own) => ("Part filled", "warning")
       :to_cut if portion.ounces < own.order.ounces => ("Shrunk", "warning")
       :to_cut => ("Stands", "success")
       :wrapped => ("Ready", "success")
@@ -44,7 +49,7 @@ fn badge(own: OwnOrder) -> (Literal, Literal) {
 fn headline(own: OwnOrder) -> Text {
   match own.outcome {
     :waiting => "{weight(own.order.ounces)}, up to {per_pound(own.order.limit)}"
-    :not_landed | :dropped(_) => "Nothing to pay"
+    :not_landed | :dropped(_) | :sold_out => "Nothing to pay"
     :filled(portion) if portion.stage is :ran_out => "Nothing to pay"
     :filled(portion) => "{weight(portion.ounces)} for {dollars(portion.cost)}"
   }
@@ -53,12 +58,9 @@ fn headline(own: OwnOrder) -> Text {
 fn explanation(own: OwnOrder) -> Text {
   order = own.order
   if own.outcome is not :waiting {
-    why = if was_settled_higher(own) {
-      " The price was higher when it was first posted."
-    } else {
-      ""
-    }
-
+    var why = ""
+    if was_settled_higher(own) { why += " The price was higher when it was first posted." }
+    if is_part_filled(own) { why += " There wasn’t enough left for all of it." }
     return "You asked for {weight(order.ounces)} at up to {per_pound(order.limit)}.{why}"
   }
 
@@ -70,9 +72,16 @@ fn explanation(own: OwnOrder) -> Text {
 
 // The first price settles the weight, so a lower one that's shown may not account for it.
 fn was_settled_higher(own: OwnOrder) -> Bool {
+  if own.is_short { return false }
   match own.outcome {
-    :waiting | :not_landed => false
+    :waiting | :not_landed | :sold_out => false
     :dropped(price) => own.order.ounces_at(price) is not none
     :filled(portion) => own.order.ounces_at(portion.price) != portion.ounces
   }
+}
+
+// Only the catch can make a piece small if its order doesn't shrink.
+fn is_part_filled(own: OwnOrder) -> Bool {
+  :filled(portion) = own.outcome else return false
+  own.is_short or (own.order.if_higher is :cancel and portion.ounces < own.order.ounces)
 }

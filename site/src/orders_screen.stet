@@ -61,7 +61,7 @@ fn heading(own: OwnOrder) -> Text {
   match own.outcome {
     :filled(portion) => "{own.fish_name} at {per_pound(portion.price)}"
     :dropped(price) => "{own.fish_name} at {per_pound(price)}"
-    :waiting | :not_landed => own.fish_name
+    :waiting | :not_landed | :sold_out => own.fish_name
   }
 }
 
