@@ -5,12 +5,13 @@ import server/scenarios { TestClient, checkpoint, wait }
 import ../share/amounts { Usd }
 import ./account { joined }
 import ./board { fishmonger, friday, list_fish, listings, set_clock }
+import ./cutting { cod_for }
 import ./main { play }
 import ./offers { Offer, cod_offer }
 import ./order_mail { only_mail }
-import ./orders { place, settled }
-import ./pickups
-import ./prices
+import ./orders { orders_of, place, settled }
+import ./pickups { collect }
+import ./prices { lower_price }
 
 with scenarios, test_tabs
 
@@ -59,6 +60,11 @@ fn Line.to_pay(self) -> Usd {
   @flo.send(Server.pickups.list(none)).bags.sum(bag => bag.to_pay)
 }
 
+// What the cutting list says of each catch.
+pub fn Line.figures(self) -> Text { @flo.open_tab("/cutting").texts(css(".catch")).join("") }
+
+pub const di_is_short = "The catch is 4 lb. 7 oz is left. 1 order is short by 2 lb."
+
 pub fn receipt(customer: TestClient) -> List<Text> {
   customer.open_tab("/orders").texts(css(".own-order :is(b, .badge, small, p, button), .totals dd"))
 }
@@ -97,6 +103,36 @@ test "case 1: an order that doesn't fit is short, and a later, smaller one is se
   })
 }
 
+test "case 1: the cutting list gives the figures with no names, on screen and in print" {
+  play(() => {
+    tab = short_market().flo.open_tab("/cutting")
+    for is_printing in [false, true] {
+      tab.set_printing(is_printing)
+      expect tab.is_visible(di_is_short)
+      expect tab.texts(css(".customer b")) == ["bo", "ann", "ed"]
+    }
+  })
+}
+
+test "each fish has its own figures, and one with no catch has none" {
+  play(() => {
+    line = short_market()
+    for (name, typed) in [("Hake", CatchForm {}), ("Tuna", CatchForm { pounds: 1 })] {
+      fish_id = list_fish(line.flo, name, friday)
+      place(line.ann, fish_id, 16, 30.00)
+      line.flo.send(Server.prices.post(fish_id, 25.00, typed))
+    }
+
+    expect line.flo.open_tab("/cutting").texts(css("section h2, .catch")) == [
+      "Cod",
+      di_is_short,
+      "Hake",
+      "Tuna",
+      "The catch is 1 lb. Nothing is left. No order is short.",
+    ]
+  })
+}
+
 test "case 2: a catch that's just enough, or is blank, serves everyone" {
   play(() => {
     line = line_for_cod()
@@ -111,6 +147,7 @@ test "case 2: part of an order is only offered if 4 oz is left" {
     line.post(57 + left)
     offer: Offer? = if left == 4 { Offer { ounces: 4, cost: 6.25 } } else { none }
     expect line.fates() == with_di_short and line.offers() == [none, none, none, offer, none]
+    expect line.figures().ends_with(". {left} oz is left. 1 order is short by 2 lb.")
   })
 }
 
@@ -120,6 +157,8 @@ test "case 2: a catch of an ounce posts the price, and makes no pieces" {
     line.post(1)
     expect listings()[0].price == 25.00 and line.to_pay() == 0
     expect line.fates() == ["sold out", "sold out", "dropped", "sold out", "sold out"]
+    expect line.figures()
+      == "The catch is 1 oz. 1 oz is left. 4 orders are short by 5 lb 9 oz in all."
   })
 }
 
@@ -136,5 +175,64 @@ test "case 2: a catch of nothing, or of too much, is refused, and no price is po
     }
 
     expect listings()[0].price is none and settled(line.ann) == ["waiting"]
+  })
+}
+
+pub fn Line.accept(self, customer: TestClient, offer: Offer) {
+  customer.send(Server.offers.accept(@cod, Seen.of(offer)))
+}
+
+test "case 5: after a lower price, the fishmonger sees just what they would if Cy had never ordered" {
+  play(() => {
+    (line, has_cy) = (line_for_cod(), each(true, false))
+    if not has_cy {
+      line.cy.send(Server.orders.withdraw(line.cod, Seen.of(orders_of(line.cy)[0])))
+    }
+
+    line.post(64)
+    lower_price(line.flo, line.cod, 20.00)
+    expect line.figures() == di_is_short
+    (whole, part) = (Offer { ounces: 32, cost: 40.00 }, Offer { ounces: 7, cost: 8.75 })
+    expect cod_offer(line.bo) == whole and cod_offer(line.di) == part
+    if has_cy { expect cod_offer(line.cy) == part }
+    expect receipt(line.di)[1..4] == [
+      "Sold out before your turn",
+      "You asked for 2 lb at up to $28.00/lb.",
+      "The price has come down since. It isn’t held for you, and the first to accept gets it.",
+    ]
+
+    line.accept(line.bo, whole)
+    expect line.figures() == "The catch is 4 lb. Nothing is left. 1 order is short by 2 lb."
+    expect cod_offer(line.di) is none
+    if has_cy { expect cod_offer(line.cy) is none }
+    expect line.accept(line.di, part) fails e
+      and e.message == "That’s no longer on offer. There isn’t enough left."
+  })
+}
+
+test "a dropped order that takes what's left isn't short, and isn't said to have shrunk" {
+  play(() => {
+    line = short_market()
+    lower_price(line.flo, line.cod, 20.00)
+    line.accept(line.cy, Offer { ounces: 7, cost: 8.75 })
+    expect line.figures() == "The catch is 4 lb. Nothing is left. 1 order is short by 2 lb."
+    expect receipt(line.cy)[1..3] == [
+      "Part filled",
+      "You asked for 1 lb at up to $22.00/lb. The price was higher when it was first posted. There wasn’t enough left for all of it.",
+    ]
+  })
+}
+
+test "case 6: a piece that runs out frees no fish" {
+  play(() => {
+    line = short_market()
+    for ran_out in [true, false] {
+      line.flo.send(Server.cutting.set_ran_out(cod_for(line.flo, "ed"), ran_out))
+      expect line.figures() == di_is_short and cod_offer(line.di) == seven_ounces
+    }
+
+    expect line.fates() == with_di_short
+    collect(line.flo, "ann")
+    expect line.figures() == di_is_short
   })
 }

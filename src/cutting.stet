@@ -7,6 +7,7 @@ import server/backend { Now, Staff, Tx }
 import ../share/amounts { Ounces, Price }
 import ./account
 import ./calendar
+import ./catches { Figures }
 import ./market_days { DayChoice }
 import ./order_mail
 import ./outcomes { Portion, Stage, stage_of }
@@ -19,11 +20,13 @@ pub Line is fields.Fields
 
 // A fish that has no price has no lines.
 pub data FishToCut { key id: Int, name: Text, price: Price?, lines: List<Line> }
-pub data CuttingList { days: DayChoice, fish: List<FishToCut> }
+
+// `figures` is by fish, and only has those with a catch.
+pub data CuttingList { days: DayChoice, fish: List<FishToCut>, figures: Map<Int, Figures> }
 
 export query list(_: Staff, db: State, now: Now, day: Date?) -> CuttingList {
   days = market_days.choose(db, day, calendar.today(db.stall, now))
-  CuttingList { days, fish: fish_to_cut(db, days.day) }
+  CuttingList { days, fish: fish_to_cut(db, days.day), figures: catches.figures_on(db, days.day) }
 }
 
 pub fn fish_to_cut(db: State, day: Date) -> List<FishToCut> {

@@ -3,6 +3,7 @@ import icons { Icon }
 import locale
 import time { Date }
 import ../../share/amounts { dollars, per_pound, weight }
+import ../../src/catches { Figures }
 import ../../src/cutting { FishToCut, Line }
 import ../../src/people
 import ./cutting_table { CuttingTable }
@@ -35,6 +36,7 @@ view CuttingScreen(day: Date? = none) at "/cutting" in Shell {
   for fish in @list.fish {
     <FishSection
       fish={fish}
+      figures={@list.figures.get(fish.id)}
       disabled={@disabled}
       is_market_day={@list.days.day == @list.days.today}
     />
@@ -57,7 +59,7 @@ view Progress(lines: [Line]) {
   </dl>
 }
 
-view FishSection(fish: FishToCut, disabled: Set<Text>, is_market_day: Bool) {
+view FishSection(fish: FishToCut, figures: Figures?, disabled: Set<Text>, is_market_day: Bool) {
   price = fish.price else return
   filled = being_filled(fish.lines)
 
@@ -72,8 +74,20 @@ view FishSection(fish: FishToCut, disabled: Set<Text>, is_market_day: Bool) {
         }
       </p>
     </header>
+    if figures is some(shown) { <p class="catch">{describe_catch(shown)}</p> }
     if not fish.lines.is_empty() {
       <CuttingTable fish={fish} disabled={disabled} is_market_day={is_market_day}/>
     }
   </section>
+}
+
+fn describe_catch(figures: Figures) -> Text {
+  left = if figures.left == 0 { "Nothing" } else { weight(figures.left) }
+  short = match figures.short_orders {
+    0 => "No order is short"
+    1 => "1 order is short by {weight(figures.short_ounces)}"
+    else => "{figures.short_orders} orders are short by {weight(figures.short_ounces)} in all"
+  }
+
+  "The catch is {weight(figures.catch_ounces)}. {left} is left. {short}."
 }
