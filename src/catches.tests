@@ -236,3 +236,26 @@ test "case 6: a piece that runs out frees no fish" {
     expect line.figures() == di_is_short
   })
 }
+
+test "the catch is typed with the price, and a mistake in it is explained" {
+  play(() => {
+    line = line_for_cod()
+    tab = line.flo.open_tab("/")
+    tab.click("Post the price of Cod")
+    tab.type("Today’s price", "25")
+    for (pounds, ounces, message) in [
+      ("", "0", "Enter a catch from 1 oz to 9,999 lb, or leave it blank."),
+      ("10000", "", "Enter 0 to 9,999 pounds."),
+      ("3", "16", "Enter 0 to 15 ounces."),
+    ] {
+      tab.type("Pounds", pounds)
+      tab.type("Ounces", ounces)
+      tab.click("Post at $25.00/lb")
+      expect tab.is_visible(message) and listings()[0].price is none
+    }
+
+    tab.type("Ounces", "12")
+    tab.click("Post at $25.00/lb")
+    expect line.figures() == "The catch is 3 lb 12 oz. 3 oz is left. 1 order is short by 2 lb."
+  })
+}

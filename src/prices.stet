@@ -17,13 +17,13 @@ export mutation post(
   edit tx: Tx,
   fish_id: Int,
   price: Price,
-  typed: CatchForm = CatchForm {},
+  catch_form: CatchForm = CatchForm {},
 ) {
   claim succeeds
     == ((old db).fish.row(fish_id) is some(listed)
       and listed.status is :expected
       and listed.day == calendar.today((old db).stall, tx.now)
-      and catches.read_form(typed) returns _)
+      and catches.read_form(catch_form) returns _)
   claim if succeeds { db.fish.row(fish_id)?.status == :priced(price) }
 
   fish = todays_fish(db, fish_id, tx.now)
@@ -31,7 +31,7 @@ export mutation post(
     fail calls.invalid("{fish.name} has already been posted at {per_pound(posted)}.")
   }
 
-  catch_ounces = catches.read_form(typed)
+  catch_ounces = catches.read_form(catch_form)
   db.fish.put(fish_id, Fish { ..fish, status: :priced(price), catch_ounces, first_price: price })
   turns = queue.turns(db, fish_id)
   queue.serve(edit db.cuts, edit db.shorts, turns, catch_ounces)

@@ -7,7 +7,7 @@ import ../../share/terms { Order }
 import ../../src/board { Listing }
 import ../../src/orders
 import ./fish_card { PastPrices }
-import ./parts { PriceField }
+import ./parts { PriceField, WeightField }
 
 pub view OrderDialog(fish: Listing, saved: Order?, on.close) {
   var draft = Draft.of(saved.map(order => OrderForm(order)))
@@ -26,31 +26,8 @@ pub view OrderDialog(fish: Listing, saved: Order?, on.close) {
         <p>"You can change your mind until the price is posted."</p>
       </hgroup>
       <div class="pair">
-        <label>
-          "Pounds"
-          <span class="input">
-            <input
-              aria-label="Pounds"
-              inputmode="numeric"
-              placeholder="0"
-              value={edit @draft.pounds}
-              autofocus
-            />
-            <span>"lb"</span>
-          </span>
-        </label>
-        <label>
-          "Ounces"
-          <span class="input">
-            <input
-              aria-label="Ounces"
-              inputmode="numeric"
-              placeholder="0"
-              value={edit @draft.ounces}
-            />
-            <span>"oz"</span>
-          </span>
-        </label>
+        <WeightField label="Pounds" unit="lb" placeholder="0" value={edit @draft.pounds} autofocus/>
+        <WeightField label="Ounces" unit="oz" placeholder="0" value={edit @draft.ounces}/>
       </div>
       <small class="muted">
         "If there isn’t enough, it’s first come, first served. Raising your weight sends you to the back of the queue, and so does withdrawing and ordering again."

@@ -28,6 +28,17 @@ pub view PriceField(label: Str, ...input) {
   </div>
 }
 
+// The pounds or the ounces of a weight.
+pub view WeightField(label: Str, unit: Str, ...input) {
+  <label>
+    {label}
+    <span class="input">
+      <input aria-label={label} inputmode="numeric" .../>
+      <span>{unit}</span>
+    </span>
+  </label>
+}
+
 // One figure in a `<dl class="stats">`.
 pub view Stat(label: Str, value: Str) { <div><dt>{label}</dt><dd>{value}</dd></div> }
 

@@ -1,11 +1,11 @@
-// The fishmonger's forms for a price.
+// The fishmonger's forms for a price and a catch.
 import editing { Draft }
 import widgets/dialog
 import ../../share/amounts { Price, per_pound }
 import ../../src/board { Listing }
 import ../../src/prices
 import ./fish_card { PastPrices }
-import ./parts { PriceField }
+import ./parts { PriceField, WeightField }
 
 pub view PostPriceDialog(fish: Listing, on.close) {
   var draft = Draft<Price>.blank()
@@ -28,6 +28,10 @@ pub view PostPriceDialog(fish: Listing, on.close) {
       <PriceField label="Today’s price" value={edit @draft} autofocus/>
       <PastPrices fish={fish}/>
       <TypoWarning typed={@draft.value()} usual={fish.past_prices.first()?.price}/>
+      <CatchFields>
+        <WeightField label="Pounds" unit="lb" name="catch_form.pounds" autocomplete="off"/>
+        <WeightField label="Ounces" unit="oz" name="catch_form.ounces" autocomplete="off"/>
+      </CatchFields>
       <footer>
         <button type="button" on.click={on.close()}>"Cancel"</button>
         <button class="primary">
@@ -66,6 +70,16 @@ pub view LowerPriceDialog(fish: Listing, on.close) {
       </footer>
     </form>
   </dialog.Dialog>
+}
+
+view CatchFields(children: view()) {
+  <fieldset>
+    <legend>"The catch"</legend>
+    <div class="pair">children()</div>
+    <small class="muted">
+      "How much you have for orders, which are served first come, first served. Leave it blank if there’s enough for everyone."
+    </small>
+  </fieldset>
 }
 
 // A slipped decimal point can't be put right afterward.
