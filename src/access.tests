@@ -12,7 +12,7 @@ import ./offers { Offer }
 import ./orders { ordering, place }
 import ./people { id_of, invited }
 import ./pickups { bag_of, collect }
-import ./prices { lower_price, post_price }
+import ./prices { changing_catch, lower_price, post_price }
 
 // This fails if a user can see or change what's another's, or use what's only for staff. It finds
 // each export by itself, and the list says what the app is meant to share.
@@ -63,6 +63,7 @@ test "nobody else can tell that a fish with no price has been ordered" with scen
     }
 
     _ = flo.post_call(Server.prices.lower(cod, 18.00))
+    for fish_id in [cod, todays_tuna] { _ = flo.post_call(changing_catch(fish_id, none, 1)) }
     _ = flo.post_call(Server.offers.accept(cod, Seen.of(Offer { ounces: 16, cost: 18.00 })))
     _ = flo.send(Server.listing.change_note(cod, Edit.of("", "Skin on")))
     _ = (flo.send(Server.cutting.list(friday)), flo.send(Server.pickups.list(friday)))
@@ -156,6 +157,7 @@ fn sell_an_eel(flo: TestClient, customer: TestClient) {
   _ = flo.send(Server.listing.change_note(eel, Edit.of("", "Smoked")))
   place(customer, eel, 16, 20.00)
   post_price(flo, eel, 25.00)
+  _ = flo.send(changing_catch(eel, none, 20))
   lower_price(flo, eel, 20.00)
   customer.send(Server.offers.accept(eel, Seen.of(Offer { ounces: 16, cost: 20.00 })))
   for ran_out in [true, false] {

@@ -4,14 +4,14 @@ import test_tabs { BrowserTab, css }
 import server/scenarios { TestClient, checkpoint, wait }
 import ../share/amounts { Usd }
 import ./account { joined }
-import ./board { fishmonger, friday, list_fish, listings, set_clock }
+import ./board { fishmonger, friday, list_fish, listings, next_friday, set_clock, wait_days }
 import ./cutting { cod_for }
 import ./main { play }
 import ./offers { Offer, cod_offer }
 import ./order_mail { only_mail }
 import ./orders { orders_of, place, settled }
 import ./pickups { collect }
-import ./prices { lower_price }
+import ./prices { changing_catch, lower_price }
 
 with scenarios, test_tabs
 
@@ -257,5 +257,137 @@ test "the catch is typed with the price, and a mistake in it is explained" {
     tab.type("Ounces", "12")
     tab.click("Post at $25.00/lb")
     expect line.figures() == "The catch is 3 lb 12 oz. 3 oz is left. 1 order is short by 2 lb."
+  })
+}
+
+// ## Changing the catch
+
+fn Line.change_catch(self, was: Catch?, now: Catch?) {
+  _ = @flo.send(changing_catch(@cod, was, now))
+}
+
+// Who is emailed because of this step, and not before the usual five minutes.
+fn emailed_by(step: fn()) -> List<Text> {
+  wait(6m)
+  since = checkpoint()
+  step()
+  wait(4m + 50s)
+  expect since.outgoing_calls("MAIL").is_empty()
+  wait(10m)
+  names: List<Text> = ["admin", "ann", "bo", "cy", "di", "ed"]
+  names.filter(name => not since.outgoing_calls("MAIL {name}@example.com").is_empty())
+}
+
+test "case 4: Di takes what's left, and is offered the rest when the catch goes up" {
+  play(() => {
+    line = short_market()
+    line.di.open_tab("/").click("Take 7 oz for $10.93")
+    expect line.figures() == "The catch is 4 lb. Nothing is left. 1 order is short by 1 lb 9 oz."
+    expect receipt(line.di) == [
+      "7 oz for $10.93",
+      "Part filled",
+      "You asked for 2 lb at up to $28.00/lb. There wasn’t enough left for all of it.",
+      "$10.93",
+    ]
+
+    expect line.change_catch(64, 63) fails e
+      and e.message == "The pieces already come to 4 lb, so the catch can’t be less."
+    wait(6m)
+    since = checkpoint()
+    expect emailed_by(() => line.change_catch(64, 96)) == ["di"]
+    expect only_mail(since, "di")[1]
+      .starts_with("  There's some left, so you can ask for 2 lb for $50.00")
+    expect settled(line.di) == ["7 oz for 10.93"]
+
+    line.accept(line.di, Offer { ounces: 32, cost: 50.00 })
+    expect line.figures() == "The catch is 6 lb. 7 oz is left. No order is short."
+    expect receipt(line.di)[..3]
+      == ["2 lb for $50.00", "Stands", "You asked for 2 lb at up to $28.00/lb."]
+  })
+}
+
+test "case 4: a piece that's been cut gets no offer and no email" {
+  play(() => {
+    line = short_market()
+    line.accept(line.di, seven_ounces)
+    line.flo.send(Server.cutting.set_wrapped(cod_for(line.flo, "di"), true))
+    expect emailed_by(() => line.change_catch(64, 96)).is_empty() and cod_offer(line.di) is none
+    expect line.accept(line.di, Offer { ounces: 32, cost: 50.00 }) fails e
+      and e.message == "That’s no longer on offer. Your fish has already been cut."
+  })
+}
+
+test "a new catch only emails those whose offer it creates or enlarges" {
+  play(() => {
+    line = short_market()
+    expect emailed_by(() => lower_price(line.flo, line.cod, 20.00)) == ["bo", "cy", "di"]
+
+    // Bo, Cy and Di would each get 7, 16 and 32 oz more, and the pieces come to 57.
+    expect emailed_by(() => line.change_catch(64, 57)).is_empty()
+    expect emailed_by(() => line.change_catch(57, 60)).is_empty()
+    expect emailed_by(() => line.change_catch(60, 64)) == ["bo", "cy", "di"]
+    expect emailed_by(() => line.change_catch(64, 64)).is_empty()
+    expect emailed_by(() => line.change_catch(64, 73)) == ["cy", "di"]
+    expect emailed_by(() => line.change_catch(73, none)) == ["di"]
+    expect emailed_by(() => line.change_catch(none, 200)).is_empty()
+  })
+}
+
+test "case 7: a catch only changes on market day, once it has a price, and not by a customer" {
+  play(() => {
+    line = short_market()
+    for day in [friday, next_friday] {
+      expect line.flo.send(changing_catch(list_fish(line.flo, "Hake", day), none, 96)) fails e
+        and e.message == "A catch can only be changed once its price is posted."
+    }
+
+    expect line.di.send(changing_catch(line.cod, 64, 96)) fails e and e.kind is :forbidden
+    wait_days(1)
+    expect line.di.send(changing_catch(line.cod, 64, 96)) fails e and e.kind is :forbidden
+    expect line.change_catch(64, 96) fails e and e.message == "That market day is over."
+    expect line.accept(line.di, seven_ounces) fails e
+      and e.message == "That’s no longer on offer. Market day is over."
+    expect receipt(line.di) == [
+      "Nothing to pay",
+      "Sold out before your turn",
+      "You asked for 2 lb at up to $28.00/lb.",
+      "$0.00",
+    ]
+
+    tab = line.flo.open_tab("/cutting")
+    expect tab.is_visible(di_is_short) and not tab.is_visible("Change the catch of Cod")
+  })
+}
+
+test "the catch is changed on the cutting list, and not from a screen that's behind" {
+  play(() => {
+    line = short_market()
+    tab = line.flo.open_tab("/cutting")
+    tab.click("Change the catch of Cod")
+    expect (tab.value("Pounds"), tab.value("Ounces")) == ("4", "0")
+    tab.type("Pounds", "3")
+    tab.click("Save")
+    expect tab.is_visible("The pieces already come to 3 lb 9 oz, so the catch can’t be less.")
+    tab.type("Ounces", "9")
+    tab.click("Save")
+    expect tab.is_visible("The catch is 3 lb 9 oz. Nothing is left. 1 order is short by 2 lb.")
+    expect line.change_catch(64, 96) fails e and e.code == "changed_elsewhere"
+
+    tab.click("Change the catch of Cod")
+    tab.type("Pounds", "")
+    tab.type("Ounces", "")
+    tab.click("Save")
+    expect tab.count(css(".catch")) == 0 and line.fates() == with_di_short
+    expect receipt(line.di)[3..5] == ["There’s some left.", "Take 2 lb for $50.00"]
+  })
+}
+
+test "an offer that has changed is refused with the reason, and changes nothing" {
+  play(() => {
+    line = short_market()
+    line.change_catch(64, 62)
+    expect line.accept(line.di, seven_ounces) fails e
+      and e.message == "The price or what’s left has changed, so the offer is now 5 oz for $7.81."
+    expect line.fates() == with_di_short
   })
 }

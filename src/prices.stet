@@ -1,7 +1,7 @@
-// Posting a fish's price, which settles its orders.
-import calls
+// Posting a fish's price and its catch, which settles its orders.
+import calls { Edit }
 import server/backend { Staff, Tx }
-import ../share/amounts { Price, per_pound }
+import ../share/amounts { Price, per_pound, weight }
 import ../share/catch_form { CatchForm }
 import ./calendar
 import ./catches
@@ -60,6 +60,38 @@ export mutation lower(_: Staff, edit db: State, edit tx: Tx, fish_id: Int, price
       order_mail.tell(edit db.held_mail, edit tx, key.1, fish.day)
     }
   }
+}
+
+// This changes no piece. More fish only makes offers.
+export mutation change_catch(
+  _: Staff,
+  edit db: State,
+  edit tx: Tx,
+  fish_id: Int,
+  change: Edit<CatchForm>,
+) -> CatchForm {
+  if db.listed_fish(fish_id).price() is none {
+    fail calls.invalid("A catch can only be changed once its price is posted.")
+  }
+
+  fish = todays_fish(db, fish_id, tx.now)
+  catch_ounces = catches.read_form(change.over(CatchForm(fish.catch_ounces)))
+  given = catches.weight_of_pieces(db.cuts, fish_id)
+  if catch_ounces is some(most) and most < given {
+    fail calls.invalid("The pieces already come to {weight(given)}, so the catch can’t be less.")
+  }
+
+  was_left = catches.left(db, fish_id)
+  db.fish.put(fish_id, Fish { ..fish, catch_ounces })
+  left = catches.left(db, fish_id)
+  for key in db.orders.keys_in(:under(fish_id)) {
+    wish = offers.wish_of(db, key, fish.day) else continue
+    if (wish.offered(left) else 0) > (wish.offered(was_left) else 0) {
+      order_mail.tell(edit db.held_mail, edit tx, key.1, fish.day)
+    }
+  }
+
+  CatchForm(catch_ounces)
 }
 
 // Customers count on having until market day to order.

@@ -1,7 +1,8 @@
-import calls { Seen }
+import calls { ExportCall, Seen }
 import tasks
 import test_tabs { css }
 import server/scenarios { TestClient, becomes_true, wait }
+import ../share/amounts { Catch }
 import ./account { joined }
 import ./board { fishmonger, friday, list_fish, listings, wait_days }
 import ./cutting { Market, busy_market }
@@ -16,6 +17,10 @@ pub fn post_price(flo: TestClient, fish_id: Int, price: Price) {
 
 pub fn lower_price(flo: TestClient, fish_id: Int, price: Price) {
   flo.send(Server.prices.lower(fish_id, price))
+}
+
+pub fn changing_catch(fish_id: Int, was: Catch?, now: Catch?) -> ExportCall<CatchForm> {
+  Server.prices.change_catch(fish_id, Edit.of(CatchForm(was), CatchForm(now)))
 }
 
 test "a price makes each of its fish's orders stand, shrink or drop" with scenarios {

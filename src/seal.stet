@@ -7,6 +7,7 @@ import server/backend { Now, Staff, Tx, User }
 import server/private_rows { Private }
 import server/store
 import ../share/amounts { Ounces, Price }
+import ../share/catch_form { CatchForm }
 import ../share/order_form { OrderForm }
 import ../share/terms { Order }
 import ./access
@@ -158,6 +159,21 @@ pub fn lowering_a_price_ignores_orders(
   claim result
 
   worlds.change_alike(start, (db, tx) => prices.lower(staff, edit db, edit tx, fish_id, price))
+}
+
+pub fn changing_a_catch_ignores_orders(
+  worlds: Worlds,
+  staff: Staff,
+  start: Tx,
+  fish_id: Int,
+  change: Edit<CatchForm>,
+) -> ProofOnly<Bool> fails nothing {
+  claim result
+
+  worlds.change_alike(
+    start,
+    (db, tx) => prices.change_catch(staff, edit db, edit tx, fish_id, change),
+  )
 }
 
 pub fn cutting_ignores_orders(

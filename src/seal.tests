@@ -143,8 +143,9 @@ test "the proofs have every export, apart from those for accounts" {
       "account/my_name", "board/upcoming", "cutting/list", "cutting/set_ran_out",
       "cutting/set_wrapped", "listing/add", "listing/call_off", "listing/change_note",
       "listing/suggestions", "offers/accept", "orders/mine", "orders/save", "orders/withdraw",
-      "pickups/hand_over", "pickups/list", "pickups/undo_hand_over", "prices/lower", "prices/post",
-      "receipts/mine", "stall/details", "stall/update", "stall/zones",
+      "pickups/hand_over", "pickups/list", "pickups/undo_hand_over", "prices/change_catch",
+      "prices/lower", "prices/post", "receipts/mine", "stall/details", "stall/update",
+      "stall/zones",
     ]
   })
 }

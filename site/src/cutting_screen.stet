@@ -2,13 +2,14 @@
 import icons { Icon }
 import locale
 import time { Date }
-import ../../share/amounts { dollars, per_pound, weight }
+import ../../share/amounts { Catch, dollars, per_pound, weight }
 import ../../src/catches { Figures }
 import ../../src/cutting { FishToCut, Line }
 import ../../src/people
 import ./cutting_table { CuttingTable }
 import ./day_header { DayHeader }
 import ./parts { Empty, Stat }
+import ./price_dialogs { CatchDialog }
 import ./shell { Shell }
 
 view CuttingScreen(day: Date? = none) at "/cutting" in Shell {
@@ -73,12 +74,28 @@ view FishSection(fish: FishToCut, figures: Figures?, disabled: Set<Text>, is_mar
           "{total_weight(filled)} in {filled.size.with_noun("piece", "pieces")}, at {per_pound(price)}"
         }
       </p>
+      if is_market_day { <CatchButton fish={fish} saved={figures?.catch_ounces}/> }
     </header>
     if figures is some(shown) { <p class="catch">{describe_catch(shown)}</p> }
     if not fish.lines.is_empty() {
       <CuttingTable fish={fish} disabled={disabled} is_market_day={is_market_day}/>
     }
   </section>
+}
+
+view CatchButton(fish: FishToCut, saved: Catch?) {
+  var is_open = false
+
+  <button
+    class="screen-only"
+    aria-label="Change the catch of {fish.name}"
+    on.click={@is_open = true}
+  >
+    "Change the catch"
+  </button>
+  if @is_open {
+    <CatchDialog fish_id={fish.id} name={fish.name} saved={saved} on.close={@is_open = false}/>
+  }
 }
 
 fn describe_catch(figures: Figures) -> Text {

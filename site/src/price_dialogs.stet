@@ -1,7 +1,8 @@
 // The fishmonger's forms for a price and a catch.
 import editing { Draft }
 import widgets/dialog
-import ../../share/amounts { Price, per_pound }
+import ../../share/amounts { Catch, Price, per_pound }
+import ../../share/catch_form { CatchForm }
 import ../../src/board { Listing }
 import ../../src/prices
 import ./fish_card { PastPrices }
@@ -22,7 +23,7 @@ pub view PostPriceDialog(fish: Listing, on.close) {
       <hgroup>
         <h2>{fish.name}</h2>
         <p>
-          "Posting settles every order. You can’t raise the price afterward, and lowering it won’t bring dropped orders back unless their customers ask."
+          "Posting settles every order. You can’t raise the price afterward, and lowering it won’t bring dropped orders back unless their customers ask. You can change the catch later today, on the cutting list."
         </p>
       </hgroup>
       <PriceField label="Today’s price" value={edit @draft} autofocus/>
@@ -67,6 +68,34 @@ pub view LowerPriceDialog(fish: Listing, on.close) {
         <button class="primary">
           if @draft.value() is some(price) { "Lower to {per_pound(price)}" } else { "Lower" }
         </button>
+      </footer>
+    </form>
+  </dialog.Dialog>
+}
+
+pub view CatchDialog(fish_id: Int, name: Str, saved: Catch?, on.close) {
+  var draft = Draft.of(CatchForm(saved))
+
+  <dialog.Dialog aria-label="Change a catch" on.close={on.close()}>
+    <form
+      edits={edit @draft}
+      key={fish_id}
+      on.submit={
+        await Server.prices.change_catch(fish_id, form)
+        await on.close()
+      }
+    >
+      <hgroup>
+        <h2>{name}</h2>
+        <p>"This changes no piece. Any more fish is offered to those who would get it."</p>
+      </hgroup>
+      <CatchFields>
+        <WeightField label="Pounds" unit="lb" value={edit @draft.pounds} autofocus/>
+        <WeightField label="Ounces" unit="oz" value={edit @draft.ounces}/>
+      </CatchFields>
+      <footer>
+        <button type="button" on.click={on.close()}>"Cancel"</button>
+        <button class="primary">"Save"</button>
       </footer>
     </form>
   </dialog.Dialog>
