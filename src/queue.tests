@@ -1,0 +1,233 @@
+import calls { Seen }
+import tasks
+import test_tabs { css }
+import time
+import server/members
+import server/private_rows { Private }
+import server/rules
+import server/saved_state
+import server/scenarios { TestClient, kill, run_command, start, wait }
+import server/store
+import ../share/catch_form { CatchForm }
+import ../share/terms { Order }
+import ./account { signed_in }
+import ./board { fishmonger, friday, monday, set_clock }
+import ./catches { Line, di_is_short, line_for_cod, receipt, seven_ounces, with_di_short }
+import ./main { play }
+import ./offers { Offer, cod_offer }
+import ./orders { a_pound, changing, orders_of, place, settled }
+import ./people { id_of }
+import ./prices { changing_catch }
+import ./state { Status }
+import ./cutting
+
+with scenarios, test_tabs
+
+fn Line.change_ann(self, change: fn(edit Order)) {
+  was = orders_of(@ann)[0]
+  var order = copy was
+  change(edit order)
+  _ = @ann.send(changing(@cod, was, order))
+}
+
+const with_ann_last: List<Text> = [
+  "sold out", "25 oz for 39.06", "dropped", "32 oz for 50.00", "sold out",
+]
+
+// Ann has raised her weight by an ounce, so she and Ed are short, and 7 oz is left.
+fn two_are_short() -> Line {
+  line = line_for_cod()
+  line.change_ann(order => { order.ounces = 25 })
+  line.post(64)
+  line
+}
+
+test "case 3: raising a weight sends an order to the back" {
+  play(() => {
+    line = two_are_short()
+    expect line.fates() == with_ann_last
+    expect line.offers() == [seven_ounces, none, none, none, seven_ounces]
+    expect line.figures()
+      == "The catch is 4 lb. 7 oz is left. 2 orders are short by 2 lb 1 oz in all."
+  })
+}
+
+test "case 3: of two who accept at the same moment, one gets it" {
+  play(() => {
+    line = two_are_short()
+    (customers, accepting) =
+      ([line.ann, line.ed], Server.offers.accept(line.cod, Seen.of(seven_ounces)))
+    simulate(only: [], () => {
+      statuses = tasks.map_index(2, i => customers[i].post_call(accepting).status())
+      expect statuses.sorted() == [200, 400]
+      expect customers.flat_map(settled)
+        == statuses.map(status => Text(if status == 200 { "7 oz for 10.93" } else { "sold out" }))
+      expect line.flo.send(Server.cutting.list(none)).figures.values()
+        == [catches.Figures { catch_ounces: 64, left: 0, short_orders: 2, short_ounces: 26 }]
+    })
+  })
+}
+
+test "an offer and a smaller catch that race can't both be saved" {
+  play(() => {
+    line = two_are_short()
+    simulate(only: [], () => {
+      statuses = tasks.map_index(3, i => match i {
+        0 => line.flo.post_call(changing_catch(line.cod, 64, 57)).status()
+        1 => line.ann.post_call(Server.offers.accept(line.cod, Seen.of(seven_ounces))).status()
+        else => line.ed.post_call(Server.offers.accept(line.cod, Seen.of(seven_ounces))).status()
+      })
+
+      expect statuses.sorted() == [200, 400, 400]
+      expect line.flo.send(Server.cutting.list(none)).figures.values()[0].left == 0
+    })
+  })
+}
+
+test "a customer who is beaten to an offer is told why" {
+  play(() => {
+    line = two_are_short()
+    tab = line.ann.open_tab("/orders")
+    tab.set_network(:late_request(5s))
+    tab.click("Take 7 oz for $10.93")
+    line.accept(line.ed, seven_ounces)
+    wait(8s)
+    expect tab.screen().contains("That’s no longer on offer. There isn’t enough left.")
+    expect settled(line.ann) == ["sold out"]
+  })
+}
+
+test "case 3: any other change keeps an order's place, and so does being disabled" {
+  play(() => {
+    line = line_for_cod()
+    is_disabled = each(false, true)
+    line.change_ann(order => { order.limit = 35.00 })
+    line.change_ann(order => { order.if_higher = :shrink })
+    line.flo.send(Server.people.set_disabled(id_of(line.flo, "ann"), is_disabled))
+    line.post(64)
+    line.flo.send(Server.people.set_disabled(id_of(line.flo, "ann"), false))
+    expect Line { ..line, ann: signed_in("ann") }.fates() == with_di_short
+    expect line.figures() == di_is_short
+  })
+}
+
+test "a smaller weight keeps its place, and putting it back up loses that" {
+  play(() => {
+    (line, is_put_back) = (line_for_cod(), each(false, true))
+    line.change_ann(order => { order.ounces = 23 })
+    if is_put_back {
+      line.change_ann(order => { order.ounces = 24 })
+    }
+
+    line.post(64)
+    expect settled(line.ann) == [if is_put_back { "sold out" } else { "23 oz for 35.93" }]
+  })
+}
+
+test "withdrawing and ordering again goes to the back, even if the clock has been set back" {
+  play(() => {
+    line = line_for_cod()
+    line.ann.send(Server.orders.withdraw(line.cod, Seen.of(orders_of(line.ann)[0])))
+    if each(false, true) { set_clock(friday, 9h) }
+    place(line.ann, line.cod, 24, 30.00)
+    line.post(64)
+    expect line.fates() == with_ann_last
+  })
+}
+
+// ## Older data
+
+// A release that had no queue and no catches.
+data OlderFish { day: time.Date, name: Text, note: Text = "", status: Status = :expected }
+
+type OlderState {
+  names: store.Table<Text, Text> = store.Table(),
+  tickets: store.Table<Text, Int> = store.Table(),
+  fish: store.Table<Int, OlderFish> = store.Table(),
+  orders: store.Table<OrderKey, Private<Order>> = store.Table(),
+}
+
+OlderState is store.Tables
+
+OlderState is saved_state.Stored {
+  keeps_members = true
+
+  fn rules(_before: OlderState, _after: OlderState, edit _tx: saved_state.Tx) {}
+}
+
+const cod = 1
+const hake = 2
+
+// Ann and Bo have ordered cod. Ann's hake dropped, and its price has since been lowered.
+fn older_release(anns_ticket: Int, bos_ticket: Int) {
+  older = saved_state.Database<OlderState>.new()
+  with saved_state.Store = older.open(state.store_options) {
+    password = members.hash_password("a-password", older)
+    older.change(rules.no_caller(), (db, tx) => {
+      db.fish.insert(cod, OlderFish { day: monday, name: "Cod" })
+      db.fish.insert(hake, OlderFish { day: monday, name: "Hake", status: :priced(20.00) })
+      for (name, ticket) in [("ann", anns_ticket), ("bo", bos_ticket), ("cy", 1200)] {
+        id = members.add_account(edit tx, "{name}@example.com", password, older).id
+        db.names.insert(id, name)
+        db.tickets.insert(id, ticket)
+        if name != "cy" {
+          db.orders.insert((cod, id), Private(id, Order { ..a_pound, limit: 25.00 }))
+        }
+
+        if name == "ann" { db.orders.insert((hake, id), Private(id, a_pound)) }
+      }
+    })
+  }
+}
+
+fn either_release() -> u8 {
+  first = Env.get("FIRST") else return main.main()
+  (anns, bos) = if first == "ann" { (1500, 2000) } else { (2000, 1500) }
+  older_release(anns, bos) catch e { panic("{e}") }
+  0
+}
+
+// `first` is the customer who has the lower ticket.
+fn play_on_older_data(first: Str, scene: fn()) {
+  scenarios.run(either_release, autostart: false, settings: main.settings(), () => {
+    expect run_command("FIRST={first}").exit_code == 0
+    start([])
+    scene()
+  })
+}
+
+fn restart() {
+  kill()
+  start([])
+}
+
+test "case 8: orders in older data come first, and the lower ticket is served" {
+  (first, second) = each(("ann", "bo"), ("bo", "ann"))
+  play_on_older_data(first, () => {
+    customers = [first, second, "cy"].map(name => signed_in(name))
+    place(customers[2], cod, 16, 25.00)
+
+    // This isn't more weight, so it keeps its place among them.
+    _ = customers[0].send(
+      changing(cod, Order { ..a_pound, limit: 25.00 }, Order { ..a_pound, limit: 26.00 })
+    )
+    restart()
+    fishmonger().send(Server.prices.post(cod, 20.00, CatchForm(24)))
+    half = Offer { ounces: 8, cost: 10.00 }
+    for _ in 0..2 {
+      expect customers.map(customer => settled(customer)[0])
+        == ["16 oz for 20.00", "sold out", "sold out"]
+      expect customers.map(cod_offer) == [none, half, half]
+      restart()
+    }
+  })
+}
+
+test "a fish that was priced in older data has no catch, keeps its offers, and can be given one" {
+  play_on_older_data("ann", () => {
+    ann = signed_in("ann")
+    expect receipt(ann)[6..8] == ["The price has come down since.", "Take 1 lb for $20.00"]
+    _ = fishmonger().send(changing_catch(hake, none, 8))
+    expect receipt(ann)[7] == "Take 8 oz for $10.00"
+  })
+}
