@@ -2,11 +2,13 @@
 // code. After each step they have to agree on whether it was allowed, and on what everyone is told.
 import calls { Edit, Seen }
 import server/scenarios { Checkpoint, TestClient, checkpoint, kill, last_as_reply, start, wait }
-import ../share/amounts { Ounces, Price }
+import ../share/amounts { Catch, Ounces, Price }
+import ../share/catch_form { CatchForm }
 import ../share/order_form { OrderForm }
 import ../share/terms { Order }
 import ./account { joined, signed_in }
 import ./board { fishmonger, friday, list_fish, monday, wait_days }
+import ./catches { Figures }
 import ./cutting { Piece }
 import ./main { play }
 import ./offers { Offer }
@@ -14,7 +16,7 @@ import ./outcomes { Stage }
 import ./pickups { Bag }
 import ./people
 import ./orders
-import ./prices
+import ./prices { changing_catch }
 import ./listing
 import ./receipts
 
@@ -43,10 +45,19 @@ table Terms | order: Order {
   tiny      | Order { ounces: 1, limit: 19.99, if_higher: :shrink }
 }
 
+// With those orders, these fit one or both exactly, or leave 3 oz, 4 oz or more.
+table Haul | ounces: Catch? {
+  plenty   | none
+  fair     | 44
+  poor     | 25
+  scant    | 10
+}
+
 type Step =
   | order(Who, Kind, Terms)
   | withdraw(Who, Kind)
-  | post(Kind, Level)
+  | post(Kind, Level, Haul)
+  | change_catch(Kind, Haul)
   | lower(Kind, Level)
   | call_off(Kind)
   | take_offer(Who, Kind)
@@ -59,7 +70,12 @@ type Step =
 
 // ## The model
 
-data ModelFish { cents: Int? = none, is_called_off: Bool = false }
+data ModelFish {
+  cents: Int? = none,
+  first_cents: Int? = none,
+  catch_ounces: Catch? = none,
+  is_called_off: Bool = false,
+}
 
 // One customer's dealings in one fish. `paid` has the number of the visit, and the cents.
 data Row {
@@ -87,13 +103,14 @@ fn Row.ounces_at(self, cents: Int) -> Int {
   left
 }
 
-// `earlier_visits` is how many of the visits were before today.
+// `earlier_visits` is how many of the visits were before today. All the fish share one `queue`.
 data Model {
   today: Int = 0,
   visits: Int = 0,
   earlier_visits: Int = 0,
   fish: List<ModelFish> = Kind.all.map(_ => ModelFish {}),
   rows: List<Row> = Kind.all.flat_map(kind => Who.all.map(who => Row { who, kind })),
+  queue: List<(Who, Kind)> = [],
 }
 
 fn position(who: Who, kind: Kind) -> Int { Int(kind) * Who.all.size + Int(who) }
@@ -102,12 +119,35 @@ fn Model.is_open(self, kind: Kind) -> Bool {
   @fish[Int(kind)] == ModelFish {} and @today <= kind.day
 }
 
+fn Model.given(self, kind: Kind) -> Int {
+  @rows.filter(row => row.kind == kind).sum(row => row.ounces)
+}
+
+fn Model.fits(self, kind: Kind, extra: Int) -> Bool {
+  @fish[Int(kind)].catch_ounces.map(most => @given(kind) + extra <= most) else true
+}
+
 fn Model.offer(self, row: Row) -> Int? {
-  ounces = row.ounces_at(try @fish[Int(row.kind)].cents)
-  if ounces > row.ounces and row.stage() is :to_cut and @today == row.kind.day {
-    ounces
-  } else {
-    none
+  whole = row.ounces_at(try @fish[Int(row.kind)].cents)
+  if row.stage() is not :to_cut or @today != row.kind.day { return none }
+  var ounces = row.ounces
+  while ounces < whole and @fits(row.kind, ounces + 1 - row.ounces) { ounces += 1 }
+  if ounces > row.ounces and (ounces == whole or ounces - row.ounces >= 4) { ounces } else { none }
+}
+
+fn Model.short_by(self, row: Row) -> Int {
+  first_cents = @fish[Int(row.kind)].first_cents else return 0
+  max(row.ounces_at(first_cents) - row.ounces, 0)
+}
+
+fn Model.figures(self, kind: Kind) -> Figures? {
+  catch_ounces = try @fish[Int(kind)].catch_ounces
+  short = @rows.filter(row => row.kind == kind and @short_by(row) > 0)
+  Figures {
+    catch_ounces,
+    left: catch_ounces - @given(kind),
+    short_orders: short.size,
+    short_ounces: short.sum(row => @short_by(row)),
   }
 }
 
@@ -132,18 +172,30 @@ fn Model.apply(edit self, step: Step) -> Bool {
   match step {
     :order(who, kind, terms) => {
       if not @is_open(kind) { return false }
+      if terms.order.ounces > (@rows[position(who, kind)].order?.ounces else 0) {
+        @queue.retain(entry => entry != (who, kind))
+        @queue.push((who, kind))
+      }
+
       @rows[position(who, kind)].order = terms.order
     }
     :withdraw(who, kind) => {
       if @rows[position(who, kind)].order is not none and not @is_open(kind) { return false }
       @rows[position(who, kind)].order = none
     }
-    :post(kind, level) => {
+    :post(kind, level, haul) => {
       if not @is_open(kind) or @today != kind.day { return false }
-      @fish[Int(kind)].cents = level.price.units
-      for edit row in @rows {
-        if row.kind == kind { row.ounces = row.ounces_at(level.price.units) }
+      cents = level.price.units
+      @fish[Int(kind)] = ModelFish { cents, first_cents: cents, catch_ounces: haul.ounces }
+      for (who, _) in @queue.filter(entry => entry.1 == kind) {
+        ounces = @rows[position(who, kind)].ounces_at(cents)
+        if @fits(kind, ounces) { @rows[position(who, kind)].ounces = ounces }
       }
+    }
+    :change_catch(kind, haul) => {
+      if @fish[Int(kind)].cents is none or @today != kind.day { return false }
+      if haul.ounces is some(most) and most < @given(kind) { return false }
+      @fish[Int(kind)].catch_ounces = haul.ounces
     }
     :lower(kind, level) => {
       if @today != kind.day or level.price.units >= (@fish[Int(kind)].cents else 0) { return false }
@@ -193,9 +245,13 @@ fn Model.apply(edit self, step: Step) -> Bool {
 }
 
 // The day that this customer is emailed about, after a step that changed something.
-fn Model.mail_for(self, who: Who, step: Step) -> Int? {
+fn Model.mail_for(self, before: Model, who: Who, step: Step) -> Int? {
   match step {
-    :post(kind, _) | :call_off(kind) if @rows[position(who, kind)].order is not none => kind.day
+    :change_catch(kind, _) => {
+      row = @rows[position(who, kind)]
+      if (@offer(row) else 0) > (before.offer(row) else 0) { kind.day } else { none }
+    }
+    :post(kind, _, _) | :call_off(kind) if @rows[position(who, kind)].order is not none => kind.day
     :lower(kind, _) if @offer(@rows[position(who, kind)]) is not none => kind.day
     :set_ran_out(whose, kind, _) | :undo_hand_over(whose, kind) if whose == who => kind.day
     else => none
@@ -247,11 +303,16 @@ fn Scene.apply(edit self, model: Model, step: Step) -> Bool {
       seen = Seen.of(model.rows[position(who, kind)].order else Terms.firm.order)
       @customers[Int(who)].post_call(Server.orders.withdraw(@fish_ids[Int(kind)], seen))
     }
-    :post(kind, level) => @flo.post_call(Server.prices.post(@fish_ids[Int(kind)], level.price))
+    :post(kind, level, haul) =>
+      @flo.post_call(Server.prices.post(@fish_ids[Int(kind)], level.price, CatchForm(haul.ounces)))
+    :change_catch(kind, haul) => @flo.post_call(
+      changing_catch(@fish_ids[Int(kind)], model.fish[Int(kind)].catch_ounces, haul.ounces)
+    )
     :lower(kind, level) => @flo.post_call(Server.prices.lower(@fish_ids[Int(kind)], level.price))
     :call_off(kind) => @flo.post_call(Server.listing.call_off(@fish_ids[Int(kind)]))
     :take_offer(who, kind) => {
-      most = model.rows[position(who, kind)].ounces_at(model.fish[Int(kind)].cents else 0)
+      row = model.rows[position(who, kind)]
+      most = model.offer(row) else row.ounces_at(model.fish[Int(kind)].cents else 0)
       offer = Offer {
         ounces: Ounces.of(most) else 1,
         cost: amounts.Usd.units(model.cost(kind, most)),
@@ -301,7 +362,10 @@ fn Scene.check_lists(self, model: Model, who: Who, day: Int) {
   undoable = @flo.send(Server.pickups.list(market_days[day])).undoable
   expect undoable.has(bag.customer_id) == (model.visit_to_undo(who, day) is not none)
 
-  lines = @flo.send(Server.cutting.list(market_days[day])).fish.flat_map(fish => fish.lines)
+  list = @flo.send(Server.cutting.list(market_days[day]))
+  expect rows.map(row => list.figures.get(@fish_ids[Int(row.kind)]))
+    == rows.map(row => model.figures(row.kind))
+  lines = list.fish.flat_map(fish => fish.lines)
   expect lines.filter(line => line.customer == who.name).map(line => line.portion) == portions
 
   mine = @customers[Int(who)].send(Server.receipts.mine())
@@ -313,6 +377,13 @@ fn Scene.check_lists(self, model: Model, who: Who, day: Int) {
   expect receipt.orders.map(own => own.order) == ordered.filter_map(row => row.order)
   expect receipt.orders.map(own => own.offer.map(it => Int(it.ounces)))
     == ordered.map(row => model.offer(row))
+  for i, own in receipt.orders {
+    (row, fish) = (ordered[i], model.fish[Int(ordered[i].kind)])
+    expect own.is_short == (model.short_by(row) > 0)
+    expect (own.outcome is :sold_out) == (own.is_short and row.ounces == 0)
+    expect own.has_catch == (fish.catch_ounces is not none)
+    expect own.is_at_first_price == (fish.cents == fish.first_cents)
+  }
 
   open = ordered.filter(row => model.is_open(row.kind)).filter_map(row => row.order)
   expect receipt.undecided.units == open.sum(order => order.ounces * order.limit.units / 16)
@@ -332,6 +403,14 @@ fn check_mail(since: Checkpoint, model: Model, who: Who, expected_day: Int?) {
   expect fish_lines.size == rows.count(row => row.order is not none)
   expect cents_before(".", fish_lines) == cents
   expect cents_before(", already paid.", fish_lines) == rows.sum(row => row.paid?.1 else 0)
+
+  expect fish_lines.count(line => line.ends_with(": sold out before your turn."))
+    == rows.count(row => row.ounces == 0 and model.short_by(row) > 0)
+  offered = rows.filter(row => model.offer(row) is not none).map(row => model.fish[Int(row.kind)])
+  expect lines
+      .filter(line => line.contains("you can ask for"))
+      .map(line => (line.contains("come down"), line.contains("isn't held")))
+    == offered.map(fish => (fish.cents != fish.first_cents, fish.catch_ounces is not none))
 }
 
 // Adds up the amounts that are followed by just this ending.
@@ -354,7 +433,7 @@ fn compare(steps: [Step]) {
           since,
           model,
           who,
-          if model != before { model.mail_for(who, step) } else { none },
+          if model != before { model.mail_for(before, who, step) } else { none },
         )
         for day in 0..market_days.size {
           scene.check_lists(model, who, day)
@@ -386,22 +465,24 @@ test "any afternoon at a busy stall agrees with the model" (
   terms: [Terms; 6],
   cod: Level,
   hake: Level,
+  hauls: [Haul; 2],
   steps: Steps,
 ) with scenarios {
   set_time_limit(5m)
   morning =
     Model {}.rows.map(row => Step.order(row.who, row.kind, terms[position(row.who, row.kind)]))
-  compare(morning + [Step.post(:cod, cod), Step.post(:hake, hake)] + steps)
+  compare(morning + [Step.post(:cod, cod, hauls[0]), Step.post(:hake, hake, hauls[1])] + steps)
 }
 
 const full_week: List<Step> = [
   :order(:ann, :cod, :thrifty), :order(:ann, :hake, :lavish), :order(:ann, :tuna, :firm),
   :order(:bo, :cod, :firm), :order(:bo, :hake, :tiny), :withdraw(:bo, :hake),
-  :post(:cod, :high), :hand_over(:ann, :cod), :post(:hake, :high), :lower(:cod, :middle),
-  :take_offer(:bo, :cod), :set_wrapped(:bo, :cod, true), :set_ran_out(:bo, :cod, true),
-  :hand_over(:ann, :cod), :undo_hand_over(:ann, :cod), :restart, :next_market,
-  :post(:tuna, :low), :call_off(:tuna), :hand_over(:ann, :tuna), :hand_over(:ann, :cod),
-  :undo_hand_over(:ann, :cod), :undo_hand_over(:ann, :cod), :set_ran_out(:bo, :cod, false),
+  :post(:cod, :high, :plenty), :hand_over(:ann, :cod), :post(:hake, :high, :plenty),
+  :lower(:cod, :middle), :take_offer(:bo, :cod), :set_wrapped(:bo, :cod, true),
+  :set_ran_out(:bo, :cod, true), :hand_over(:ann, :cod), :undo_hand_over(:ann, :cod), :restart,
+  :next_market, :post(:tuna, :low, :plenty), :change_catch(:tuna, :poor), :call_off(:tuna),
+  :hand_over(:ann, :tuna), :hand_over(:ann, :cod), :undo_hand_over(:ann, :cod),
+  :undo_hand_over(:ann, :cod), :set_ran_out(:bo, :cod, false),
 ]
 
 test "a week with a step of every kind agrees with the model" with scenarios { compare(full_week) }
@@ -409,3 +490,15 @@ test "a week with a step of every kind agrees with the model" with scenarios { c
 test "a week in which each step is sent twice agrees with the model" with scenarios {
   compare(full_week.flat_map(step => List.filled(if step is :next_market { 1 } else { 2 }, step)))
 }
+
+const short_week: List<Step> = [
+  :order(:ann, :cod, :firm), :order(:bo, :cod, :firm), :order(:ann, :cod, :thrifty),
+  :order(:bo, :hake, :firm), :order(:ann, :hake, :thrifty), :order(:bo, :hake, :lavish),
+  :post(:cod, :middle, :poor), :take_offer(:ann, :cod), :change_catch(:cod, :scant),
+  :change_catch(:cod, :fair), :restart, :lower(:cod, :low), :take_offer(:ann, :cod),
+  :post(:hake, :high, :scant), :set_ran_out(:bo, :hake, true), :take_offer(:ann, :hake),
+  :change_catch(:hake, :plenty), :hand_over(:ann, :cod), :change_catch(:cod, :plenty), :next_market,
+  :take_offer(:ann, :hake), :change_catch(:hake, :fair),
+]
+
+test "a week of short catches agrees with the model" with scenarios { compare(short_week) }

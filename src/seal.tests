@@ -8,7 +8,7 @@ import ./account { joined }
 import ./board { fishmonger, friday, list_fish, monday, wait_days }
 import ./main { play }
 import ./orders { a_pound, changing, ordering, place, two_pounds }
-import ./prices { lower_price, post_price }
+import ./prices { changing_catch, lower_price, post_price }
 
 with scenarios
 
@@ -98,6 +98,46 @@ test "walking a price down doesn't find the limit of an order that dropped or sh
     }
 
     pickups.collect(flo, "ann")
+    access.send_the_hard_writes(flo, bo)
+  })
+}
+
+test "with a short catch, a dropped order still looks like no order" {
+  set_time_limit(5m)
+  two_worlds.run(play, worlds => {
+    (flo, ann, bo) = (fishmonger(), joined("ann"), joined("bo"))
+    cod = list_fish(flo, "Cod")
+    _ = worlds.secretly(
+      owner: ann,
+      outsiders: [flo, bo, anonymous()],
+      () => ann.post_call(ordering(cod, 16, 22.00)),
+    )
+    place(bo, cod, 32, 28.00)
+    flo.send(Server.prices.post(cod, 25.00, CatchForm(7)))
+    lower_price(flo, cod, 20.00)
+    _ = flo.send(changing_catch(cod, 7, 20))
+    bo.send(Server.offers.accept(cod, Seen.of(offers.Offer { ounces: 20, cost: 25.00 })))
+    _ = flo.send(Server.cutting.list(monday))
+    access.send_the_hard_writes(flo, bo)
+  })
+}
+
+test "nobody else can tell whose order is short" {
+  set_time_limit(5m)
+  two_worlds.run(play, worlds => {
+    (flo, ann, bo, cy) = (fishmonger(), joined("ann"), joined("bo"), joined("cy"))
+    cod = list_fish(flo, "Cod")
+    _ = worlds.secretly_either(
+      owner: ann,
+      outsiders: [flo, bo, anonymous()],
+      () => ann.post_call(ordering(cod, 32, 28.00)),
+      () => cy.post_call(ordering(cod, 32, 30.00)),
+    )
+
+    place(bo, cod, 8, 28.00)
+    flo.send(Server.prices.post(cod, 25.00, CatchForm(16)))
+    _ = flo.send(changing_catch(cod, 16, 64))
+    _ = flo.send(Server.cutting.list(monday))
     access.send_the_hard_writes(flo, bo)
   })
 }
