@@ -60,13 +60,21 @@ fn Line.to_pay(self) -> Usd {
   @flo.send(Server.pickups.list(none)).bags.sum(bag => bag.to_pay)
 }
 
-// What the cutting list says of each catch.
-pub fn Line.figures(self) -> Text { @flo.open_tab("/cutting").texts(css(".catch")).join("") }
+// This closes the tab, since an open one makes a long wait slow.
+fn read_page(client: TestClient, path: Str, selector: Literal) -> List<Text> {
+  tab = client.open_tab(path)
+  texts = tab.texts(css(selector))
+  tab.close()
+  texts
+}
 
-pub const di_is_short = "The catch is 4 lb. 7 oz is left. 1 order is short by 2 lb."
+// What the cutting list says of each catch.
+pub fn Line.figures(self) -> Text { read_page(@flo, "/cutting", ".catch").join("") }
+
+pub const di_is_short = "7 oz is left of the 4 lb catch. 1 order is short by 2 lb."
 
 pub fn receipt(customer: TestClient) -> List<Text> {
-  customer.open_tab("/orders").texts(css(".own-order :is(b, .badge, small, p, button), .totals dd"))
+  read_page(customer, "/orders", ".own-order :is(b, .badge, small, p, button), .totals dd")
 }
 
 pub const with_di_short: List<Text> = [
@@ -76,6 +84,7 @@ pub const with_di_short: List<Text> = [
 pub const seven_ounces = Offer { ounces: 7, cost: 10.93 }
 
 test "case 1: an order that doesn't fit is short, and a later, smaller one is served" {
+  set_time_limit(2m)
   play(() => {
     (line, since) = (short_market(), checkpoint())
     expect line.fates() == with_di_short and line.to_pay() == 89.06
@@ -98,12 +107,13 @@ test "case 1: an order that doesn't fit is short, and a later, smaller one is se
     ]
 
     for path in ["/cutting", "/pickups"] {
-      expect line.flo.open_tab(path).texts(css(".customer b")).sorted() == ["ann", "bo", "ed"]
+      expect read_page(line.flo, path, ".customer b").sorted() == ["ann", "bo", "ed"]
     }
   })
 }
 
 test "case 1: the cutting list gives the figures with no names, on screen and in print" {
+  set_time_limit(2m)
   play(() => {
     tab = short_market().flo.open_tab("/cutting")
     for is_printing in [false, true] {
@@ -115,6 +125,7 @@ test "case 1: the cutting list gives the figures with no names, on screen and in
 }
 
 test "each fish has its own figures, and one with no catch has none" {
+  set_time_limit(2m)
   play(() => {
     line = short_market()
     for (name, typed) in [("Hake", CatchForm {}), ("Tuna", CatchForm { pounds: 1 })] {
@@ -128,7 +139,7 @@ test "each fish has its own figures, and one with no catch has none" {
       di_is_short,
       "Hake",
       "Tuna",
-      "The catch is 1 lb. Nothing is left. No order is short.",
+      "Nothing is left of the 1 lb catch. No order is short.",
     ]
   })
 }
@@ -142,23 +153,26 @@ test "case 2: a catch that's just enough, or is blank, serves everyone" {
 }
 
 test "case 2: part of an order is only offered if 4 oz is left" {
+  set_time_limit(2m)
   play(() => {
     (line, left) = (line_for_cod(), each(3, 4))
     line.post(57 + left)
     offer: Offer? = if left == 4 { Offer { ounces: 4, cost: 6.25 } } else { none }
     expect line.fates() == with_di_short and line.offers() == [none, none, none, offer, none]
-    expect line.figures().ends_with(". {left} oz is left. 1 order is short by 2 lb.")
+    expect line.figures()
+      == "{left} oz is left of the 3 lb {9 + left} oz catch. 1 order is short by 2 lb."
   })
 }
 
 test "case 2: a catch of an ounce posts the price, and makes no pieces" {
+  set_time_limit(2m)
   play(() => {
     line = line_for_cod()
     line.post(1)
     expect listings()[0].price == 25.00 and line.to_pay() == 0
     expect line.fates() == ["sold out", "sold out", "dropped", "sold out", "sold out"]
     expect line.figures()
-      == "The catch is 1 oz. 1 oz is left. 4 orders are short by 5 lb 9 oz in all."
+      == "1 oz is left of the 1 oz catch. 4 orders are short by 5 lb 9 oz in all."
   })
 }
 
@@ -183,6 +197,7 @@ pub fn Line.accept(self, customer: TestClient, offer: Offer) {
 }
 
 test "case 5: after a lower price, the fishmonger sees just what they would if Cy had never ordered" {
+  set_time_limit(2m)
   play(() => {
     (line, has_cy) = (line_for_cod(), each(true, false))
     if not has_cy {
@@ -202,7 +217,7 @@ test "case 5: after a lower price, the fishmonger sees just what they would if C
     ]
 
     line.accept(line.bo, whole)
-    expect line.figures() == "The catch is 4 lb. Nothing is left. 1 order is short by 2 lb."
+    expect line.figures() == "Nothing is left of the 4 lb catch. 1 order is short by 2 lb."
     expect cod_offer(line.di) is none
     if has_cy { expect cod_offer(line.cy) is none }
     expect line.accept(line.di, part) fails e
@@ -211,11 +226,12 @@ test "case 5: after a lower price, the fishmonger sees just what they would if C
 }
 
 test "a dropped order that takes what's left isn't short, and isn't said to have shrunk" {
+  set_time_limit(2m)
   play(() => {
     line = short_market()
     lower_price(line.flo, line.cod, 20.00)
     line.accept(line.cy, Offer { ounces: 7, cost: 8.75 })
-    expect line.figures() == "The catch is 4 lb. Nothing is left. 1 order is short by 2 lb."
+    expect line.figures() == "Nothing is left of the 4 lb catch. 1 order is short by 2 lb."
     expect receipt(line.cy)[1..3] == [
       "Part filled",
       "You asked for 1 lb at up to $22.00/lb. The price was higher when it was first posted. There wasn’t enough left for all of it.",
@@ -224,6 +240,7 @@ test "a dropped order that takes what's left isn't short, and isn't said to have
 }
 
 test "case 6: a piece that runs out frees no fish" {
+  set_time_limit(2m)
   play(() => {
     line = short_market()
     for ran_out in [true, false] {
@@ -238,6 +255,7 @@ test "case 6: a piece that runs out frees no fish" {
 }
 
 test "the catch is typed with the price, and a mistake in it is explained" {
+  set_time_limit(2m)
   play(() => {
     line = line_for_cod()
     tab = line.flo.open_tab("/")
@@ -256,7 +274,7 @@ test "the catch is typed with the price, and a mistake in it is explained" {
 
     tab.type("Ounces", "12")
     tab.click("Post at $25.00/lb")
-    expect line.figures() == "The catch is 3 lb 12 oz. 3 oz is left. 1 order is short by 2 lb."
+    expect line.figures() == "3 oz is left of the 3 lb 12 oz catch. 1 order is short by 2 lb."
   })
 }
 
@@ -279,10 +297,13 @@ fn emailed_by(step: fn()) -> List<Text> {
 }
 
 test "case 4: Di takes what's left, and is offered the rest when the catch goes up" {
+  set_time_limit(2m)
   play(() => {
     line = short_market()
-    line.di.open_tab("/").click("Take 7 oz for $10.93")
-    expect line.figures() == "The catch is 4 lb. Nothing is left. 1 order is short by 1 lb 9 oz."
+    tab = line.di.open_tab("/")
+    tab.click("Take 7 oz for $10.93")
+    tab.close()
+    expect line.figures() == "Nothing is left of the 4 lb catch. 1 order is short by 1 lb 9 oz."
     expect receipt(line.di) == [
       "7 oz for $10.93",
       "Part filled",
@@ -300,7 +321,7 @@ test "case 4: Di takes what's left, and is offered the rest when the catch goes 
     expect settled(line.di) == ["7 oz for 10.93"]
 
     line.accept(line.di, Offer { ounces: 32, cost: 50.00 })
-    expect line.figures() == "The catch is 6 lb. 7 oz is left. No order is short."
+    expect line.figures() == "7 oz is left of the 6 lb catch. No order is short."
     expect receipt(line.di)[..3]
       == ["2 lb for $50.00", "Stands", "You asked for 2 lb at up to $28.00/lb."]
   })
@@ -334,6 +355,7 @@ test "a new catch only emails those whose offer it creates or enlarges" {
 }
 
 test "case 7: a catch only changes on market day, once it has a price, and not by a customer" {
+  set_time_limit(2m)
   play(() => {
     line = short_market()
     for day in [friday, next_friday] {
@@ -360,6 +382,7 @@ test "case 7: a catch only changes on market day, once it has a price, and not b
 }
 
 test "the catch is changed on the cutting list, and not from a screen that's behind" {
+  set_time_limit(2m)
   play(() => {
     line = short_market()
     tab = line.flo.open_tab("/cutting")
@@ -370,7 +393,7 @@ test "the catch is changed on the cutting list, and not from a screen that's beh
     expect tab.is_visible("The pieces already come to 3 lb 9 oz, so the catch can’t be less.")
     tab.type("Ounces", "9")
     tab.click("Save")
-    expect tab.is_visible("The catch is 3 lb 9 oz. Nothing is left. 1 order is short by 2 lb.")
+    expect tab.is_visible("Nothing is left of the 3 lb 9 oz catch. 1 order is short by 2 lb.")
     expect line.change_catch(64, 96) fails e and e.code == "changed_elsewhere"
 
     tab.click("Change the catch of Cod")

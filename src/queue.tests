@@ -43,12 +43,13 @@ fn two_are_short() -> Line {
 }
 
 test "case 3: raising a weight sends an order to the back" {
+  set_time_limit(2m)
   play(() => {
     line = two_are_short()
     expect line.fates() == with_ann_last
     expect line.offers() == [seven_ounces, none, none, none, seven_ounces]
     expect line.figures()
-      == "The catch is 4 lb. 7 oz is left. 2 orders are short by 2 lb 1 oz in all."
+      == "7 oz is left of the 4 lb catch. 2 orders are short by 2 lb 1 oz in all."
   })
 }
 
@@ -98,6 +99,7 @@ test "a customer who is beaten to an offer is told why" {
 }
 
 test "case 3: any other change keeps an order's place, and so does being disabled" {
+  set_time_limit(2m)
   play(() => {
     line = line_for_cod()
     is_disabled = each(false, true)

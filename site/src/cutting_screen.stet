@@ -74,9 +74,11 @@ view FishSection(fish: FishToCut, figures: Figures?, disabled: Set<Text>, is_mar
           "{total_weight(filled)} in {filled.size.with_noun("piece", "pieces")}, at {per_pound(price)}"
         }
       </p>
-      if is_market_day { <CatchButton fish={fish} saved={figures?.catch_ounces}/> }
     </header>
-    if figures is some(shown) { <p class="catch">{describe_catch(shown)}</p> }
+    <div class="row">
+      if figures is some(shown) { <span class="catch">{describe_catch(shown)}</span> }
+      if is_market_day { <CatchButton fish={fish} saved={figures?.catch_ounces}/> }
+    </div>
     if not fish.lines.is_empty() {
       <CuttingTable fish={fish} disabled={disabled} is_market_day={is_market_day}/>
     }
@@ -106,5 +108,5 @@ fn describe_catch(figures: Figures) -> Text {
     else => "{figures.short_orders} orders are short by {weight(figures.short_ounces)} in all"
   }
 
-  "The catch is {weight(figures.catch_ounces)}. {left} is left. {short}."
+  "{left} is left of the {weight(figures.catch_ounces)} catch. {short}."
 }
