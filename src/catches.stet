@@ -3,7 +3,7 @@ import calls
 import time { Date }
 import ../share/amounts { Catch, max_catch_pounds, ounces_per_pound, weight }
 import ../share/catch_form { CatchForm }
-import ./state { Cuts, OrderKey, State }
+import ./state { Cuts, OrderKey, Shorts, State }
 
 // Returns none if the form is blank.
 pub fn read_form(form: CatchForm) -> Catch? {
@@ -22,9 +22,21 @@ pub fn read_form(form: CatchForm) -> Catch? {
   total
 }
 
+// A proof can follow a sum over the whole table through each change to it.
+pub spec fn total(cuts: Cuts, fish_id: Int) -> Int {
+  cuts.entries().sum(row => if row.0.0 == fish_id { row.1.ounces } else { 0 })
+}
+
 // This includes those that are collected or ran out.
 pub fn weight_of_pieces(cuts: Cuts, fish_id: Int) -> Int {
-  cuts.all().under(fish_id).to_list().sum(((_, cut)) => cut.ounces)
+  claim result == total(cuts, fish_id)
+
+  rows = cuts.all().under(fish_id).to_list()
+  spec of_this_fish = cuts.entries().filter(row => row.0.0 == fish_id)
+  prove rows.strictly_sorted((a, b) => a.0 < b.0)
+  prove of_this_fish.strictly_sorted((a, b) => a.0 < b.0)
+  proof same_members_sorted(rows, of_this_fish, (a, b) => a.0 < b.0)
+  rows.sum(row => row.1.ounces)
 }
 
 // Returns none if there's enough for everyone.
@@ -33,31 +45,34 @@ pub fn left(db: State, fish_id: Int) -> Int? {
 }
 
 // What the order stood to get at the first price, less its piece, if that's more than nothing.
-pub fn short_by(db: State, key: OrderKey) -> Int {
-  stood_to_get = db.shorts.get(key) else return 0
-  max(stood_to_get - (db.cuts.get(key)?.ounces else 0), 0)
+pub fn short_by(shorts: Shorts, cuts: Cuts, key: OrderKey) -> Int {
+  stood_to_get = shorts.get(key) else return 0
+  max(stood_to_get - (cuts.get(key)?.ounces else 0), 0)
 }
 
-// All that the fishmonger is told of the orders that are short.
-pub data Figures { catch_ounces: Catch, left: Int, short_orders: Int, short_ounces: Int }
-
-// By the id of each of that day's fish that has a catch.
-pub fn figures_on(db: State, day: Date) -> Map<Int, Figures> {
-  var found = Map<Int, Figures>()
-  for id in db.fish.all_with_key(it => it.day, day).keys() {
-    if figures_of(db, id) is some(figures) { found[id] = figures }
-  }
-
-  found
+// How many of the fish's orders are short, and by how many ounces in all.
+pub fn shortfall(shorts: Shorts, cuts: Cuts, fish_id: Int) -> (Int, Int) {
+  gaps = shorts.keys_in(:under(fish_id)).map(key => short_by(shorts, cuts, key))
+  (gaps.count(gap => gap > 0), gaps.sum())
 }
 
-fn figures_of(db: State, fish_id: Int) -> Figures? {
+// The last two are all that the fishmonger is told of the orders that are short.
+pub data Figures {
+  fish_id: Int,
+  catch_ounces: Catch,
+  left: Int,
+  short_orders: Int,
+  short_ounces: Int,
+}
+
+// This leaves out a fish that has no catch.
+pub fn figures_on(db: State, day: Date) -> List<Figures> {
+  found = db.fish.all_with_key(it => it.day, day).keys().map(id => figures_of(db, id))
+  found.filter_map(figures => figures)
+}
+
+pub fn figures_of(db: State, fish_id: Int) -> Figures? {
   catch_ounces = try db.fish.get(fish_id)?.catch_ounces
-  gaps = db.shorts.keys_in(:under(fish_id)).map(key => short_by(db, key))
-  Figures {
-    catch_ounces,
-    left: try left(db, fish_id),
-    short_orders: gaps.count(gap => gap > 0),
-    short_ounces: gaps.sum(),
-  }
+  (short_orders, short_ounces) = shortfall(db.shorts, db.cuts, fish_id)
+  Figures { fish_id, catch_ounces, left: try left(db, fish_id), short_orders, short_ounces }
 }

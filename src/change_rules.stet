@@ -5,6 +5,7 @@ import server/saved_state { Tx }
 import ./access
 import ./calendar
 import ./catches
+import ./queue
 import ./roles { Role }
 import ./state { Cut, OrderKey, State, kind_of }
 
@@ -151,13 +152,12 @@ fn has_its_place(before: State, after: State, key: OrderKey) -> Bool {
   place = after.places.get(key)
   ounces = ounces_ordered(after, key) else return place is none
   if ounces <= (ounces_ordered(before, key) else 0) { return place == before.places.get(key) }
-  last = before.places.all_by(it => it.in_line).under(key.0).reversed().limit(1).values().first()
-  (place else 0) > (last else 0)
+  (place else 0) > queue.last_place(before.places, key.0)
 }
 
 fn ounces_ordered(db: State, key: OrderKey) -> Int? {
   sealed = try db.orders.get(key)
-  try sealed.read(private_rows.read_as(sealed.owner))?.ounces
+  try sealed.read(private_rows.read_as(key.1))?.ounces
 }
 
 // ## Cuts

@@ -20,9 +20,7 @@ pub Line is fields.Fields
 
 // A fish that has no price has no lines.
 pub data FishToCut { key id: Int, name: Text, price: Price?, lines: List<Line> }
-
-// `figures` is by fish, and only has those with a catch.
-pub data CuttingList { days: DayChoice, fish: List<FishToCut>, figures: Map<Int, Figures> }
+pub data CuttingList { days: DayChoice, fish: List<FishToCut>, figures: List<Figures> }
 
 export query list(_: Staff, db: State, now: Now, day: Date?) -> CuttingList {
   days = market_days.choose(db, day, calendar.today(db.stall, now))

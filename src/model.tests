@@ -140,10 +140,11 @@ fn Model.short_by(self, row: Row) -> Int {
   max(row.ounces_at(first_cents) - row.ounces, 0)
 }
 
-fn Model.figures(self, kind: Kind) -> Figures? {
+fn Model.figures(self, kind: Kind, fish_id: Int) -> Figures? {
   catch_ounces = try @fish[Int(kind)].catch_ounces
   short = @rows.filter(row => row.kind == kind and @short_by(row) > 0)
   Figures {
+    fish_id,
     catch_ounces,
     left: catch_ounces - @given(kind),
     short_orders: short.size,
@@ -363,8 +364,7 @@ fn Scene.check_lists(self, model: Model, who: Who, day: Int) {
   expect undoable.has(bag.customer_id) == (model.visit_to_undo(who, day) is not none)
 
   list = @flo.send(Server.cutting.list(market_days[day]))
-  expect rows.map(row => list.figures.get(@fish_ids[Int(row.kind)]))
-    == rows.map(row => model.figures(row.kind))
+  expect list.figures == rows.filter_map(row => model.figures(row.kind, @fish_ids[Int(row.kind)]))
   lines = list.fish.flat_map(fish => fish.lines)
   expect lines.filter(line => line.customer == who.name).map(line => line.portion) == portions
 

@@ -29,6 +29,16 @@ pub fn wish_of(db: State, key: OrderKey, today: Date) -> Wish? {
 
 // `left` is none if there's enough for everyone.
 pub fn Wish.offered(self, left: Int?) -> Ounces? {
+  claim if result is some(ounces) { @has < ounces <= @wants }
+  claim match left {
+    some(spare) if @wants - @has > spare => if spare >= 4 {
+      result == @has + spare
+    } else {
+      result is none
+    }
+    else => result == @wants
+  }
+
   spare = left else return @wants
   if @wants - @has <= spare { return @wants }
   if spare >= smallest_part { @has + spare } else { none }

@@ -88,7 +88,8 @@ fn summary(db: State, notice: Notice, now: Moment) -> Text {
   for key in access.order_keys(db, notice.customer_id) {
     fish = db.fish.get(key.0) else panic("a fish is never removed")
     if fish.day != notice.day { continue }
-    outcome = outcome_of(fish, db.cuts.get(key), catches.short_by(db, key) > 0, today)
+    outcome =
+      outcome_of(fish, db.cuts.get(key), catches.short_by(db.shorts, db.cuts, key) > 0, today)
     text += "{fish.name}: {describe(outcome)}.\n"
     if outcome is :filled(portion) { portions.push(portion) }
     if offers.offer_for(db, key, today) is some(offer) {

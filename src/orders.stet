@@ -37,7 +37,7 @@ export query mine(user: User, db: State, now: Now) -> List<OwnOrder> {
 pub fn look_up(db: State, user: User, fish_id: Int, today: Date) -> OwnOrder? {
   (fish, order) = (try db.fish.get(fish_id), try access.own_order(db, user, fish_id))
   key = (fish_id, user.id)
-  is_short = catches.short_by(db, key) > 0
+  is_short = catches.short_by(db.shorts, db.cuts, key) > 0
   OwnOrder {
     fish_id,
     fish_name: fish.name,
@@ -59,6 +59,8 @@ export mutation save(
   fish_id: Int,
   change: Edit<OrderForm?>,
 ) -> OrderForm? {
+  require user.id == tx.user_id  // The server supplies both, but a proof doesn't know that.
+
   // A customer's order for an open fish is saved as they typed it, unless their form is out of
   // date.
   claim if not access.is_fishmonger(user)

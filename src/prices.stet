@@ -3,12 +3,13 @@ import calls { Edit }
 import server/backend { Staff, Tx }
 import ../share/amounts { Price, per_pound, weight }
 import ../share/catch_form { CatchForm }
+import ./access
 import ./calendar
 import ./catches
 import ./offers
 import ./order_mail
 import ./queue
-import ./state { Fish, State }
+import ./state { Fish, OrderKey, State }
 
 // Nothing that refuses this depends on the orders, so a price can't be tried out.
 export mutation post(
@@ -25,6 +26,15 @@ export mutation post(
       and listed.day == calendar.today((old db).stall, tx.now)
       and catches.read_form(catch_form) returns _)
   claim if succeeds { db.fish.row(fish_id)?.status == :priced(price) }
+  claim if fails { identical(db, old db) }
+
+  // The catch is saved as it was typed, and shared out from the front of the queue.
+  claim if succeeds and catches.read_form(catch_form) returns typed {
+    in_line = queue.turns(State { ..old db, fish: db.fish }, fish_id)
+    db.fish.row(fish_id)?.catch_ounces == typed
+      and queue.is_served_in_turn(db.cuts, db.shorts, in_line, typed)
+      and queue.only_serves(db.cuts, (old db).cuts, db.shorts, (old db).shorts, in_line)
+  }
 
   fish = todays_fish(db, fish_id, tx.now)
   if fish.status is :priced(posted) {
@@ -34,8 +44,17 @@ export mutation post(
   catch_ounces = catches.read_form(catch_form)
   db.fish.put(fish_id, Fish { ..fish, status: :priced(price), catch_ounces, first_price: price })
   turns = queue.turns(db, fish_id)
-  queue.serve(edit db.cuts, edit db.shorts, turns, catch_ounces)
+  queue.serve(edit db.cuts, edit db.shorts, fish_id, turns, catch_ounces)
   order_mail.tell_all_who_ordered(edit db, edit tx, fish_id, fish.day)
+  prove queue.are_those_that_stand(turns, db, fish_id)
+    and queue.is_first_come_first(turns, db)
+    and queue.is_served_in_turn(db.cuts, db.shorts, turns, catch_ounces)
+  prove every key: OrderKey {
+    if key.0 == fish_id and access.weight_at_posted_price(db, key) is some(ounces) {
+      db.cuts.has(key)
+        or (db.shorts.has(key) and catches.left(db, fish_id) is some(spare) and ounces > spare)
+    }
+  }
 }
 
 // This makes each piece that hasn't been collected cheaper, and changes no weights.
@@ -70,6 +89,18 @@ export mutation change_catch(
   fish_id: Int,
   change: Edit<CatchForm>,
 ) -> CatchForm {
+  claim identical(db.cuts, (old db).cuts)
+
+  // On market day, any catch that covers the pieces is saved, unless the form is out of date.
+  claim if (old db).fish.row(fish_id) is some(listed)
+      and listed.price() is not none
+      and listed.day == calendar.today((old db).stall, tx.now)
+      and change.over(CatchForm(listed.catch_ounces)) returns form
+      and catches.read_form(form) returns typed
+      and (typed is none or (typed else 0) >= catches.total((old db).cuts, fish_id)) {
+    succeeds and db.fish.row(fish_id) == Fish { ..listed, catch_ounces: typed }
+  }
+
   if db.listed_fish(fish_id).price() is none {
     fail calls.invalid("A catch can only be changed once its price is posted.")
   }

@@ -1,18 +1,24 @@
 // The order in which a fish's orders are served.
 import ../share/amounts { Catch, Ounces }
 import ./access
+import ./catches
 import ./state { Cut, Cuts, OrderKey, Places, Shorts, State }
 
 // This counts and doesn't read the clock, so two orders never tie, and a clock that's set back lets
 // nobody in front.
 pub fn send_to_back(edit places: Places, key: OrderKey) {
-  claim places.differs_only_at(old places, key)
-  claim places.row(key) is some(place) and every other: OrderKey {
-    if other.0 == key.0 and (old places).row(other) is some(earlier) { earlier < place }
+  place = last_place(places, key.0) + 1
+  places.put(key, place)
+}
+
+// Returns 0 if nobody has one.
+pub fn last_place(places: Places, fish_id: Int) -> Int {
+  claim every key: OrderKey {
+    if key.0 == fish_id and places.row(key) is some(place) { place <= result }
   }
 
-  last = places.all_by(it => it.in_line).under(key.0).reversed().limit(1).values().first()
-  places.put(key, (last else 0) + 1)
+  last = places.all_by(it => it.in_line).under(fish_id).reversed().limit(1).to_list().first()
+  last?.1 else 0
 }
 
 // An order that stands, and the weight that it stands to get.
@@ -20,9 +26,78 @@ pub data Turn { key: OrderKey, ounces: Ounces }
 
 // The fish's orders that stand at its posted price, from the front of the queue.
 pub fn turns(db: State, fish_id: Int) -> List<Turn> {
-  standing = db.orders.keys_in(:under(fish_id))
-    .filter_map(key => Turn { key, ounces: try access.weight_at_posted_price(db, key) })
-  standing.sorted_by(turn => rank(db, turn.key))
+  claim are_those_that_stand(result, db, fish_id)
+  claim is_first_come_first(result, db)
+
+  sorted_by_rank(standing(db, fish_id), db)
+}
+
+pub spec fn are_those_that_stand(found: [Turn], db: State, fish_id: Int) -> Bool {
+  found.all_distinct(turn => turn.key)
+    and every turn in found {
+      turn.key.0 == fish_id and access.weight_at_posted_price(db, turn.key) == turn.ounces
+    }
+    and every key: OrderKey {
+      if key.0 == fish_id and access.weight_at_posted_price(db, key) is some(ounces) {
+        found.has(Turn { key, ounces })
+      }
+    }
+}
+
+fn standing(db: State, fish_id: Int) -> List<Turn> {
+  claim are_those_that_stand(result, db, fish_id)
+
+  var found = List<Turn>()
+  keys = db.orders.keys_in(:under(fish_id))
+  for done, key in keys {
+    invariant found.all_distinct(turn => turn.key)
+    invariant every turn in found {
+      keys[..done].has(turn.key) and access.weight_at_posted_price(db, turn.key) == turn.ounces
+    }
+
+    invariant every other in keys[..done] {
+      if access.weight_at_posted_price(db, other) is some(ounces) {
+        found.has(Turn { key: other, ounces })
+      }
+    }
+
+    if access.weight_at_posted_price(db, key) is some(ounces) { found.push(Turn { key, ounces }) }
+  }
+
+  found
+}
+
+// Each rank is only looked up once.
+fn sorted_by_rank(unsorted: [Turn], db: State) -> List<Turn> {
+  claim every turn in result { unsorted.has(turn) }
+  claim every turn in unsorted { result.has(turn) }
+  claim if unsorted.all_distinct(turn => turn.key) { result.all_distinct(turn => turn.key) }
+  claim is_first_come_first(result, db)
+
+  ranked = unsorted.map(turn => (rank(db, turn.key), turn)).sorted_by(row => row.0)
+  prove every row in ranked { row.0 == rank(db, row.1.key) }
+  prove every j in 0..ranked.size {
+    every i in 0..j { ranked[i].0 <= ranked[j].0 }
+  }
+
+  ranked.map(row => row.1)
+}
+
+pub spec fn is_first_come_first(in_line: [Turn], db: State) -> Bool {
+  every j in 0..in_line.size {
+    every i in 0..j { not is_ahead(db, in_line[j].key, in_line[i].key) }
+  }
+}
+
+pub spec fn is_ahead(db: State, one: OrderKey, other: OrderKey) -> Bool {
+  match (db.places.row(one), db.places.row(other)) {
+    (some(place), some(other_place)) => place < other_place
+    (none, some(_)) => true
+    (some(_), none) => false
+    (none, none) => db.tickets.row(one.1) is some(ticket)
+      and db.tickets.row(other.1) is some(other_ticket)
+      and ticket < other_ticket
+  }
 }
 
 // Orders from before there was a queue come first, by their tickets.
@@ -30,10 +105,85 @@ fn rank(db: State, key: OrderKey) -> (Int, Int) {
   (db.places.get(key) else 0, db.tickets.get(key.1) else panic("every account has a ticket"))
 }
 
+spec fn fits(ounces: Int, catch_ounces: Catch?) -> Bool {
+  if catch_ounces is some(most) { ounces <= most }
+}
+
+// What these orders take between them, if each is served that fits in what the earlier ones left.
+spec fn taken_by(in_line: [Turn], catch_ounces: Catch?) -> Int {
+  claim result >= 0 and fits(result, catch_ounces)
+
+  last = in_line.last() else return 0
+  earlier = taken_by(in_line[..in_line.size - 1], catch_ounces)
+  if fits(earlier + last.ounces, catch_ounces) { earlier + last.ounces } else { earlier }
+}
+
+pub spec fn is_served_in_turn(
+  cuts: Cuts,
+  shorts: Shorts,
+  in_line: [Turn],
+  catch_ounces: Catch?,
+) -> Bool {
+  every i, turn in in_line {
+    if fits(taken_by(in_line[..i], catch_ounces) + turn.ounces, catch_ounces) {
+      cuts.row(turn.key) == Cut { ounces: turn.ounces }
+    } else {
+      cuts.row(turn.key) is none and shorts.row(turn.key) == turn.ounces
+    }
+  }
+}
+
+// Each row is as it was, or else an order in the line has been given its piece or been left short.
+pub spec fn only_serves(
+  cuts: Cuts,
+  was_cut: Cuts,
+  shorts: Shorts,
+  was_short: Shorts,
+  in_line: [Turn],
+) -> Bool {
+  every key: OrderKey {
+    (cut, short) = (cuts.row(key), shorts.row(key))
+    (cut == was_cut.row(key) and short == was_short.row(key)) or any turn in in_line {
+      turn.key == key
+        and if cut is none {
+          was_cut.row(key) is none and short == turn.ounces
+        } else {
+          cut == Cut { ounces: turn.ounces } and short == was_short.row(key)
+        }
+    }
+  }
+}
+
 // An order that doesn't fit gets nothing, and a later, smaller one may still fit.
-pub fn serve(edit cuts: Cuts, edit shorts: Shorts, in_line: [Turn], catch_ounces: Catch?) {
+pub fn serve(
+  edit cuts: Cuts,
+  edit shorts: Shorts,
+  fish_id: Int,
+  in_line: [Turn],
+  catch_ounces: Catch?,
+) {
+  require cuts.count_under(fish_id) == 0
+  proved require in_line.all_distinct(turn => turn.key)
+    and every turn in in_line { turn.key.0 == fish_id }
+  claim is_served_in_turn(cuts, shorts, in_line, catch_ounces)
+  claim only_serves(cuts, old cuts, shorts, old shorts, in_line)
+  claim fits(catches.total(cuts, fish_id), catch_ounces)
+  claim every turn in in_line {
+    cuts.row(turn.key) is not none
+      or (shorts.row(turn.key) is not none
+        and not fits(catches.total(cuts, fish_id) + turn.ounces, catch_ounces))
+  }
+
+  prove every key: OrderKey { key.0 != fish_id or cuts.row(key) is none }
   var given = 0
-  for turn in in_line {
+  for done, turn in in_line {
+    invariant given == taken_by(in_line[..done], catch_ounces)
+      and given == catches.total(cuts, fish_id)
+    invariant every i in 0..done { taken_by(in_line[..i], catch_ounces) <= given }
+    invariant every i in done..in_line.size { cuts.row(in_line[i].key) is none }
+    invariant is_served_in_turn(cuts, shorts, in_line[..done], catch_ounces)
+    invariant only_serves(cuts, old cuts, shorts, old shorts, in_line[..done])
+
     if catch_ounces is some(most) and given + turn.ounces > most {
       shorts.put(turn.key, turn.ounces)
     } else {

@@ -63,8 +63,15 @@ test "case 3: of two who accept at the same moment, one gets it" {
       expect statuses.sorted() == [200, 400]
       expect customers.flat_map(settled)
         == statuses.map(status => Text(if status == 200 { "7 oz for 10.93" } else { "sold out" }))
-      expect line.flo.send(Server.cutting.list(none)).figures.values()
-        == [catches.Figures { catch_ounces: 64, left: 0, short_orders: 2, short_ounces: 26 }]
+      expect line.flo.send(Server.cutting.list(none)).figures == [
+        catches.Figures {
+          fish_id: line.cod,
+          catch_ounces: 64,
+          left: 0,
+          short_orders: 2,
+          short_ounces: 26,
+        },
+      ]
     })
   })
 }
@@ -80,7 +87,7 @@ test "an offer and a smaller catch that race can't both be saved" {
       })
 
       expect statuses.sorted() == [200, 400, 400]
-      expect line.flo.send(Server.cutting.list(none)).figures.values()[0].left == 0
+      expect line.flo.send(Server.cutting.list(none)).figures[0].left == 0
     })
   })
 }

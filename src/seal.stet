@@ -14,38 +14,46 @@ import ./access
 import ./account
 import ./board
 import ./calendar
+import ./catches
 import ./cutting
 import ./listing
+import ./market_days
 import ./offers
 import ./orders
 import ./pickups
 import ./prices
+import ./queue
 import ./receipts
 import ./stall
-import ./state { FishName, HeldMail, Note, OrderIndexes, OrderKey, Places, State }
+import ./state { FishName, HeldMail, Note, OrderIndexes, OrderKey, Places, Shorts, State }
 
 pub type Orders = store.Table<OrderKey, Private<Order>, store.InMemory, OrderIndexes>
 
-// Any saved data at all, and any other orders that it might have had instead. The places in the
-// queue and the emails that are being held follow from the orders, so those may differ too.
-pub data Worlds { real: State, other_orders: Orders, other_places: Places, other_mail: HeldMail }
+// The orders, and the tables that follow from them.
+pub data Sealed { orders: Orders, places: Places, shorts: Shorts, held_mail: HeldMail }
 
-fn with_orders(
-  db: State,
-  other_orders: Orders,
-  other_places: Places,
-  other_mail: HeldMail,
-) -> State {
+fn Sealed.new(db: State) -> Sealed {
+  Sealed {
+    orders: copy db.orders,
+    places: copy db.places,
+    shorts: copy db.shorts,
+    held_mail: copy db.held_mail,
+  }
+}
+
+// Any saved data at all, and any other orders that it might have had instead.
+pub data Worlds { real: State, instead: Sealed }
+
+fn with_orders(db: State, sealed: Sealed) -> State {
   var other = copy db
-  other.orders = copy other_orders
-  other.places = copy other_places
-  other.held_mail = copy other_mail
+  other.orders = copy sealed.orders
+  other.places = copy sealed.places
+  other.shorts = copy sealed.shorts
+  other.held_mail = copy sealed.held_mail
   other
 }
 
-fn Worlds.other(self) -> State {
-  with_orders(@real, @other_orders, @other_places, @other_mail)
-}
+fn Worlds.other(self) -> State { with_orders(@real, @instead) }
 
 type Reply<T, E> = sent(T) | refused(E)
 
@@ -72,7 +80,6 @@ pub fn the_stalls_lists_ignore_orders(
   all_of([
     worlds.read_alike(db => account.my_name(user, db)),
     worlds.read_alike(db => board.upcoming(db, now)),
-    worlds.read_alike(db => cutting.list(staff, db, now, day)),
     worlds.read_alike(db => listing.suggestions(staff, db, now)),
     worlds.read_alike(db => pickups.list(staff, db, now, day)),
     worlds.read_alike(db => stall.details(db)),
@@ -80,12 +87,37 @@ pub fn the_stalls_lists_ignore_orders(
   ])
 }
 
+// All that it tells of the orders with no piece is how many are short, and by how much in all.
+pub fn the_cutting_list_only_tells_totals(
+  worlds: Worlds,
+  staff: Staff,
+  now: Now,
+  day: Date?,
+) -> ProofOnly<Bool> fails nothing {
+  proved require every id: Int {
+    worlds.real.fish.row(id)?.catch_ounces is none
+      or catches.shortfall(worlds.real.shorts, worlds.real.cuts, id)
+        == catches.shortfall(worlds.instead.shorts, worlds.real.cuts, id)
+  }
+
+  claim result
+
+  (real, other) = (worlds.real, worlds.other())
+  shown = market_days.choose(real, day, calendar.today(real.stall, now)).day
+  ids = real.fish.all_with_key(it => it.day, shown).keys()
+  (found, other_found) =
+    (ids.map(id => catches.figures_of(real, id)), ids.map(id => catches.figures_of(other, id)))
+  prove every i in 0..ids.size { identical(found[i], other_found[i]) }
+  prove identical(found, other_found)
+  worlds.read_alike(db => cutting.list(staff, db, now, day))
+}
+
 fn all_of(facts: [ProofOnly<Bool>]) -> ProofOnly<Bool> { proof_only(every fact in facts { fact }) }
 
 // ## A fishmonger's changes
 
-// The mutation gets the same reply in both worlds, and they still differ only in their orders and
-// the mail for customers, so these proofs apply to the next call too.
+// The mutation gets the same reply in both worlds, and they still differ only in what's sealed,
+// so these proofs apply to the next call too.
 fn Worlds.change_alike<T: Owned, E>(
   self,
   tx: Tx,
@@ -98,7 +130,7 @@ fn Worlds.change_alike<T: Owned, E>(
 
   // allow(lost-edit): nothing here is saved
   other = reply(() => mutation(edit other_db, edit other_tx))
-  unsealed = with_orders(other_db, one_db.orders, one_db.places, one_db.held_mail)
+  unsealed = with_orders(other_db, Sealed(one_db))
   proof_only(identical(one, other) and identical(one_db, unsealed))
 }
 
@@ -217,14 +249,36 @@ spec fn weight_at(table: Orders, key: OrderKey, price: Price) -> Ounces? {
   sealed.read(private_rows.read_as(sealed.owner))?.ounces_at(price)
 }
 
-// Afterward, the worlds can only differ in a cut of this fish, for an order that gets different
-// weights at this price.
+// The same orders for this fish stand in both worlds, at the same weights and one behind another in
+// the same way. Any others have dropped.
+spec fn Worlds.have_one_queue(self, fish_id: Int, price: Price) -> Bool {
+  every key: OrderKey {
+    key.0 != fish_id
+      or weight_at(@real.orders, key, price) == weight_at(@instead.orders, key, price)
+  }
+    and every a: OrderKey {
+      every b: OrderKey {
+        if a != b
+            and a.0 == fish_id
+            and b.0 == fish_id
+            and weight_at(@real.orders, a, price) is not none
+            and weight_at(@real.orders, b, price) is not none {
+          (queue.is_ahead(@real, a, b) and queue.is_ahead(@other(), a, b))
+            or (queue.is_ahead(@real, b, a) and queue.is_ahead(@other(), b, a))
+        }
+      }
+    }
+}
+
+// Afterward, all else that can differ is this fish's cuts. With no catch, that's only for an order
+// that gets different weights at this price.
 pub fn a_price_only_tells_what_to_cut(
   worlds: Worlds,
   staff: Staff,
   start: Tx,
   fish_id: Int,
   price: Price,
+  form: CatchForm,
 ) -> ProofOnly<Bool> fails nothing {
   claim result
 
@@ -234,11 +288,11 @@ pub fn a_price_only_tells_what_to_cut(
   var other_tx = copy start
 
   // allow(lost-edit): nothing here is saved
-  one = reply(() => prices.post(staff, edit one_db, edit one_tx, fish_id, price))
+  one = reply(() => prices.post(staff, edit one_db, edit one_tx, fish_id, price, form))
 
   // allow(lost-edit): nothing here is saved
-  other = reply(() => prices.post(staff, edit other_db, edit other_tx, fish_id, price))
-  var rest = with_orders(other_db, one_db.orders, one_db.places, one_db.held_mail)
+  other = reply(() => prices.post(staff, edit other_db, edit other_tx, fish_id, price, form))
+  var rest = with_orders(other_db, Sealed(one_db))
 
   // allow(lost-edit): nothing here is saved
   rest.cuts = copy one_db.cuts
@@ -251,8 +305,65 @@ pub fn a_price_only_tells_what_to_cut(
       one_db.cuts.row(key) == other_db.cuts.row(key)
         or (one is :sent(_)
           and key.0 == fish_id
-          and weight_at(worlds.real.orders, key, price)
-            != weight_at(worlds.other_orders, key, price))
+          and (form != CatchForm {}
+            or weight_at(worlds.real.orders, key, price)
+              != weight_at(worlds.instead.orders, key, price)))
+    }
+  )
+}
+
+// Whatever the catch, it makes no difference to who is served or who is short.
+pub fn a_dropped_order_looks_like_none(
+  worlds: Worlds,
+  staff: Staff,
+  start: Tx,
+  fish_id: Int,
+  price: Price,
+  form: CatchForm,
+) -> ProofOnly<Bool> fails nothing {
+  proved require worlds.have_one_queue(fish_id, price)
+  proved require every key: OrderKey {
+    worlds.real.shorts.row(key) == worlds.instead.shorts.row(key)
+  }
+
+  claim result
+
+  var one_db = copy worlds.real
+  var one_tx = copy start
+  var other_db = worlds.other()
+  var other_tx = copy start
+
+  // allow(lost-edit): nothing here is saved
+  one = reply(() => prices.post(staff, edit one_db, edit one_tx, fish_id, price, form))
+
+  // allow(lost-edit): nothing here is saved
+  _ = reply(() => prices.post(staff, edit other_db, edit other_tx, fish_id, price, form))
+  if one is :sent(_) {
+    // These are the two worlds once they have the price, and before anyone is served.
+    (priced, other_priced) = (
+      State { ..copy worlds.real, fish: copy one_db.fish },
+      State { ..worlds.other(), fish: copy other_db.fish },
+    )
+    (turns, other_turns) = (queue.turns(priced, fish_id), queue.turns(other_priced, fish_id))
+    prove every key: OrderKey {
+      key.0 != fish_id
+        or (access.weight_at_posted_price(priced, key) == weight_at(worlds.real.orders, key, price)
+          and access.weight_at_posted_price(other_priced, key)
+            == weight_at(worlds.real.orders, key, price))
+    }
+
+    prove every turn in turns { other_turns.has(turn) }
+    prove every turn in other_turns { turns.has(turn) }
+    prove turns.strictly_sorted((a, b) => queue.is_ahead(priced, a.key, b.key))
+    prove other_turns.strictly_sorted((a, b) => queue.is_ahead(priced, a.key, b.key))
+    proof same_members_sorted(turns, other_turns, (a, b) => queue.is_ahead(priced, a.key, b.key))
+    prove identical(turns, other_turns)
+  }
+
+  proof_only(
+    every key: OrderKey {
+      one_db.cuts.row(key) == other_db.cuts.row(key)
+        and one_db.shorts.row(key) == other_db.shorts.row(key)
     }
   )
 }
@@ -268,7 +379,8 @@ fn only_changes_orders<T: Owned, E>(
 
   // allow(lost-edit): nothing here is saved
   _ = reply(() => mutation(edit after, edit used_tx))
-  rest = with_orders(after, db.orders, db.places, after.held_mail)
+  rest =
+    with_orders(after, Sealed { ..Sealed(after), orders: copy db.orders, places: copy db.places })
   proof_only(identical(rest, db))
 }
 
@@ -299,9 +411,9 @@ pub fn ordering_leaves_no_other_trace(
 // The customer's own orders are the same in both worlds.
 spec fn Worlds.agree_on(self, customer_id: Str) -> Bool {
   every key: OrderKey {
-    (one, other) = (@real.orders.row(key), @other_orders.row(key))
+    (one, other) = (@real.orders.row(key), @instead.orders.row(key))
     if key.1 == customer_id or one?.owner == customer_id or other?.owner == customer_id {
-      identical(one, other)
+      identical(one, other) and @real.shorts.row(key) == @instead.shorts.row(key)
     }
   }
 }

@@ -37,7 +37,7 @@ view CuttingScreen(day: Date? = none) at "/cutting" in Shell {
   for fish in @list.fish {
     <FishSection
       fish={fish}
-      figures={@list.figures.get(fish.id)}
+      figures={@list.figures.first_where(it => it.fish_id == fish.id)}
       disabled={@disabled}
       is_market_day={@list.days.day == @list.days.today}
     />
