@@ -25,7 +25,7 @@ import ./prices
 import ./queue
 import ./receipts
 import ./stall
-import ./state { FishName, HeldMail, Note, OrderIndexes, OrderKey, Places, Shorts, State }
+import ./state { Cuts, FishName, HeldMail, Note, OrderIndexes, OrderKey, Places, Shorts, State }
 
 pub type Orders = store.Table<OrderKey, Private<Order>, store.InMemory, OrderIndexes>
 
@@ -454,4 +454,49 @@ pub fn a_customers_lists_ignore_others(worlds: Worlds, user: User, now: Now) -> 
   orders_are_alike = worlds.read_alike(db => orders.mine(user, db, now))
   prove orders_are_alike
   all_of([orders_are_alike, worlds.read_alike(db => receipts.mine(user, db, now))])
+}
+
+// The proofs above keep the pieces the same. Of other people's, a customer can only tell what they
+// leave of a catch.
+pub fn a_customer_only_learns_what_is_left(
+  real: State,
+  other_cuts: Cuts,
+  user: User,
+  now: Now,
+  start: Tx,
+  fish_id: Int,
+  offer: Seen<offers.Offer>,
+) -> ProofOnly<Bool> fails nothing {
+  proved require start.user_id == user.id and every id: Int {
+    real.cuts.row((id, user.id)) == other_cuts.row((id, user.id))
+      and (real.fish.row(id)?.catch_ounces is none
+        or catches.total(real.cuts, id) == catches.total(other_cuts, id))
+  }
+
+  claim result
+
+  other = State { ..copy real, cuts: copy other_cuts }
+  (today, keys) = (calendar.today(real.stall, now), access.order_keys(real, user.id))
+  other_keys = access.order_keys(other, user.id)
+  proof same_members_sorted(keys, other_keys, (a, b) => a < b)
+  found = keys.map(key => orders.look_up(real, user, key.0, today))
+  other_found = other_keys.map(key => orders.look_up(other, user, key.0, today))
+  prove every i in 0..keys.size { identical(found[i], other_found[i]) }
+  prove identical(found, other_found)
+  (mine, other_mine) =
+    (reply(() => orders.mine(user, real, now)), reply(() => orders.mine(user, other, now)))
+  prove identical(mine, other_mine)
+  (bill, other_bill) =
+    (reply(() => receipts.mine(user, real, now)), reply(() => receipts.mine(user, other, now)))
+
+  var one_db = copy real, one_tx = copy start, other_db = copy other, other_tx = copy start
+
+  // allow(lost-edit): nothing here is saved
+  taken = reply(() => offers.accept(user, edit one_db, edit one_tx, fish_id, offer))
+
+  // allow(lost-edit): nothing here is saved
+  other_taken = reply(() => offers.accept(user, edit other_db, edit other_tx, fish_id, offer))
+  proof_only(
+    identical(mine, other_mine) and identical(bill, other_bill) and identical(taken, other_taken)
+  )
 }
