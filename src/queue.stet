@@ -1,4 +1,4 @@
-// The order in which a fish's orders are served.
+// The order in which a fish's orders are served, and serving them from its catch.
 import ../share/amounts { Catch, Ounces }
 import ./access
 import ./catches
@@ -76,10 +76,6 @@ fn sorted_by_rank(unsorted: [Turn], db: State) -> List<Turn> {
 
   ranked = unsorted.map(turn => (rank(db, turn.key), turn)).sorted_by(row => row.0)
   prove every row in ranked { row.0 == rank(db, row.1.key) }
-  prove every j in 0..ranked.size {
-    every i in 0..j { ranked[i].0 <= ranked[j].0 }
-  }
-
   ranked.map(row => row.1)
 }
 

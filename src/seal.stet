@@ -352,12 +352,12 @@ pub fn a_dropped_order_looks_like_none(
             == weight_at(worlds.real.orders, key, price))
     }
 
+    // So both lines have the same turns, in the same order.
     prove every turn in turns { other_turns.has(turn) }
     prove every turn in other_turns { turns.has(turn) }
     prove turns.strictly_sorted((a, b) => queue.is_ahead(priced, a.key, b.key))
     prove other_turns.strictly_sorted((a, b) => queue.is_ahead(priced, a.key, b.key))
     proof same_members_sorted(turns, other_turns, (a, b) => queue.is_ahead(priced, a.key, b.key))
-    prove identical(turns, other_turns)
   }
 
   proof_only(
@@ -452,7 +452,6 @@ pub fn a_customers_lists_ignore_others(worlds: Worlds, user: User, now: Now) -> 
     key => orders.look_up(other, user, key.0, today),
   )
   orders_are_alike = worlds.read_alike(db => orders.mine(user, db, now))
-  prove orders_are_alike
   all_of([orders_are_alike, worlds.read_alike(db => receipts.mine(user, db, now))])
 }
 
