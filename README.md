@@ -1,6 +1,6 @@
 # Fish at Market Price
 
-Preorders for a fish stall. The fishmonger lists what's expected on Friday. Customers order a weight, name the most they'd pay a pound, and choose whether a higher price cancels the order or shrinks it. On the day, the fishmonger posts each price without having seen any orders, and gets a cutting list and a list of pickups. Each customer gets a receipt and an email that say what they're getting and what they'll pay.
+Preorders for a fish stall. The fishmonger lists what's expected on Friday. Customers order a weight, name the most they'd pay a pound, and choose whether a higher price cancels the order or shrinks it. On the day, the fishmonger posts each price without having seen any orders, and gets a cutting list and a list of pickups. If they give the catch too, it's shared out first come, first served, and what's left is offered to those who would get more. Each customer gets a receipt and an email that say what they're getting and what they'll pay.
 
     ADMIN_EMAIL=you@example.com ADMIN_PASSWORD=choose-one stet run --watch
 
@@ -10,17 +10,19 @@ Open http://127.0.0.1:8081, and sign in with those to be the stall's owner. Anyo
 
 ## What's proved
 
-Of the seal (src/seal.stet). Each proof makes one call in two worlds that differ only in their orders and the emails that are being held, and compares the replies, the refusals and what's saved:
-- The board and the fishmonger's lists are the same whatever has been ordered. So is the result of listing a fish, changing its note, calling it off, lowering its price, cutting, handing over and changing the stall.
-- Whether a price is accepted doesn't depend on the orders, and posting it reveals only who gets what weight of that fish. An order that drops looks like no order.
-- Placing, changing or withdrawing an order changes nothing but the orders.
-- A customer's orders, receipts and refusals don't depend on anyone else's orders.
+Of the seal (src/seal.stet). Each proof makes one call in two worlds that differ only in their orders, the places in the queue, which orders are short and the emails that are being held, and compares the replies, the refusals and what's saved:
+- The board and the fishmonger's lists are the same whatever has been ordered, except that the cutting list tells how many orders of a fish with a catch are short, and by how much in all. It doesn't tell whose they are.
+- The orders make no difference to the result of listing a fish, changing its note, calling it off, lowering its price, changing its catch, cutting, handing over and changing the stall.
+- Whether a price is accepted doesn't depend on the orders, and posting it reveals only who gets what weight of that fish, and those totals. An order that drops looks like no order, whatever the catch. If there's a catch, that's proved where no two orders have both the same place and the same ticket.
+- Placing, changing or withdrawing an order changes nothing but the orders and the places in the queue.
+- A customer's orders, receipts and refusals don't depend on anyone else's orders. Their orders, receipts and offers depend on others' pieces only by how much those leave of a catch.
 
 The compiler also checks that, of the code that runs, only two functions in src/access.stet and the rules can look inside an order.
 
-Of the arithmetic, for every weight and price (share/ and src/outcomes.stet):
-- An order at or under its limit gets its whole weight. Over it, the order is canceled, or shrunk to the most whole ounces that its original weight at its limit pays for.
+Of the arithmetic, for every weight and price (share/, src/outcomes.stet and src/offers.stet):
+- An order at or under its limit stands to get its whole weight. Over it, the order is canceled, or shrunk to the most whole ounces that its original weight at its limit pays for.
 - A piece costs its weight times the price, rounded down to the cent. That's never more than the original weight at the limit, even after the price is lowered. A piece that's paid for keeps the price that was paid.
+- An offer is for the whole of what's wanted if the extra fits. If not, it's for what the customer has plus all that's left, or there's none if that's under 4 oz. Finding who wants more is only tested.
 - What's left to pay is the sum of the pieces that are waiting, and what's paid is the sum of those collected. The receipt, the counter and the email all use that one sum. That each gives it the right pieces is only tested.
 
 Of every change that the server can make (src/state.stet, which also checks each one as it's saved):
@@ -31,31 +33,38 @@ Of every change that the server can make (src/state.stet, which also checks each
 - Only a fishmonger changes the board, or marks a piece as cut, collected or run out.
 - Only its customer changes an order, and not once its fish has a price or is called off. A fishmonger can't place or change one, though they can withdraw one from before they had that role.
 - A price is only set on market day, and no order changes after that day. Changing the time zone never ends or reopens the day of a fish that's waiting for a price. Once any price has been posted, the zone doesn't change until every listed fish's day is over, or it's called off.
-- Posting a price saves a piece to cut, of the right weight, for every order that stands. No piece is saved for a fish that has no price, and after that only the customer can change a weight.
+- A new or heavier order goes behind all the others for its fish. No other change moves an order, and a withdrawn one loses its place.
+- Posting a price saves a piece to cut, of the right weight, for every order that stands, or else records it as short, which is only if it doesn't fit in what's left. No other order is ever recorded as short. No piece is saved for a fish that has no price, and after that only the customer can change a weight.
+- A weight only changes to all that the order gets at the current price, or by taking all that's left, if that's 4 oz or more.
+- No change to a catch or to a weight leaves a fish's pieces weighing more than its catch. A catch is only set on market day, and only for a fish that has a price.
 - A payment is only recorded for a piece that's due, and at the price that's posted then. A piece that's paid for can't run out or change at all, unless the payment is undone first.
 - A payment is only undone on the day that it was recorded, and no new time zone moves that day. Working out which day that was is only tested. A piece that ran out only changes on its market day.
 
 A server that refused everything would keep those, so it's also proved that:
 - A customer's valid order for an open fish is saved as they sent it, and can be withdrawn, unless their screen is out of date.
-- On market day, a first price for a fish that isn't called off is saved as it was sent, and so is a lower one.
+- On market day, a first price for a fish that isn't called off is saved as it was sent, if its catch is blank or from 1 oz to 9,999 lb. So is that catch, and so is a lower price.
+- Posting takes the orders that stand by their places, after those from older data, which go by their tickets. Each gets its piece if it fits in what the earlier ones left, and otherwise gets none.
+- On market day, a new catch that's blank or covers the pieces is saved, unless the screen is out of date. It changes no piece.
 
 ## Where the proofs stop
 
 - **Market day is whichever day it is in the stall's time zone, and a fishmonger chooses that.** Nothing checks that it's where the stall is, and customers aren't shown it. Until the stall's first price, they can also move it with fish on the board, and so start that market up to about a day early, or make it last longer. Working out the date in a zone is only tested.
 - **The seal's proofs cover the exports that they name,** which is all but those for accounts, and a test fails if another is added. They say nothing of timing, the size of a page, panics, the emails or the connection that keeps a page up to date. A customer who takes up an offer shows that they had an order. Whoever runs the server can read its data, its log and its mail, so the seal only holds against a fishmonger who can't.
-- **Timing and the size of a page are outside the seal, and do give something away.** Lowering a price takes longer for each dropped order whose limit it has reached, which can show where limits cluster, though not whose they are. Calling a fish off takes longer the more orders it had. And a customer's page is compressed, so someone who watches their network can tell whether a fish's note matches their limit.
+- **Timing and the size of a page are outside the seal, and do give something away.** Lowering a price takes longer for each dropped order whose limit it has reached, which can show where limits cluster, though not whose they are. Calling a fish off or changing its catch takes longer the more orders it had, dropped ones included. And a customer's page is compressed, so someone who watches their network can tell whether a fish's note matches their limit.
+- **Totals can hint at an order.** If just one is short, the total is the weight that it stood to get, and its customer's name appears if they take an offer.
 - **A fishmonger can run out of a fish, and list it under another name at a higher price,** since the app can't tell "Fresh cod" from a new fish. Nobody's order carries over, but the fishmonger has seen the demand.
 - **The rules are about changes,** and not about rows that another release saved. Of those, a start only checks that a fish with no price has no pieces.
 - They take Stet's store on trust, and that sign-in finds the right person and role.
 
 ## What's only checked as it runs
 
-A change is refused if a customer would name someone else, or if two accounts would have one ticket.
+A change is refused if a customer would name someone else, or if two accounts would have one ticket. Posting stops if the fish somehow has pieces already, and an order isn't saved if the server would save it as someone else.
 
 ## What's only tested
 
 - The seal through the whole server, accounts included. Scenes are played with and without a secret, as orders are changed, withdrawn, called off, left to lapse or passed by a falling price. Outsiders then try every route. Another checks that an open page is sent nothing when someone orders.
-- That the receipt, the counter, the cutting list and the email agree, who is emailed, and when more fish is offered. Generated markets are compared with a plain model after every step (src/model.tests), which also says which steps have to be accepted.
+- That the receipt, the counter, the cutting list and the email agree, who is emailed, when more fish is offered and in what words, and how many orders are short and by how much. Generated markets are compared with a plain model after every step (src/model.tests), which also says which steps have to be accepted.
+- That orders and prices in older data still open, with no catch.
 - That accounts in older data keep their ticket numbers, and that each screen and email shows the right one.
 - That the wait before an email logs no warning, and that a relay that's down does.
 - Which names are the same kind of fish. Capitals, spacing and invisible characters are ignored, but a look-alike letter from another alphabet isn't.
@@ -66,7 +75,7 @@ To check it all, run `stet prove --thorough` and `stet test --thorough --scripts
 
 ## Finding your way
 
-Start with share/terms.stet, which settles an order, and src/state.stet, which has the saved data and its rules. The other files in src/ each serve one job, and have their tests beside them. The screens are in site/src/. Run `stet accept` after changing a saved type.
+Start with share/terms.stet, which settles an order, src/queue.stet, which shares out a catch, and src/state.stet, which has the saved data and its rules. The other files in src/ each serve one job, and have their tests beside them. The screens are in site/src/. Run `stet accept` after changing a saved type.
 
 The page uses Stet's look, icons, dialogs, menus and data tables. Receipts are plain lists and not data tables, since their lines are sentences with nothing to sort. Recent fish are buttons and not a combobox, so that listing one takes a single press, and the time zone, which is set once, is a plain select. Market days are links and not tabs, since there's another each week. There are no toasts, since each change shows where it was made.
 
