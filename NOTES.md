@@ -2,7 +2,7 @@
 
 ## Open questions
 
-There are none.
+- **Should Orders and Latest on People count orders that got no piece?** The ticket asks how many orders each person has had, "even if I ran out of it". Counting every order would show who has ordered before a price is posted, whose order dropped and whose is short, and the secrets below forbid all three. So those columns count only orders that reached the cutting list, including a piece that's marked "Ran out". A regular who was "Sold out before your turn" gets no credit for that day. To count those, the owner would have to give up a secret.
 
 ## Rules that must always hold
 
@@ -11,6 +11,7 @@ Who may see and do what:
 - A customer places, changes and withdraws their own orders, and sees nobody else's. An offer may tell them how much of a fish is left, and nothing else of others' orders.
 - A fishmonger lists fish, posts prices, sets the catch, cuts and hands over, and can invite or disable customers. They can't place an order, or change anyone's.
 - An owner is a fishmonger who also gives out roles. They see no more of the orders than any fishmonger.
+- Only fishmongers and owners see the Orders, Latest and Missed figures on People. Nobody is emailed, charged, disabled or moved in a queue because of them.
 
 Secrets:
 - The fishmonger learns nothing of a fish's orders, not even whether there are any, until its price is posted.
@@ -44,6 +45,10 @@ Orders:
 - I pay the price that's posted when I collect, and I'm not charged twice. A piece that I've paid for can't be marked as run out, unless the payment is undone first.
 - Once the day on which I paid is over, I never owe for that fish again. Nor do I for a piece that ran out, once its market day is over.
 
+Missed pieces:
+- A piece is never held against me before its market day is over, or once I've paid for it or it has run out.
+- What I've missed is just what the counter would ask me for, over all the market days that are over.
+
 ## Other rules that a user would notice
 
 - Friday is suggested, but fish can be listed for any day in the next eight weeks.
@@ -69,3 +74,5 @@ Orders:
 - A customer is emailed when one of their fish is priced, called off or runs out, when a lower price leaves them with an offer, when a new catch creates or enlarges their offer, or when their payment is undone. Changes within five minutes of each other go in one email. That wait logs no warning, and mail that can't be sent does.
 - Making a customer a fishmonger leaves their orders in place. They can still withdraw those, or take up an offer on one.
 - Disabling a customer leaves their orders in place too, and their place in the queue, and they aren't emailed. While they're disabled, each of their rows on the cutting list and at the counter says "Account disabled", on screen and in print. The weights, the totals and the buttons are the same as anyone's.
+- People gives every account's Orders, Latest and Missed, over all markets, even if it's staff's, disabled or only invited. Orders is how many pieces they've had on the cutting list, whatever became of them, and Latest is the last market day of those. An order with no piece isn't counted: one that has no price yet, was withdrawn or called off, lapsed, dropped or was sold out. One that takes up an offer counts from then on.
+- Missed is how many pieces are still waiting from days that are over, cut or not, and what they come to. It sorts by the money, and a dash sorts lowest, even below "1 for $0.00". The search on People doesn't look at those three columns.
