@@ -126,7 +126,7 @@ fn set_up_users(name: Str) -> Customer {
     staff: [copy admin, copy clerk],  // The scenes above test what's hidden from them.
     staff_only: [
       "/_calls/people/*", "/_calls/listing/*", "/_calls/prices/*", "/_calls/cutting/*",
-      "/_calls/pickups/*", "/_calls/stall/update", "/_calls/stall/zones",
+      "/_calls/pickups/*", "/_calls/histories/*", "/_calls/stall/update", "/_calls/stall/zones",
     ],
     refused: [(signed_out, "/_calls/account/my_name"), (clerk, only_for_admins)],
     leavers: [(leaver, admin.new_call(Server.people.set_disabled(leaver_id, true)))],

@@ -5,6 +5,7 @@ import ./account
 import ./account_mail
 import ./board
 import ./cutting
+import ./histories
 import ./listing
 import ./offers
 import ./order_mail
@@ -29,6 +30,7 @@ pub fn add(edit router: backend.Router) {
   account.add_routes(edit router)
   board.add_routes(edit router)
   cutting.add_routes(edit router)
+  histories.add_routes(edit router)
   listing.add_routes(edit router)
   offers.add_routes(edit router)
   orders.add_routes(edit router)

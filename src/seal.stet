@@ -16,6 +16,7 @@ import ./board
 import ./calendar
 import ./catches
 import ./cutting
+import ./histories
 import ./listing
 import ./market_days
 import ./offers
@@ -80,6 +81,7 @@ pub fn the_stalls_lists_ignore_orders(
   all_of([
     worlds.read_alike(db => account.my_name(user, db)),
     worlds.read_alike(db => board.upcoming(db, now)),
+    worlds.read_alike(db => histories.list(staff, db, now)),
     worlds.read_alike(db => listing.suggestions(staff, db, now)),
     worlds.read_alike(db => pickups.list(staff, db, now, day)),
     worlds.read_alike(db => stall.details(db)),

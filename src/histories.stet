@@ -1,0 +1,37 @@
+// Each person's dealings with the stall, which tell a regular from a no-show.
+import time { Date }
+import server/backend { Now, Staff }
+import ../share/amounts { Usd }
+import ./calendar
+import ./outcomes { Portion }
+import ./state { Cuts, FishTable, State }
+
+// `missed` is how many of their pieces are still waiting from days that are over, and `to_pay` is
+// what those come to.
+pub data History { orders: Int = 0, latest: Date? = none, missed: Int = 0, to_pay: Usd = 0 }
+
+// By user id. This leaves out anyone who has never had a piece.
+export query list(_: Staff, db: State, now: Now) -> Map<Text, History> {
+  tally(db.fish, db.cuts, calendar.today(db.stall, now))
+}
+
+// This counts pieces. Counting the orders themselves would show who has ordered a fish that has no
+// price, and whose order dropped or is short.
+fn tally(fish: FishTable, cuts: Cuts, today: Date) -> Map<Text, History> {
+  var found = Map<Text, History>()
+  for row in cuts.all() {
+    (fish_id, customer_id) = row.key()
+    some((day, some(price))) = fish.read(fish_id, listed => (listed.day, listed.price()))
+      else panic("only a fish with a price is cut")
+    portion = Portion(row.value(), price)
+    edit history = found.get_or_insert(customer_id, History {})
+    history.orders += 1
+    history.latest = max(history.latest else day, day)
+    if day < today and portion.is_waiting() {
+      history.missed += 1
+      history.to_pay += portion.cost
+    }
+  }
+
+  found
+}
