@@ -88,6 +88,13 @@ h2 { font-size: 1.4rem }
   .stats dd { font-size: 1.25rem }
 }
 
+/* People has to fit its seven columns on a phone that's on its side. */
+.people .email { overflow-wrap: anywhere }
+
+@media (48rem < width < 64rem) {
+  .people :is(th, td) { min-width: 0; padding-inline: .4rem; font-size: .875rem }
+}
+
 @media print {
   .screen-only, .row-buttons button { display: none }
 }

@@ -1,43 +1,79 @@
 // The fishmongers' list of accounts. Anyone else is refused, and gets the error page.
+import fields
 import icons { Icon }
+import locale
 import extra/data_table
 import widgets/menus
+import ../../share/amounts { dollars }
 import ../../src/account
+import ../../src/histories { History }
 import ../../src/people { Person }
 import ../../src/roles { Role }
 import ./layout { Field }
 import ./shell { Shell }
 
+// A table puts blanks last in both directions, but a dash has to sort lowest. So Latest and Missed
+// sort by these ranks.
+data Row { person: Person, history: History, latest_rank: Int, missed_rank: Int }
+
+Row is fields.Fields
+
+fn Row.new(person: Person, history: History) -> Row {
+  Row {
+    person,
+    history,
+    latest_rank: history.latest?.day_number() else Int.min_value(),
+    missed_rank: if history.missed > 0 { history.to_pay.units } else { -1 },
+  }
+}
+
 view PeopleScreen() at "/people" in Shell {
   live everyone = await Server.people.list()
+  live by_id = await Server.histories.list()
   live is_owner = await Server.account.is_owner()
+  live rows = @everyone.map(person => Row(person, @by_id.get(person.id) else History {}))
   live columns = [
-    data_table.column("name", "Name"),
-    data_table.column("email", "Email"),
-    data_table.column("role", "Role"),
+    data_table.column("person.name", "Name", cell_class: "wrap"),
+    data_table.column("person.email", "Email", cell_class: "wrap"),
+    data_table.column("person.role", "Role", cell_class: "wrap"),
+    data_table.column("history.orders", "Orders", searchable: false),
+    data_table.column("latest_rank", "Latest", searchable: false),
+    data_table.column("missed_rank", "Missed", searchable: false),
     data_table.actions_column("Change"),
   ]
-  live table = data_table.table(@everyone, person => person.id, @columns, default_sort: "name")
+  live table = data_table.table(@rows, row => row.person.id, @columns, default_sort: "person.name")
 
   <title>"People"</title>
   <header>
     <h1>"People"</h1>
     <div><data_table.Search table={@table}/></div>
   </header>
-  <data_table.Table table={@table} label="People">
-    view cell(person, field) {
+  <data_table.Table table={@table} label="People" class="people">
+    view cell(row, field) {
+      Row { person, history, .. } = row
       match field {
-        "role" => {
+        "person.email" => <span class="email">{person.email}</span>
+        "person.role" => {
           {person.role.name}
           if person.is_invited { ", invited" }
           if person.is_disabled { ", disabled" }
         }
+        "latest_rank" => if history.latest is some(day) { {locale.date(day, :long)} } else { "—" }
+        "missed_rank" => if history.missed > 0 {
+          "{history.missed.with_commas()} for {dollars(history.to_pay)}"
+        } else {
+          "—"
+        }
         "actions" => if person.may_change { <PersonMenu person={person} is_owner={@is_owner}/> }
-        else => "{@table.cell_text(person, field)}"
+        else => "{@table.cell_text(row, field)}"
       }
     }
   </data_table.Table>
   <data_table.Footer table={@table}/>
+  <p class="muted">
+    "Orders are counted once they’re on the cutting list, so any that dropped or were sold out "
+    "aren’t. Missed is what’s still waiting from market days that are over."
+  </p>
   <h2>"Invite someone"</h2>
   <form
     class="card short-form"
