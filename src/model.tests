@@ -10,6 +10,7 @@ import ./account { joined, signed_in }
 import ./board { fishmonger, friday, list_fish, monday, wait_days }
 import ./catches { Figures }
 import ./cutting { Piece }
+import ./histories { History }
 import ./main { play }
 import ./offers { Offer }
 import ./outcomes { Stage }
@@ -162,6 +163,17 @@ fn Model.rows_of(self, who: Who, day: Int) -> List<Row> {
 
 fn Model.to_pay(self, who: Who, day: Int) -> Int {
   @rows_of(who, day).filter(row => row.is_due()).sum(row => @cost(row.kind, row.ounces))
+}
+
+fn Model.history(self, who: Who) -> History? {
+  pieces = @rows.filter(row => row.who == who and row.ounces > 0)
+  missed = pieces.filter(row => row.is_due() and row.kind.day < @today)
+  History {
+    orders: pieces.size,
+    latest: market_days[try pieces.map(row => row.kind.day).max()],
+    missed: missed.size,
+    to_pay: amounts.Usd.units(missed.sum(row => @cost(row.kind, row.ounces))),
+  }
 }
 
 fn Model.visit_to_undo(self, who: Who, day: Int) -> Int? {
@@ -389,6 +401,17 @@ fn Scene.check_lists(self, model: Model, who: Who, day: Int) {
   expect receipt.undecided.units == open.sum(order => order.ounces * order.limit.units / 16)
 }
 
+fn Scene.check_history(self, model: Model, who: Who) {
+  history = @flo.send(Server.histories.list()).get(@customer_ids[Int(who)])
+  expect history == model.history(who)
+
+  // What they've missed is what the counter would ask them for.
+  bags = List.filled_by(min(model.today, market_days.size), day => @bag(who, day))
+  expect (history?.to_pay else 0) == bags.sum(bag => bag.to_pay)
+  expect (history?.missed else 0)
+    == bags.sum(bag => bag.items.count(item => item.portion.is_waiting()))
+}
+
 fn check_mail(since: Checkpoint, model: Model, who: Who, expected_day: Int?) {
   sent = since.outgoing_calls("MAIL {who.name}@example.com")
   expect sent.size == if expected_day is none { 0 } else { 1 }
@@ -435,6 +458,7 @@ fn compare(steps: [Step]) {
           who,
           if model != before { model.mail_for(before, who, step) } else { none },
         )
+        scene.check_history(model, who)
         for day in 0..market_days.size {
           scene.check_lists(model, who, day)
 
@@ -502,3 +526,13 @@ const short_week: List<Step> = [
 ]
 
 test "a week of short catches agrees with the model" with scenarios { compare(short_week) }
+
+const week_of_no_shows: List<Step> = [
+  :order(:ann, :cod, :thrifty), :order(:ann, :hake, :lavish), :order(:ann, :tuna, :firm),
+  :order(:bo, :cod, :firm), :order(:bo, :tuna, :firm), :post(:cod, :middle, :plenty),
+  :post(:hake, :high, :plenty), :lower(:hake, :low), :set_wrapped(:ann, :cod, true), :next_market,
+  :post(:tuna, :low, :poor), :next_market, :hand_over(:ann, :cod), :undo_hand_over(:ann, :cod),
+  :set_ran_out(:ann, :hake, true), :restart, :hand_over(:bo, :cod),
+]
+
+test "a week of no-shows agrees with the model" with scenarios { compare(week_of_no_shows) }
