@@ -19,17 +19,17 @@ export query list(_: Staff, db: State, now: Now) -> Map<Text, History> {
 // price, and whose order dropped or is short.
 fn tally(fish: FishTable, cuts: Cuts, today: Date) -> Map<Text, History> {
   var found = Map<Text, History>()
-  for row in cuts.all() {
-    (fish_id, customer_id) = row.key()
-    some((day, some(price))) = fish.read(fish_id, listed => (listed.day, listed.price()))
-      else panic("only a fish with a price is cut")
-    portion = Portion(row.value(), price)
-    edit history = found.get_or_insert(customer_id, History {})
-    history.orders += 1
-    history.latest = max(history.latest else day, day)
-    if day < today and portion.is_waiting() {
-      history.missed += 1
-      history.to_pay += portion.cost
+  for (fish_id, listed) in fish.all().to_list() {
+    price = listed.price() else continue
+    for row in cuts.all().under(fish_id) {
+      portion = Portion(row.value(), price)
+      edit history = found.get_or_insert(row.key().1, History {})
+      history.orders += 1
+      history.latest = max(history.latest else listed.day, listed.day)
+      if listed.day < today and portion.is_waiting() {
+        history.missed += 1
+        history.to_pay += portion.cost
+      }
     }
   }
 
