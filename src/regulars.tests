@@ -7,7 +7,6 @@ import ../share/terms { Order }
 import ./account { joined, signed_in }
 import ./board { fishmonger, friday, list_fish, next_friday, saturday, set_clock }
 import ./cutting { piece_for }
-import ./histories
 import ./main { play }
 import ./orders { changing, place }
 import ./people { id_of }
