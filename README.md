@@ -1,6 +1,6 @@
 # Fish at Market Price
 
-Preorders for a fish stall. The fishmonger lists what's expected on Friday. Customers order a weight, name the most they'd pay a pound, and choose whether a higher price cancels the order or shrinks it. On the day, the fishmonger posts each price without having seen any orders, and gets a cutting list and a list of pickups. If they give the catch too, it's shared out first come, first served, and what's left is offered to those who would get more. Each customer gets a receipt and an email that say what they're getting and what they'll pay.
+Preorders for a fish stall. The fishmonger lists what's expected on Friday. Customers order a weight, name the most they'd pay a pound, and choose whether a higher price cancels the order or shrinks it. On the day, the fishmonger posts each price without having seen any orders, and gets a cutting list and a list of pickups. If they give the catch too, it's shared out first come, first served, and what's left is offered to those who would get more. Each customer gets a receipt and an email that say what they're getting and what they'll pay. People shows the fishmonger who the regulars are, and who has left fish uncollected.
 
     ADMIN_EMAIL=you@example.com ADMIN_PASSWORD=choose-one stet run --watch
 
@@ -11,7 +11,7 @@ Open http://127.0.0.1:8081, and sign in with those to be the stall's owner. Anyo
 ## What's proved
 
 Of the seal (src/seal.stet). Each proof makes one call in two worlds that differ only in their orders, the places in the queue, which orders are short and the emails that are being held, and compares the replies, the refusals and what's saved:
-- The board and the fishmonger's lists are the same whatever has been ordered, except that the cutting list tells how many orders of a fish with a catch are short, and by how much in all. It doesn't tell whose they are.
+- The board, the fishmonger's lists and the figures on People are the same whatever has been ordered, except that the cutting list tells how many orders of a fish with a catch are short, and by how much in all. It doesn't tell whose they are.
 - The orders make no difference to the result of listing a fish, changing its note, calling it off, lowering its price, changing its catch, cutting, handing over and changing the stall.
 - Whether a price is accepted doesn't depend on the orders, and posting it reveals only who gets what weight of that fish, and those totals. An order that drops looks like no order, whatever the catch. If there's a catch, that's proved where no two orders have both the same place and the same ticket.
 - Placing, changing or withdrawing an order changes nothing but the orders and the places in the queue.
@@ -24,6 +24,10 @@ Of the arithmetic, for every weight and price (share/, src/outcomes.stet and src
 - A piece costs its weight times the price, rounded down to the cent. That's never more than the original weight at the limit, even after the price is lowered. A piece that's paid for keeps the price that was paid.
 - An offer is for the whole of what's wanted if the extra fits. If not, it's for what the customer has plus all that's left, or there's none if that's under 4 oz. Finding who wants more is only tested.
 - What's left to pay is the sum of the pieces that are waiting, and what's paid is the sum of those collected. The receipt, the counter and the email all use that one sum. That each gives it the right pieces is only tested.
+
+Of the figures that the server sends for People, for any saved data (src/histories.stet):
+- A person's Orders is the number of their pieces, whatever became of them, and Latest is the last market day of those.
+- Missed counts just their pieces that are still waiting from a day before today at the stall, and adds up each one's weight at the posted price, rounded down to the cent. So someone whose pieces are all paid for, run out or not yet late has missed nothing. That the counter asks for the same sum is only tested.
 
 Of every change that the server can make (src/state.stet, which also checks each one as it's saved):
 - An account that's given a name is given a ticket, and not one that's already someone's. A ticket never changes, and only goes when its account's name does. The function that picks a new account's number gives one of four digits if any is free. That joining and inviting use it is only tested.
@@ -64,18 +68,19 @@ A change is refused if a customer would name someone else, or if two accounts wo
 
 - The seal through the whole server, accounts included. Scenes are played with and without a secret, as orders are changed, withdrawn, called off, left to lapse or passed by a falling price. Outsiders then try every route. Another checks that an open page is sent nothing when someone orders.
 - That the receipt, the counter, the cutting list and the email agree, who is emailed, when more fish is offered and in what words, and how many orders are short and by how much. Generated markets are compared with a plain model after every step (src/model.tests), which also says which steps have to be accepted.
-- That orders and prices in older data still open, with no catch.
+- That People puts each person's figures in their row, sorts by them, and keeps up with changes and with midnight.
+- That orders and prices in older data still open, with no catch, and that its pieces are counted on People.
 - That accounts in older data keep their ticket numbers, and that each screen and email shows the right one.
 - That the wait before an email logs no warning, and that a relay that's down does.
 - Which names are the same kind of fish. Capitals, spacing and invisible characters are ignored, but a look-alike letter from another alphabet isn't.
-- Who may read each list, the accounts, and the screens, with the day's totals that they add up, which Undo buttons they offer, and whose rows say "Account disabled".
+- Who may read each list, the figures on People, the accounts, and the screens, with the day's totals that they add up, which Undo buttons they offer, and whose rows say "Account disabled".
 - Screens that are out of date, people acting at once, lost replies, crashes and restarts.
 
 To check it all, run `stet prove --thorough` and `stet test --thorough --scripts`.
 
 ## Finding your way
 
-Start with share/terms.stet, which settles an order, src/queue.stet, which shares out a catch, and src/state.stet, which has the saved data and its rules. The other files in src/ each serve one job, and have their tests beside them. The screens are in site/src/. Run `stet accept` after changing a saved type.
+Start with share/terms.stet, which settles an order, src/queue.stet, which shares out a catch, and src/state.stet, which has the saved data and its rules. The other files in src/ each serve one job, and have their tests beside them. The screens are in site/src/. Run `stet accept` after changing a saved type. The figures on People aren't saved: src/histories.stet adds up every piece for each read, which an open page repeats every two seconds.
 
 The page uses Stet's look, icons, dialogs, menus and data tables. Receipts are plain lists and not data tables, since their lines are sentences with nothing to sort. Recent fish are buttons and not a combobox, so that listing one takes a single press, and the time zone, which is set once, is a plain select. Market days are links and not tabs, since there's another each week. There are no toasts, since each change shows where it was made.
 
