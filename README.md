@@ -10,50 +10,56 @@ Open http://127.0.0.1:8081, and sign in with those to be the stall's owner. Anyo
 
 ## What's proved
 
-Of the seal (src/seal.stet). Each proof makes one call in two worlds that differ only in their orders, the places in the queue, which orders are short and the emails that are being held, and compares the replies, the refusals and what's saved:
-- The board, the fishmonger's lists and the figures on People are the same whatever has been ordered, except that the cutting list tells how many orders of a fish with a catch are short, and by how much in all. It doesn't tell whose they are.
-- The orders make no difference to the result of listing a fish, changing its note, calling it off, lowering its price, changing its catch, cutting, handing over and changing the stall.
-- Whether a price is accepted doesn't depend on the orders, and posting it reveals only who gets what weight of that fish, and those totals. An order that drops looks like no order, whatever the catch. If there's a catch, that's proved where no two orders have both the same place and the same ticket.
-- Placing, changing or withdrawing an order changes nothing but the orders and the places in the queue.
-- A customer's orders, receipts and refusals don't depend on anyone else's orders. Their orders, receipts and offers depend on others' pieces only by how much those leave of a catch.
+A *piece* is the fish that an order gets, which is a line on the cutting list. An order is *short* if the price suits it but the catch doesn't cover it. The proofs are about what the server works out, saves and answers. **What the screens, the printed cutting list and the emails make of that is only tested,** and [REVIEWS.md](REVIEWS.md) has some known bugs there.
 
-The compiler also checks that, of the code that runs, only two functions in src/access.stet and the rules can look inside an order.
+Orders stay sealed (src/seal.stet):
+- The board, the fishmonger's lists and the figures on People show nothing of the orders but their pieces, and a fish has no pieces until it has a price. The one exception is for a fish with a catch, where the cutting list says how many orders are short, and by how much in all. It doesn't say whose.
+- Whether a price is accepted doesn't depend on the orders. Posting it reveals only who gets what weight of that fish, and those two totals. An order that drops looks like no order.
+- The fishmonger learns no more by listing a fish, changing its note, calling it off, lowering its price, changing its catch, cutting, handing over or changing the stall.
+- Placing, changing or withdrawing an order changes nothing but the orders and the places in the queue, which are sealed too.
+- A customer learns nothing of anyone else's orders, except whether their own fitted in the catch, and how much of that is left.
 
-Of the arithmetic, for every weight and price (share/, src/outcomes.stet and src/offers.stet):
-- An order at or under its limit stands to get its whole weight. Over it, the order is canceled, or shrunk to the most whole ounces that its original weight at its limit pays for.
+The compiler also checks that only two functions in src/access.stet, and the rules, can look inside a saved order.
+
+Weights and money, for every weight and price (share/, src/outcomes.stet and src/offers.stet):
+- If the price is at or under an order's limit, the order stands to get its whole weight. If it's over, the order is canceled, or shrunk to the most whole ounces that its original weight at its limit pays for.
 - A piece costs its weight times the price, rounded down to the cent. That's never more than the original weight at the limit, even after the price is lowered. A piece that's paid for keeps the price that was paid.
-- An offer is for the whole of what's wanted if the extra fits. If not, it's for what the customer has plus all that's left, or there's none if that's under 4 oz. Finding who wants more is only tested.
-- What's left to pay is the sum of the pieces that are waiting, and what's paid is the sum of those collected. The receipt, the counter and the email all use that one sum. That each gives it the right pieces is only tested.
+- An offer is for all that the customer would now get, if the extra fits in the catch. If not, it's for what they have plus all that's left, as long as 4 oz is left. Finding who would get more is only tested.
+- What's left to pay is the sum of the pieces that are waiting, and what's paid is the sum of those collected. That the receipt, the counter and the email each add up the right pieces is only tested.
 
-Of the figures that the server sends for People, for any saved data (src/histories.stet):
-- A person's Orders is the number of their pieces, whatever became of them, and Latest is the last market day of those.
-- Missed counts just their pieces that are still waiting from a day before today at the stall, and adds up each one's weight at the posted price, rounded down to the cent. So someone whose pieces are all paid for, run out or not yet late has missed nothing. That the counter asks for the same sum is only tested.
+The figures on People, for any saved data (src/histories.stet):
+- A person's Orders is the number of their pieces, whatever became of them, and Latest is the last market day of those. An order that got no piece isn't counted.
+- Missed is the number of their pieces that are still waiting from days that are over, and what those cost at the posted price. So someone whose pieces are all paid for, run out or not yet late has missed nothing. That the counter asks for the same sum is only tested.
 
-Of every change that the server can make (src/state.stet, which also checks each one as it's saved):
-- An account that's given a name is given a ticket, and not one that's already someone's. A ticket never changes, and only goes when its account's name does. The function that picks a new account's number gives one of four digits if any is free. That joining and inviting use it is only tested.
+Every change that the server can make keeps these rules (src/state.stet, which also checks each change as it's saved):
+- Each new account gets a ticket that isn't already someone's, and keeps it. The number that's picked has four digits if any is free, but that new accounts are given that number is only tested.
 - A posted price is never raised or taken back, and a fish never changes its name or its day.
 - A kind of fish is never listed twice for one day, unless the first was called off. Telling which names are one kind is only tested.
 - A fish that's called off is never reopened or given a price.
 - Only a fishmonger changes the board, or marks a piece as cut, collected or run out.
-- Only its customer changes an order, and not once its fish has a price or is called off. A fishmonger can't place or change one, though they can withdraw one from before they had that role.
-- A price is only set on market day, and no order changes after that day. Changing the time zone never ends or reopens the day of a fish that's waiting for a price. Once any price has been posted, the zone doesn't change until every listed fish's day is over, or it's called off.
+- Only its customer changes an order, and not once its fish has a price, is called off, or its day is over. A fishmonger can't place or change one, though they can withdraw one from before they had that role.
+- A price is only set on market day. So is a catch, and only for a fish that has a price.
+- Changing the time zone never ends or reopens the day of a fish that's waiting for a price. Once any price has been posted, the zone only changes when every fish's day is over, or it's called off.
 - A new or heavier order goes behind all the others for its fish. No other change moves an order, and a withdrawn one loses its place.
-- Posting a price saves a piece to cut, of the right weight, for every order that stands, or else records it as short, which is only if it doesn't fit in what's left. No other order is ever recorded as short. No piece is saved for a fish that has no price, and after that only the customer can change a weight.
-- A weight only changes to all that the order gets at the current price, or by taking all that's left, if that's 4 oz or more.
-- No change to a catch or to a weight leaves a fish's pieces weighing more than its catch. A catch is only set on market day, and only for a fish that has a price.
+- Posting a price gives every order that stands a piece of the right weight, unless it doesn't fit in what's left. Only such an order is recorded as short.
+- After that, only the customer can change a piece's weight. They can take all that their order gets at the current price, or else all that's left, if that's 4 oz or more.
+- No change to a catch or to a weight leaves a fish's pieces weighing more than its catch.
 - A payment is only recorded for a piece that's due, and at the price that's posted then. A piece that's paid for can't run out or change at all, unless the payment is undone first.
-- A payment is only undone on the day that it was recorded, and no new time zone moves that day. Working out which day that was is only tested. A piece that ran out only changes on its market day.
+- A payment is only undone on the day that's saved with it, and no new time zone moves that day. That the right day is saved is only tested.
+- A piece that ran out only changes on its market day.
 
-A server that refused everything would keep those, so it's also proved that:
+A server that refused everything would keep those rules, so it's also proved that:
 - A customer's valid order for an open fish is saved as they sent it, and can be withdrawn, unless their screen is out of date.
-- On market day, a first price for a fish that isn't called off is saved as it was sent, if its catch is blank or from 1 oz to 9,999 lb. So is that catch, and so is a lower price.
-- Posting takes the orders that stand by their places, after those from older data, which go by their tickets. Each gets its piece if it fits in what the earlier ones left, and otherwise gets none.
+- On market day, a first price and its catch are saved as they were sent, unless the fish is called off. The catch has to be blank, or from 1 oz to 9,999 lb. A lower price is saved too.
+- Posting serves the orders that stand from the front of the queue. Each gets its piece if it fits in what the earlier ones left, and otherwise gets none. Orders from before there was a queue come first, lowest ticket first.
 - On market day, a new catch that's blank or covers the pieces is saved, unless the screen is out of date. It changes no piece.
+
+That taking an offer, cutting, handing over and undoing are accepted, and change the right pieces, is only tested.
 
 ## Where the proofs stop
 
 - **Market day is whichever day it is in the stall's time zone, and a fishmonger chooses that.** Nothing checks that it's where the stall is, and customers aren't shown it. Until the stall's first price, they can also move it with fish on the board, and so start that market up to about a day early, or make it last longer. Working out the date in a zone is only tested.
-- **The seal's proofs cover the exports that they name,** which is all but those for accounts, and a test fails if another is added. They say nothing of timing, the size of a page, panics, the emails or the connection that keeps a page up to date. A customer who takes up an offer shows that they had an order. Whoever runs the server can read its data, its log and its mail, so the seal only holds against a fishmonger who can't.
+- **The seal's proofs cover the exports that they name,** which is all but those for accounts, and a test fails if another is added. They say nothing of timing, the size of a page, panics, the emails or the connection that keeps a page up to date. With a catch, the proof that a dropped order looks like none assumes that no two orders tie in the queue. A customer who takes up an offer shows that they had an order. Whoever runs the server can read its data, its log and its mail, so the seal only holds against a fishmonger who can't.
 - **Timing and the size of a page are outside the seal, and do give something away.** Lowering a price takes longer for each dropped order whose limit it has reached, which can show where limits cluster, though not whose they are. Calling a fish off or changing its catch takes longer the more orders it had, dropped ones included. And a customer's page is compressed, so someone who watches their network can tell whether a fish's note matches their limit.
 - **Totals can hint at an order.** If just one is short, the total is the weight that it stood to get, and its customer's name appears if they take an offer.
 - **A fishmonger can run out of a fish, and list it under another name at a higher price,** since the app can't tell "Fresh cod" from a new fish. Nobody's order carries over, but the fishmonger has seen the demand.
@@ -72,7 +78,7 @@ A change is refused if a customer would name someone else, or if two accounts wo
 - That orders and prices in older data still open, with no catch, and that its pieces are counted on People.
 - That accounts in older data keep their ticket numbers, and that each screen and email shows the right one.
 - That the wait before an email logs no warning, and that a relay that's down does.
-- Which names are the same kind of fish. Capitals, spacing and invisible characters are ignored, but a look-alike letter from another alphabet isn't.
+- Which names are the same kind of fish. Capitals, extra spaces and most invisible characters are ignored. But "Sword fish" isn't "Swordfish", and a look-alike letter from another alphabet makes a new kind too.
 - Who may read each list, the figures on People, the accounts, and the screens, with the day's totals that they add up, which Undo buttons they offer, and whose rows say "Account disabled".
 - Screens that are out of date, people acting at once, lost replies, crashes and restarts.
 
