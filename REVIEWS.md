@@ -43,3 +43,36 @@ The owner has already chosen to keep these three, which still hold:
 - In Chromium: scrolling to each of 300 pickups, 390, 844 and 1280 px wide, and People on a phone.
 - In scenes: odd weights and prices ("1.5", "12,50", "1,000", ".5"), a reload with a price half typed, a lost reply to a price, and a total or a day that changes while "Take $27.50" is up. Also days in the years 0 and 9999, a fish that's called off and listed again, and a fishmonger trying to change an owner's account or invitation.
 - Not tried: data saved by older releases, or any browser but Chromium.
+
+## January 8, 2027, at ee5f0c8
+
+This looked where the review above didn't, and found one more bug. The code is the same, so that review's three are still open.
+
+### The bug
+
+**4. The counter refuses a payment because someone else has marked the fish as cut.**
+- Input: Ann, Bo and Cy each get 1 lb of cod at $25.00. One fishmonger has Pickups open on a phone. Another presses "Mark cut" for all three on the cutting list. Two minutes later, with all three rows saying "ready", the first presses "Hand over" and then "Paid $25.00" for each.
+- Right: three payments, and "Taken $75.00". The screen was up to date, and no weight, price or total had changed. Cutting a piece and then handing it over is the usual way through a market.
+- Seen: none was recorded, and Taken stayed at $0.00. Each got "That wasn't saved, because this has changed since you opened it", but only after "Paid", when the money has been taken. Doing it all again works.
+- The notice names no customer, and stays up, so the screen looks the same after the third refusal as after the first. If one is overlooked, someone who has paid still owes. In a scene, People then had her as missing "2 for $27.50" on Saturday.
+- With half an hour between the cutting and the first customer, only that first payment was refused. It was seen in Chromium against the built server, and in scenes.
+
+### For the owner to decide
+
+Each was tried. None breaks a written rule, but each could hurt someone.
+
+- **A printed cutting list can go out of date, and the customer is charged for more than was cut.** After a lower price, the list has 1 lb 9 oz for Bo, at $31.25. He takes an offer of 2 lb, and the counter then asks for $40.00. Only "Mark cut" on a screen closes his offer, and cutting from paper doesn't.
+- **Running out doesn't stop offers.** With no catch given, every piece of cod is marked "Ran out". Cy, whose order dropped before a lower price, can still take 1 lb, and is told that it stands.
+- **A disabled no-show still goes ahead of everyone behind them.** Ann orders 10 lb and is disabled. Cod is posted with a catch of 10 lb, she gets all of it, and Bo is "Sold out before your turn". Marking her piece "Ran out" frees nothing for him.
+- **Last year's price reads as this week's.** Shad was last sold on March 1, 2027. On March 3, 2028, its card says "Was $9.00/lb on Mar 1", and the order form gives that date too, as a guide to the limit. Old receipts have no year either.
+- **A fish that's called off and listed again is both canceled and coming.** Ann orders the new Tuna, and it's posted. Her board says "Tuna was called off for Friday, Mar 5, so that order is canceled" above a Tuna that stands. Her email has "Tuna: it didn't come in." and then "Tuna: 1 lb at $30.00/lb, $30.00."
+
+### What else was tried, and held
+
+- Data saved by three older builds (2e160ab, 3b41e84 and 6e74a4a), each with 150 customers, and killed with `kill -9` during a market. The current build had the same pickups, receipts and offers, gave shared tickets new numbers, and sent each customer one email. Pages that were left open from the old builds still worked.
+- 2,000 customers, 12 fish and 5,148 pieces. Posting a price and reading each list took under 25 ms, the three staff screens opened, and 2,000 emails went, one to each.
+- At the counter: turning the phone while "Take …" is up, searching for the next customer while a payment is unsent or refused, 90 seconds offline, and moving between days. Each payment was either saved or reported as unsaved.
+- Double taps on "Mark cut" and "List again", searching by accented, Arabic and Chinese names, odd text in a catch or in `?day=`, an order withdrawn in one tab while it's changed in another, and a session that ends with the order form open.
+- Inviting an address twice, or one that's taken or disabled, and restarting with a customer's address as ADMIN_EMAIL.
+- Bug 3's name of 100 W's leaves the cutting list and Pickups whole on screen. On People, at 900 px wide, it pushes every other column out of view until the table is scrolled sideways.
+- Not tried: a damaged data folder, restoring a backup, or any browser but Chromium.
