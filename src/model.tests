@@ -1,6 +1,7 @@
 // Plays generated markets on the server and on a plain model of NOTES.md, which shares none of its
 // code. After each step they have to agree on whether it was allowed, and on what everyone is told.
 import calls { Edit, Seen }
+import test_tabs
 import server/scenarios { Checkpoint, TestClient, checkpoint, kill, last_as_reply, start, wait }
 import ../share/amounts { Catch, Ounces, Price }
 import ../share/catch_form { CatchForm }
@@ -14,6 +15,7 @@ import ./histories { History }
 import ./main { play }
 import ./offers { Offer }
 import ./outcomes { Stage }
+import ./payments { notices, press }
 import ./pickups { Bag }
 import ./people
 import ./orders
@@ -536,3 +538,107 @@ const week_of_no_shows: List<Step> = [
 ]
 
 test "a week of no-shows agrees with the model" with scenarios { compare(week_of_no_shows) }
+
+// ## The counter, while other devices are at work
+
+table Meanwhile | step: Step {
+  cut           | :set_wrapped(:ann, :cod, true)
+  uncut         | :set_wrapped(:ann, :cod, false)
+  cut_hake      | :set_wrapped(:ann, :hake, true)
+  run_out       | :set_ran_out(:ann, :cod, true)
+  find_more     | :set_ran_out(:ann, :cod, false)
+  post_hake     | :post(:hake, :middle, :plenty)
+  lower         | :lower(:cod, :low)
+  take_offer    | :take_offer(:ann, :cod)
+  pay           | :hand_over(:ann, :cod)
+  undo          | :undo_hand_over(:ann, :cod)
+  bo_pays       | :hand_over(:bo, :cod)
+}
+
+type Interlude = List<Meanwhile> where it.size <= 3
+
+const counter_opens: List<Step> = [
+  :order(:ann, :cod, :thrifty), :order(:ann, :hake, :lavish), :order(:bo, :cod, :firm),
+  :post(:cod, :middle, :plenty),
+]
+
+// The pieces that Ann would take, and what she would pay for them.
+fn Model.anns_sale(self) -> (List<(Kind, Int)>, Int) {
+  due = @rows_of(:ann, 0).filter(row => row.is_due())
+  (due.map(row => (row.kind, row.ounces)), @to_pay(:ann, 0))
+}
+
+fn Model.anns_payments(self) -> List<(Kind, Int)> {
+  @rows_of(:ann, 0).filter_map(row => (row.kind, (try row.paid).1))
+}
+
+// An open page has time to show each step.
+fn Scene.follow(edit self, edit model: Model, steps: [Step]) {
+  for step in steps {
+    expect (step, @apply(model, step)) == (step, model.apply(step))
+    wait(3s)
+  }
+}
+
+test "a payment is recorded just when its pieces and its total are as they were shown" (
+  before: Interlude,
+  while_asking: Interlude,
+) with scenarios, test_tabs {
+  set_time_limit(5m)
+  play(() => {
+    var scene = Scene(), model = Model {}
+    scene.follow(edit model, counter_opens)
+    tab = scene.flo.open_tab("/pickups")
+    scene.follow(edit model, before.map(it => it.step))
+    (pieces, cents) = model.anns_sale()
+    if pieces.is_empty() { return }
+
+    press(tab, "Hand over to ann")
+    scene.follow(edit model, while_asking.map(it => it.step))
+    press(tab, "Paid ${cents / 100}.{(cents % 100).zero_pad(2)}")
+    if model.anns_sale() == (pieces, cents) {
+      expect model.apply(:hand_over(:ann, :cod)) and notices(tab) == []
+    } else {
+      expect notices(tab) is [notice]
+        and notice.starts_with("ann")
+        and notice.contains("wasn’t recorded")
+    }
+
+    for who in Who.all { scene.check_lists(model, who, 0) }
+  })
+}
+
+test "an Undo goes through just when what's been paid is as it was shown" (
+  before: Interlude,
+  while_asking: Interlude,
+) with scenarios, test_tabs {
+  set_time_limit(5m)
+  play(() => {
+    var scene = Scene(), model = Model {}
+    scene.follow(edit model, counter_opens + [Meanwhile.pay.step, Meanwhile.post_hake.step])
+    tab = scene.flo.open_tab("/pickups")
+    scene.follow(edit model, before.map(it => it.step))
+    payments = model.anns_payments()
+    if payments.is_empty() { return }
+
+    press(tab, "Undo the pickup by ann")
+    for meanwhile in while_asking {
+      scene.follow(edit model, [meanwhile.step])
+
+      // The question goes once there's nothing left to undo.
+      if model.anns_payments().is_empty() {
+        expect not tab.is_visible("Mark it unpaid")
+        return
+      }
+    }
+
+    press(tab, "Mark it unpaid")
+    if model.anns_payments() == payments {
+      expect model.apply(:undo_hand_over(:ann, :cod)) and notices(tab) == []
+    } else {
+      expect notices(tab) is [notice] and notice.starts_with("ann")
+    }
+
+    for who in Who.all { scene.check_lists(model, who, 0) }
+  })
+}
