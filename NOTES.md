@@ -43,6 +43,7 @@ Orders:
 - Every order that stands is on the cutting list, unless it's short and has no piece. Nothing else is.
 - Once I've been told what I'm getting, only I can change its weight. The fishmonger can only say that they ran out.
 - I pay the price that's posted when I collect, and I'm not charged twice. A piece that I've paid for can't be marked as run out, unless the payment is undone first.
+- A payment is recorded once, and only if the waiting pieces, their weights and the total are as they were on the screen when "Hand over" was pressed. If they are, it's recorded. Marking a piece cut, or undoing that, never stops a payment or its Undo.
 - Once the day on which I paid is over, I never owe for that fish again. Nor do I for a piece that ran out, once its market day is over.
 
 Missed pieces:
@@ -60,7 +61,8 @@ Missed pieces:
 - Each account has a ticket number, to tell apart two customers with the same name. It has four digits, from 1000, and more only when those have run out. Withdrawing an invitation frees its number.
 - Accounts from before tickets were saved keep the numbers that they were shown. If several shared one, one of them keeps it, and a customer comes before staff or someone who's only invited. The others get new ones at the first start, and aren't emailed about it.
 - Money changes hands at the stall, and the app only records it. Handing over covers all that's waiting for a customer from that market day, and still works on a later day. The latest one can be undone, on the day that it was recorded.
-- An Undo that's too late isn't offered. One from a screen that's behind is refused with the reason.
+- The question "Take … from …" stays up until it's answered, whatever other devices do. If that payment isn't recorded, a notice says whose it was and why, until it's dismissed or they pay again.
+- An Undo that's too late isn't offered. One from a screen that's behind is refused with the reason, as is one for a customer whose payments have changed since it was pressed.
 - Weights are settled by the first price. A lower one only makes them cheaper.
 - A catch is from 1 oz to 9,999 lb. Blank means enough for everyone, as it does in older data. Only fishmongers are shown it, and they change it on the cutting list, to blank or to any weight that covers its pieces.
 - Orders from before there was a queue come first, lowest ticket first. Any others are in the order that the server saved them, so they never tie. The order form says what loses a place.

@@ -1,9 +1,9 @@
 // The counter: what each customer is collecting on a market day, and what they owe.
-import calls { Seen }
+import calls { CallError, Seen }
 import fields
 import time { Date }
 import server/backend { Now, Staff, Tx }
-import ../share/amounts { Usd }
+import ../share/amounts { Ounces, Usd, dollars }
 import ./calendar
 import ./cutting
 import ./market_days { DayChoice }
@@ -29,8 +29,14 @@ pub Bag is fields.Fields
 
 fn Bag.keys(self) -> List<OrderKey> { @items.map(item => (item.fish_id, @customer_id)) }
 
-// `undoable` has the ids of the customers whose latest payment can be undone. That changes at
-// midnight, and a Bag that changes can't be handed over until it's been seen again.
+// The fish and the weight of each piece that's waiting, whether or not it's been cut.
+fn Bag.waiting(self) -> List<(Int, Ounces)> {
+  @items.filter(item => item.portion.is_waiting()).map(item => (item.fish_id, item.portion.ounces))
+}
+
+fn Bag.collected(self) -> List<Item> { @items.filter(item => item.portion.stage is :collected) }
+
+// `undoable` has the ids of the customers whose latest payment can be undone.
 pub data Counter { days: DayChoice, bags: List<Bag>, undoable: Set<Text> }
 
 export query list(_: Staff, db: State, now: Now, day: Date?) -> Counter {
@@ -62,14 +68,38 @@ fn bags_by_customer(db: State, day: Date) -> Map<Text, Bag> {
   bags
 }
 
-// Records that the customer has paid for everything that was waiting for them, and taken it.
+// Records that the customer has paid for everything that was waiting for them, and taken it. The
+// money has changed hands by now, so only different fish or a different total stops this.
 export mutation hand_over(_: Staff, edit db: State, edit tx: Tx, seen: Seen<Bag>) {
-  bag = unchanged_bag(db, seen)
+  (shown, bag) = (seen.value, bag_now(db, seen.value))
+  if bag.waiting() != shown.waiting() or bag.to_pay != shown.to_pay {
+    fail changed(why_not_recorded(shown, bag))
+  }
+
   if not bag.is_waiting {
     fail calls.invalid("{bag.customer} has nothing left to collect.")
   }
 
   mark_paid(edit db.cuts, db.fish, bag.keys(), tx.now)
+}
+
+fn why_not_recorded(shown: Bag, bag: Bag) -> Text {
+  (was, now) = (shown.waiting(), bag.waiting())
+  paid_for = bag.collected().map(item => item.fish_id)
+  if not was.is_empty() and was.all(piece => paid_for.has(piece.0)) {
+    return "{bag.customer} has already paid, so this payment wasn’t recorded."
+  }
+
+  total = dollars(bag.to_pay)
+  why: Text = if now == was {
+    "Their total has changed from {dollars(shown.to_pay)} to {total}."
+  } else if now.map(piece => piece.0) == was.map(piece => piece.0) {
+    "The weight of their fish has changed, and it now comes to {total}."
+  } else {
+    "The pieces that are waiting for them have changed, and now come to {total}."
+  }
+
+  "{bag.customer}’s payment wasn’t recorded. {why}"
 }
 
 fn mark_paid(edit cuts: Cuts, fish: FishTable, keys: [OrderKey], now: Moment) {
@@ -93,7 +123,11 @@ fn mark_paid(edit cuts: Cuts, fish: FishTable, keys: [OrderKey], now: Moment) {
 
 // For a slip of the finger. If the customer has come twice, this only undoes the later visit.
 export mutation undo_hand_over(_: Staff, edit db: State, edit tx: Tx, seen: Seen<Bag>) {
-  bag = unchanged_bag(db, seen)
+  bag = bag_now(db, seen.value)
+  if bag.collected() != seen.value.collected() {
+    fail changed("{bag.customer}’s pickup wasn’t undone, since what they’ve paid has changed.")
+  }
+
   paid_at = latest_visit(db.cuts, bag)
     else fail calls.invalid("{bag.customer} hasn’t collected anything yet.")
   if not calendar.is_same_day(db.stall, paid_at, tx.now) {
@@ -123,9 +157,10 @@ fn mark_due(edit cuts: Cuts, keys: [OrderKey], paid_at: Moment) {
   }
 }
 
-fn unchanged_bag(db: State, seen: Seen<Bag>) -> Bag {
-  bags = bags_by_customer(db, seen.value.day)
-  bag = bags.get(seen.value.customer_id) else fail calls.not_found("They have no fish that day.")
-  seen.check_unchanged(bag)
-  bag
+fn bag_now(db: State, shown: Bag) -> Bag {
+  bags = bags_by_customer(db, shown.day)
+  bags.get(shown.customer_id) else fail calls.not_found("They have no fish that day.")
 }
+
+// This is how `check_unchanged` refuses, but that would compare the whole bag.
+fn changed(message: Str) -> CallError { calls.invalid(message).with_code("changed_elsewhere") }

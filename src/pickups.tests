@@ -3,6 +3,7 @@ import test_tabs { css }
 import server/scenarios { TestClient, wait }
 import ./cutting { Market, busy_market, cod_for, stats }
 import ./main { play }
+import ./payments { notices }
 import ./pickups
 import ./prices { post_price }
 
@@ -102,7 +103,10 @@ test "a total that changes while the fishmonger is taking it isn't recorded"
     post_price(flo, tuna, 30.00)
     wait(3s)
     tab.click("Paid $27.50")
-    expect tab.has_text(css("body"), "has changed since") and bag_of(flo, "ann").paid == 0
+    expect notices(tab) == [
+      "ann’s payment wasn’t recorded. The pieces that are waiting for them have changed, and now come to $57.50.",
+    ]
+    expect bag_of(flo, "ann").paid == 0
     expect tab.texts(css(".to-pay")) == ["$57.50", "$39.06"]
   })
 }

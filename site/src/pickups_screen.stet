@@ -1,5 +1,5 @@
 // The counter, where the fishmonger finds a customer's fish and takes their money.
-import calls
+import calls { CallError, Seen }
 import icons { Icon }
 import time { Date }
 import extra/data_table
@@ -16,6 +16,22 @@ view PickupsScreen(day: Date? = none) at "/pickups" in Shell {
   live disabled = await Server.people.disabled_ids()
   live bags = @counter.bags
 
+  // The bag as it was when Hand over was pressed, while its question is up.
+  var asking: Bag? = none
+
+  // A question that the button asked would go with the button, perhaps as the money is being taken.
+  task ask_for_payment {
+    restart on @asking
+
+    shown = @asking else return
+    total = dollars(shown.to_pay)
+    if await dialog.confirm("Take {total} from {shown.customer}", accept: "Paid {total}") {
+      record_payment(shown.customer_id, shown)
+    }
+
+    @asking = none
+  }
+
   <DayHeader title="Pickups" path="pickups" days={@counter.days}/>
   if @bags.is_empty() {
     <Empty icon={icons.shopping_bag} title="Nothing to hand over">
@@ -30,11 +46,28 @@ view PickupsScreen(day: Date? = none) at "/pickups" in Shell {
       <Stat label="Still to pay" value={dollars(@bags.sum(bag => bag.to_pay))}/>
       <Stat label="Taken" value={dollars(@bags.sum(bag => bag.paid))}/>
     </dl>
-    <BagTable bags={@bags} undoable={@counter.undoable} disabled={@disabled}/>
+    <BagTable
+      bags={@bags}
+      undoable={@counter.undoable}
+      disabled={@disabled}
+      on.hand_over={@asking = value}
+    />
   }
 }
 
-view BagTable(bags: List<Bag>, undoable: Set<Text>, disabled: Set<Text>) {
+// The notice that a payment wasn't recorded stays until it's dismissed, or that customer pays
+// again.
+action record_payment(customer_id: Text, shown: Bag) {
+  restart if running for customer_id
+
+  // allow(unchecked-edit): this is the bag whose total was in the question
+  await Server.pickups.hand_over(Seen.of(shown)) catch e {
+    if e.kind is not :unreachable { fail e }
+    fail CallError { ..e, message: "{shown.customer}’s payment wasn’t recorded. {e.message}" }
+  }
+}
+
+view BagTable(bags: List<Bag>, undoable: Set<Text>, disabled: Set<Text>, on.hand_over: Bag) {
   live columns = [
     data_table.column("customer", "Customer", cell_class: "wrap", also_shows: ["ticket"]),
     data_table.column("fish", "Fish", cell_class: "wrap", has_data: false),
@@ -65,7 +98,11 @@ view BagTable(bags: List<Bag>, undoable: Set<Text>, disabled: Set<Text>) {
           if bag.is_waiting { <b class="to-pay">{dollars(bag.to_pay)}</b> }
           if has_collected(bag) { <span class="paid success">"Paid {dollars(bag.paid)}"</span> }
         }
-        else => <BagButtons bag={bag} can_undo={undoable.has(bag.customer_id)}/>
+        else => <BagButtons
+          bag={bag}
+          can_undo={undoable.has(bag.customer_id)}
+          on.hand_over={on.hand_over(bag)}
+        />
       }
     }
   </data_table.Table>
@@ -85,25 +122,22 @@ view ItemLine(item: Item) {
   </li>
 }
 
-view BagButtons(bag: Bag, can_undo: Bool) {
-  live decision = calls.deciding_on(bag)
-
-  fn hand_over() {
-    total = dollars(bag.to_pay)
-    if await dialog.confirm("Take {total} from {bag.customer}", accept: "Paid {total}") {
-      await Server.pickups.hand_over(@decision.seen)
-    }
-  }
-
+view BagButtons(bag: Bag, can_undo: Bool, on.hand_over) {
   fn undo() {
+    // allow(unchecked-edit): this is the bag as it was at the press, and not after the question
+    seen = Seen.of(bag)
     if await dialog.confirm("Undo the last pickup by {bag.customer}?", accept: "Mark it unpaid") {
-      await Server.pickups.undo_hand_over(@decision.seen)
+      await Server.pickups.undo_hand_over(seen)
     }
   }
 
   <div class="row-buttons">
     if bag.is_waiting {
-      <button aria-label="Hand over to {bag.customer}" on.click={await hand_over()}>
+      <button
+        aria-label="Hand over to {bag.customer}"
+        disabled={record_payment.running_for(bag.customer_id)}
+        on.click={on.hand_over()}
+      >
         <Icon name={icons.shopping_bag}/>"Hand over"
       </button>
     }
