@@ -19,7 +19,7 @@ export class Chromium {
     browser.#start();
     const { targetId } = await browser.#send("Target.createTarget", { url: "about:blank" });
     browser.#session = (await browser.#send("Target.attachToTarget", { targetId, flatten: true })).sessionId;
-    await browser.#send("Emulation.setDeviceMetricsOverride", { width: 1280, height: 800, deviceScaleFactor: 1, mobile: false });
+    await browser.resize(1280, 800);
     for (const [name, value] of client.cookies.map((cookie) => cookie.split("="))) {
       await browser.#send("Network.setCookie", { name, value, url: address });
     }
@@ -69,6 +69,10 @@ export class Chromium {
     return reply.result.value;
   }
 
+  async resize(width, height) {
+    await this.#send("Emulation.setDeviceMetricsOverride", { width, height, deviceScaleFactor: 1, mobile: false });
+  }
+
   async visit(path) {
     await this.#send("Page.navigate", { url: address + path });
     await until(path, () => this.run(`location.pathname == "${path}" && !!document.querySelector("tbody tr b")`));
@@ -76,6 +80,12 @@ export class Chromium {
 
   async scrollTo(top) {
     await this.run(`scrollTo(0, ${top}); new Promise((done) => setTimeout(done, 500))`);
+  }
+
+  async topRow() {
+    return this.run(`new Promise((done) => setTimeout(done, 500)).then(() => {
+      return [...document.querySelectorAll(".customer")].find((it) => it.getBoundingClientRect().top > 0).textContent;
+    })`);
   }
 
   // These two return the text on the paper.

@@ -5,7 +5,6 @@ export function pdfText(pdf) {
   const file = pdf.toString("latin1");
   const objects = new Map([...file.matchAll(/(\d+) 0 obj\n(.*?)\nendobj/gs)].map(([, id, body]) => [id, body]));
   const follow = (body, name) => objects.get(new RegExp(`/${name} (\\d+) 0 R`).exec(body)[1]);
-  const stream = (body) => inflateSync(Buffer.from(body.slice(body.indexOf("stream\n") + 7), "latin1")).toString();
 
   let text = "", letters;
   for (const page of [...objects.values()].filter((body) => /^<<\/Type \/Page\s/.test(body))) {
@@ -15,6 +14,12 @@ export function pdfText(pdf) {
     }
   }
   return text.replace(/\s/g, "");
+}
+
+function stream(body) {
+  const start = body.indexOf("stream\n") + 7;
+  const bytes = Buffer.from(body.slice(start), "latin1");
+  return String(body.slice(0, start).includes("/FlateDecode") ? inflateSync(bytes) : bytes);
 }
 
 // A font's table has lines of "<glyph> <letter>", and of "<first glyph> <last glyph> <first letter>".
