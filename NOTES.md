@@ -41,6 +41,7 @@ Orders:
 - A shrunken order is the most whole ounces that my original weight at my limit pays for. If that's none, it drops. If it's short, it gets less.
 - I never get more than I ordered, and never pay more than my original weight at my limit.
 - Every order that stands is on the cutting list, unless it's short and has no piece. Nothing else is.
+- The printed cutting list has every piece once, with its customer, ticket, weight and cost, however many there are, and whether the button or the browser prints it.
 - Once I've been told what I'm getting, only I can change its weight. The fishmonger can only say that they ran out.
 - I pay the price that's posted when I collect, and I'm not charged twice. A piece that I've paid for can't be marked as run out, unless the payment is undone first.
 - A payment is recorded once, and only if the waiting pieces, their weights and the total are as they were on the screen when "Hand over" was pressed. If they are, it's recorded. Marking a piece cut, or undoing that, never stops a payment or its Undo.

@@ -95,6 +95,10 @@ h2 { font-size: 1.4rem }
   .people :is(th, td) { min-width: 0; padding-inline: .4rem; font-size: .875rem }
 }
 
+@media screen {
+  .paper-only { display: none }
+}
+
 @media print {
   .screen-only, .row-buttons button { display: none }
 }

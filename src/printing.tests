@@ -55,20 +55,27 @@ fn seed_or_serve() -> u8 {
   0
 }
 
+fn count_tickets(text: Text) -> Int { text.bytes.count(byte => byte == '#') }
+
 // A data table would print 10,000 rows at most, over all the tables on the page.
-test "the browser prints every row of a cutting list that has more than 10,000" {
-  set_time_limit(10m)
+test "the browser prints every row of a list that has more than 10,000" {
+  set_time_limit(5m)
   pieces = [10_050, 200]
   scenarios.run(seed_or_serve, autostart: false, settings: main.settings(), () => {
     expect run_command("PIECES={pieces.map(count => "{count}").join(",")}").exit_code == 0
     start([])
     tab = fishmonger().open_tab("/cutting")
     tab.set_printing(true)
-    printed = tab.texts(css(".customer > *, .weight, .cost")).chunks(4).map(row => row.join(" "))
-    rows = pieces.flat_map(
-      count => List.filled_by(count, n => Text("Name {n.zero_pad(5)} #{20_000 + n} 1 lb $25.00"))
-    )
-    expect printed.size == rows.size
-    expect printed == rows
+    tables = tab.texts(css("tbody"))
+    expect tables.map(count_tickets) == pieces
+    for i, text in tables {
+      rows = List.filled_by(pieces[i], n => Text("Name{n.zero_pad(5)}#{20_000 + n}1lb$25.00"))
+      expect text.replace(" ", "") == rows.join("")
+    }
+
+    tab.set_printing(false)
+    tab.visit("/pickups")
+    tab.set_printing(true)
+    expect tab.texts(css("tbody")).map(count_tickets) == [pieces[0]]
   })
 }

@@ -3,6 +3,7 @@
 // To draw others, set SEED.
 import assert from "node:assert/strict";
 import { atAStall, expectRows } from "./support/paper.mjs";
+import { until } from "./support/stall.mjs";
 
 let seed = Number(process.env.SEED ?? 1);
 const below = (count) => (seed = (seed * 48271) % 2147483647) % count;
@@ -22,5 +23,6 @@ await atAStall(async (stall, browser) => {
 
     await browser.scrollTo(0);
     expectRows(await browser.pressPrint(), rows, `The button's print, at ${width} px,`);
+    await until("the paper's rows to go", () => browser.run(`!document.querySelector(".paper-only")`));
   }
 });

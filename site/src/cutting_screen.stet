@@ -10,6 +10,7 @@ import ./cutting_table { CuttingTable }
 import ./day_header { DayHeader }
 import ./parts { Empty, Stat }
 import ./price_dialogs { CatchDialog }
+import ./printing
 import ./shell { Shell }
 
 view CuttingScreen(day: Date? = none) at "/cutting" in Shell {
@@ -19,7 +20,7 @@ view CuttingScreen(day: Date? = none) at "/cutting" in Shell {
   live sealed = @list.fish.filter(fish => fish.price is none).map(fish => fish.name)
 
   <DayHeader title="Cutting list" path="cutting" days={@list.days}>
-    <button on.click={Window.print()}><Icon name={icons.printer}/>"Print"</button>
+    <button on.click={printing.print()}><Icon name={icons.printer}/>"Print"</button>
   </DayHeader>
   if @lines.is_empty() {
     <Empty icon={icons.slice} title="Nothing to cut">

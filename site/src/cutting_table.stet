@@ -5,6 +5,7 @@ import widgets/dialog
 import ../../share/amounts { dollars, weight }
 import ../../src/cutting { FishToCut, Line, Piece }
 import ./parts { Customer }
+import ./printing { PrintableTable }
 
 pub view CuttingTable(fish: FishToCut, disabled: Set<Text>, is_market_day: Bool) {
   live columns = [
@@ -15,7 +16,7 @@ pub view CuttingTable(fish: FishToCut, disabled: Set<Text>, is_market_day: Bool)
   ]
   live table = data_table.table(fish.lines, line => line.customer_id, @columns, is_paged: false)
 
-  <data_table.Table table={@table} label={fish.name}>
+  <PrintableTable table={@table} label={fish.name}>
     view cell(line, field) {
       match field {
         "customer" => <Customer
@@ -34,7 +35,7 @@ pub view CuttingTable(fish: FishToCut, disabled: Set<Text>, is_market_day: Bool)
         />
       }
     }
-  </data_table.Table>
+  </PrintableTable>
 }
 
 view PieceButtons(line: Line, label: Str, is_market_day: Bool) {

@@ -9,6 +9,7 @@ import ../../src/people
 import ../../src/pickups { Bag, Item }
 import ./day_header { DayHeader }
 import ./parts { Customer, Empty, Stat }
+import ./printing { PrintableTable }
 import ./shell { Shell }
 
 view PickupsScreen(day: Date? = none) at "/pickups" in Shell {
@@ -83,7 +84,7 @@ view BagTable(bags: List<Bag>, undoable: Set<Text>, disabled: Set<Text>, on.hand
   )
 
   <div class="screen-only"><data_table.Search table={@table} label="Name or ticket"/></div>
-  <data_table.Table table={@table} label="Pickups">
+  <PrintableTable table={@table} label="Pickups">
     view cell(bag, field) {
       match field {
         "customer" => <Customer
@@ -105,7 +106,7 @@ view BagTable(bags: List<Bag>, undoable: Set<Text>, disabled: Set<Text>, on.hand
         />
       }
     }
-  </data_table.Table>
+  </PrintableTable>
 }
 
 fn has_collected(bag: Bag) -> Bool { bag.items.any(item => item.portion.stage is :collected) }
