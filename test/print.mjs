@@ -1,5 +1,6 @@
 #!/usr/bin/env node
 // Prints the lists in a real Chromium, and reads the PDFs. The numbered cases are the owner's.
+import assert from "node:assert/strict";
 import { atAStall, expectRows } from "./support/paper.mjs";
 
 // Case 4
@@ -18,3 +19,17 @@ for (const pieces of [{ Cod: 100 }, { Cod: 300, Hake: 40, Tuna: 25, Sole: 60 }])
     expectRows(await browser.printFromBrowser(), rows, "The browser's own print");
   });
 }
+
+// Case 8
+await atAStall(async (stall, browser) => {
+  const [long, ann] = [await stall.customer("W".repeat(100)), await stall.customer("Ann")];
+  const rows = await stall.sell("Cod", [[long, 16], [ann, 24]]);
+  assert.deepEqual(rows, [`${long.name}${long.ticket}1lb$25.00`, `Ann${ann.ticket}1lb8oz$37.50`]);
+  await browser.visit("/cutting");
+  expectRows(await browser.pressPrint(), rows, "The button's print");
+  expectRows(await browser.printFromBrowser(), rows, "The browser's own print");
+
+  await browser.visit("/pickups");
+  const bags = [`${long.name}${long.ticket}1lbCodnotcutyet$25.00`, `Ann${ann.ticket}1lb8ozCodnotcutyet$37.50`];
+  expectRows(await browser.printFromBrowser(), bags, "Printed Pickups");
+});
