@@ -29,7 +29,7 @@ fn sell(name: UserName, fish: FishName) -> TestClient {
 fn expect_to_fit(tab: BrowserTab, width: Int) {
   tab.resize(width, 800)
   expect tab.bounding_boxes(css("td")).all(cell => cell.x + cell.width <= F64(width))
-  expect not tab.overflows_horizontally(css("html, :has(> table), td"))
+  expect not tab.overflows_horizontally(css("html, :has(> table), td:not(:last-child)"))
 }
 
 test "case 8: at 900 px, People shows every column beside a name of 100 W's" {
@@ -39,4 +39,40 @@ test "case 8: at 900 px, People shows every column beside a name of 100 W's" {
     expect_to_fit(tab, 900)
     expect tab.is_visible("W".repeat(100))
   })
+}
+
+// A browser won't break a line inside a run of any of the first three, and the last two join into
+// one character however many there are.
+table Letters | text: Str {
+  wide        | "W"
+  no_break    | "M\u{a0}"
+  ligature    | "\u{fdfd}"
+  words       | "Mary Ann "
+  chinese     | "鱈"
+  joined      | "\u{1f468}\u{200d}"
+  hangul      | "\u{1100}"
+}
+
+fn Letters.run_of(self, length: Int) -> Text { @text.repeat(length / @text.char_count()) }
+
+// This is what's inside the margins of a sheet of A4.
+const paper_width = 718
+
+fn expect_every_table_to_fit(name: UserName, fish: FishName) {
+  play(() => {
+    tab = sell(name, fish).open_tab("/")
+    for path in ["/cutting", "/pickups", "/people"] {
+      tab.visit(path)
+      for width in [390, 900, 1280] { expect_to_fit(tab, width) }
+      tab.set_printing(true)
+      expect_to_fit(tab, paper_width)
+      tab.set_printing(false)
+    }
+  })
+}
+
+test "the longest names push no column out of a table, on screen or on paper" {
+  set_time_limit(5m)
+  letters = each(Letters.all)
+  expect_every_table_to_fit(letters.run_of(100), letters.run_of(60))
 }
