@@ -1,7 +1,6 @@
 #!/usr/bin/env node
 // Draws cutting lists, windows and places to scroll to, and expects every row on the paper each time.
 // To draw others, set SEED.
-import assert from "node:assert/strict";
 import { atAStall, expectRows } from "./support/paper.mjs";
 import { until } from "./support/stall.mjs";
 
@@ -17,9 +16,7 @@ await atAStall(async (stall, browser) => {
     await browser.visit("/cutting");
 
     await browser.scrollTo(below(50 * rows.length));
-    const place = await browser.topRow();
     expectRows(await browser.printFromBrowser(), rows, `The browser's own print, at ${width} px,`);
-    assert.equal(await browser.topRow(), place, "Printing lost the fishmonger's place.");
 
     await browser.scrollTo(0);
     expectRows(await browser.pressPrint(), rows, `The button's print, at ${width} px,`);

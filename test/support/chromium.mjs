@@ -45,7 +45,7 @@ export class Chromium {
 
     // If a test fails, it exits because its pipe has closed.
     const stdio = ["ignore", "ignore", "ignore", "pipe", "pipe"];
-    this.#process = spawn(process.env.CHROME_PATH ?? "chromium", flags, { stdio });
+    this.#process = spawn(process.env.CHROME_PATH ?? "chromium", flags, { stdio, detached: true });
     let unread = "";
     this.#process.stdio[4].setEncoding("utf8").on("data", (text) => {
       const messages = text.split("\0");
@@ -82,21 +82,17 @@ export class Chromium {
     await this.run(`scrollTo(0, ${top}); new Promise((done) => setTimeout(done, 500))`);
   }
 
-  async topRow() {
-    return this.run(`new Promise((done) => setTimeout(done, 500)).then(() => {
-      return [...document.querySelectorAll(".customer")].find((it) => it.getBoundingClientRect().top > 0).textContent;
-    })`);
-  }
-
   // These two return the text on the paper.
   async pressPrint() {
     const { x, y } = await this.run(`
+      window.hasPrinted = new Promise((done) => addEventListener("afterprint", () => done()));
       [...document.querySelectorAll("button")].find((it) => it.textContent == "Print").getBoundingClientRect().toJSON()
     `);
     for (const type of ["mousePressed", "mouseReleased"]) {
       await this.#send("Input.dispatchMouseEvent", { type, x: x + 9, y: y + 9, button: "left", clickCount: 1 });
     }
 
+    await this.run("hasPrinted"); // The PDF may be saved before the browser can print again.
     const saved = `${this.#folder}/saved`;
     return until("the PDF", () => {
       const name = readdirSync(saved).find((it) => it.endsWith(".pdf"));
@@ -112,7 +108,7 @@ export class Chromium {
   }
 
   async close() {
-    this.#process.kill();
+    process.kill(-this.#process.pid, "SIGKILL"); // Its helpers go too.
     await once(this.#process, "exit");
   }
 }
