@@ -57,6 +57,7 @@ Missed pieces:
 - Prices are in dollars a pound, from $0.01 to $999.99. Each piece's cost is rounded down to the cent.
 - A customer has one order for each fish, of 1 oz to 50 lb.
 - The cutting list has each fish's heaviest pieces first, and opens at the latest market day that has come.
+- A long name wraps, and pushes no column out of the cutting list, Pickups or People, on screen or in print. A run of letters that a browser can't break is cut off.
 - A fishmonger can mark a piece as cut, and undo that.
 - A piece that ran out costs nothing. That can only be undone on its market day. It can still be said on a later day, after a question that says that it's final. If the day ends while the usual question is up, they have to press again.
 - Each account has a ticket number, to tell apart two customers with the same name. It has four digits, from 1000, and more only when those have run out. Withdrawing an invitation frees its number.

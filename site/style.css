@@ -74,6 +74,10 @@ h2 { font-size: 1.4rem }
 .totals > :last-child dd { font: 700 1.75rem var(--font-heading) }
 
 /* The fishmonger's lists */
+
+/* A name wraps, and never widens its column. Even a run of letters that can't be broken is cut off. */
+.any-length { display: grid; grid-template-columns: minmax(0, auto); min-width: 0; overflow-wrap: anywhere; overflow-x: clip }
+dialog.confirm, #notices { overflow-wrap: anywhere }
 .customer, .bag li { display: flex; flex-wrap: wrap; align-items: baseline; column-gap: .5rem }
 .weight { font-size: 1.1rem }
 .weight.done { color: var(--muted-foreground); font-weight: 400; text-decoration: line-through }
@@ -91,8 +95,9 @@ h2 { font-size: 1.4rem }
 /* People has to fit its seven columns on a phone that's on its side. */
 .people .email { overflow-wrap: anywhere }
 
-@media (48rem < width < 64rem) {
+@media print, (48rem < width < 64rem) {
   .people :is(th, td) { min-width: 0; padding-inline: .4rem; font-size: .875rem }
+  .people .any-length { max-width: 12rem }
 }
 
 @media screen {

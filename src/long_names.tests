@@ -5,7 +5,9 @@ import ./account { joined, mailed_code, signed_in }
 import ./board { fishmonger, friday, list_fish, set_clock }
 import ./main { play }
 import ./orders { place }
+import ./payments { press }
 import ./people
+import ./pickups { collect }
 import ./prices { post_price }
 import ./reset
 import ./state { FishName, UserName }
@@ -75,4 +77,19 @@ test "the longest names push no column out of a table, on screen or on paper" {
   set_time_limit(5m)
   letters = each(Letters.all)
   expect_every_table_to_fit(letters.run_of(100), letters.run_of(60))
+}
+
+test "a long name wraps in the counter's question, and in its notice" {
+  set_time_limit(2m)
+  play(() => {
+    name = "W".repeat(100)
+    flo = sell(name, "Cod")
+    tab = flo.open_tab("/pickups")
+    tab.resize(390, 800)
+    press(tab, "Hand over to {name}")
+    expect not tab.overflows_horizontally(css("dialog"))
+    collect(flo, name)
+    press(tab, "Paid $25.00")
+    expect not tab.overflows_horizontally(css("#notices, #notices *"))
+  })
 }

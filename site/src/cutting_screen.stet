@@ -67,7 +67,7 @@ view FishSection(fish: FishToCut, figures: Figures?, disabled: Set<Text>, is_mar
 
   <section>
     <header>
-      <h2>{fish.name}</h2>
+      <h2 class="any-length">{fish.name}</h2>
       <p class="fish-total muted">
         if fish.lines.is_empty() {
           "Nothing to cut, at {per_pound(price)}"

@@ -44,7 +44,7 @@ pub view Stat(label: Str, value: Str) { <div><dt>{label}</dt><dd>{value}</dd></d
 
 pub view Customer(name: Str, ticket: Str, is_disabled: Bool) {
   <span class="customer">
-    <b>{name}</b>
+    <b class="any-length">{name}</b>
     <small class="muted">{ticket}</small>
     if is_disabled { <span class="badge danger">"Account disabled"</span> }
   </span>

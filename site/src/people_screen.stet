@@ -52,6 +52,7 @@ view PeopleScreen() at "/people" in Shell {
     view cell(row, field) {
       Row { person, history, .. } = row
       match field {
+        "person.name" => <span class="any-length">{person.name}</span>
         "person.email" => <span class="email">{person.email}</span>
         "person.role" => {
           {person.role.name}

@@ -113,7 +113,7 @@ fn has_collected(bag: Bag) -> Bool { bag.items.any(item => item.portion.stage is
 
 view ItemLine(item: Item) {
   <li>
-    <span class="what">"{weight(item.portion.ounces)} {item.name}"</span>
+    <span class="what any-length">"{weight(item.portion.ounces)} {item.name}"</span>
     match item.portion.stage {
       :to_cut => <small class="warning">"not cut yet"</small>
       :wrapped => <small class="success">"ready"</small>

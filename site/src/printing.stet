@@ -28,7 +28,7 @@ pub action print() {
   Window.print()
 }
 
-// A table that has every row on paper. That's a second copy, so the screen keeps its place.
+// A table that has every row on paper. That's a second copy, so the screen's rows stay as they are.
 pub view PrintableTable<T: fields.Fields + Owned + Copy>(
   table: data_table.table<T>,
   label: Str,
