@@ -61,7 +61,7 @@ fn Line.to_pay(self) -> Usd {
 }
 
 // This closes the tab, since an open one makes a long wait slow.
-fn read_page(client: TestClient, path: Str, selector: Literal) -> List<Text> {
+pub fn read_page(client: TestClient, path: Str, selector: Literal) -> List<Text> {
   tab = client.open_tab(path)
   texts = tab.texts(css(selector))
   tab.close()
