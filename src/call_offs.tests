@@ -1,15 +1,17 @@
 // What a customer is told when a fish is called off and listed again. Case 5 is the owner's.
 import calls { Seen }
 import test_tabs { css }
-import server/scenarios { TestClient, checkpoint, wait }
+import time { Date }
+import server/scenarios { TestClient, checkpoint, last_as_reply, wait }
 import ./account { joined }
-import ./board { fishmonger, friday, list_fish, set_clock }
+import ./board { fishmonger, friday, list_fish, saturday, set_clock }
 import ./catches { read_page }
 import ./listing
 import ./main { play }
 import ./order_mail { only_mail }
 import ./orders { orders_of, place }
 import ./prices { post_price }
+import ./state { FishName }
 
 with scenarios, test_tabs
 
@@ -47,5 +49,97 @@ test "case 5: a called-off order is left out while its customer has one for the 
       expect only_mail(since, "ann")[..2] == ["COD: it didn't come in.", ""]
       expect board_notices(ann) == [canceled("COD")] and badges == ["Not landed", "Not landed"]
     }
+  })
+}
+
+// The first three are the same kind on the same day.
+table Listed | name: FishName | kind: Str | day: Date {
+  cod        | "Cod"          | "cod"     | friday
+  capitals   | "COD"          | "cod"     | friday
+  hidden     | "C\u{ad}od"    | "cod"     | friday
+  hake       | "Hake"         | "hake"    | friday
+  later_cod  | "Cod"          | "cod"     | saturday
+}
+
+type Ending = called_off | open | posted
+type Buyers = ann | bo | both
+
+data Landing { fish: Listed, buyers: Buyers, ending: Ending }
+
+fn Landing.is_like(self, other: Landing) -> Bool {
+  @fish.kind == other.fish.kind and @fish.day == other.fish.day
+}
+
+// Saturday's fish can't be given a price yet.
+fn Landing.is_posted(self) -> Bool { @ending is :posted and @fish.day == friday }
+
+fn Landing.email_line(self) -> Text {
+  if @ending is :called_off { return "{@fish.name}: it didn't come in." }
+  if @is_posted() { return "{@fish.name}: 1 lb at $25.00/lb, $25.00." }
+  "{@fish.name}: no price yet, so it isn't in the total."
+}
+
+// They hear once of each kind and day: of its order that isn't called off, or else of the last.
+fn to_hear_of(ordered: [Landing]) -> List<Landing> {
+  var heard = List<Landing>()
+  for landing in ordered {
+    heard.retain(earlier => not earlier.is_like(landing))
+    heard.push(landing)
+  }
+
+  heard
+}
+
+type FalseStarts = List<(Listed, Buyers)> where it.size <= 5
+type LastTries = List<Landing> where it.size <= 4
+
+test "the board and the email tell of each kind and day once, and never both ways" (
+  false_starts: FalseStarts,
+  last_tries: LastTries,
+) {
+  set_time_limit(5m)
+  play(() => {
+    set_clock(friday, 10h)
+    (flo, ann, bo, since) = (fishmonger(), joined("ann"), joined("bo"), checkpoint())
+    var listed = List<Landing>()
+    called_off = false_starts.map(((fish, buyers)) => Landing { fish, buyers, ending: :called_off })
+    for landing in called_off + last_tries {
+      if listed.any(other => other.is_like(landing) and other.ending is not :called_off) {
+        continue
+      }
+
+      listed.push(landing)
+      fish_id = list_fish(flo, landing.fish.name, landing.fish.day)
+      if landing.buyers is not :bo { place(ann, fish_id, 16, 30.00) }
+      if landing.buyers is not :ann { place(bo, fish_id, 16, 30.00) }
+      if landing.ending is :called_off { flo.send(Server.listing.call_off(fish_id)) }
+      if landing.is_posted() { post_price(flo, fish_id, 25.00) }
+    }
+
+    wait(6m)
+    ordered = listed.filter(landing => landing.buyers is not :bo)
+    heard = to_hear_of(ordered)
+    expect board_notices(ann) == heard
+      .filter(landing => landing.ending is :called_off)
+      .map(
+        it => canceled(
+          it.fish.name,
+          if it.fish.day == friday { "Friday, Mar 5" } else { "Saturday, Mar 6" },
+        )
+      )
+    expect read_page(ann, "/orders", ".own-order").size == ordered.size
+
+    // A day's email only goes once one of her fish has been called off or posted.
+    emailed = heard.filter(
+      landing => ordered.any(
+        other => other.fish.day == landing.fish.day
+          and (other.ending is :called_off or other.is_posted())
+      )
+    )
+    sent = since.outgoing_calls("MAIL ann@example.com")
+    lines = List
+      .filled_by(sent.size, i => last_as_reply(sent[..i + 1]).body)
+      .flat_map(body => body.cut_text("\nTo pay").0.lines().map(line => Text(line)))
+    expect lines.sorted() == emailed.map(landing => landing.email_line()).sorted()
   })
 }
