@@ -73,6 +73,7 @@ Missed pieces:
 - An offer holds no fish, and says so if there's a catch. The first to accept gets it, and one that has changed or gone is refused with the reason. It only says that the price has come down if it has.
 - For each fish with a catch, the cutting list gives the catch, what's left, and how many orders are short and by how much in all, on screen and in print. An order is short by what it stood to get at the first price, less its piece, if that's more than nothing. So a dropped order never counts, and a lower price changes none of these.
 - A fish with no price can be called off, for good. Its orders lapse unseen, as they do if its day ends with no price, and listing it again doesn't bring them back.
+- A customer's board and email leave out a called-off order while they have one for the same kind and day that isn't called off. Otherwise they tell of it once for each kind and day, by the name of the last one ordered. The receipt keeps every order.
 - Fish are the same kind if their names differ only in capitals, spacing or invisible characters. Each shows its kind's last four prices.
 - A day begins and ends at midnight in the stall's time zone, which is New York's until a fishmonger changes it. A payment's day ends by the zone that the stall had when it was recorded.
 - A customer is emailed when one of their fish is priced, called off or runs out, when a lower price leaves them with an offer, when a new catch creates or enlarges their offer, or when their payment is undone. Changes within five minutes of each other go in one email. That wait logs no warning, and mail that can't be sent does.

@@ -9,6 +9,7 @@ import server/saved_state { Tx }
 import ../share/amounts { dollars, per_pound, weight }
 import ./access
 import ./calendar
+import ./call_offs
 import ./catches
 import ./mail_settings { Mailer }
 import ./offers { Offer }
@@ -85,9 +86,10 @@ fn send(mailer: Mailer, site_url: Href, notice: Notice) {
 fn summary(db: State, notice: Notice, now: Moment) -> Text {
   today = calendar.today(db.stall, now)
   var text = "", portions = List<Portion>()
-  for key in access.order_keys(db, notice.customer_id) {
+  ordered = access.order_keys(db, notice.customer_id)
+  for key in ordered {
     fish = db.fish.get(key.0) else panic("a fish is never removed")
-    if fish.day != notice.day { continue }
+    if fish.day != notice.day or call_offs.is_superseded(db.fish, ordered, key.0) { continue }
     outcome =
       outcome_of(fish, db.cuts.get(key), catches.short_by(db.shorts, db.cuts, key) > 0, today)
     text += "{fish.name}: {describe(outcome)}.\n"

@@ -8,6 +8,7 @@ import ../share/order_form { OrderForm }
 import ../share/terms { Order }
 import ./access
 import ./calendar
+import ./call_offs
 import ./catches
 import ./offers { Offer, offer_for }
 import ./outcomes { Outcome, outcome_of }
@@ -22,6 +23,9 @@ pub data OwnOrder {
   outcome: Outcome,
   offer: Offer?,
   is_short: Bool,
+
+  // Whether the board says that this was called off.
+  has_notice: Bool,
 
   // These are for the wording of an offer.
   has_catch: Bool,
@@ -46,6 +50,9 @@ pub fn look_up(db: State, user: User, fish_id: Int, today: Date) -> OwnOrder? {
     outcome: outcome_of(fish, db.cuts.get(key), is_short, today),
     offer: offer_for(db, key, today),
     is_short,
+    has_notice: fish.status is :called_off
+      and fish.day >= today
+      and not call_offs.is_superseded(db.fish, access.order_keys(db, user.id), fish_id),
     has_catch: fish.catch_ounces is not none,
     is_at_first_price: fish.is_at_first_price(),
   }
