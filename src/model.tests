@@ -15,6 +15,7 @@ import ./histories { History }
 import ./main { play }
 import ./offers { Offer }
 import ./outcomes { Stage }
+import ./part_fills { words_for }
 import ./payments { notices, press }
 import ./pickups { Bag }
 import ./people
@@ -88,6 +89,7 @@ data Row {
   ounces: Int = 0,
   is_wrapped: Bool = false,
   ran_out: Bool = false,
+  took_what_was_left: Bool = false,
   paid: (Int, Int)? = none,
 }
 
@@ -222,7 +224,9 @@ fn Model.apply(edit self, step: Step) -> Bool {
     }
     :take_offer(who, kind) => {
       ounces = @offer(@rows[position(who, kind)]) else return false
+      whole = @rows[position(who, kind)].ounces_at(@fish[Int(kind)].cents else 0)
       @rows[position(who, kind)].ounces = ounces
+      @rows[position(who, kind)].took_what_was_left = ounces < whole
     }
     :set_wrapped(who, kind, is_wrapped) => {
       edit row = @rows[position(who, kind)]
@@ -360,6 +364,14 @@ fn Scene.apply(edit self, model: Model, step: Step) -> Bool {
 
   expect reply.status() < 500
   reply.status() == 200
+}
+
+// An open page has time to show each step.
+fn Scene.follow(edit self, edit model: Model, steps: [Step]) {
+  for step in steps {
+    expect (step, @apply(model, step)) == (step, model.apply(step))
+    wait(3s)
+  }
 }
 
 // ## Comparing them
@@ -539,6 +551,45 @@ const week_of_no_shows: List<Step> = [
 
 test "a week of no-shows agrees with the model" with scenarios { compare(week_of_no_shows) }
 
+// ## Why a piece is small
+
+fn Scene.check_words(self, model: Model, who: Who) {
+  row = model.rows[position(who, :cod)]
+  if row.ounces == 0 { return }
+  [_, badge, why] = words_for(@customers[Int(who)]) else never
+  is_small = row.ounces < (row.order?.ounces else 0)
+  would_get = row.ounces_at(model.fish[Int(Kind.cod)].cents else 0)
+  expect badge
+    == if row.took_what_was_left { "Part filled" } else if is_small { "Shrunk" } else { "Stands" }
+  expect why.contains("There wasn’t enough left") == row.took_what_was_left
+  expect why.contains("The price was higher")
+    == (not row.took_what_was_left and would_get > row.ounces)
+}
+
+test "a piece is part filled just when its latest offer was cut down to what was left" (
+  bos_terms: Terms,
+  first_haul: Haul,
+  rounds: [(Level, Haul, Who); 3],
+) with scenarios, test_tabs {
+  set_time_limit(5m)
+  play(() => {
+    var scene = Scene(), model = Model {}
+    scene.follow(edit model, [
+      :order(:ann, :cod, :thrifty),
+      :order(:bo, :cod, bos_terms),
+      :post(:cod, :high, first_haul),
+    ])
+    for (level, haul, taker) in rounds {
+      scene.follow(edit model, [
+        :lower(:cod, level),
+        :change_catch(:cod, haul),
+        :take_offer(taker, :cod),
+      ])
+      for who in Who.all { scene.check_words(model, who) }
+    }
+  })
+}
+
 // ## The counter, while other devices are at work
 
 table Meanwhile | step: Step {
@@ -570,14 +621,6 @@ fn Model.anns_sale(self) -> (List<(Kind, Int)>, Int) {
 
 fn Model.anns_payments(self) -> List<(Kind, Int)> {
   @rows_of(:ann, 0).filter_map(row => (row.kind, (try row.paid).1))
-}
-
-// An open page has time to show each step.
-fn Scene.follow(edit self, edit model: Model, steps: [Step]) {
-  for step in steps {
-    expect (step, @apply(model, step)) == (step, model.apply(step))
-    wait(3s)
-  }
 }
 
 test "a payment is recorded just when its pieces and its total are as they were shown" (
