@@ -16,7 +16,7 @@ Who may see and do what:
 Secrets:
 - The fishmonger learns nothing of a fish's orders, not even whether there are any, until its price is posted.
 - Nobody but the customer is ever shown their limit, or that their order dropped, even after the price is posted. A shrunken weight can still hint at what they meant to spend.
-- Nobody is shown their place in the queue, and the fishmonger isn't shown whose orders are short.
+- Nobody is shown their place in the queue, and the fishmonger isn't shown whose orders are short or part filled.
 
 Tickets:
 - My ticket is mine alone, whether I joined or was invited. It never changes, and says nothing of what anyone has ordered.
@@ -68,7 +68,7 @@ Missed pieces:
 - Weights are settled by the first price. A lower one only makes them cheaper.
 - A catch is from 1 oz to 9,999 lb. Blank means enough for everyone, as it does in older data. Only fishmongers are shown it, and they change it on the cutting list, to blank or to any weight that covers its pieces.
 - Orders from before there was a queue come first, lowest ticket first. Any others are in the order that the server saved them, so they never tie. The order form says what loses a place.
-- A short order with no piece says "Sold out before your turn", and so does its email. While an order is short, its receipt never blames the price. A piece that's small for want of fish says "Part filled", and not "Shrunk".
+- A short order with no piece says "Sold out before your turn", and so does its email. While an order is short, its receipt never blames the price. If the last offer that a customer accepted was cut down to what was left, their piece says "Part filled" and not "Shrunk", and doesn't blame the price. A later price or catch doesn't change that.
 - Anyone who would get more at the current price than they have is offered it, whether they were short, shrunk or dropped, until their piece is cut or the day ends. If the extra doesn't fit, they're offered what they have plus all that's left, if at least 4 oz is left. Taking that doesn't rule out a later offer.
 - An offer holds no fish, and says so if there's a catch. The first to accept gets it, and one that has changed or gone is refused with the reason. It only says that the price has come down if it has.
 - For each fish with a catch, the cutting list gives the catch, what's left, and how many orders are short and by how much in all, on screen and in print. An order is short by what it stood to get at the first price, less its piece, if that's more than nothing. So a dropped order never counts, and a lower price changes none of these.

@@ -33,6 +33,15 @@ pub fn Order.ounces_at(self, price: Price) -> Ounces? {
   }
 }
 
+// Whether any price at all would get this order just that weight.
+pub fn Order.can_come_to(self, ounces: Ounces) -> Bool {
+  claim result == any price: Price { @ounces_at(price) == ounces }
+
+  // If any price does, so does the highest at which the budget covers that weight.
+  highest: Price = Price.of(Usd.units(@ounces * @limit.units / ounces)) else 999.99
+  @ounces_at(highest) == ounces
+}
+
 // Nobody gets more than they ordered, or pays more than their weight at their limit, whether they
 // pay the price that settled their order or a lower one.
 pub proof fn never_over_the_ceiling(order: Order, settled_at: Price, paid_at: Price) {

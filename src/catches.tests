@@ -234,7 +234,7 @@ test "a dropped order that takes what's left isn't short, and isn't said to have
     expect line.figures() == "Nothing is left of the 4 lb catch. 1 order is short by 2 lb."
     expect receipt(line.cy)[1..3] == [
       "Part filled",
-      "You asked for 1 lb at up to $22.00/lb. The price was higher when it was first posted. There wasn’t enough left for all of it.",
+      "You asked for 1 lb at up to $22.00/lb. There wasn’t enough left for all of it.",
     ]
   })
 }

@@ -231,6 +231,25 @@ pub fn cuts_follow_orders(before: State, after: State) -> Bool {
   })
 }
 
+// Whatever gives a piece a new weight has to record whether that's all that its order gets.
+pub fn part_fills_follow_offers(before: State, after: State) -> Bool {
+  after.cuts.all_changes(before.cuts, (key, _, _) => has_its_part_fill(before, after, key))
+    and after.part_fills.all_changes(
+      before.part_fills,
+      (key, _, _) => has_its_part_fill(before, after, key),
+    )
+}
+
+fn has_its_part_fill(before: State, after: State, key: OrderKey) -> Bool {
+  (recorded, ounces) = (after.part_fills.get(key), after.cuts.get(key)?.ounces)
+  if ounces == before.cuts.get(key)?.ounces or is_being_posted(before, after, key.0) {
+    return recorded == before.part_fills.get(key)
+  }
+
+  whole = access.weight_at_posted_price(after, key)
+  if ounces == whole { recorded is none } else { recorded == whole }
+}
+
 // This shares no arithmetic with the code that settles orders, so it would catch a mistake there.
 pub fn cuts_are_within_orders(before: State, after: State) -> Bool {
   after.cuts.all_changes(before.cuts, (key, old_cut, new_cut) => {

@@ -260,9 +260,10 @@ fn with_cheaper_tuna(catch_ounces: Catch) -> State {
 }
 
 fn take_tuna(catch_ounces: Catch, ounces: Ounces) -> Text? {
-  broken_rule_from(with_cheaper_tuna(catch_ounces), "ann", db => db.cuts.put((tuna, "ann"), Cut {
-    ounces,
-  }))
+  broken_rule_from(with_cheaper_tuna(catch_ounces), "ann", db => {
+    db.cuts.put((tuna, "ann"), Cut { ounces })
+    if ounces < 32 { db.part_fills.put((tuna, "ann"), 32) }
+  })
 }
 
 test "a fish's pieces never weigh more than its catch" {
@@ -273,6 +274,19 @@ test "a fish's pieces never weigh more than its catch" {
   var ran_out = sample_state()
   ran_out.cuts.put((tuna, "ann"), Cut { ounces: 25, pickup: :ran_out })
   expect broken_rule_from(ran_out, "flo", db => set_catch(edit db, tuna, 24)) == rule
+}
+
+test "a piece is recorded as part filled just when its last offer was cut down" {
+  rule = "a piece is part filled just when its last offer was cut down"
+  key = (tuna, Text("ann"))
+  expect broken_rule_from(with_cheaper_tuna(29), "ann", db => db.cuts.put(key, Cut { ounces: 29 }))
+    == rule
+  expect broken_rule("ann", db => db.part_fills.put(key, 32)) == rule
+
+  var part_filled = with_cheaper_tuna(32)
+  part_filled.part_fills.put(key, 32)
+  expect broken_rule_from(part_filled, "ann", db => db.cuts.put(key, Cut { ounces: 32 })) == rule
+  expect broken_rule_from(part_filled, "flo", db => { db.part_fills.remove(key) }) == rule
 }
 
 test "a piece only grows part of the way by taking all that's left, if that's 4 oz or more" {

@@ -405,6 +405,7 @@ fn Scene.check_lists(self, model: Model, who: Who, day: Int) {
     == ordered.map(row => model.offer(row))
   for i, own in receipt.orders {
     (row, fish) = (ordered[i], model.fish[Int(ordered[i].kind)])
+    expect own.took_what_was_left == row.took_what_was_left
     expect own.is_short == (model.short_by(row) > 0)
     expect (own.outcome is :sold_out) == (own.is_short and row.ounces == 0)
     expect own.has_catch == (fish.catch_ounces is not none)

@@ -60,6 +60,11 @@ export mutation accept(_: User, edit db: State, edit tx: Tx, fish_id: Int, seen:
     message: "The price or what’s left has changed, so the offer is now {weight(offer.ounces)} for {dollars(offer.cost)}.",
   )
   db.cuts.put(key, Cut { ounces: offer.ounces })
+  if access.weight_at_posted_price(db, key) is some(whole) and offer.ounces < whole {
+    db.part_fills.put(key, whole)
+  } else {
+    db.part_fills.remove(key)
+  }
 }
 
 fn why_none(db: State, key: OrderKey, today: Date) -> Literal {

@@ -23,6 +23,7 @@ pub data OwnOrder {
   outcome: Outcome,
   offer: Offer?,
   is_short: Bool,
+  took_what_was_left: Bool,
 
   // Whether the board says that this was called off.
   has_notice: Bool,
@@ -50,6 +51,7 @@ pub fn look_up(db: State, user: User, fish_id: Int, today: Date) -> OwnOrder? {
     outcome: outcome_of(fish, db.cuts.get(key), is_short, today),
     offer: offer_for(db, key, today),
     is_short,
+    took_what_was_left: db.part_fills.has(key),
     has_notice: fish.status is :called_off
       and fish.day >= today
       and not call_offs.is_superseded(db.fish, access.order_keys(db, user.id), fish_id),

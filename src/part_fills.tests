@@ -2,16 +2,23 @@
 // owner's.
 import calls { Seen }
 import test_tabs
-import server/scenarios { TestClient, kill, start }
+import server/members
+import server/private_rows { Private }
+import server/rules
+import server/saved_state
+import server/scenarios { TestClient, kill, run_command, start }
+import server/store
 import ../share/amounts { Catch, Ounces, Price, Usd }
 import ../share/catch_form { CatchForm }
-import ./account { joined }
-import ./board { fishmonger, friday, list_fish, set_clock }
+import ../share/terms { Order }
+import ./account { joined, signed_in }
+import ./board { fishmonger, friday, list_fish, monday, set_clock }
 import ./catches { read_page }
 import ./main { play }
 import ./offers { Offer }
 import ./orders { place }
 import ./prices { changing_catch, lower_price }
+import ./state { Cut, Fish, OrderKey }
 
 with scenarios, test_tabs
 
@@ -83,5 +90,88 @@ test "case 7: an offer that just fits is shrunk, and stays so when the price com
     expect words_for(stall.bo) == ["1 lb 13 oz for $39.87", "Shrunk", asked]
     lower_price(stall.flo, stall.cod, 20.00)
     expect words_for(stall.bo) == ["1 lb 13 oz for $36.25", "Shrunk", was_higher]
+  })
+}
+
+// ## Older data
+
+// A release that didn't record which offers were cut down.
+type OlderState {
+  names: store.Table<Text, Text> = store.Table(),
+  fish: store.Table<Int, Fish> = store.Table(),
+  orders: store.Table<OrderKey, Private<Order>> = store.Table(),
+  cuts: store.Table<OrderKey, Cut> = store.Table(),
+  shorts: store.Table<OrderKey, Ounces> = store.Table(),
+}
+
+OlderState is store.Tables
+
+OlderState is saved_state.Stored {
+  keeps_members = true
+
+  fn rules(_before: OlderState, _after: OlderState, edit _tx: saved_state.Tx) {}
+}
+
+// Each fish was posted at $25 and lowered to Bo's limit, and he has taken what was left of it.
+table Taken | order: Order | ounces: Ounces                                | stood_to_get: Ounces? {
+  // He would also have this if it had been lowered to $22 on the way.
+  unclear   | Order { ounces: 32, limit: 20.00, if_higher: :shrink } | 29  | none
+  short     | Order { ounces: 32, limit: 20.00, if_higher: :shrink } | 20  | 25
+  dropped   | Order { ounces: 32, limit: 20.00, if_higher: :cancel } | 29  | none
+
+  // A cent over his limit would get him 796 oz.
+  no_price  | Order { ounces: 800, limit: 2.00, if_higher: :shrink } | 798 | none
+}
+
+fn older_release() {
+  older = saved_state.Database<OlderState>.new()
+  with saved_state.Store = older.open(state.store_options) {
+    password = members.hash_password("a-password", older)
+    older.change(rules.no_caller(), (db, tx) => {
+      bo = members.add_account(edit tx, "bo@example.com", password, older).id
+      db.names.insert(bo, "bo")
+      for i, taken in Taken.all {
+        db.fish.insert(i + 1, Fish {
+          day: monday,
+          name: taken.name,
+          note: "",
+          status: :priced(taken.order.limit),
+          catch_ounces: taken.ounces,
+          first_price: 25.00,
+        })
+
+        db.orders.insert((i + 1, bo), Private(bo, taken.order))
+        db.cuts.insert((i + 1, bo), Cut { ounces: taken.ounces })
+        if taken.stood_to_get is some(ounces) { db.shorts.insert((i + 1, bo), ounces) }
+      }
+    })
+  }
+}
+
+fn either_release() -> u8 {
+  if Env.get("OLDER") is none { return main.main() }
+  older_release() catch e { panic("{e}") }
+  0
+}
+
+test "a piece in older data keeps its words, unless only the catch can account for it" {
+  set_time_limit(2m)
+  scenarios.run(either_release, autostart: false, settings: main.settings(), () => {
+    expect run_command("OLDER=1").exit_code == 0
+    start([])
+    expect words_for(signed_in("bo")) == [
+      "1 lb 13 oz for $36.25",
+      "Shrunk",
+      was_higher,
+      "1 lb 4 oz for $25.00",
+      "Part filled",
+      not_enough,
+      "1 lb 13 oz for $36.25",
+      "Part filled",
+      not_enough,
+      "49 lb 14 oz for $99.75",
+      "Part filled",
+      "You asked for 50 lb at up to $2.00/lb. There wasn’t enough left for all of it.",
+    ]
   })
 }

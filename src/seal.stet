@@ -26,18 +26,27 @@ import ./prices
 import ./queue
 import ./receipts
 import ./stall
-import ./state { Cuts, FishName, HeldMail, Note, OrderIndexes, OrderKey, Places, Shorts, State }
+import ./state {
+  Cuts, FishName, HeldMail, Note, OrderIndexes, OrderKey, PartFills, Places, Shorts, State,
+}
 
 pub type Orders = store.Table<OrderKey, Private<Order>, store.InMemory, OrderIndexes>
 
 // The orders, and the tables that follow from them.
-pub data Sealed { orders: Orders, places: Places, shorts: Shorts, held_mail: HeldMail }
+pub data Sealed {
+  orders: Orders,
+  places: Places,
+  shorts: Shorts,
+  part_fills: PartFills,
+  held_mail: HeldMail,
+}
 
 fn Sealed.new(db: State) -> Sealed {
   Sealed {
     orders: copy db.orders,
     places: copy db.places,
     shorts: copy db.shorts,
+    part_fills: copy db.part_fills,
     held_mail: copy db.held_mail,
   }
 }
@@ -50,6 +59,7 @@ fn with_orders(db: State, sealed: Sealed) -> State {
   other.orders = copy sealed.orders
   other.places = copy sealed.places
   other.shorts = copy sealed.shorts
+  other.part_fills = copy sealed.part_fills
   other.held_mail = copy sealed.held_mail
   other
 }
@@ -415,7 +425,9 @@ spec fn Worlds.agree_on(self, customer_id: Str) -> Bool {
   every key: OrderKey {
     (one, other) = (@real.orders.row(key), @instead.orders.row(key))
     if key.1 == customer_id or one?.owner == customer_id or other?.owner == customer_id {
-      identical(one, other) and @real.shorts.row(key) == @instead.shorts.row(key)
+      identical(one, other)
+        and @real.shorts.row(key) == @instead.shorts.row(key)
+        and @real.part_fills.row(key) == @instead.part_fills.row(key)
     }
   }
 }

@@ -146,6 +146,10 @@ pub type State {
   // totals of these.
   pub shorts: store.Table<OrderKey, Ounces> = store.Table(),
 
+  // What each customer would have got, if the last offer that they accepted was cut down to what
+  // was left. That shows that they wanted more, so it's as secret as the orders.
+  pub part_fills: store.Table<OrderKey, Ounces> = store.Table(),
+
   // When to send each email. This shows who has ordered, so it's as secret as the orders.
   pub held_mail: store.Table<MailKey, Moment, store.InMemory, MailIndexes> = store.Table(),
 }
@@ -158,6 +162,7 @@ pub type FishTable = store.Table<Int, Fish, store.InMemory, FishIndexes>
 pub type Cuts = store.Table<OrderKey, Cut>
 pub type Places = store.Table<OrderKey, Place, store.InMemory, PlaceIndexes>
 pub type Shorts = store.Table<OrderKey, Ounces>
+pub type PartFills = store.Table<OrderKey, Ounces>
 pub type Tickets = store.Table<Text, Ticket, store.InMemory, TicketIndexes>
 pub type HeldMail = store.Table<MailKey, Moment, store.InMemory, MailIndexes>
 
@@ -207,6 +212,7 @@ pub State is saved_state.Stored {
       cuts: _,
       places: _,
       shorts: _,
+      part_fills: _,
       held_mail: _,
     } = after
 
@@ -330,6 +336,12 @@ pub State is saved_state.Stored {
       change_rules.cuts_follow_orders(before, after),
     )
     proved require kept_weights
+
+    kept_part_fills = tx.keeps_rule(
+      "a piece is part filled just when its last offer was cut down",
+      change_rules.part_fills_follow_offers(before, after),
+    )
+    proved require kept_part_fills
 
     kept_ceilings = tx.keeps_rule(
       "nobody gets or owes more than they agreed to",

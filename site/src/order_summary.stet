@@ -72,7 +72,7 @@ fn explanation(own: OwnOrder) -> Text {
 
 // The first price settles the weight, so a lower one that's shown may not account for it.
 fn was_settled_higher(own: OwnOrder) -> Bool {
-  if own.is_short { return false }
+  if is_part_filled(own) { return false }
   match own.outcome {
     :waiting | :not_landed | :sold_out => false
     :dropped(price) => own.order.ounces_at(price) is not none
@@ -80,8 +80,9 @@ fn was_settled_higher(own: OwnOrder) -> Bool {
   }
 }
 
-// Only the catch can make a piece small if its order doesn't shrink.
+// An older release didn't record that an offer was cut down. It must have been if the order is
+// still short, or if no price would give that weight.
 fn is_part_filled(own: OwnOrder) -> Bool {
   :filled(portion) = own.outcome else return false
-  own.is_short or (own.order.if_higher is :cancel and portion.ounces < own.order.ounces)
+  own.took_what_was_left or own.is_short or not own.order.can_come_to(portion.ounces)
 }
