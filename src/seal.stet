@@ -247,10 +247,18 @@ pub fn handing_over_ignores_orders(
 ) -> ProofOnly<Bool> fails nothing {
   claim result
 
-  all_of([
-    worlds.change_alike(start, (db, tx) => pickups.hand_over(staff, edit db, edit tx, bag)),
-    worlds.change_alike(start, (db, tx) => pickups.undo_hand_over(staff, edit db, edit tx, bag)),
-  ])
+  worlds.change_alike(start, (db, tx) => pickups.hand_over(staff, edit db, edit tx, bag))
+}
+
+pub fn undoing_a_payment_ignores_orders(
+  worlds: Worlds,
+  staff: Staff,
+  start: Tx,
+  bag: Seen<pickups.Bag>,
+) -> ProofOnly<Bool> fails nothing {
+  claim result
+
+  worlds.change_alike(start, (db, tx) => pickups.undo_hand_over(staff, edit db, edit tx, bag))
 }
 
 // ## Posting a price
