@@ -2,7 +2,7 @@
 
 ## Open questions
 
-- **Should Orders and Latest on People count orders that got no piece?** The ticket asks how many orders each person has had, "even if I ran out of it". Counting every order would show who has ordered before a price is posted, whose order dropped and whose is short, and the secrets below forbid all three. So those columns count only orders that reached the cutting list, including a piece that's marked "Ran out". A regular who was "Sold out before your turn" gets no credit for that day. To count those, the owner would have to give up a secret.
+None.
 
 ## Rules that must always hold
 

@@ -10,10 +10,10 @@ Open http://127.0.0.1:8081, and sign in with those to be the stall's owner. Anyo
 
 ## What's proved
 
-A *piece* is the fish that an order gets, which is a line on the cutting list. An order is *short* if the price suits it but the catch doesn't cover it. The proofs are about what the server works out, saves and answers. **What the screens, the printed cutting list and the emails make of that is only tested,** and [REVIEWS.md](REVIEWS.md) has some known bugs there.
+A *piece* is the fish that an order gets, which is a line on the cutting list. An order is *short* if the price suits it but the catch doesn't cover it. The proofs are about what the server works out, saves and answers. **What the screens, the printed cutting list and the emails make of that is only tested.** [REVIEWS.md](REVIEWS.md) has some gaps that the owner has chosen to keep.
 
 Orders stay sealed (src/seal.stet):
-- The board, the fishmonger's lists and the figures on People show nothing of the orders but their pieces, and a fish has no pieces until it has a price. The one exception is for a fish with a catch, where the cutting list says how many orders are short, and by how much in all. It doesn't say whose.
+- The board, the fishmonger's lists and the figures on People show nothing of the orders but their pieces, and a fish has no pieces until it has a price. The one exception is for a fish with a catch, where the cutting list says how many orders are short, and by how much in all. It doesn't say whose, or whose piece is part filled.
 - Whether a price is accepted doesn't depend on the orders. Posting it reveals only who gets what weight of that fish, and those two totals. An order that drops looks like no order.
 - The fishmonger learns no more by listing a fish, changing its note, calling it off, lowering its price, changing its catch, cutting, handing over or changing the stall.
 - Placing, changing or withdrawing an order changes nothing but the orders and the places in the queue, which are sealed too.
@@ -26,6 +26,9 @@ Weights and money, for every weight and price (share/, src/outcomes.stet and src
 - A piece costs its weight times the price, rounded down to the cent. That's never more than the original weight at the limit, even after the price is lowered. A piece that's paid for keeps the price that was paid.
 - An offer is for all that the customer would now get, if the extra fits in the catch. If not, it's for what they have plus all that's left, as long as 4 oz is left. Finding who would get more is only tested.
 - What's left to pay is the sum of the pieces that are waiting, and what's paid is the sum of those collected. That the receipt, the counter and the email each add up the right pieces is only tested.
+
+A fish that's called off and listed again (src/call_offs.stet):
+- Of a customer's orders, one is only picked to be left out if it's called off, and they have another for the same kind and day. If a called-off one is kept, all those others are left out. That one is always kept, and that the board and the email follow this, is only tested.
 
 The figures on People, for any saved data (src/histories.stet):
 - A person's Orders is the number of their pieces, whatever became of them, and Latest is the last market day of those. An order that got no piece isn't counted.
@@ -43,6 +46,7 @@ Every change that the server can make keeps these rules (src/state.stet, which a
 - A new or heavier order goes behind all the others for its fish. No other change moves an order, and a withdrawn one loses its place.
 - Posting a price gives every order that stands a piece of the right weight, unless it doesn't fit in what's left. Only such an order is recorded as short.
 - After that, only the customer can change a piece's weight. They can take all that their order gets at the current price, or else all that's left, if that's 4 oz or more.
+- A piece is recorded as part filled when its customer takes less than their order gets at the current price. That record goes when they take all that it gets, and nothing else changes it.
 - No change to a catch or to a weight leaves a fish's pieces weighing more than its catch.
 - A payment is only recorded for a piece that's due, and at the price that's posted then. A piece that's paid for can't run out or change at all, unless the payment is undone first.
 - A payment is only undone on the day that's saved with it, and no new time zone moves that day. That the right day is saved is only tested.
@@ -66,6 +70,10 @@ That taking an offer, cutting, handing over and undoing are accepted, and change
 - **The rules are about changes,** and not about rows that another release saved. Of those, a start only checks that a fish with no price has no pieces.
 - They take Stet's store on trust, and that sign-in finds the right person and role.
 
+## Older data
+
+Older releases didn't record that an offer was cut down to what was left. A piece from one says "Part filled" if its order is still short, or if no price at all would give the order that weight, as with any order that was to be canceled. Otherwise the data can't tell it from a piece that shrank at a price on the way down, so it keeps its old words: "Shrunk", and perhaps that the price was higher. Once an offer has been cut down under this release, an older one won't open the data.
+
 ## What's only checked as it runs
 
 A change is refused if a customer would name someone else, or if two accounts would have one ticket. Posting stops if the fish somehow has pieces already, and an order isn't saved if the server would save it as someone else.
@@ -74,6 +82,9 @@ A change is refused if a customer would name someone else, or if two accounts wo
 
 - The seal through the whole server, accounts included. Scenes are played with and without a secret, as orders are changed, withdrawn, called off, left to lapse or passed by a falling price. Outsiders then try every route. Another checks that an open page is sent nothing when someone orders.
 - That the receipt, the counter, the cutting list and the email agree, who is emailed, when more fish is offered and in what words, and how many orders are short and by how much. Generated markets are compared with a plain model after every step (src/model.tests), which also says which steps have to be accepted.
+- That a payment is recorded once, and just when its pieces, weights and total are as they were at "Hand over", and that a refusal says whose and why. Generated changes are made from another device, before the press and while the question is up (src/model.tests).
+- When a piece says "Part filled" or "Shrunk", and when its receipt blames the price.
+- That the printed cutting list has every row once, and that no name pushes a column out of it, Pickups or People. The scripts in test/ press Print in Chromium and read the PDF. No other browser is tried.
 - That People puts each person's figures in their row, sorts by them, and keeps up with changes and with midnight.
 - That orders and prices in older data still open, with no catch, and that its pieces are counted on People.
 - That accounts in older data keep their ticket numbers, and that each screen and email shows the right one.
@@ -82,13 +93,13 @@ A change is refused if a customer would name someone else, or if two accounts wo
 - Who may read each list, the figures on People, the accounts, and the screens, with the day's totals that they add up, which Undo buttons they offer, and whose rows say "Account disabled".
 - Screens that are out of date, people acting at once, lost replies, crashes and restarts.
 
-To check it all, run `stet prove --thorough` and `stet test --thorough --scripts`.
+To check it all, run `stet prove --thorough` and `stet test --thorough --scripts`. slow/print_thousands.mjs prints over 10,000 rows, and is run by hand.
 
 ## Finding your way
 
 Start with share/terms.stet, which settles an order, src/queue.stet, which shares out a catch, and src/state.stet, which has the saved data and its rules. The other files in src/ each serve one job, and have their tests beside them. The screens are in site/src/. Run `stet accept` after changing a saved type. The figures on People aren't saved: src/histories.stet adds up every piece for each read, which an open page repeats every two seconds.
 
-The page uses Stet's look, icons, dialogs, menus and data tables. Receipts are plain lists and not data tables, since their lines are sentences with nothing to sort. Recent fish are buttons and not a combobox, so that listing one takes a single press, and the time zone, which is set once, is a plain select. Market days are links and not tabs, since there's another each week. There are no toasts, since each change shows where it was made.
+The page uses Stet's look, icons, dialogs, menus and data tables. A data table can't be relied on to print all its rows, so site/src/printing.stet draws them for paper. Receipts are plain lists and not data tables, since their lines are sentences with nothing to sort. Recent fish are buttons and not a combobox, so that listing one takes a single press, and the time zone, which is set once, is a plain select. Market days are links and not tabs, since there's another each week. There are no toasts, since each change shows where it was made.
 
 ## Putting it online
 Stet's pages are experimental, and `stet doc KNOWN.pages` lists their known bugs.

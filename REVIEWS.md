@@ -1,5 +1,7 @@
 # Reviews
 
+Bugs 1 to 4 below have since been fixed, and so has the fish that was both canceled and coming. The owner has chosen to keep the other gaps.
+
 ## January 8, 2027, at 4f0a3bc
 
 Three bugs were found. None loses saved data or charges a wrong amount.
@@ -27,7 +29,7 @@ Three bugs were found. None loses saved data or charges a wrong amount.
 
 These are gaps that README.md or NOTES.md names, or that follow from their rules. Each was tried, and could hurt someone.
 
-- **A sold-out regular looks like a stranger.** Di orders 2 lb and is "Sold out before your turn". People gives her 0 orders and no Latest, though the ticket counts an order "even if I ran out of it". This is the open question in NOTES.md.
+- **A sold-out regular looks like a stranger.** Di orders 2 lb and is "Sold out before your turn". People gives her 0 orders and no Latest, though the ticket counts an order "even if I ran out of it".
 - **Missed can count a piece that its customer was never told about.** Ann orders, is disabled, and the price is posted. She can't withdraw and gets no email, and on Saturday she has missed 1 for $25.00. Likewise, a price that's posted at 11:58 at night is missed at midnight, before its email goes.
 - **A catch of 1 oz shows the demand and commits to no sale.** Cod at $25.00 then has no pieces, and the list says that 4 orders are short by 5 lb 9 oz. "Fresh cod" can be listed and posted at $35.00 straight away. No order carries over.
 
