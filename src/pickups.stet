@@ -9,7 +9,7 @@ import ./cutting
 import ./market_days { DayChoice }
 import ./order_mail
 import ./outcomes { Bill, Portion }
-import ./state { Cut, Cuts, FishTable, OrderKey, Payment, State }
+import ./state { Cut, Cuts, FishTable, OrderKey, Payment, Stall, State }
 
 pub data Item { key fish_id: Int, name: Text, portion: Portion }
 
@@ -71,11 +71,8 @@ fn bags_by_customer(db: State, day: Date) -> Map<Text, Bag> {
 // Records that the customer has paid for everything that was waiting for them, and taken it. The
 // money has changed hands by now, so only different fish or a different total stops this.
 export mutation hand_over(_: Staff, edit db: State, edit tx: Tx, seen: Seen<Bag>) {
-  (shown, bag) = (seen.value, bag_now(db, seen.value))
-  if bag.waiting() != shown.waiting() or bag.to_pay != shown.to_pay {
-    fail changed(why_not_recorded(shown, bag))
-  }
-
+  bag = bag_now(db, seen.value)
+  check_same_sale(seen.value, bag)
   if not bag.is_waiting {
     fail calls.invalid("{bag.customer} has nothing left to collect.")
   }
@@ -83,11 +80,13 @@ export mutation hand_over(_: Staff, edit db: State, edit tx: Tx, seen: Seen<Bag>
   mark_paid(edit db.cuts, db.fish, bag.keys(), tx.now)
 }
 
-fn why_not_recorded(shown: Bag, bag: Bag) -> Text {
+fn check_same_sale(shown: Bag, bag: Bag) {
   (was, now) = (shown.waiting(), bag.waiting())
+  if now == was and bag.to_pay == shown.to_pay { return }
+
   paid_for = bag.collected().map(item => item.fish_id)
   if not was.is_empty() and was.all(piece => paid_for.has(piece.0)) {
-    return "{bag.customer} has already paid, so this payment wasn’t recorded."
+    fail changed("{bag.customer} has already paid, so this payment wasn’t recorded.")
   }
 
   total = dollars(bag.to_pay)
@@ -99,7 +98,7 @@ fn why_not_recorded(shown: Bag, bag: Bag) -> Text {
     "The pieces that are waiting for them have changed, and now come to {total}."
   }
 
-  "{bag.customer}’s payment wasn’t recorded. {why}"
+  fail changed("{bag.customer}’s payment wasn’t recorded. {why}")
 }
 
 fn mark_paid(edit cuts: Cuts, fish: FishTable, keys: [OrderKey], now: Moment) {
@@ -124,18 +123,23 @@ fn mark_paid(edit cuts: Cuts, fish: FishTable, keys: [OrderKey], now: Moment) {
 // For a slip of the finger. If the customer has come twice, this only undoes the later visit.
 export mutation undo_hand_over(_: Staff, edit db: State, edit tx: Tx, seen: Seen<Bag>) {
   bag = bag_now(db, seen.value)
-  if bag.collected() != seen.value.collected() {
+  paid_at = visit_to_undo(db.cuts, db.stall, seen.value, bag, tx.now)
+  mark_due(edit db.cuts, bag.keys(), paid_at)
+  order_mail.tell(edit db.held_mail, edit tx, bag.customer_id, bag.day)
+}
+
+fn visit_to_undo(cuts: Cuts, stall: Stall, shown: Bag, bag: Bag, now: Moment) -> Moment {
+  if bag.collected() != shown.collected() {
     fail changed("{bag.customer}’s pickup wasn’t undone, since what they’ve paid has changed.")
   }
 
-  paid_at = latest_visit(db.cuts, bag)
-    else fail calls.invalid("{bag.customer} hasn’t collected anything yet.")
-  if not calendar.is_same_day(db.stall, paid_at, tx.now) {
+  paid_at =
+    latest_visit(cuts, bag) else fail calls.invalid("{bag.customer} hasn’t collected anything yet.")
+  if not calendar.is_same_day(stall, paid_at, now) {
     fail calls.invalid("A payment can only be undone on the day that it was recorded.")
   }
 
-  mark_due(edit db.cuts, bag.keys(), paid_at)
-  order_mail.tell(edit db.held_mail, edit tx, bag.customer_id, bag.day)
+  paid_at
 }
 
 fn latest_visit(cuts: Cuts, bag: Bag) -> Moment? {
