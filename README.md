@@ -28,7 +28,7 @@ Weights and money, for every weight and price (share/, src/outcomes.stet and src
 - What's left to pay is the sum of the pieces that are waiting, and what's paid is the sum of those collected. That the receipt, the counter and the email each add up the right pieces is only tested.
 
 A fish that's called off and listed again (src/call_offs.stet):
-- Of a customer's orders, one is only picked to be left out if it's called off, and they have another for the same kind and day. If a called-off one is kept, all those others are left out. That one is always kept, and that the board and the email follow this, is only tested.
+- Of a customer's orders, one is only picked to be left out if it's called off, and they have another for the same kind and day. If a called-off one is kept, all those others are left out. It's only tested that they're never all left out, and that the board and the email follow this.
 
 The figures on People, for any saved data (src/histories.stet):
 - A person's Orders is the number of their pieces, whatever became of them, and Latest is the last market day of those. An order that got no piece isn't counted.
@@ -72,7 +72,7 @@ That taking an offer, cutting, handing over and undoing are accepted, and change
 
 ## Older data
 
-Older releases didn't record that an offer was cut down to what was left. A piece from one says "Part filled" if its order is still short, or if no price at all would give the order that weight, as with any order that was to be canceled. Otherwise the data can't tell it from a piece that shrank at a price on the way down, so it keeps its old words: "Shrunk", and perhaps that the price was higher. Once an offer has been cut down under this release, an older one won't open the data.
+Older releases didn't record that an offer was cut down to what was left. A piece from one says "Part filled" if its order is still short, or if no price at all would give the order that weight, as with part of an order that was to be canceled. Otherwise the data can't tell it from a piece that shrank at a price on the way down, so it keeps its old words: "Shrunk", and perhaps that the price was higher. Once an offer has been cut down under this release, an older one won't open the data.
 
 ## What's only checked as it runs
 
