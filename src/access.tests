@@ -3,16 +3,18 @@ import server/access_test { Customer }
 import server/request_search
 import server/scenarios { TestClient, anonymous }
 import server/two_worlds
-import ./account { joined, signed_in }
-import ./board { fishmonger, friday, list_fish, listings }
-import ./cutting { piece_for }
+import ./cutting
+import ./helpers/accounts { fishmonger, invited, joined, signed_in }
+import ./helpers/customers { listings, ordering, place }
+import ./helpers/days { friday }
+import ./helpers/fishmongers { changing_catch, list_fish, lower_price, post_price, set_disabled }
+import ./helpers/hard_writes { sell_an_eel, send_the_hard_writes }
 import ./listing
 import ./main { play }
 import ./offers { Offer }
-import ./orders { ordering, place }
-import ./people { id_of, invited }
-import ./pickups { bag_of, collect }
-import ./prices { changing_catch, lower_price, post_price }
+import ./people
+import ./pickups
+import ./prices
 
 // This fails if a user can see or change what's another's, or use what's only for staff. It finds
 // each export by itself, and the list says what the app is meant to share.
@@ -140,31 +142,4 @@ fn take_a_lower_price(flo: TestClient, customer: TestClient) {
   post_price(flo, fish_id, 25.00)
   lower_price(flo, fish_id, 20.00)
   customer.send(Server.offers.accept(fish_id, Seen.of(Offer { ounces: 16, cost: 20.00 })))
-}
-
-// These writes need several things to agree, so two_worlds can't make them up. It copies them from
-// here, and then varies them.
-pub fn send_the_hard_writes(flo: TestClient, bo: TestClient) {
-  sell_an_eel(flo, bo)
-  _ = invited("di")
-  flo.send(Server.people.invite("Ed", "ed@example.com", :customer))
-  flo.send(Server.people.withdraw(id_of(flo, "ed")))
-}
-
-fn sell_an_eel(flo: TestClient, customer: TestClient) {
-  name = customer.send(Server.account.my_name())
-  eel = list_fish(flo, "Eel {listings().size}", flo.send(Server.board.upcoming()).today)
-  _ = flo.send(Server.listing.change_note(eel, Edit.of("", "Smoked")))
-  place(customer, eel, 16, 20.00)
-  post_price(flo, eel, 25.00)
-  _ = flo.send(changing_catch(eel, none, 20))
-  lower_price(flo, eel, 20.00)
-  customer.send(Server.offers.accept(eel, Seen.of(Offer { ounces: 16, cost: 20.00 })))
-  for ran_out in [true, false] {
-    flo.send(Server.cutting.set_ran_out(piece_for(flo, eel, name), ran_out))
-  }
-
-  flo.send(Server.cutting.set_wrapped(piece_for(flo, eel, name), true))
-  collect(flo, name)
-  flo.send(Server.pickups.undo_hand_over(Seen.of(bag_of(flo, name))))
 }

@@ -1,35 +1,10 @@
 import test_tabs { css, open_tab }
-import server/scenarios { TestClient, anonymous, checkpoint, move_clock, wait }
-import ./account { joined, signed_in }
-import ./listing
+import server/scenarios { wait }
+import ./helpers/accounts { fishmonger, joined }
+import ./helpers/customers { listings }
+import ./helpers/days { friday, monday, next_friday, wait_days }
+import ./helpers/fishmongers { list_fish, post_price }
 import ./main { play }
-import ./prices { post_price }
-import ./state { FishName }
-
-// Each scene starts on this Monday, just after 4 in the morning at the stall.
-pub const monday = Date { year: 2027, month: 3, day: 1 }
-pub const friday = Date { year: 2027, month: 3, day: 5 }
-pub const saturday = Date { year: 2027, month: 3, day: 6 }
-pub const sunday = Date { year: 2027, month: 3, day: 7 }
-pub const next_monday = Date { year: 2027, month: 3, day: 8 }
-pub const next_friday = Date { year: 2027, month: 3, day: 12 }
-
-pub fn wait_days(count: Int) { wait(24h * count) }
-
-// Sets the server's clock to this time at the stall, which is five hours behind UTC until March 14.
-pub fn set_clock(day: Date, time_of_day: Duration) {
-  move_clock(Duration.from_ms((day.start_of_day() + time_of_day + 5h).ms() - checkpoint().at))
-}
-
-pub fn fishmonger() -> TestClient { signed_in("admin") }
-
-pub fn list_fish(flo: TestClient, name: FishName, day: Date = monday) -> Int {
-  flo.send(Server.listing.add(day, name, ""))
-}
-
-pub fn listings() -> List<Listing> {
-  anonymous().send(Server.board.upcoming()).days.flat_map(market => market.fish)
-}
 
 test "the board has each day's fish, soonest day first" with scenarios, test_tabs {
   play(() => {

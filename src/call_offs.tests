@@ -1,16 +1,17 @@
 // What a customer is told when a fish is called off and listed again. Case 5 is the owner's.
 import calls { Seen }
-import test_tabs { css }
+import test_tabs
 import time { Date }
 import server/scenarios { TestClient, checkpoint, last_as_reply, wait }
-import ./account { joined }
-import ./board { fishmonger, friday, list_fish, saturday, set_clock }
-import ./catches { read_page }
+import ./helpers/accounts { fishmonger, joined }
+import ./helpers/customers { orders_of, place }
+import ./helpers/days { friday, saturday, set_clock }
+import ./helpers/emails { only_mail }
+import ./helpers/fishmongers { list_fish, post_price }
+import ./helpers/pages { read_page }
 import ./listing
 import ./main { play }
-import ./order_mail { only_mail }
-import ./orders { orders_of, place }
-import ./prices { post_price }
+import ./orders
 import ./state { FishName }
 
 with scenarios, test_tabs

@@ -1,87 +1,29 @@
 // Sharing out a short catch. The numbered cases are the owner's.
 import calls { Seen }
-import test_tabs { BrowserTab, css }
-import server/scenarios { TestClient, checkpoint, wait }
+import test_tabs { css }
+import server/scenarios { checkpoint, wait }
 import ../share/amounts { Usd }
-import ./account { joined }
-import ./board { fishmonger, friday, list_fish, listings, next_friday, set_clock, wait_days }
-import ./cutting { cod_for }
+import ./helpers/customers { cod_offer, listings, orders_of, place, settled }
+import ./helpers/days { friday, next_friday, wait_days }
+import ./helpers/emails { only_mail }
+import ./helpers/fishmongers {
+  changing_catch, collect, list_fish, lower_price, mark_cut, mark_ran_out,
+}
+import ./helpers/markets {
+  Line, di_is_short, line_for_cod, seven_ounces, short_market, with_di_short,
+}
+import ./helpers/pages { read_page, receipt }
 import ./main { play }
-import ./offers { Offer, cod_offer }
-import ./order_mail { only_mail }
-import ./orders { orders_of, place, settled }
-import ./pickups { collect }
-import ./prices { changing_catch, lower_price }
+import ./offers { Offer }
+import ./orders
+import ./pickups
+import ./prices
 
 with scenarios, test_tabs
-
-pub data Line {
-  flo: TestClient,
-  ann: TestClient,
-  bo: TestClient,
-  cy: TestClient,
-  di: TestClient,
-  ed: TestClient,
-  cod: Int,
-}
-
-// It's Friday. At $25, Ann stands to get 24 oz, Bo 25, Di 32 and Ed 8, and Cy's order drops.
-pub fn line_for_cod() -> Line {
-  set_clock(friday, 10h)
-  flo = fishmonger()
-  [ann, bo, cy, di, ed] = ["ann", "bo", "cy", "di", "ed"].map(name => joined(name)) else never
-  cod = list_fish(flo, "Cod", friday)
-  place(ann, cod, 24, 30.00)
-  place(bo, cod, 32, 20.00, :shrink)
-  place(cy, cod, 16, 22.00)
-  place(di, cod, 32, 28.00)
-  place(ed, cod, 8, 26.00)
-  Line { flo, ann, bo, cy, di, ed, cod }
-}
-
-pub fn Line.post(self, catch_ounces: Catch?) {
-  @flo.send(Server.prices.post(@cod, 25.00, CatchForm(catch_ounces)))
-}
-
-// Cod has been posted with a catch of 4 lb, which leaves Di short and 7 oz over.
-pub fn short_market() -> Line {
-  line = line_for_cod()
-  line.post(64)
-  line
-}
-
-fn Line.customers(self) -> List<TestClient> { [@ann, @bo, @cy, @di, @ed] }
-
-pub fn Line.fates(self) -> List<Text> { @customers().flat_map(settled) }
-
-pub fn Line.offers(self) -> List<Offer?> { @customers().map(cod_offer) }
 
 fn Line.to_pay(self) -> Usd {
   @flo.send(Server.pickups.list(none)).bags.sum(bag => bag.to_pay)
 }
-
-// This closes the tab, since an open one makes a long wait slow.
-pub fn read_page(client: TestClient, path: Str, selector: Literal) -> List<Text> {
-  tab = client.open_tab(path)
-  texts = tab.texts(css(selector))
-  tab.close()
-  texts
-}
-
-// What the cutting list says of each catch.
-pub fn Line.figures(self) -> Text { read_page(@flo, "/cutting", ".catch").join("") }
-
-pub const di_is_short = "7 oz is left of the 4 lb catch. 1 order is short by 2 lb."
-
-pub fn receipt(customer: TestClient) -> List<Text> {
-  read_page(customer, "/orders", ".own-order :is(b, .badge, small, p, button), .totals dd")
-}
-
-pub const with_di_short: List<Text> = [
-  "24 oz for 37.50", "25 oz for 39.06", "dropped", "sold out", "8 oz for 12.50",
-]
-
-pub const seven_ounces = Offer { ounces: 7, cost: 10.93 }
 
 test "case 1: an order that doesn't fit is short, and a later, smaller one is served" {
   set_time_limit(2m)
@@ -192,10 +134,6 @@ test "case 2: a catch of nothing, or of too much, is refused, and no price is po
   })
 }
 
-pub fn Line.accept(self, customer: TestClient, offer: Offer) {
-  customer.send(Server.offers.accept(@cod, Seen.of(offer)))
-}
-
 test "case 5: after a lower price, the fishmonger sees just what they would if Cy had never ordered" {
   set_time_limit(2m)
   play(() => {
@@ -244,7 +182,7 @@ test "case 6: a piece that runs out frees no fish" {
   play(() => {
     line = short_market()
     for ran_out in [true, false] {
-      line.flo.send(Server.cutting.set_ran_out(cod_for(line.flo, "ed"), ran_out))
+      mark_ran_out(line.flo, line.cod, "ed", ran_out)
       expect line.figures() == di_is_short and cod_offer(line.di) == seven_ounces
     }
 
@@ -331,7 +269,7 @@ test "case 4: a piece that's been cut gets no offer and no email" {
   play(() => {
     line = short_market()
     line.accept(line.di, seven_ounces)
-    line.flo.send(Server.cutting.set_wrapped(cod_for(line.flo, "di"), true))
+    mark_cut(line.flo, line.cod, "di")
     expect emailed_by(() => line.change_catch(64, 96)).is_empty() and cod_offer(line.di) is none
     expect line.accept(line.di, Offer { ounces: 32, cost: 50.00 }) fails e
       and e.message == "That’s no longer on offer. Your fish has already been cut."

@@ -3,10 +3,10 @@
 import time
 import server/private_rows { Private }
 import server/saved_state
-import ../share/terms { Order }
-import ./board { friday, monday, next_friday, saturday }
-import ./state { Cut, Fish, FormerZone, Payment, Place, Status, Ticket }
 import ../share/amounts { Catch, Ounces, Price }
+import ../share/terms { Order }
+import ./helpers/days { friday, monday, next_friday, saturday }
+import ./state { Cut, Fish, FormerZone, Payment, Place, Status, Ticket }
 
 const cod = 1
 const tuna = 2

@@ -1,55 +1,13 @@
-import test_tabs { BrowserTab, css }
-import server/scenarios { TestClient }
-import ./account { joined }
-import ./board { fishmonger, friday, list_fish, monday, set_clock, wait_days }
+import test_tabs { css }
+import server/scenarios
 import ./cutting
+import ./helpers/accounts { fishmonger }
+import ./helpers/customers { settled }
+import ./helpers/days { friday, wait_days }
+import ./helpers/fishmongers { list_fish, mark_cut, piece_for }
+import ./helpers/markets { Market, busy_market }
+import ./helpers/pages { stats }
 import ./main { play }
-import ./orders { place, settled }
-import ./prices { post_price }
-
-pub data Market {
-  flo: TestClient,
-  ann: TestClient,
-  bo: TestClient,
-  cy: TestClient,
-  cod: Int,
-  tuna: Int,
-}
-
-// Cod is $25, so Ann's 8 oz stand, Bo's 2 lb shrink to 25 oz, and Cy's pound drops. Ann also gets
-// 20 oz of hake at $12. Her tuna has no price yet.
-pub fn busy_market(day: Date = monday) -> Market {
-  (flo, ann, bo, cy) = (fishmonger(), joined("ann"), joined("bo"), joined("cy"))
-  (cod, hake, tuna) =
-    (list_fish(flo, "Cod", day), list_fish(flo, "Hake", day), list_fish(flo, "Tuna", day))
-  place(ann, cod, 8, 30.00)
-  place(bo, cod, 32, 20.00, :shrink)
-  place(cy, cod, 16, 22.00)
-  place(ann, hake, 20, 14.00)
-  place(ann, tuna, 16, 40.00)
-  post_price(flo, cod, 25.00)
-  post_price(flo, hake, 12.00)
-  Market { flo, ann, bo, cy, cod, tuna }
-}
-
-// The same market, at 10:00 on Friday.
-pub fn friday_market() -> Market {
-  set_clock(friday, 10h)
-  busy_market(friday)
-}
-
-pub fn cod_for(flo: TestClient, customer: Str) -> Seen<Piece> {
-  piece_for(flo, flo.send(Server.cutting.list(none)).fish[0].id, customer)
-}
-
-pub fn piece_for(flo: TestClient, fish_id: Int, customer: Str) -> Seen<Piece> {
-  lines = flo.send(Server.cutting.list(none)).fish.flat_map(fish => fish.lines)
-  Line { customer_id, portion, .. } =
-    lines.first_where(it => it.fish_id == fish_id and it.customer == customer) else never
-  Seen.of(Piece { fish_id, customer_id, ounces: portion.ounces, stage: portion.stage })
-}
-
-pub fn stats(tab: BrowserTab) -> List<Text> { tab.texts(css(".stats dd")) }
 
 test "the cutting list has the orders that stand, heaviest first" with scenarios, test_tabs {
   play(() => {
@@ -106,14 +64,13 @@ test "the list opens at the latest market day, and goes to the others" with scen
 
 test "a customer can't read or mark the list, and nor can a screen that's behind" with scenarios {
   play(() => {
-    Market { flo, ann, .. } = busy_market()
-    piece = cod_for(flo, "ann")
+    Market { flo, ann, cod, .. } = busy_market()
+    piece = piece_for(flo, cod, "ann")
     expect ann.send(Server.cutting.list(none)) fails e and e.kind is :forbidden
     expect ann.send(Server.cutting.set_ran_out(piece, true)) fails e and e.kind is :forbidden
     flo.send(Server.cutting.set_ran_out(piece, true))
     expect flo.send(Server.cutting.set_wrapped(piece, true)) fails e
       and e.code == "changed_elsewhere"
-    expect flo.send(Server.cutting.set_wrapped(cod_for(flo, "ann"), true)) fails e
-      and e.message.contains("no longer waiting")
+    expect mark_cut(flo, cod, "ann") fails e and e.message.contains("no longer waiting")
   })
 }

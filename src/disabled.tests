@@ -1,21 +1,18 @@
 // What the fishmonger is shown of a customer whose account is disabled.
 import test_tabs { BrowserTab, css }
-import server/scenarios { TestClient, wait }
-import ./account { joined }
-import ./board { fishmonger, friday, list_fish, set_clock }
-import ./cutting { cod_for, friday_market, stats }
+import server/scenarios { wait }
+import ./helpers/accounts { fishmonger, joined }
+import ./helpers/customers { place }
+import ./helpers/days { friday, set_clock }
+import ./helpers/fishmongers {
+  bag_of, collect, list_fish, mark_cut, mark_ran_out, post_price, set_disabled,
+}
+import ./helpers/markets { Market, friday_market }
+import ./helpers/pages { stats }
 import ./main { play }
-import ./orders { place }
 import ./outcomes { Stage }
-import ./people { id_of }
-import ./pickups { bag_of, collect }
-import ./prices { post_price }
 
 with scenarios, test_tabs
-
-fn set_disabled(flo: TestClient, name: Str, is_disabled: Bool) {
-  flo.send(Server.people.set_disabled(id_of(flo, name), is_disabled))
-}
 
 // The customer in each row that has the words.
 fn marked(tab: BrowserTab) -> List<Text> {
@@ -56,12 +53,12 @@ test "disabling someone marks each of their rows, on screen and in print, and ch
   set_time_limit(3m)
   (path, stage) = (each("/cutting", "/pickups"), each(Stage.all))
   play(() => {
-    flo = friday_market().flo
+    Market { flo, cod, .. } = friday_market()
     match stage {
       :to_cut => {}
-      :wrapped => flo.send(Server.cutting.set_wrapped(cod_for(flo, "ann"), true))
+      :wrapped => mark_cut(flo, cod, "ann")
       :collected => collect(flo, "ann")
-      :ran_out => flo.send(Server.cutting.set_ran_out(cod_for(flo, "ann"), true))
+      :ran_out => mark_ran_out(flo, cod, "ann")
     }
 
     tab = flo.open_tab(path)

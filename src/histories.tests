@@ -3,26 +3,20 @@ import calls { Seen }
 import server/members
 import server/rules
 import server/saved_state
-import server/scenarios { TestClient, anonymous, run_command, start }
+import server/scenarios { anonymous, run_command, start }
 import server/store
-import ./board { fishmonger, friday, list_fish, next_friday, saturday, set_clock }
-import ./catches { Line, short_market }
-import ./cutting { Market, friday_market }
+import ./helpers/accounts { fishmonger, id_of }
+import ./helpers/customers { place }
+import ./helpers/days { friday, next_friday, saturday, set_clock }
+import ./helpers/fishmongers { collect, history_of, list_fish, lower_price, post_price }
+import ./helpers/markets { Line, Market, friday_market, short_market }
 import ./histories
+import ./listing
 import ./main { play }
 import ./offers { Offer }
-import ./orders { place }
-import ./people { id_of }
-import ./pickups { collect }
-import ./prices { lower_price, post_price }
 import ./state { Cut, OrderKey, Payment, Status }
-import ./listing
 
 with scenarios
-
-pub fn history_of(flo: TestClient, name: Str) -> History {
-  copy (flo.send(Server.histories.list()).get(id_of(flo, name)) else History {})
-}
 
 test "an order isn't counted if it has no price yet, is called off, lapses or drops" {
   play(() => {

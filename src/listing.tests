@@ -1,10 +1,11 @@
 import test_tabs { css }
 import server/scenarios { anonymous, becomes_true }
-import ./account { joined }
-import ./board { fishmonger, friday, list_fish, listings, monday, next_friday, wait_days }
+import ./helpers/accounts { fishmonger, joined }
+import ./helpers/customers { listings, place, settled }
+import ./helpers/days { friday, monday, next_friday, wait_days }
+import ./helpers/fishmongers { list_fish, post_price }
+import ./listing
 import ./main { play }
-import ./orders { place, settled }
-import ./prices { post_price }
 
 with scenarios
 

@@ -1,14 +1,14 @@
 // Anyone can join and choose a name, so no name may spoil a table for everyone else.
 import test_tabs { BrowserTab, css }
 import server/scenarios { TestClient, anonymous, checkpoint }
-import ./account { joined, mailed_code, signed_in }
-import ./board { fishmonger, friday, list_fish, set_clock }
+import ./helpers/accounts { fishmonger, joined, signed_in }
+import ./helpers/customers { place }
+import ./helpers/days { friday, set_clock }
+import ./helpers/emails { mailed_code }
+import ./helpers/fishmongers { collect, list_fish, post_price }
+import ./helpers/pages { press }
 import ./main { play }
-import ./orders { place }
-import ./payments { press }
 import ./people
-import ./pickups { collect }
-import ./prices { post_price }
 import ./reset
 import ./state { FishName, UserName }
 

@@ -2,26 +2,26 @@
 // code. After each step they have to agree on whether it was allowed, and on what everyone is told.
 import calls { Edit, Seen }
 import test_tabs
-import server/scenarios { Checkpoint, TestClient, checkpoint, kill, last_as_reply, start, wait }
+import server/scenarios { Checkpoint, TestClient, checkpoint, last_as_reply, wait }
 import ../share/amounts { Catch, Ounces, Price }
 import ../share/catch_form { CatchForm }
 import ../share/order_form { OrderForm }
 import ../share/terms { Order }
-import ./account { joined, signed_in }
-import ./board { fishmonger, friday, list_fish, monday, wait_days }
 import ./catches { Figures }
 import ./cutting { Piece }
+import ./helpers/accounts { fishmonger, id_of, joined, signed_in }
+import ./helpers/days { friday, monday, wait_days }
+import ./helpers/fishmongers { changing_catch, list_fish }
+import ./helpers/pages { notices, press, words_for }
+import ./helpers/server { restart }
 import ./histories { History }
+import ./listing
 import ./main { play }
 import ./offers { Offer }
-import ./outcomes { Stage }
-import ./part_fills { words_for }
-import ./payments { notices, press }
-import ./pickups { Bag }
-import ./people
 import ./orders
-import ./prices { changing_catch }
-import ./listing
+import ./outcomes { Stage }
+import ./pickups { Bag }
+import ./prices
 import ./receipts
 
 type Who = ann | bo
@@ -288,7 +288,7 @@ data Scene {
 
 fn Scene.new() -> Scene {
   (flo, customers) = (fishmonger(), Who.all.map(who => joined(who.name)))
-  customer_ids = Who.all.map(who => people.id_of(flo, who.name))
+  customer_ids = Who.all.map(who => id_of(flo, who.name))
   fish_ids = Kind.all.map(kind => list_fish(flo, kind.name, market_days[kind.day]))
   Scene { flo, customers, customer_ids, fish_ids }
 }
@@ -356,8 +356,7 @@ fn Scene.apply(edit self, model: Model, step: Step) -> Bool {
       return true
     }
     :restart => {
-      kill()
-      start([])
+      restart()
       return true
     }
   }

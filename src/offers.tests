@@ -1,16 +1,15 @@
 import test_tabs { css }
-import server/scenarios { TestClient }
-import ./account { joined }
-import ./board { wait_days }
-import ./cutting { Market, busy_market, cod_for }
+import server/scenarios
+import ./cutting
+import ./helpers/accounts { joined }
+import ./helpers/customers { cod_offer, settled }
+import ./helpers/days { wait_days }
+import ./helpers/fishmongers { lower_price, mark_cut, piece_for }
+import ./helpers/markets { Market, busy_market }
 import ./main { play }
 import ./offers
-import ./orders { settled }
-import ./prices { lower_price }
 
 with scenarios
-
-pub fn cod_offer(customer: TestClient) -> Offer? { customer.send(Server.orders.mine())[0].offer }
 
 test "a lower price is offered to those who would now get more, and they choose" with test_tabs {
   play(() => {
@@ -32,11 +31,7 @@ test "an offer ends when the piece is cut or the day is over" {
     Market { flo, bo, cod, .. } = busy_market()
     lower_price(flo, cod, 20.00)
     accepting = Server.offers.accept(cod, Seen.of(cod_offer(bo) else never))
-    if each(true, false) {
-      flo.send(Server.cutting.set_wrapped(cod_for(flo, "bo"), true))
-    } else {
-      wait_days(1)
-    }
+    if each(true, false) { mark_cut(flo, cod, "bo") } else { wait_days(1) }
 
     expect bo.send(accepting) fails e and e.message.contains("no longer on offer")
     expect settled(bo) == ["25 oz for 31.25"]
@@ -47,7 +42,7 @@ test "a piece can't be marked as cut at a weight that has since grown" {
   play(() => {
     Market { flo, bo, cod, .. } = busy_market()
     lower_price(flo, cod, 20.00)
-    as_it_was = cod_for(flo, "bo")
+    as_it_was = piece_for(flo, cod, "bo")
     bo.send(Server.offers.accept(cod, Seen.of(Offer { ounces: 32, cost: 40.00 })))
     expect flo.send(Server.cutting.set_wrapped(as_it_was, true)) fails e
       and e.code == "changed_elsewhere"

@@ -1,26 +1,20 @@
-import calls { Seen }
-import server/scenarios { Checkpoint, checkpoint, kill, last_as_reply, set_peer, start, wait }
-import ./account { joined }
-import ./board { fishmonger, friday, list_fish, set_clock }
-import ./cutting { Market, busy_market, cod_for, friday_market }
+import server/scenarios { Checkpoint, checkpoint, set_peer, wait }
+import ./helpers/accounts { fishmonger, joined }
+import ./helpers/customers { place }
+import ./helpers/days { friday, set_clock }
+import ./helpers/emails { only_mail }
+import ./helpers/fishmongers {
+  collect, list_fish, lower_price, mark_ran_out, post_price, undo_payment,
+}
+import ./helpers/markets { Market, busy_market, friday_market }
+import ./helpers/server { restart }
 import ./listing
 import ./main { play }
-import ./orders { place }
-import ./pickups { bag_of, collect }
-import ./prices { lower_price, post_price }
-
-// The lines of the one email that they've been sent.
-pub fn only_mail(since: Checkpoint, name: Str) -> List<Text> {
-  sent = since.outgoing_calls("MAIL {name}@example.com")
-  expect sent.size == 1
-  last_as_reply(sent).body.lines().map(line => Text(line))
-}
 
 test "several prices make one email for each customer, even across a restart" with scenarios {
   play(() => {
     (_, since) = (busy_market(), checkpoint())
-    kill()
-    start([])
+    restart()
     wait(6m)
     expect only_mail(since, "ann")[..5] == [
       "Cod: 8 oz at $25.00/lb, $12.50.",
@@ -40,7 +34,7 @@ test "a customer hears of a fish that's called off, runs out or comes down to th
     wait(6m)
     since = checkpoint()
     flo.send(Server.listing.call_off(tuna))
-    flo.send(Server.cutting.set_ran_out(cod_for(flo, "bo"), true))
+    mark_ran_out(flo, cod, "bo")
     lower_price(flo, cod, 22.00)
     wait(6m)
     expect only_mail(since, "ann")[2] == "Tuna: it didn't come in."
@@ -86,7 +80,7 @@ test "five minutes after a payment is undone, its customer is told what they owe
     wait(6m)
     set_clock(friday, 23h + 50m)
     since = checkpoint()
-    flo.send(Server.pickups.undo_hand_over(Seen.of(bag_of(flo, "ann"))))
+    undo_payment(flo, "ann")
     wait(4m + 55s)
     expect since.outgoing_calls("MAIL").is_empty()
     wait(10s)

@@ -1,55 +1,14 @@
-import calls { ExportCall }
 import test_tabs { css }
-import server/scenarios { TestClient, anonymous, kill, start, wait }
-import ../share/amounts { Ounces, Price }
-import ../share/terms { IfHigher }
-import ./account { joined }
-import ./board { fishmonger, friday, list_fish, monday, wait_days }
+import server/scenarios { anonymous, wait }
+import ./helpers/accounts { fishmonger, invited, joined }
+import ./helpers/customers { a_pound, changing, ordering, orders_of, place, two_pounds }
+import ./helpers/days { friday, monday, wait_days }
+import ./helpers/fishmongers { list_fish }
+import ./helpers/server { restart }
 import ./main { play }
 import ./orders
-import ./people { invited }
+import ./people
 import ./prices
-
-pub fn ordering(
-  fish_id: Int,
-  ounces: Ounces,
-  limit: Price,
-  if_higher: IfHigher = :cancel,
-) -> ExportCall<OrderForm?> {
-  Server.orders.save(fish_id, Edit.of(none, some(OrderForm(Order { ounces, limit, if_higher }))))
-}
-
-pub fn place(
-  customer: TestClient,
-  fish_id: Int,
-  ounces: Ounces,
-  limit: Price,
-  if_higher: IfHigher = :cancel,
-) {
-  _ = customer.send(ordering(fish_id, ounces, limit, if_higher))
-}
-
-pub fn orders_of(customer: TestClient) -> List<Order> {
-  customer.send(Server.orders.mine()).map(own => own.order)
-}
-
-// What has become of each of the customer's orders, in a few words.
-pub fn settled(customer: TestClient) -> List<Text> {
-  customer.send(Server.orders.mine()).map(own => match own.outcome {
-    :filled(portion) => "{portion.ounces} oz for {portion.cost}"
-    :waiting => "waiting"
-    :not_landed => "not landed"
-    :dropped(_) => "dropped"
-    :sold_out => "sold out"
-  })
-}
-
-pub const a_pound = Order { ounces: 16, limit: 20.00, if_higher: :cancel }
-pub const two_pounds = Order { ..a_pound, ounces: 32 }
-
-pub fn changing(fish_id: Int, was: Order, now: Order) -> ExportCall<OrderForm?> {
-  Server.orders.save(fish_id, Edit.of(some(OrderForm(was)), some(OrderForm(now))))
-}
 
 test "each customer sees and withdraws only their own order" with scenarios {
   play(() => {
@@ -110,8 +69,7 @@ test "an order outlasts a restart" with scenarios {
   play(() => {
     (cod, ann) = (list_fish(fishmonger(), "Cod"), joined("ann"))
     place(ann, cod, 16, 20.00)
-    kill()
-    start([])
+    restart()
     expect orders_of(ann) == [a_pound]
   })
 }

@@ -6,18 +6,20 @@ import server/members
 import server/private_rows { Private }
 import server/rules
 import server/saved_state
-import server/scenarios { TestClient, kill, run_command, start }
+import server/scenarios { TestClient, run_command, start }
 import server/store
 import ../share/amounts { Catch, Ounces, Price, Usd }
 import ../share/catch_form { CatchForm }
 import ../share/terms { Order }
-import ./account { joined, signed_in }
-import ./board { fishmonger, friday, list_fish, monday, set_clock }
-import ./catches { read_page }
+import ./helpers/accounts { fishmonger, joined, signed_in }
+import ./helpers/customers { place }
+import ./helpers/days { friday, monday, set_clock }
+import ./helpers/fishmongers { changing_catch, list_fish, lower_price }
+import ./helpers/pages { read_page, words_for }
+import ./helpers/server { restart }
 import ./main { play }
 import ./offers { Offer }
-import ./orders { place }
-import ./prices { changing_catch, lower_price }
+import ./prices
 import ./state { Cut, Fish, OrderKey }
 
 with scenarios, test_tabs
@@ -38,13 +40,6 @@ fn Stall.accept(self, ounces: Ounces, cost: Usd) {
   @bo.send(Server.offers.accept(@cod, Seen.of(Offer { ounces, cost })))
 }
 
-// What the receipt says of their orders, which the board has to say too.
-pub fn words_for(customer: TestClient) -> List<Text> {
-  words = read_page(customer, "/orders", ".own-order > :is(b, .badge, small)")
-  expect read_page(customer, "/", ".own-order > :is(b, .badge, small)") == words
-  words
-}
-
 const asked = "You asked for 2 lb at up to $20.00/lb."
 const not_enough = "{asked} There wasn’t enough left for all of it."
 const was_higher = "{asked} The price was higher when it was first posted."
@@ -60,8 +55,7 @@ test "case 6: a shrunken order that takes what's left is part filled, until it g
       expect words_for(stall.bo) == ["1 lb 13 oz for $36.25", "Part filled", not_enough]
       expect read_page(stall.flo, "/cutting", ".catch")
         == ["Nothing is left of the 1 lb 13 oz catch. No order is short."]
-      kill()
-      start([])
+      restart()
     }
 
     _ = stall.flo.send(changing_catch(stall.cod, 29, 32))

@@ -1,16 +1,18 @@
 // Taking money at the counter while other devices are at work. The numbered cases are the owner's.
 import calls { Seen }
-import test_tabs { BrowserTab, css, role }
+import test_tabs { BrowserTab, css }
 import server/scenarios { TestClient, wait }
-import ./account { joined, signed_in }
-import ./board { fishmonger, friday, list_fish, saturday, set_clock }
-import ./cutting { piece_for, stats }
+import ./helpers/accounts { fishmonger, joined, signed_in }
+import ./helpers/customers { place }
+import ./helpers/days { friday, saturday, set_clock }
+import ./helpers/fishmongers {
+  bag_of, collect, list_fish, lower_price, mark_cut, mark_ran_out, post_price,
+}
+import ./helpers/pages { notices, press, stats }
+import ./histories
 import ./main { play }
 import ./offers { Offer }
-import ./orders { place }
-import ./pickups { bag_of, collect }
-import ./prices { lower_price, post_price }
-import ./histories
+import ./pickups
 
 with scenarios, test_tabs
 
@@ -22,20 +24,6 @@ fn a_pound_each(names: [Str]) -> (TestClient, Int) {
   for name in names { place(joined(name), cod, 16, 30.00) }
   post_price(flo, cod, 25.00)
   (flo, cod)
-}
-
-fn mark_cut(flo: TestClient, fish_id: Int, customer: Str, is_cut: Bool = true) {
-  flo.send(Server.cutting.set_wrapped(piece_for(flo, fish_id, customer), is_cut))
-}
-
-// The page drops a press that comes straight after another, or after a change has moved its button.
-pub fn press(tab: BrowserTab, button: Str) {
-  wait(3s)
-  tab.click(button)
-}
-
-pub fn notices(tab: BrowserTab) -> List<Text> {
-  tab.texts(role(:alert)).filter(text => text != "").map(text => text.replace(" Dismiss", ""))
 }
 
 fn taken(tab: BrowserTab) -> Text { copy stats(tab)[2] }
@@ -138,7 +126,7 @@ test "a different fish isn't recorded, even at the same weight and total" {
     (hake, shown) = (list_fish(flo, "Hake", friday), bag_of(flo, "Ann"))
     place(signed_in("Ann"), hake, 16, 30.00)
     post_price(flo, hake, 25.00)
-    flo.send(Server.cutting.set_ran_out(piece_for(flo, cod, "Ann"), true))
+    mark_ran_out(flo, cod, "Ann")
     expect flo.send(Server.pickups.hand_over(Seen.of(shown))) fails e
       and e.message
         == "Ann’s payment wasn’t recorded. The pieces that are waiting for them have changed, and now come to $25.00."

@@ -1,20 +1,11 @@
 import tasks
 import test_tabs { css }
-import server/scenarios { TestClient, wait }
-import ./cutting { Market, busy_market, cod_for, stats }
+import server/scenarios { wait }
+import ./helpers/fishmongers { bag_of, collect, mark_ran_out, post_price, undo_payment }
+import ./helpers/markets { Market, busy_market }
+import ./helpers/pages { notices, stats }
 import ./main { play }
-import ./payments { notices }
 import ./pickups
-import ./prices { post_price }
-
-pub fn bag_of(flo: TestClient, customer: Str) -> Bag {
-  copy (flo.send(Server.pickups.list(none)).bags.first_where(it => it.customer == customer)
-    else never)
-}
-
-pub fn collect(flo: TestClient, customer: Str) {
-  flo.send(Server.pickups.hand_over(Seen.of(bag_of(flo, customer))))
-}
 
 test "the counter adds up each customer's fish, and the day's takings" with scenarios, test_tabs {
   play(() => {
@@ -46,12 +37,12 @@ test "a customer is found by their ticket" with scenarios, test_tabs {
 
 test "nobody pays for a piece that ran out, and one that's paid for can't run out" with scenarios {
   play(() => {
-    flo = busy_market().flo
-    flo.send(Server.cutting.set_ran_out(cod_for(flo, "ann"), true))
+    Market { flo, cod, .. } = busy_market()
+    mark_ran_out(flo, cod, "ann")
     for customer in ["ann", "bo"] { collect(flo, customer) }
     expect bag_of(flo, "ann").paid == 15.00
     for ran_out in [true, false] {
-      expect flo.send(Server.cutting.set_ran_out(cod_for(flo, "bo"), ran_out)) fails e
+      expect mark_ran_out(flo, cod, "bo", ran_out) fails e
         and e.message == "That piece has already been collected."
     }
   })
@@ -67,7 +58,7 @@ test "a second visit is charged, and undone, by itself" with scenarios {
     expect between_visits.to_pay == 30.00 and between_visits.paid == 27.50
     collect(flo, "ann")
     expect bag_of(flo, "ann").paid == 57.50
-    flo.send(Server.pickups.undo_hand_over(Seen.of(bag_of(flo, "ann"))))
+    undo_payment(flo, "ann")
     expect bag_of(flo, "ann") == between_visits
   })
 }

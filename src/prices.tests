@@ -1,27 +1,16 @@
-import calls { ExportCall, Seen }
+import calls { Seen }
 import tasks
 import test_tabs { css }
-import server/scenarios { TestClient, becomes_true, wait }
-import ../share/amounts { Catch }
-import ./account { joined }
-import ./board { fishmonger, friday, list_fish, listings, wait_days }
-import ./cutting { Market, busy_market }
+import server/scenarios { becomes_true, wait }
+import ./helpers/accounts { fishmonger, joined }
+import ./helpers/customers { listings, ordering, orders_of, place, settled }
+import ./helpers/days { friday, wait_days }
+import ./helpers/fishmongers { bag_of, collect, list_fish, lower_price, post_price }
+import ./helpers/markets { Market, busy_market }
 import ./main { play }
-import ./orders { ordering, orders_of, place, settled }
-import ./pickups { bag_of, collect }
+import ./orders
+import ./pickups
 import ./prices
-
-pub fn post_price(flo: TestClient, fish_id: Int, price: Price) {
-  flo.send(Server.prices.post(fish_id, price))
-}
-
-pub fn lower_price(flo: TestClient, fish_id: Int, price: Price) {
-  flo.send(Server.prices.lower(fish_id, price))
-}
-
-pub fn changing_catch(fish_id: Int, was: Catch?, now: Catch?) -> ExportCall<CatchForm> {
-  Server.prices.change_catch(fish_id, Edit.of(CatchForm(was), CatchForm(now)))
-}
 
 test "a price makes each of its fish's orders stand, shrink or drop" with scenarios {
   play(() => {

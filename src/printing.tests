@@ -5,7 +5,8 @@ import server/rules
 import server/saved_state
 import server/scenarios { run_command, start }
 import server/store
-import ./board { fishmonger, monday }
+import ./helpers/accounts { fishmonger }
+import ./helpers/days { monday }
 import ./main
 import ./state { Cut, Fish, OrderKey }
 

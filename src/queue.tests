@@ -1,25 +1,28 @@
 import calls { Seen }
 import tasks
-import test_tabs { css }
+import test_tabs
 import time
 import server/members
 import server/private_rows { Private }
 import server/rules
 import server/saved_state
-import server/scenarios { TestClient, kill, run_command, start, wait }
+import server/scenarios { run_command, start, wait }
 import server/store
 import ../share/catch_form { CatchForm }
 import ../share/terms { Order }
-import ./account { signed_in }
-import ./board { fishmonger, friday, monday, set_clock }
-import ./catches { Line, di_is_short, line_for_cod, receipt, seven_ounces, with_di_short }
-import ./main { play }
-import ./offers { Offer, cod_offer }
-import ./orders { a_pound, changing, orders_of, place, settled }
-import ./people { id_of }
-import ./prices { changing_catch }
-import ./state { Status }
 import ./cutting
+import ./helpers/accounts { fishmonger, signed_in }
+import ./helpers/customers { a_pound, changing, cod_offer, orders_of, place, settled }
+import ./helpers/days { friday, monday, set_clock }
+import ./helpers/fishmongers { changing_catch, set_disabled }
+import ./helpers/markets { Line, di_is_short, line_for_cod, seven_ounces, with_di_short }
+import ./helpers/pages { receipt }
+import ./helpers/server { restart }
+import ./main { play }
+import ./offers { Offer }
+import ./orders
+import ./prices
+import ./state { Status }
 
 with scenarios, test_tabs
 
@@ -112,9 +115,9 @@ test "case 3: any other change keeps an order's place, and so does being disable
     is_disabled = each(false, true)
     line.change_ann(order => { order.limit = 35.00 })
     line.change_ann(order => { order.if_higher = :shrink })
-    line.flo.send(Server.people.set_disabled(id_of(line.flo, "ann"), is_disabled))
+    set_disabled(line.flo, "ann", is_disabled)
     line.post(64)
-    line.flo.send(Server.people.set_disabled(id_of(line.flo, "ann"), false))
+    set_disabled(line.flo, "ann", false)
     expect Line { ..line, ann: signed_in("ann") }.fates() == with_di_short
     expect line.figures() == di_is_short
   })
@@ -203,11 +206,6 @@ fn play_on_older_data(first: Str, scene: fn()) {
     start([])
     scene()
   })
-}
-
-fn restart() {
-  kill()
-  start([])
 }
 
 test "case 8: orders in older data come first, and the lower ticket is served" {

@@ -2,13 +2,12 @@ import test_tabs { BrowserTab, css }
 import server/scenarios
 import ../share/amounts { Price }
 import ../share/terms { Order }
-import ./account { joined }
-import ./board { fishmonger, friday, list_fish, next_friday, wait_days }
-import ./cutting { Market, busy_market }
+import ./helpers/accounts { fishmonger, joined }
+import ./helpers/customers { place }
+import ./helpers/days { friday, next_friday, wait_days }
+import ./helpers/fishmongers { bag_of, collect, list_fish, lower_price, post_price }
+import ./helpers/markets { Market, busy_market }
 import ./main { play }
-import ./orders { place }
-import ./pickups { bag_of, collect }
-import ./prices { lower_price, post_price }
 
 with scenarios, test_tabs
 

@@ -1,17 +1,17 @@
 // Orders, Latest and Missed on the People page. The numbered cases are the owner's.
-import calls { Seen }
 import test_tabs { BrowserTab, css }
 import time { Date }
-import server/scenarios { TestClient, anonymous, checkpoint, kill, start, wait }
+import server/scenarios { TestClient, anonymous, checkpoint, wait }
 import ../share/terms { Order }
-import ./account { joined, signed_in }
-import ./board { fishmonger, friday, list_fish, next_friday, saturday, set_clock }
-import ./cutting { piece_for }
+import ./helpers/accounts { fishmonger, id_of, joined, signed_in }
+import ./helpers/customers { changing, place }
+import ./helpers/days { friday, next_friday, saturday, set_clock }
+import ./helpers/fishmongers {
+  collect, list_fish, lower_price, mark_cut, mark_ran_out, post_price, set_disabled, undo_payment,
+}
+import ./helpers/server { restart }
 import ./main { play }
-import ./orders { changing, place }
-import ./people { id_of }
-import ./pickups { bag_of, collect }
-import ./prices { lower_price, post_price }
+import ./people
 
 with scenarios, test_tabs
 
@@ -96,8 +96,8 @@ test "case 2: a piece that's still waiting is missed from midnight, and nobody i
   play(() => {
     Market { flo, cod, .. } = posted_market()
     collect(flo, "cy")
-    flo.send(Server.cutting.set_ran_out(piece_for(flo, cod, "bo"), true))
-    flo.send(Server.cutting.set_wrapped(piece_for(flo, cod, "ann"), true))
+    mark_ran_out(flo, cod, "bo")
+    mark_cut(flo, cod, "ann")
     wait(6m)
     set_clock(friday, 23h + 59m)
     (tab, since) = (flo.open_tab("/people"), checkpoint())
@@ -121,7 +121,7 @@ test "case 3: collecting late clears what's missed, and undoing the payment brin
     expect figures(tab, "ann") == "2 | March 5, 2027 | 2 for $45.00"
     collect(flo, "ann")
     expect figures(tab, "ann") == "2 | March 5, 2027 | —"
-    flo.send(Server.pickups.undo_hand_over(Seen.of(bag_of(flo, "ann"))))
+    undo_payment(flo, "ann")
     expect figures(tab, "ann") == "2 | March 5, 2027 | 2 for $45.00"
   })
 }
@@ -138,7 +138,7 @@ test "case 4: what's missed is at the lowered price, and sorts by the money" {
     (rising, falling) = sorted_by(tab, "Missed")
     expect falling[..3] == ["bo", "ann", "cy"] and rising[2..] == ["cy", "ann", "bo"]
 
-    flo.send(Server.cutting.set_ran_out(piece_for(flo, hake, "ann"), true))
+    mark_ran_out(flo, hake, "ann")
     expect figures(tab, "ann") == "2 | March 5, 2027 | 1 for $30.00"
   })
 }
@@ -163,11 +163,10 @@ test "case 6: every account has its figures, and only staff see them" {
   play(() => {
     Market { flo, ann, .. } = posted_market()
     set_clock(saturday, 10h)
-    flo.send(Server.people.set_disabled(id_of(flo, "bo"), true))
+    set_disabled(flo, "bo", true)
     flo.send(Server.people.set_role(id_of(flo, "cy"), :fishmonger))
     flo.send(Server.people.invite("ed", "ed@example.com", :customer))
-    kill()
-    start([])
+    restart()
     for staff in [flo, signed_in("cy")] {
       tab = staff.open_tab("/people")
       expect figures(tab, "ann") == "2 | March 5, 2027 | 2 for $45.00"

@@ -4,11 +4,12 @@ import calls { Seen }
 import test_tabs
 import server/scenarios { anonymous, served_routes, wait }
 import server/two_worlds
-import ./account { joined }
-import ./board { fishmonger, friday, list_fish, monday, wait_days }
+import ./helpers/accounts { fishmonger, joined }
+import ./helpers/customers { a_pound, changing, ordering, place, two_pounds }
+import ./helpers/days { friday, monday, wait_days }
+import ./helpers/fishmongers { changing_catch, collect, list_fish, lower_price, post_price }
+import ./helpers/hard_writes { send_the_hard_writes }
 import ./main { play }
-import ./orders { a_pound, changing, ordering, place, two_pounds }
-import ./prices { changing_catch, lower_price, post_price }
 
 with scenarios
 
@@ -26,7 +27,7 @@ test "calling a fish off doesn't tell whether it had orders" {
     flo.send(Server.listing.call_off(cod))
     _ = flo.post_call(Server.prices.post(cod, 18.00))
     post_price(flo, list_fish(flo, "Cod"), 18.00)
-    access.send_the_hard_writes(flo, bo)
+    send_the_hard_writes(flo, bo)
   })
 }
 
@@ -46,7 +47,7 @@ test "nobody else can tell that an order was changed or withdrawn" {
     post_price(flo, tuna, 18.00)
     bo.send(Server.orders.withdraw(hake, Seen.of(a_pound)))
     _ = bo.post_call(changing(cod, two_pounds, a_pound))
-    access.send_the_hard_writes(flo, bo)
+    send_the_hard_writes(flo, bo)
   })
 }
 
@@ -65,7 +66,7 @@ test "orders stay sealed when their day ends with no price" {
     _ = flo.post_call(Server.prices.post(cod, 18.00))
     _ = (flo.send(Server.cutting.list(monday)), flo.send(Server.pickups.list(monday)))
     _ = bo.post_call(Server.orders.withdraw(cod, Seen.of(a_pound)))
-    access.send_the_hard_writes(flo, bo)
+    send_the_hard_writes(flo, bo)
   })
 }
 
@@ -97,8 +98,8 @@ test "walking a price down doesn't find the limit of an order that dropped or sh
       }
     }
 
-    pickups.collect(flo, "ann")
-    access.send_the_hard_writes(flo, bo)
+    collect(flo, "ann")
+    send_the_hard_writes(flo, bo)
   })
 }
 
@@ -118,7 +119,7 @@ test "with a short catch, a dropped order still looks like no order" {
     _ = flo.send(changing_catch(cod, 7, 20))
     bo.send(Server.offers.accept(cod, Seen.of(offers.Offer { ounces: 20, cost: 25.00 })))
     _ = flo.send(Server.cutting.list(monday))
-    access.send_the_hard_writes(flo, bo)
+    send_the_hard_writes(flo, bo)
   })
 }
 
@@ -138,7 +139,7 @@ test "nobody else can tell whose order is short" {
     flo.send(Server.prices.post(cod, 25.00, CatchForm(16)))
     _ = flo.send(changing_catch(cod, 16, 64))
     _ = flo.send(Server.cutting.list(monday))
-    access.send_the_hard_writes(flo, bo)
+    send_the_hard_writes(flo, bo)
   })
 }
 

@@ -1,16 +1,12 @@
 import test_tabs { css }
-import server/scenarios { TestClient, wait }
-import ./account { joined }
-import ./board { fishmonger, friday, list_fish, wait_days }
+import server/scenarios { wait }
+import ./helpers/accounts { fishmonger, joined }
+import ./helpers/customers { place, settled }
+import ./helpers/days { friday, wait_days }
+import ./helpers/fishmongers { list_fish, lower_price, move_to, post_price }
 import ./main { play }
-import ./orders { place, settled }
-import ./prices { lower_price, post_price }
+import ./orders
 import ./stall
-
-pub fn move_to(flo: TestClient, zone: Str) {
-  saved = flo.send(Server.stall.details())
-  _ = flo.send(Server.stall.update(Edit.of(saved, Details { ..saved, zone })))
-}
 
 test "customers see the stall's name and where to collect, and its days follow its zone"
     with scenarios, test_tabs {

@@ -2,18 +2,19 @@ import tasks
 import server/members
 import server/saved_state
 import server/scenarios {
-  TestClient, checkpoint, kill, last_as_reply, run_command, start, stored_rows, wait,
+  TestClient, checkpoint, last_as_reply, run_command, start, stored_rows, wait,
 }
 import server/store
-import ./account { joined, mailed_code, signed_in }
-import ./board { fishmonger, list_fish }
-import ./main { play }
-import ./orders { place }
-import ./people { id_of, invited }
-import ./prices { post_price }
-import ./receipts
 import ./cutting
+import ./helpers/accounts { fishmonger, id_of, invited, joined, signed_in }
+import ./helpers/customers { place }
+import ./helpers/emails { mailed_code }
+import ./helpers/fishmongers { list_fish, post_price }
+import ./helpers/server { restart }
+import ./main { play }
+import ./people
 import ./pickups
+import ./receipts
 
 fn ticket_of(customer: TestClient) -> Text { customer.send(Server.receipts.mine()).ticket }
 
@@ -40,8 +41,7 @@ test "400 customers have 400 tickets, each the same everywhere and after a resta
 
     since = checkpoint()
     post_price(flo, cod, 18.00)
-    kill()
-    start([])
+    restart()
     wait(10m)
     (lines, bags) =
       (flo.send(Server.cutting.list(none)).fish[0].lines, flo.send(Server.pickups.list(none)).bags)
@@ -161,8 +161,7 @@ test "in older data, one of those who shared a number keeps it, and so does ever
     sharing = shown_to.values().map(sharers => sharers.map(i => people[i].role))
     expect sharing.has([:customer, :customer]) and sharing.has([:fishmonger, :customer])
 
-    kill()
-    start([])
+    restart()
     expect clients.map(ticket_of) == given
   })
 }

@@ -1,12 +1,13 @@
 // How long a payment, or "ran out", can be undone.
 import calls { Seen }
 import test_tabs { css }
-import server/scenarios { TestClient, becomes_true, wait }
-import ./board { friday, next_monday, saturday, set_clock, sunday }
-import ./cutting { cod_for, friday_market, stats }
+import server/scenarios { becomes_true, wait }
+import ./helpers/days { friday, next_monday, saturday, set_clock, sunday }
+import ./helpers/fishmongers { bag_of, collect, mark_ran_out, move_to, undo_payment }
+import ./helpers/markets { Market, friday_market }
+import ./helpers/pages { stats }
 import ./main { play }
-import ./pickups { bag_of, collect }
-import ./stall { move_to }
+import ./pickups
 
 with scenarios, test_tabs
 
@@ -45,10 +46,6 @@ test "the next day a payment has no Undo, and a screen that's behind is told why
     expect stats(tab) == ["1 customer", "$39.06", "$27.50"]
     expect not tab.is_visible("Undo the pickup by ann")
   })
-}
-
-fn undo_payment(flo: TestClient, customer: Str) {
-  flo.send(Server.pickups.undo_hand_over(Seen.of(bag_of(flo, customer))))
 }
 
 test "a new time zone doesn't bring back the day of a payment" {
@@ -102,8 +99,8 @@ test "however the zone moves, a payment is final from the midnight that followed
 
 test "running out can be undone until midnight on market day" {
   play(() => {
-    flo = friday_market().flo
-    flo.send(Server.cutting.set_ran_out(cod_for(flo, "bo"), true))
+    Market { flo, cod, .. } = friday_market()
+    mark_ran_out(flo, cod, "bo")
     set_clock(friday, 23h + 50m)
     flo.open_tab("/cutting").click("Undo Cod for bo")
     expect bag_of(flo, "bo").to_pay == 39.06
@@ -112,8 +109,8 @@ test "running out can be undone until midnight on market day" {
 
 test "after market day running out has no Undo, and a screen that's behind is told why" {
   play(() => {
-    flo = friday_market().flo
-    flo.send(Server.cutting.set_ran_out(cod_for(flo, "bo"), true))
+    Market { flo, cod, .. } = friday_market()
+    mark_ran_out(flo, cod, "bo")
     tab = flo.open_tab("/cutting")
     tab.set_network(:offline)
     set_clock(saturday, 1m)

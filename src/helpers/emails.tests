@@ -1,0 +1,18 @@
+// Reading the mail that the server has sent.
+import server/scenarios { Checkpoint, becomes_true, last_as_reply }
+
+// Returns the code in the newest mail to them, which starts with that or with a link that ends in
+// it.
+pub fn mailed_code(name: Str, since: Checkpoint) -> Text {
+  to_them: Text = "MAIL {name.lower_ascii()}@example.com"
+  expect becomes_true(20s, () => not since.outgoing_calls(to_them).is_empty())
+  line = copy last_as_reply(since.outgoing_calls(to_them)).body.lines()[0]
+  Text(line.cut('#').1 else line)
+}
+
+// The lines of the one email that they've been sent.
+pub fn only_mail(since: Checkpoint, name: Str) -> List<Text> {
+  sent = since.outgoing_calls("MAIL {name}@example.com")
+  expect sent.size == 1
+  last_as_reply(sent).body.lines().map(line => Text(line))
+}

@@ -1,0 +1,104 @@
+// Markets that are already under way, for a scene to begin from.
+import calls { Seen }
+import time { Date }
+import server/scenarios { TestClient }
+import ../../share/amounts { Catch }
+import ../../share/catch_form { CatchForm }
+import ../offers { Offer }
+import ../prices
+import ./accounts { fishmonger, joined }
+import ./customers { cod_offer, place, settled }
+import ./days { friday, monday, set_clock }
+import ./fishmongers { list_fish, post_price }
+import ./pages { read_page }
+
+// ## A busy market
+
+pub data Market {
+  flo: TestClient,
+  ann: TestClient,
+  bo: TestClient,
+  cy: TestClient,
+  cod: Int,
+  tuna: Int,
+}
+
+// Cod is $25, so Ann's 8 oz stand, Bo's 2 lb shrink to 25 oz, and Cy's pound drops. Ann also gets
+// 20 oz of hake at $12. Her tuna has no price yet.
+pub fn busy_market(day: Date = monday) -> Market {
+  (flo, ann, bo, cy) = (fishmonger(), joined("ann"), joined("bo"), joined("cy"))
+  (cod, hake, tuna) =
+    (list_fish(flo, "Cod", day), list_fish(flo, "Hake", day), list_fish(flo, "Tuna", day))
+  place(ann, cod, 8, 30.00)
+  place(bo, cod, 32, 20.00, :shrink)
+  place(cy, cod, 16, 22.00)
+  place(ann, hake, 20, 14.00)
+  place(ann, tuna, 16, 40.00)
+  post_price(flo, cod, 25.00)
+  post_price(flo, hake, 12.00)
+  Market { flo, ann, bo, cy, cod, tuna }
+}
+
+// The same market, at 10:00 on Friday.
+pub fn friday_market() -> Market {
+  set_clock(friday, 10h)
+  busy_market(friday)
+}
+
+// ## A queue for cod
+
+pub data Line {
+  flo: TestClient,
+  ann: TestClient,
+  bo: TestClient,
+  cy: TestClient,
+  di: TestClient,
+  ed: TestClient,
+  cod: Int,
+}
+
+// It's Friday. At $25, Ann stands to get 24 oz, Bo 25, Di 32 and Ed 8, and Cy's order drops.
+pub fn line_for_cod() -> Line {
+  set_clock(friday, 10h)
+  flo = fishmonger()
+  [ann, bo, cy, di, ed] = ["ann", "bo", "cy", "di", "ed"].map(name => joined(name)) else never
+  cod = list_fish(flo, "Cod", friday)
+  place(ann, cod, 24, 30.00)
+  place(bo, cod, 32, 20.00, :shrink)
+  place(cy, cod, 16, 22.00)
+  place(di, cod, 32, 28.00)
+  place(ed, cod, 8, 26.00)
+  Line { flo, ann, bo, cy, di, ed, cod }
+}
+
+pub fn Line.post(self, catch_ounces: Catch?) {
+  @flo.send(Server.prices.post(@cod, 25.00, CatchForm(catch_ounces)))
+}
+
+// Cod has been posted with a catch of 4 lb, which leaves Di short and 7 oz over.
+pub fn short_market() -> Line {
+  line = line_for_cod()
+  line.post(64)
+  line
+}
+
+pub const with_di_short: List<Text> = [
+  "24 oz for 37.50", "25 oz for 39.06", "dropped", "sold out", "8 oz for 12.50",
+]
+
+pub const di_is_short = "7 oz is left of the 4 lb catch. 1 order is short by 2 lb."
+
+pub const seven_ounces = Offer { ounces: 7, cost: 10.93 }
+
+pub fn Line.accept(self, customer: TestClient, offer: Offer) {
+  customer.send(Server.offers.accept(@cod, Seen.of(offer)))
+}
+
+fn Line.customers(self) -> List<TestClient> { [@ann, @bo, @cy, @di, @ed] }
+
+pub fn Line.fates(self) -> List<Text> { @customers().flat_map(settled) }
+
+pub fn Line.offers(self) -> List<Offer?> { @customers().map(cod_offer) }
+
+// What the cutting list says of each catch.
+pub fn Line.figures(self) -> Text { read_page(@flo, "/cutting", ".catch").join("") }
