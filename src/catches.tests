@@ -10,7 +10,7 @@ import ./helpers/fishmongers {
   changing_catch, collect, list_fish, lower_price, mark_cut, mark_ran_out,
 }
 import ./helpers/markets {
-  Line, di_is_short, line_for_cod, seven_ounces, short_market, with_di_short,
+  CodMarket, di_is_short, cod_market, seven_ounces, short_market, with_di_short,
 }
 import ./helpers/pages { read_page, receipt }
 import ./main { play }
@@ -21,17 +21,17 @@ import ./prices
 
 with scenarios, test_tabs
 
-fn Line.to_pay(self) -> Usd {
+fn CodMarket.to_pay(self) -> Usd {
   @flo.send(Server.pickups.list(none)).bags.sum(bag => bag.to_pay)
 }
 
 test "case 1: an order that doesn't fit is short, and a later, smaller one is served" {
   set_time_limit(2m)
   play(() => {
-    (line, since) = (short_market(), checkpoint())
-    expect line.fates() == with_di_short and line.to_pay() == 89.06
-    expect line.offers() == [none, none, none, seven_ounces, none]
-    expect receipt(line.di) == [
+    (market, since) = (short_market(), checkpoint())
+    expect market.fates() == with_di_short and market.to_pay() == 89.06
+    expect market.offers() == [none, none, none, seven_ounces, none]
+    expect receipt(market.di) == [
       "Nothing to pay",
       "Sold out before your turn",
       "You asked for 2 lb at up to $28.00/lb.",
@@ -49,7 +49,7 @@ test "case 1: an order that doesn't fit is short, and a later, smaller one is se
     ]
 
     for path in ["/cutting", "/pickups"] {
-      expect read_page(line.flo, path, ".customer b").sorted() == ["ann", "bo", "ed"]
+      expect read_page(market.flo, path, ".customer b").sorted() == ["ann", "bo", "ed"]
     }
   })
 }
@@ -69,14 +69,14 @@ test "case 1: the cutting list gives the figures with no names, on screen and in
 test "each fish has its own figures, and one with no catch has none" {
   set_time_limit(2m)
   play(() => {
-    line = short_market()
+    market = short_market()
     for (name, typed) in [("Hake", CatchForm {}), ("Tuna", CatchForm { pounds: 1 })] {
-      fish_id = list_fish(line.flo, name, friday)
-      place(line.ann, fish_id, 16, 30.00)
-      line.flo.send(Server.prices.post(fish_id, 25.00, typed))
+      fish_id = list_fish(market.flo, name, friday)
+      place(market.ann, fish_id, 16, 30.00)
+      market.flo.send(Server.prices.post(fish_id, 25.00, typed))
     }
 
-    expect line.flo.open_tab("/cutting").texts(css("section h2, .catch")) == [
+    expect market.flo.open_tab("/cutting").texts(css("section h2, .catch")) == [
       "Cod",
       di_is_short,
       "Hake",
@@ -88,20 +88,20 @@ test "each fish has its own figures, and one with no catch has none" {
 
 test "case 2: a catch that's just enough, or is blank, serves everyone" {
   play(() => {
-    line = line_for_cod()
-    line.post(each(89, 9_999 * 16, none))
-    expect settled(line.di) == ["32 oz for 50.00"] and line.to_pay() == 139.06
+    market = cod_market()
+    market.post(each(89, 9_999 * 16, none))
+    expect settled(market.di) == ["32 oz for 50.00"] and market.to_pay() == 139.06
   })
 }
 
 test "case 2: part of an order is only offered if 4 oz is left" {
   set_time_limit(2m)
   play(() => {
-    (line, left) = (line_for_cod(), each(3, 4))
-    line.post(57 + left)
+    (market, left) = (cod_market(), each(3, 4))
+    market.post(57 + left)
     offer: Offer? = if left == 4 { Offer { ounces: 4, cost: 6.25 } } else { none }
-    expect line.fates() == with_di_short and line.offers() == [none, none, none, offer, none]
-    expect line.figures()
+    expect market.fates() == with_di_short and market.offers() == [none, none, none, offer, none]
+    expect market.figures()
       == "{left} oz is left of the 3 lb {9 + left} oz catch. 1 order is short by 2 lb."
   })
 }
@@ -109,56 +109,56 @@ test "case 2: part of an order is only offered if 4 oz is left" {
 test "case 2: a catch of an ounce posts the price, and makes no pieces" {
   set_time_limit(2m)
   play(() => {
-    line = line_for_cod()
-    line.post(1)
-    expect listings()[0].price == 25.00 and line.to_pay() == 0
-    expect line.fates() == ["sold out", "sold out", "dropped", "sold out", "sold out"]
-    expect line.figures()
+    market = cod_market()
+    market.post(1)
+    expect listings()[0].price == 25.00 and market.to_pay() == 0
+    expect market.fates() == ["sold out", "sold out", "dropped", "sold out", "sold out"]
+    expect market.figures()
       == "1 oz is left of the 1 oz catch. 4 orders are short by 5 lb 9 oz in all."
   })
 }
 
 test "case 2: a catch of nothing, or of too much, is refused, and no price is posted" {
   play(() => {
-    line = line_for_cod()
+    market = cod_market()
     for typed in [
       CatchForm { ounces: 0 },
       CatchForm { pounds: 0 },
       CatchForm { pounds: 9_999, ounces: 1 },
     ] {
-      expect line.flo.send(Server.prices.post(line.cod, 25.00, typed)) fails e
+      expect market.flo.send(Server.prices.post(market.cod, 25.00, typed)) fails e
         and e.message == "Enter a catch from 1 oz to 9,999 lb, or leave it blank."
     }
 
-    expect listings()[0].price is none and settled(line.ann) == ["waiting"]
+    expect listings()[0].price is none and settled(market.ann) == ["waiting"]
   })
 }
 
 test "case 5: after a lower price, the fishmonger sees just what they would if Cy had never ordered" {
   set_time_limit(2m)
   play(() => {
-    (line, has_cy) = (line_for_cod(), each(true, false))
+    (market, has_cy) = (cod_market(), each(true, false))
     if not has_cy {
-      line.cy.send(Server.orders.withdraw(line.cod, Seen.of(orders_of(line.cy)[0])))
+      market.cy.send(Server.orders.withdraw(market.cod, Seen.of(orders_of(market.cy)[0])))
     }
 
-    line.post(64)
-    lower_price(line.flo, line.cod, 20.00)
-    expect line.figures() == di_is_short
+    market.post(64)
+    lower_price(market.flo, market.cod, 20.00)
+    expect market.figures() == di_is_short
     (whole, part) = (Offer { ounces: 32, cost: 40.00 }, Offer { ounces: 7, cost: 8.75 })
-    expect cod_offer(line.bo) == whole and cod_offer(line.di) == part
-    if has_cy { expect cod_offer(line.cy) == part }
-    expect receipt(line.di)[1..4] == [
+    expect cod_offer(market.bo) == whole and cod_offer(market.di) == part
+    if has_cy { expect cod_offer(market.cy) == part }
+    expect receipt(market.di)[1..4] == [
       "Sold out before your turn",
       "You asked for 2 lb at up to $28.00/lb.",
       "The price has come down since. It isn’t held for you, and the first to accept gets it.",
     ]
 
-    line.accept(line.bo, whole)
-    expect line.figures() == "Nothing is left of the 4 lb catch. 1 order is short by 2 lb."
-    expect cod_offer(line.di) is none
-    if has_cy { expect cod_offer(line.cy) is none }
-    expect line.accept(line.di, part) fails e
+    market.accept(market.bo, whole)
+    expect market.figures() == "Nothing is left of the 4 lb catch. 1 order is short by 2 lb."
+    expect cod_offer(market.di) is none
+    if has_cy { expect cod_offer(market.cy) is none }
+    expect market.accept(market.di, part) fails e
       and e.message == "That’s no longer on offer. There isn’t enough left."
   })
 }
@@ -166,11 +166,11 @@ test "case 5: after a lower price, the fishmonger sees just what they would if C
 test "a dropped order that takes what's left isn't short, and isn't said to have shrunk" {
   set_time_limit(2m)
   play(() => {
-    line = short_market()
-    lower_price(line.flo, line.cod, 20.00)
-    line.accept(line.cy, Offer { ounces: 7, cost: 8.75 })
-    expect line.figures() == "Nothing is left of the 4 lb catch. 1 order is short by 2 lb."
-    expect receipt(line.cy)[1..3] == [
+    market = short_market()
+    lower_price(market.flo, market.cod, 20.00)
+    market.accept(market.cy, Offer { ounces: 7, cost: 8.75 })
+    expect market.figures() == "Nothing is left of the 4 lb catch. 1 order is short by 2 lb."
+    expect receipt(market.cy)[1..3] == [
       "Part filled",
       "You asked for 1 lb at up to $22.00/lb. There wasn’t enough left for all of it.",
     ]
@@ -180,23 +180,23 @@ test "a dropped order that takes what's left isn't short, and isn't said to have
 test "case 6: a piece that runs out frees no fish" {
   set_time_limit(2m)
   play(() => {
-    line = short_market()
+    market = short_market()
     for ran_out in [true, false] {
-      mark_ran_out(line.flo, line.cod, "ed", ran_out)
-      expect line.figures() == di_is_short and cod_offer(line.di) == seven_ounces
+      mark_ran_out(market.flo, market.cod, "ed", ran_out)
+      expect market.figures() == di_is_short and cod_offer(market.di) == seven_ounces
     }
 
-    expect line.fates() == with_di_short
-    collect(line.flo, "ann")
-    expect line.figures() == di_is_short
+    expect market.fates() == with_di_short
+    collect(market.flo, "ann")
+    expect market.figures() == di_is_short
   })
 }
 
 test "the catch is typed with the price, and a mistake in it is explained" {
   set_time_limit(2m)
   play(() => {
-    line = line_for_cod()
-    tab = line.flo.open_tab("/")
+    market = cod_market()
+    tab = market.flo.open_tab("/")
     tab.click("Post the price of Cod")
     tab.type("Today’s price", "25")
     for (pounds, ounces, message) in [
@@ -212,13 +212,13 @@ test "the catch is typed with the price, and a mistake in it is explained" {
 
     tab.type("Ounces", "12")
     tab.click("Post at $25.00/lb")
-    expect line.figures() == "3 oz is left of the 3 lb 12 oz catch. 1 order is short by 2 lb."
+    expect market.figures() == "3 oz is left of the 3 lb 12 oz catch. 1 order is short by 2 lb."
   })
 }
 
 // ## Changing the catch
 
-fn Line.change_catch(self, was: Catch?, now: Catch?) {
+fn CodMarket.change_catch(self, was: Catch?, now: Catch?) {
   _ = @flo.send(changing_catch(@cod, was, now))
 }
 
@@ -237,84 +237,84 @@ fn emailed_by(step: fn()) -> List<Text> {
 test "case 4: Di takes what's left, and is offered the rest when the catch goes up" {
   set_time_limit(2m)
   play(() => {
-    line = short_market()
-    tab = line.di.open_tab("/")
+    market = short_market()
+    tab = market.di.open_tab("/")
     tab.click("Take 7 oz for $10.93")
     tab.close()
-    expect line.figures() == "Nothing is left of the 4 lb catch. 1 order is short by 1 lb 9 oz."
-    expect receipt(line.di) == [
+    expect market.figures() == "Nothing is left of the 4 lb catch. 1 order is short by 1 lb 9 oz."
+    expect receipt(market.di) == [
       "7 oz for $10.93",
       "Part filled",
       "You asked for 2 lb at up to $28.00/lb. There wasn’t enough left for all of it.",
       "$10.93",
     ]
 
-    expect line.change_catch(64, 63) fails e
+    expect market.change_catch(64, 63) fails e
       and e.message == "The pieces already come to 4 lb, so the catch can’t be less."
     wait(6m)
     since = checkpoint()
-    expect emailed_by(() => line.change_catch(64, 96)) == ["di"]
+    expect emailed_by(() => market.change_catch(64, 96)) == ["di"]
     expect only_mail(since, "di")[1]
       .starts_with("  There's some left, so you can ask for 2 lb for $50.00")
-    expect settled(line.di) == ["7 oz for 10.93"]
+    expect settled(market.di) == ["7 oz for 10.93"]
 
-    line.accept(line.di, Offer { ounces: 32, cost: 50.00 })
-    expect line.figures() == "7 oz is left of the 6 lb catch. No order is short."
-    expect receipt(line.di)[..3]
+    market.accept(market.di, Offer { ounces: 32, cost: 50.00 })
+    expect market.figures() == "7 oz is left of the 6 lb catch. No order is short."
+    expect receipt(market.di)[..3]
       == ["2 lb for $50.00", "Stands", "You asked for 2 lb at up to $28.00/lb."]
   })
 }
 
 test "case 4: a piece that's been cut gets no offer and no email" {
   play(() => {
-    line = short_market()
-    line.accept(line.di, seven_ounces)
-    mark_cut(line.flo, line.cod, "di")
-    expect emailed_by(() => line.change_catch(64, 96)).is_empty() and cod_offer(line.di) is none
-    expect line.accept(line.di, Offer { ounces: 32, cost: 50.00 }) fails e
+    market = short_market()
+    market.accept(market.di, seven_ounces)
+    mark_cut(market.flo, market.cod, "di")
+    expect emailed_by(() => market.change_catch(64, 96)).is_empty() and cod_offer(market.di) is none
+    expect market.accept(market.di, Offer { ounces: 32, cost: 50.00 }) fails e
       and e.message == "That’s no longer on offer. Your fish has already been cut."
   })
 }
 
 test "a new catch only emails those whose offer it creates or enlarges" {
   play(() => {
-    line = short_market()
-    expect emailed_by(() => lower_price(line.flo, line.cod, 20.00)) == ["bo", "cy", "di"]
+    market = short_market()
+    expect emailed_by(() => lower_price(market.flo, market.cod, 20.00)) == ["bo", "cy", "di"]
 
     // Bo, Cy and Di would each get 7, 16 and 32 oz more, and the pieces come to 57.
-    expect emailed_by(() => line.change_catch(64, 57)).is_empty()
-    expect emailed_by(() => line.change_catch(57, 60)).is_empty()
-    expect emailed_by(() => line.change_catch(60, 64)) == ["bo", "cy", "di"]
-    expect emailed_by(() => line.change_catch(64, 64)).is_empty()
-    expect emailed_by(() => line.change_catch(64, 73)) == ["cy", "di"]
-    expect emailed_by(() => line.change_catch(73, none)) == ["di"]
-    expect emailed_by(() => line.change_catch(none, 200)).is_empty()
+    expect emailed_by(() => market.change_catch(64, 57)).is_empty()
+    expect emailed_by(() => market.change_catch(57, 60)).is_empty()
+    expect emailed_by(() => market.change_catch(60, 64)) == ["bo", "cy", "di"]
+    expect emailed_by(() => market.change_catch(64, 64)).is_empty()
+    expect emailed_by(() => market.change_catch(64, 73)) == ["cy", "di"]
+    expect emailed_by(() => market.change_catch(73, none)) == ["di"]
+    expect emailed_by(() => market.change_catch(none, 200)).is_empty()
   })
 }
 
 test "case 7: a catch only changes on market day, once it has a price, and not by a customer" {
   set_time_limit(2m)
   play(() => {
-    line = short_market()
+    market = short_market()
     for day in [friday, next_friday] {
-      expect line.flo.send(changing_catch(list_fish(line.flo, "Hake", day), none, 96)) fails e
+      expect market.flo.send(changing_catch(list_fish(market.flo, "Hake", day), none, 96)) fails e
         and e.message == "A catch can only be changed once its price is posted."
     }
 
-    expect line.di.send(changing_catch(line.cod, 64, 96)) fails e and e.kind is :forbidden
+    expect market.di.send(changing_catch(market.cod, 64, 96)) fails e and e.kind is :forbidden
     wait_days(1)
-    expect line.di.send(changing_catch(line.cod, 64, 96)) fails e and e.kind is :forbidden
-    expect line.change_catch(64, 96) fails e and e.message == "That market day is over."
-    expect line.accept(line.di, seven_ounces) fails e
+    expect market.di.send(changing_catch(market.cod, 64, 96)) fails e and e.kind is :forbidden
+    expect market.change_catch(64, 96) fails e and e.message == "That market day is over."
+    expect market.accept(market.di, seven_ounces) fails e
       and e.message == "That’s no longer on offer. Market day is over."
-    expect receipt(line.di) == [
+    expect receipt(market.di) == [
       "Nothing to pay",
       "Sold out before your turn",
       "You asked for 2 lb at up to $28.00/lb.",
       "$0.00",
     ]
 
-    tab = line.flo.open_tab("/cutting")
+    tab = market.flo.open_tab("/cutting")
     expect tab.is_visible(di_is_short) and not tab.is_visible("Change the catch of Cod")
   })
 }
@@ -322,8 +322,8 @@ test "case 7: a catch only changes on market day, once it has a price, and not b
 test "the catch is changed on the cutting list, and not from a screen that's behind" {
   set_time_limit(2m)
   play(() => {
-    line = short_market()
-    tab = line.flo.open_tab("/cutting")
+    market = short_market()
+    tab = market.flo.open_tab("/cutting")
     tab.click("Change the catch of Cod")
     expect (tab.value("Pounds"), tab.value("Ounces")) == ("4", "0")
     tab.type("Pounds", "3")
@@ -332,23 +332,23 @@ test "the catch is changed on the cutting list, and not from a screen that's beh
     tab.type("Ounces", "9")
     tab.click("Save")
     expect tab.is_visible("Nothing is left of the 3 lb 9 oz catch. 1 order is short by 2 lb.")
-    expect line.change_catch(64, 96) fails e and e.code == "changed_elsewhere"
+    expect market.change_catch(64, 96) fails e and e.code == "changed_elsewhere"
 
     tab.click("Change the catch of Cod")
     tab.type("Pounds", "")
     tab.type("Ounces", "")
     tab.click("Save")
-    expect tab.count(css(".catch")) == 0 and line.fates() == with_di_short
-    expect receipt(line.di)[3..5] == ["There’s some left.", "Take 2 lb for $50.00"]
+    expect tab.count(css(".catch")) == 0 and market.fates() == with_di_short
+    expect receipt(market.di)[3..5] == ["There’s some left.", "Take 2 lb for $50.00"]
   })
 }
 
 test "an offer that has changed is refused with the reason, and changes nothing" {
   play(() => {
-    line = short_market()
-    line.change_catch(64, 62)
-    expect line.accept(line.di, seven_ounces) fails e
+    market = short_market()
+    market.change_catch(64, 62)
+    expect market.accept(market.di, seven_ounces) fails e
       and e.message == "The price or what’s left has changed, so the offer is now 5 oz for $7.81."
-    expect line.fates() == with_di_short
+    expect market.fates() == with_di_short
   })
 }

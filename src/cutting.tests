@@ -5,7 +5,7 @@ import ./helpers/accounts { fishmonger }
 import ./helpers/customers { settled }
 import ./helpers/days { friday, wait_days }
 import ./helpers/fishmongers { list_fish, mark_cut, piece_for }
-import ./helpers/markets { Market, busy_market }
+import ./helpers/markets { BusyMarket, busy_market }
 import ./helpers/pages { stats }
 import ./main { play }
 
@@ -26,7 +26,7 @@ test "the cutting list has the orders that stand, heaviest first" with scenarios
 test "a piece that's cut, or that there's no fish for, leaves what's to cut"
     with scenarios, test_tabs {
   play(() => {
-    Market { flo, ann, bo, .. } = busy_market()
+    BusyMarket { flo, ann, bo, .. } = busy_market()
     tab = flo.open_tab("/cutting")
     tab.click("Mark cut: Cod for ann")
     expect stats(tab) == ["2 lb 13 oz", "1 of 3", "$66.56"]
@@ -64,7 +64,7 @@ test "the list opens at the latest market day, and goes to the others" with scen
 
 test "a customer can't read or mark the list, and nor can a screen that's behind" with scenarios {
   play(() => {
-    Market { flo, ann, cod, .. } = busy_market()
+    BusyMarket { flo, ann, cod, .. } = busy_market()
     piece = piece_for(flo, cod, "ann")
     expect ann.send(Server.cutting.list(none)) fails e and e.kind is :forbidden
     expect ann.send(Server.cutting.set_ran_out(piece, true)) fails e and e.kind is :forbidden

@@ -7,7 +7,7 @@ import ./helpers/days { friday, set_clock }
 import ./helpers/fishmongers {
   bag_of, collect, list_fish, mark_cut, mark_ran_out, post_price, set_disabled,
 }
-import ./helpers/markets { Market, friday_market }
+import ./helpers/markets { BusyMarket, friday_market }
 import ./helpers/pages { stats }
 import ./main { play }
 import ./outcomes { Stage }
@@ -53,7 +53,7 @@ test "disabling someone marks each of their rows, on screen and in print, and ch
   set_time_limit(3m)
   (path, stage) = (each("/cutting", "/pickups"), each(Stage.all))
   play(() => {
-    Market { flo, cod, .. } = friday_market()
+    BusyMarket { flo, cod, .. } = friday_market()
     match stage {
       :to_cut => {}
       :wrapped => mark_cut(flo, cod, "ann")

@@ -9,7 +9,7 @@ import ./helpers/accounts { fishmonger, id_of }
 import ./helpers/customers { place }
 import ./helpers/days { friday, next_friday, saturday, set_clock }
 import ./helpers/fishmongers { collect, history_of, list_fish, lower_price, post_price }
-import ./helpers/markets { Line, Market, friday_market, short_market }
+import ./helpers/markets { CodMarket, BusyMarket, friday_market, short_market }
 import ./histories
 import ./listing
 import ./main { play }
@@ -20,7 +20,7 @@ with scenarios
 
 test "an order isn't counted if it has no price yet, is called off, lapses or drops" {
   play(() => {
-    Market { flo, bo, .. } = friday_market()
+    BusyMarket { flo, bo, .. } = friday_market()
     (eel, sole) = (list_fish(flo, "Eel", friday), list_fish(flo, "Sole", next_friday))
     for fish_id in [eel, sole] { place(bo, fish_id, 16, 30.00) }
     flo.send(Server.listing.call_off(eel))
@@ -36,7 +36,7 @@ test "an order isn't counted if it has no price yet, is called off, lapses or dr
 
 test "an order that's sold out only counts once it takes an offer, and at that weight" {
   play(() => {
-    Line { flo, di, cod, .. } = short_market()
+    CodMarket { flo, di, cod, .. } = short_market()
     expect not flo.send(Server.histories.list()).has(id_of(flo, "di"))
     di.send(Server.offers.accept(cod, Seen.of(Offer { ounces: 7, cost: 10.93 })))
     set_clock(saturday, 10h)
@@ -46,7 +46,7 @@ test "an order that's sold out only counts once it takes an offer, and at that w
 
 test "a piece that's posted after its customer has been is the only one that they miss" {
   play(() => {
-    Market { flo, tuna, .. } = friday_market()
+    BusyMarket { flo, tuna, .. } = friday_market()
     collect(flo, "ann")
     post_price(flo, tuna, 30.00)
     lower_price(flo, tuna, 29.00)
@@ -57,7 +57,7 @@ test "a piece that's posted after its customer has been is the only one that the
 
 test "the latest day is the last to come, and not the last to be listed" {
   play(() => {
-    Market { flo, ann, .. } = friday_market()
+    BusyMarket { flo, ann, .. } = friday_market()
     (sole, eel) = (list_fish(flo, "Sole", next_friday), list_fish(flo, "Eel", saturday))
     for (fish_id, day) in [(eel, saturday), (sole, next_friday)] {
       place(ann, fish_id, 16, 30.00)

@@ -5,7 +5,7 @@ import ./helpers/accounts { joined }
 import ./helpers/customers { cod_offer, settled }
 import ./helpers/days { wait_days }
 import ./helpers/fishmongers { lower_price, mark_cut, piece_for }
-import ./helpers/markets { Market, busy_market }
+import ./helpers/markets { BusyMarket, busy_market }
 import ./main { play }
 import ./offers
 
@@ -13,7 +13,7 @@ with scenarios
 
 test "a lower price is offered to those who would now get more, and they choose" with test_tabs {
   play(() => {
-    Market { flo, ann, bo, cy, cod, .. } = busy_market()
+    BusyMarket { flo, ann, bo, cy, cod, .. } = busy_market()
     expect cod_offer(bo) is none and cod_offer(cy) is none
     lower_price(flo, cod, 22.00)
     expect cod_offer(ann) is none and cod_offer(bo) == Offer { ounces: 29, cost: 39.87 }
@@ -28,7 +28,7 @@ test "a lower price is offered to those who would now get more, and they choose"
 
 test "an offer ends when the piece is cut or the day is over" {
   play(() => {
-    Market { flo, bo, cod, .. } = busy_market()
+    BusyMarket { flo, bo, cod, .. } = busy_market()
     lower_price(flo, cod, 20.00)
     accepting = Server.offers.accept(cod, Seen.of(cod_offer(bo) else never))
     if each(true, false) { mark_cut(flo, cod, "bo") } else { wait_days(1) }
@@ -40,7 +40,7 @@ test "an offer ends when the piece is cut or the day is over" {
 
 test "a piece can't be marked as cut at a weight that has since grown" {
   play(() => {
-    Market { flo, bo, cod, .. } = busy_market()
+    BusyMarket { flo, bo, cod, .. } = busy_market()
     lower_price(flo, cod, 20.00)
     as_it_was = piece_for(flo, cod, "bo")
     bo.send(Server.offers.accept(cod, Seen.of(Offer { ounces: 32, cost: 40.00 })))
@@ -51,7 +51,7 @@ test "a piece can't be marked as cut at a weight that has since grown" {
 
 test "nobody can make up an offer" {
   play(() => {
-    Market { flo, bo, cod, .. } = busy_market()
+    BusyMarket { flo, bo, cod, .. } = busy_market()
     lower_price(flo, cod, 22.00)
     made_up = Server.offers.accept(cod, Seen.of(Offer { ounces: 32, cost: 1.00 }))
     expect bo.send(made_up) fails e and e.code == "changed_elsewhere"

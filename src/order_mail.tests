@@ -6,7 +6,7 @@ import ./helpers/emails { only_mail }
 import ./helpers/fishmongers {
   collect, list_fish, lower_price, mark_ran_out, post_price, undo_payment,
 }
-import ./helpers/markets { Market, busy_market, friday_market }
+import ./helpers/markets { BusyMarket, busy_market, friday_market }
 import ./helpers/server { restart }
 import ./listing
 import ./main { play }
@@ -30,7 +30,7 @@ test "several prices make one email for each customer, even across a restart" wi
 test "a customer hears of a fish that's called off, runs out or comes down to their limit"
     with scenarios {
   play(() => {
-    Market { flo, cod, tuna, .. } = busy_market()
+    BusyMarket { flo, cod, tuna, .. } = busy_market()
     wait(6m)
     since = checkpoint()
     flo.send(Server.listing.call_off(tuna))
@@ -45,7 +45,7 @@ test "a customer hears of a fish that's called off, runs out or comes down to th
 
 test "an email after a pickup says which fish is already paid for" with scenarios {
   play(() => {
-    Market { flo, tuna, .. } = busy_market()
+    BusyMarket { flo, tuna, .. } = busy_market()
     wait(6m)
     collect(flo, "ann")
     since = checkpoint()
@@ -63,7 +63,7 @@ test "an email after a pickup says which fish is already paid for" with scenario
 
 test "calling a fish off a second time emails nobody" with scenarios {
   play(() => {
-    Market { flo, tuna, .. } = busy_market()
+    BusyMarket { flo, tuna, .. } = busy_market()
     flo.send(Server.listing.call_off(tuna))
     wait(6m)
     since = checkpoint()
@@ -126,7 +126,7 @@ test "an email that can't be sent logs a warning, and goes once the relay is bac
 
 test "each change begins the five minutes again" with scenarios {
   play(() => {
-    Market { flo, tuna, .. } = busy_market()
+    BusyMarket { flo, tuna, .. } = busy_market()
     since = checkpoint()
     wait(4m)
     post_price(flo, tuna, 30.00)

@@ -2,7 +2,7 @@ import tasks
 import test_tabs { css }
 import server/scenarios { wait }
 import ./helpers/fishmongers { bag_of, collect, mark_ran_out, post_price, undo_payment }
-import ./helpers/markets { Market, busy_market }
+import ./helpers/markets { BusyMarket, busy_market }
 import ./helpers/pages { notices, stats }
 import ./main { play }
 import ./pickups
@@ -37,7 +37,7 @@ test "a customer is found by their ticket" with scenarios, test_tabs {
 
 test "nobody pays for a piece that ran out, and one that's paid for can't run out" with scenarios {
   play(() => {
-    Market { flo, cod, .. } = busy_market()
+    BusyMarket { flo, cod, .. } = busy_market()
     mark_ran_out(flo, cod, "ann")
     for customer in ["ann", "bo"] { collect(flo, customer) }
     expect bag_of(flo, "ann").paid == 15.00
@@ -50,7 +50,7 @@ test "nobody pays for a piece that ran out, and one that's paid for can't run ou
 
 test "a second visit is charged, and undone, by itself" with scenarios {
   play(() => {
-    Market { flo, tuna, .. } = busy_market()
+    BusyMarket { flo, tuna, .. } = busy_market()
     collect(flo, "ann")
     wait(1h)
     post_price(flo, tuna, 30.00)
@@ -78,7 +78,7 @@ test "if two people hand over the same bag at once, it's only paid for once" wit
 
 test "a customer can't see the counter, or say that they've paid" with scenarios {
   play(() => {
-    Market { flo, ann, .. } = busy_market()
+    BusyMarket { flo, ann, .. } = busy_market()
     seen = Seen.of(bag_of(flo, "ann"))
     expect ann.send(Server.pickups.list(none)) fails e and e.kind is :forbidden
     expect ann.send(Server.pickups.hand_over(seen)) fails e and e.kind is :forbidden
@@ -88,7 +88,7 @@ test "a customer can't see the counter, or say that they've paid" with scenarios
 test "a total that changes while the fishmonger is taking it isn't recorded"
     with scenarios, test_tabs {
   play(() => {
-    Market { flo, tuna, .. } = busy_market()
+    BusyMarket { flo, tuna, .. } = busy_market()
     tab = flo.open_tab("/pickups")
     tab.click("Hand over to ann")
     post_price(flo, tuna, 30.00)

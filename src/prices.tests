@@ -6,7 +6,7 @@ import ./helpers/accounts { fishmonger, joined }
 import ./helpers/customers { listings, ordering, orders_of, place, settled }
 import ./helpers/days { friday, wait_days }
 import ./helpers/fishmongers { bag_of, collect, list_fish, lower_price, post_price }
-import ./helpers/markets { Market, busy_market }
+import ./helpers/markets { BusyMarket, busy_market }
 import ./main { play }
 import ./orders
 import ./pickups
@@ -101,7 +101,7 @@ test "a price and its cuts are saved together, even if the server crashes" with 
 test "a lower price makes what's still to collect cheaper, and changes nothing else"
     with scenarios {
   play(() => {
-    Market { flo, ann, bo, cy, cod, tuna } = busy_market()
+    BusyMarket { flo, ann, bo, cy, cod, tuna } = busy_market()
     collect(flo, "ann")
     at_old_price = Seen.of(bag_of(flo, "bo"))
     expect lower_price(bo, cod, 1.00) fails e and e.kind is :forbidden

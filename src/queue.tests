@@ -15,7 +15,7 @@ import ./helpers/accounts { fishmonger, signed_in }
 import ./helpers/customers { a_pound, changing, cod_offer, orders_of, place, settled }
 import ./helpers/days { friday, monday, set_clock }
 import ./helpers/fishmongers { changing_catch, set_disabled }
-import ./helpers/markets { Line, di_is_short, line_for_cod, seven_ounces, with_di_short }
+import ./helpers/markets { CodMarket, di_is_short, cod_market, seven_ounces, with_di_short }
 import ./helpers/pages { receipt }
 import ./helpers/server { restart }
 import ./main { play }
@@ -26,7 +26,7 @@ import ./state { Status }
 
 with scenarios, test_tabs
 
-fn Line.change_ann(self, change: fn(edit Order)) {
+fn CodMarket.change_ann(self, change: fn(edit Order)) {
   was = orders_of(@ann)[0]
   var order = copy was
   change(edit order)
@@ -38,37 +38,37 @@ const with_ann_last: List<Text> = [
 ]
 
 // Ann has raised her weight by an ounce, so she and Ed are short, and 7 oz is left.
-fn two_are_short() -> Line {
-  line = line_for_cod()
-  line.change_ann(order => { order.ounces = 25 })
-  line.post(64)
-  line
+fn two_are_short() -> CodMarket {
+  market = cod_market()
+  market.change_ann(order => { order.ounces = 25 })
+  market.post(64)
+  market
 }
 
 test "case 3: raising a weight sends an order to the back" {
   set_time_limit(2m)
   play(() => {
-    line = two_are_short()
-    expect line.fates() == with_ann_last
-    expect line.offers() == [seven_ounces, none, none, none, seven_ounces]
-    expect line.figures()
+    market = two_are_short()
+    expect market.fates() == with_ann_last
+    expect market.offers() == [seven_ounces, none, none, none, seven_ounces]
+    expect market.figures()
       == "7 oz is left of the 4 lb catch. 2 orders are short by 2 lb 1 oz in all."
   })
 }
 
 test "case 3: of two who accept at the same moment, one gets it" {
   play(() => {
-    line = two_are_short()
+    market = two_are_short()
     (customers, accepting) =
-      ([line.ann, line.ed], Server.offers.accept(line.cod, Seen.of(seven_ounces)))
+      ([market.ann, market.ed], Server.offers.accept(market.cod, Seen.of(seven_ounces)))
     simulate(only: [], () => {
       statuses = tasks.map_index(2, i => customers[i].post_call(accepting).status())
       expect statuses.sorted() == [200, 400]
       expect customers.flat_map(settled)
         == statuses.map(status => Text(if status == 200 { "7 oz for 10.93" } else { "sold out" }))
-      expect line.flo.send(Server.cutting.list(none)).figures == [
+      expect market.flo.send(Server.cutting.list(none)).figures == [
         catches.Figures {
-          fish_id: line.cod,
+          fish_id: market.cod,
           catch_ounces: 64,
           left: 0,
           short_orders: 2,
@@ -81,69 +81,70 @@ test "case 3: of two who accept at the same moment, one gets it" {
 
 test "an offer and a smaller catch that race can't both be saved" {
   play(() => {
-    line = two_are_short()
+    market = two_are_short()
     simulate(only: [], () => {
       statuses = tasks.map_index(3, i => match i {
-        0 => line.flo.post_call(changing_catch(line.cod, 64, 57)).status()
-        1 => line.ann.post_call(Server.offers.accept(line.cod, Seen.of(seven_ounces))).status()
-        else => line.ed.post_call(Server.offers.accept(line.cod, Seen.of(seven_ounces))).status()
+        0 => market.flo.post_call(changing_catch(market.cod, 64, 57)).status()
+        1 => market.ann.post_call(Server.offers.accept(market.cod, Seen.of(seven_ounces))).status()
+        else =>
+          market.ed.post_call(Server.offers.accept(market.cod, Seen.of(seven_ounces))).status()
       })
 
       expect statuses.sorted() == [200, 400, 400]
-      expect line.flo.send(Server.cutting.list(none)).figures[0].left == 0
+      expect market.flo.send(Server.cutting.list(none)).figures[0].left == 0
     })
   })
 }
 
 test "a customer who is beaten to an offer is told why" {
   play(() => {
-    line = two_are_short()
-    tab = line.ann.open_tab("/orders")
+    market = two_are_short()
+    tab = market.ann.open_tab("/orders")
     tab.set_network(:late_request(5s))
     tab.click("Take 7 oz for $10.93")
-    line.accept(line.ed, seven_ounces)
+    market.accept(market.ed, seven_ounces)
     wait(8s)
     expect tab.screen().contains("That’s no longer on offer. There isn’t enough left.")
-    expect settled(line.ann) == ["sold out"]
+    expect settled(market.ann) == ["sold out"]
   })
 }
 
 test "case 3: any other change keeps an order's place, and so does being disabled" {
   set_time_limit(2m)
   play(() => {
-    line = line_for_cod()
+    market = cod_market()
     is_disabled = each(false, true)
-    line.change_ann(order => { order.limit = 35.00 })
-    line.change_ann(order => { order.if_higher = :shrink })
-    set_disabled(line.flo, "ann", is_disabled)
-    line.post(64)
-    set_disabled(line.flo, "ann", false)
-    expect Line { ..line, ann: signed_in("ann") }.fates() == with_di_short
-    expect line.figures() == di_is_short
+    market.change_ann(order => { order.limit = 35.00 })
+    market.change_ann(order => { order.if_higher = :shrink })
+    set_disabled(market.flo, "ann", is_disabled)
+    market.post(64)
+    set_disabled(market.flo, "ann", false)
+    expect CodMarket { ..market, ann: signed_in("ann") }.fates() == with_di_short
+    expect market.figures() == di_is_short
   })
 }
 
 test "a smaller weight keeps its place, and putting it back up loses that" {
   play(() => {
-    (line, is_put_back) = (line_for_cod(), each(false, true))
-    line.change_ann(order => { order.ounces = 23 })
+    (market, is_put_back) = (cod_market(), each(false, true))
+    market.change_ann(order => { order.ounces = 23 })
     if is_put_back {
-      line.change_ann(order => { order.ounces = 24 })
+      market.change_ann(order => { order.ounces = 24 })
     }
 
-    line.post(64)
-    expect settled(line.ann) == [if is_put_back { "sold out" } else { "23 oz for 35.93" }]
+    market.post(64)
+    expect settled(market.ann) == [if is_put_back { "sold out" } else { "23 oz for 35.93" }]
   })
 }
 
 test "withdrawing and ordering again goes to the back, even if the clock has been set back" {
   play(() => {
-    line = line_for_cod()
-    line.ann.send(Server.orders.withdraw(line.cod, Seen.of(orders_of(line.ann)[0])))
+    market = cod_market()
+    market.ann.send(Server.orders.withdraw(market.cod, Seen.of(orders_of(market.ann)[0])))
     if each(false, true) { set_clock(friday, 9h) }
-    place(line.ann, line.cod, 24, 30.00)
-    line.post(64)
-    expect line.fates() == with_ann_last
+    place(market.ann, market.cod, 24, 30.00)
+    market.post(64)
+    expect market.fates() == with_ann_last
   })
 }
 

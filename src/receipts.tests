@@ -6,7 +6,7 @@ import ./helpers/accounts { fishmonger, joined }
 import ./helpers/customers { place }
 import ./helpers/days { friday, next_friday, wait_days }
 import ./helpers/fishmongers { bag_of, collect, list_fish, lower_price, post_price }
-import ./helpers/markets { Market, busy_market }
+import ./helpers/markets { BusyMarket, busy_market }
 import ./main { play }
 
 with scenarios, test_tabs
@@ -15,7 +15,7 @@ fn totals(tab: BrowserTab) -> List<Text> { tab.texts(css(".totals dt, .totals dd
 
 test "a customer sees the same ticket and total as the counter does" {
   play(() => {
-    Market { flo, ann, .. } = busy_market()
+    BusyMarket { flo, ann, .. } = busy_market()
     tab = ann.open_tab("/orders")
     expect tab.is_visible("Ticket {bag_of(flo, "ann").ticket}")
     expect tab.texts(css(".receipt h3")) == ["Cod at $25.00/lb", "Hake at $12.00/lb", "Tuna"]
@@ -43,7 +43,7 @@ test "a dropped order says what the price was, and costs nothing" {
 
 test "an order that dropped before the price came down still says why" {
   play(() => {
-    Market { flo, cy, cod, .. } = busy_market()
+    BusyMarket { flo, cy, cod, .. } = busy_market()
     lower_price(flo, cod, 20.00)
     wait_days(1)
     expect cy.open_tab("/orders").texts(css(".receipt h3, .own-order .badge, .own-order small"))
@@ -77,7 +77,7 @@ test "whoever got less than the price that's shown would give them is told why" 
 
 test "each market day has its own receipt, with the past ones last" {
   play(() => {
-    Market { flo, ann, .. } = busy_market()
+    BusyMarket { flo, ann, .. } = busy_market()
     place(ann, list_fish(flo, "Eel", next_friday), 16, 9.00)
     place(ann, list_fish(flo, "Eel", friday), 8, 9.00)
     wait_days(1)

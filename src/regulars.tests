@@ -15,7 +15,7 @@ import ./people
 
 with scenarios, test_tabs
 
-data Market {
+data RegularsMarket {
   flo: TestClient,
   ann: TestClient,
   bo: TestClient,
@@ -24,7 +24,7 @@ data Market {
   hake: Int,
 }
 
-fn take_orders() -> Market {
+fn take_orders() -> RegularsMarket {
   set_clock(friday, 10h)
   flo = fishmonger()
   [ann, bo, cy, _] = ["ann", "bo", "cy", "di"].map(name => joined(name)) else never
@@ -33,15 +33,15 @@ fn take_orders() -> Market {
   place(ann, hake, 8, 30.00)
   place(bo, cod, 32, 30.00)
   place(cy, cod, 16, 30.00)
-  Market { flo, ann, bo, cy, cod, hake }
+  RegularsMarket { flo, ann, bo, cy, cod, hake }
 }
 
-fn Market.post(self) {
+fn RegularsMarket.post(self) {
   post_price(@flo, @cod, 25.00)
   post_price(@flo, @hake, 15.00)
 }
 
-fn posted_market() -> Market {
+fn posted_market() -> RegularsMarket {
   market = take_orders()
   market.post()
   market
@@ -94,7 +94,7 @@ test "case 1: each fish is one order, however often it was changed" {
 
 test "case 2: a piece that's still waiting is missed from midnight, and nobody is emailed" {
   play(() => {
-    Market { flo, cod, .. } = posted_market()
+    RegularsMarket { flo, cod, .. } = posted_market()
     collect(flo, "cy")
     mark_ran_out(flo, cod, "bo")
     mark_cut(flo, cod, "ann")
@@ -128,7 +128,7 @@ test "case 3: collecting late clears what's missed, and undoing the payment brin
 
 test "case 4: what's missed is at the lowered price, and sorts by the money" {
   play(() => {
-    Market { flo, cod, hake, .. } = posted_market()
+    RegularsMarket { flo, cod, hake, .. } = posted_market()
     lower_price(flo, cod, 20.00)
     set_clock(saturday, 10h)
     tab = flo.open_tab("/people")
@@ -145,7 +145,7 @@ test "case 4: what's missed is at the lowered price, and sorts by the money" {
 
 test "case 5: the figures cover every market, and Latest sorts by date" {
   play(() => {
-    Market { flo, bo, cy, .. } = posted_market()
+    RegularsMarket { flo, bo, cy, .. } = posted_market()
     sell_cod(flo, bo, next_friday)
     tab = flo.open_tab("/people")
     expect figures(tab, "bo") == "2 | March 12, 2027 | 1 for $50.00"
@@ -161,7 +161,7 @@ test "case 5: the figures cover every market, and Latest sorts by date" {
 
 test "case 6: every account has its figures, and only staff see them" {
   play(() => {
-    Market { flo, ann, .. } = posted_market()
+    RegularsMarket { flo, ann, .. } = posted_market()
     set_clock(saturday, 10h)
     set_disabled(flo, "bo", true)
     flo.send(Server.people.set_role(id_of(flo, "cy"), :fishmonger))

@@ -4,7 +4,7 @@ import test_tabs { css }
 import server/scenarios { becomes_true, wait }
 import ./helpers/days { friday, next_monday, saturday, set_clock, sunday }
 import ./helpers/fishmongers { bag_of, collect, mark_ran_out, move_to, undo_payment }
-import ./helpers/markets { Market, friday_market }
+import ./helpers/markets { BusyMarket, friday_market }
 import ./helpers/pages { stats }
 import ./main { play }
 import ./pickups
@@ -99,7 +99,7 @@ test "however the zone moves, a payment is final from the midnight that followed
 
 test "running out can be undone until midnight on market day" {
   play(() => {
-    Market { flo, cod, .. } = friday_market()
+    BusyMarket { flo, cod, .. } = friday_market()
     mark_ran_out(flo, cod, "bo")
     set_clock(friday, 23h + 50m)
     flo.open_tab("/cutting").click("Undo Cod for bo")
@@ -109,7 +109,7 @@ test "running out can be undone until midnight on market day" {
 
 test "after market day running out has no Undo, and a screen that's behind is told why" {
   play(() => {
-    Market { flo, cod, .. } = friday_market()
+    BusyMarket { flo, cod, .. } = friday_market()
     mark_ran_out(flo, cod, "bo")
     tab = flo.open_tab("/cutting")
     tab.set_network(:offline)

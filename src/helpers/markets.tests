@@ -14,7 +14,7 @@ import ./pages { read_page }
 
 // ## A busy market
 
-pub data Market {
+pub data BusyMarket {
   flo: TestClient,
   ann: TestClient,
   bo: TestClient,
@@ -25,7 +25,7 @@ pub data Market {
 
 // Cod is $25, so Ann's 8 oz stand, Bo's 2 lb shrink to 25 oz, and Cy's pound drops. Ann also gets
 // 20 oz of hake at $12. Her tuna has no price yet.
-pub fn busy_market(day: Date = monday) -> Market {
+pub fn busy_market(day: Date = monday) -> BusyMarket {
   (flo, ann, bo, cy) = (fishmonger(), joined("ann"), joined("bo"), joined("cy"))
   (cod, hake, tuna) =
     (list_fish(flo, "Cod", day), list_fish(flo, "Hake", day), list_fish(flo, "Tuna", day))
@@ -36,18 +36,18 @@ pub fn busy_market(day: Date = monday) -> Market {
   place(ann, tuna, 16, 40.00)
   post_price(flo, cod, 25.00)
   post_price(flo, hake, 12.00)
-  Market { flo, ann, bo, cy, cod, tuna }
+  BusyMarket { flo, ann, bo, cy, cod, tuna }
 }
 
 // The same market, at 10:00 on Friday.
-pub fn friday_market() -> Market {
+pub fn friday_market() -> BusyMarket {
   set_clock(friday, 10h)
   busy_market(friday)
 }
 
-// ## A queue for cod
+// ## A market with more orders for cod than there may be fish
 
-pub data Line {
+pub data CodMarket {
   flo: TestClient,
   ann: TestClient,
   bo: TestClient,
@@ -58,7 +58,7 @@ pub data Line {
 }
 
 // It's Friday. At $25, Ann stands to get 24 oz, Bo 25, Di 32 and Ed 8, and Cy's order drops.
-pub fn line_for_cod() -> Line {
+pub fn cod_market() -> CodMarket {
   set_clock(friday, 10h)
   flo = fishmonger()
   [ann, bo, cy, di, ed] = ["ann", "bo", "cy", "di", "ed"].map(name => joined(name)) else never
@@ -68,18 +68,18 @@ pub fn line_for_cod() -> Line {
   place(cy, cod, 16, 22.00)
   place(di, cod, 32, 28.00)
   place(ed, cod, 8, 26.00)
-  Line { flo, ann, bo, cy, di, ed, cod }
+  CodMarket { flo, ann, bo, cy, di, ed, cod }
 }
 
-pub fn Line.post(self, catch_ounces: Catch?) {
+pub fn CodMarket.post(self, catch_ounces: Catch?) {
   @flo.send(Server.prices.post(@cod, 25.00, CatchForm(catch_ounces)))
 }
 
 // Cod has been posted with a catch of 4 lb, which leaves Di short and 7 oz over.
-pub fn short_market() -> Line {
-  line = line_for_cod()
-  line.post(64)
-  line
+pub fn short_market() -> CodMarket {
+  market = cod_market()
+  market.post(64)
+  market
 }
 
 pub const with_di_short: List<Text> = [
@@ -90,15 +90,15 @@ pub const di_is_short = "7 oz is left of the 4 lb catch. 1 order is short by 2 l
 
 pub const seven_ounces = Offer { ounces: 7, cost: 10.93 }
 
-pub fn Line.accept(self, customer: TestClient, offer: Offer) {
+pub fn CodMarket.accept(self, customer: TestClient, offer: Offer) {
   customer.send(Server.offers.accept(@cod, Seen.of(offer)))
 }
 
-fn Line.customers(self) -> List<TestClient> { [@ann, @bo, @cy, @di, @ed] }
+fn CodMarket.customers(self) -> List<TestClient> { [@ann, @bo, @cy, @di, @ed] }
 
-pub fn Line.fates(self) -> List<Text> { @customers().flat_map(settled) }
+pub fn CodMarket.fates(self) -> List<Text> { @customers().flat_map(settled) }
 
-pub fn Line.offers(self) -> List<Offer?> { @customers().map(cod_offer) }
+pub fn CodMarket.offers(self) -> List<Offer?> { @customers().map(cod_offer) }
 
 // What the cutting list says of each catch.
-pub fn Line.figures(self) -> Text { read_page(@flo, "/cutting", ".catch").join("") }
+pub fn CodMarket.figures(self) -> Text { read_page(@flo, "/cutting", ".catch").join("") }
