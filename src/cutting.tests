@@ -1,15 +1,18 @@
+// The cutting list, and marking its pieces as cut or run out.
 import test_tabs { css }
-import server/scenarios
+import server/scenarios { becomes_true, wait }
 import ./cutting
 import ./helpers/accounts { fishmonger }
 import ./helpers/customers { settled }
-import ./helpers/days { friday, wait_days }
-import ./helpers/fishmongers { list_fish, mark_cut, piece_for }
-import ./helpers/markets { BusyMarket, busy_market }
+import ./helpers/days { friday, next_monday, saturday, set_clock, wait_days }
+import ./helpers/fishmongers { bag_of, list_fish, mark_cut, mark_ran_out, piece_for }
+import ./helpers/markets { BusyMarket, busy_market, friday_market }
 import ./helpers/pages { stats }
 import ./main { play }
 
-test "the cutting list has the orders that stand, heaviest first" with scenarios, test_tabs {
+with scenarios, test_tabs
+
+test "the cutting list has the orders that stand, heaviest first" {
   play(() => {
     tab = busy_market().flo.open_tab("/cutting")
     expect tab.texts(css("section h2")) == ["Cod", "Hake"]
@@ -23,8 +26,7 @@ test "the cutting list has the orders that stand, heaviest first" with scenarios
   })
 }
 
-test "a piece that's cut, or that there's no fish for, leaves what's to cut"
-    with scenarios, test_tabs {
+test "a piece that's cut, or that there's no fish for, leaves what's to cut" {
   play(() => {
     BusyMarket { flo, ann, bo, .. } = busy_market()
     tab = flo.open_tab("/cutting")
@@ -45,7 +47,7 @@ test "a piece that's cut, or that there's no fish for, leaves what's to cut"
   })
 }
 
-test "the list opens at the latest market day, and goes to the others" with scenarios, test_tabs {
+test "the list opens at the latest market day, and goes to the others" {
   play(() => {
     flo = fishmonger()
     tab = flo.open_tab("/cutting")
@@ -62,7 +64,7 @@ test "the list opens at the latest market day, and goes to the others" with scen
   })
 }
 
-test "a customer can't read or mark the list, and nor can a screen that's behind" with scenarios {
+test "a customer can't read or mark the list, and nor can a screen that's behind" {
   play(() => {
     BusyMarket { flo, ann, cod, .. } = busy_market()
     piece = piece_for(flo, cod, "ann")
@@ -72,5 +74,68 @@ test "a customer can't read or mark the list, and nor can a screen that's behind
     expect flo.send(Server.cutting.set_wrapped(piece, true)) fails e
       and e.code == "changed_elsewhere"
     expect mark_cut(flo, cod, "ann") fails e and e.message.contains("no longer waiting")
+  })
+}
+
+// ## When "Ran out" becomes final
+
+const too_late_for_ran_out = "“Ran out” can only be undone on that fish’s market day."
+
+test "running out can be undone until midnight on market day" {
+  play(() => {
+    BusyMarket { flo, cod, .. } = friday_market()
+    mark_ran_out(flo, cod, "bo")
+    set_clock(friday, 23h + 50m)
+    flo.open_tab("/cutting").click("Undo Cod for bo")
+    expect bag_of(flo, "bo").to_pay == 39.06
+  })
+}
+
+test "after market day running out has no Undo, and a screen that's behind is told why" {
+  play(() => {
+    BusyMarket { flo, cod, .. } = friday_market()
+    mark_ran_out(flo, cod, "bo")
+    tab = flo.open_tab("/cutting")
+    tab.set_network(:offline)
+    set_clock(saturday, 1m)
+    tab.click("Undo Cod for bo")
+    tab.set_network(:ok)
+    expect becomes_true(10s, () => tab.has_text(css("body"), too_late_for_ran_out))
+
+    tab.reload()
+    expect not tab.is_visible("Undo Cod for bo") and bag_of(flo, "bo").to_pay == 0
+  })
+}
+
+test "a fishmonger who runs out after market day is told first that it's final" {
+  play(() => {
+    flo = friday_market().flo
+    day = each(friday, next_monday)
+    set_clock(day, 11h)
+    tab = flo.open_tab("/cutting")
+    tab.click("Ran out of Cod for bo")
+    expect tab.has_text(css("dialog"), "final") == (day != friday)
+    tab.click("Leave it unfilled")
+    expect bag_of(flo, "bo").to_pay == 0
+    expect tab.is_visible("Undo Cod for bo") == (day == friday)
+  })
+}
+
+test "running out isn't made final by a question that didn't say so" {
+  play(() => {
+    flo = friday_market().flo
+    set_clock(friday, 23h + 59m)
+    tab = flo.open_tab("/cutting")
+    tab.click("Ran out of Cod for bo")
+    set_clock(saturday, 1m)
+    wait(3s)
+    tab.click("Leave it unfilled")
+    expect bag_of(flo, "bo").to_pay == 39.06
+
+    wait(1s)
+    tab.click("Ran out of Cod for bo")
+    expect tab.has_text(css("dialog"), "final")
+    tab.click("Leave it unfilled")
+    expect bag_of(flo, "bo").to_pay == 0
   })
 }

@@ -15,7 +15,7 @@ import ./helpers/accounts { fishmonger, signed_in }
 import ./helpers/customers { a_pound, changing, cod_offer, orders_of, place, settled }
 import ./helpers/days { friday, monday, set_clock }
 import ./helpers/fishmongers { changing_catch, set_disabled }
-import ./helpers/markets { CodMarket, di_is_short, cod_market, seven_ounces, with_di_short }
+import ./helpers/markets { CodMarket, cod_market, di_is_short, seven_ounces, with_di_short }
 import ./helpers/pages { receipt }
 import ./helpers/server { restart }
 import ./main { play }

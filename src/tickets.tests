@@ -1,9 +1,7 @@
 import tasks
 import server/members
 import server/saved_state
-import server/scenarios {
-  TestClient, checkpoint, last_as_reply, run_command, start, stored_rows, wait,
-}
+import server/scenarios { TestClient, checkpoint, last_as_reply, run_command, start, stored_rows, wait }
 import server/store
 import ./cutting
 import ./helpers/accounts { fishmonger, id_of, invited, joined, signed_in }
