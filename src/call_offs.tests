@@ -1,4 +1,4 @@
-// What a customer is told when a fish is called off and listed again. Case 5 is the owner's.
+// What a customer is told when a fish is called off and listed again.
 import calls { Seen }
 import test_tabs
 import time { Date }
@@ -22,7 +22,7 @@ fn canceled(fish: Str, day: Str = "Friday, Mar 5") -> Text {
   "{fish} was called off for {day}, so that order is canceled."
 }
 
-test "case 5: a called-off order is left out while its customer has one for the new listing" {
+test "a called-off order is left out while its customer has one for the new listing" {
   set_time_limit(2m)
   play(() => {
     set_clock(friday, 10h)

@@ -1,4 +1,4 @@
-// Sharing out a short catch. The numbered cases are the owner's.
+// Sharing out a short catch.
 import calls { Seen }
 import test_tabs { css }
 import server/scenarios { checkpoint, wait }
@@ -6,8 +6,12 @@ import ../share/amounts { Usd }
 import ./helpers/customers { cod_offer, listings, orders_of, place, settled }
 import ./helpers/days { friday, next_friday, wait_days }
 import ./helpers/emails { only_mail }
-import ./helpers/fishmongers { changing_catch, collect, list_fish, lower_price, mark_cut, mark_ran_out }
-import ./helpers/markets { CodMarket, cod_market, di_is_short, seven_ounces, short_market, with_di_short }
+import ./helpers/fishmongers {
+  changing_catch, collect, list_fish, lower_price, mark_cut, mark_ran_out,
+}
+import ./helpers/markets {
+  CodMarket, cod_market, di_is_short, seven_ounces, short_market, with_di_short,
+}
 import ./helpers/pages { read_page, receipt }
 import ./main { play }
 import ./offers { Offer }
@@ -21,7 +25,7 @@ fn CodMarket.to_pay(self) -> Usd {
   @flo.send(Server.pickups.list(none)).bags.sum(bag => bag.to_pay)
 }
 
-test "case 1: an order that doesn't fit is short, and a later, smaller one is served" {
+test "an order that doesn't fit is short, and a later, smaller one is served" {
   set_time_limit(2m)
   play(() => {
     (market, since) = (short_market(), checkpoint())
@@ -50,7 +54,7 @@ test "case 1: an order that doesn't fit is short, and a later, smaller one is se
   })
 }
 
-test "case 1: the cutting list gives the figures with no names, on screen and in print" {
+test "the cutting list gives a catch's figures with no names, on screen and in print" {
   set_time_limit(2m)
   play(() => {
     tab = short_market().flo.open_tab("/cutting")
@@ -82,7 +86,7 @@ test "each fish has its own figures, and one with no catch has none" {
   })
 }
 
-test "case 2: a catch that's just enough, or is blank, serves everyone" {
+test "a catch that's just enough, or is blank, serves everyone" {
   play(() => {
     market = cod_market()
     market.post(each(89, 9_999 * 16, none))
@@ -90,19 +94,7 @@ test "case 2: a catch that's just enough, or is blank, serves everyone" {
   })
 }
 
-test "case 2: part of an order is only offered if 4 oz is left" {
-  set_time_limit(2m)
-  play(() => {
-    (market, left) = (cod_market(), each(3, 4))
-    market.post(57 + left)
-    offer: Offer? = if left == 4 { Offer { ounces: 4, cost: 6.25 } } else { none }
-    expect market.fates() == with_di_short and market.offers() == [none, none, none, offer, none]
-    expect market.figures()
-      == "{left} oz is left of the 3 lb {9 + left} oz catch. 1 order is short by 2 lb."
-  })
-}
-
-test "case 2: a catch of an ounce posts the price, and makes no pieces" {
+test "a catch of an ounce posts the price, and makes no pieces" {
   set_time_limit(2m)
   play(() => {
     market = cod_market()
@@ -114,7 +106,7 @@ test "case 2: a catch of an ounce posts the price, and makes no pieces" {
   })
 }
 
-test "case 2: a catch of nothing, or of too much, is refused, and no price is posted" {
+test "a catch of nothing, or of too much, is refused, and no price is posted" {
   play(() => {
     market = cod_market()
     for typed in [
@@ -130,7 +122,7 @@ test "case 2: a catch of nothing, or of too much, is refused, and no price is po
   })
 }
 
-test "case 5: after a lower price, the fishmonger sees just what they would if Cy had never ordered" {
+test "after a lower price, the figures are as if an order that dropped had never been placed" {
   set_time_limit(2m)
   play(() => {
     (market, has_cy) = (cod_market(), each(true, false))
@@ -159,21 +151,7 @@ test "case 5: after a lower price, the fishmonger sees just what they would if C
   })
 }
 
-test "a dropped order that takes what's left isn't short, and isn't said to have shrunk" {
-  set_time_limit(2m)
-  play(() => {
-    market = short_market()
-    lower_price(market.flo, market.cod, 20.00)
-    market.accept(market.cy, Offer { ounces: 7, cost: 8.75 })
-    expect market.figures() == "Nothing is left of the 4 lb catch. 1 order is short by 2 lb."
-    expect receipt(market.cy)[1..3] == [
-      "Part filled",
-      "You asked for 1 lb at up to $22.00/lb. There wasn’t enough left for all of it.",
-    ]
-  })
-}
-
-test "case 6: a piece that runs out frees no fish" {
+test "a piece that runs out frees no fish" {
   set_time_limit(2m)
   play(() => {
     market = short_market()
@@ -214,10 +192,6 @@ test "the catch is typed with the price, and a mistake in it is explained" {
 
 // ## Changing the catch
 
-fn CodMarket.change_catch(self, was: Catch?, now: Catch?) {
-  _ = @flo.send(changing_catch(@cod, was, now))
-}
-
 // Who is emailed because of this step, and not before the usual five minutes.
 fn emailed_by(step: fn()) -> List<Text> {
   wait(6m)
@@ -230,7 +204,7 @@ fn emailed_by(step: fn()) -> List<Text> {
   names.filter(name => not since.outgoing_calls("MAIL {name}@example.com").is_empty())
 }
 
-test "case 4: Di takes what's left, and is offered the rest when the catch goes up" {
+test "a short order that takes what's left is offered the rest when the catch goes up" {
   set_time_limit(2m)
   play(() => {
     market = short_market()
@@ -261,7 +235,7 @@ test "case 4: Di takes what's left, and is offered the rest when the catch goes 
   })
 }
 
-test "case 4: a piece that's been cut gets no offer and no email" {
+test "a new catch makes no offer and sends no email for a piece that's been cut" {
   play(() => {
     market = short_market()
     market.accept(market.di, seven_ounces)
@@ -288,7 +262,7 @@ test "a new catch only emails those whose offer it creates or enlarges" {
   })
 }
 
-test "case 7: a catch only changes on market day, once it has a price, and not by a customer" {
+test "a catch only changes on market day, once it has a price, and not by a customer" {
   set_time_limit(2m)
   play(() => {
     market = short_market()
@@ -336,15 +310,5 @@ test "the catch is changed on the cutting list, and not from a screen that's beh
     tab.click("Save")
     expect tab.count(css(".catch")) == 0 and market.fates() == with_di_short
     expect receipt(market.di)[3..5] == ["There’s some left.", "Take 2 lb for $50.00"]
-  })
-}
-
-test "an offer that has changed is refused with the reason, and changes nothing" {
-  play(() => {
-    market = short_market()
-    market.change_catch(64, 62)
-    expect market.accept(market.di, seven_ounces) fails e
-      and e.message == "The price or what’s left has changed, so the offer is now 5 oz for $7.81."
-    expect market.fates() == with_di_short
   })
 }

@@ -11,10 +11,7 @@ import ../share/terms { Order }
 import ./helpers/accounts { fishmonger, id_of, joined, signed_in }
 import ./helpers/customers { changing, place }
 import ./helpers/days { friday, next_friday, saturday, set_clock }
-import ./helpers/fishmongers {
-  collect, history_of, list_fish, lower_price, mark_cut, mark_ran_out, post_price, set_disabled,
-  undo_payment,
-}
+import ./helpers/fishmongers { collect, history_of, list_fish, lower_price, mark_cut, mark_ran_out, post_price, set_disabled, undo_payment }
 import ./helpers/markets { BusyMarket, CodMarket, friday_market, short_market }
 import ./helpers/server { restart }
 import ./histories
@@ -145,7 +142,7 @@ fn sorted_by(tab: BrowserTab, column: Str) -> (List<Text>, List<Text>) {
   (rising, names(tab))
 }
 
-test "case 1: each fish is one order, however often it was changed" {
+test "each fish is one order, however often it was changed" {
   play(() => {
     market = take_orders()
     if each(false, true) {
@@ -165,7 +162,7 @@ test "case 1: each fish is one order, however often it was changed" {
   })
 }
 
-test "case 2: a piece that's still waiting is missed from midnight, and nobody is emailed" {
+test "a piece that's still waiting is missed from midnight, and nobody is emailed" {
   play(() => {
     RegularsMarket { flo, cod, .. } = posted_market()
     collect(flo, "cy")
@@ -186,7 +183,7 @@ test "case 2: a piece that's still waiting is missed from midnight, and nobody i
   })
 }
 
-test "case 3: collecting late clears what's missed, and undoing the payment brings it back" {
+test "collecting late clears what's missed, and undoing the payment brings it back" {
   play(() => {
     flo = posted_market().flo
     set_clock(saturday, 10h)
@@ -199,7 +196,7 @@ test "case 3: collecting late clears what's missed, and undoing the payment brin
   })
 }
 
-test "case 4: what's missed is at the lowered price, and sorts by the money" {
+test "what's missed is at the lowered price, and sorts by the money" {
   play(() => {
     RegularsMarket { flo, cod, hake, .. } = posted_market()
     lower_price(flo, cod, 20.00)
@@ -216,7 +213,7 @@ test "case 4: what's missed is at the lowered price, and sorts by the money" {
   })
 }
 
-test "case 5: the figures cover every market, and Latest sorts by date" {
+test "the figures cover every market, and Latest sorts by date" {
   play(() => {
     RegularsMarket { flo, bo, cy, .. } = posted_market()
     sell_cod(flo, bo, next_friday)
@@ -232,7 +229,7 @@ test "case 5: the figures cover every market, and Latest sorts by date" {
   })
 }
 
-test "case 6: every account has its figures, and only staff see them" {
+test "every account has its figures, and only staff see them" {
   play(() => {
     RegularsMarket { flo, ann, .. } = posted_market()
     set_clock(saturday, 10h)

@@ -34,7 +34,7 @@ fn expect_to_fit(tab: BrowserTab, width: Int) {
   expect not tab.overflows_horizontally(css("html, :has(> table), td:not(:last-child)"))
 }
 
-test "case 8: at 900 px, People shows every column beside a name of 100 W's" {
+test "at 900 px, People shows every column beside a name of 100 W's" {
   set_time_limit(2m)
   play(() => {
     tab = sell("W".repeat(100), "Cod").open_tab("/people")

@@ -1,5 +1,4 @@
-// Whether a small piece is put down to the price or to the catch. The numbered cases are the
-// owner's.
+// Whether a small piece is put down to the price or to the catch.
 import calls { Seen }
 import test_tabs
 import server/members
@@ -15,7 +14,8 @@ import ./helpers/accounts { fishmonger, joined, signed_in }
 import ./helpers/customers { place }
 import ./helpers/days { friday, monday, set_clock }
 import ./helpers/fishmongers { changing_catch, list_fish, lower_price }
-import ./helpers/pages { read_page, words_for }
+import ./helpers/markets { short_market }
+import ./helpers/pages { read_page, receipt, words_for }
 import ./helpers/server { restart }
 import ./main { play }
 import ./offers { Offer }
@@ -44,7 +44,7 @@ const asked = "You asked for 2 lb at up to $20.00/lb."
 const not_enough = "{asked} There wasn’t enough left for all of it."
 const was_higher = "{asked} The price was higher when it was first posted."
 
-test "case 6: a shrunken order that takes what's left is part filled, until it gets the rest" {
+test "a shrunken order that takes what's left is part filled, until it gets the rest" {
   set_time_limit(2m)
   play(() => {
     market = BosMarket(25.00, 29)
@@ -65,7 +65,7 @@ test "case 6: a shrunken order that takes what's left is part filled, until it g
   })
 }
 
-test "case 7: an offer that's cut down is part filled, even while the price is over the limit" {
+test "an offer that's cut down is part filled, even while the price is over the limit" {
   set_time_limit(2m)
   play(() => {
     market = BosMarket(32.00, 25)
@@ -75,7 +75,7 @@ test "case 7: an offer that's cut down is part filled, even while the price is o
   })
 }
 
-test "case 7: an offer that just fits is shrunk, and stays so when the price comes down" {
+test "an offer that just fits is shrunk, and stays so when the price comes down" {
   set_time_limit(2m)
   play(() => {
     market = BosMarket(25.00, 29)
@@ -84,6 +84,20 @@ test "case 7: an offer that just fits is shrunk, and stays so when the price com
     expect words_for(market.bo) == ["1 lb 13 oz for $39.87", "Shrunk", asked]
     lower_price(market.flo, market.cod, 20.00)
     expect words_for(market.bo) == ["1 lb 13 oz for $36.25", "Shrunk", was_higher]
+  })
+}
+
+test "a dropped order that takes what's left isn't short, and isn't said to have shrunk" {
+  set_time_limit(2m)
+  play(() => {
+    market = short_market()
+    lower_price(market.flo, market.cod, 20.00)
+    market.accept(market.cy, Offer { ounces: 7, cost: 8.75 })
+    expect market.figures() == "Nothing is left of the 4 lb catch. 1 order is short by 2 lb."
+    expect receipt(market.cy)[1..3] == [
+      "Part filled",
+      "You asked for 1 lb at up to $22.00/lb. There wasn’t enough left for all of it.",
+    ]
   })
 }
 

@@ -6,10 +6,7 @@ import server/scenarios { TestClient, becomes_true, wait }
 import ./helpers/accounts { fishmonger, joined, signed_in }
 import ./helpers/customers { place }
 import ./helpers/days { friday, next_monday, saturday, set_clock, sunday }
-import ./helpers/fishmongers {
-  bag_of, collect, list_fish, lower_price, mark_cut, mark_ran_out, move_to, post_price,
-  undo_payment,
-}
+import ./helpers/fishmongers { bag_of, collect, list_fish, lower_price, mark_cut, mark_ran_out, move_to, post_price, undo_payment }
 import ./helpers/markets { BusyMarket, busy_market, friday_market }
 import ./helpers/pages { notices, press, stats }
 import ./histories
@@ -83,7 +80,7 @@ fn a_pound_each(names: [Str]) -> (TestClient, Int) {
 
 fn taken(tab: BrowserTab) -> Text { copy stats(tab)[2] }
 
-test "case 1: marking a piece cut on another device doesn't stop its payment" {
+test "marking a piece cut on another device doesn't stop its payment" {
   set_time_limit(2m)
   play(() => {
     (flo, cod) = a_pound_each(["Ann", "Bo", "Cy"])
@@ -105,7 +102,7 @@ test "case 1: marking a piece cut on another device doesn't stop its payment" {
   })
 }
 
-test "case 2: a lower price only stops a payment if it comes after Hand over" {
+test "a lower price only stops a payment if it comes after Hand over" {
   set_time_limit(2m)
   play(() => {
     (flo, cod) = a_pound_each(["Ann", "Bo"])
@@ -128,7 +125,7 @@ test "case 2: a lower price only stops a payment if it comes after Hand over" {
   })
 }
 
-test "case 3: the second device to take a payment is told who has already paid" {
+test "the second device to take a payment is told who has already paid" {
   set_time_limit(2m)
   play(() => {
     _ = a_pound_each(["Ann"])

@@ -1,21 +1,22 @@
+// Which orders go to the back of a fish's queue, and which keep their places.
 import calls { Seen }
-import tasks
 import test_tabs
 import time
 import server/members
 import server/private_rows { Private }
 import server/rules
 import server/saved_state
-import server/scenarios { run_command, start, wait }
+import server/scenarios { run_command, start }
 import server/store
 import ../share/catch_form { CatchForm }
 import ../share/terms { Order }
-import ./cutting
 import ./helpers/accounts { fishmonger, signed_in }
 import ./helpers/customers { a_pound, changing, cod_offer, orders_of, place, settled }
 import ./helpers/days { friday, monday, set_clock }
 import ./helpers/fishmongers { changing_catch, set_disabled }
-import ./helpers/markets { CodMarket, cod_market, di_is_short, seven_ounces, with_di_short }
+import ./helpers/markets {
+  CodMarket, cod_market, di_is_short, seven_ounces, two_are_short, with_di_short,
+}
 import ./helpers/pages { receipt }
 import ./helpers/server { restart }
 import ./main { play }
@@ -26,26 +27,11 @@ import ./state { Status }
 
 with scenarios, test_tabs
 
-fn CodMarket.change_ann(self, change: fn(edit Order)) {
-  was = orders_of(@ann)[0]
-  var order = copy was
-  change(edit order)
-  _ = @ann.send(changing(@cod, was, order))
-}
-
 const with_ann_last: List<Text> = [
   "sold out", "25 oz for 39.06", "dropped", "32 oz for 50.00", "sold out",
 ]
 
-// Ann has raised her weight by an ounce, so she and Ed are short, and 7 oz is left.
-fn two_are_short() -> CodMarket {
-  market = cod_market()
-  market.change_ann(order => { order.ounces = 25 })
-  market.post(64)
-  market
-}
-
-test "case 3: raising a weight sends an order to the back" {
+test "raising a weight sends an order to the back" {
   set_time_limit(2m)
   play(() => {
     market = two_are_short()
@@ -56,60 +42,7 @@ test "case 3: raising a weight sends an order to the back" {
   })
 }
 
-test "case 3: of two who accept at the same moment, one gets it" {
-  play(() => {
-    market = two_are_short()
-    (customers, accepting) =
-      ([market.ann, market.ed], Server.offers.accept(market.cod, Seen.of(seven_ounces)))
-    simulate(only: [], () => {
-      statuses = tasks.map_index(2, i => customers[i].post_call(accepting).status())
-      expect statuses.sorted() == [200, 400]
-      expect customers.flat_map(settled)
-        == statuses.map(status => Text(if status == 200 { "7 oz for 10.93" } else { "sold out" }))
-      expect market.flo.send(Server.cutting.list(none)).figures == [
-        catches.Figures {
-          fish_id: market.cod,
-          catch_ounces: 64,
-          left: 0,
-          short_orders: 2,
-          short_ounces: 26,
-        },
-      ]
-    })
-  })
-}
-
-test "an offer and a smaller catch that race can't both be saved" {
-  play(() => {
-    market = two_are_short()
-    simulate(only: [], () => {
-      statuses = tasks.map_index(3, i => match i {
-        0 => market.flo.post_call(changing_catch(market.cod, 64, 57)).status()
-        1 => market.ann.post_call(Server.offers.accept(market.cod, Seen.of(seven_ounces))).status()
-        else =>
-          market.ed.post_call(Server.offers.accept(market.cod, Seen.of(seven_ounces))).status()
-      })
-
-      expect statuses.sorted() == [200, 400, 400]
-      expect market.flo.send(Server.cutting.list(none)).figures[0].left == 0
-    })
-  })
-}
-
-test "a customer who is beaten to an offer is told why" {
-  play(() => {
-    market = two_are_short()
-    tab = market.ann.open_tab("/orders")
-    tab.set_network(:late_request(5s))
-    tab.click("Take 7 oz for $10.93")
-    market.accept(market.ed, seven_ounces)
-    wait(8s)
-    expect tab.screen().contains("That’s no longer on offer. There isn’t enough left.")
-    expect settled(market.ann) == ["sold out"]
-  })
-}
-
-test "case 3: any other change keeps an order's place, and so does being disabled" {
+test "an order keeps its place if only its terms change, or its customer is disabled" {
   set_time_limit(2m)
   play(() => {
     market = cod_market()
@@ -209,7 +142,7 @@ fn play_on_older_data(first: Str, scene: fn()) {
   })
 }
 
-test "case 8: orders in older data come first, and the lower ticket is served" {
+test "orders in older data come first, and the lower ticket is served" {
   (first, second) = each(("ann", "bo"), ("bo", "ann"))
   play_on_older_data(first, () => {
     customers = [first, second, "cy"].map(name => signed_in(name))

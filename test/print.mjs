@@ -1,9 +1,9 @@
 #!/usr/bin/env node
-// Prints the lists in a real Chromium, and reads the PDFs. The numbered cases are the owner's.
+// Prints the lists in a real Chromium, and reads the PDFs.
 import assert from "node:assert/strict";
 import { atAStall, expectRows } from "./support/paper.mjs";
 
-// Case 4
+// A long list has every row, each time that it's printed.
 for (const pieces of [{ Cod: 100 }, { Cod: 300, Hake: 40, Tuna: 25, Sole: 60 }]) {
   await atAStall(async (stall, browser) => {
     const [customers, rows] = [await stall.customers(pieces.Cod), []];
@@ -20,7 +20,7 @@ for (const pieces of [{ Cod: 100 }, { Cod: 300, Hake: 40, Tuna: 25, Sole: 60 }])
   });
 }
 
-// Case 8
+// The longest name pushes nobody's weight or cost off the paper.
 await atAStall(async (stall, browser) => {
   const [long, ann] = [await stall.customer("W".repeat(100)), await stall.customer("Ann")];
   const rows = await stall.sell("Cod", [[long, 16], [ann, 24]]);

@@ -4,12 +4,13 @@ import time { Date }
 import server/scenarios { TestClient }
 import ../../share/amounts { Catch }
 import ../../share/catch_form { CatchForm }
+import ../../share/terms { Order }
 import ../offers { Offer }
 import ../prices
 import ./accounts { fishmonger, joined }
-import ./customers { cod_offer, place, settled }
+import ./customers { changing, cod_offer, orders_of, place, settled }
 import ./days { friday, monday, set_clock }
-import ./fishmongers { list_fish, post_price }
+import ./fishmongers { changing_catch, list_fish, post_price }
 import ./pages { read_page }
 
 // ## A busy market
@@ -89,6 +90,25 @@ pub const with_di_short: List<Text> = [
 pub const di_is_short = "7 oz is left of the 4 lb catch. 1 order is short by 2 lb."
 
 pub const seven_ounces = Offer { ounces: 7, cost: 10.93 }
+
+// Ann has raised her weight by an ounce, so she and Ed are short, and 7 oz is left.
+pub fn two_are_short() -> CodMarket {
+  market = cod_market()
+  market.change_ann(order => { order.ounces = 25 })
+  market.post(64)
+  market
+}
+
+pub fn CodMarket.change_ann(self, change: fn(edit Order)) {
+  was = orders_of(@ann)[0]
+  var order = copy was
+  change(edit order)
+  _ = @ann.send(changing(@cod, was, order))
+}
+
+pub fn CodMarket.change_catch(self, was: Catch?, now: Catch?) {
+  _ = @flo.send(changing_catch(@cod, was, now))
+}
 
 pub fn CodMarket.accept(self, customer: TestClient, offer: Offer) {
   customer.send(Server.offers.accept(@cod, Seen.of(offer)))
