@@ -53,6 +53,25 @@ test "a called-off order is left out while its customer has one for the new list
   })
 }
 
+test "the board tells of a call-off until midnight, though the fish is ordered for another day" {
+  set_time_limit(2m)
+  play(() => {
+    set_clock(friday, 10h)
+    (flo, ann) = (fishmonger(), joined("ann"))
+    cod = list_fish(flo, "Cod", friday)
+    place(ann, cod, 16, 30.00)
+    flo.send(Server.listing.call_off(cod))
+    place(ann, list_fish(flo, "Cod", saturday), 16, 30.00)
+
+    set_clock(friday, 23h + 59m)
+    expect board_notices(ann) == [canceled("Cod")]
+    set_clock(saturday, 1m)
+    expect board_notices(ann) == []
+    expect read_page(ann, "/orders", "h2, .own-order .badge")
+      == ["Saturday, Mar 6", "Sealed", "Earlier", "Friday, Mar 5", "Not landed"]
+  })
+}
+
 // The first three are the same kind on the same day.
 table Listed | name: FishName | kind: Str | day: Date {
   cod        | "Cod"          | "cod"     | friday

@@ -3,8 +3,9 @@ import calls { Seen }
 import test_tabs { css }
 import server/scenarios { checkpoint, wait }
 import ../share/amounts { Usd }
+import ./helpers/accounts { fishmonger, joined }
 import ./helpers/customers { cod_offer, listings, orders_of, place, settled }
-import ./helpers/days { friday, next_friday, wait_days }
+import ./helpers/days { friday, next_friday, set_clock, wait_days }
 import ./helpers/emails { only_mail }
 import ./helpers/fishmongers {
   changing_catch, collect, list_fish, lower_price, mark_cut, mark_ran_out,
@@ -163,6 +164,27 @@ test "a piece that runs out frees no fish" {
     expect market.fates() == with_di_short
     collect(market.flo, "ann")
     expect market.figures() == di_is_short
+  })
+}
+
+test "an offer is still made after a piece runs out, and what's taken can run out too" {
+  set_time_limit(2m)
+  play(() => {
+    set_clock(friday, 10h)
+    (flo, ann, bo) = (fishmonger(), joined("ann"), joined("bo"))
+    cod = list_fish(flo, "Cod", friday)
+    place(ann, cod, 16, 30.00)
+    place(bo, cod, 32, 30.00)
+    flo.send(Server.prices.post(cod, 25.00, CatchForm(20)))
+    mark_ran_out(flo, cod, "ann")
+
+    tab = bo.open_tab("/orders")
+    tab.click("Take 4 oz for $6.25")
+    tab.close()
+    mark_ran_out(flo, cod, "bo")
+    expect receipt(bo)[..2] == ["Nothing to pay", "Ran out"]
+    expect read_page(flo, "/cutting", ".catch")
+      == ["Nothing is left of the 1 lb 4 oz catch. 1 order is short by 1 lb 12 oz."]
   })
 }
 

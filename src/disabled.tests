@@ -1,10 +1,13 @@
-// What the fishmonger is shown of a customer whose account is disabled.
+// What becomes of a customer's orders while their account is disabled.
 import test_tabs { BrowserTab, css }
-import server/scenarios { wait }
+import server/scenarios { checkpoint, wait }
 import ./helpers/accounts { fishmonger, joined }
 import ./helpers/customers { place }
 import ./helpers/days { friday, set_clock }
-import ./helpers/fishmongers { bag_of, collect, list_fish, mark_cut, mark_ran_out, post_price, set_disabled }
+import ./helpers/emails { only_mail }
+import ./helpers/fishmongers {
+  bag_of, collect, list_fish, mark_cut, mark_ran_out, post_price, set_disabled,
+}
 import ./helpers/markets { BusyMarket, friday_market }
 import ./helpers/pages { stats }
 import ./main { play }
@@ -81,5 +84,25 @@ test "a bag can be handed over as it was seen, though its customer has been disa
     wait(3s)
     tab.click("Paid $39.06")
     expect bag_of(flo, "bo").paid == 39.06
+  })
+}
+
+test "a disabled customer isn't emailed their price, even once they're enabled" {
+  play(() => {
+    set_clock(friday, 10h)
+    (flo, ann, bo) = (fishmonger(), joined("ann"), joined("bo"))
+    cod = list_fish(flo, "Cod", friday)
+    place(ann, cod, 16, 30.00)
+    set_disabled(flo, "ann", true)
+    place(bo, cod, 32, 20.00, :shrink)
+    since = checkpoint()
+    post_price(flo, cod, 25.00)
+    wait(6m)
+    expect only_mail(since, "bo")[0] == "Cod: 1 lb 9 oz at $25.00/lb, $39.06."
+    expect since.outgoing_calls("MAIL ann@example.com").is_empty()
+
+    set_disabled(flo, "ann", false)
+    wait(10m)
+    expect since.outgoing_calls("MAIL ann@example.com").is_empty()
   })
 }

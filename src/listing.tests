@@ -2,7 +2,7 @@ import test_tabs { css }
 import server/scenarios { anonymous, becomes_true }
 import ./helpers/accounts { fishmonger, joined }
 import ./helpers/customers { listings, place, settled }
-import ./helpers/days { friday, monday, next_friday, wait_days }
+import ./helpers/days { friday, monday, next_friday, set_clock, wait_days }
 import ./helpers/fishmongers { list_fish, post_price }
 import ./listing
 import ./main { play }
@@ -47,6 +47,16 @@ test "a fish with a price can't be listed again with an extra space, to sell for
     post_price(flo, list_fish(flo, "Cod fillets"), 18.00)
     expect list_fish(flo, "Cod  fillets") fails e
       and e.message == "Cod fillets is already listed for that day."
+  })
+}
+
+test "a space inside a word makes another kind of fish, and a wider gap doesn't" {
+  play(() => {
+    set_clock(friday, 10h)
+    flo = fishmonger()
+    _ = (list_fish(flo, "Swordfish", friday), list_fish(flo, "Sword fish", friday))
+    expect list_fish(flo, "SWORD  FISH", friday) fails e
+      and e.message == "Sword fish is already listed for that day."
   })
 }
 

@@ -4,15 +4,19 @@ import test_tabs { css }
 import server/scenarios { wait }
 import ./catches
 import ./cutting
-import ./helpers/accounts { joined }
-import ./helpers/customers { cod_offer, settled }
-import ./helpers/days { wait_days }
-import ./helpers/fishmongers { changing_catch, lower_price, mark_cut, piece_for }
+import ./helpers/accounts { fishmonger, id_of, joined }
+import ./helpers/customers { cod_offer, place, settled }
+import ./helpers/days { friday, set_clock, wait_days }
+import ./helpers/fishmongers {
+  changing_catch, list_fish, lower_price, mark_cut, piece_for, post_price,
+}
 import ./helpers/markets {
   BusyMarket, busy_market, cod_market, seven_ounces, short_market, two_are_short, with_di_short,
 }
+import ./helpers/pages { read_page }
 import ./main { play }
 import ./offers
+import ./people
 
 with scenarios, test_tabs
 
@@ -28,6 +32,24 @@ test "a lower price is offered to those who would now get more, and they choose"
     expect tab.texts(css(".fish .badge")) == ["Stands"] and cod_offer(cy) is none
     expect flo.open_tab("/cutting").texts(css(".weight"))
       == ["1 lb 9 oz", "1 lb", "8 oz", "1 lb 4 oz"]
+  })
+}
+
+test "a customer who has become a fishmonger can take an offer on their order" {
+  set_time_limit(2m)
+  play(() => {
+    set_clock(friday, 10h)
+    (flo, cy) = (fishmonger(), joined("cy"))
+    cod = list_fish(flo, "Cod", friday)
+    place(cy, cod, 16, 22.00)
+    post_price(flo, cod, 25.00)
+    flo.send(Server.people.set_role(id_of(flo, "cy"), :fishmonger))
+    lower_price(flo, cod, 22.00)
+
+    tab = cy.open_tab("/")
+    tab.click("Take 1 lb for $22.00")
+    expect tab.texts(css(".fish .badge")) == ["Stands"]
+    expect read_page(flo, "/cutting", ".customer b, .weight, .cost") == ["cy", "1 lb", "$22.00"]
   })
 }
 

@@ -13,7 +13,7 @@ import ../share/terms { Order }
 import ./helpers/accounts { fishmonger, joined, signed_in }
 import ./helpers/customers { place }
 import ./helpers/days { friday, monday, set_clock }
-import ./helpers/fishmongers { changing_catch, list_fish, lower_price }
+import ./helpers/fishmongers { changing_catch, collect, list_fish, lower_price, mark_cut }
 import ./helpers/markets { short_market }
 import ./helpers/pages { read_page, receipt, words_for }
 import ./helpers/server { restart }
@@ -62,6 +62,19 @@ test "a shrunken order that takes what's left is part filled, until it gets the 
     expect words_for(market.bo)[1] == "Part filled"
     market.accept(32, 40.00)
     expect words_for(market.bo) == ["2 lb for $40.00", "Stands", asked]
+  })
+}
+
+test "a part-filled piece still says why once it's ready, and once it's collected" {
+  set_time_limit(2m)
+  play(() => {
+    market = BosMarket(25.00, 29)
+    lower_price(market.flo, market.cod, 20.00)
+    market.accept(29, 36.25)
+    mark_cut(market.flo, market.cod, "bo")
+    expect words_for(market.bo) == ["1 lb 13 oz for $36.25", "Ready", not_enough]
+    collect(market.flo, "bo")
+    expect words_for(market.bo) == ["1 lb 13 oz for $36.25", "Collected", not_enough]
   })
 }
 

@@ -6,7 +6,10 @@ import server/scenarios { TestClient, becomes_true, wait }
 import ./helpers/accounts { fishmonger, joined, signed_in }
 import ./helpers/customers { place }
 import ./helpers/days { friday, next_monday, saturday, set_clock, sunday }
-import ./helpers/fishmongers { bag_of, collect, list_fish, lower_price, mark_cut, mark_ran_out, move_to, post_price, undo_payment }
+import ./helpers/fishmongers {
+  bag_of, collect, list_fish, lower_price, mark_cut, mark_ran_out, move_to, post_price,
+  undo_payment,
+}
 import ./helpers/markets { BusyMarket, busy_market, friday_market }
 import ./helpers/pages { notices, press, stats }
 import ./histories
@@ -135,6 +138,27 @@ test "the second device to take a payment is told who has already paid" {
     expect taken(first) == "$25.00" and taken(second) == "$25.00"
     expect notices(first) == []
     expect notices(second) == ["Ann has already paid, so this payment wasn’t recorded."]
+  })
+}
+
+test "a piece that runs out during the question stops its payment, until that's undone" {
+  set_time_limit(2m)
+  play(() => {
+    (flo, cod) = a_pound_each(["Ann", "Bo"])
+    tab = fishmonger().open_tab("/pickups")
+    press(tab, "Hand over to Ann")
+    expect tab.is_visible("Take $25.00 from Ann")
+    mark_ran_out(flo, cod, "Ann")
+    press(tab, "Paid $25.00")
+    expect taken(tab) == "$0.00"
+    expect notices(tab) == [
+      "Ann’s payment wasn’t recorded. The pieces that are waiting for them have changed, and now come to $0.00.",
+    ]
+
+    mark_ran_out(flo, cod, "Ann", false)
+    press(tab, "Hand over to Ann")
+    press(tab, "Paid $25.00")
+    expect taken(tab) == "$25.00" and notices(tab) == []
   })
 }
 
@@ -308,6 +332,30 @@ test "marking a piece cut, or undoing that, doesn't stop an earlier payment bein
     mark_cut(flo, tuna, "Ann", is_cut)
     press(tab, "Mark it unpaid")
     expect stats(tab) == ["1 customer", "$55.00", "$0.00"] and notices(tab) == []
+  })
+}
+
+test "an Undo is refused if its customer pays for more during the question" {
+  set_time_limit(2m)
+  play(() => {
+    (flo, _) = a_pound_each(["Ann"])
+    hake = list_fish(flo, "Hake", friday)
+    place(signed_in("Ann"), hake, 8, 30.00)
+    collect(flo, "Ann")
+    wait(1m)
+    post_price(flo, hake, 15.00)
+
+    tab = fishmonger().open_tab("/pickups")
+    press(tab, "Undo the pickup by Ann")
+    expect tab.is_visible("Undo the last pickup by Ann?")
+    collect(flo, "Ann")
+    press(tab, "Mark it unpaid")
+    expect notices(tab) == ["Ann’s pickup wasn’t undone, since what they’ve paid has changed."]
+    expect taken(tab) == "$32.50"
+
+    press(tab, "Undo the pickup by Ann")
+    press(tab, "Mark it unpaid")
+    expect stats(tab) == ["1 customer", "$7.50", "$25.00"]
   })
 }
 
