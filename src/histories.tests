@@ -2,24 +2,24 @@
 import calls { Seen }
 import test_tabs { BrowserTab, css }
 import time { Date }
-import server/members
-import server/rules
-import server/saved_state
-import server/scenarios { TestClient, anonymous, checkpoint, run_command, start, wait }
-import server/store
+import server/scenarios { TestClient, anonymous, checkpoint, wait }
 import ../share/terms { Order }
 import ./helpers/accounts { fishmonger, id_of, joined, signed_in }
 import ./helpers/customers { changing, place }
 import ./helpers/days { friday, next_friday, saturday, set_clock }
-import ./helpers/fishmongers { collect, history_of, list_fish, lower_price, mark_cut, mark_ran_out, post_price, set_disabled, undo_payment }
+import ./helpers/fishmongers {
+  collect, history_of, list_fish, lower_price, mark_cut, mark_ran_out, post_price, set_disabled,
+  undo_payment,
+}
 import ./helpers/markets { BusyMarket, CodMarket, friday_market, short_market }
+import ./helpers/older_data { BeforeTickets, OlderFish, OlderPiece, play_on_older_data }
 import ./helpers/server { restart }
 import ./histories
 import ./listing
 import ./main { play }
 import ./offers { Offer }
 import ./people
-import ./state { Cut, OrderKey, Payment, Status }
+import ./state { Payment }
 
 with scenarios, test_tabs
 
@@ -295,58 +295,26 @@ test "the search finds a name, an address or a role, and no figure" {
 
 // ## Older data
 
-// A release that had no tickets, catches or first prices.
-data OlderFish { day: Date, name: Text, note: Text = "", status: Status }
-
-type OlderState {
-  names: store.Table<Text, Text> = store.Table(),
-  fish: store.Table<Int, OlderFish> = store.Table(),
-  cuts: store.Table<OrderKey, Cut> = store.Table(),
-}
-
-OlderState is store.Tables
-
-OlderState is saved_state.Stored {
-  keeps_members = true
-
-  fn rules(_before: OlderState, _after: OlderState, edit _tx: saved_state.Tx) {}
-}
-
 // Ann has had a pound of cod on the first of each month of 2025.
-fn older_release() {
-  older = saved_state.Database<OlderState>.new()
-  with saved_state.Store = older.open(state.store_options) {
-    password = members.hash_password("a-password", older)
-    older.change(rules.no_caller(), (db, tx) => {
-      id = members.add_account(edit tx, "ann@example.com", password, older).id
-      db.names.insert(id, "ann")
-      for month in 1..=12 {
-        day = Date.of(2025, month, 1) else never
-        db.fish.insert(month, OlderFish { day, name: "Cod", status: :priced(20.00) })
-        db.cuts.insert((month, id), match month {
-          1 => Cut { ounces: 16 }
-          2 => Cut { ounces: 16, is_wrapped: true }
-          3 => Cut { ounces: 16, pickup: :ran_out }
-          else => Cut {
-            ounces: 16,
-            pickup: :paid(Payment { price: 20.00, at: day.start_of_day() }),
-          }
-        })
+fn a_year_of_cod(edit db: BeforeTickets, ids: Map<Text, Text>) {
+  db.names.insert(ids["ann"], "ann")
+  for month in 1..=12 {
+    day = Date.of(2025, month, 1) else never
+    db.fish.insert(month, OlderFish { day, name: "Cod", status: :priced(20.00) })
+    db.cuts.insert((month, ids["ann"]), match month {
+      1 => OlderPiece { ounces: 16 }
+      2 => OlderPiece { ounces: 16, is_wrapped: true }
+      3 => OlderPiece { ounces: 16, pickup: :ran_out }
+      else => OlderPiece {
+        ounces: 16,
+        pickup: :paid(Payment { price: 20.00, at: day.start_of_day() }),
       }
     })
   }
 }
 
-fn either_release() -> u8 {
-  if Env.get("OLDER") is none { return main.main() }
-  older_release() catch e { panic("{e}") }
-  0
-}
-
 test "the figures cover all the markets in older data" {
-  scenarios.run(either_release, autostart: false, settings: main.settings(), () => {
-    expect run_command("OLDER=1").exit_code == 0
-    start([])
+  play_on_older_data(customers: ["ann"], a_year_of_cod, () => {
     latest = Date { year: 2025, month: 12, day: 1 }
     expect history_of(fishmonger(), "ann")
       == History { orders: 12, latest, missed: 2, to_pay: 40.00 }

@@ -1,12 +1,8 @@
 // Whether a small piece is put down to the price or to the catch.
 import calls { Seen }
 import test_tabs
-import server/members
 import server/private_rows { Private }
-import server/rules
-import server/saved_state
-import server/scenarios { TestClient, run_command, start }
-import server/store
+import server/scenarios { TestClient }
 import ../share/amounts { Catch, Ounces, Price, Usd }
 import ../share/catch_form { CatchForm }
 import ../share/terms { Order }
@@ -15,12 +11,13 @@ import ./helpers/customers { place }
 import ./helpers/days { friday, monday, set_clock }
 import ./helpers/fishmongers { changing_catch, collect, list_fish, lower_price, mark_cut }
 import ./helpers/markets { short_market }
+import ./helpers/older_data { BeforePartFills, OlderPiece, play_on_older_data }
 import ./helpers/pages { read_page, receipt, words_for }
 import ./helpers/server { restart }
 import ./main { play }
 import ./offers { Offer }
 import ./prices
-import ./state { Cut, Fish, OrderKey }
+import ./state { Fish }
 
 with scenarios, test_tabs
 
@@ -116,23 +113,6 @@ test "a dropped order that takes what's left isn't short, and isn't said to have
 
 // ## Older data
 
-// A release that didn't record which offers were cut down.
-type OlderState {
-  names: store.Table<Text, Text> = store.Table(),
-  fish: store.Table<Int, Fish> = store.Table(),
-  orders: store.Table<OrderKey, Private<Order>> = store.Table(),
-  cuts: store.Table<OrderKey, Cut> = store.Table(),
-  shorts: store.Table<OrderKey, Ounces> = store.Table(),
-}
-
-OlderState is store.Tables
-
-OlderState is saved_state.Stored {
-  keeps_members = true
-
-  fn rules(_before: OlderState, _after: OlderState, edit _tx: saved_state.Tx) {}
-}
-
 // Each fish was posted at $25 and lowered to Bo's limit, and he has taken what was left of it.
 table Taken | order: Order | ounces: Ounces                                | stood_to_get: Ounces? {
   // He would also have this if it had been lowered to $22 on the way.
@@ -144,42 +124,28 @@ table Taken | order: Order | ounces: Ounces                                | sto
   no_price  | Order { ounces: 800, limit: 2.00, if_higher: :shrink } | 798 | none
 }
 
-fn older_release() {
-  older = saved_state.Database<OlderState>.new()
-  with saved_state.Store = older.open(state.store_options) {
-    password = members.hash_password("a-password", older)
-    older.change(rules.no_caller(), (db, tx) => {
-      bo = members.add_account(edit tx, "bo@example.com", password, older).id
-      db.names.insert(bo, "bo")
-      for i, taken in Taken.all {
-        db.fish.insert(i + 1, Fish {
-          day: monday,
-          name: taken.name,
-          note: "",
-          status: :priced(taken.order.limit),
-          catch_ounces: taken.ounces,
-          first_price: 25.00,
-        })
-
-        db.orders.insert((i + 1, bo), Private(bo, taken.order))
-        db.cuts.insert((i + 1, bo), Cut { ounces: taken.ounces })
-        if taken.stood_to_get is some(ounces) { db.shorts.insert((i + 1, bo), ounces) }
-      }
+fn what_bo_took(edit db: BeforePartFills, ids: Map<Text, Text>) {
+  bo = ids["bo"]
+  db.names.insert(bo, "bo")
+  for i, taken in Taken.all {
+    db.fish.insert(i + 1, Fish {
+      day: monday,
+      name: taken.name,
+      note: "",
+      status: :priced(taken.order.limit),
+      catch_ounces: taken.ounces,
+      first_price: 25.00,
     })
-  }
-}
 
-fn either_release() -> u8 {
-  if Env.get("OLDER") is none { return main.main() }
-  older_release() catch e { panic("{e}") }
-  0
+    db.orders.insert((i + 1, bo), Private(bo, taken.order))
+    db.cuts.insert((i + 1, bo), OlderPiece { ounces: taken.ounces })
+    if taken.stood_to_get is some(ounces) { db.shorts.insert((i + 1, bo), ounces) }
+  }
 }
 
 test "a piece in older data keeps its words, unless only the catch can account for it" {
   set_time_limit(2m)
-  scenarios.run(either_release, autostart: false, settings: main.settings(), () => {
-    expect run_command("OLDER=1").exit_code == 0
-    start([])
+  play_on_older_data(customers: ["bo"], what_bo_took, () => {
     expect words_for(signed_in("bo")) == [
       "1 lb 13 oz for $36.25",
       "Shrunk",

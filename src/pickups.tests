@@ -6,10 +6,7 @@ import server/scenarios { TestClient, becomes_true, wait }
 import ./helpers/accounts { fishmonger, joined, signed_in }
 import ./helpers/customers { place }
 import ./helpers/days { friday, next_monday, saturday, set_clock, sunday }
-import ./helpers/fishmongers {
-  bag_of, collect, list_fish, lower_price, mark_cut, mark_ran_out, move_to, post_price,
-  undo_payment,
-}
+import ./helpers/fishmongers { bag_of, collect, list_fish, lower_price, mark_cut, mark_ran_out, move_to, post_price, undo_payment }
 import ./helpers/markets { BusyMarket, busy_market, friday_market }
 import ./helpers/pages { notices, press, stats }
 import ./histories

@@ -1,13 +1,8 @@
 // Which orders go to the back of a fish's queue, and which keep their places.
 import calls { Seen }
 import test_tabs
-import time
-import server/members
 import server/private_rows { Private }
-import server/rules
-import server/saved_state
-import server/scenarios { run_command, start }
-import server/store
+import server/scenarios
 import ../share/catch_form { CatchForm }
 import ../share/terms { Order }
 import ./helpers/accounts { fishmonger, signed_in }
@@ -17,13 +12,13 @@ import ./helpers/fishmongers { changing_catch, set_disabled }
 import ./helpers/markets {
   CodMarket, cod_market, di_is_short, seven_ounces, two_are_short, with_di_short,
 }
+import ./helpers/older_data { BeforeQueues, OlderFish, play_on_older_data }
 import ./helpers/pages { receipt }
 import ./helpers/server { restart }
 import ./main { play }
 import ./offers { Offer }
 import ./orders
 import ./prices
-import ./state { Status }
 
 with scenarios, test_tabs
 
@@ -83,68 +78,30 @@ test "withdrawing and ordering again goes to the back, even if the clock has bee
 
 // ## Older data
 
-// A release that had no queue and no catches.
-data OlderFish { day: time.Date, name: Text, note: Text = "", status: Status = :expected }
-
-type OlderState {
-  names: store.Table<Text, Text> = store.Table(),
-  tickets: store.Table<Text, Int> = store.Table(),
-  fish: store.Table<Int, OlderFish> = store.Table(),
-  orders: store.Table<OrderKey, Private<Order>> = store.Table(),
-}
-
-OlderState is store.Tables
-
-OlderState is saved_state.Stored {
-  keeps_members = true
-
-  fn rules(_before: OlderState, _after: OlderState, edit _tx: saved_state.Tx) {}
-}
-
 const cod = 1
 const hake = 2
 
-// Ann and Bo have ordered cod. Ann's hake dropped, and its price has since been lowered.
-fn older_release(anns_ticket: Int, bos_ticket: Int) {
-  older = saved_state.Database<OlderState>.new()
-  with saved_state.Store = older.open(state.store_options) {
-    password = members.hash_password("a-password", older)
-    older.change(rules.no_caller(), (db, tx) => {
-      db.fish.insert(cod, OlderFish { day: monday, name: "Cod" })
-      db.fish.insert(hake, OlderFish { day: monday, name: "Hake", status: :priced(20.00) })
-      for (name, ticket) in [("ann", anns_ticket), ("bo", bos_ticket), ("cy", 1200)] {
-        id = members.add_account(edit tx, "{name}@example.com", password, older).id
-        db.names.insert(id, name)
-        db.tickets.insert(id, ticket)
-        if name != "cy" {
-          db.orders.insert((cod, id), Private(id, Order { ..a_pound, limit: 25.00 }))
-        }
-
-        if name == "ann" { db.orders.insert((hake, id), Private(id, a_pound)) }
+// Ann and Bo have ordered cod, and `first` has the lower ticket of the two. Ann's hake dropped, and
+// its price has since been lowered.
+fn play_before_queues(first: Str, scene: fn()) {
+  play_on_older_data<BeforeQueues>(customers: ["ann", "bo", "cy"], (db, ids) => {
+    db.fish.insert(cod, OlderFish { day: monday, name: "Cod" })
+    db.fish.insert(hake, OlderFish { day: monday, name: "Hake", status: :priced(20.00) })
+    for name, id in ids {
+      db.names.insert(id, name)
+      db.tickets.insert(id, if name == "cy" { 1200 } else if name == first { 1500 } else { 2000 })
+      if name != "cy" {
+        db.orders.insert((cod, id), Private(id, Order { ..a_pound, limit: 25.00 }))
       }
-    })
-  }
-}
 
-fn either_release() -> u8 {
-  first = Env.get("FIRST") else return main.main()
-  (anns, bos) = if first == "ann" { (1500, 2000) } else { (2000, 1500) }
-  older_release(anns, bos) catch e { panic("{e}") }
-  0
-}
-
-// `first` is the customer who has the lower ticket.
-fn play_on_older_data(first: Str, scene: fn()) {
-  scenarios.run(either_release, autostart: false, settings: main.settings(), () => {
-    expect run_command("FIRST={first}").exit_code == 0
-    start([])
-    scene()
-  })
+      if name == "ann" { db.orders.insert((hake, id), Private(id, a_pound)) }
+    }
+  }, scene)
 }
 
 test "orders in older data come first, and the lower ticket is served" {
   (first, second) = each(("ann", "bo"), ("bo", "ann"))
-  play_on_older_data(first, () => {
+  play_before_queues(first, () => {
     customers = [first, second, "cy"].map(name => signed_in(name))
     place(customers[2], cod, 16, 25.00)
 
@@ -165,7 +122,7 @@ test "orders in older data come first, and the lower ticket is served" {
 }
 
 test "a fish that was priced in older data has no catch, keeps its offers, and can be given one" {
-  play_on_older_data("ann", () => {
+  play_before_queues("ann", () => {
     ann = signed_in("ann")
     expect receipt(ann)[6..8] == ["The price has come down since.", "Take 1 lb for $20.00"]
     _ = fishmonger().send(changing_catch(hake, none, 8))

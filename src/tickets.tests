@@ -1,13 +1,11 @@
 import tasks
-import server/members
-import server/saved_state
-import server/scenarios { TestClient, checkpoint, last_as_reply, run_command, start, stored_rows, wait }
-import server/store
+import server/scenarios { TestClient, checkpoint, last_as_reply, stored_rows, wait }
 import ./cutting
 import ./helpers/accounts { fishmonger, id_of, invited, joined, signed_in }
 import ./helpers/customers { place }
 import ./helpers/emails { mailed_code }
 import ./helpers/fishmongers { list_fish, post_price }
+import ./helpers/older_data { OnlyNames, play_on_older_data }
 import ./helpers/server { restart }
 import ./main { play }
 import ./people
@@ -96,53 +94,19 @@ test "tickets only get a fifth digit while all those with four are taken" {
 
 // ## Older data
 
-// A release that saved no tickets. All that it does is add 400 accounts, half of them staff's.
-type OlderState { names: store.Table<Text, Text> = store.Table() }
-
-OlderState is store.Tables
-
-OlderState is saved_state.Stored {
-  keeps_members = true
-
-  fn rules(_before: OlderState, _after: OlderState, edit _tx: saved_state.Tx) {}
-}
-
-fn older_release() {
-  older = saved_state.Database<OlderState>.new()
-  with saved_state.Store = older.open(state.store_options) {
-    password = members.hash_password("a-password", older)
-    older.change(rules.no_caller(), (db, tx) => {
-      for i in 0..400 {
-        member = members.add_account(edit tx, "c{i}@example.com", password, older)
-        members.set_role(
-          edit tx,
-          member.id,
-          if i < 200 { 1 } else { 0 },
-          members.allowed_by_app(),
-          older,
-        )
-        db.names.insert(member.id, "c{i}")
-      }
-    })
-  }
+fn name_everyone(edit db: OnlyNames, ids: Map<Text, Text>) {
+  for name, id in ids { db.names.insert(id, name) }
 }
 
 fn older_number(user_id: Str) -> Text {
   "#{1_000 + (sha256.sha256(user_id).be32(0) else never) % 9_000}"
 }
 
-fn either_release() -> u8 {
-  if Env.get("OLDER") is none { return main.main() }
-  older_release() catch e { panic("{e}") }
-  0
-}
-
 test "in older data, one of those who shared a number keeps it, and so does everyone else"
     with scenarios {
   set_time_limit(5m)
-  scenarios.run(either_release, autostart: false, settings: main.settings(), () => {
-    expect run_command("OLDER=1").exit_code == 0
-    start([])
+  names = List.filled_by(400, i => Text("c{i}"))
+  play_on_older_data(fishmongers: names[..200], customers: names[200..], name_everyone, () => {
     people = fishmonger().send(Server.people.list()).filter(person => person.role is not :owner)
     clients = people.map(person => signed_in(person.name))
     given = clients.map(ticket_of)
