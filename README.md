@@ -81,8 +81,8 @@ A change is refused if a customer would name someone else, or if two accounts wo
 ## What's only tested
 
 - The seal through the whole server, accounts included. Scenes are played with and without a secret, as orders are changed, withdrawn, called off, left to lapse or passed by a falling price. Outsiders then try every route. Another checks that an open page is sent nothing when someone orders.
-- That the receipt, the counter, the cutting list and the email agree, who is emailed, when more fish is offered and in what words, and how many orders are short and by how much. Generated markets are compared with a plain model after every step (src/model.tests), which also says which steps have to be accepted.
-- That a payment is recorded once, and just when its pieces, weights and total are as they were at "Hand over", and that a refusal says whose and why. Generated changes are made from another device, before the press and while the question is up (src/model.tests).
+- That the receipt, the counter, the cutting list and the email agree, who is emailed, when more fish is offered and in what words, and how many orders are short and by how much. Generated markets are compared with a plain model after every step (src/model/), which also says which steps have to be accepted.
+- That a payment is recorded once, and just when its pieces, weights and total are as they were at "Hand over", and that a refusal says whose and why. Generated changes are made from another device, before the press and while the question is up (src/model/).
 - When a piece says "Part filled" or "Shrunk", and when its receipt blames the price.
 - That the printed cutting list has every row once, and that no name pushes a column out of it, Pickups or People. The scripts in test/ press Print in Chromium and read the PDF. No other browser is tried.
 - That People puts each person's figures in their row, sorts by them, and keeps up with changes and with midnight.

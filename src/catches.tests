@@ -7,8 +7,12 @@ import ./helpers/accounts { fishmonger, joined }
 import ./helpers/customers { cod_offer, listings, orders_of, place, settled }
 import ./helpers/days { friday, next_friday, set_clock, wait_days }
 import ./helpers/emails { only_mail }
-import ./helpers/fishmongers { changing_catch, collect, list_fish, lower_price, mark_cut, mark_ran_out }
-import ./helpers/markets { CodMarket, cod_market, di_is_short, seven_ounces, short_market, with_di_short }
+import ./helpers/fishmongers {
+  changing_catch, collect, list_fish, lower_price, mark_cut, mark_ran_out,
+}
+import ./helpers/markets {
+  CodMarket, cod_market, di_is_short, seven_ounces, short_market, with_di_short,
+}
 import ./helpers/pages { read_page, receipt }
 import ./main { play }
 import ./offers { Offer }

@@ -5,7 +5,6 @@ import server/private_rows { Private }
 import server/saved_state
 import ../share/amounts { Catch, Ounces, Price }
 import ../share/terms { Order }
-import ./helpers/customers { place }
 import ./helpers/days { friday, monday, next_friday, saturday }
 import ./state { Cut, Fish, FormerZone, Payment, Place, Status, Ticket }
 

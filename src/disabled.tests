@@ -5,7 +5,9 @@ import ./helpers/accounts { fishmonger, joined }
 import ./helpers/customers { place }
 import ./helpers/days { friday, set_clock }
 import ./helpers/emails { only_mail }
-import ./helpers/fishmongers { bag_of, collect, list_fish, mark_cut, mark_ran_out, post_price, set_disabled }
+import ./helpers/fishmongers {
+  bag_of, collect, list_fish, mark_cut, mark_ran_out, post_price, set_disabled,
+}
 import ./helpers/markets { BusyMarket, friday_market }
 import ./helpers/pages { stats }
 import ./main { play }

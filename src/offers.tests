@@ -7,8 +7,12 @@ import ./cutting
 import ./helpers/accounts { fishmonger, id_of, joined }
 import ./helpers/customers { cod_offer, place, settled }
 import ./helpers/days { friday, set_clock, wait_days }
-import ./helpers/fishmongers { changing_catch, list_fish, lower_price, mark_cut, piece_for, post_price }
-import ./helpers/markets { BusyMarket, busy_market, cod_market, seven_ounces, short_market, two_are_short, with_di_short }
+import ./helpers/fishmongers {
+  changing_catch, list_fish, lower_price, mark_cut, piece_for, post_price,
+}
+import ./helpers/markets {
+  BusyMarket, busy_market, cod_market, seven_ounces, short_market, two_are_short, with_di_short,
+}
 import ./helpers/pages { read_page }
 import ./main { play }
 import ./offers

@@ -3,7 +3,9 @@ import ./helpers/accounts { fishmonger, joined }
 import ./helpers/customers { place }
 import ./helpers/days { friday, set_clock }
 import ./helpers/emails { only_mail }
-import ./helpers/fishmongers { collect, list_fish, lower_price, mark_ran_out, post_price, undo_payment }
+import ./helpers/fishmongers {
+  collect, list_fish, lower_price, mark_ran_out, post_price, undo_payment,
+}
 import ./helpers/markets { BusyMarket, busy_market, friday_market }
 import ./helpers/server { restart }
 import ./listing

@@ -15,6 +15,9 @@ import ./helpers/older_data { BeforePartFills, OlderPiece, play_on_older_data }
 import ./helpers/pages { read_page, receipt, words_for }
 import ./helpers/server { restart }
 import ./main { play }
+import ./model/driver { Driver }
+import ./model/plain_model { Model, position }
+import ./model/steps { Haul, Kind, Level, Terms, Who }
 import ./offers { Offer }
 import ./prices
 import ./state { Fish }
@@ -108,6 +111,45 @@ test "a dropped order that takes what's left isn't short, and isn't said to have
       "Part filled",
       "You asked for 1 lb at up to $22.00/lb. There wasn’t enough left for all of it.",
     ]
+  })
+}
+
+// ## Against the model
+
+fn check_words(driver: Driver, model: Model, who: Who) {
+  row = model.rows[position(who, :cod)]
+  if row.ounces == 0 { return }
+  [_, badge, why] = words_for(driver.customers[Int(who)]) else never
+  is_small = row.ounces < (row.order?.ounces else 0)
+  would_get = row.ounces_at(model.fish[Int(Kind.cod)].cents else 0)
+  expect badge
+    == if row.took_what_was_left { "Part filled" } else if is_small { "Shrunk" } else { "Stands" }
+  expect why.contains("There wasn’t enough left") == row.took_what_was_left
+  expect why.contains("The price was higher")
+    == (not row.took_what_was_left and would_get > row.ounces)
+}
+
+test "a piece is part filled just when its latest offer was cut down to what was left" (
+  bos_terms: Terms,
+  first_haul: Haul,
+  rounds: [(Level, Haul, Who); 3],
+) {
+  set_time_limit(5m)
+  play(() => {
+    var driver = Driver(), model = Model {}
+    driver.follow(edit model, [
+      :order(:ann, :cod, :thrifty),
+      :order(:bo, :cod, bos_terms),
+      :post(:cod, :high, first_haul),
+    ])
+    for (level, haul, taker) in rounds {
+      driver.follow(edit model, [
+        :lower(:cod, level),
+        :change_catch(:cod, haul),
+        :take_offer(taker, :cod),
+      ])
+      for who in Who.all { check_words(driver, model, who) }
+    }
   })
 }
 

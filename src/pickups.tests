@@ -6,11 +6,18 @@ import server/scenarios { TestClient, becomes_true, wait }
 import ./helpers/accounts { fishmonger, joined, signed_in }
 import ./helpers/customers { place }
 import ./helpers/days { friday, next_monday, saturday, set_clock, sunday }
-import ./helpers/fishmongers { bag_of, collect, list_fish, lower_price, mark_cut, mark_ran_out, move_to, post_price, undo_payment }
+import ./helpers/fishmongers {
+  bag_of, collect, list_fish, lower_price, mark_cut, mark_ran_out, move_to, post_price,
+  undo_payment,
+}
 import ./helpers/markets { BusyMarket, busy_market, friday_market }
 import ./helpers/pages { notices, press, stats }
 import ./histories
 import ./main { play }
+import ./model/comparisons { check_lists }
+import ./model/driver { Driver }
+import ./model/plain_model { Model }
+import ./model/steps { Kind, Step, Who }
 import ./offers { Offer }
 import ./pickups
 
@@ -438,5 +445,101 @@ test "however the zone moves, a payment is final from the midnight that followed
 
     _ = flo.post_call(Server.pickups.undo_hand_over(Seen.of(bag_of(flo, "ann"))))
     expect bag_of(flo, "ann").to_pay == if time >= 24h { 0 } else { 27.50 }
+  })
+}
+
+// ## Against the model, with any changes from other devices
+
+table Meanwhile | step: Step {
+  cut           | :set_wrapped(:ann, :cod, true)
+  uncut         | :set_wrapped(:ann, :cod, false)
+  cut_hake      | :set_wrapped(:ann, :hake, true)
+  run_out       | :set_ran_out(:ann, :cod, true)
+  find_more     | :set_ran_out(:ann, :cod, false)
+  post_hake     | :post(:hake, :middle, :plenty)
+  lower         | :lower(:cod, :low)
+  take_offer    | :take_offer(:ann, :cod)
+  pay           | :hand_over(:ann, :cod)
+  undo          | :undo_hand_over(:ann, :cod)
+  bo_pays       | :hand_over(:bo, :cod)
+}
+
+type Interlude = List<Meanwhile> where it.size <= 3
+
+const counter_opens: List<Step> = [
+  :order(:ann, :cod, :thrifty), :order(:ann, :hake, :lavish), :order(:bo, :cod, :firm),
+  :post(:cod, :middle, :plenty),
+]
+
+// The pieces that Ann would take, and what she would pay for them.
+fn anns_sale(model: Model) -> (List<(Kind, Int)>, Int) {
+  due = model.rows_of(:ann, 0).filter(row => row.is_due())
+  (due.map(row => (row.kind, row.ounces)), model.to_pay(:ann, 0))
+}
+
+fn anns_payments(model: Model) -> List<(Kind, Int)> {
+  model.rows_of(:ann, 0).filter_map(row => (row.kind, (try row.paid).1))
+}
+
+test "a payment is recorded just when its pieces and its total are as they were shown" (
+  before: Interlude,
+  while_asking: Interlude,
+) {
+  set_time_limit(5m)
+  play(() => {
+    var driver = Driver(), model = Model {}
+    driver.follow(edit model, counter_opens)
+    tab = driver.flo.open_tab("/pickups")
+    driver.follow(edit model, before.map(it => it.step))
+    (pieces, cents) = anns_sale(model)
+    if pieces.is_empty() { return }
+
+    press(tab, "Hand over to ann")
+    driver.follow(edit model, while_asking.map(it => it.step))
+    press(tab, "Paid ${cents / 100}.{(cents % 100).zero_pad(2)}")
+    if anns_sale(model) == (pieces, cents) {
+      expect model.apply(:hand_over(:ann, :cod)) and notices(tab) == []
+    } else {
+      expect notices(tab) is [notice]
+        and notice.starts_with("ann")
+        and notice.contains("wasn’t recorded")
+    }
+
+    for who in Who.all { check_lists(driver, model, who, 0) }
+  })
+}
+
+test "an Undo goes through just when what's been paid is as it was shown" (
+  before: Interlude,
+  while_asking: Interlude,
+) {
+  set_time_limit(5m)
+  play(() => {
+    var driver = Driver(), model = Model {}
+    driver.follow(edit model, counter_opens + [Meanwhile.pay.step, Meanwhile.post_hake.step])
+    tab = driver.flo.open_tab("/pickups")
+    driver.follow(edit model, before.map(it => it.step))
+    payments = anns_payments(model)
+    if payments.is_empty() { return }
+
+    press(tab, "Undo the pickup by ann")
+    for meanwhile in while_asking {
+      driver.follow(edit model, [meanwhile.step])
+
+      // The question goes once there's nothing left to undo.
+      if anns_payments(model).is_empty() {
+        expect not tab.is_visible("Mark it unpaid")
+        return
+      }
+    }
+
+    press(tab, "Mark it unpaid")
+    if anns_payments(model) == payments {
+      expect model.apply(:undo_hand_over(:ann, :cod)) and notices(tab) == []
+    } else {
+      expect notices(tab) is [notice] and notice.starts_with("ann")
+    }
+
+    for who in Who.all { check_lists(driver, model, who, 0) }
   })
 }

@@ -9,7 +9,9 @@ import ../offers { Offer }
 import ../people
 import ./accounts { id_of, invited }
 import ./customers { listings, place }
-import ./fishmongers { changing_catch, collect, list_fish, lower_price, mark_cut, mark_ran_out, post_price, undo_payment }
+import ./fishmongers {
+  changing_catch, collect, list_fish, lower_price, mark_cut, mark_ran_out, post_price, undo_payment,
+}
 
 pub fn send_the_hard_writes(flo: TestClient, bo: TestClient) {
   sell_an_eel(flo, bo)

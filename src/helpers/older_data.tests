@@ -20,13 +20,18 @@ pub fn play_on_older_data<Shape: saved_state.Stored>(
   add_rows: concurrent fn(edit Shape, Map<Text, Text>),
   scene: fn(),
 ) {
-  accounts = fishmongers.map(name => (name, Role.fishmonger))
-    + customers.map(name => (name, Role.customer))
-  scenarios.run(() => save_or_serve(accounts, add_rows), autostart: false, settings: settings(), () => {
-    expect run_command("OLDER=1").exit_code == 0
-    start([])
-    scene()
-  })
+  accounts =
+    fishmongers.map(name => (name, Role.fishmonger)) + customers.map(name => (name, Role.customer))
+  scenarios.run(
+    () => save_or_serve(accounts, add_rows),
+    autostart: false,
+    settings: settings(),
+    () => {
+      expect run_command("OLDER=1").exit_code == 0
+      start([])
+      scene()
+    },
+  )
 }
 
 fn save_or_serve<Shape: saved_state.Stored>(
@@ -68,9 +73,7 @@ pub data OlderFish { day: Date, name: Text, note: Text = "", status: Status = :e
 pub data OlderPiece { ounces: Ounces, is_wrapped: Bool = false, pickup: Pickup = :due }
 
 // Accounts from before tickets were saved.
-pub data OnlyNames {
-  names: store.Table<Text, Text> = store.Table(),
-}
+pub data OnlyNames { names: store.Table<Text, Text> = store.Table() }
 
 pub OnlyNames is store.Tables
 
