@@ -21,7 +21,7 @@ Orders stay sealed (src/seal.stet):
 
 The compiler also checks that only two functions in src/access.stet, and the rules, can look inside a saved order.
 
-Weights and money, for every weight and price (share/, src/outcomes.stet and src/offers.stet):
+Weights and money, for every weight and price (share/, src/pieces.stet and src/offers.stet):
 - If the price is at or under an order's limit, the order stands to get its whole weight. If it's over, the order is canceled, or shrunk to the most whole ounces that its original weight at its limit pays for.
 - A piece costs its weight times the price, rounded down to the cent. That's never more than the original weight at the limit, even after the price is lowered. A piece that's paid for keeps the price that was paid.
 - An offer is for all that the customer would now get, if the extra fits in the catch. If not, it's for what they have plus all that's left, as long as 4 oz is left. Finding who would get more is only tested.

@@ -10,16 +10,17 @@ import ./calendar
 import ./catches { Figures }
 import ./market_days { DayChoice }
 import ./order_mail
-import ./outcomes { Portion, Stage, stage_of }
+import ./pieces { Piece, Stage, stage_of }
 import ./state { Cut, State }
 import ./tickets
 
-pub data Line { fish_id: Int, customer_id: Text, customer: Text, ticket: Text, portion: Portion }
+// A piece on the cutting list, and whose it is.
+pub data PieceOnList { fish_id: Int, customer_id: Text, customer: Text, ticket: Text, piece: Piece }
 
-pub Line is fields.Fields
+pub PieceOnList is fields.Fields
 
-// A fish that has no price has no lines.
-pub data FishToCut { key id: Int, name: Text, price: Price?, lines: List<Line> }
+// A fish that has no price has no pieces.
+pub data FishToCut { key id: Int, name: Text, price: Price?, pieces: List<PieceOnList> }
 pub data CuttingList { days: DayChoice, fish: List<FishToCut>, figures: List<Figures> }
 
 export query list(_: Staff, db: State, now: Now, day: Date?) -> CuttingList {
@@ -32,25 +33,25 @@ pub fn fish_to_cut(db: State, day: Date) -> List<FishToCut> {
     id,
     name: fish.name,
     price: fish.price(),
-    lines: if fish.price() is some(price) { lines_of(db, id, price) } else { [] },
+    pieces: if fish.price() is some(price) { pieces_of(db, id, price) } else { [] },
   })
 }
 
 // The heaviest come first, so that they're cut while the fish is still whole.
-fn lines_of(db: State, fish_id: Int, price: Price) -> List<Line> {
-  var lines = List<Line>()
+fn pieces_of(db: State, fish_id: Int, price: Price) -> List<PieceOnList> {
+  var pieces = List<PieceOnList>()
   for ((_, customer_id), cut) in db.cuts.all().under(fish_id).to_list() {
     (customer, ticket) = (account.name_of(db, customer_id), tickets.number(db, customer_id))
-    lines.push(Line { fish_id, customer_id, customer, ticket, portion: Portion(cut, price) })
+    pieces.push(PieceOnList { fish_id, customer_id, customer, ticket, piece: Piece(cut, price) })
   }
 
-  lines.sorted_by(line => (-line.portion.ounces, unicode.name_key(line.customer)))
+  pieces.sorted_by(it => (-it.piece.ounces, unicode.name_key(it.customer)))
 }
 
-// A line as the fishmonger saw it, without what can change harmlessly.
-pub data Piece { fish_id: Int, customer_id: Text, ounces: Ounces, stage: Stage }
+// What a fishmonger's screen showed of a piece, without what can change harmlessly.
+pub data SeenPiece { fish_id: Int, customer_id: Text, ounces: Ounces, stage: Stage }
 
-export mutation set_wrapped(_: Staff, edit db: State, seen: Seen<Piece>, is_wrapped: Bool) {
+export mutation set_wrapped(_: Staff, edit db: State, seen: Seen<SeenPiece>, is_wrapped: Bool) {
   cut = unchanged_cut(db, seen)
   if cut.pickup is not :due {
     fail calls.invalid("That piece is no longer waiting to be cut.")
@@ -65,7 +66,7 @@ export mutation set_ran_out(
   _: Staff,
   edit db: State,
   edit tx: Tx,
-  seen: Seen<Piece>,
+  seen: Seen<SeenPiece>,
   ran_out: Bool,
   expects_undo: Bool = false,
 ) {
@@ -90,9 +91,9 @@ export mutation set_ran_out(
   order_mail.tell(edit db.held_mail, edit tx, seen.value.customer_id, day)
 }
 
-fn unchanged_cut(db: State, seen: Seen<Piece>) -> Cut {
+fn unchanged_cut(db: State, seen: Seen<SeenPiece>) -> Cut {
   cut = db.cuts.get((seen.value.fish_id, seen.value.customer_id))
     else fail calls.not_found("That isn’t on the cutting list.")
-  seen.check_unchanged(Piece { ..seen.value, ounces: cut.ounces, stage: stage_of(cut) })
+  seen.check_unchanged(SeenPiece { ..seen.value, ounces: cut.ounces, stage: stage_of(cut) })
   cut
 }

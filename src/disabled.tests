@@ -11,7 +11,7 @@ import ./helpers/fishmongers {
 import ./helpers/markets { BusyMarket, friday_market }
 import ./helpers/pages { stats }
 import ./main { play }
-import ./outcomes { Stage }
+import ./pieces { Stage }
 
 with scenarios, test_tabs
 

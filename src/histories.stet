@@ -3,7 +3,7 @@ import time { Date }
 import server/backend { Now, Staff }
 import ../share/amounts { Usd }
 import ./calendar
-import ./outcomes { Portion }
+import ./pieces { Piece }
 import ./state { Cuts, Fish, FishTable, State }
 
 // `missed` is how many of their pieces are still waiting from days that are over, and `to_pay` is
@@ -46,27 +46,27 @@ fn tally(fish: FishTable, cuts: Cuts, today: Date) -> Map<Text, History> {
     for row in cuts.all().under(fish_id) {
       invariant every id: Text {
         if cuts.row((fish_id, id)) is some(cut) and not _rest.rows_left().has((fish_id, id)) {
-          of(found, id) == of(before, id).with_piece(Portion(cut, price), listed.day, today)
+          of(found, id) == of(before, id).with_piece(Piece(cut, price), listed.day, today)
         } else {
           of(found, id) == of(before, id)
         }
       }
 
       edit history = found.get_or_insert(row.key().1, History {})
-      history = history.with_piece(Portion(row.value(), price), listed.day, today)
+      history = history.with_piece(Piece(row.value(), price), listed.day, today)
     }
   }
 
   found
 }
 
-fn History.with_piece(self, portion: Portion, day: Date, today: Date) -> History {
-  is_missed = day < today and portion.is_waiting()
+fn History.with_piece(self, piece: Piece, day: Date, today: Date) -> History {
+  is_missed = day < today and piece.is_waiting()
   History {
     orders: @orders + 1,
     latest: max(@latest else day, day),
     missed: if is_missed { @missed + 1 } else { @missed },
-    to_pay: if is_missed { @to_pay + portion.cost } else { @to_pay },
+    to_pay: if is_missed { @to_pay + piece.cost } else { @to_pay },
   }
 }
 

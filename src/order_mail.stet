@@ -13,7 +13,8 @@ import ./call_offs
 import ./catches
 import ./mail_settings { Mailer }
 import ./offers { Offer }
-import ./outcomes { Bill, Outcome, Portion, outcome_of }
+import ./outcomes { Outcome, outcome_of }
+import ./pieces { Bill, Piece }
 import ./state { Fish, HeldMail, MailKey, State, database }
 import ./tickets
 
@@ -85,7 +86,7 @@ fn send(mailer: Mailer, site_url: Href, notice: Notice) {
 
 fn summary(db: State, notice: Notice, now: Moment) -> Text {
   today = calendar.today(db.stall, now)
-  var text = "", portions = List<Portion>()
+  var text = "", pieces = List<Piece>()
   ordered = access.order_keys(db, notice.customer_id)
   for key in ordered {
     fish = db.fish.get(key.0) else panic("a fish is never removed")
@@ -93,13 +94,13 @@ fn summary(db: State, notice: Notice, now: Moment) -> Text {
     outcome =
       outcome_of(fish, db.cuts.get(key), catches.short_by(db.shorts, db.cuts, key) > 0, today)
     text += "{fish.name}: {describe(outcome)}.\n"
-    if outcome is :filled(portion) { portions.push(portion) }
+    if outcome is :filled(piece) { pieces.push(piece) }
     if offers.offer_for(db, key, today) is some(offer) {
       text += "  {describe_offer(fish, offer)}\n"
     }
   }
 
-  to_pay = Bill(portions).to_pay
+  to_pay = Bill(pieces).to_pay
   "{text}\nTo pay at {db.stall.name}: {dollars(to_pay)}\nYour ticket: {tickets.number(db, notice.customer_id)}\n"
 }
 
@@ -109,11 +110,11 @@ fn describe(outcome: Outcome) -> Text {
     :not_landed => "it didn't come in"
     :dropped(_) => "dropped, since it was posted over your limit"
     :sold_out => "sold out before your turn"
-    :filled(portion) => {
-      piece = "{weight(portion.ounces)} at {per_pound(portion.price)}, {dollars(portion.cost)}"
-      match portion.stage {
-        :to_cut | :wrapped => piece
-        :collected => "{piece}, already paid"
+    :filled(piece) => {
+      sold = "{weight(piece.ounces)} at {per_pound(piece.price)}, {dollars(piece.cost)}"
+      match piece.stage {
+        :to_cut | :wrapped => sold
+        :collected => "{sold}, already paid"
         :ran_out => "sorry, we ran out"
       }
     }

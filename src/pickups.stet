@@ -8,10 +8,11 @@ import ./calendar
 import ./cutting
 import ./market_days { DayChoice }
 import ./order_mail
-import ./outcomes { Bill, Portion }
+import ./pieces { Bill, Piece }
 import ./state { Cut, Cuts, FishTable, OrderKey, Payment, Stall, State }
 
-pub data Item { key fish_id: Int, name: Text, portion: Portion }
+// A piece at the counter, and which fish it's of.
+pub data PieceInBag { key fish_id: Int, name: Text, piece: Piece }
 
 // All of one customer's fish for one day.
 pub data Bag {
@@ -19,7 +20,7 @@ pub data Bag {
   customer_id: Text,
   customer: Text,
   ticket: Text,
-  items: List<Item> = [],
+  pieces: List<PieceInBag> = [],
   to_pay: Usd = 0,
   paid: Usd = 0,
   is_waiting: Bool = false,
@@ -27,14 +28,14 @@ pub data Bag {
 
 pub Bag is fields.Fields
 
-fn Bag.keys(self) -> List<OrderKey> { @items.map(item => (item.fish_id, @customer_id)) }
+fn Bag.keys(self) -> List<OrderKey> { @pieces.map(it => (it.fish_id, @customer_id)) }
 
 // The fish and the weight of each piece that's waiting, whether or not it's been cut.
 fn Bag.waiting(self) -> List<(Int, Ounces)> {
-  @items.filter(item => item.portion.is_waiting()).map(item => (item.fish_id, item.portion.ounces))
+  @pieces.filter(it => it.piece.is_waiting()).map(it => (it.fish_id, it.piece.ounces))
 }
 
-fn Bag.collected(self) -> List<Item> { @items.filter(item => item.portion.stage is :collected) }
+fn Bag.collected(self) -> List<PieceInBag> { @pieces.filter(it => it.piece.stage is :collected) }
 
 // `undoable` has the ids of the customers whose latest payment can be undone.
 pub data Counter { days: DayChoice, bags: List<Bag>, undoable: Set<Text> }
@@ -51,16 +52,16 @@ export query list(_: Staff, db: State, now: Now, day: Date?) -> Counter {
 fn bags_by_customer(db: State, day: Date) -> Map<Text, Bag> {
   var bags = Map<Text, Bag>()
   for fish in cutting.fish_to_cut(db, day) {
-    for line in fish.lines {
-      cutting.Line { fish_id, customer_id, customer, ticket, portion } = line
+    for on_list in fish.pieces {
+      cutting.PieceOnList { fish_id, customer_id, customer, ticket, piece } = on_list
       edit bag = bags.get_or_insert(customer_id, Bag { day, customer_id, customer, ticket })
-      bag.items.push(Item { fish_id, name: fish.name, portion })
-      if portion.is_waiting() { bag.is_waiting = true }
+      bag.pieces.push(PieceInBag { fish_id, name: fish.name, piece })
+      if piece.is_waiting() { bag.is_waiting = true }
     }
   }
 
   for _, edit bag in bags {
-    bill = Bill(bag.items.map(item => item.portion))
+    bill = Bill(bag.pieces.map(it => it.piece))
     bag.to_pay = bill.to_pay
     bag.paid = bill.paid
   }
@@ -84,7 +85,7 @@ fn check_same_sale(shown: Bag, bag: Bag) {
   (was, now) = (shown.waiting(), bag.waiting())
   if now == was and bag.to_pay == shown.to_pay { return }
 
-  paid_for = bag.collected().map(item => item.fish_id)
+  paid_for = bag.collected().map(it => it.fish_id)
   if not was.is_empty() and was.all(piece => paid_for.has(piece.0)) {
     fail changed("{bag.customer} has already paid, so this payment wasn’t recorded.")
   }

@@ -4,7 +4,7 @@ import server/backend { Now, User }
 import ../share/amounts { Usd }
 import ./calendar
 import ./orders { OwnOrder }
-import ./outcomes { Bill }
+import ./pieces { Bill }
 import ./state { State }
 import ./tickets
 
@@ -37,7 +37,7 @@ fn one_for_each_day(own_orders: [OwnOrder]) -> List<Receipt> {
 }
 
 fn Receipt.new(day: Date, own_orders: [OwnOrder]) -> Receipt {
-  Bill { to_pay, paid } = Bill(own_orders.filter_map(own => own.outcome.portion()))
+  Bill { to_pay, paid } = Bill(own_orders.filter_map(own => own.outcome.piece()))
   undecided = own_orders.filter(own => own.outcome is :waiting).sum(own => own.order.ceiling())
   Receipt { day, orders: own_orders, to_pay, paid, undecided }
 }

@@ -69,7 +69,7 @@ test "whoever got less than the price that's shown would give them is told why" 
     if shown != first { lower_price(flo, cod, prices[shown]) }
     wait_days(each(0, 1))
 
-    got = ann.send(Server.orders.mine())[0].outcome.portion()?.ounces
+    got = ann.send(Server.orders.mine())[0].outcome.piece()?.ounces
     is_told = ann.open_tab("/orders").has_text(css(".receipt"), "price was higher")
     expect is_told == (got != order.ounces_at(prices[shown]))
   })

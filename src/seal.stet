@@ -224,7 +224,7 @@ pub fn cutting_ignores_orders(
   worlds: Worlds,
   staff: Staff,
   start: Tx,
-  piece: Seen<cutting.Piece>,
+  piece: Seen<cutting.SeenPiece>,
   is_set: Bool,
   expects_undo: Bool,
 ) -> ProofOnly<Bool> fails nothing {

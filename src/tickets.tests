@@ -39,9 +39,9 @@ test "400 customers have 400 tickets, each the same everywhere and after a resta
     post_price(flo, cod, 18.00)
     restart()
     wait(10m)
-    (lines, bags) =
-      (flo.send(Server.cutting.list(none)).fish[0].lines, flo.send(Server.pickups.list(none)).bags)
-    expect lines.size == 400 and lines.all(line => tickets.get(line.customer) == line.ticket)
+    (pieces, bags) =
+      (flo.send(Server.cutting.list(none)).fish[0].pieces, flo.send(Server.pickups.list(none)).bags)
+    expect pieces.size == 400 and pieces.all(it => tickets.get(it.customer) == it.ticket)
     expect bags.size == 400 and bags.all(bag => tickets.get(bag.customer) == bag.ticket)
     for name, ticket in tickets {
       expect ticket_of(customers[name]) == ticket

@@ -4,7 +4,7 @@ import locale
 import time { Date }
 import ../../share/amounts { Catch, dollars, per_pound, weight }
 import ../../src/catches { Figures }
-import ../../src/cutting { FishToCut, Line }
+import ../../src/cutting { FishToCut, PieceOnList }
 import ../../src/people
 import ./cutting_table { CuttingTable }
 import ./day_header { DayHeader }
@@ -16,18 +16,18 @@ import ./shell { Shell }
 view CuttingScreen(day: Date? = none) at "/cutting" in Shell {
   live list = await Server.cutting.list(day)
   live disabled = await Server.people.disabled_ids()
-  live lines = @list.fish.flat_map(fish => fish.lines)
+  live pieces = @list.fish.flat_map(fish => fish.pieces)
   live sealed = @list.fish.filter(fish => fish.price is none).map(fish => fish.name)
 
   <DayHeader title="Cutting list" path="cutting" days={@list.days}>
     <button on.click={printing.print()}><Icon name={icons.printer}/>"Print"</button>
   </DayHeader>
-  if @lines.is_empty() {
+  if @pieces.is_empty() {
     <Empty icon={icons.slice} title="Nothing to cut">
       "Orders that stand are listed here as you post each price."
     </Empty>
   } else {
-    <Progress lines={being_filled(@lines)}/>
+    <Progress pieces={being_filled(@pieces)}/>
   }
   if not @sealed.is_empty() {
     <p class="sealed">
@@ -45,31 +45,31 @@ view CuttingScreen(day: Date? = none) at "/cutting" in Shell {
   }
 }
 
-fn being_filled(lines: [Line]) -> List<Line> {
-  lines.filter(line => line.portion.stage is not :ran_out)
+fn being_filled(pieces: [PieceOnList]) -> List<PieceOnList> {
+  pieces.filter(it => it.piece.stage is not :ran_out)
 }
 
-fn total_weight(lines: [Line]) -> Text { weight(lines.sum(line => line.portion.ounces)) }
+fn total_weight(pieces: [PieceOnList]) -> Text { weight(pieces.sum(it => it.piece.ounces)) }
 
-view Progress(lines: [Line]) {
-  left = lines.filter(line => line.portion.stage is :to_cut)
+view Progress(pieces: [PieceOnList]) {
+  left = pieces.filter(it => it.piece.stage is :to_cut)
 
   <dl class="stats">
     <Stat label="Left to cut" value={total_weight(left)}/>
-    <Stat label="Pieces done" value="{lines.size - left.size} of {lines.size}"/>
-    <Stat label="Worth" value={dollars(lines.sum(line => line.portion.cost))}/>
+    <Stat label="Pieces done" value="{pieces.size - left.size} of {pieces.size}"/>
+    <Stat label="Worth" value={dollars(pieces.sum(it => it.piece.cost))}/>
   </dl>
 }
 
 view FishSection(fish: FishToCut, figures: Figures?, disabled: Set<Text>, is_market_day: Bool) {
   price = fish.price else return
-  filled = being_filled(fish.lines)
+  filled = being_filled(fish.pieces)
 
   <section>
     <header>
       <h2 class="any-length">{fish.name}</h2>
       <p class="fish-total muted">
-        if fish.lines.is_empty() {
+        if fish.pieces.is_empty() {
           "Nothing to cut, at {per_pound(price)}"
         } else {
           "{total_weight(filled)} in {filled.size.with_noun("piece", "pieces")}, at {per_pound(price)}"
@@ -80,7 +80,7 @@ view FishSection(fish: FishToCut, figures: Figures?, disabled: Set<Text>, is_mar
       if figures is some(shown) { <span class="catch">{describe_catch(shown)}</span> }
       if is_market_day { <CatchButton fish={fish} saved={figures?.catch_ounces}/> }
     </div>
-    if not fish.lines.is_empty() {
+    if not fish.pieces.is_empty() {
       <CuttingTable fish={fish} disabled={disabled} is_market_day={is_market_day}/>
     }
   </section>

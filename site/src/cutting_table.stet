@@ -3,34 +3,34 @@ import calls
 import extra/data_table
 import widgets/dialog
 import ../../share/amounts { dollars, weight }
-import ../../src/cutting { FishToCut, Line, Piece }
+import ../../src/cutting { FishToCut, PieceOnList, SeenPiece }
 import ./parts { Customer }
 import ./printing { PrintableTable }
 
 pub view CuttingTable(fish: FishToCut, disabled: Set<Text>, is_market_day: Bool) {
   live columns = [
     data_table.column("customer", "For", sortable: false, cell_class: "wrap"),
-    data_table.column("portion.ounces", "Weight", sortable: false, width: 140),
-    data_table.column("portion.cost", "Cost", sortable: false, width: 140),
+    data_table.column("piece.ounces", "Weight", sortable: false, width: 140),
+    data_table.column("piece.cost", "Cost", sortable: false, width: 140),
     data_table.actions_column("Progress", width: 240),
   ]
-  live table = data_table.table(fish.lines, line => line.customer_id, @columns, is_paged: false)
+  live table = data_table.table(fish.pieces, it => it.customer_id, @columns, is_paged: false)
 
   <PrintableTable table={@table} label={fish.name}>
-    view cell(line, field) {
+    view cell(row, field) {
       match field {
         "customer" => <Customer
-          name={line.customer}
-          ticket={line.ticket}
-          is_disabled={disabled.has(line.customer_id)}
+          name={row.customer}
+          ticket={row.ticket}
+          is_disabled={disabled.has(row.customer_id)}
         />
-        "portion.ounces" => <b class="weight" class.done={line.portion.stage is not :to_cut}>
-          {weight(line.portion.ounces)}
+        "piece.ounces" => <b class="weight" class.done={row.piece.stage is not :to_cut}>
+          {weight(row.piece.ounces)}
         </b>
-        "portion.cost" => <span class="cost">{dollars(line.portion.cost)}</span>
+        "piece.cost" => <span class="cost">{dollars(row.piece.cost)}</span>
         else => <PieceButtons
-          line={line}
-          label="{fish.name} for {line.customer}"
+          row={row}
+          label="{fish.name} for {row.customer}"
           is_market_day={is_market_day}
         />
       }
@@ -38,12 +38,12 @@ pub view CuttingTable(fish: FishToCut, disabled: Set<Text>, is_market_day: Bool)
   </PrintableTable>
 }
 
-view PieceButtons(line: Line, label: Str, is_market_day: Bool) {
-  live decision = calls.deciding_on(Piece {
-    fish_id: line.fish_id,
-    customer_id: line.customer_id,
-    ounces: line.portion.ounces,
-    stage: line.portion.stage,
+view PieceButtons(row: PieceOnList, label: Str, is_market_day: Bool) {
+  live decision = calls.deciding_on(SeenPiece {
+    fish_id: row.fish_id,
+    customer_id: row.customer_id,
+    ounces: row.piece.ounces,
+    stage: row.piece.stage,
   })
 
   fn run_out() {
@@ -63,7 +63,7 @@ view PieceButtons(line: Line, label: Str, is_market_day: Bool) {
 
   // A badge takes the place of Mark cut, so that a double tap doesn't land on Undo.
   <div class="row-buttons">
-    match line.portion.stage {
+    match row.piece.stage {
       :to_cut => {
         <button class="ghost" aria-label="Ran out of {label}" on.click={await run_out()}>
           "Ran out"

@@ -35,9 +35,9 @@ fn badge(own: OwnOrder) -> (Literal, Literal) {
     :not_landed => ("Not landed", "")
     :dropped(_) => ("Dropped", "danger")
     :sold_out => ("Sold out before your turn", "danger")
-    :filled(portion) => match portion.stage {
+    :filled(piece) => match piece.stage {
       :to_cut if is_part_filled(own) => ("Part filled", "warning")
-      :to_cut if portion.ounces < own.order.ounces => ("Shrunk", "warning")
+      :to_cut if piece.ounces < own.order.ounces => ("Shrunk", "warning")
       :to_cut => ("Stands", "success")
       :wrapped => ("Ready", "success")
       :collected => ("Collected", "")
@@ -50,8 +50,8 @@ fn headline(own: OwnOrder) -> Text {
   match own.outcome {
     :waiting => "{weight(own.order.ounces)}, up to {per_pound(own.order.limit)}"
     :not_landed | :dropped(_) | :sold_out => "Nothing to pay"
-    :filled(portion) if portion.stage is :ran_out => "Nothing to pay"
-    :filled(portion) => "{weight(portion.ounces)} for {dollars(portion.cost)}"
+    :filled(piece) if piece.stage is :ran_out => "Nothing to pay"
+    :filled(piece) => "{weight(piece.ounces)} for {dollars(piece.cost)}"
   }
 }
 
@@ -76,13 +76,13 @@ fn was_settled_higher(own: OwnOrder) -> Bool {
   match own.outcome {
     :waiting | :not_landed | :sold_out => false
     :dropped(price) => own.order.ounces_at(price) is not none
-    :filled(portion) => own.order.ounces_at(portion.price) != portion.ounces
+    :filled(piece) => own.order.ounces_at(piece.price) != piece.ounces
   }
 }
 
 // An older release didn't record that an offer was cut down. It must have been if the order is
 // still short, or if no price would give that weight.
 fn is_part_filled(own: OwnOrder) -> Bool {
-  :filled(portion) = own.outcome else return false
-  own.took_what_was_left or own.is_short or not own.order.can_come_to(portion.ounces)
+  :filled(piece) = own.outcome else return false
+  own.took_what_was_left or own.is_short or not own.order.can_come_to(piece.ounces)
 }

@@ -59,7 +59,7 @@ view ReceiptCard(receipt: Receipt, ticket: Str) {
 
 fn heading(own: OwnOrder) -> Text {
   match own.outcome {
-    :filled(portion) => "{own.fish_name} at {per_pound(portion.price)}"
+    :filled(piece) => "{own.fish_name} at {per_pound(piece.price)}"
     :dropped(price) => "{own.fish_name} at {per_pound(price)}"
     :waiting | :not_landed | :sold_out => own.fish_name
   }

@@ -6,7 +6,8 @@ import extra/data_table
 import widgets/dialog
 import ../../share/amounts { dollars, weight }
 import ../../src/people
-import ../../src/pickups { Bag, Item }
+import ../../src/pickups { Bag }
+import ../../src/pieces { Piece }
 import ./day_header { DayHeader }
 import ./parts { Customer, Empty, Stat }
 import ./printing { PrintableTable }
@@ -93,7 +94,7 @@ view BagTable(bags: List<Bag>, undoable: Set<Text>, disabled: Set<Text>, on.hand
           is_disabled={disabled.has(bag.customer_id)}
         />
         "fish" => <ul class="bag">
-          for item in bag.items { <ItemLine item={item}/> }
+          for it in bag.pieces { <BaggedPiece fish_name={it.name} piece={it.piece}/> }
         </ul>
         "to_pay" => {
           if bag.is_waiting { <b class="to-pay">{dollars(bag.to_pay)}</b> }
@@ -109,12 +110,12 @@ view BagTable(bags: List<Bag>, undoable: Set<Text>, disabled: Set<Text>, on.hand
   </PrintableTable>
 }
 
-fn has_collected(bag: Bag) -> Bool { bag.items.any(item => item.portion.stage is :collected) }
+fn has_collected(bag: Bag) -> Bool { bag.pieces.any(it => it.piece.stage is :collected) }
 
-view ItemLine(item: Item) {
+view BaggedPiece(fish_name: Str, piece: Piece) {
   <li>
-    <span class="what any-length">"{weight(item.portion.ounces)} {item.name}"</span>
-    match item.portion.stage {
+    <span class="what any-length">"{weight(piece.ounces)} {fish_name}"</span>
+    match piece.stage {
       :to_cut => <small class="warning">"not cut yet"</small>
       :wrapped => <small class="success">"ready"</small>
       :collected => <small class="muted">"collected"</small>

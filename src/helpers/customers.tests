@@ -45,7 +45,7 @@ pub fn orders_of(customer: TestClient) -> List<Order> {
 // What has become of each of the customer's orders, in a few words.
 pub fn settled(customer: TestClient) -> List<Text> {
   customer.send(Server.orders.mine()).map(own => match own.outcome {
-    :filled(portion) => "{portion.ounces} oz for {portion.cost}"
+    :filled(piece) => "{piece.ounces} oz for {piece.cost}"
     :waiting => "waiting"
     :not_landed => "not landed"
     :dropped(_) => "dropped"

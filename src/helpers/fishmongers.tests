@@ -4,7 +4,7 @@ import time { Date }
 import server/scenarios { TestClient }
 import ../../share/amounts { Catch, Price }
 import ../../share/catch_form { CatchForm }
-import ../cutting { Piece }
+import ../cutting { SeenPiece }
 import ../histories { History }
 import ../listing
 import ../people
@@ -35,11 +35,11 @@ pub fn changing_catch(fish_id: Int, was: Catch?, now: Catch?) -> ExportCall<Catc
 
 // ## The cutting list
 
-pub fn piece_for(flo: TestClient, fish_id: Int, customer: Str) -> Seen<Piece> {
-  lines = flo.send(Server.cutting.list(none)).fish.flat_map(fish => fish.lines)
-  cutting.Line { customer_id, portion, .. } =
-    lines.first_where(it => it.fish_id == fish_id and it.customer == customer) else never
-  Seen.of(Piece { fish_id, customer_id, ounces: portion.ounces, stage: portion.stage })
+pub fn piece_for(flo: TestClient, fish_id: Int, customer: Str) -> Seen<SeenPiece> {
+  pieces = flo.send(Server.cutting.list(none)).fish.flat_map(fish => fish.pieces)
+  cutting.PieceOnList { customer_id, piece, .. } =
+    pieces.first_where(it => it.fish_id == fish_id and it.customer == customer) else never
+  Seen.of(SeenPiece { fish_id, customer_id, ounces: piece.ounces, stage: piece.stage })
 }
 
 pub fn mark_cut(flo: TestClient, fish_id: Int, customer: Str, is_cut: Bool = true) {

@@ -13,12 +13,12 @@ import ./steps { Kind, Step, Who, market_days }
 pub fn check_lists(driver: Driver, model: Model, who: Who, day: Int) {
   rows = model.rows_of(who, day)
   totals = (model.to_pay(who, day), rows.sum(row => row.paid?.1 else 0))
-  pieces = rows.filter(row => row.ounces > 0).map(row => (row.ounces, row.stage()))
+  expected = rows.filter(row => row.ounces > 0).map(row => (row.ounces, row.stage()))
 
   bag = driver.bag(who, day)
-  portions = bag.items.map(item => item.portion)
+  pieces = bag.pieces.map(it => it.piece)
   expect (bag.to_pay.units, bag.paid.units) == totals
-  expect portions.map(portion => (Int(portion.ounces), portion.stage)) == pieces
+  expect pieces.map(piece => (Int(piece.ounces), piece.stage)) == expected
 
   undoable = driver.flo.send(Server.pickups.list(market_days[day])).undoable
   expect undoable.has(bag.customer_id) == (model.visit_to_undo(who, day) is not none)
@@ -26,15 +26,15 @@ pub fn check_lists(driver: Driver, model: Model, who: Who, day: Int) {
   list = driver.flo.send(Server.cutting.list(market_days[day]))
   expect list.figures
     == rows.filter_map(row => model.figures(row.kind, driver.fish_ids[Int(row.kind)]))
-  lines = list.fish.flat_map(fish => fish.lines)
-  expect lines.filter(line => line.customer == who.name).map(line => line.portion) == portions
+  on_list = list.fish.flat_map(fish => fish.pieces)
+  expect on_list.filter(it => it.customer == who.name).map(it => it.piece) == pieces
 
   mine = driver.customers[Int(who)].send(Server.receipts.mine())
   (all, empty) = (mine.upcoming + mine.past, receipts.Receipt { day: market_days[day] })
   receipt = all.first_where(it => it.day == empty.day) else empty
   ordered = rows.filter(row => row.order is not none)
   expect (receipt.to_pay.units, receipt.paid.units) == totals
-  expect receipt.orders.filter_map(own => own.outcome.portion()) == portions
+  expect receipt.orders.filter_map(own => own.outcome.piece()) == pieces
   expect receipt.orders.map(own => own.order) == ordered.filter_map(row => row.order)
   expect receipt.orders.map(own => own.offer.map(it => Int(it.ounces)))
     == ordered.map(row => model.offer(row))
@@ -58,8 +58,7 @@ fn check_history(driver: Driver, model: Model, who: Who) {
   // What they've missed is what the counter would ask them for.
   bags = List.filled_by(min(model.today, market_days.size), day => driver.bag(who, day))
   expect (history?.to_pay else 0) == bags.sum(bag => bag.to_pay)
-  expect (history?.missed else 0)
-    == bags.sum(bag => bag.items.count(item => item.portion.is_waiting()))
+  expect (history?.missed else 0) == bags.sum(bag => bag.pieces.count(it => it.piece.is_waiting()))
 }
 
 fn check_mail(since: Checkpoint, model: Model, who: Who, expected_day: Int?) {

@@ -4,7 +4,7 @@ import server/scenarios { TestClient, wait }
 import ../../share/amounts { Ounces, Usd }
 import ../../share/catch_form { CatchForm }
 import ../../share/order_form { OrderForm }
-import ../cutting { Piece }
+import ../cutting { SeenPiece }
 import ../helpers/accounts { fishmonger, id_of, joined, signed_in }
 import ../helpers/days { wait_days }
 import ../helpers/fishmongers { changing_catch, list_fish }
@@ -43,9 +43,14 @@ pub fn Driver.bag(self, who: Who, day: Int) -> Bag {
   copy (bags.first_where(bag => bag.customer == who.name) else empty)
 }
 
-fn Driver.piece(self, row: Row) -> Seen<Piece> {
+fn Driver.piece(self, row: Row) -> Seen<SeenPiece> {
   (fish_id, customer_id) = (@fish_ids[Int(row.kind)], @customer_ids[Int(row.who)])
-  Seen.of(Piece { fish_id, customer_id, ounces: Ounces.of(row.ounces) else 1, stage: row.stage() })
+  Seen.of(SeenPiece {
+    fish_id,
+    customer_id,
+    ounces: Ounces.of(row.ounces) else 1,
+    stage: row.stage(),
+  })
 }
 
 // Sends the step even if a screen wouldn't offer it, with what the model says a screen would show.

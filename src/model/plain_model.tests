@@ -4,7 +4,7 @@ import ../../share/amounts { Catch, Usd }
 import ../../share/terms { Order }
 import ../catches { Figures }
 import ../histories { History }
-import ../outcomes { Stage }
+import ../pieces { Stage }
 import ./steps { Kind, Step, Who, market_days }
 
 // Prices are in cents a pound.
