@@ -3,7 +3,7 @@ import calls
 import time { Date }
 import ../share/amounts { Catch, max_catch_pounds, ounces_per_pound, weight }
 import ../share/catch_form { CatchForm }
-import ./state { Cuts, OrderKey, Shorts, State }
+import ./state { Pieces, OrderKey, Shorts, State }
 
 // Returns none if the form is blank.
 pub fn read_form(form: CatchForm) -> Catch? {
@@ -23,16 +23,16 @@ pub fn read_form(form: CatchForm) -> Catch? {
 }
 
 // A proof can follow a sum over the whole table through each change to it.
-pub spec fn total(cuts: Cuts, fish_id: Int) -> Int {
-  cuts.entries().sum(row => if row.0.0 == fish_id { row.1.ounces } else { 0 })
+pub spec fn total(pieces: Pieces, fish_id: Int) -> Int {
+  pieces.entries().sum(row => if row.0.0 == fish_id { row.1.ounces } else { 0 })
 }
 
 // This includes those that are collected or ran out.
-pub fn weight_of_pieces(cuts: Cuts, fish_id: Int) -> Int {
-  claim result == total(cuts, fish_id)
+pub fn weight_of_pieces(pieces: Pieces, fish_id: Int) -> Int {
+  claim result == total(pieces, fish_id)
 
-  rows = cuts.all().under(fish_id).to_list()
-  spec of_this_fish = cuts.entries().filter(row => row.0.0 == fish_id)
+  rows = pieces.all().under(fish_id).to_list()
+  spec of_this_fish = pieces.entries().filter(row => row.0.0 == fish_id)
   prove rows.strictly_sorted((a, b) => a.0 < b.0)
   prove of_this_fish.strictly_sorted((a, b) => a.0 < b.0)
   proof same_members_sorted(rows, of_this_fish, (a, b) => a.0 < b.0)
@@ -41,18 +41,18 @@ pub fn weight_of_pieces(cuts: Cuts, fish_id: Int) -> Int {
 
 // Returns none if there's enough for everyone.
 pub fn left(db: State, fish_id: Int) -> Int? {
-  (try db.fish.get(fish_id)?.catch_ounces) - weight_of_pieces(db.cuts, fish_id)
+  (try db.fish.get(fish_id)?.catch_ounces) - weight_of_pieces(db.pieces, fish_id)
 }
 
 // What the order stood to get at the first price, less its piece, if that's more than nothing.
-pub fn short_by(shorts: Shorts, cuts: Cuts, key: OrderKey) -> Int {
+pub fn short_by(shorts: Shorts, pieces: Pieces, key: OrderKey) -> Int {
   stood_to_get = shorts.get(key) else return 0
-  max(stood_to_get - (cuts.get(key)?.ounces else 0), 0)
+  max(stood_to_get - (pieces.get(key)?.ounces else 0), 0)
 }
 
 // How many of the fish's orders are short, and by how many ounces in all.
-pub fn shortfall(shorts: Shorts, cuts: Cuts, fish_id: Int) -> (Int, Int) {
-  gaps = shorts.keys_in(:under(fish_id)).map(key => short_by(shorts, cuts, key))
+pub fn shortfall(shorts: Shorts, pieces: Pieces, fish_id: Int) -> (Int, Int) {
+  gaps = shorts.keys_in(:under(fish_id)).map(key => short_by(shorts, pieces, key))
   (gaps.count(gap => gap > 0), gaps.sum())
 }
 
@@ -73,6 +73,6 @@ pub fn figures_on(db: State, day: Date) -> List<Figures> {
 
 pub fn figures_of(db: State, fish_id: Int) -> Figures? {
   catch_ounces = try db.fish.get(fish_id)?.catch_ounces
-  (short_orders, short_ounces) = shortfall(db.shorts, db.cuts, fish_id)
+  (short_orders, short_ounces) = shortfall(db.shorts, db.pieces, fish_id)
   Figures { fish_id, catch_ounces, left: try left(db, fish_id), short_orders, short_ounces }
 }

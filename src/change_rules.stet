@@ -7,7 +7,7 @@ import ./calendar
 import ./catches
 import ./queue
 import ./roles { Role }
-import ./state { Cut, OrderKey, State, kind_of }
+import ./state { SavedPiece, OrderKey, State, kind_of }
 
 fn is_by_fishmonger(tx: Tx) -> Bool { tx.role >= Role.fishmonger.rank() }
 
@@ -114,8 +114,8 @@ pub fn market_days_stay_put(before: State, after: State, tx: Tx) -> Bool {
 
 // Fish can be paid for between markets, when the zone may change.
 pub fn payment_days_stay_put(before: State, after: State, tx: Tx) -> Bool {
-  after.stall == before.stall or before.cuts.all().values().all(cut => {
-    payment = cut.payment() else return true
+  after.stall == before.stall or before.pieces.all().values().all(piece => {
+    payment = piece.payment() else return true
     tx.now < payment.at or after.stall.zone_at(payment.at) == before.stall.zone_at(payment.at)
   })
 }
@@ -160,31 +160,31 @@ fn ounces_ordered(db: State, key: OrderKey) -> Int? {
   try sealed.read(private_rows.read_as(key.1))?.ounces
 }
 
-// ## Cuts
+// ## Pieces
 
-pub fn cuts_stay_priced(before: State, after: State) -> Bool {
-  new_cuts_are_priced = after.cuts.all_changes(before.cuts, ((fish_id, _), old_cut, _) => {
-    old_cut is not none or after.fish.get(fish_id)?.price() is not none
+pub fn pieces_stay_priced(before: State, after: State) -> Bool {
+  new_pieces_are_priced = after.pieces.all_changes(before.pieces, ((fish_id, _), old_piece, _) => {
+    old_piece is not none or after.fish.get(fish_id)?.price() is not none
   })
 
   prices_stay = after.fish.all_changes(before.fish, (_, old_fish, new_fish) => {
     old_fish?.price() is none or new_fish?.price() is not none
   })
 
-  new_cuts_are_priced and prices_stay
+  new_pieces_are_priced and prices_stay
 }
 
 fn is_being_posted(before: State, after: State, fish_id: Int) -> Bool {
   before.fish.get(fish_id)?.price() is none and after.fish.get(fish_id)?.price() is not none
 }
 
-pub fn standing_orders_are_cut(before: State, after: State) -> Bool {
+pub fn standing_orders_get_pieces(before: State, after: State) -> Bool {
   after.fish.all_changes(before.fish, (fish_id, _, _) => {
     if not is_being_posted(before, after, fish_id) { return true }
     left = catches.left(after, fish_id)
     after.orders.keys_in(:under(fish_id)).all(key => {
       ounces = access.weight_at_posted_price(after, key) else return true
-      after.cuts.has(key) or (after.shorts.has(key) and left is some(spare) and ounces > spare)
+      after.pieces.has(key) or (after.shorts.has(key) and left is some(spare) and ounces > spare)
     })
   })
 }
@@ -205,11 +205,12 @@ pub fn pieces_fit_the_catch(before: State, after: State) -> Bool {
     not has_new_catch(before, after, fish_id) or fits(after, fish_id)
   })
 
-  new_catches_fit and after.cuts.all_changes(before.cuts, ((fish_id, _), old_cut, new_cut) => {
-    old_cut?.ounces == new_cut?.ounces
-      or has_new_catch(before, after, fish_id)
-      or fits(after, fish_id)
-  })
+  new_catches_fit
+    and after.pieces.all_changes(before.pieces, ((fish_id, _), old_piece, new_piece) => {
+      old_piece?.ounces == new_piece?.ounces
+        or has_new_catch(before, after, fish_id)
+        or fits(after, fish_id)
+    })
 }
 
 fn has_new_catch(before: State, after: State, fish_id: Int) -> Bool {
@@ -218,22 +219,22 @@ fn has_new_catch(before: State, after: State, fish_id: Int) -> Bool {
 
 fn fits(db: State, fish_id: Int) -> Bool { (catches.left(db, fish_id) else 0) >= 0 }
 
-// This also means that a cut is never removed, and that a fish with no price has none.
-pub fn cuts_follow_orders(before: State, after: State) -> Bool {
-  after.cuts.all_changes(before.cuts, (key, old_cut, new_cut) => {
-    cut = new_cut else return false
-    if old_cut?.ounces == cut.ounces { return true }
+// This also means that a piece is never removed, and that a fish with no price has none.
+pub fn pieces_follow_orders(before: State, after: State) -> Bool {
+  after.pieces.all_changes(before.pieces, (key, old_piece, new_piece) => {
+    piece = new_piece else return false
+    if old_piece?.ounces == piece.ounces { return true }
     whole = access.weight_at_posted_price(after, key) else return false
-    cut.ounces == whole
+    piece.ounces == whole
       or (not is_being_posted(before, after, key.0)
-        and (old_cut?.ounces else 0) + 4 <= cut.ounces < whole
+        and (old_piece?.ounces else 0) + 4 <= piece.ounces < whole
         and catches.left(after, key.0) == 0)
   })
 }
 
 // Whatever gives a piece a new weight has to record whether that's all that its order gets.
 pub fn part_fills_follow_offers(before: State, after: State) -> Bool {
-  after.cuts.all_changes(before.cuts, (key, _, _) => has_its_part_fill(before, after, key))
+  after.pieces.all_changes(before.pieces, (key, _, _) => has_its_part_fill(before, after, key))
     and after.part_fills.all_changes(
       before.part_fills,
       (key, _, _) => has_its_part_fill(before, after, key),
@@ -241,8 +242,8 @@ pub fn part_fills_follow_offers(before: State, after: State) -> Bool {
 }
 
 fn has_its_part_fill(before: State, after: State, key: OrderKey) -> Bool {
-  (recorded, ounces) = (after.part_fills.get(key), after.cuts.get(key)?.ounces)
-  if ounces == before.cuts.get(key)?.ounces or is_being_posted(before, after, key.0) {
+  (recorded, ounces) = (after.part_fills.get(key), after.pieces.get(key)?.ounces)
+  if ounces == before.pieces.get(key)?.ounces or is_being_posted(before, after, key.0) {
     return recorded == before.part_fills.get(key)
   }
 
@@ -251,57 +252,59 @@ fn has_its_part_fill(before: State, after: State, key: OrderKey) -> Bool {
 }
 
 // This shares no arithmetic with the code that settles orders, so it would catch a mistake there.
-pub fn cuts_are_within_orders(before: State, after: State) -> Bool {
-  after.cuts.all_changes(before.cuts, (key, old_cut, new_cut) => {
-    cut = new_cut else return true
-    if old_cut?.ounces == cut.ounces { return true }
+pub fn pieces_are_within_orders(before: State, after: State) -> Bool {
+  after.pieces.all_changes(before.pieces, (key, old_piece, new_piece) => {
+    piece = new_piece else return true
+    if old_piece?.ounces == piece.ounces { return true }
     price = after.fish.get(key.0)?.price() else return false
     sealed = after.orders.get(key) else return false
     order = sealed.read(private_rows.read_as(sealed.owner)) else return false
-    cut.ounces <= order.ounces and cut.ounces * price.units <= order.ounces * order.limit.units
+    piece.ounces <= order.ounces and piece.ounces * price.units <= order.ounces * order.limit.units
   })
 }
 
 pub fn weights_stay_settled(before: State, after: State, tx: Tx) -> Bool {
-  after.cuts.all_changes(before.cuts, ((fish_id, customer_id), old_cut, new_cut) => {
+  after.pieces.all_changes(before.pieces, ((fish_id, customer_id), old_piece, new_piece) => {
     was_settled = before.fish.get(fish_id)?.price() is not none
-    not was_settled or old_cut?.ounces == new_cut?.ounces or customer_id == tx.user_id
+    not was_settled or old_piece?.ounces == new_piece?.ounces or customer_id == tx.user_id
   })
 }
 
 pub fn progress_is_fishmongers(before: State, after: State, tx: Tx) -> Bool {
-  is_by_fishmonger(tx) or after.cuts.all_changes(before.cuts, (_, old_cut, new_cut) => {
-    (old_cut?.is_untouched() else true) and (new_cut?.is_untouched() else true)
+  is_by_fishmonger(tx) or after.pieces.all_changes(before.pieces, (_, old_piece, new_piece) => {
+    (old_piece?.is_untouched() else true) and (new_piece?.is_untouched() else true)
   })
 }
 
 pub fn payments_are_as_posted(before: State, after: State) -> Bool {
-  after.cuts.all_changes(before.cuts, ((fish_id, _), old_cut, new_cut) => {
-    payment = new_cut?.payment() else return true
-    old_cut?.payment() == payment
-      or (old_cut?.pickup == :due and after.fish.get(fish_id)?.price() == payment.price)
+  after.pieces.all_changes(before.pieces, ((fish_id, _), old_piece, new_piece) => {
+    payment = new_piece?.payment() else return true
+    old_piece?.payment() == payment
+      or (old_piece?.pickup == :due and after.fish.get(fish_id)?.price() == payment.price)
   })
 }
 
 // A piece that ran out costs nothing, so the money that was taken for it would leave the books.
 pub fn paid_pieces_stay_paid(before: State, after: State) -> Bool {
-  after.cuts.all_changes(before.cuts, (_, old_cut, new_cut) => {
-    was = old_cut else return true
-    was.pickup is not :paid(_) or new_cut == was or new_cut == Cut { ..was, pickup: :due }
+  after.pieces.all_changes(before.pieces, (_, old_piece, new_piece) => {
+    was = old_piece else return true
+    was.pickup is not :paid(_)
+      or new_piece == was
+      or new_piece == SavedPiece { ..was, pickup: :due }
   })
 }
 
 // With the next rule, this means that a bill that's been settled can't come back on a later day.
 pub fn old_payments_are_final(before: State, after: State, tx: Tx) -> Bool {
-  after.cuts.all_changes(before.cuts, (_, old_cut, _) => {
-    payment = old_cut?.payment() else return true
+  after.pieces.all_changes(before.pieces, (_, old_piece, _) => {
+    payment = old_piece?.payment() else return true
     calendar.is_same_day(before.stall, payment.at, tx.now)
   })
 }
 
 pub fn running_out_becomes_final(before: State, after: State, tx: Tx) -> Bool {
-  after.cuts.all_changes(before.cuts, ((fish_id, _), old_cut, _) => {
-    old_cut?.pickup != :ran_out
+  after.pieces.all_changes(before.pieces, ((fish_id, _), old_piece, _) => {
+    old_piece?.pickup != :ran_out
       or before.fish.get(fish_id)?.day == calendar.today(before.stall, tx.now)
   })
 }

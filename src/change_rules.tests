@@ -6,7 +6,7 @@ import server/saved_state
 import ../share/amounts { Catch, Ounces, Price }
 import ../share/terms { Order }
 import ./helpers/days { friday, monday, next_friday, saturday }
-import ./state { Cut, Fish, FormerZone, Payment, Place, Status, Ticket }
+import ./state { SavedPiece, Fish, FormerZone, Payment, Place, Status, Ticket }
 
 const cod = 1
 const tuna = 2
@@ -21,7 +21,7 @@ fn sample_state() -> State {
   sample.orders.insert((cod, "ann"), Private("ann", two_pounds))
   sample.fish.insert(tuna, Fish { day: friday, name: "Tuna", note: "", status: :priced(25.00) })
   sample.orders.insert((tuna, "ann"), Private("ann", two_pounds))
-  sample.cuts.insert((tuna, "ann"), Cut { ounces: 25 })
+  sample.pieces.insert((tuna, "ann"), SavedPiece { ounces: 25 })
   sample
 }
 
@@ -205,15 +205,15 @@ test "an order goes to the back just when it's new or heavier" {
   expect broken_rule_from(queued, "ann", db => db.orders.remove((cod, "ann"))) == rule
 }
 
-fn post_cod(edit db: State, price: Price, anns_cut: Cut) {
+fn post_cod(edit db: State, price: Price, anns_piece: SavedPiece) {
   set_status(edit db, cod, :priced(price))
-  db.cuts.put((cod, "ann"), anns_cut)
+  db.pieces.put((cod, "ann"), anns_piece)
 }
 
-test "every order that stands is cut" {
+test "every order that stands gets a piece" {
   expect broken_rule("flo", db => set_status(edit db, cod, :priced(999.00))) is none
   expect broken_rule("flo", db => set_status(edit db, cod, :priced(25.00)))
-    == "every order that stands is cut, unless it doesn't fit"
+    == "every order that stands gets a piece, unless it doesn't fit"
 }
 
 fn set_catch(edit db: State, id: Int, catch_ounces: Catch?) {
@@ -228,7 +228,7 @@ fn leave_ann_short(edit db: State, catch_ounces: Catch?, stood_to_get: Ounces? =
 }
 
 test "an order is only left short if it doesn't fit, and is then recorded" {
-  rule = "every order that stands is cut, unless it doesn't fit"
+  rule = "every order that stands gets a piece, unless it doesn't fit"
   expect broken_rule("flo", db => leave_ann_short(edit db, 24)) is none
   expect broken_rule("flo", db => leave_ann_short(edit db, each(25, none))) == rule
   expect broken_rule("flo", db => leave_ann_short(edit db, 24, none)) == rule
@@ -261,7 +261,7 @@ fn with_cheaper_tuna(catch_ounces: Catch) -> State {
 
 fn take_tuna(catch_ounces: Catch, ounces: Ounces) -> Text? {
   broken_rule_from(with_cheaper_tuna(catch_ounces), "ann", db => {
-    db.cuts.put((tuna, "ann"), Cut { ounces })
+    db.pieces.put((tuna, "ann"), SavedPiece { ounces })
     if ounces < 32 { db.part_fills.put((tuna, "ann"), 32) }
   })
 }
@@ -272,86 +272,90 @@ test "a fish's pieces never weigh more than its catch" {
   expect broken_rule("flo", db => set_catch(edit db, tuna, 24)) == rule
 
   var ran_out = sample_state()
-  ran_out.cuts.put((tuna, "ann"), Cut { ounces: 25, pickup: :ran_out })
+  ran_out.pieces.put((tuna, "ann"), SavedPiece { ounces: 25, pickup: :ran_out })
   expect broken_rule_from(ran_out, "flo", db => set_catch(edit db, tuna, 24)) == rule
 }
 
 test "a piece is recorded as part filled just when its last offer was cut down" {
   rule = "a piece is part filled just when its last offer was cut down"
   key = (tuna, Text("ann"))
-  expect broken_rule_from(with_cheaper_tuna(29), "ann", db => db.cuts.put(key, Cut { ounces: 29 }))
-    == rule
+  expect broken_rule_from(with_cheaper_tuna(29), "ann", db => db.pieces.put(key, SavedPiece {
+    ounces: 29,
+  })) == rule
+
   expect broken_rule("ann", db => db.part_fills.put(key, 32)) == rule
 
   var part_filled = with_cheaper_tuna(32)
   part_filled.part_fills.put(key, 32)
-  expect broken_rule_from(part_filled, "ann", db => db.cuts.put(key, Cut { ounces: 32 })) == rule
+  expect broken_rule_from(part_filled, "ann", db => db.pieces.put(key, SavedPiece { ounces: 32 }))
+    == rule
   expect broken_rule_from(part_filled, "flo", db => { db.part_fills.remove(key) }) == rule
 }
 
 test "a piece only grows part of the way by taking all that's left, if that's 4 oz or more" {
-  rule = "a cut weighs what its order gets at the posted price, or takes all that's left"
+  rule = "a piece weighs what its order gets at the posted price, or takes all that's left"
   expect take_tuna(29, 29) is none
   expect take_tuna(30, 29) == rule and take_tuna(28, 28) == rule and take_tuna(33, 33) == rule
 
   in_part = broken_rule("flo", db => {
-    post_cod(edit db, 25.00, Cut { ounces: 20 })
+    post_cod(edit db, 25.00, SavedPiece { ounces: 20 })
     set_catch(edit db, cod, 20)
   })
 
   expect in_part == rule
 }
 
-test "a cut weighs what its order gets at the posted price" {
-  rule = "a cut weighs what its order gets at the posted price, or takes all that's left"
-  expect broken_rule("flo", db => post_cod(edit db, 25.00, Cut { ounces: 25 })) is none
-  expect broken_rule("flo", db => post_cod(edit db, 25.00, Cut { ounces: each(24, 26) })) == rule
-  expect broken_rule("flo", db => db.cuts.put((cod, "ann"), Cut { ounces: 32 })) == rule
-  expect broken_rule("flo", db => db.cuts.put((tuna, "bo"), Cut { ounces: 25 })) == rule
-  expect broken_rule("flo", db => db.cuts.remove((tuna, "ann"))) == rule
+test "a piece weighs what its order gets at the posted price" {
+  rule = "a piece weighs what its order gets at the posted price, or takes all that's left"
+  expect broken_rule("flo", db => post_cod(edit db, 25.00, SavedPiece { ounces: 25 })) is none
+  expect broken_rule("flo", db => post_cod(edit db, 25.00, SavedPiece { ounces: each(24, 26) }))
+    == rule
+  expect broken_rule("flo", db => db.pieces.put((cod, "ann"), SavedPiece { ounces: 32 })) == rule
+  expect broken_rule("flo", db => db.pieces.put((tuna, "bo"), SavedPiece { ounces: 25 })) == rule
+  expect broken_rule("flo", db => db.pieces.remove((tuna, "ann"))) == rule
 }
 
 // The rule above refuses these first, so this asks the second rule directly.
 test "nobody gets or owes more than they agreed to" {
   before = sample_state()
   var too_dear = copy before, too_heavy = copy before
-  post_cod(edit too_dear, 25.00, Cut { ounces: 26 })
-  post_cod(edit too_heavy, 1.00, Cut { ounces: 33 })
-  expect not cuts_are_within_orders(before, too_dear)
-  expect not cuts_are_within_orders(before, too_heavy)
+  post_cod(edit too_dear, 25.00, SavedPiece { ounces: 26 })
+  post_cod(edit too_heavy, 1.00, SavedPiece { ounces: 33 })
+  expect not pieces_are_within_orders(before, too_dear)
+  expect not pieces_are_within_orders(before, too_heavy)
 }
 
 // The rules refuse these changes first, so this asks the invariant directly. A start checks all the
 // saved rows, as if they had been added to an empty State.
-test "only a fish with a price has cuts" {
-  var stray_cut = sample_state(), lost_price = sample_state()
-  stray_cut.cuts.put((cod, "ann"), Cut { ounces: 32 })
+test "only a fish with a price has pieces" {
+  var stray_piece = sample_state(), lost_price = sample_state()
+  stray_piece.pieces.put((cod, "ann"), SavedPiece { ounces: 32 })
   set_status(edit lost_price, tuna, :expected)
   before = each(State {}, sample_state())
-  expect cuts_stay_priced(before, sample_state())
-  expect not cuts_stay_priced(before, stray_cut) and not cuts_stay_priced(before, lost_price)
+  expect pieces_stay_priced(before, sample_state())
+  expect not pieces_stay_priced(before, stray_piece) and not pieces_stay_priced(before, lost_price)
 }
 
 test "only its customer changes a settled weight" {
   lowering_and_growing = broken_rule("flo", db => {
     set_status(edit db, tuna, :priced(20.00))
-    db.cuts.put((tuna, "ann"), Cut { ounces: 32 })
+    db.pieces.put((tuna, "ann"), SavedPiece { ounces: 32 })
   })
 
   expect lowering_and_growing == "only its customer changes a settled weight"
 }
 
 test "only a fishmonger cuts and hands over" {
-  cut = each(Cut { ounces: 25, is_wrapped: true }, Cut { ounces: 25, pickup: :ran_out })
-  expect broken_rule("flo", db => db.cuts.put((tuna, "ann"), cut)) is none
-  expect broken_rule("ann", db => db.cuts.put((tuna, "ann"), cut))
+  piece = each(SavedPiece { ounces: 25, is_cut: true }, SavedPiece { ounces: 25, pickup: :ran_out })
+  expect broken_rule("flo", db => db.pieces.put((tuna, "ann"), piece)) is none
+  expect broken_rule("ann", db => db.pieces.put((tuna, "ann"), piece))
     == "only a fishmonger cuts and hands over"
 }
 
 const friday_morning = friday.start_of_day() + 13h
 
 fn pay_for_tuna(edit db: State, price: Price, at: Moment = friday_morning) {
-  db.cuts.put((tuna, "ann"), Cut { ounces: 25, pickup: :paid(Payment { price, at }) })
+  db.pieces.put((tuna, "ann"), SavedPiece { ounces: 25, pickup: :paid(Payment { price, at }) })
 }
 
 test "a piece is paid for once, at the posted price" {
@@ -368,11 +372,13 @@ test "a piece is paid for once, at the posted price" {
 test "a piece that's paid for only changes by undoing that" {
   var paid = sample_state()
   pay_for_tuna(edit paid, 25.00)
-  expect broken_rule_from(paid, "flo", db => db.cuts.put((tuna, "ann"), Cut { ounces: 25 })) is none
+  expect broken_rule_from(paid, "flo", db => db.pieces.put((tuna, "ann"), SavedPiece {
+    ounces: 25,
+  })) is none
 
-  was = paid.cuts.get((tuna, "ann")) else never
-  changed = each(Cut { ..was, pickup: :ran_out }, Cut { ..was, is_wrapped: true })
-  expect broken_rule_from(paid, "flo", db => db.cuts.put((tuna, "ann"), changed))
+  was = paid.pieces.get((tuna, "ann")) else never
+  changed = each(SavedPiece { ..was, pickup: :ran_out }, SavedPiece { ..was, is_cut: true })
+  expect broken_rule_from(paid, "flo", db => db.pieces.put((tuna, "ann"), changed))
     == "a piece that's paid for only changes by undoing that"
 }
 
@@ -382,8 +388,10 @@ test "a payment is only undone on the day that it was recorded" {
 
   // That's 23:00 at the stall, and already the next day in UTC.
   pay_for_tuna(edit paid, 25.00, paid_on.start_of_day() + 28h)
-  broken =
-    broken_rule_from(paid, "flo", undone_on, db => db.cuts.put((tuna, "ann"), Cut { ounces: 25 }))
+  broken = broken_rule_from(paid, "flo", undone_on, db => db.pieces.put((tuna, "ann"), SavedPiece {
+    ounces: 25,
+  }))
+
   rule = "a payment is only undone on the day that it was recorded"
   expect if undone_on == paid_on { broken is none } else { broken == rule }
 }
@@ -402,12 +410,12 @@ test "a new time zone doesn't move the day of a payment" {
 }
 
 test "a piece that ran out only changes on its market day" {
-  (due, gone) = (Cut { ounces: 25 }, Cut { ounces: 25, pickup: :ran_out })
-  expect broken_rule("flo", saturday, db => db.cuts.put((tuna, "ann"), gone)) is none
+  (due, gone) = (SavedPiece { ounces: 25 }, SavedPiece { ounces: 25, pickup: :ran_out })
+  expect broken_rule("flo", saturday, db => db.pieces.put((tuna, "ann"), gone)) is none
 
   var ran_out = sample_state()
-  ran_out.cuts.put((tuna, "ann"), gone)
-  expect broken_rule_from(ran_out, "flo", db => db.cuts.put((tuna, "ann"), due)) is none
-  expect broken_rule_from(ran_out, "flo", saturday, db => db.cuts.put((tuna, "ann"), due))
+  ran_out.pieces.put((tuna, "ann"), gone)
+  expect broken_rule_from(ran_out, "flo", db => db.pieces.put((tuna, "ann"), due)) is none
+  expect broken_rule_from(ran_out, "flo", saturday, db => db.pieces.put((tuna, "ann"), due))
     == "a piece that ran out only changes on its market day"
 }

@@ -11,7 +11,7 @@ import ./catches { Figures }
 import ./market_days { DayChoice }
 import ./order_mail
 import ./pieces { Piece, Stage, stage_of }
-import ./state { Cut, State }
+import ./state { SavedPiece, State }
 import ./tickets
 
 // A piece on the cutting list, and whose it is.
@@ -40,9 +40,9 @@ pub fn fish_to_cut(db: State, day: Date) -> List<FishToCut> {
 // The heaviest come first, so that they're cut while the fish is still whole.
 fn pieces_of(db: State, fish_id: Int, price: Price) -> List<PieceOnList> {
   var pieces = List<PieceOnList>()
-  for ((_, customer_id), cut) in db.cuts.all().under(fish_id).to_list() {
+  for ((_, customer_id), saved) in db.pieces.all().under(fish_id).to_list() {
     (customer, ticket) = (account.name_of(db, customer_id), tickets.number(db, customer_id))
-    pieces.push(PieceOnList { fish_id, customer_id, customer, ticket, piece: Piece(cut, price) })
+    pieces.push(PieceOnList { fish_id, customer_id, customer, ticket, piece: Piece(saved, price) })
   }
 
   pieces.sorted_by(it => (-it.piece.ounces, unicode.name_key(it.customer)))
@@ -51,13 +51,13 @@ fn pieces_of(db: State, fish_id: Int, price: Price) -> List<PieceOnList> {
 // What a fishmonger's screen showed of a piece, without what can change harmlessly.
 pub data SeenPiece { fish_id: Int, customer_id: Text, ounces: Ounces, stage: Stage }
 
-export mutation set_wrapped(_: Staff, edit db: State, seen: Seen<SeenPiece>, is_wrapped: Bool) {
-  cut = unchanged_cut(db, seen)
-  if cut.pickup is not :due {
+export mutation set_cut(_: Staff, edit db: State, seen: Seen<SeenPiece>, is_cut: Bool) {
+  piece = unchanged_piece(db, seen)
+  if piece.pickup is not :due {
     fail calls.invalid("That piece is no longer waiting to be cut.")
   }
 
-  db.cuts.put((seen.value.fish_id, seen.value.customer_id), Cut { ..cut, is_wrapped })
+  db.pieces.put((seen.value.fish_id, seen.value.customer_id), SavedPiece { ..piece, is_cut })
 }
 
 // For when the orders come to more fish than there is. After market day that's final, and
@@ -70,9 +70,9 @@ export mutation set_ran_out(
   ran_out: Bool,
   expects_undo: Bool = false,
 ) {
-  var cut = unchanged_cut(db, seen)
-  if cut.pickup is :paid(_) { fail calls.invalid("That piece has already been collected.") }
-  if ran_out == (cut.pickup is :ran_out) { return }
+  var piece = unchanged_piece(db, seen)
+  if piece.pickup is :paid(_) { fail calls.invalid("That piece has already been collected.") }
+  if ran_out == (piece.pickup is :ran_out) { return }
   day = db.listed_fish(seen.value.fish_id).day
   if day != calendar.today(db.stall, tx.now) {
     if not ran_out {
@@ -86,14 +86,14 @@ export mutation set_ran_out(
     }
   }
 
-  cut.pickup = if ran_out { :ran_out } else { :due }
-  db.cuts.put((seen.value.fish_id, seen.value.customer_id), cut)
+  piece.pickup = if ran_out { :ran_out } else { :due }
+  db.pieces.put((seen.value.fish_id, seen.value.customer_id), piece)
   order_mail.tell(edit db.held_mail, edit tx, seen.value.customer_id, day)
 }
 
-fn unchanged_cut(db: State, seen: Seen<SeenPiece>) -> Cut {
-  cut = db.cuts.get((seen.value.fish_id, seen.value.customer_id))
+fn unchanged_piece(db: State, seen: Seen<SeenPiece>) -> SavedPiece {
+  piece = db.pieces.get((seen.value.fish_id, seen.value.customer_id))
     else fail calls.not_found("That isn’t on the cutting list.")
-  seen.check_unchanged(SeenPiece { ..seen.value, ounces: cut.ounces, stage: stage_of(cut) })
-  cut
+  seen.check_unchanged(SeenPiece { ..seen.value, ounces: piece.ounces, stage: stage_of(piece) })
+  piece
 }

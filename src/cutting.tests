@@ -71,8 +71,7 @@ test "a customer can't read or mark the list, and nor can a screen that's behind
     expect ann.send(Server.cutting.list(none)) fails e and e.kind is :forbidden
     expect ann.send(Server.cutting.set_ran_out(piece, true)) fails e and e.kind is :forbidden
     flo.send(Server.cutting.set_ran_out(piece, true))
-    expect flo.send(Server.cutting.set_wrapped(piece, true)) fails e
-      and e.code == "changed_elsewhere"
+    expect flo.send(Server.cutting.set_cut(piece, true)) fails e and e.code == "changed_elsewhere"
     expect mark_cut(flo, cod, "ann") fails e and e.message.contains("no longer waiting")
   })
 }

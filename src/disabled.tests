@@ -57,7 +57,7 @@ test "disabling someone marks each of their rows, on screen and in print, and ch
     BusyMarket { flo, cod, .. } = friday_market()
     match stage {
       :to_cut => {}
-      :wrapped => mark_cut(flo, cod, "ann")
+      :cut => mark_cut(flo, cod, "ann")
       :collected => collect(flo, "ann")
       :ran_out => mark_ran_out(flo, cod, "ann")
     }

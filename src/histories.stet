@@ -4,7 +4,7 @@ import server/backend { Now, Staff }
 import ../share/amounts { Usd }
 import ./calendar
 import ./pieces { Piece }
-import ./state { Cuts, Fish, FishTable, State }
+import ./state { Pieces, Fish, FishTable, State }
 
 // `missed` is how many of their pieces are still waiting from days that are over, and `to_pay` is
 // what those come to.
@@ -14,39 +14,43 @@ pub data History { orders: Int = 0, latest: Date? = none, missed: Int = 0, to_pa
 export query list(_: Staff, db: State, now: Now) -> Map<Text, History> {
   spec today = calendar.today(db.stall, now)
   claim succeeds and every id: Text {
-    is_history(of(result, id), id, db.fish.entries(), db.cuts, today)
+    is_history(of(result, id), id, db.fish.entries(), db.pieces, today)
   }
 
   // Nothing is held against someone whose pieces are all paid for, run out or not yet late.
   claim succeeds and every id: Text {
     is_blameless = every (fish_id, fish) in db.fish.entries() {
-      if db.cuts.row((fish_id, id)) is some(cut) {
-        today <= fish.day or cut.pickup is :paid(_) | :ran_out
+      if db.pieces.row((fish_id, id)) is some(saved) {
+        today <= fish.day or saved.pickup is :paid(_) | :ran_out
       }
     }
 
     if is_blameless { of(result, id).missed == 0 and of(result, id).to_pay == 0 }
   }
 
-  tally(db.fish, db.cuts, calendar.today(db.stall, now))
+  tally(db.fish, db.pieces, calendar.today(db.stall, now))
 }
 
 // This counts pieces. Counting the orders themselves would show who has ordered a fish that has no
 // price, and whose order dropped or is short.
-fn tally(fish: FishTable, cuts: Cuts, today: Date) -> Map<Text, History> {
-  claim every id: Text { is_history(of(result, id), id, fish.entries(), cuts, today) }
+fn tally(fish: FishTable, pieces: Pieces, today: Date) -> Map<Text, History> {
+  claim every id: Text {
+    is_history(of(result, id), id, fish.entries(), pieces, today)
+  }
 
   var found = Map<Text, History>()
   all_fish = fish.all().to_list()
   for done, (fish_id, listed) in all_fish {
-    invariant every id: Text { is_history(of(found, id), id, all_fish[..done], cuts, today) }
+    invariant every id: Text {
+      is_history(of(found, id), id, all_fish[..done], pieces, today)
+    }
 
     price = listed.price() else continue
     spec before = found
-    for row in cuts.all().under(fish_id) {
+    for row in pieces.all().under(fish_id) {
       invariant every id: Text {
-        if cuts.row((fish_id, id)) is some(cut) and not _rest.rows_left().has((fish_id, id)) {
-          of(found, id) == of(before, id).with_piece(Piece(cut, price), listed.day, today)
+        if pieces.row((fish_id, id)) is some(saved) and not _rest.rows_left().has((fish_id, id)) {
+          of(found, id) == of(before, id).with_piece(Piece(saved, price), listed.day, today)
         } else {
           of(found, id) == of(before, id)
         }
@@ -77,16 +81,16 @@ spec fn is_history(
   history: History,
   id: Text,
   fish: [(Int, Fish)],
-  cuts: Cuts,
+  pieces: Pieces,
   today: Date,
 ) -> Bool {
-  had = fish.filter(row => row.1.price() is not none and cuts.row((row.0, id)) is not none)
-  missed = had.filter(row => row.1.day < today and cuts.row((row.0, id))?.pickup == :due)
+  had = fish.filter(row => row.1.price() is not none and pieces.row((row.0, id)) is not none)
+  missed = had.filter(row => row.1.day < today and pieces.row((row.0, id))?.pickup == :due)
   history.orders == had.size
     and is_last(history.latest, had.map(row => row.1.day))
     and history.missed == missed.size
     and history.to_pay.units == missed.sum(
-      row => (cuts.row((row.0, id))?.ounces else 0) * (row.1.price()?.units else 0) / 16
+      row => (pieces.row((row.0, id))?.ounces else 0) * (row.1.price()?.units else 0) / 16
     )
 }
 

@@ -9,7 +9,7 @@ import ../share/amounts { Ounces, Usd, cost, dollars, weight }
 import ./access
 import ./calendar
 import ./catches
-import ./state { Cut, OrderKey, State }
+import ./state { SavedPiece, OrderKey, State }
 
 // Any less isn't worth offering, unless it completes an order.
 const smallest_part = 4
@@ -21,9 +21,9 @@ pub data Wish { has: Int, wants: Ounces } where 0 <= has < wants
 
 pub fn wish_of(db: State, key: OrderKey, today: Date) -> Wish? {
   if db.fish.get(key.0)?.day != today { return none }
-  (wants, cut) = (try access.weight_at_posted_price(db, key), db.cuts.get(key))
-  has: Int = cut?.ounces else 0
-  if has >= wants or cut?.is_untouched() == false { return none }
+  (wants, piece) = (try access.weight_at_posted_price(db, key), db.pieces.get(key))
+  has: Int = piece?.ounces else 0
+  if has >= wants or piece?.is_untouched() == false { return none }
   Wish { has, wants }
 }
 
@@ -59,7 +59,7 @@ export mutation accept(_: User, edit db: State, edit tx: Tx, fish_id: Int, seen:
     offer,
     message: "The price or what’s left has changed, so the offer is now {weight(offer.ounces)} for {dollars(offer.cost)}.",
   )
-  db.cuts.put(key, Cut { ounces: offer.ounces })
+  db.pieces.put(key, SavedPiece { ounces: offer.ounces })
   if access.weight_at_posted_price(db, key) is some(whole) and offer.ounces < whole {
     db.part_fills.put(key, whole)
   } else {
@@ -70,9 +70,9 @@ export mutation accept(_: User, edit db: State, edit tx: Tx, fish_id: Int, seen:
 fn why_none(db: State, key: OrderKey, today: Date) -> Literal {
   if wish_of(db, key, today) is not none { return "There isn’t enough left." }
   if db.fish.get(key.0) is some(fish) and fish.day < today { return "Market day is over." }
-  match db.cuts.get(key) {
-    some(cut) if cut.pickup is :ran_out => "Your fish has run out."
-    some(cut) if not cut.is_untouched() => "Your fish has already been cut."
+  match db.pieces.get(key) {
+    some(piece) if piece.pickup is :ran_out => "Your fish has run out."
+    some(piece) if not piece.is_untouched() => "Your fish has already been cut."
     else => "You have all that you’d get at this price."
   }
 }

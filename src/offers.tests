@@ -71,7 +71,7 @@ test "a piece can't be marked as cut at a weight that has since grown" {
     lower_price(flo, cod, 20.00)
     as_it_was = piece_for(flo, cod, "bo")
     bo.send(Server.offers.accept(cod, Seen.of(Offer { ounces: 32, cost: 40.00 })))
-    expect flo.send(Server.cutting.set_wrapped(as_it_was, true)) fails e
+    expect flo.send(Server.cutting.set_cut(as_it_was, true)) fails e
       and e.code == "changed_elsewhere"
   })
 }

@@ -92,7 +92,7 @@ fn summary(db: State, notice: Notice, now: Moment) -> Text {
     fish = db.fish.get(key.0) else panic("a fish is never removed")
     if fish.day != notice.day or call_offs.is_superseded(db.fish, ordered, key.0) { continue }
     outcome =
-      outcome_of(fish, db.cuts.get(key), catches.short_by(db.shorts, db.cuts, key) > 0, today)
+      outcome_of(fish, db.pieces.get(key), catches.short_by(db.shorts, db.pieces, key) > 0, today)
     text += "{fish.name}: {describe(outcome)}.\n"
     if outcome is :filled(piece) { pieces.push(piece) }
     if offers.offer_for(db, key, today) is some(offer) {
@@ -113,7 +113,7 @@ fn describe(outcome: Outcome) -> Text {
     :filled(piece) => {
       sold = "{weight(piece.ounces)} at {per_pound(piece.price)}, {dollars(piece.cost)}"
       match piece.stage {
-        :to_cut | :wrapped => sold
+        :to_cut | :cut => sold
         :collected => "{sold}, already paid"
         :ran_out => "sorry, we ran out"
       }

@@ -42,13 +42,13 @@ export query mine(user: User, db: State, now: Now) -> List<OwnOrder> {
 pub fn look_up(db: State, user: User, fish_id: Int, today: Date) -> OwnOrder? {
   (fish, order) = (try db.fish.get(fish_id), try access.own_order(db, user, fish_id))
   key = (fish_id, user.id)
-  is_short = catches.short_by(db.shorts, db.cuts, key) > 0
+  is_short = catches.short_by(db.shorts, db.pieces, key) > 0
   OwnOrder {
     fish_id,
     fish_name: fish.name,
     day: fish.day,
     order,
-    outcome: outcome_of(fish, db.cuts.get(key), is_short, today),
+    outcome: outcome_of(fish, db.pieces.get(key), is_short, today),
     offer: offer_for(db, key, today),
     is_short,
     took_what_was_left: db.part_fills.has(key),

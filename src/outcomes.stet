@@ -2,7 +2,7 @@
 import time { Date }
 import ../share/amounts { Price }
 import ./pieces { Piece }
-import ./state { Cut, Fish }
+import ./state { SavedPiece, Fish }
 
 pub type Outcome = waiting | not_landed | dropped(Price) | sold_out | filled(Piece)
 
@@ -10,12 +10,12 @@ pub fn Outcome.piece(self) -> Piece? {
   if self is :filled(piece) { piece } else { none }
 }
 
-pub fn outcome_of(fish: Fish, cut: Cut?, is_short: Bool, today: Date) -> Outcome {
+pub fn outcome_of(fish: Fish, saved: SavedPiece?, is_short: Bool, today: Date) -> Outcome {
   match fish.status {
     :expected => if today <= fish.day { :waiting } else { :not_landed }
     :called_off => :not_landed
-    :priced(price) => if cut is some(saved) {
-      :filled(Piece(saved, price))
+    :priced(price) => if saved is some(found) {
+      :filled(Piece(found, price))
     } else if is_short {
       :sold_out
     } else {

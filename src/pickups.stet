@@ -9,7 +9,7 @@ import ./cutting
 import ./market_days { DayChoice }
 import ./order_mail
 import ./pieces { Bill, Piece }
-import ./state { Cut, Cuts, FishTable, OrderKey, Payment, Stall, State }
+import ./state { SavedPiece, Pieces, FishTable, OrderKey, Payment, Stall, State }
 
 // A piece at the counter, and which fish it's of.
 pub data PieceInBag { key fish_id: Int, name: Text, piece: Piece }
@@ -44,7 +44,7 @@ export query list(_: Staff, db: State, now: Now, day: Date?) -> Counter {
   days = market_days.choose(db, day, calendar.today(db.stall, now))
   bags = bags_by_customer(db, days.day).values()
   paid_today = bags.filter(
-    bag => latest_visit(db.cuts, bag) is some(at) and calendar.is_same_day(db.stall, at, now)
+    bag => latest_visit(db.pieces, bag) is some(at) and calendar.is_same_day(db.stall, at, now)
   )
   Counter { days, bags, undoable: Set.of(paid_today.map(bag => bag.customer_id)) }
 }
@@ -78,7 +78,7 @@ export mutation hand_over(_: Staff, edit db: State, edit tx: Tx, seen: Seen<Bag>
     fail calls.invalid("{bag.customer} has nothing left to collect.")
   }
 
-  mark_paid(edit db.cuts, db.fish, bag.keys(), tx.now)
+  mark_paid(edit db.pieces, db.fish, bag.keys(), tx.now)
 }
 
 fn check_same_sale(shown: Bag, bag: Bag) {
@@ -102,21 +102,22 @@ fn check_same_sale(shown: Bag, bag: Bag) {
   fail changed("{bag.customer}’s payment wasn’t recorded. {why}")
 }
 
-fn mark_paid(edit cuts: Cuts, fish: FishTable, keys: [OrderKey], now: Moment) {
+fn mark_paid(edit pieces: Pieces, fish: FishTable, keys: [OrderKey], now: Moment) {
   for key in keys {
-    // Each cut is as it was, or else it was due and is now paid for at the posted price.
+    // Each piece is as it was, or else it was due and is now paid for at the posted price.
     invariant every other: OrderKey {
-      cuts.row(other) == (old cuts).row(other)
-        or ((old cuts).row(other) is some(was)
+      pieces.row(other) == (old pieces).row(other)
+        or ((old pieces).row(other) is some(was)
           and was.pickup is :due
           and fish.row(other.0)?.price() is some(posted)
-          and cuts.row(other) == Cut { ..was, pickup: :paid(Payment { price: posted, at: now }) })
+          and pieces.row(other)
+            == SavedPiece { ..was, pickup: :paid(Payment { price: posted, at: now }) })
     }
 
-    cut = cuts.get(key) else panic("a bag is made of cuts")
-    price = fish.get(key.0)?.price() else panic("only a fish with a price is cut")
-    if cut.pickup is :due {
-      cuts.put(key, Cut { ..cut, pickup: :paid(Payment { price, at: now }) })
+    piece = pieces.get(key) else panic("a bag is made of pieces")
+    price = fish.get(key.0)?.price() else panic("only a fish with a price has pieces")
+    if piece.pickup is :due {
+      pieces.put(key, SavedPiece { ..piece, pickup: :paid(Payment { price, at: now }) })
     }
   }
 }
@@ -124,18 +125,18 @@ fn mark_paid(edit cuts: Cuts, fish: FishTable, keys: [OrderKey], now: Moment) {
 // For a slip of the finger. If the customer has come twice, this only undoes the later visit.
 export mutation undo_hand_over(_: Staff, edit db: State, edit tx: Tx, seen: Seen<Bag>) {
   bag = bag_now(db, seen.value)
-  paid_at = visit_to_undo(db.cuts, db.stall, seen.value, bag, tx.now)
-  mark_due(edit db.cuts, bag.keys(), paid_at)
+  paid_at = visit_to_undo(db.pieces, db.stall, seen.value, bag, tx.now)
+  mark_due(edit db.pieces, bag.keys(), paid_at)
   order_mail.tell(edit db.held_mail, edit tx, bag.customer_id, bag.day)
 }
 
-fn visit_to_undo(cuts: Cuts, stall: Stall, shown: Bag, bag: Bag, now: Moment) -> Moment {
+fn visit_to_undo(pieces: Pieces, stall: Stall, shown: Bag, bag: Bag, now: Moment) -> Moment {
   if bag.collected() != shown.collected() {
     fail changed("{bag.customer}’s pickup wasn’t undone, since what they’ve paid has changed.")
   }
 
-  paid_at =
-    latest_visit(cuts, bag) else fail calls.invalid("{bag.customer} hasn’t collected anything yet.")
+  paid_at = latest_visit(pieces, bag)
+    else fail calls.invalid("{bag.customer} hasn’t collected anything yet.")
   if not calendar.is_same_day(stall, paid_at, now) {
     fail calls.invalid("A payment can only be undone on the day that it was recorded.")
   }
@@ -143,22 +144,22 @@ fn visit_to_undo(cuts: Cuts, stall: Stall, shown: Bag, bag: Bag, now: Moment) ->
   paid_at
 }
 
-fn latest_visit(cuts: Cuts, bag: Bag) -> Moment? {
-  bag.keys().filter_map(key => cuts.get(key)?.payment()?.at).max()
+fn latest_visit(pieces: Pieces, bag: Bag) -> Moment? {
+  bag.keys().filter_map(key => pieces.get(key)?.payment()?.at).max()
 }
 
-fn mark_due(edit cuts: Cuts, keys: [OrderKey], paid_at: Moment) {
+fn mark_due(edit pieces: Pieces, keys: [OrderKey], paid_at: Moment) {
   for key in keys {
-    // Each cut is as it was, or else it was paid for on that visit and is now due.
+    // Each piece is as it was, or else it was paid for on that visit and is now due.
     invariant every other: OrderKey {
-      cuts.row(other) == (old cuts).row(other)
-        or ((old cuts).row(other) is some(was)
+      pieces.row(other) == (old pieces).row(other)
+        or ((old pieces).row(other) is some(was)
           and was.payment()?.at == paid_at
-          and cuts.row(other) == Cut { ..was, pickup: :due })
+          and pieces.row(other) == SavedPiece { ..was, pickup: :due })
     }
 
-    cut = cuts.get(key) else panic("a bag is made of cuts")
-    if cut.payment()?.at == paid_at { cuts.put(key, Cut { ..cut, pickup: :due }) }
+    piece = pieces.get(key) else panic("a bag is made of pieces")
+    if piece.payment()?.at == paid_at { pieces.put(key, SavedPiece { ..piece, pickup: :due }) }
   }
 }
 

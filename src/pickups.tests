@@ -451,9 +451,9 @@ test "however the zone moves, a payment is final from the midnight that followed
 // ## Against the model, with any changes from other devices
 
 table Meanwhile | step: Step {
-  cut           | :set_wrapped(:ann, :cod, true)
-  uncut         | :set_wrapped(:ann, :cod, false)
-  cut_hake      | :set_wrapped(:ann, :hake, true)
+  cut           | :set_cut(:ann, :cod, true)
+  uncut         | :set_cut(:ann, :cod, false)
+  cut_hake      | :set_cut(:ann, :hake, true)
   run_out       | :set_ran_out(:ann, :cod, true)
   find_more     | :set_ran_out(:ann, :cod, false)
   post_hake     | :post(:hake, :middle, :plenty)

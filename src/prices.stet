@@ -32,8 +32,8 @@ export mutation post(
   claim if succeeds and catches.read_form(catch_form) returns typed {
     in_line = queue.turns(State { ..old db, fish: db.fish }, fish_id)
     db.fish.row(fish_id)?.catch_ounces == typed
-      and queue.is_served_in_turn(db.cuts, db.shorts, in_line, typed)
-      and queue.only_serves(db.cuts, (old db).cuts, db.shorts, (old db).shorts, in_line)
+      and queue.is_served_in_turn(db.pieces, db.shorts, in_line, typed)
+      and queue.only_serves(db.pieces, (old db).pieces, db.shorts, (old db).shorts, in_line)
   }
 
   fish = todays_fish(db, fish_id, tx.now)
@@ -44,14 +44,14 @@ export mutation post(
   catch_ounces = catches.read_form(catch_form)
   db.fish.put(fish_id, Fish { ..fish, status: :priced(price), catch_ounces, first_price: price })
   turns = queue.turns(db, fish_id)
-  queue.serve(edit db.cuts, edit db.shorts, fish_id, turns, catch_ounces)
+  queue.serve(edit db.pieces, edit db.shorts, fish_id, turns, catch_ounces)
   order_mail.tell_all_who_ordered(edit db, edit tx, fish_id, fish.day)
   prove queue.are_those_that_stand(turns, db, fish_id)
     and queue.is_first_come_first(turns, db)
-    and queue.is_served_in_turn(db.cuts, db.shorts, turns, catch_ounces)
+    and queue.is_served_in_turn(db.pieces, db.shorts, turns, catch_ounces)
   prove every key: OrderKey {
     if key.0 == fish_id and access.weight_at_posted_price(db, key) is some(ounces) {
-      db.cuts.has(key)
+      db.pieces.has(key)
         or (db.shorts.has(key) and catches.left(db, fish_id) is some(spare) and ounces > spare)
     }
   }
@@ -89,7 +89,7 @@ export mutation change_catch(
   fish_id: Int,
   change: Edit<CatchForm>,
 ) -> CatchForm {
-  claim identical(db.cuts, (old db).cuts)
+  claim identical(db.pieces, (old db).pieces)
 
   // On market day, any catch that covers the pieces is saved, unless the form is out of date.
   claim if (old db).fish.row(fish_id) is some(listed)
@@ -97,7 +97,7 @@ export mutation change_catch(
       and listed.day == calendar.today((old db).stall, tx.now)
       and change.over(CatchForm(listed.catch_ounces)) returns form
       and catches.read_form(form) returns typed
-      and (typed is none or (typed else 0) >= catches.total((old db).cuts, fish_id)) {
+      and (typed is none or (typed else 0) >= catches.total((old db).pieces, fish_id)) {
     succeeds and db.fish.row(fish_id) == Fish { ..listed, catch_ounces: typed }
   }
 
@@ -107,7 +107,7 @@ export mutation change_catch(
 
   fish = todays_fish(db, fish_id, tx.now)
   catch_ounces = catches.read_form(change.over(CatchForm(fish.catch_ounces)))
-  given = catches.weight_of_pieces(db.cuts, fish_id)
+  given = catches.weight_of_pieces(db.pieces, fish_id)
   if catch_ounces is some(most) and most < given {
     fail calls.invalid("The pieces already come to {weight(given)}, so the catch can’t be less.")
   }

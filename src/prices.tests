@@ -86,7 +86,7 @@ test "an order that races the price is either settled or refused" with scenarios
   })
 }
 
-test "a price and its cuts are saved together, even if the server crashes" with scenarios {
+test "a price and its pieces are saved together, even if the server crashes" with scenarios {
   play(() => {
     (flo, ann) = (fishmonger(), joined("ann"))
     cod = list_fish(flo, "Cod")

@@ -2,7 +2,7 @@
 import ../share/amounts { Catch, Ounces }
 import ./access
 import ./catches
-import ./state { Cut, Cuts, OrderKey, Places, Shorts, State }
+import ./state { SavedPiece, Pieces, OrderKey, Places, Shorts, State }
 
 // This counts and doesn't read the clock, so two orders never tie, and a clock that's set back lets
 // nobody in front.
@@ -115,36 +115,36 @@ spec fn taken_by(in_line: [Turn], catch_ounces: Catch?) -> Int {
 }
 
 pub spec fn is_served_in_turn(
-  cuts: Cuts,
+  pieces: Pieces,
   shorts: Shorts,
   in_line: [Turn],
   catch_ounces: Catch?,
 ) -> Bool {
   every i, turn in in_line {
     if fits(taken_by(in_line[..i], catch_ounces) + turn.ounces, catch_ounces) {
-      cuts.row(turn.key) == Cut { ounces: turn.ounces }
+      pieces.row(turn.key) == SavedPiece { ounces: turn.ounces }
     } else {
-      cuts.row(turn.key) is none and shorts.row(turn.key) == turn.ounces
+      pieces.row(turn.key) is none and shorts.row(turn.key) == turn.ounces
     }
   }
 }
 
 // Each row is as it was, or else an order in the line has been given its piece or been left short.
 pub spec fn only_serves(
-  cuts: Cuts,
-  was_cut: Cuts,
+  pieces: Pieces,
+  old_pieces: Pieces,
   shorts: Shorts,
-  was_short: Shorts,
+  old_shorts: Shorts,
   in_line: [Turn],
 ) -> Bool {
   every key: OrderKey {
-    (cut, short) = (cuts.row(key), shorts.row(key))
-    (cut == was_cut.row(key) and short == was_short.row(key)) or any turn in in_line {
+    (piece, short) = (pieces.row(key), shorts.row(key))
+    (piece == old_pieces.row(key) and short == old_shorts.row(key)) or any turn in in_line {
       turn.key == key
-        and if cut is none {
-          was_cut.row(key) is none and short == turn.ounces
+        and if piece is none {
+          old_pieces.row(key) is none and short == turn.ounces
         } else {
-          cut == Cut { ounces: turn.ounces } and short == was_short.row(key)
+          piece == SavedPiece { ounces: turn.ounces } and short == old_shorts.row(key)
         }
     }
   }
@@ -152,38 +152,38 @@ pub spec fn only_serves(
 
 // An order that doesn't fit gets nothing, and a later, smaller one may still fit.
 pub fn serve(
-  edit cuts: Cuts,
+  edit pieces: Pieces,
   edit shorts: Shorts,
   fish_id: Int,
   in_line: [Turn],
   catch_ounces: Catch?,
 ) {
-  require cuts.count_under(fish_id) == 0
+  require pieces.count_under(fish_id) == 0
   proved require in_line.all_distinct(turn => turn.key)
     and every turn in in_line { turn.key.0 == fish_id }
-  claim is_served_in_turn(cuts, shorts, in_line, catch_ounces)
-  claim only_serves(cuts, old cuts, shorts, old shorts, in_line)
-  claim fits(catches.total(cuts, fish_id), catch_ounces)
+  claim is_served_in_turn(pieces, shorts, in_line, catch_ounces)
+  claim only_serves(pieces, old pieces, shorts, old shorts, in_line)
+  claim fits(catches.total(pieces, fish_id), catch_ounces)
   claim every turn in in_line {
-    cuts.row(turn.key) is not none
+    pieces.row(turn.key) is not none
       or (shorts.row(turn.key) is not none
-        and not fits(catches.total(cuts, fish_id) + turn.ounces, catch_ounces))
+        and not fits(catches.total(pieces, fish_id) + turn.ounces, catch_ounces))
   }
 
-  prove every key: OrderKey { key.0 != fish_id or cuts.row(key) is none }
+  prove every key: OrderKey { key.0 != fish_id or pieces.row(key) is none }
   var given = 0
   for done, turn in in_line {
     invariant given == taken_by(in_line[..done], catch_ounces)
-      and given == catches.total(cuts, fish_id)
+      and given == catches.total(pieces, fish_id)
     invariant every i in 0..done { taken_by(in_line[..i], catch_ounces) <= given }
-    invariant every i in done..in_line.size { cuts.row(in_line[i].key) is none }
-    invariant is_served_in_turn(cuts, shorts, in_line[..done], catch_ounces)
-    invariant only_serves(cuts, old cuts, shorts, old shorts, in_line[..done])
+    invariant every i in done..in_line.size { pieces.row(in_line[i].key) is none }
+    invariant is_served_in_turn(pieces, shorts, in_line[..done], catch_ounces)
+    invariant only_serves(pieces, old pieces, shorts, old shorts, in_line[..done])
 
     if catch_ounces is some(most) and given + turn.ounces > most {
       shorts.put(turn.key, turn.ounces)
     } else {
-      cuts.put(turn.key, Cut { ounces: turn.ounces })
+      pieces.put(turn.key, SavedPiece { ounces: turn.ounces })
       given += turn.ounces
     }
   }

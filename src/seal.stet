@@ -27,7 +27,7 @@ import ./queue
 import ./receipts
 import ./stall
 import ./state {
-  Cuts, FishName, HeldMail, Note, OrderIndexes, OrderKey, PartFills, Places, Shorts, State,
+  Pieces, FishName, HeldMail, Note, OrderIndexes, OrderKey, PartFills, Places, Shorts, State,
 }
 
 pub type Orders = store.Table<OrderKey, Private<Order>, store.InMemory, OrderIndexes>
@@ -108,8 +108,8 @@ pub fn the_cutting_list_only_tells_totals(
 ) -> ProofOnly<Bool> fails nothing {
   proved require every id: Int {
     worlds.real.fish.row(id)?.catch_ounces is none
-      or catches.shortfall(worlds.real.shorts, worlds.real.cuts, id)
-        == catches.shortfall(worlds.instead.shorts, worlds.real.cuts, id)
+      or catches.shortfall(worlds.real.shorts, worlds.real.pieces, id)
+        == catches.shortfall(worlds.instead.shorts, worlds.real.pieces, id)
   }
 
   claim result
@@ -231,7 +231,7 @@ pub fn cutting_ignores_orders(
   claim result
 
   all_of([
-    worlds.change_alike(start, (db, _) => cutting.set_wrapped(staff, edit db, piece, is_set)),
+    worlds.change_alike(start, (db, _) => cutting.set_cut(staff, edit db, piece, is_set)),
     worlds.change_alike(
       start,
       (db, tx) => cutting.set_ran_out(staff, edit db, edit tx, piece, is_set, expects_undo),
@@ -290,8 +290,8 @@ spec fn Worlds.have_one_queue(self, fish_id: Int, price: Price) -> Bool {
     }
 }
 
-// Afterward, all else that can differ is this fish's cuts. With no catch, that's only for an order
-// that gets different weights at this price.
+// Afterward, all else that can differ is this fish's pieces. With no catch, that's only for an
+// order that gets different weights at this price.
 pub fn a_price_only_tells_what_to_cut(
   worlds: Worlds,
   staff: Staff,
@@ -315,14 +315,14 @@ pub fn a_price_only_tells_what_to_cut(
   var rest = with_orders(other_db, Sealed(one_db))
 
   // allow(lost-edit): nothing here is saved
-  rest.cuts = copy one_db.cuts
+  rest.pieces = copy one_db.pieces
 
-  // The reply and the other tables are the same, which leaves only the cuts.
+  // The reply and the other tables are the same, which leaves only the pieces.
   prove identical(one, other)
   prove identical(one_db, rest)
   proof_only(
     identical(one, other) and identical(one_db, rest) and every key: OrderKey {
-      one_db.cuts.row(key) == other_db.cuts.row(key)
+      one_db.pieces.row(key) == other_db.pieces.row(key)
         or (one is :sent(_)
           and key.0 == fish_id
           and (form != CatchForm {}
@@ -382,7 +382,7 @@ pub fn a_dropped_order_looks_like_none(
 
   proof_only(
     every key: OrderKey {
-      one_db.cuts.row(key) == other_db.cuts.row(key)
+      one_db.pieces.row(key) == other_db.pieces.row(key)
         and one_db.shorts.row(key) == other_db.shorts.row(key)
     }
   )
@@ -481,7 +481,7 @@ pub fn a_customers_lists_ignore_others(worlds: Worlds, user: User, now: Now) -> 
 // leave of a catch.
 pub fn a_customer_only_learns_what_is_left(
   real: State,
-  other_cuts: Cuts,
+  other_pieces: Pieces,
   user: User,
   now: Now,
   start: Tx,
@@ -489,14 +489,14 @@ pub fn a_customer_only_learns_what_is_left(
   offer: Seen<offers.Offer>,
 ) -> ProofOnly<Bool> fails nothing {
   proved require start.user_id == user.id and every id: Int {
-    real.cuts.row((id, user.id)) == other_cuts.row((id, user.id))
+    real.pieces.row((id, user.id)) == other_pieces.row((id, user.id))
       and (real.fish.row(id)?.catch_ounces is none
-        or catches.total(real.cuts, id) == catches.total(other_cuts, id))
+        or catches.total(real.pieces, id) == catches.total(other_pieces, id))
   }
 
   claim result
 
-  other = State { ..copy real, cuts: copy other_cuts }
+  other = State { ..copy real, pieces: copy other_pieces }
   (today, keys) = (calendar.today(real.stall, now), access.order_keys(real, user.id))
   other_keys = access.order_keys(other, user.id)
   proof same_members_sorted(keys, other_keys, (a, b) => a < b)

@@ -181,8 +181,8 @@ test "the proofs have every export, apart from those for accounts" {
     ]
 
     expect exports.filter(name => not unproved.has(name)).sorted() == [
-      "account/my_name", "board/upcoming", "cutting/list", "cutting/set_ran_out",
-      "cutting/set_wrapped", "histories/list", "listing/add", "listing/call_off",
+      "account/my_name", "board/upcoming", "cutting/list", "cutting/set_cut",
+      "cutting/set_ran_out", "histories/list", "listing/add", "listing/call_off",
       "listing/change_note", "listing/suggestions", "offers/accept", "orders/mine", "orders/save",
       "orders/withdraw", "pickups/hand_over", "pickups/list", "pickups/undo_hand_over",
       "prices/change_catch", "prices/lower", "prices/post", "receipts/mine", "stall/details",

@@ -102,12 +102,15 @@ pub data Payment { price: Price, at: Moment }
 pub type Pickup = due | paid(Payment) | ran_out
 
 // What a standing order comes to once its price is posted. The fishmonger works from these, and
-// never sees the orders themselves.
-pub data Cut { ounces: Ounces, is_wrapped: Bool = false, pickup: Pickup = :due }
+// never sees the orders themselves. pieces.stet works out how one is shown.
+pub data SavedPiece { ounces: Ounces, is_cut: Bool = false, pickup: Pickup = :due }
 
-pub fn Cut.is_untouched(self) -> Bool { not @is_wrapped and @pickup is :due }
+// Saved data keeps the names that it was first given, here and in State's line below.
+pub SavedPiece is store.Row { is_cut as "is_wrapped" }
 
-pub fn Cut.payment(self) -> Payment? {
+pub fn SavedPiece.is_untouched(self) -> Bool { not @is_cut and @pickup is :due }
+
+pub fn SavedPiece.payment(self) -> Payment? {
   if @pickup is :paid(payment) { payment } else { none }
 }
 
@@ -136,7 +139,7 @@ pub type State {
   pub tickets: store.Table<Text, Ticket, store.InMemory, TicketIndexes> = store.Table(),
   pub fish: store.Table<Int, Fish, store.InMemory, FishIndexes> = store.Table(),
   pub orders: store.Table<OrderKey, Private<Order>, store.InMemory, OrderIndexes> = store.Table(),
-  pub cuts: store.Table<OrderKey, Cut> = store.Table(),
+  pub pieces: store.Table<OrderKey, SavedPiece> = store.Table(),
 
   // These are as secret as the orders, and a customer isn't even shown their own. An order from
   // before there was a queue has none.
@@ -154,12 +157,12 @@ pub type State {
   pub held_mail: store.Table<MailKey, Moment, store.InMemory, MailIndexes> = store.Table(),
 }
 
-pub State is store.Tables
+pub State is store.Tables { pieces as "cuts" }
 
 // A function that takes only these plainly can't depend on the orders, which helps seal.stet's
 // proofs.
 pub type FishTable = store.Table<Int, Fish, store.InMemory, FishIndexes>
-pub type Cuts = store.Table<OrderKey, Cut>
+pub type Pieces = store.Table<OrderKey, SavedPiece>
 pub type Places = store.Table<OrderKey, Place, store.InMemory, PlaceIndexes>
 pub type Shorts = store.Table<OrderKey, Ounces>
 pub type PartFills = store.Table<OrderKey, Ounces>
@@ -174,13 +177,13 @@ pub fn State.fish_of_kind(self, kind: Str, day: time.Date) -> Fish? {
   @fish.all_with_key(it => it.kind, (kind, day)).values().first()
 }
 
-spec fn State.cuts_have_prices(self) -> Bool {
+spec fn State.pieces_have_prices(self) -> Bool {
   every key: OrderKey {
-    @cuts.row(key) is none or @fish.row(key.0)?.price() is not none
+    @pieces.row(key) is none or @fish.row(key.0)?.price() is not none
   }
 }
 
-pub proof fn a_new_stall_has_no_stray_cuts() { claim State {}.cuts_have_prices() }
+pub proof fn a_new_stall_has_no_stray_pieces() { claim State {}.pieces_have_prices() }
 
 pub const database = saved_state.Database<State>.new()
 
@@ -209,7 +212,7 @@ pub State is saved_state.Stored {
       tickets: _,
       fish: _,
       orders: _,
-      cuts: _,
+      pieces: _,
       places: _,
       shorts: _,
       part_fills: _,
@@ -314,8 +317,8 @@ pub State is saved_state.Stored {
     proved require kept_places
 
     kept_standing = tx.keeps_rule(
-      "every order that stands is cut, unless it doesn't fit",
-      change_rules.standing_orders_are_cut(before, after),
+      "every order that stands gets a piece, unless it doesn't fit",
+      change_rules.standing_orders_get_pieces(before, after),
     )
     proved require kept_standing
 
@@ -332,8 +335,8 @@ pub State is saved_state.Stored {
     proved require kept_catches
 
     kept_weights = tx.keeps_rule(
-      "a cut weighs what its order gets at the posted price, or takes all that's left",
-      change_rules.cuts_follow_orders(before, after),
+      "a piece weighs what its order gets at the posted price, or takes all that's left",
+      change_rules.pieces_follow_orders(before, after),
     )
     proved require kept_weights
 
@@ -345,7 +348,7 @@ pub State is saved_state.Stored {
 
     kept_ceilings = tx.keeps_rule(
       "nobody gets or owes more than they agreed to",
-      change_rules.cuts_are_within_orders(before, after),
+      change_rules.pieces_are_within_orders(before, after),
     )
     proved require kept_ceilings
 
@@ -373,24 +376,24 @@ pub State is saved_state.Stored {
     )
     proved require kept_ran_out
 
-    // Posting a price overwrites its fish's cuts, so these rest on there being none yet.
+    // Posting a price overwrites its fish's pieces, so these rest on there being none yet.
     stays_paid = change_rules.paid_pieces_stay_paid(before, after)
     tx.guard_rule("a piece that's paid for only changes by undoing that", stays_paid)
     stays_final = change_rules.old_payments_are_final(before, after, tx)
     tx.guard_rule("a payment is only undone on the day that it was recorded", stays_final)
     if not tx.skips_proof {
-      proved require if before.cuts_have_prices() { stays_paid }
-      proved require if before.cuts_have_prices() { stays_final }
+      proved require if before.pieces_have_prices() { stays_paid }
+      proved require if before.pieces_have_prices() { stays_final }
     }
   }
 
   // Unlike the rules, these are also checked of rows that another release saved.
   fn invariants(before: State, after: State, edit checks: saved_state.Checks) {
-    stay_priced = change_rules.cuts_stay_priced(before, after)
-    kept_priced = checks.keeps_rule("only a fish with a price has cuts", stay_priced)
+    stay_priced = change_rules.pieces_stay_priced(before, after)
+    kept_priced = checks.keeps_rule("only a fish with a price has pieces", stay_priced)
     proved require kept_priced
-    proved require if before.cuts_have_prices() and stay_priced and checks.have_passed() {
-      after.cuts_have_prices()
+    proved require if before.pieces_have_prices() and stay_priced and checks.have_passed() {
+      after.pieces_have_prices()
     }
   }
 }

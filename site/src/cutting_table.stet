@@ -70,16 +70,16 @@ view PieceButtons(row: PieceOnList, label: Str, is_market_day: Bool) {
         </button>
         <button
           aria-label="Mark cut: {label}"
-          on.click={await Server.cutting.set_wrapped(@decision.seen, true)}
+          on.click={await Server.cutting.set_cut(@decision.seen, true)}
         >
           "Mark cut"
         </button>
       }
-      :wrapped => {
+      :cut => {
         <button
           class="ghost"
           aria-label="Undo {label}"
-          on.click={await Server.cutting.set_wrapped(@decision.seen, false)}
+          on.click={await Server.cutting.set_cut(@decision.seen, false)}
         >
           "Undo"
         </button>

@@ -39,7 +39,7 @@ fn badge(own: OwnOrder) -> (Literal, Literal) {
       :to_cut if is_part_filled(own) => ("Part filled", "warning")
       :to_cut if piece.ounces < own.order.ounces => ("Shrunk", "warning")
       :to_cut => ("Stands", "success")
-      :wrapped => ("Ready", "success")
+      :cut => ("Ready", "success")
       :collected => ("Collected", "")
       :ran_out => ("Ran out", "danger")
     }

@@ -117,7 +117,7 @@ view BaggedPiece(fish_name: Str, piece: Piece) {
     <span class="what any-length">"{weight(piece.ounces)} {fish_name}"</span>
     match piece.stage {
       :to_cut => <small class="warning">"not cut yet"</small>
-      :wrapped => <small class="success">"ready"</small>
+      :cut => <small class="success">"ready"</small>
       :collected => <small class="muted">"collected"</small>
       :ran_out => <small class="danger">"ran out"</small>
     }

@@ -43,7 +43,7 @@ pub fn piece_for(flo: TestClient, fish_id: Int, customer: Str) -> Seen<SeenPiece
 }
 
 pub fn mark_cut(flo: TestClient, fish_id: Int, customer: Str, is_cut: Bool = true) {
-  flo.send(Server.cutting.set_wrapped(piece_for(flo, fish_id, customer), is_cut))
+  flo.send(Server.cutting.set_cut(piece_for(flo, fish_id, customer), is_cut))
 }
 
 pub fn mark_ran_out(flo: TestClient, fish_id: Int, customer: Str, ran_out: Bool = true) {

@@ -29,7 +29,7 @@ const full_week: List<Step> = [
   :order(:ann, :cod, :thrifty), :order(:ann, :hake, :lavish), :order(:ann, :tuna, :firm),
   :order(:bo, :cod, :firm), :order(:bo, :hake, :tiny), :withdraw(:bo, :hake),
   :post(:cod, :high, :plenty), :hand_over(:ann, :cod), :post(:hake, :high, :plenty),
-  :lower(:cod, :middle), :take_offer(:bo, :cod), :set_wrapped(:bo, :cod, true),
+  :lower(:cod, :middle), :take_offer(:bo, :cod), :set_cut(:bo, :cod, true),
   :set_ran_out(:bo, :cod, true), :hand_over(:ann, :cod), :undo_hand_over(:ann, :cod), :restart,
   :next_market, :post(:tuna, :low, :plenty), :change_catch(:tuna, :poor), :call_off(:tuna),
   :hand_over(:ann, :tuna), :hand_over(:ann, :cod), :undo_hand_over(:ann, :cod),
@@ -57,7 +57,7 @@ test "a week of short catches agrees with the model" with scenarios { compare(sh
 const week_of_no_shows: List<Step> = [
   :order(:ann, :cod, :thrifty), :order(:ann, :hake, :lavish), :order(:ann, :tuna, :firm),
   :order(:bo, :cod, :firm), :order(:bo, :tuna, :firm), :post(:cod, :middle, :plenty),
-  :post(:hake, :high, :plenty), :lower(:hake, :low), :set_wrapped(:ann, :cod, true), :next_market,
+  :post(:hake, :high, :plenty), :lower(:hake, :low), :set_cut(:ann, :cod, true), :next_market,
   :post(:tuna, :low, :poor), :next_market, :hand_over(:ann, :cod), :undo_hand_over(:ann, :cod),
   :set_ran_out(:ann, :hake, true), :restart, :hand_over(:bo, :cod),
 ]

@@ -79,9 +79,8 @@ pub fn Driver.apply(edit self, model: Model, step: Step) -> Bool {
 
       @customers[Int(who)].post_call(Server.offers.accept(@fish_ids[Int(kind)], Seen.of(offer)))
     }
-    :set_wrapped(who, kind, is_wrapped) => @flo.post_call(
-      Server.cutting.set_wrapped(@piece(model.rows[position(who, kind)]), is_wrapped)
-    )
+    :set_cut(who, kind, is_cut) =>
+      @flo.post_call(Server.cutting.set_cut(@piece(model.rows[position(who, kind)]), is_cut))
     :set_ran_out(who, kind, ran_out) =>
       @flo.post_call(Server.cutting.set_ran_out(@piece(model.rows[position(who, kind)]), ran_out))
     :hand_over(who, kind) => @flo.post_call(Server.pickups.hand_over(Seen.of(@bag(who, kind.day))))

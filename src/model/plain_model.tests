@@ -22,7 +22,7 @@ pub data Row {
   kind: Kind,
   order: Order? = none,
   ounces: Int = 0,
-  is_wrapped: Bool = false,
+  is_cut: Bool = false,
   ran_out: Bool = false,
   took_what_was_left: Bool = false,
   paid: (Int, Int)? = none,
@@ -55,7 +55,7 @@ pub fn Model.apply(edit self, step: Step) -> Bool {
     :lower(kind, level) => @lower(kind, level.price.units)
     :call_off(kind) => @call_off(kind)
     :take_offer(who, kind) => @take_offer(who, kind)
-    :set_wrapped(who, kind, is_wrapped) => @set_wrapped(who, kind, is_wrapped)
+    :set_cut(who, kind, is_cut) => @set_cut(who, kind, is_cut)
     :set_ran_out(who, kind, ran_out) => @set_ran_out(who, kind, ran_out)
     :hand_over(who, kind) => @hand_over(who, kind.day)
     :undo_hand_over(who, kind) => @undo_hand_over(who, kind.day)
@@ -228,16 +228,16 @@ fn Model.take_offer(edit self, who: Who, kind: Kind) -> Bool {
 
 // ## The cutting list and the counter
 
-fn Model.set_wrapped(edit self, who: Who, kind: Kind, is_wrapped: Bool) -> Bool {
+fn Model.set_cut(edit self, who: Who, kind: Kind, is_cut: Bool) -> Bool {
   edit row = @rows[position(who, kind)]
   if not row.is_due() { return false }
-  row.is_wrapped = is_wrapped
+  row.is_cut = is_cut
   true
 }
 
 pub fn Row.stage(self) -> Stage {
   if @paid is not none { return :collected }
-  if @ran_out { :ran_out } else if @is_wrapped { :wrapped } else { :to_cut }
+  if @ran_out { :ran_out } else if @is_cut { :cut } else { :to_cut }
 }
 
 // ## What a customer is told

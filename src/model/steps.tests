@@ -44,7 +44,7 @@ pub type Step =
   | lower(Kind, Level)
   | call_off(Kind)
   | take_offer(Who, Kind)
-  | set_wrapped(Who, Kind, Bool)
+  | set_cut(Who, Kind, Bool)
   | set_ran_out(Who, Kind, Bool)
   | hand_over(Who, Kind)
   | undo_hand_over(Who, Kind)
