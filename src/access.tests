@@ -4,7 +4,7 @@ import server/request_search
 import server/scenarios { TestClient, anonymous }
 import server/two_worlds
 import ./cutting
-import ./helpers/accounts { fishmonger, invited, joined, signed_in }
+import ./helpers/accounts { fishmonger, invited, joined }
 import ./helpers/customers { listings, ordering, place }
 import ./helpers/days { friday }
 import ./helpers/fishmongers { changing_catch, list_fish, lower_price, post_price, set_disabled }
@@ -16,8 +16,8 @@ import ./people
 import ./pickups
 import ./prices
 
-// This fails if a user can see or change what's another's, or use what's only for staff. It finds
-// each export by itself, and the list says what the app is meant to share.
+// This fails if a user can see or change what's another's, or use what's only for fishmongers. It
+// finds each export by itself, and the list says what the app is meant to share.
 test "each route keeps users apart" with scenarios {
   set_time_limit(5m)
   access_test.run(play_with_fish, set_up_users, [
@@ -30,18 +30,18 @@ test "each route keeps users apart" with scenarios {
 
 // The test above lets a `:shared` route send anything. This one plays a scene twice, changing only
 // a secret, and fails if any route then sends an outsider something different.
-test "only staff can tell what a member's email address is" with scenarios {
+test "only a fishmonger can tell what someone's email address is" with scenarios {
   set_time_limit(5m)
   two_worlds.run(play, worlds => {
-    (admin, (bo, _)) = (signed_in("admin"), invited("bo"))
+    (flo, (bo, _)) = (fishmonger(), invited("bo"))
     _ = worlds.secretly_either(
-      owner: admin,
+      owner: flo,
       outsiders: [bo, anonymous()],
-      () => admin.post_call(Server.people.invite("Ann", "ann@example.com", :customer)),
-      () => admin.post_call(Server.people.invite("Ann", "amy@example.com", :customer)),
+      () => flo.post_call(Server.people.invite("Ann", "ann@example.com", :customer)),
+      () => flo.post_call(Server.people.invite("Ann", "amy@example.com", :customer)),
     )
 
-    send_the_hard_writes(admin, bo)
+    send_the_hard_writes(flo, bo)
   })
 }
 
@@ -100,7 +100,7 @@ test "no request breaks a rule or panics" (seed: request_search.Seed) with scena
 }
 
 // List what a lower role may use after `except`, so that a route that's added later is refused too.
-const only_for_admins = """
+const only_for_owners = """
   /_calls/people/* except /_calls/people/list /_calls/people/invite /_calls/people/withdraw
   /_calls/people/set_disabled /_calls/people/disabled_ids
   """
@@ -117,21 +117,21 @@ fn play_with_fish(scene: fn()) {
 // This is called for each of two users, on one server. If the test can't make an export work, it
 // prints a line to add here, and a release waits for that.
 fn set_up_users(name: Str) -> Customer {
-  (user, signed_out, admin) = (joined(name), joined("old-{name}"), signed_in("admin"))
+  (user, signed_out, flo) = (joined(name), joined("old-{name}"), fishmonger())
   expect signed_out.post("/_calls/sign_out", "").status() == 204
   ((clerk, _), (leaver, leaver_id)) =
     (invited("clerk-{name}", :fishmonger), invited("left-{name}", :fishmonger))
   place(user, listings()[0].id, 16, 20.00)
-  take_a_lower_price(admin, user)
+  take_a_lower_price(flo, user)
   Customer {
     people: [user],
-    staff: [copy admin, copy clerk],  // The scenes above test what's hidden from them.
+    staff: [copy flo, copy clerk],  // The scenes above test what's hidden from them.
     staff_only: [
       "/_calls/people/*", "/_calls/listing/*", "/_calls/prices/*", "/_calls/cutting/*",
       "/_calls/pickups/*", "/_calls/histories/*", "/_calls/stall/update", "/_calls/stall/zones",
     ],
-    refused: [(signed_out, "/_calls/account/my_name"), (clerk, only_for_admins)],
-    leavers: [(leaver, admin.new_call(Server.people.set_disabled(leaver_id, true)))],
+    refused: [(signed_out, "/_calls/account/my_name"), (clerk, only_for_owners)],
+    leavers: [(leaver, flo.new_call(Server.people.set_disabled(leaver_id, true)))],
   }
 }
 

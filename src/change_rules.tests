@@ -6,7 +6,7 @@ import server/saved_state
 import ../share/amounts { Catch, Ounces, Price }
 import ../share/terms { Order }
 import ./helpers/days { friday, monday, next_friday, saturday }
-import ./state { SavedPiece, Fish, FormerZone, Payment, Place, Status, Ticket }
+import ./state { Fish, FormerZone, Payment, Place, SavedPiece, Status, Ticket }
 
 const cod = 1
 const tuna = 2

@@ -229,7 +229,7 @@ test "the figures cover every market, and Latest sorts by date" {
   })
 }
 
-test "every account has its figures, and only staff see them" {
+test "every account has its figures, and only fishmongers see them" {
   play(() => {
     RegularsMarket { flo, ann, .. } = posted_market()
     set_clock(saturday, 10h)
@@ -237,8 +237,8 @@ test "every account has its figures, and only staff see them" {
     flo.send(Server.people.set_role(id_of(flo, "cy"), :fishmonger))
     flo.send(Server.people.invite("ed", "ed@example.com", :customer))
     restart()
-    for staff in [flo, signed_in("cy")] {
-      tab = staff.open_tab("/people")
+    for viewer in [flo, signed_in("cy")] {
+      tab = viewer.open_tab("/people")
       expect figures(tab, "ann") == "2 | March 5, 2027 | 2 for $45.00"
       expect figures(tab, "bo") == "1 | March 5, 2027 | 1 for $50.00"
       expect figures(tab, "cy") == "1 | March 5, 2027 | 1 for $25.00"

@@ -11,8 +11,8 @@ import ./state { Fish, FishName, Note, State, kind_of }
 const max_weeks_ahead = 8
 const recent_listings = 40
 
-pub data Regular { key name: FishName, note: Note }
-pub data Suggestions { day: Date, fish: List<Regular> }
+pub data RecentFish { key name: FishName, note: Note }
+pub data Suggestions { day: Date, fish: List<RecentFish> }
 
 // The coming Friday, and the recent fish that aren't listed for it yet. Once a Friday's prices
 // start to go up, it's time for the next one.
@@ -21,15 +21,15 @@ export query suggestions(_: Staff, db: State, now: Now) -> Suggestions {
   has_begun = db.fish.all_with_key(it => it.day, today).values().any(it => it.price() is not none)
   day = calendar.coming_friday(today, skip_today: has_begun)
 
-  var kinds = Set<Text>(), regulars = List<Regular>()
+  var kinds = Set<Text>(), recent = List<RecentFish>()
   for fish in db.fish.all_by(it => it.day).reversed().limit(recent_listings).values() {
     kind = kind_of(fish.name)
     if kinds.add(kind) and db.fish_of_kind(kind, day) is none {
-      regulars.push(Regular { name: fish.name, note: fish.note })
+      recent.push(RecentFish { name: fish.name, note: fish.note })
     }
   }
 
-  Suggestions { day, fish: regulars.sorted_by(it => kind_of(it.name)) }
+  Suggestions { day, fish: recent.sorted_by(it => kind_of(it.name)) }
 }
 
 // Returns the new fish's id.

@@ -1,15 +1,15 @@
 import test_tabs
 import server/scenarios { anonymous, checkpoint }
-import ./helpers/accounts { id_of, invited, signed_in }
+import ./helpers/accounts { fishmonger, id_of, invited, signed_in }
 import ./helpers/emails { mailed_code }
 import ./main { play }
 import ./people
 import ./reset
 
-test "an admin invites someone as staff, demotes them, and disables them"
+test "an owner invites someone as a fishmonger, demotes them, and disables them"
     with scenarios, test_tabs {
   play(() => {
-    (office, since) = (signed_in("admin").open_tab("/account"), checkpoint())
+    (office, since) = (fishmonger().open_tab("/account"), checkpoint())
     office.click("Menu")
     office.click("People")
     office.type("Their name", "ann")
@@ -29,7 +29,7 @@ test "an admin invites someone as staff, demotes them, and disables them"
   })
 }
 
-test "staff can't give a role, or change their equals or an admin" with scenarios {
+test "a fishmonger can't give a role, or change their equals or an owner" with scenarios {
   play(() => {
     ((ann, _), _) = (invited("ann", :fishmonger), invited("bo", :fishmonger))
     inviting = Server.people.invite("cy", "cy@example.com", :fishmonger)
@@ -40,9 +40,9 @@ test "staff can't give a role, or change their equals or an admin" with scenario
   })
 }
 
-test "an admin can disable another, even the first, but not themselves" with scenarios {
+test "an owner can disable another, even the first, but not themselves" with scenarios {
   play(() => {
-    ((ann, ann_id), first) = (invited("ann", :owner), signed_in("admin"))
+    ((ann, ann_id), first) = (invited("ann", :owner), fishmonger())
     ann.send(Server.people.set_disabled(id_of(ann, "admin"), true))
     expect first.send(Server.people.list()) fails e and e.kind is :signed_out
     expect ann.send(Server.people.set_disabled(ann_id, true)) fails e and e.kind is :forbidden
@@ -52,7 +52,7 @@ test "an admin can disable another, even the first, but not themselves" with sce
 // Otherwise a fishmonger might get at someone's orders by starting their account afresh.
 test "an invitation can be withdrawn, but an account can't be, or be invited again" with scenarios {
   play(() => {
-    (flo, (ann, ann_id), since) = (signed_in("admin"), invited("ann"), checkpoint())
+    (flo, (ann, ann_id), since) = (fishmonger(), invited("ann"), checkpoint())
     expect flo.post_call(Server.people.withdraw(ann_id)).status() == 409
     expect flo.post_call(Server.people.invite("Flo", "ann@example.com", :customer)).status() == 409
     expect ann.send(Server.account.my_name()) == "ann"

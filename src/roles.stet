@@ -1,6 +1,9 @@
-// Each account has one role, which is saved as its rank (`user.role`). An export that takes `Staff`
-// in place of `User` refuses anyone whose rank is below a fishmonger's. An owner is the app's
-// admin.
+// Each account has one role, which is saved as its rank (`user.role`).
+//
+// Stet's libraries have their own words, which stay wherever those are called. A *member* is any
+// account, and an *admin* is an owner. *Staff* are fishmongers and owners, so an export that takes
+// `Staff` in place of `User` refuses a customer. The settings ADMIN_EMAIL and ADMIN_PASSWORD keep
+// their names, since running servers already have them.
 import calls
 
 pub type Role = customer | fishmonger | owner

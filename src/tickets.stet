@@ -49,7 +49,7 @@ fn next_free(tickets: Tickets, from: Ticket) -> Ticket {
 }
 
 // Call this at the start, before any account is added. If several were shown one number, a customer
-// keeps it ahead of staff, and of someone who has only been invited.
+// keeps it ahead of a fishmonger, and of someone who has only been invited.
 pub fn give_to_older_accounts() {
   older =
     database.members().list().items.filter(member => not database.state().tickets.has(member.id))
