@@ -1,7 +1,7 @@
 // Who may see and do what. An export that takes `Staff` is only for fishmongers, and any other test
 // of who the user is belongs here.
 import calls
-import server/backend { User }
+import server/backend { Staff, User }
 import server/private_rows
 import ../share/amounts { Ounces }
 import ../share/terms { Order }
@@ -9,6 +9,18 @@ import ./roles { Role }
 import ./state { OrderKey, State }
 
 pub fn is_fishmonger(user: User) -> Bool { user.role >= Role.fishmonger.rank() }
+pub fn is_owner(user: User) -> Bool { user.role >= Role.owner.rank() }
+
+pub fn check_may_give_roles(fishmonger: Staff) {
+  if fishmonger.role < Role.owner.rank() { fail calls.forbidden("You aren't allowed to do that.") }
+}
+
+// Whether People offers to change the account that has this id and rank. server/members keeps the
+// same rule when a change is sent.
+pub fn may_change_account(fishmonger: Staff, id: Str, rank: Int) -> Bool {
+  rank < fishmonger.role
+    or (rank == fishmonger.role and rank >= Role.owner.rank() and id != fishmonger.id)
+}
 
 pub fn check_may_order(user: User) {
   if is_fishmonger(user) {

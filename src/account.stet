@@ -4,8 +4,7 @@ import server/backend { Password, Session, User }
 import ../share/joining { anyone_may_join }
 import ./access
 import ./account_mail
-import ./roles { Role }
-import ./state { database, State }
+import ./state { State, database }
 import ./tickets
 
 pub type UserName = state.UserName
@@ -15,7 +14,7 @@ pub fn name_of(db: State, user_id: Str) -> Text { db.names.get(user_id) else "" 
 export query my_name(user: User, db: State) -> Text { name_of(db, user.id) }
 
 export query is_fishmonger(user: User) -> Bool { access.is_fishmonger(user) }
-export query is_owner(user: User) -> Bool { user.role >= Role.owner.rank() }
+export query is_owner(user: User) -> Bool { access.is_owner(user) }
 
 // The page calls this twice: the first call mails a code, and the second brings it. Without that, a
 // stranger could take someone's address, and be given their records by a fishmonger who goes by it.

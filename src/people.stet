@@ -9,12 +9,13 @@ import server/backend { After, Staff, Tx }
 import server/members
 import server/password_reset
 import server/saved_state
+import ./access
 import ./account
 import ./account { UserName }
 import ./account_mail
 import ./roles
 import ./roles { Role }
-import ./state { database, State }
+import ./state { State, database }
 import ./tickets
 
 // If the role went to whoever joined first, a stranger could take over a new server. If no owner
@@ -52,10 +53,7 @@ export query list(fishmonger: Staff) -> List<Person> {
     role: roles.with_rank(member.role),
     is_invited: member.invited,
     is_disabled: member.disabled,
-    may_change: member.role < fishmonger.role
-      or (member.role == fishmonger.role
-        and fishmonger.role >= Role.owner.rank()
-        and member.id != fishmonger.id),
+    may_change: access.may_change_account(fishmonger, member.id, member.role),
   })
 }
 
@@ -79,7 +77,7 @@ data Invitation { name: UserName, email: Text, role: Role }
 
 Invitation is backend.Change {
   fn save(self, fishmonger: Staff, edit db: State, edit tx: Tx) {
-    if @role is not :customer { roles.check_at_least(fishmonger.role, :owner) }
+    if @role is not :customer { access.check_may_give_roles(fishmonger) }
     member = password_reset.invite(edit tx, @email, members.as_staff(fishmonger), database)
     members.set_role(edit tx, member.id, @role.rank(), members.as_staff(fishmonger), database)
     db.names.put(member.id, @name)
@@ -95,7 +93,7 @@ export mutation withdraw(fishmonger: Staff, edit db: State, edit tx: Tx, id: Tex
 }
 
 export mutation set_role(fishmonger: Staff, edit _db: State, edit tx: Tx, id: Text, role: Role) {
-  roles.check_at_least(fishmonger.role, :owner)
+  access.check_may_give_roles(fishmonger)
   members.set_role(edit tx, id, role.rank(), members.as_staff(fishmonger), database)
 }
 

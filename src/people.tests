@@ -49,6 +49,17 @@ test "an owner can disable another, even the first, but not themselves" with sce
   })
 }
 
+test "People offers to change just the accounts that the server would let them" with scenarios {
+  play(() => {
+    (viewer, _) = invited("ann", each(:fishmonger, :owner))
+    for role in Role.all { _ = invited(role.name, role) }
+    for person in viewer.send(Server.people.list()) {
+      reply = viewer.post_call(Server.people.set_disabled(person.id, true))
+      expect (person.name, person.may_change) == (person.name, reply.status() == 200)
+    }
+  })
+}
+
 // Otherwise a fishmonger might get at someone's orders by starting their account afresh.
 test "an invitation can be withdrawn, but an account can't be, or be invited again" with scenarios {
   play(() => {

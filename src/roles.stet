@@ -4,7 +4,6 @@
 // account, and an *admin* is an owner. *Staff* are fishmongers and owners, so an export that takes
 // `Staff` in place of `User` refuses a customer. The settings ADMIN_EMAIL and ADMIN_PASSWORD keep
 // their names, since running servers already have them.
-import calls
 
 pub type Role = customer | fishmonger | owner
 
@@ -17,8 +16,4 @@ pub table Role.rank(self) -> Int {
 
 pub fn with_rank(rank: Int) -> Role {
   Role.all.filter(role => role.rank() <= rank).max_by(role => role.rank()) else :customer
-}
-
-pub fn check_at_least(rank: Int, least: Role) {
-  if rank < least.rank() { fail calls.forbidden("You aren't allowed to do that.") }
 }
