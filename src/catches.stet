@@ -3,7 +3,7 @@ import calls
 import time { Date }
 import ../share/amounts { Catch, max_catch_pounds, ounces_per_pound, weight }
 import ../share/catch_form { CatchForm }
-import ./state { Pieces, OrderKey, Shorts, State }
+import ./state { OrderKey, Pieces, Shorts, State }
 
 // Returns none if the form is blank.
 pub fn read_form(form: CatchForm) -> Catch? {

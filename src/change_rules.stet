@@ -7,7 +7,7 @@ import ./calendar
 import ./catches
 import ./queue
 import ./roles { Role }
-import ./state { SavedPiece, OrderKey, State, kind_of }
+import ./state { OrderKey, SavedPiece, State, kind_of }
 
 fn is_by_fishmonger(tx: Tx) -> Bool { tx.role >= Role.fishmonger.rank() }
 

@@ -4,7 +4,7 @@ import server/backend { Now, Staff }
 import ../share/amounts { Usd }
 import ./calendar
 import ./pieces { Piece }
-import ./state { Pieces, Fish, FishTable, State }
+import ./state { Fish, FishTable, Pieces, State }
 
 // `missed` is how many of their pieces are still waiting from days that are over, and `to_pay` is
 // what those come to.

@@ -9,7 +9,7 @@ import ../share/amounts { Ounces, Usd, cost, dollars, weight }
 import ./access
 import ./calendar
 import ./catches
-import ./state { SavedPiece, OrderKey, State }
+import ./state { OrderKey, SavedPiece, State }
 
 // Any less isn't worth offering, unless it completes an order.
 const smallest_part = 4

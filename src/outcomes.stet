@@ -2,7 +2,7 @@
 import time { Date }
 import ../share/amounts { Price }
 import ./pieces { Piece }
-import ./state { SavedPiece, Fish }
+import ./state { Fish, SavedPiece }
 
 pub type Outcome = waiting | not_landed | dropped(Price) | sold_out | filled(Piece)
 

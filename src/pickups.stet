@@ -9,7 +9,7 @@ import ./cutting
 import ./market_days { DayChoice }
 import ./order_mail
 import ./pieces { Bill, Piece }
-import ./state { SavedPiece, Pieces, FishTable, OrderKey, Payment, Stall, State }
+import ./state { FishTable, OrderKey, Payment, Pieces, SavedPiece, Stall, State }
 
 // A piece at the counter, and which fish it's of.
 pub data PieceInBag { key fish_id: Int, name: Text, piece: Piece }

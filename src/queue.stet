@@ -2,7 +2,7 @@
 import ../share/amounts { Catch, Ounces }
 import ./access
 import ./catches
-import ./state { SavedPiece, Pieces, OrderKey, Places, Shorts, State }
+import ./state { OrderKey, Pieces, Places, SavedPiece, Shorts, State }
 
 // This counts and doesn't read the clock, so two orders never tie, and a clock that's set back lets
 // nobody in front.

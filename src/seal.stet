@@ -5,7 +5,6 @@ import calls { Edit, Seen }
 import time { Date }
 import server/backend { Now, Staff, Tx, User }
 import server/private_rows { Private }
-import server/store
 import ../share/amounts { Ounces, Price }
 import ../share/catch_form { CatchForm }
 import ../share/order_form { OrderForm }
@@ -27,10 +26,8 @@ import ./queue
 import ./receipts
 import ./stall
 import ./state {
-  Pieces, FishName, HeldMail, Note, OrderIndexes, OrderKey, PartFills, Places, Shorts, State,
+  FishName, HeldMail, Note, OrderKey, Orders, PartFills, Pieces, Places, Shorts, State,
 }
-
-pub type Orders = store.Table<OrderKey, Private<Order>, store.InMemory, OrderIndexes>
 
 // The orders, and the tables that follow from them.
 pub data Sealed {

@@ -131,43 +131,44 @@ pub MailIndexes is store.Indexes<MailKey, Moment> {
   fn add_keys(edit self, _key: MailKey, send_at: Moment) { @send_at.add(send_at) }
 }
 
+// The tables. A function that takes one of these in place of the State plainly can't depend on the
+// others, which helps seal.stet's proofs.
+pub type Tickets = store.Table<Text, Ticket, store.InMemory, TicketIndexes>
+pub type FishTable = store.Table<Int, Fish, store.InMemory, FishIndexes>
+pub type Orders = store.Table<OrderKey, Private<Order>, store.InMemory, OrderIndexes>
+pub type Pieces = store.Table<OrderKey, SavedPiece>
+pub type Places = store.Table<OrderKey, Place, store.InMemory, PlaceIndexes>
+pub type Shorts = store.Table<OrderKey, Ounces>
+pub type PartFills = store.Table<OrderKey, Ounces>
+pub type HeldMail = store.Table<MailKey, Moment, store.InMemory, MailIndexes>
+
 pub type State {
   pub stall: Stall = Stall {},
 
   // By user id. Show these to others, and not email addresses.
   pub names: store.Table<Text, UserName> = store.Table(),
-  pub tickets: store.Table<Text, Ticket, store.InMemory, TicketIndexes> = store.Table(),
-  pub fish: store.Table<Int, Fish, store.InMemory, FishIndexes> = store.Table(),
-  pub orders: store.Table<OrderKey, Private<Order>, store.InMemory, OrderIndexes> = store.Table(),
-  pub pieces: store.Table<OrderKey, SavedPiece> = store.Table(),
+  pub tickets: Tickets = store.Table(),
+  pub fish: FishTable = store.Table(),
+  pub orders: Orders = store.Table(),
+  pub pieces: Pieces = store.Table(),
 
   // These are as secret as the orders, and a customer isn't even shown their own. An order from
   // before there was a queue has none.
-  pub places: store.Table<OrderKey, Place, store.InMemory, PlaceIndexes> = store.Table(),
+  pub places: Places = store.Table(),
 
   // What each order that didn't fit stood to get at the first price. The fishmonger is only shown
   // totals of these.
-  pub shorts: store.Table<OrderKey, Ounces> = store.Table(),
+  pub shorts: Shorts = store.Table(),
 
   // What each customer would have got, if the last offer that they accepted was cut down to what
   // was left. That shows that they wanted more, so it's as secret as the orders.
-  pub part_fills: store.Table<OrderKey, Ounces> = store.Table(),
+  pub part_fills: PartFills = store.Table(),
 
   // When to send each email. This shows who has ordered, so it's as secret as the orders.
-  pub held_mail: store.Table<MailKey, Moment, store.InMemory, MailIndexes> = store.Table(),
+  pub held_mail: HeldMail = store.Table(),
 }
 
 pub State is store.Tables { pieces as "cuts" }
-
-// A function that takes only these plainly can't depend on the orders, which helps seal.stet's
-// proofs.
-pub type FishTable = store.Table<Int, Fish, store.InMemory, FishIndexes>
-pub type Pieces = store.Table<OrderKey, SavedPiece>
-pub type Places = store.Table<OrderKey, Place, store.InMemory, PlaceIndexes>
-pub type Shorts = store.Table<OrderKey, Ounces>
-pub type PartFills = store.Table<OrderKey, Ounces>
-pub type Tickets = store.Table<Text, Ticket, store.InMemory, TicketIndexes>
-pub type HeldMail = store.Table<MailKey, Moment, store.InMemory, MailIndexes>
 
 pub fn State.listed_fish(self, id: Int) -> Fish {
   @fish.get(id) else fail calls.not_found("That fish isn’t on the board.")
