@@ -9,6 +9,7 @@ import ../share/amounts { Ounces, Usd, cost, dollars, weight }
 import ./access
 import ./calendar
 import ./catches
+import ./part_fills
 import ./state { OrderKey, SavedPiece, State }
 
 // Any less isn't worth offering, unless it completes an order.
@@ -60,11 +61,8 @@ export mutation accept(_: User, edit db: State, edit tx: Tx, fish_id: Int, seen:
     message: "The price or what’s left has changed, so the offer is now {weight(offer.ounces)} for {dollars(offer.cost)}.",
   )
   db.pieces.put(key, SavedPiece { ounces: offer.ounces })
-  if access.weight_at_posted_price(db, key) is some(whole) and offer.ounces < whole {
-    db.part_fills.put(key, whole)
-  } else {
-    db.part_fills.remove(key)
-  }
+  whole = access.weight_at_posted_price(db, key)
+  part_fills.record(edit db.part_fills, key, offer.ounces, whole)
 }
 
 fn why_none(db: State, key: OrderKey, today: Date) -> Literal {

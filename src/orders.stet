@@ -12,6 +12,7 @@ import ./call_offs
 import ./catches
 import ./offers { Offer, offer_for }
 import ./outcomes { Outcome, outcome_of }
+import ./part_fills
 import ./queue
 import ./state { State }
 
@@ -22,8 +23,7 @@ pub data OwnOrder {
   order: Order,
   outcome: Outcome,
   offer: Offer?,
-  is_short: Bool,
-  took_what_was_left: Bool,
+  is_part_filled: Bool,
 
   // Whether the board says that this was called off.
   has_notice: Bool,
@@ -43,15 +43,15 @@ pub fn look_up(db: State, user: User, fish_id: Int, today: Date) -> OwnOrder? {
   (fish, order) = (try db.fish.get(fish_id), try access.own_order(db, user, fish_id))
   key = (fish_id, user.id)
   is_short = catches.short_by(db.shorts, db.pieces, key) > 0
+  outcome = outcome_of(fish, db.pieces.get(key), is_short, today)
   OwnOrder {
     fish_id,
     fish_name: fish.name,
     day: fish.day,
     order,
-    outcome: outcome_of(fish, db.pieces.get(key), is_short, today),
+    outcome,
     offer: offer_for(db, key, today),
-    is_short,
-    took_what_was_left: db.part_fills.has(key),
+    is_part_filled: outcome is :filled(piece) and part_fills.is_part_filled(db, key, order, piece.ounces),
     has_notice: fish.status is :called_off
       and fish.day >= today
       and not call_offs.is_superseded(db.fish, access.order_keys(db, user.id), fish_id),

@@ -5,7 +5,6 @@ import server/private_rows { Private }
 import server/scenarios { TestClient }
 import ../share/amounts { Catch, Ounces, Price, Usd }
 import ../share/catch_form { CatchForm }
-import ../share/terms { Order }
 import ./helpers/accounts { fishmonger, joined, signed_in }
 import ./helpers/customers { place }
 import ./helpers/days { friday, monday, set_clock }
@@ -123,10 +122,9 @@ fn check_words(driver: Driver, model: Model, who: Who) {
   is_small = row.ounces < (row.order?.ounces else 0)
   would_get = row.ounces_at(model.fish[Int(Kind.cod)].cents else 0)
   expect badge
-    == if row.took_what_was_left { "Part filled" } else if is_small { "Shrunk" } else { "Stands" }
-  expect why.contains("There wasn’t enough left") == row.took_what_was_left
-  expect why.contains("The price was higher")
-    == (not row.took_what_was_left and would_get > row.ounces)
+    == if row.is_part_filled { "Part filled" } else if is_small { "Shrunk" } else { "Stands" }
+  expect why.contains("There wasn’t enough left") == row.is_part_filled
+  expect why.contains("The price was higher") == (not row.is_part_filled and would_get > row.ounces)
 }
 
 test "a piece is part filled just when its latest offer was cut down to what was left" (

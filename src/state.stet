@@ -160,8 +160,7 @@ pub type State {
   // totals of these.
   pub shorts: Shorts = store.Table(),
 
-  // What each customer would have got, if the last offer that they accepted was cut down to what
-  // was left. That shows that they wanted more, so it's as secret as the orders.
+  // What each order whose piece is part filled would have got. That's as secret as the orders.
   pub part_fills: PartFills = store.Table(),
 
   // When to send each email. This shows who has ordered, so it's as secret as the orders.

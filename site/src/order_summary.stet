@@ -36,7 +36,7 @@ fn badge(own: OwnOrder) -> (Literal, Literal) {
     :dropped(_) => ("Dropped", "danger")
     :sold_out => ("Sold out before your turn", "danger")
     :filled(piece) => match piece.stage {
-      :to_cut if is_part_filled(own) => ("Part filled", "warning")
+      :to_cut if own.is_part_filled => ("Part filled", "warning")
       :to_cut if piece.ounces < own.order.ounces => ("Shrunk", "warning")
       :to_cut => ("Stands", "success")
       :cut => ("Ready", "success")
@@ -60,7 +60,7 @@ fn explanation(own: OwnOrder) -> Text {
   if own.outcome is not :waiting {
     var why = ""
     if was_settled_higher(own) { why += " The price was higher when it was first posted." }
-    if is_part_filled(own) { why += " There wasn’t enough left for all of it." }
+    if own.is_part_filled { why += " There wasn’t enough left for all of it." }
     return "You asked for {weight(order.ounces)} at up to {per_pound(order.limit)}.{why}"
   }
 
@@ -72,17 +72,10 @@ fn explanation(own: OwnOrder) -> Text {
 
 // The first price settles the weight, so a lower one that's shown may not account for it.
 fn was_settled_higher(own: OwnOrder) -> Bool {
-  if is_part_filled(own) { return false }
+  if own.is_part_filled { return false }
   match own.outcome {
     :waiting | :not_landed | :sold_out => false
     :dropped(price) => own.order.ounces_at(price) is not none
     :filled(piece) => own.order.ounces_at(piece.price) != piece.ounces
   }
-}
-
-// An older release didn't record that an offer was cut down. It must have been if the order is
-// still short, or if no price would give that weight.
-fn is_part_filled(own: OwnOrder) -> Bool {
-  :filled(piece) = own.outcome else return false
-  own.took_what_was_left or own.is_short or not own.order.can_come_to(piece.ounces)
 }

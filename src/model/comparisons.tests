@@ -40,9 +40,8 @@ pub fn check_lists(driver: Driver, model: Model, who: Who, day: Int) {
     == ordered.map(row => model.offer(row))
   for i, own in receipt.orders {
     (row, fish) = (ordered[i], model.fish[Int(ordered[i].kind)])
-    expect own.took_what_was_left == row.took_what_was_left
-    expect own.is_short == (model.short_by(row) > 0)
-    expect (own.outcome is :sold_out) == (own.is_short and row.ounces == 0)
+    expect own.is_part_filled == row.is_part_filled
+    expect (own.outcome is :sold_out) == (model.short_by(row) > 0 and row.ounces == 0)
     expect own.has_catch == (fish.catch_ounces is not none)
     expect own.is_at_first_price == (fish.cents == fish.first_cents)
   }

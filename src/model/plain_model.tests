@@ -24,7 +24,7 @@ pub data Row {
   ounces: Int = 0,
   is_cut: Bool = false,
   ran_out: Bool = false,
-  took_what_was_left: Bool = false,
+  is_part_filled: Bool = false,
   paid: (Int, Int)? = none,
 }
 
@@ -222,7 +222,7 @@ fn Model.take_offer(edit self, who: Who, kind: Kind) -> Bool {
   ounces = @offer(@rows[position(who, kind)]) else return false
   whole = @rows[position(who, kind)].ounces_at(@fish[Int(kind)].cents else 0)
   @rows[position(who, kind)].ounces = ounces
-  @rows[position(who, kind)].took_what_was_left = ounces < whole
+  @rows[position(who, kind)].is_part_filled = ounces < whole
   true
 }
 
