@@ -4,7 +4,7 @@ import ./state { Fish, FishTable, OrderKey, kind_of }
 
 // `ordered` has the keys of all their orders. One that's called off gives way to any of the same
 // kind and day that isn't, or that was listed later.
-pub fn is_superseded(all_fish: FishTable, ordered: [OrderKey], fish_id: Int) -> Bool {
+pub fn is_left_out(all_fish: FishTable, ordered: [OrderKey], fish_id: Int) -> Bool {
   fish = all_fish.get(fish_id) else return false
   fish.status is :called_off and ordered.any(((other_id, _)) => {
     other = all_fish.get(other_id) else return false
@@ -27,10 +27,10 @@ pub proof fn news_never_conflicts(all_fish: FishTable, ordered: [OrderKey]) {
           and like.day == fish.day
           and kind_of(like.name) == kind_of(fish.name)
       )
-      if is_superseded(all_fish, ordered, key.0) {
+      if is_left_out(all_fish, ordered, key.0) {
         fish.status is :called_off and not others.is_empty()
       } else if fish.status is :called_off {
-        every other in others { is_superseded(all_fish, ordered, other.0) }
+        every other in others { is_left_out(all_fish, ordered, other.0) }
       }
     }
   }

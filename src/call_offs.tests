@@ -72,6 +72,21 @@ test "the board tells of a call-off until midnight, though the fish is ordered f
   })
 }
 
+test "an email that goes after midnight still tells of a call-off, and only once" {
+  play(() => {
+    set_clock(friday, 23h + 58m)
+    (flo, ann, since) = (fishmonger(), joined("ann"), checkpoint())
+    for name in ["Cod", "COD"] {
+      cod = list_fish(flo, name, friday)
+      place(ann, cod, 16, 30.00)
+      flo.send(Server.listing.call_off(cod))
+    }
+
+    wait(6m)
+    expect only_mail(since, "ann")[..2] == ["COD: it didn't come in.", ""]
+  })
+}
+
 // The first three are the same kind on the same day.
 table Listed | name: FishName | kind: Str | day: Date {
   cod        | "Cod"          | "cod"     | friday

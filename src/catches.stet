@@ -67,8 +67,7 @@ pub data Figures {
 
 // This leaves out a fish that has no catch.
 pub fn figures_on(db: State, day: Date) -> List<Figures> {
-  found = db.fish.all_with_key(it => it.day, day).keys().map(id => figures_of(db, id))
-  found.filter_map(figures => figures)
+  db.fish.all_with_key(it => it.day, day).keys().filter_map(id => figures_of(db, id))
 }
 
 pub fn figures_of(db: State, fish_id: Int) -> Figures? {

@@ -10,7 +10,7 @@ import ./access
 import ./calendar
 import ./catches
 import ./part_fills
-import ./state { OrderKey, SavedPiece, State }
+import ./state { Fish, OrderKey, SavedPiece, State }
 
 // Any less isn't worth offering, unless it completes an order.
 const smallest_part = 4
@@ -45,10 +45,22 @@ pub fn Wish.offered(self, left: Int?) -> Ounces? {
   if spare >= smallest_part { @has + spare } else { none }
 }
 
-pub fn offer_for(db: State, key: OrderKey, today: Date) -> Offer? {
+fn offer_for(db: State, key: OrderKey, today: Date) -> Offer? {
   wish = try wish_of(db, key, today)
   ounces = try wish.offered(catches.left(db, key.0))
   Offer { ounces, cost: cost(ounces, try db.fish.get(key.0)?.price()) }
+}
+
+// What the page and the email need to word an offer. Only its `terms` have to be unchanged when
+// it's accepted.
+pub data ExplainedOffer { terms: Offer, is_at_first_price: Bool, has_catch: Bool }
+
+pub fn explained(db: State, key: OrderKey, fish: Fish, today: Date) -> ExplainedOffer? {
+  ExplainedOffer {
+    terms: try offer_for(db, key, today),
+    is_at_first_price: fish.is_at_first_price(),
+    has_catch: fish.catch_ounces is not none,
+  }
 }
 
 export mutation accept(_: User, edit db: State, edit tx: Tx, fish_id: Int, seen: Seen<Offer>) {

@@ -5,17 +5,16 @@ import smtp
 import time { Date }
 import server/jobs
 import server/mail
+import server/private_rows
 import server/saved_state { Tx }
 import ../share/amounts { dollars, per_pound, weight }
 import ./access
 import ./calendar
-import ./call_offs
-import ./catches
 import ./mail_settings { Mailer }
-import ./offers { Offer }
-import ./outcomes { Outcome, outcome_of }
+import ./offers { ExplainedOffer }
+import ./outcomes { Outcome }
 import ./pieces { Bill, Piece }
-import ./state { Fish, HeldMail, MailKey, State, database }
+import ./state { HeldMail, MailKey, State, database }
 import ./tickets
 
 // Prices tend to be posted one after another, so waiting turns several emails into one.
@@ -85,19 +84,16 @@ fn send(mailer: Mailer, site_url: Href, notice: Notice) {
 }
 
 fn summary(db: State, notice: Notice, now: Moment) -> Text {
+  // All that an email can tell of an order is the weight that it gets at the posted price.
+  claim never uses private_rows.read_as except [access.weight_at_posted_price]
+
   today = calendar.today(db.stall, now)
   var text = "", pieces = List<Piece>()
-  ordered = access.order_keys(db, notice.customer_id)
-  for key in ordered {
-    fish = db.fish.get(key.0) else panic("a fish is never removed")
-    if fish.day != notice.day or call_offs.is_superseded(db.fish, ordered, key.0) { continue }
-    outcome =
-      outcome_of(fish, db.pieces.get(key), catches.short_by(db.shorts, db.pieces, key) > 0, today)
-    text += "{fish.name}: {describe(outcome)}.\n"
-    if outcome is :filled(piece) { pieces.push(piece) }
-    if offers.offer_for(db, key, today) is some(offer) {
-      text += "  {describe_offer(fish, offer)}\n"
-    }
+  for report in outcomes.reports(db, notice.customer_id, today, only: notice.day) {
+    if report.outcome is :called_off(is_left_out: true) { continue }
+    text += "{report.fish_name}: {describe(report.outcome)}.\n"
+    if report.outcome is :filled(piece) { pieces.push(piece) }
+    if report.offer is some(offer) { text += "  {describe_offer(offer)}\n" }
   }
 
   to_pay = Bill(pieces).to_pay
@@ -107,7 +103,7 @@ fn summary(db: State, notice: Notice, now: Moment) -> Text {
 fn describe(outcome: Outcome) -> Text {
   match outcome {
     :waiting => "no price yet, so it isn't in the total"
-    :not_landed => "it didn't come in"
+    :lapsed | :called_off(_) => "it didn't come in"
     :dropped(_) => "dropped, since it was posted over your limit"
     :sold_out => "sold out before your turn"
     :filled(piece) => {
@@ -121,13 +117,13 @@ fn describe(outcome: Outcome) -> Text {
   }
 }
 
-fn describe_offer(fish: Fish, offer: Offer) -> Text {
-  why = if fish.is_at_first_price() { "There's some left" } else { "The price has come down" }
-  warning = if fish.catch_ounces is none {
-    ""
-  } else {
+fn describe_offer(offer: ExplainedOffer) -> Text {
+  why = if offer.is_at_first_price { "There's some left" } else { "The price has come down" }
+  warning = if offer.has_catch {
     " It isn't held for you, and the first to accept gets it."
+  } else {
+    ""
   }
 
-  "{why}, so you can ask for {weight(offer.ounces)} for {dollars(offer.cost)} at the link below.{warning}"
+  "{why}, so you can ask for {weight(offer.terms.ounces)} for {dollars(offer.terms.cost)} at the link below.{warning}"
 }

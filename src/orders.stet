@@ -8,56 +8,34 @@ import ../share/order_form { OrderForm }
 import ../share/terms { Order }
 import ./access
 import ./calendar
-import ./call_offs
-import ./catches
-import ./offers { Offer, offer_for }
-import ./outcomes { Outcome, outcome_of }
+import ./offers { ExplainedOffer }
+import ./outcomes { Outcome, Report }
 import ./part_fills
 import ./queue
 import ./state { State }
 
+// An order's Report, and what only its customer's page can add by looking inside it.
 pub data OwnOrder {
   key fish_id: Int,
   fish_name: Text,
   day: Date,
-  order: Order,
   outcome: Outcome,
-  offer: Offer?,
+  offer: ExplainedOffer?,
+  order: Order,
   is_part_filled: Bool,
-
-  // Whether the board says that this was called off.
-  has_notice: Bool,
-
-  // These are for the wording of an offer.
-  has_catch: Bool,
-  is_at_first_price: Bool,
 }
 
 export query mine(user: User, db: State, now: Now) -> List<OwnOrder> {
-  today = calendar.today(db.stall, now)
-  found = access.order_keys(db, user.id).map(key => look_up(db, user, key.0, today))
-  found.filter_map(own => own)
+  reports = outcomes.reports(db, user.id, calendar.today(db.stall, now))
+  reports.filter_map(report => with_order(db, user, report))
 }
 
-pub fn look_up(db: State, user: User, fish_id: Int, today: Date) -> OwnOrder? {
-  (fish, order) = (try db.fish.get(fish_id), try access.own_order(db, user, fish_id))
-  key = (fish_id, user.id)
-  is_short = catches.short_by(db.shorts, db.pieces, key) > 0
-  outcome = outcome_of(fish, db.pieces.get(key), is_short, today)
-  OwnOrder {
-    fish_id,
-    fish_name: fish.name,
-    day: fish.day,
-    order,
-    outcome,
-    offer: offer_for(db, key, today),
-    is_part_filled: outcome is :filled(piece) and part_fills.is_part_filled(db, key, order, piece.ounces),
-    has_notice: fish.status is :called_off
-      and fish.day >= today
-      and not call_offs.is_superseded(db.fish, access.order_keys(db, user.id), fish_id),
-    has_catch: fish.catch_ounces is not none,
-    is_at_first_price: fish.is_at_first_price(),
-  }
+pub fn with_order(db: State, user: User, report: Report) -> OwnOrder? {
+  Report { fish_id, fish_name, day, outcome, offer } = report
+  order = try access.own_order(db, user, fish_id)
+  is_part_filled = outcome is :filled(piece)
+    and part_fills.is_part_filled(db, (fish_id, user.id), order, piece.ounces)
+  OwnOrder { fish_id, fish_name, day, outcome, offer, order, is_part_filled }
 }
 
 // Places an order or changes one. The form begins from none if there isn't one yet.

@@ -20,6 +20,7 @@ import ./listing
 import ./market_days
 import ./offers
 import ./orders
+import ./outcomes
 import ./pickups
 import ./prices
 import ./queue
@@ -67,6 +68,15 @@ type Reply<T, E> = sent(T) | refused(E)
 
 fn reply<T, E>(call: fn() -> T fails E) -> Reply<T, E> {
   :sent(call() catch refusal { return :refused(refusal) })
+}
+
+// A query that's built with `filter_map` needs this. If `f` and `g` might panic, first `map` the
+// list with each, which tells the prover that those calls return.
+proof fn filter_map_same<T: Exact, U: Exact>(xs: [T], f: fn(T) -> U?, g: fn(T) -> U?) {
+  require every x in xs { identical(f(x), g(x)) }
+  claim identical(xs.filter_map(f), xs.filter_map(g))
+
+  if xs.size > 0 { filter_map_same(xs[..xs.size - 1], f, g) }
 }
 
 // ## Reading
@@ -117,7 +127,11 @@ pub fn the_cutting_list_only_tells_totals(
   (found, other_found) =
     (ids.map(id => catches.figures_of(real, id)), ids.map(id => catches.figures_of(other, id)))
   prove every i in 0..ids.size { identical(found[i], other_found[i]) }
-  prove identical(found, other_found)
+  proof filter_map_same(
+    ids,
+    id => catches.figures_of(real, id),
+    id => catches.figures_of(other, id),
+  )
   worlds.read_alike(db => cutting.list(staff, db, now, day))
 }
 
@@ -465,12 +479,21 @@ pub fn a_customers_lists_ignore_others(worlds: Worlds, user: User, now: Now) -> 
   (other, today) = (worlds.other(), calendar.today(worlds.real.stall, now))
   (keys, other_keys) = (access.order_keys(worlds.real, user.id), access.order_keys(other, user.id))
   proof same_members_sorted(keys, other_keys, (a, b) => a < b)
-  proof map_same(
+  found = keys.map(key => outcomes.report(worlds.real, (key.0, user.id), keys, today, none))
+  other_found = keys.map(key => outcomes.report(other, (key.0, user.id), other_keys, today, none))
+  prove every i in 0..keys.size { identical(found[i], other_found[i]) }
+  proof filter_map_same(
     keys,
-    key => orders.look_up(worlds.real, user, key.0, today),
-    key => orders.look_up(other, user, key.0, today),
+    key => outcomes.report(worlds.real, (key.0, user.id), keys, today, none),
+    key => outcomes.report(other, (key.0, user.id), other_keys, today, none),
+  )
+  proof filter_map_same(
+    outcomes.reports(worlds.real, user.id, today),
+    report => orders.with_order(worlds.real, user, report),
+    report => orders.with_order(other, user, report),
   )
   orders_are_alike = worlds.read_alike(db => orders.mine(user, db, now))
+  prove orders_are_alike
   all_of([orders_are_alike, worlds.read_alike(db => receipts.mine(user, db, now))])
 }
 
@@ -497,10 +520,19 @@ pub fn a_customer_only_learns_what_is_left(
   (today, keys) = (calendar.today(real.stall, now), access.order_keys(real, user.id))
   other_keys = access.order_keys(other, user.id)
   proof same_members_sorted(keys, other_keys, (a, b) => a < b)
-  found = keys.map(key => orders.look_up(real, user, key.0, today))
-  other_found = other_keys.map(key => orders.look_up(other, user, key.0, today))
+  found = keys.map(key => outcomes.report(real, (key.0, user.id), keys, today, none))
+  other_found = keys.map(key => outcomes.report(other, (key.0, user.id), other_keys, today, none))
   prove every i in 0..keys.size { identical(found[i], other_found[i]) }
-  prove identical(found, other_found)
+  proof filter_map_same(
+    keys,
+    key => outcomes.report(real, (key.0, user.id), keys, today, none),
+    key => outcomes.report(other, (key.0, user.id), other_keys, today, none),
+  )
+  proof filter_map_same(
+    outcomes.reports(real, user.id, today),
+    report => orders.with_order(real, user, report),
+    report => orders.with_order(other, user, report),
+  )
   (mine, other_mine) =
     (reply(() => orders.mine(user, real, now)), reply(() => orders.mine(user, other, now)))
   prove identical(mine, other_mine)

@@ -44,7 +44,7 @@ view BoardScreen() at "/" in Shell {
       </span>
     </p>
   }
-  for own in @my_orders if own.has_notice {
+  for own in @my_orders if own.outcome is :called_off(is_left_out: false) {
     <p class="alert warning">
       "{own.fish_name} was called off for {day_name(own.day)}, so that order is canceled."
     </p>

@@ -1,7 +1,7 @@
 // Tells a customer what has become of one order, and why.
 import calls
 import ../../share/amounts { dollars, per_pound, weight }
-import ../../src/offers { Offer }
+import ../../src/offers { ExplainedOffer }
 import ../../src/orders { OwnOrder }
 
 pub view OrderSummary(own: OwnOrder) {
@@ -11,20 +11,20 @@ pub view OrderSummary(own: OwnOrder) {
     <b>{headline(own)}</b>
     <span class="badge {tone}">{label}</span>
     <small>{explanation(own)}</small>
-    if own.offer is some(offer) { <OfferOfMore own={own} offer={offer}/> }
+    if own.offer is some(offer) { <OfferOfMore fish_id={own.fish_id} offer={offer}/> }
   </div>
 }
 
-view OfferOfMore(own: OwnOrder, offer: Offer) {
-  live decision = calls.deciding_on(offer)
+view OfferOfMore(fish_id: Int, offer: ExplainedOffer) {
+  live decision = calls.deciding_on(offer.terms)
 
   <div class="offer">
     <p>
-      if own.is_at_first_price { "There’s some left." } else { "The price has come down since." }
-      if own.has_catch { " It isn’t held for you, and the first to accept gets it." }
+      if offer.is_at_first_price { "There’s some left." } else { "The price has come down since." }
+      if offer.has_catch { " It isn’t held for you, and the first to accept gets it." }
     </p>
-    <button class="primary" on.click={await Server.offers.accept(own.fish_id, @decision.seen)}>
-      "Take {weight(offer.ounces)} for {dollars(offer.cost)}"
+    <button class="primary" on.click={await Server.offers.accept(fish_id, @decision.seen)}>
+      "Take {weight(offer.terms.ounces)} for {dollars(offer.terms.cost)}"
     </button>
   </div>
 }
@@ -32,7 +32,7 @@ view OfferOfMore(own: OwnOrder, offer: Offer) {
 fn badge(own: OwnOrder) -> (Literal, Literal) {
   match own.outcome {
     :waiting => ("Sealed", "primary")
-    :not_landed => ("Not landed", "")
+    :lapsed | :called_off(_) => ("Not landed", "")
     :dropped(_) => ("Dropped", "danger")
     :sold_out => ("Sold out before your turn", "danger")
     :filled(piece) => match piece.stage {
@@ -49,7 +49,7 @@ fn badge(own: OwnOrder) -> (Literal, Literal) {
 fn headline(own: OwnOrder) -> Text {
   match own.outcome {
     :waiting => "{weight(own.order.ounces)}, up to {per_pound(own.order.limit)}"
-    :not_landed | :dropped(_) | :sold_out => "Nothing to pay"
+    :lapsed | :called_off(_) | :dropped(_) | :sold_out => "Nothing to pay"
     :filled(piece) if piece.stage is :ran_out => "Nothing to pay"
     :filled(piece) => "{weight(piece.ounces)} for {dollars(piece.cost)}"
   }
@@ -74,7 +74,7 @@ fn explanation(own: OwnOrder) -> Text {
 fn was_settled_higher(own: OwnOrder) -> Bool {
   if own.is_part_filled { return false }
   match own.outcome {
-    :waiting | :not_landed | :sold_out => false
+    :waiting | :lapsed | :called_off(_) | :sold_out => false
     :dropped(price) => own.order.ounces_at(price) is not none
     :filled(piece) => own.order.ounces_at(piece.price) != piece.ounces
   }

@@ -61,7 +61,7 @@ fn heading(own: OwnOrder) -> Text {
   match own.outcome {
     :filled(piece) => "{own.fish_name} at {per_pound(piece.price)}"
     :dropped(price) => "{own.fish_name} at {per_pound(price)}"
-    :waiting | :not_landed | :sold_out => own.fish_name
+    :waiting | :lapsed | :called_off(_) | :sold_out => own.fish_name
   }
 }
 

@@ -47,10 +47,12 @@ pub fn settled(customer: TestClient) -> List<Text> {
   customer.send(Server.orders.mine()).map(own => match own.outcome {
     :filled(piece) => "{piece.ounces} oz for {piece.cost}"
     :waiting => "waiting"
-    :not_landed => "not landed"
+    :lapsed | :called_off(_) => "not landed"
     :dropped(_) => "dropped"
     :sold_out => "sold out"
   })
 }
 
-pub fn cod_offer(customer: TestClient) -> Offer? { customer.send(Server.orders.mine())[0].offer }
+pub fn cod_offer(customer: TestClient) -> Offer? {
+  customer.send(Server.orders.mine())[0].offer?.terms
+}

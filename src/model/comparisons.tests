@@ -36,14 +36,15 @@ pub fn check_lists(driver: Driver, model: Model, who: Who, day: Int) {
   expect (receipt.to_pay.units, receipt.paid.units) == totals
   expect receipt.orders.filter_map(own => own.outcome.piece()) == pieces
   expect receipt.orders.map(own => own.order) == ordered.filter_map(row => row.order)
-  expect receipt.orders.map(own => own.offer.map(it => Int(it.ounces)))
+  expect receipt.orders.map(own => own.offer.map(it => Int(it.terms.ounces)))
     == ordered.map(row => model.offer(row))
   for i, own in receipt.orders {
     (row, fish) = (ordered[i], model.fish[Int(ordered[i].kind)])
     expect own.is_part_filled == row.is_part_filled
     expect (own.outcome is :sold_out) == (model.short_by(row) > 0 and row.ounces == 0)
-    expect own.has_catch == (fish.catch_ounces is not none)
-    expect own.is_at_first_price == (fish.cents == fish.first_cents)
+    offer = own.offer else continue
+    expect offer.has_catch == (fish.catch_ounces is not none)
+    expect offer.is_at_first_price == (fish.cents == fish.first_cents)
   }
 
   open = ordered.filter(row => model.is_open(row.kind)).filter_map(row => row.order)
