@@ -130,6 +130,10 @@ export mutation undo_hand_over(_: Staff, edit db: State, edit tx: Tx, seen: Seen
   order_mail.tell(edit db.held_mail, edit tx, bag.customer_id, bag.day)
 }
 
+// This takes parts of the State, and not all of it, so that it plainly can't see the orders. That
+// lets `undoing_a_payment_ignores_orders` in seal.stet finish, though only by the longer search. A
+// small edit here or in `undo_hand_over` can lose that proof, so run `stet prove --thorough` after
+// one.
 fn visit_to_undo(pieces: Pieces, stall: Stall, shown: Bag, bag: Bag, now: Moment) -> Moment {
   if bag.collected() != shown.collected() {
     fail changed("{bag.customer}’s pickup wasn’t undone, since what they’ve paid has changed.")

@@ -261,6 +261,7 @@ pub fn handing_over_ignores_orders(
   worlds.change_alike(start, (db, tx) => pickups.hand_over(staff, edit db, edit tx, bag))
 }
 
+// This is easily lost. See the comment on `pickups.visit_to_undo`.
 pub fn undoing_a_payment_ignores_orders(
   worlds: Worlds,
   staff: Staff,
