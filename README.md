@@ -53,12 +53,12 @@ The proofs are about what the server works out, saves and answers.
 - **Valid changes are accepted.** That is proved of placing and withdrawing an order, posting and lowering a price, and changing a catch.
 - **People's figures add up each person's pieces** (src/histories.stet).
 
-The compiler also checks that only src/access.stet and the rules can look inside an order, and that an email only learns the weight that one gets.
+The compiler also checks that only src/access.stet and the rules can look inside an order, and that an email can only ask what weight it gets at the posted price.
 
 The proofs don't cover these:
 
 - Whoever runs the server can read its data, its log and its mail.
-- The seal's proofs leave out the calls for accounts, the emails, panics and the connection that keeps a page up to date. With a catch, they assume that no two orders tie in the queue.
+- The seal's proofs leave out the calls for accounts, the emails, panics and the connection that keeps a page up to date. With a catch, the proof about a dropped order assumes that no two orders tie in the queue.
 - Timing and the size of a page give something away. Lowering a price, changing a catch or calling a fish off takes longer with more orders, and someone who watches a customer's network can test guesses at their limit.
 - A total can hint at an order, as when just one is short. A customer who takes an offer shows that they had an order.
 - A fishmonger can list a fish again under another name, at a higher price. They also choose the time zone, and until the stall's first price that can move a market by up to about a day.
@@ -72,7 +72,7 @@ The proofs don't cover these:
 - So are who may read each list, which names are one kind of fish, the date in a time zone, and that a customer always hears of one order for a fish that was called off.
 - So are older data, screens that are out of date, people acting at once, lost replies and crashes.
 
-Two rules are only checked as each change is saved: that a customer names nobody else, and that no two accounts have one ticket.
+A few things are only checked as the server runs. It refuses a change in which a customer names someone else or orders as them, two accounts have one ticket, or a fish is posted that already has pieces.
 
 To check it all, run `stet prove --thorough` and `stet test --thorough --scripts`, which needs Chromium. slow/print_thousands.mjs prints over 10,000 rows, and is run by hand.
 
